@@ -1,0 +1,21 @@
+# Notes
+
+## Open questions
+- **Which formula does the court use?** SPEC.md gives none. Here a judge's chance is their share,
+  and it falls to nothing as their workload pulls ahead of the least loaded eligible judge's. A
+  court with another formula needs a change to the program, and not just to its rules file.
+- **Does a related case follow a judge who is on leave?** SPEC.md says that every case goes to an
+  eligible judge, so here it doesn't. It's drawn among the others, and still isn't evidence. A court
+  that lets it follow will see those cases listed as breaches.
+- **Should a breach also count toward a judge's share?** A case that went to an ineligible judge, or
+  to nobody, is left out of the shares on both sides. One that went to an eligible judge who was too
+  far ahead is counted, since leaving it out would hide the very excess that's being looked for.
+
+## Rules that must always hold
+1. In each replay, every case goes to exactly one eligible judge, or is reported as having none.
+2. A case that must follow an earlier one is never treated as random evidence.
+3. The counts match the plain version's exactly for the same seed.
+4. An honest court is rarely accused: however many shares are compared, the chance that any of them
+   is called unusual is no more than the stated level.
+5. Every outright breach is listed, and nothing that the rules allow is listed as one.
+6. A mistake in the rules or the log is refused, and never guessed at.
