@@ -1,0 +1,32 @@
+// lottery RULES
+import cli
+import io
+import system
+import ./rules { Rules }
+
+// Reruns a court's assignment of cases, to see whether any judge's share is really unusual.
+data Options {
+  rules: cli.File,  // the court's rules, in JSON
+}
+
+Options is cli.Cli { rules as "RULES" }
+
+const bad_input: u8 = 2
+
+type BadInput { message: Text }
+
+fn read_rules(file: cli.File) -> Rules {
+  source = io.read(file.path()) catch e { fail BadInput { message: e.unquoted() } }
+  rules.parse(source) catch e { fail BadInput { message: "{file.text()}: {e}" } }
+}
+
+fn report_error(exit_code: u8, message: Str) -> u8 {
+  io.report(exit_code, "lottery: {system.unquoted_line(message)}")
+}
+
+fn main() -> u8 {
+  options = cli.read<Options>("lottery") catch e { return cli.report(e) }
+  court = read_rules(options.rules) catch e { return report_error(bad_input, e.message) }
+  Console.print("{court.judges.size} judges")
+  0
+}
