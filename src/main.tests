@@ -3,26 +3,37 @@ import server/scenarios { CommandResult, run_command, write_file }
 
 const two_judges = `{"case_types": [{"name": "writ"}], "judges": [{"code": "A"}, {"code": "B"}]}`
 
+const header = "case,date,type,judge,follows,recused\n"
+const two_cases = "{header}1,2026-01-05,writ,A,,\n2,2026-01-06,writ,A,1,\n"
+
 fn with_tool(scene: fn()) {
-  scenarios.run(main, autostart: false, files: [("rules", two_judges)], scene)
+  scenarios.run(main, autostart: false, files: [("rules", two_judges), ("log", two_cases)], scene)
 }
 
 fn refusal(message: Str) -> CommandResult {
   CommandResult { exit_code: 2, stderr: "lottery: {message}\n" }
 }
 
-test "the rules are read" with scenarios {
+test "the rules and the log are read" with scenarios {
   with_tool(() => {
-    expect run_command("rules") == CommandResult { stdout: "2 judges\n" }
+    expect run_command("rules log") == CommandResult { stdout: "2 judges, 2 cases\n" }
   })
 }
 
 test "bad rules are refused, with the place and the reason" with scenarios {
   with_tool(() => {
-    expect run_command("absent") == refusal("absent: no such file or folder")
+    expect run_command("absent log") == refusal("absent: no such file or folder")
     write_file("bad", two_judges.replace(`"B"`, `"A"`))
-    expect run_command("bad") == refusal("bad: the judge A is listed twice")
+    expect run_command("bad log") == refusal("bad: the judge A is listed twice")
     write_file("bad", two_judges.replace(`"B"`, `"B", "share": 0`))
-    expect run_command("bad") == refusal(`bad: "judges[1].share": must be 1 to 100`)
+    expect run_command("bad log") == refusal(`bad: "judges[1].share": must be 1 to 100`)
+  })
+}
+
+test "a bad log is refused, with the place and the reason" with scenarios {
+  with_tool(() => {
+    expect run_command("rules absent") == refusal("absent: no such file or folder")
+    write_file("bad", two_cases.replace("A,1", "C,1"))
+    expect run_command("rules bad") == refusal("bad: line 3: the rules have no judge C")
   })
 }

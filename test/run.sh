@@ -20,10 +20,11 @@ expect_text() {
 
 example="$(dirname "$0")/../example"
 
-expect_exit 0 "$PROGRAM" "$example/rules.json"
+echo case,date,type,judge,follows,recused > log
+expect_exit 0 "$PROGRAM" "$example/rules.json" log
 expect_text out '6 judges'
 
-expect_exit 2 "$PROGRAM" missing
+expect_exit 2 "$PROGRAM" missing log
 expect_text err 'no such file or folder'
 
 expect_exit 0 "$PROGRAM" --help

@@ -1,0 +1,65 @@
+import ./rules
+
+const header = "case,date,type,judge,follows,earlier_judge,recused\n"
+
+fn court() -> Rules {
+  rules.parse(`{"case_types": [{"name": "writ"}], "judges": [{"code": "A"}, {"code": "B"}]}`)
+}
+
+// Reads a row that comes after case 1.
+fn second_case(row: Str) -> Case { parse("{header}1,2026-01-05,writ,A,,,\n{row}\n", court())[1] }
+
+test "a row's names become positions" {
+  case = second_case("2, 2026-01-05, writ, B, , , B  A")
+  expect case.number == "2" and case.judge == 1 and case.follows is none and case.recused == [1, 0]
+  expect second_case("2,2026-01-05,writ,,,,").judge is none
+}
+
+test "a related case follows one in the log, or a judge from before it" {
+  expect second_case("2,2026-01-05,writ,A,1,,").follows == :in_log(0)
+  expect second_case("2,2026-01-05,writ,A,old,B,").follows == :before_log(1)
+}
+
+test "a spreadsheet's export is read" {
+  source = "\u{feff}note;date;case;type;judge;follows;recused\r\nx,y;2026-01-05;7;writ;B;;\r\n"
+  expect parse(source, court()).map(case => (case.number, case.judge)) == [("7", 1)]
+}
+
+fn problem_with(row: Str) -> Problem? {
+  _ = second_case(row) catch LogError(e) {
+    expect e.line == 3
+    return e.problem
+  }
+
+  none
+}
+
+test "a mistake is refused, with its line" {
+  expect problem_with(",2026-01-05,writ,A,,,") == :no_number
+  expect problem_with("1,2026-01-05,writ,A,,,") == :repeated_case("1")
+  expect problem_with("2,2026-01-04,writ,A,,,") == :out_of_order
+  expect problem_with("2,2026-01-05,tax,A,,,") == :unknown_type("tax")
+  expect problem_with("2,2026-01-05,writ,C,,,") == :unknown_judge("C")
+  expect problem_with("2,2026-01-05,writ,A,,,B C") == :unknown_judge("C")
+  expect problem_with("2,2026-01-05,writ,A,old,C,") == :unknown_judge("C")
+  expect problem_with("2,2026-01-05,writ,A,,B,") == :stray_earlier_judge
+  expect problem_with("2,2026-01-05,writ,A,1,B,") == :stray_earlier_judge
+  expect second_case("2,2026-02-30,writ,A,,,") fails csv.RecordError { column: "date", .. }
+}
+
+test "a case can't follow itself or a later one" {
+  expect problem_with("2,2026-01-05,writ,A,2,,") == :unknown_earlier_case("2")
+  expect problem_with("2,2026-01-05,writ,A,2,A,") == :followed_too_soon("2")
+  expect second_case("2,2026-01-05,writ,A,3,A,\n3,2026-01-05,writ,B,,,") fails LogError {
+    line: 4,
+    problem: :followed_too_soon("3"),
+  }
+}
+
+test "a misspelled column is refused" {
+  column = each("case", "date", "type", "judge", "follows", "recused")
+  expect parse(
+    "{header.replace(column, "x" + column)}1,2026-01-05,writ,A,,,\n",
+    court(),
+  ) fails csv.RecordError { .. }
+}
