@@ -3,6 +3,7 @@ import cli
 import io
 import system
 import ./case_log { Case }
+import ./docket { Docket }
 import ./rules { Rules }
 
 // Reruns a court's assignment of cases, to see whether any judge's share is really unusual.
@@ -35,6 +36,7 @@ fn main() -> u8 {
   options = cli.read<Options>("lottery") catch e { return cli.report(e) }
   court = read_rules(options.rules) catch e { return report_error(bad_input, e.message) }
   cases = read_log(options.log, court) catch e { return report_error(bad_input, e.message) }
-  Console.print("{court.judges.size} judges, {cases.size} cases")
+  docket = Docket.new(court, cases)
+  Console.print("{docket.entries.count(entry => entry.is_evidence())} of {cases.size} are evidence")
   0
 }

@@ -16,7 +16,7 @@ fn refusal(message: Str) -> CommandResult {
 
 test "the rules and the log are read" with scenarios {
   with_tool(() => {
-    expect run_command("rules log") == CommandResult { stdout: "2 judges, 2 cases\n" }
+    expect run_command("rules log") == CommandResult { stdout: "1 of 2 are evidence\n" }
   })
 }
 

@@ -1,0 +1,29 @@
+import ./courts { court, on_leave }
+
+test "leave, recusal and the type of case each rule a judge out" {
+  docket = court(
+    [`"A"`, on_leave("B"), `"C", "hears": ["writ"]`],
+    ["1,9,writ", "2,10,writ", "3,19,appeal", "4,19,appeal,,,,A", "5,20,appeal,,,,A"],
+  )
+
+  expect docket.entries.map(entry => entry.eligible) == [[0, 1, 2], [0, 2], [0], [], [1]]
+  expect [0, 1, 2].map(id => obstacle(docket.rules, docket.entries[3].case, id))
+    == [:recused, :on_leave, :other_type]
+}
+
+test "only an independent case that went to an eligible judge is evidence" {
+  docket = court(
+    [`"A"`, `"B"`],
+    [
+      "drawn,1,writ,A",
+      "related,1,writ,A,drawn",
+      "related and drawn,1,writ,B,drawn,,A",
+      "related to last year's,1,writ,B,old,B",
+      "unassigned,1,writ,",
+      "ineligible,1,writ,A,,,A",
+    ],
+  )
+
+  expect docket.entries.filter(entry => entry.is_evidence()).map(entry => entry.case.number)
+    == ["drawn"]
+}
