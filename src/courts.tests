@@ -6,7 +6,7 @@ import ./rules
 // A court that hears writs, which weigh 1, and appeals, which weigh 3. `more` is the rest of its
 // rules. A row of the log is `case,date,type,judge,follows,earlier_judge,recused`, where the date
 // is a day of January.
-pub fn court(judges: [Str], rows: [Str], more: Str = "") -> Docket {
+pub fn court(judges: [Text], rows: [Text], more: Str = "") -> Docket {
   types = `[{"name": "writ"}, {"name": "appeal", "weight": 3}]`
   written = judges.map(judge => `{"code": ` + judge + "}").join(", ")
   parsed = rules.parse(`{"case_types": ` + types + `, "judges": [` + written + "]" + more + "}")

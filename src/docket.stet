@@ -52,6 +52,17 @@ pub fn Entry.is_evidence(self) -> Bool {
   @case.follows is none and @case.judge is some(judge) and @eligible.has(judge)
 }
 
+// Returns the judge that the case has to go to, if it follows one whose judge is eligible. `judges`
+// says who got the earlier cases.
+pub fn Entry.bound_judge(self, judges: [JudgeId?]) -> JudgeId? {
+  earlier = match try @case.follows {
+    :in_log(id) => try judges[id]
+    :before_log(judge) => judge
+  }
+
+  if @eligible.has(earlier) { earlier } else { none }
+}
+
 // What the claims mean by eligible.
 pub spec fn is_eligible(rules: Rules, case: Case, id: Int) -> Bool {
   0 <= id < rules.judges.size

@@ -1,0 +1,42 @@
+// The random numbers. Each replay has a generator of its own, so its draws don't depend on which
+// lane or core runs it. It's xoshiro128++, seeded by SplitMix64 (prng.di.unimi.it), since that
+// needs only the 32-bit sums and shifts that every vector unit has.
+
+pub data Dice { a: u32, b: u32, c: u32, d: u32 }
+
+pub fn Dice.for_replay(seed: u64, replay: Size) -> Dice {
+  // The seed is mixed first, so that nearby seeds don't share replays.
+  start = split_mix(seed, 1)
+  low = split_mix(start, 2 * replay + 1)
+  high = split_mix(start, 2 * replay + 2)
+  Dice { a: u32.wrap(low), b: u32(low >> 32), c: u32.wrap(high), d: u32(high >> 32) }
+}
+
+pub inline fn Dice.roll(edit self) -> u32 {
+  roll = (@a +% @d).rotate_left(7) +% @a
+  shifted = @b <<% 9
+  @c ^= @a
+  @d ^= @b
+  @b ^= @c
+  @a ^= @d
+  @c ^= shifted
+  @d = @d.rotate_left(11)
+  roll
+}
+
+// Returns SplitMix64's nth number, counting from 1.
+fn split_mix(seed: u64, n: Int) -> u64 {
+  var z = seed +% u64(n) *% 0x9e37_79b9_7f4a_7c15
+  z = (z ^ (z >> 30)) *% 0xbf58_476d_1ce4_e5b9
+  z = (z ^ (z >> 27)) *% 0x94d0_49bb_1331_11eb
+  z ^ (z >> 31)
+}
+
+test "the generators give their reference versions' numbers" {
+  expect [1, 2].map(n => split_mix(0, n)) == [0xe220_a839_7b1d_cdaf, 0x6e78_9e6a_a1b9_65f4]
+
+  var dice = Dice { a: 1, b: 2, c: 3, d: 4 }
+  for expected in [641, 1_573_767, 3_222_811_527, 3_517_856_514, 836_907_274] {
+    expect Int(dice.roll()) == expected
+  }
+}

@@ -1,0 +1,37 @@
+import ./courts { court, on_leave }
+
+fn writs(count: Size, day: Int = 1) -> List<Text> {
+  List.filled_by(count, n => "{day}-{n},{day},writ,A")
+}
+
+test "a related case follows this replay's judge, and not the log's" (seed: u64) {
+  docket =
+    court([`"A"`, `"B"`, `"C"`], ["1,1,writ,A", "2,1,writ,A,1", "3,1,appeal,A,2", "4,1,writ,,x,C"])
+  [first, second, third, fourth] = replay(docket, seed, 0)[..] else panic("there are four cases")
+  expect second == first and third == first and fourth == 2
+}
+
+test "a related case is drawn if its judge can't take it, and isn't evidence" (seed: u64) {
+  docket = court([on_leave("A"), `"B"`], ["1,1,writ,A,,,B", "2,10,writ,B,1", "3,10,writ,,1,,B"])
+  expect replay(docket, seed, 0) == [0, 1, none]
+  expect tallies(docket, seed, 1) == [Tally { evidence: [[1, 0], [0, 0]], set_aside: [0, 1] }]
+}
+
+test "with no lead allowed, cases are divided exactly by share" (seed: u64) {
+  docket = court(
+    [`"A"`, `"B", "share": 50`],
+    writs(30),
+    `, "workload": {"slow_after": 0, "stop_after": 0}`,
+  )
+
+  expect tallies(docket, seed, 1)[0].evidence[0] == [20, 10]
+}
+
+test "with no rule on workload, cases are divided roughly by share" {
+  docket = court([`"A"`, `"B", "share": 25`], writs(100))
+  counts = tallies(docket, 1, 100).map(tally => Int(tally.evidence[0][1]))
+
+  // A count is binomial, with a mean of 20 and a variance of 16.
+  expect 1880 <= counts.sum() <= 2120
+  expect 1000 <= counts.sum(count => (count - 20) * (count - 20)) <= 2300
+}

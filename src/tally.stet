@@ -1,0 +1,58 @@
+// How many cases each judge got, in the log or in one replay.
+import ./docket { Docket }
+import ./rules { JudgeId }
+
+// `evidence` is by type of case and then by judge. `set_aside` has each judge's other cases.
+pub data Tally { evidence: List<List<u32>>, set_aside: List<u32> }
+
+// `judges` says who got each case.
+pub fn Tally.of(docket: Docket, judges: [JudgeId?]) -> Tally {
+  require judges.size == docket.entries.size
+
+  // A count is exactly the independent cases of that type that went to that judge.
+  claim every case_type, counts in result.evidence {
+    every judge, count in counts {
+      count == evidence_count(docket, judges, case_type, judge, judges.size)
+    }
+  }
+
+  zeros = List.filled(docket.rules.judges.size, u32(0))
+  var evidence = List.filled(docket.rules.case_types.size, zeros), set_aside = zeros
+  for id, entry in docket.entries {
+    invariant every case_type, counts in evidence {
+      every judge, count in counts {
+        count == evidence_count(docket, judges, case_type, judge, id)
+      }
+    }
+
+    judge = judges[id] else continue
+    if entry.is_evidence() {
+      evidence[entry.case.case_type][judge] += 1
+    } else {
+      set_aside[judge] += 1
+    }
+  }
+
+  Tally { evidence, set_aside }
+}
+
+pub fn Tally.actual(docket: Docket) -> Tally {
+  Tally.of(docket, docket.entries.map(entry => entry.case.judge))
+}
+
+// Counts among the first `end` cases.
+spec fn evidence_count(
+  docket: Docket,
+  judges: [JudgeId?],
+  case_type: Int,
+  judge: Int,
+  end: Int,
+) -> Int {
+  if end <= 0 or end > judges.size or end > docket.entries.size { return 0 }
+  case = docket.entries[end - 1].case
+  counts = case.follows is none
+    and case.case_type == case_type
+    and (case.judge is some(actual) and docket.entries[end - 1].eligible.has(actual))
+    and (judges[end - 1] is some(got) and got == judge)
+  evidence_count(docket, judges, case_type, judge, end - 1) + Int(counts)
+}
