@@ -19,6 +19,12 @@ pub data Case {
 // known of it is its judge.
 pub type Link = in_log(CaseId) | before_log(JudgeId)
 
+// The workload that the case adds, in hundredths of a point.
+pub fn Case.weight(self, rules: Rules) -> Int {
+  is_free = @follows is not none and not rules.related_cases_add_workload
+  if is_free { 0 } else { rules.case_types[@case_type].weight.units }
+}
+
 // An empty cell is none.
 data Row {
   number: Text,

@@ -1,10 +1,12 @@
 // The year's cases, with all that's the same in every replay: who may take each case, and whether
 // it's evidence.
 import ./case_log { Case }
+import ./leave { Credit, Owed }
 import ./rules { JudgeId, Rules }
 
-// The eligible judges are in the order of the rules.
-pub data Entry { case: Case, eligible: List<JudgeId> }
+// The eligible judges are in the order of the rules. The credits are for judges who are back from
+// leave, and are paid before the case is assigned.
+pub data Entry { case: Case, eligible: List<JudgeId>, credits: List<Credit> }
 
 pub type Docket { pub readonly rules: Rules, pub readonly entries: List<Entry> }
   claim every entry in @entries { lists_the_eligible(@rules, entry.case, entry.eligible) }
@@ -15,7 +17,14 @@ pub fn Docket.new(take rules: Rules, cases: [Case]) -> Docket {
   claim every id, case in cases { result.entries[id].case == case }
   claim result.rules == old rules
 
-  entries = cases.map(case => Entry { case, eligible: eligible_judges(rules, case) })
+  var entries = List<Entry>(), owed = Owed.new(rules)
+  for case in cases {
+    credits = owed.pay(rules, case.date)
+    eligible = eligible_judges(rules, case)
+    owed.add_case(rules, case, eligible)
+    entries.push(Entry { case, eligible, credits })
+  }
+
   Docket { rules, entries }
 }
 

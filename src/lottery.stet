@@ -2,6 +2,7 @@
 // point.
 import ./case_log { Case }
 import ./docket { Entry }
+import ./leave { Credit }
 import ./rules { JudgeId, Rules, Share, Workload }
 
 // A judge has `share * clamp(cutoff - lead, 0, plateau)` tickets.
@@ -21,13 +22,7 @@ pub fn tickets(workload: Workload?, share: Share, lead: Int) -> Int {
   share * (curve.cutoff - lead).clamp(0, curve.plateau)
 }
 
-// The weight that a case adds to the workload.
-pub fn weight(rules: Rules, case: Case) -> Int {
-  is_free = case.follows is not none and not rules.related_cases_add_workload
-  if is_free { 0 } else { rules.case_types[case.case_type].weight.units }
-}
-
-// What that weight adds to a balance. It counts double for a judge on half a load.
+// What a case's weight adds to a balance. It counts double for a judge on half a load.
 pub fn charge(weight_units: Int, share: Share) -> Int { weight_units * 100 / share }
 
 pub type Balances { by_pool: List<List<Int>> }
@@ -42,7 +37,11 @@ pub fn Balances.opening(rules: Rules) -> Balances {
 
 pub fn Balances.add_case(edit self, rules: Rules, case: Case, judge: JudgeId) {
   pool = rules.case_types[case.case_type].pool
-  @by_pool[pool][judge] += charge(weight(rules, case), rules.judges[judge].share)
+  @by_pool[pool][judge] += charge(case.weight(rules), rules.judges[judge].share)
+}
+
+pub fn Balances.add_credits(edit self, credits: [Credit]) {
+  for credit in credits { @by_pool[credit.pool][credit.judge] += credit.amount }
 }
 
 // Returns each eligible judge's lead.

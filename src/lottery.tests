@@ -29,6 +29,6 @@ test "the rules say whether a related case adds workload" {
   adds = each(true, false)
   docket =
     court([`"A"`], ["1,1,writ", "2,1,appeal,,1"], `, "related_cases_add_workload": ` + "{adds}")
-  expect docket.entries.map(entry => weight(docket.rules, entry.case))
+  expect docket.entries.map(entry => entry.case.weight(docket.rules))
     == [100, if adds { 300 } else { 0 }]
 }

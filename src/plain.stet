@@ -27,6 +27,7 @@ pub fn replay(docket: Docket, seed: u64, number: Size) -> List<JudgeId?> {
   var dice = Dice.for_replay(seed, number), balances = Balances.opening(docket.rules)
   var judges = List<JudgeId?>()
   for entry in docket.entries {
+    balances.add_credits(entry.credits)
     roll = dice.roll()  // Every case uses one, so that replays in different lanes stay in step.
     judge = entry.bound_judge(judges) else balances.draw(docket.rules, entry, roll)
     if judge is some(chosen) { balances.add_case(docket.rules, entry.case, chosen) }

@@ -35,3 +35,14 @@ test "with no rule on workload, cases are divided roughly by share" {
   expect 1880 <= counts.sum() <= 2120
   expect 1000 <= counts.sum(count => (count - 20) * (count - 20)) <= 2300
 }
+
+test "a judge catches up after a leave only if it's to be made up" (seed: u64) {
+  make_up = each(true, false)
+  docket = court(
+    [on_leave("A", make_up), `"B"`],
+    writs(10, day: 10) + writs(20, day: 20),
+    `, "workload": {"slow_after": 0, "stop_after": 0}`,
+  )
+
+  expect replay(docket, seed, 0).count(judge => judge == 0) == if make_up { 15 } else { 10 }
+}
