@@ -3,18 +3,27 @@ import cli
 import io
 import system
 import ./case_log { Case }
+import ./counts_csv
 import ./docket { Docket }
+import ./plain
 import ./rules { Rules }
+import ./tally { Tally }
 
 // Reruns a court's assignment of cases, to see whether any judge's share is really unusual.
 data Options {
-  rules: cli.File,  // the court's rules, in JSON
-  log: cli.File,    // its log of cases, in CSV
+  rules: cli.File,            // the court's rules, in JSON
+  log: cli.File,              // its log of cases, in CSV
+  replays: Replays = 10_000,  // how many times to replay the year
+  seed: u64 = 1,              // the same seed gives the same replays
+  counts: Bool,               // print every replay's counts as CSV, in place of the report
 }
 
 Options is cli.Cli { rules as "RULES", log as "LOG" }
 
+type Replays = u32 where it >= 1
+
 const bad_input: u8 = 2
+const lost_output: u8 = 3
 
 type BadInput { message: Text }
 
@@ -28,15 +37,33 @@ fn read_log(file: cli.File, court: Rules) -> List<Case> {
   case_log.parse(source, court) catch e { fail BadInput { message: "{file.text()}: {e}" } }
 }
 
+fn read_docket(options: Options) -> Docket {
+  court = read_rules(options.rules)
+  cases = read_log(options.log, court)
+  Docket.new(court, cases)
+}
+
+// Returns the exit code.
+fn run(options: Options) -> u8 {
+  docket = read_docket(options)
+  replays = plain.tallies(docket, options.seed, options.replays)
+  if options.counts {
+    io.with_stdout(add => counts_csv.write(docket.rules, Tally.actual(docket), replays, add))
+  }
+
+  0
+}
+
 fn report_error(exit_code: u8, message: Str) -> u8 {
   io.report(exit_code, "lottery: {system.unquoted_line(message)}")
 }
 
 fn main() -> u8 {
   options = cli.read<Options>("lottery") catch e { return cli.report(e) }
-  court = read_rules(options.rules) catch e { return report_error(bad_input, e.message) }
-  cases = read_log(options.log, court) catch e { return report_error(bad_input, e.message) }
-  docket = Docket.new(court, cases)
-  Console.print("{docket.entries.count(entry => entry.is_evidence())} of {cases.size} are evidence")
-  0
+  run(options) catch e {
+    match e {
+      BadInput(input) => report_error(bad_input, input.message)
+      io.Error(reason) => report_error(lost_output, "the output is incomplete: {reason.text()}")
+    }
+  }
 }

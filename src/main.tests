@@ -14,9 +14,20 @@ fn refusal(message: Str) -> CommandResult {
   CommandResult { exit_code: 2, stderr: "lottery: {message}\n" }
 }
 
-test "the rules and the log are read" with scenarios {
+test "the counts are printed as CSV" with scenarios {
   with_tool(() => {
-    expect run_command("rules log") == CommandResult { stdout: "1 of 2 are evidence\n" }
+    write_file("log", two_cases.replace("writ,A,,", "writ,B,,A"))
+    counts = """
+      replay,type,A,B
+      actual,writ,0,1
+      actual,,1,0
+      0,writ,0,1
+      0,,0,1
+
+      """
+
+    expect run_command("rules log --counts --replays 1") == CommandResult { stdout: counts }
+    expect run_command("rules log --counts --replays 0").exit_code == 2
   })
 }
 

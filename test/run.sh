@@ -21,8 +21,8 @@ expect_text() {
 example="$(dirname "$0")/../example"
 
 echo case,date,type,judge,follows,recused > log
-expect_exit 0 "$PROGRAM" "$example/rules.json" log
-expect_text out '0 of 0'
+expect_exit 0 "$PROGRAM" "$example/rules.json" log --counts
+expect_text out '9999,appeal,0,0,0,0,0,0'
 
 expect_exit 2 "$PROGRAM" missing log
 expect_text err 'no such file or folder'

@@ -1,0 +1,70 @@
+#!/usr/bin/env python3
+"""Compares every count of the built program with the model's, on made-up courts of every kind."""
+import collections
+import os
+import random
+import subprocess
+
+import model
+
+
+def invent_rules(rng):
+    # The largest scale makes balances that need more than 32 bits.
+    scale = rng.choice([1, 1, 1, 100, 100_000])
+
+    def points(most):
+        return rng.randint(0, most * 100) * scale / 100
+
+    types = [
+        {"name": f"t{n}", "weight": points(4), "pool": rng.choice(["main", "other"])}
+        for n in range(rng.randint(1, 4))
+    ]
+    judges = []
+    for n in range(rng.randint(1, 9)):
+        starts = [rng.randrange(365) for _ in range(rng.randrange(3))]
+        judges.append({
+            "code": f"J{n}",
+            "share": rng.choice([100, 100, 50, rng.randint(1, 100)]),
+            "hears": [it["name"] for it in types if rng.random() < 0.8],
+            "opening_balances": {types[0]["pool"]: points(9)},
+            "leave": [
+                {"from": model.day(it), "to": model.day(it + rng.randrange(90)), "make_up": it % 3 == 0}
+                for it in starts
+            ],
+        })
+    rules = {"case_types": types, "judges": judges, "related_cases_add_workload": rng.random() < 0.7}
+    if rng.random() < 0.8:
+        slow, stop = sorted([points(rng.choice([0, 9])), points(9)])
+        rules["workload"] = {"slow_after": slow, "stop_after": stop}
+    return rules
+
+
+def expected_counts(rules, cases, seed, replays):
+    codes = [it["code"] for it in rules["judges"]]
+    rows = {
+        it["case"]: it["type"] if not it["follows"] and it["judge"] in model.eligible(rules, it) else ""
+        for it in cases
+    }
+    runs = [("actual", {it["case"]: it["judge"] for it in cases})]
+    runs += [(str(n), model.assign(rules, cases, model.rolls(seed, n))) for n in range(replays)]
+    lines = [["replay", "type"] + codes]
+    for name, got in runs:
+        counts = collections.Counter((rows[number], judge) for number, judge in got.items())
+        for row in [it["name"] for it in rules["case_types"]] + [""]:
+            lines.append([name, row] + [str(counts[row, code]) for code in codes])
+    return [",".join(line) for line in lines]
+
+
+def run(*options):
+    command = [os.environ["PROGRAM"], "rules.json", "log.csv", *options]
+    return subprocess.run(command, stdout=subprocess.PIPE, text=True).stdout
+
+
+for court in range(60):
+    rng = random.Random(court)
+    rules = invent_rules(rng)
+    cases = model.invent_log(rules, rng.randint(1, 200), court, related=0.3, recusals=0.2)
+    model.save(rules, cases)
+    seed, replays = rng.getrandbits(64), rng.choice([1, 5, 70])
+    counts = run("--counts", f"--seed={seed}", f"--replays={replays}").splitlines()
+    assert counts == expected_counts(rules, cases, seed, replays), f"court {court} differs"

@@ -1,0 +1,128 @@
+"""The lottery as README.md describes it, sharing nothing with the program, and made-up logs."""
+import csv
+import datetime
+import json
+import random
+from fractions import Fraction
+
+COLUMNS = ["case", "date", "type", "judge", "follows", "earlier_judge", "recused"]
+
+
+def rolls(seed, replay):
+    def split_mix(start, n):
+        z = (start + n * 0x9E3779B97F4A7C15) % 2**64
+        z = (z ^ z >> 30) * 0xBF58476D1CE4E5B9 % 2**64
+        z = (z ^ z >> 27) * 0x94D049BB133111EB % 2**64
+        return z ^ z >> 31
+
+    def rotate(x, n):
+        return (x << n | x >> 32 - n) % 2**32
+
+    b, a = divmod(split_mix(split_mix(seed, 1), 2 * replay + 1), 2**32)
+    d, c = divmod(split_mix(split_mix(seed, 1), 2 * replay + 2), 2**32)
+    while True:
+        yield (rotate((a + d) % 2**32, 7) + a) % 2**32
+        a, b, c, d = a ^ d ^ b, b ^ c ^ a, c ^ a ^ (b << 9) % 2**32, rotate(d ^ b, 11)
+
+
+def hundredths(points):
+    return round(points * 100)
+
+
+def leaves(judge, case):
+    return [it for it in judge.get("leave", []) if it["from"] <= case["date"] <= it["to"]]
+
+
+def could_hear(judge, case):
+    hears = case["type"] in judge.get("hears", [case["type"]])
+    return hears and judge["code"] not in case["recused"].split()
+
+
+def eligible(rules, case):
+    return [it["code"] for it in rules["judges"] if could_hear(it, case) and not leaves(it, case)]
+
+
+def assign(rules, cases, dice, rig=lambda case, tickets: None):
+    """Returns each case's judge, by its number. `rig` may change the tickets before a draw."""
+    types = {it["name"]: it for it in rules["case_types"]}
+    share = {it["code"]: it.get("share", 100) for it in rules["judges"]}
+    balance = {
+        (judge["code"], pool): hundredths(judge.get("opening_balances", {}).get(pool, 0))
+        for judge in rules["judges"]
+        for pool in {it.get("pool", "main") for it in types.values()}
+    }
+    judges = {it["code"]: it for it in rules["judges"]}
+    owed, got = {}, {}
+    for case, roll in zip(cases, dice):
+        for code, pool in list(owed):
+            if not leaves(judges[code], case):
+                balance[code, pool] += owed.pop((code, pool)) // 10_000
+
+        codes = eligible(rules, case)
+        got[case["case"]] = None
+        if not codes:
+            continue
+
+        pool = types[case["type"]].get("pool", "main")
+        weight = hundredths(types[case["type"]].get("weight", 1))
+        if case["follows"] and not rules.get("related_cases_add_workload", True):
+            weight = 0
+
+        chosen = got.get(case["follows"], case["earlier_judge"])
+        if chosen not in codes:
+            tickets = {code: share[code] for code in codes}
+            if "workload" in rules:
+                slow, stop = (hundredths(rules["workload"][it]) for it in ("slow_after", "stop_after"))
+                lowest = min(balance[code, pool] for code in codes)
+                for code in codes:
+                    tickets[code] *= max(0, stop + 1 - max(slow, balance[code, pool] - lowest))
+            rig(case, tickets)
+            point = Fraction(roll, 2**32) * sum(tickets.values())
+            for chosen in codes:
+                point -= tickets[chosen]
+                if point < 0:
+                    break
+
+        got[case["case"]] = chosen
+        balance[chosen, pool] += weight * 100 // share[chosen]
+        for code, judge in judges.items():
+            if any(not it.get("make_up") for it in leaves(judge, case)) and could_hear(judge, case):
+                part = weight * 1_000_000 // sum(share[it] for it in codes)
+                owed[code, pool] = owed.get((code, pool), 0) + part
+    return got
+
+
+def day(number):
+    return str(datetime.date(2026, 1, 1) + datetime.timedelta(number))
+
+
+def invent_log(rules, size, seed, related=0.15, recusals=0.05, **options):
+    """Returns a year of cases, assigned by the rules with Python's own random numbers."""
+    rng = random.Random(seed)
+    codes = [it["code"] for it in rules["judges"]]
+    cases = []
+    for n in range(size):
+        case = dict.fromkeys(COLUMNS, "")
+        case.update(case=f"26-{n + 1}", date=day(n * 365 // size))
+        case["type"] = rng.choice(rules["case_types"])["name"]
+        if rng.random() < related:
+            if cases and rng.random() < 0.8:
+                earlier = rng.choice(cases)
+                case.update(follows=earlier["case"], type=earlier["type"])
+            else:
+                case.update(follows=f"25-{n + 1}", earlier_judge=rng.choice(codes))
+        if rng.random() < recusals:
+            case["recused"] = " ".join(rng.sample(codes, rng.randint(1, min(2, len(codes)))))
+        cases.append(case)
+
+    got = assign(rules, cases, iter(lambda: rng.getrandbits(32), None), **options)
+    return [dict(case, judge=got[case["case"]] or "") for case in cases]
+
+
+def save(rules, cases):
+    with open("rules.json", "w") as file:
+        json.dump(rules, file)
+    with open("log.csv", "w", newline="") as file:
+        writer = csv.DictWriter(file, COLUMNS, lineterminator="\n")
+        writer.writeheader()
+        writer.writerows(cases)
