@@ -1,7 +1,9 @@
 // Courts for the other tests.
-import ./case_log
+import random
+import time { Date }
+import ./case_log { Case }
 import ./docket { Docket }
-import ./rules
+import ./rules { CaseType, Judge, Leave, Points, Rules, Workload }
 
 // A court that hears writs, which weigh 1, and appeals, which weigh 3. `more` is the rest of its
 // rules. A row of the log is `case,date,type,judge,follows,earlier_judge,recused`, where the date
@@ -26,3 +28,58 @@ pub fn court(judges: [Text], rows: [Text], more: Str = "") -> Docket {
 pub fn on_leave(code: Str, make_up: Bool = false) -> Text {
   `"` + code + `", "leave": [{"from": "2026-01-10", "to": "2026-01-19", "make_up": ` + "{make_up}}]"
 }
+
+// A small court with every kind of rule, and a log whose judges are chosen with no regard for them.
+pub fn any_court(seed: u64) -> Docket {
+  var rng = random.new(seed)
+  type_count = rng.between(1, 3)
+  judge_count = rng.between(1, 5)
+  slow_after = any_points(edit rng)
+  workload = Workload { slow_after, stop_after: slow_after + any_points(edit rng) }
+  invented = Rules {
+    case_types: List.filled_by(type_count, n => CaseType {
+      name: "t{n}",
+      weight: any_points(edit rng),
+      pool: rng.below(2),
+    }),
+    judges: List.filled_by(judge_count, n => any_judge(edit rng, "J{n}", type_count)),
+    pools: ["main", "other"],
+    workload: if rng.chance(0.8) { workload } else { none },
+    related_cases_add_workload: rng.chance(0.7),
+  }
+
+  cases = List.filled_by(rng.below(30), id => Case {
+    number: "{id}",
+    date: day(id),
+    case_type: rng.below(type_count),
+    judge: if rng.chance(0.9) { rng.below(judge_count) } else { none },
+    follows: match rng.below(6) {
+      0 => :before_log(rng.below(judge_count))
+      1 | 2 if id > 0 => :in_log(rng.below(id))
+      else => none
+    },
+    recused: List.filled_by(rng.below(3) / 2, _ => rng.below(judge_count)),
+  })
+
+  Docket.new(invented, cases)
+}
+
+fn any_judge(edit rng: random.Rng, code: Str, type_count: Size) -> Judge {
+  Judge {
+    code,
+    share: if rng.chance(0.5) { 100 } else { rng.between(1, 100) },
+    hears: List<Size>.filled_by(type_count, id => id).filter(_ => rng.chance(0.8)),
+    leave: List.filled_by(rng.below(3), _ => {
+      start = rng.below(30)
+      Leave { from: day(start), to: day(start + rng.below(8)), make_up: rng.chance(0.3) }
+    }),
+    opening_balances: [any_points(edit rng), any_points(edit rng)],
+  }
+}
+
+// Whole points are common, so that leads often tie with each other and with the limits.
+fn any_points(edit rng: random.Rng) -> Points {
+  Points.units(if rng.chance(0.7) { 100 * rng.below(4) } else { rng.below(400) })
+}
+
+fn day(number: Int) -> Date { Date.from_day_number(20_454 + number) }

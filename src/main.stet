@@ -5,6 +5,7 @@ import system
 import ./case_log { Case }
 import ./counts_csv
 import ./docket { Docket }
+import ./lanes
 import ./plain
 import ./rules { Rules }
 import ./tally { Tally }
@@ -16,6 +17,7 @@ data Options {
   replays: Replays = 10_000,  // how many times to replay the year
   seed: u64 = 1,              // the same seed gives the same replays
   counts: Bool,               // print every replay's counts as CSV, in place of the report
+  plain: Bool,                // use the slow, plain version, which gives the same counts
 }
 
 Options is cli.Cli { rules as "RULES", log as "LOG" }
@@ -43,10 +45,19 @@ fn read_docket(options: Options) -> Docket {
   Docket.new(court, cases)
 }
 
+fn replay_all(docket: Docket, options: Options) -> List<Tally> {
+  if not options.plain {
+    if lanes.tallies(docket, options.seed, options.replays) is some(tallies) { return tallies }
+    Log.line("lottery: the points are too large for the fast version, so this will take longer")
+  }
+
+  plain.tallies(docket, options.seed, options.replays)
+}
+
 // Returns the exit code.
 fn run(options: Options) -> u8 {
   docket = read_docket(options)
-  replays = plain.tallies(docket, options.seed, options.replays)
+  replays = replay_all(docket, options)
   if options.counts {
     io.with_stdout(add => counts_csv.write(docket.rules, Tally.actual(docket), replays, add))
   }

@@ -66,5 +66,7 @@ for court in range(60):
     cases = model.invent_log(rules, rng.randint(1, 200), court, related=0.3, recusals=0.2)
     model.save(rules, cases)
     seed, replays = rng.getrandbits(64), rng.choice([1, 5, 70])
-    counts = run("--counts", f"--seed={seed}", f"--replays={replays}").splitlines()
-    assert counts == expected_counts(rules, cases, seed, replays), f"court {court} differs"
+    expected = expected_counts(rules, cases, seed, replays)
+    for version in [], ["--plain"]:
+        counts = run("--counts", f"--seed={seed}", f"--replays={replays}", *version).splitlines()
+        assert counts == expected, f"court {court} differs with {version}"
