@@ -1,0 +1,52 @@
+import ./case_log { Case }
+import ./courts { any_court, court, on_leave }
+import ./plain
+
+fn faults(judges: [Text], rows: [Text], more: Str = "") -> List<(Int, Fault)> {
+  find(court(judges, rows, more)).map(breach => (breach.case, breach.fault))
+}
+
+test "a case can't go to an ineligible judge, or to nobody while someone is eligible" {
+  judges: List<Text> = [on_leave("A"), `"B", "hears": ["writ"]`]
+  rows: List<Text> = ["0,1,writ,A,,,A", "1,1,appeal,B", "2,10,writ,A", "3,10,writ,", "4,10,appeal,"]
+  expect faults(judges, rows) == [
+    (0, :ineligible(:recused)),
+    (1, :ineligible(:other_type)),
+    (2, :ineligible(:on_leave)),
+    (3, :unassigned),
+  ]
+}
+
+test "a related case has to follow, unless its judge can't take it" {
+  rows: List<Text> = [
+    "0,1,writ,A", "1,1,writ,B,0", "2,1,writ,A,old,B", "3,10,writ,B,0", "4,20,writ,B,3",
+  ]
+  expect faults([on_leave("A"), `"B"`], rows) == [(1, :did_not_follow(0)), (2, :did_not_follow(1))]
+}
+
+test "a judge who's past the limit can't be drawn, but still gets related cases" {
+  rows: List<Text> = ["0,1,writ,A", "1,1,writ,A", "2,1,writ,A", "3,1,writ,A,0", "4,1,writ,A,,,B"]
+  expect faults([`"A"`, `"B"`], rows, `, "workload": {"slow_after": 0, "stop_after": 1}`)
+    == [(2, :too_far_ahead(200))]
+}
+
+test "a year that was assigned by the rules has no breaches" (court_seed: u64, seed: u64) {
+  docket = any_court(court_seed)
+  judges = plain.replay(docket, seed, 0)
+  honest = List.filled_by(judges.size, id => Case { ..docket.entries[id].case, judge: judges[id] })
+  expect find(Docket.new(docket.rules, honest)).is_empty()
+}
+
+test "a year has no breaches exactly when some replay gives it" {
+  // Every way of assigning three cases is tried.
+  [a, b, c] = [each("A", "B", "C", ""), each("A", "B", "C", ""), each("A", "B", "C", "")]
+  docket = court(
+    [`"A"`, `"B", "share": 50`, on_leave("C")],
+    ["0,1,writ,{a}", "1,10,writ,{b},0", "2,20,writ,{c}"],
+    `, "workload": {"slow_after": 1, "stop_after": 1}`,
+  )
+
+  logged = docket.entries.map(entry => entry.case.judge)
+  replays = List.filled_by(200, number => plain.replay(docket, 1, number))
+  expect find(docket).is_empty() == replays.has(logged)
+}
