@@ -44,7 +44,7 @@ pub fn compare(samples: [Sample]) -> List<Comparison> {
     outside = replays.size / 40
     Comparison {
       actual: samples[i][0],
-      expected: F64(replays.sum(count => Int(count))) / F64(replays.size),
+      expected: F64(replays.sum()) / F64(replays.size),
       low: replays[outside],
       high: replays[replays.size - 1 - outside],
       alone: chance,
