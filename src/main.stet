@@ -2,12 +2,15 @@
 import cli
 import io
 import system
+import ./audit { Audit }
 import ./case_log { Case }
 import ./counts_csv
 import ./docket { Docket }
 import ./lanes
 import ./plain
+import ./report
 import ./rules { Rules }
+import ./statistics { Chance, Level }
 import ./tally { Tally }
 
 // Reruns a court's assignment of cases, to see whether any judge's share is really unusual.
@@ -16,14 +19,19 @@ data Options {
   log: cli.File,              // its log of cases, in CSV
   replays: Replays = 10_000,  // how many times to replay the year
   seed: u64 = 1,              // the same seed gives the same replays
+  level: Level = 0.05,        // the accepted chance of calling any honest share unusual
   counts: Bool,               // print every replay's counts as CSV, in place of the report
   plain: Bool,                // use the slow, plain version, which gives the same counts
 }
+  // Otherwise even a rigged court would get a clean report.
+  where counts or Chance { as_odd: 1, runs: Int(replays) + 1 }.is_within(level),
+    "with so few replays, no share could be unusual at this level"
 
 Options is cli.Cli { rules as "RULES", log as "LOG" }
 
 type Replays = u32 where it >= 1
 
+const found_something: u8 = 1
 const bad_input: u8 = 2
 const lost_output: u8 = 3
 
@@ -60,9 +68,13 @@ fn run(options: Options) -> u8 {
   replays = replay_all(docket, options)
   if options.counts {
     io.with_stdout(add => counts_csv.write(docket.rules, Tally.actual(docket), replays, add))
+    return 0
   }
 
-  0
+  audit = Audit.of(docket, replays, options.level)
+  method = report.Method { replays: replays.size, seed: options.seed, level: options.level }
+  io.with_stdout(add => add(report.text(docket, audit, method)))
+  if audit.has_findings() { found_something } else { 0 }
 }
 
 fn report_error(exit_code: u8, message: Str) -> u8 {

@@ -1,0 +1,153 @@
+// The report that an auditor reads.
+import printf
+import unicode
+import ./audit { Audit, Share }
+import ./breaches { Fault }
+import ./case_log { Case }
+import ./docket { Docket }
+import ./rules { JudgeId, Rules, TypeId }
+import ./statistics { Chance, Level }
+
+// How the audit was run.
+pub data Method { replays: Int, seed: u64, level: Level }
+
+pub fn text(docket: Docket, audit: Audit, method: Method) -> Text {
+  var sections: List<Text> = [
+    summary(docket, method),
+    unusual_shares(docket.rules, audit, method.level),
+    breach_list(docket, audit),
+    cases_with_no_judge(docket),
+  ]
+
+  for _, shares in audit.shares.group_by(share => share.subject.case_type) {
+    sections.push(share_table(docket.rules, shares))
+  }
+
+  sections.join("\n")
+}
+
+fn summary(docket: Docket, method: Method) -> Text {
+  entries = docket.entries
+  evidence = entries.count(entry => entry.is_evidence())
+  related = entries.count(entry => entry.case.follows is not none)
+  counts = [
+    (evidence, "drawn by lot, and used as evidence"),
+    (related, "related to an earlier case, and set aside"),
+    (entries.size - evidence - related, "given to no eligible judge, and set aside"),
+  ]
+
+  section(
+    "Cases: {entries.size}. Replays: {method.replays}, with seed {method.seed}.",
+    counts.map(((count, label)) => ["{count}", "{label}"]),
+    [:right],
+  )
+}
+
+fn unusual_shares(rules: Rules, audit: Audit, level: Level) -> Text {
+  rows: List<List<Text>> = audit.shares.filter(share => share.is_unusual).map(share => {
+    found = share.comparison
+    direction = if F64(found.actual) > found.expected { "more" } else { "fewer" }
+    [
+      rules.judges[share.subject.judge].code,
+      type_name(rules, share.subject.case_type),
+      "{found.actual}, {direction} than the {found.expected.to_fixed(1)} expected",
+      "adjusted p = {p_value(found.adjusted)}",
+    ]
+  })
+
+  level_text = level.text().without_trailing_zeros()
+  section("Unusual shares: {rows.size} of {audit.shares.size}, at level {level_text}", rows)
+}
+
+fn breach_list(docket: Docket, audit: Audit) -> Text {
+  rows = audit.breaches.map(breach => {
+    case = docket.entries[breach.case].case
+    case_row(docket.rules, case, describe(docket.rules, case.judge, breach.fault))
+  })
+
+  section("Rule breaches: {rows.size}", rows)
+}
+
+fn describe(rules: Rules, judge: JudgeId?, fault: Fault) -> Text {
+  reason: Text = match fault {
+    :unassigned => "though a judge was eligible"
+    :ineligible(:recused) => "who was recused"
+    :ineligible(:on_leave) => "who was on leave"
+    :ineligible(:other_type) => "who doesn't hear this type"
+    :did_not_follow(bound) => "but had to follow its earlier case to {rules.judges[bound].code}"
+    :too_far_ahead(lead) =>
+      "whose lead of {lead / 100}.{(lead % 100).zero_pad(2)} was over the limit"
+  }
+
+  "{outcome(rules, judge)}, {reason}"
+}
+
+// These are the same in every replay.
+fn cases_with_no_judge(docket: Docket) -> Text {
+  rows = docket.entries.filter_map(entry => {
+    if not entry.eligible.is_empty() { return none }
+    case_row(docket.rules, entry.case, outcome(docket.rules, entry.case.judge))
+  })
+
+  section("Cases with no eligible judge: {rows.size}", rows)
+}
+
+fn outcome(rules: Rules, judge: JudgeId?) -> Text {
+  if judge is some(id) { "went to {rules.judges[id].code}" } else { "went to nobody" }
+}
+
+fn case_row(rules: Rules, case: Case, remark: Str) -> List<Text> {
+  [case.number, "{case.date}", rules.case_types[case.case_type].name, remark]
+}
+
+// The shares are all of one type.
+fn share_table(rules: Rules, shares: [Share]) -> Text {
+  var rows: List<List<Text>> = [
+    ["judge", "actual", "share", "expected", "share", "95% range", "p alone", "p adjusted"],
+  ]
+
+  for share in shares {
+    found = share.comparison
+    rows.push([
+      rules.judges[share.subject.judge].code,
+      "{found.actual}",
+      percentage(F64(found.actual), share.total),
+      found.expected.to_fixed(1),
+      percentage(found.expected, share.total),
+      "{found.low}-{found.high}",
+      p_value(found.alone),
+      p_value(found.adjusted),
+      if share.is_unusual { "unusual" } else { "" },
+    ])
+  }
+
+  name = printf.replace_control_chars(type_name(rules, shares[0].subject.case_type))
+  section("Shares of {name}: {shares[0].total} drawn", rows, [
+    :left,
+    :right,
+    :right,
+    :right,
+    :right,
+    :right,
+    :right,
+    :right,
+  ])
+}
+
+fn type_name(rules: Rules, case_type: TypeId?) -> Text {
+  if case_type is some(id) { rules.case_types[id].name } else { "all types" }
+}
+
+fn percentage(count: F64, total: Int) -> Text { "{(100.0 * count / F64(total)).to_fixed(1)}%" }
+
+// It's rounded up, so it's never zero, and it looks within the level only if it is.
+fn p_value(chance: Chance) -> Text {
+  units = (chance.as_odd * 10_000).ceil_div(chance.runs)
+  "{units / 10_000}.{(units % 10_000).zero_pad(4)}"
+}
+
+fn section(title: Str, rows: [List<Text>], alignments: [unicode.Align] = []) -> Text {
+  var out = "{title}\n"
+  for line in unicode.format_table(rows, alignments).lines() { out.add("  {line.trim_end()}\n") }
+  out
+}
