@@ -44,7 +44,14 @@ fn read_rules(file: cli.File) -> Rules {
 
 fn read_log(file: cli.File, court: Rules) -> List<Case> {
   source = io.read_text(file.path()) catch e { fail BadInput { message: e.unquoted() } }
-  case_log.parse(source, court) catch e { fail BadInput { message: "{file.text()}: {e}" } }
+  cases = case_log.parse(source, court) catch e { fail BadInput { message: "{file.text()}: {e}" } }
+
+  // A failed export mustn't get a clean report.
+  if cases.is_empty() {
+    fail BadInput { message: "{file.text()}: there are no cases" }
+  }
+
+  cases
 }
 
 fn read_docket(options: Options) -> Docket {

@@ -46,6 +46,8 @@ test "a bad log is refused, with the place and the reason" with scenarios {
     expect run_command("rules absent") == refusal("absent: no such file or folder")
     write_file("bad", two_cases.replace("A,1", "C,1"))
     expect run_command("rules bad") == refusal("bad: line 3: the rules have no judge C")
+    write_file("bad", each("", header))
+    expect run_command("rules bad") == refusal("bad: there are no cases")
   })
 }
 
@@ -104,5 +106,48 @@ test "a name can't put control characters on the terminal" with scenarios {
     write_file("log", "{header}\u{1b},2026-01-05,w\u{1b},,,\n2,2026-01-05,w\u{1b},B,,\n")
     result = run_command("rules log --replays 19")
     expect result.exit_code == 1 and not result.stdout.contains("\u{1b}")
+  })
+}
+
+// These use every field.
+const full_rules = """
+  \{"case_types":[\{"name":"w","weight":2,"pool":"p"},\{"name":"x"}],"judges":[\{"code":"B"},
+  \{"code":"A","share":50,"hears":["w"],"opening_balances":\{"p":1},
+  "leave":[\{"from":"2026-01-01","to":"2026-01-02","make_up":false}]}],
+  "workload":\{"slow_after":1,"stop_after":2},"related_cases_add_workload":true}
+  """
+
+const full_log = """
+  case,date,type,judge,follows,earlier_judge,recused
+  1,2026-01-01,w,B,,,
+  2,2026-01-03,w,A,1,,B
+  3,2026-01-04,x,B,0,A,
+  """
+
+// Changes one byte, or cuts the text there.
+fn damaged(text: Str, position: u16, new_byte: u8?) -> List<u8> {
+  var bytes = copy text.bytes
+  index = Int(position) % bytes.size
+  if new_byte is some(byte) { bytes[index] = byte } else { bytes.truncate(index) }
+  bytes
+}
+
+test "damaged input gets a whole report or a refusal" (in_log: Bool, position: u16, new_byte: u8?)
+    with scenarios {
+  with_tool(() => {
+    write_file("rules", full_rules)
+    write_file("log", full_log)
+    if in_log {
+      write_file("log", damaged(full_log, position, new_byte))
+    } else {
+      write_file("rules", damaged(full_rules, position, new_byte))
+    }
+
+    result = run_command("rules log --replays 19")
+    if result.stdout.is_empty() {
+      expect result.exit_code == 2 and result.stderr.starts_with("lottery: ")
+    } else {
+      expect result.exit_code <= 1 and result.stderr.is_empty()
+    }
   })
 }

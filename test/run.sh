@@ -20,9 +20,9 @@ expect_text() {
 
 example="$(dirname "$0")/../example"
 
-echo case,date,type,judge,follows,recused > log
+printf 'case,date,type,judge,follows,recused\n1,2026-01-05,appeal,J1,,J2 J3 J4 J5 J6\n' > log
 expect_exit 0 "$PROGRAM" "$example/rules.json" log --counts
-expect_text out '9999,appeal,0,0,0,0,0,0'
+expect_text out '9999,appeal,1,0,0,0,0,0'
 
 expect_exit 2 "$PROGRAM" missing log
 expect_text err 'no such file or folder'
