@@ -34,6 +34,10 @@ pub fn tallies(docket: Docket, seed: u64, replays: Size) -> List<Tally>? {
 
   var all = List<Tally>()
   for batch in take batches { all.append(batch) }
+
+  // The lanes aren't proved, so each replay is checked for a case that was lost or given twice.
+  due = Tally.of(docket, docket.entries.map(entry => entry.eligible.first())).totals()
+  if all.any(tally => tally.totals() != due) { panic("a replay's counts don't add up") }
   all
 }
 

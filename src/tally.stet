@@ -40,6 +40,11 @@ pub fn Tally.actual(docket: Docket) -> Tally {
   Tally.of(docket, docket.entries.map(entry => entry.case.judge))
 }
 
+// The number of cases of each type that are evidence, and then of those that are set aside.
+pub fn Tally.totals(self) -> List<Int> {
+  @evidence.map(counts => counts.sum()) + [@set_aside.sum()]
+}
+
 // Counts among the first `end` cases.
 spec fn evidence_count(
   docket: Docket,
