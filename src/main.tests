@@ -132,6 +132,15 @@ fn damaged(text: Str, position: u16, new_byte: u8?) -> List<u8> {
   bytes
 }
 
+fn expect_report_or_refusal() {
+  result = run_command("rules log --replays 19")
+  if result.stdout.is_empty() {
+    expect result.exit_code == 2 and result.stderr.starts_with("lottery: ")
+  } else {
+    expect result.exit_code <= 1 and result.stderr.is_empty()
+  }
+}
+
 test "damaged input gets a whole report or a refusal" (in_log: Bool, position: u16, new_byte: u8?)
     with scenarios {
   with_tool(() => {
@@ -143,11 +152,22 @@ test "damaged input gets a whole report or a refusal" (in_log: Bool, position: u
       write_file("rules", damaged(full_rules, position, new_byte))
     }
 
-    result = run_command("rules log --replays 19")
-    if result.stdout.is_empty() {
-      expect result.exit_code == 2 and result.stderr.starts_with("lottery: ")
-    } else {
-      expect result.exit_code <= 1 and result.stderr.is_empty()
+    expect_report_or_refusal()
+  })
+}
+
+// Random damage is nearly always refused, so this reaches the code behind the readers.
+test "so do rules with any one digit changed" with scenarios {
+  with_tool(() => {
+    write_file("log", full_log)
+    write_file("rules", full_rules)
+    expect run_command("rules log --replays 19").exit_code == 0
+    for position, byte in full_rules.bytes {
+      if not byte.is_digit() { continue }
+      for digit in "09".bytes {
+        write_file("rules", damaged(full_rules, u16(position), digit))
+        expect_report_or_refusal()
+      }
     }
   })
 }
