@@ -24,9 +24,15 @@ pub fn replay(docket: Docket, seed: u64, number: Size) -> List<JudgeId?> {
     }
   }
 
+  // A related case goes to its earlier case's judge in this replay, if that judge is eligible.
+  claim every id in 0..result.size { follows_if_it_can(docket, result, id) }
+
   var dice = Dice.for_replay(seed, number), balances = Balances.opening(docket.rules)
   var judges = List<JudgeId?>()
-  for entry in docket.entries {
+  for id, entry in docket.entries {
+    invariant judges.size == id
+    invariant every done in 0..id { follows_if_it_can(docket, judges, done) }
+
     balances.add_credits(entry.credits)
     roll = dice.roll()  // Every case uses one, so that replays in different lanes stay in step.
     judge = entry.bound_judge(judges) else balances.draw(docket.rules, entry, roll)
@@ -35,4 +41,20 @@ pub fn replay(docket: Docket, seed: u64, number: Size) -> List<JudgeId?> {
   }
 
   judges
+}
+
+spec fn follows_if_it_can(docket: Docket, judges: [JudgeId?], id: Int) -> Bool {
+  if not (0 <= id < judges.size and id < docket.entries.size) { return false }
+  case = docket.entries[id].case
+  earlier_judge = match case.follows {
+    none => none
+    some(:in_log(earlier)) => if earlier < id { judges[earlier] } else { return false }
+    some(:before_log(judge)) => some(judge)
+  }
+
+  if earlier_judge is some(judge) and is_eligible(docket.rules, case, judge) {
+    judges[id] == judge
+  } else {
+    true
+  }
 }

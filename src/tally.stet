@@ -10,6 +10,8 @@ pub fn Tally.of(docket: Docket, judges: [JudgeId?]) -> Tally {
   require judges.size == docket.entries.size
 
   // A count is exactly the independent cases of that type that went to that judge.
+  claim result.evidence.size == docket.rules.case_types.size
+  claim every counts in result.evidence { counts.size == docket.rules.judges.size }
   claim every case_type, counts in result.evidence {
     every judge, count in counts {
       count == evidence_count(docket, judges, case_type, judge, judges.size)
