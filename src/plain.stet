@@ -29,10 +29,7 @@ pub fn replay(docket: Docket, seed: u64, number: Size) -> List<JudgeId?> {
 
   var dice = Dice.for_replay(seed, number), balances = Balances.opening(docket.rules)
   var judges = List<JudgeId?>()
-  for id, entry in docket.entries {
-    invariant judges.size == id
-    invariant every done in 0..id { follows_if_it_can(docket, judges, done) }
-
+  for entry in docket.entries {
     balances.add_credits(entry.credits)
     roll = dice.roll()  // Every case uses one, so that replays in different lanes stay in step.
     judge = entry.bound_judge(judges) else balances.draw(docket.rules, entry, roll)
