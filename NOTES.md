@@ -19,3 +19,22 @@
    is called unusual is no more than the stated level.
 5. Every outright breach is listed, and nothing that the rules allow is listed as one.
 6. A mistake in the rules or the log is refused, and never guessed at.
+
+## Other rules
+- The log's dates can't go backward, it needs at least one case, and a judge or a type that isn't in
+  the rules is an error and not a breach. So is an unknown field in the rules.
+- A related case follows the case that it names, and not the first of their family. If that case had
+  no judge, it's drawn, and still isn't evidence.
+- A case is listed as one breach at most. Recusal comes first, then leave, then type, then not
+  following, and then too large a lead.
+- A breach is judged by the log's own balances, which include the earlier breaches. A case that's set
+  aside is still assigned in each replay, and adds workload there.
+- A case with no eligible judge is listed, but is a breach only if the log gave it to someone.
+- Where leaves overlap, a day is credited if any of them needn't be made up.
+- A share is compared only if the judge hears that type and some case of it is evidence. The shares
+  of all types together are compared too, unless there's only one type.
+- A p-value counts the actual year as one of the replays, and is rounded up, so it's never 0.
+- Too few replays to reach the level are refused, except with `--counts`, which gives no verdict and
+  exits with 0.
+- Replays are numbered from 0, and asking for more doesn't change the earlier ones. Reordering the
+  judges in the rules gives different replays.

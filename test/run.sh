@@ -18,11 +18,19 @@ expect_text() {
   grep -qF -- "$2" "$1" || { echo "expected '$2' in $1, but got: $(cat "$1")"; exit 1; }
 }
 
-example="$(dirname "$0")/../example"
+project="$(dirname "$0")/.."
 
-printf 'case,date,type,judge,follows,recused\n1,2026-01-05,appeal,J1,,J2 J3 J4 J5 J6\n' > log
-expect_exit 0 "$PROGRAM" "$example/rules.json" log --counts
-expect_text out '9999,appeal,1,0,0,0,0,0'
+# The report starts as README.md shows it, and the plain version's is the same.
+expect_exit 1 "$PROGRAM" "$project/example/rules.json" "$project/example/log.csv"
+sed -n '/^    Cases: /,/went to nobody/{s/^    //;p;}' "$project/README.md" > expected
+head -n 17 out | diff expected -
+mv out report
+expect_exit 1 "$PROGRAM" "$project/example/rules.json" "$project/example/log.csv" --plain
+diff report out
+
+code=0
+"$PROGRAM" "$project/example/rules.json" "$project/example/log.csv" > /dev/full 2> err || code=$?
+[ "$code" = 3 ] || { echo "lost output gave exit code $code: $(cat err)"; exit 1; }
 
 expect_exit 2 "$PROGRAM" missing log
 expect_text err 'no such file or folder'
