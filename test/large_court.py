@@ -1,23 +1,39 @@
 #!/usr/bin/env python3
-"""Audits a year the size of the Superior Court of Justice's: 33 judges and 500,000 cases."""
+"""Audits a national high court's year: 500,000 cases of 30 types, and 33 judges in three sections."""
 import os
+import random
 import subprocess
 import time
 
 import model
 
-types = [{"name": f"t{n}", "weight": 1 + n % 4} for n in range(18)]
+rng = random.Random(5)
+
+
+def leave(half_year):
+    start = 182 * half_year + rng.randrange(154)
+    end = start + rng.randint(13, 27)
+    return {"from": model.day(start), "to": model.day(end), "make_up": rng.random() < 0.33}
+
+
+types = [
+    {"name": f"t{n}", "weight": rng.randint(1, 3), "pool": ["main", "urgent"][n % 2]}
+    for n in range(30)
+]
 judges = [
     {
         "code": f"J{n}",
-        "share": 50 if n % 11 == 0 else 100,
-        "hears": [it["name"] for i, it in enumerate(types) if i == 0 or i % 3 == n % 3],
-        "leave": [{"from": model.day(10 * n), "to": model.day(10 * n + 29)}],
+        "share": 50 if n % 8 == 3 else 100,
+        "hears": [it["name"] for i, it in enumerate(types) if i == 0 or i % 3 == n // 11],
+        "leave": [leave(0), leave(1)],
     }
     for n in range(33)
 ]
 rules = {"case_types": types, "judges": judges, "workload": {"slow_after": 10, "stop_after": 50}}
-model.save(rules, model.invent_log(rules, 500_000, 1))
+
+# The nth type is 1/n as common as the first, which every judge hears.
+mix = [it for n, it in enumerate(types) for _ in range(300 // (n + 1))]
+model.save(rules, model.invent_log(rules, 500_000, 1, recusals=0.03, mix=mix))
 
 
 def run(*options):
@@ -29,5 +45,5 @@ def run(*options):
     return result.stdout
 
 
-assert "\nRule breaches: 0\n" in run("--replays=10000")
-assert run("--replays=70", "--counts") == run("--replays=70", "--counts", "--plain")
+assert "\nRule breaches: 0\n" in run("--replays=20000")
+assert run("--replays=140", "--counts") == run("--replays=140", "--counts", "--plain")

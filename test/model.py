@@ -96,15 +96,18 @@ def day(number):
     return str(datetime.date(2026, 1, 1) + datetime.timedelta(number))
 
 
-def invent_log(rules, size, seed, related=0.15, recusals=0.05, **options):
-    """Returns a year of cases, assigned by the rules with Python's own random numbers."""
+def invent_log(rules, size, seed, related=0.15, recusals=0.05, mix=None, **options):
+    """Returns a year of cases, assigned by the rules with Python's own random numbers.
+
+    Each case's type is chosen from `mix`, which may repeat a type to make it more common.
+    """
     rng = random.Random(seed)
     codes = [it["code"] for it in rules["judges"]]
     cases = []
     for n in range(size):
         case = dict.fromkeys(COLUMNS, "")
         case.update(case=f"26-{n + 1}", date=day(n * 365 // size))
-        case["type"] = rng.choice(rules["case_types"])["name"]
+        case["type"] = rng.choice(mix or rules["case_types"])["name"]
         if rng.random() < related:
             if cases and rng.random() < 0.8:
                 earlier = rng.choice(cases)
