@@ -1,5 +1,6 @@
 // All that an audit finds.
 import ./breaches { Breach }
+import ./counts { Counts }
 import ./docket { Docket }
 import ./rules { JudgeId, Rules, TypeId }
 import ./statistics { Comparison, Level, Sample }
@@ -13,7 +14,7 @@ pub data Share { subject: Subject, total: Int, comparison: Comparison, is_unusua
 
 pub data Audit { actual: Tally, shares: List<Share>, breaches: List<Breach> }
 
-pub fn Audit.of(docket: Docket, replays: [Tally], level: Level) -> Audit {
+pub fn Audit.of(docket: Docket, replays: Counts, level: Level) -> Audit {
   require replays.size > 0
 
   actual = Tally.actual(docket)
@@ -50,9 +51,15 @@ fn all_subjects(rules: Rules) -> List<Subject> {
   subjects
 }
 
-fn sample_of(subject: Subject, actual: Tally, replays: [Tally]) -> Sample {
-  var counts: List<u32> = [count_in(actual, subject)]
-  for tally in replays { counts.push(count_in(tally, subject)) }
+fn sample_of(subject: Subject, actual: Tally, replays: Counts) -> Sample {
+  var counts = List.filled(replays.size + 1, u32(0))
+  counts[0] = count_in(actual, subject)
+  for id in 0..actual.evidence.size {
+    if (subject.case_type else id) == id {
+      replays.add_evidence(id, subject.judge, edit counts[1..])
+    }
+  }
+
   counts
 }
 

@@ -3,7 +3,7 @@ import ./plain
 
 fn audit_of(judges: [Text], rows: [Text]) -> Audit {
   docket = court(judges, rows)
-  Audit.of(docket, plain.tallies(docket, 1, 99), 0.05)
+  Audit.of(docket, Counts.of(docket.rules, plain.tallies(docket, 1, 99)), 0.05)
 }
 
 fn unusual(audit: Audit) -> List<(TypeId?, JudgeId)> {

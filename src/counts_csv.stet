@@ -1,11 +1,12 @@
 // Every count as CSV, for auditors who want to do their own sums.
 import csv
+import ./counts { Counts }
 import ./rules { Rules }
 import ./tally { Tally }
 
 // There's a column for each judge, and a row for each type of case in the log and in each replay. A
 // row with no type has the cases that were set aside.
-pub fn write<E>(rules: Rules, actual: Tally, replays: [Tally], add: fn([u8]) fails E) {
+pub fn write<E>(rules: Rules, actual: Tally, replays: Counts, add: fn([u8]) fails E) {
   var out = csv.Writer.for_people(',', line_ending: :lf)
   out.write_cell("replay")
   out.write_cell("type")
@@ -14,10 +15,12 @@ pub fn write<E>(rules: Rules, actual: Tally, replays: [Tally], add: fn([u8]) fai
 
   write_tally(edit out, rules, "actual", actual)
   add(out.take_text())
-  for number, tally in replays {
+  var number = 0
+  replays.each_tally(tally => {
     write_tally(edit out, rules, "{number}", tally)
     add(out.take_text())
-  }
+    number += 1
+  })
 }
 
 fn write_tally(edit out: csv.Writer, rules: Rules, name: Str, tally: Tally) {

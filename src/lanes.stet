@@ -5,10 +5,10 @@
 // `Script.of` has checked that no balance or total of tickets can overflow. The sums here use the
 // wrapping operators only because a guard on each would cost more than the sum.
 import parallel
+import ./counts { Batch, Counts, Layout }
 import ./dice { Dice }
 import ./docket { Docket }
 import ./plain
-import ./rules { Rules }
 import ./script { Script, Seat, row }
 import ./tally { Tally }
 
@@ -20,34 +20,37 @@ type Row = [u32; width]
 const nobody = u32.max_value()
 
 // Returns none if the court's numbers are too large for the lanes.
-pub fn tallies(docket: Docket, seed: u64, replays: Size) -> List<Tally>? {
-  tested claim if result is some(fast) { fast == plain.tallies(docket, seed, replays) }
+pub fn replay(docket: Docket, seed: u64, replays: Size) -> Counts? {
+  tested claim if result is some(fast) { fast.tallies() == plain.tallies(docket, seed, replays) }
 
   script = try Script.of(docket)
   rules = docket.rules
+  layout = Layout.of(rules)
+  due = Tally.of(docket, docket.entries.map(entry => entry.eligible.first())).totals()
   batches = parallel.filled_by(replays.ceil_div(width), batch => {
     first = batch * width
     var counts = List.filled(row(rules, rules.case_types.size + 1, 0), [u32(0); width])
     replay_batch(script, rules.judges.size, DiceRows.new(seed, first), edit counts)
-    List.filled_by(min(width, replays - first), lane => tally_of(rules, counts, lane))
+    var cells = List<Row>()
+    for id, group in layout.groups {
+      for judge in group.judges { cells.push(counts[row(rules, id, judge)]) }
+    }
+
+    check_totals(layout, cells, due)
+    Batch.pack(cells, min(width, replays - first))
   })
 
-  var all = List<Tally>()
-  for batch in take batches { all.append(batch) }
-
-  // The lanes aren't proved, so each replay is checked for a case that was lost or given twice.
-  due = Tally.of(docket, docket.entries.map(entry => entry.eligible.first())).totals()
-  if all.any(tally => tally.totals() != due) { panic("a replay's counts don't add up") }
-  all
+  Counts.new(layout, batches)
 }
 
-fn tally_of(rules: Rules, counts: [Row], lane: Size) -> Tally {
-  var groups = List.filled_by(rules.case_types.size + 1, group => {
-    List.filled_by(rules.judges.size, judge => counts[row(rules, group, judge)][lane])
-  })
-
-  set_aside = groups.remove(rules.case_types.size)
-  Tally { evidence: groups, set_aside }
+// The lanes aren't proved, so each replay is checked for a case that was lost or given twice.
+fn check_totals(layout: Layout, cells: [Row], due: [Int]) {
+  for id, group in layout.groups {
+    rows = cells[group.first_cell..][..group.judges.size]
+    for k in 0..width {
+      if rows.sum(counts => counts[k]) != due[id] { panic("a replay's counts don't add up") }
+    }
+  }
 }
 
 type DiceRows { a: Row, b: Row, c: Row, d: Row }

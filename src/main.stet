@@ -4,6 +4,7 @@ import io
 import system
 import ./audit { Audit }
 import ./case_log { Case }
+import ./counts { Counts }
 import ./counts_csv
 import ./docket { Docket }
 import ./lanes
@@ -60,13 +61,13 @@ fn read_docket(options: Options) -> Docket {
   Docket.new(court, cases)
 }
 
-fn replay_all(docket: Docket, options: Options) -> List<Tally> {
+fn replay_all(docket: Docket, options: Options) -> Counts {
   if not options.plain {
-    if lanes.tallies(docket, options.seed, options.replays) is some(tallies) { return tallies }
+    if lanes.replay(docket, options.seed, options.replays) is some(counts) { return counts }
     Log.line("lottery: the points are too large for the fast version, so this will take longer")
   }
 
-  plain.tallies(docket, options.seed, options.replays)
+  Counts.of(docket.rules, plain.tallies(docket, options.seed, options.replays))
 }
 
 // Returns the exit code.
