@@ -19,7 +19,11 @@ pub fn Audit.of(docket: Docket, replays: Counts, level: Level) -> Audit {
 
   actual = Tally.actual(docket)
   subjects = all_subjects(docket.rules).filter(subject => total_in(actual, subject) > 0)
-  comparisons = statistics.compare(subjects.map(subject => sample_of(subject, actual, replays)))
+  comparisons = statistics.compare(
+    subjects.size,
+    replays.size + 1,
+    i => sample_of(subjects[i], actual, replays),
+  )
   shares = List.filled_by(subjects.size, i => Share {
     subject: subjects[i],
     total: total_in(actual, subjects[i]),

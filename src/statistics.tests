@@ -1,13 +1,17 @@
 import random
 
+fn compare_all(samples: [Sample]) -> List<Comparison> {
+  compare(samples.size, samples.first()?.size else 0, i => samples[i])
+}
+
 fn as_odd(samples: [Sample]) -> List<(Int, Int)> {
-  compare(samples).map(it => (it.alone.as_odd, it.adjusted.as_odd))
+  compare_all(samples).map(it => (it.alone.as_odd, it.adjusted.as_odd))
 }
 
 test "a count is summed up by the replays alone" {
   var counts: List<u32> = [500]
   counts.append(List.filled_by(80, n => u32(80 - n)))
-  [result] = compare([counts])[..] else panic("there's one sample")
+  [result] = compare_all([counts])[..] else panic("there's one sample")
   expect (result.actual, result.expected, result.low, result.high) == (500, 40.5, 3, 78)
   expect result.adjusted == Chance { as_odd: 1, runs: 81 }
 }
@@ -28,7 +32,7 @@ test "a glaring count stands out among more comparisons than there are replays" 
   var rng = random.new(1)
   var samples = List<Sample>.filled_by(200, _ => List.filled_by(50, _ => u32(rng.below(100))))
   samples[7][0] = 400
-  expect compare(samples)[7].adjusted.as_odd == 1
+  expect compare_all(samples)[7].adjusted.as_odd == 1
 }
 
 test "a chance is within a level that it equals" {
@@ -50,10 +54,80 @@ test "of all runs, no more than the level would be accused" (seed: u64, level: L
   for run in 0..runs {
     var swapped = copy samples
     for edit sample in swapped { sample.swap(0, run) }
-    results = compare(swapped)
+    results = compare_all(swapped)
     expect results.all(it => 1 <= it.alone.as_odd <= it.adjusted.as_odd <= runs)
     accused += Int(results.any(it => it.adjusted.is_within(level)))
   }
 
   expect accused * 10_000 <= level.units * runs
+}
+
+test "the comparisons are the plain version's" (seed: u64) {
+  var rng = random.new(seed)
+  runs = rng.between(2, 130)
+  samples = List<Sample>.filled_by(rng.below(20), _ => {
+    (lowest, spread) = (rng.below(1000), rng.between(1, 30))
+    List.filled_by(runs, _ => u32(lowest + rng.below(1 + rng.below(spread))))
+  })
+
+  expect compare_all(samples) == plain_compare(samples)
+}
+
+// The plain version, which keeps every sample and sorts it.
+fn plain_compare(samples: [Sample]) -> List<Comparison> {
+  require every sample in samples { sample.size == samples[0].size }
+
+  first = samples.first() else return []
+  var oddest = List.filled(first.size, Int.min_value())
+  var alone = List<(Int, Chance)>()
+  for sample in samples {
+    scores = plain_oddness(sample)
+    for run, score in scores { oddest[run] = max(oddest[run], score) }
+    alone.push((scores[0], chance_of(scores[0], scores)))
+  }
+
+  List.filled_by(samples.size, i => {
+    (score, chance) = alone[i]
+    var replays = copy samples[i][1..]
+    replays.sort_by_int(count => count)
+    outside = replays.size / 40
+    Comparison {
+      actual: samples[i][0],
+      expected: F64(replays.sum()) / F64(replays.size),
+      low: replays[outside],
+      high: replays[replays.size - 1 - outside],
+      alone: chance,
+      adjusted: chance_of(score, oddest),
+    }
+  })
+}
+
+fn chance_of(score: Int, scores: [Int]) -> Chance {
+  Chance { as_odd: scores.count(other => other >= score), runs: scores.size }
+}
+
+fn plain_oddness(counts: Sample) -> List<Int> {
+  lowest = counts.min() else panic("a sample isn't empty")
+  highest = counts.max() else panic("a sample isn't empty")
+  var histogram = List.filled(Int(highest - lowest) + 1, 0)
+  for count in counts { histogram[count - lowest] += 1 }
+
+  // These come from the histogram, so their rounding doesn't depend on the order of the runs.
+  runs = counts.size
+  var sum = 0.0, squares = 0.0
+  for value, times in histogram { sum += F64(times) * F64(value) }
+  mean = sum / F64(runs)
+  for value, times in histogram { squares += F64(times) * (F64(value) - mean).powi(2) }
+  deviation = (squares / F64(runs)).sqrt()
+
+  var scores = List<Int>(), below = 0
+  for value, times in histogram {
+    as_far_out = min(below + times, runs - below)
+    distance = if lowest == highest { 0.0 } else { (F64(value) - mean).abs() / deviation }
+    thousandths = (1000.0 * distance).to_int(0, tie_range - 1) else panic("see tie_range")
+    scores.push(thousandths - as_far_out * tie_range)
+    below += times
+  }
+
+  counts.map(count => scores[count - lowest])
 }
