@@ -1,6 +1,6 @@
 // Finds the assignments in the log that no draw could have made. These need no statistics.
 import ./case_log { CaseId }
-import ./docket { Docket, Entry, Obstacle, is_eligible, obstacle }
+import ./docket { Docket, Entry, Obstacle, may_take, obstacle }
 import ./lottery { Balances, tickets }
 import ./rules { JudgeId, Rules }
 
@@ -16,21 +16,22 @@ pub type Fault =
 // court then stood.
 pub fn find(docket: Docket) -> List<Breach> {
   // A case that went to an ineligible judge is always listed.
-  claim every id, entry in docket.entries {
-    if entry.case.judge is some(judge) and not is_eligible(docket.rules, entry.case, judge) {
+  claim every id, case in docket.log.cases {
+    if case.judge is some(judge) and not may_take(docket, case, judge) {
       result.any(breach => breach.case == id)
     }
   }
 
-  judges = docket.entries.map(entry => entry.case.judge)
   var balances = Balances.opening(docket.rules), breaches = List<Breach>()
-  for id, entry in docket.entries {
-    balances.add_credits(entry.credits)
-    if fault_in(docket.rules, entry, entry.bound_judge(judges), balances) is some(fault) {
+  for id in 0..docket.size() {
+    entry = docket.entry(id)
+    balances.pay_credits(docket.credits, entry.filing.date)
+    bound = entry.bound_judge(earlier => docket.log.cases[earlier].judge)
+    if fault_in(docket.rules, entry, bound, balances) is some(fault) {
       breaches.push(Breach { case: id, fault })
     }
 
-    if entry.case.judge is some(judge) { balances.add_case(docket.rules, entry.case, judge) }
+    if entry.case.judge is some(judge) { balances.add_case(docket.rules, entry, judge) }
   }
 
   breaches
@@ -39,13 +40,15 @@ pub fn find(docket: Docket) -> List<Breach> {
 // Returns the first thing that's wrong with the case's assignment.
 fn fault_in(rules: Rules, entry: Entry, bound: JudgeId?, balances: Balances) -> Fault? {
   judge = entry.case.judge else return if entry.eligible.is_empty() { none } else { :unassigned }
-  if obstacle(rules, entry.case, judge) is some(reason) { return :ineligible(reason) }
+  if not entry.eligible.has(judge) {
+    return :ineligible(obstacle(rules, entry.filing, judge) else panic("that judge is ineligible"))
+  }
+
   if bound is some(other) {
     return if other == judge { none } else { :did_not_follow(other) }
   }
 
-  seat = entry.eligible.find(judge) else panic("a judge with no obstacle is eligible")
-  lead = balances.leads(rules, entry)[seat]
+  lead = balances.lead(rules, entry, judge)
   if tickets(rules.workload, rules.judges[judge].share, lead) == 0 {
     :too_far_ahead(lead)
   } else {

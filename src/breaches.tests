@@ -1,4 +1,3 @@
-import ./case_log { Case }
 import ./courts { any_court, court, on_leave }
 import ./plain
 
@@ -33,7 +32,8 @@ test "a judge who's past the limit can't be drawn, but still gets related cases"
 test "a year that was assigned by the rules has no breaches" (court_seed: u64, seed: u64) {
   docket = any_court(court_seed)
   judges = plain.replay(docket, seed, 0)
-  honest = List.filled_by(judges.size, id => Case { ..docket.entries[id].case, judge: judges[id] })
+  var honest = docket.log
+  for id, edit case in honest.cases { case.judge = judges[id].map(judge => u32(judge)) }
   expect find(Docket.new(docket.rules, honest)).is_empty()
 }
 
@@ -46,7 +46,7 @@ test "a year has no breaches exactly when some replay gives it" {
     `, "workload": {"slow_after": 1, "stop_after": 1}`,
   )
 
-  logged = docket.entries.map(entry => entry.case.judge)
+  logged = List<JudgeId?>.filled_by(3, id => docket.log.cases[id].judge)
   replays = List.filled_by(200, number => plain.replay(docket, 1, number))
   expect find(docket).is_empty() == replays.has(logged)
 }

@@ -6,23 +6,24 @@ import ./rules { JudgeId, Rules, TypeId }
 // A position in the log.
 pub type CaseId = Size
 
-pub data Case {
-  number: Text,
-  date: Date,
-  case_type: TypeId,
-  judge: JudgeId?,
-  follows: Link?,
-  recused: List<JudgeId>,
-}
+// A position in some list, as a case stores it. The value that's left out stands for none.
+pub type Position = u32 where it < u32.max_value()
+
+// `numbers` has each case's number.
+pub data CaseLog { cases: List<Case> = [], filings: List<Filing> = [], numbers: List<Text> = [] }
+
+pub data Case { filing: Position, judge: Position?, follows: Link? }
+
+// All that decides who may take a case. The cases that agree in it share one, and the filings are
+// in the order of their dates.
+pub data Filing { date: Date, case_type: TypeId, recused: List<JudgeId> }
 
 // The earlier case that a related one must follow. If it's from before the log begins, all that's
 // known of it is its judge.
-pub type Link = in_log(CaseId) | before_log(JudgeId)
+pub type Link = in_log(case: Position) | before_log(judge: Position)
 
-// The workload that the case adds, in hundredths of a point.
-pub fn Case.weight(self, rules: Rules) -> Int {
-  is_free = @follows is not none and not rules.related_cases_add_workload
-  if is_free { 0 } else { rules.case_types[@case_type].weight.units }
+pub fn Case.adds_workload(self, rules: Rules) -> Bool {
+  @follows is none or rules.related_cases_add_workload
 }
 
 // An empty cell is none.
@@ -73,7 +74,7 @@ LogError is Shown {
 
 // Reads a log from CSV. The columns `follows` and `recused` have to be there even if they're empty,
 // or a misspelled header would turn related cases into evidence.
-pub fn parse(source: Str, rules: Rules) -> List<Case> {
+pub fn parse(source: Str, rules: Rules) -> CaseLog {
   options = csv.RecordOptions { allow_missing: ["earlier_judge"], trim_cells: true }
   var reader = csv.named_reader(source, csv.guess_separator(source)), log = PartialLog {}
   while reader.next() {
@@ -81,33 +82,39 @@ pub fn parse(source: Str, rules: Rules) -> List<Case> {
     log.add(row, rules) catch problem { fail LogError { line: reader.line, problem } }
   }
 
-  take log.cases
+  take log.log
 }
 
 type PartialLog {
-  cases: List<Case> = [],
-  ids: Map<Text, CaseId> = Map(),
+  log: CaseLog = CaseLog {},
+  ids: Map<Text, Position> = Map(),
   numbers_before_log: Set<Text> = Set(),
+  todays_filings: Map<(TypeId, List<JudgeId>), Position> = Map(),
 }
 
 fn PartialLog.add(edit self, row: Row, rules: Rules) {
   number = row.number
   if number.is_empty() { fail Problem.no_number }
   if @ids.has(number) { fail Problem.repeated_case(number) }
-  if @cases.last() is some(previous) and row.date < previous.date { fail Problem.out_of_order }
+  if @log.filings.last() is some(previous) {
+    if row.date < previous.date { fail Problem.out_of_order }
+    if row.date > previous.date { @todays_filings.clear() }
+  }
 
   follows = @link(row, rules)
   if @numbers_before_log.has(number) { fail Problem.followed_too_soon(number) }
 
-  @ids[number] = @cases.size
-  @cases.push(Case {
-    number,
-    date: row.date,
-    case_type: rules.find_type(row.case_type) else fail Problem.unknown_type(row.case_type),
-    judge: row.judge.map(code => judge_id(rules, code)),
-    follows,
-    recused: (row.recused else "").words().map(code => judge_id(rules, code)),
-  })
+  case_type = rules.find_type(row.case_type) else fail Problem.unknown_type(row.case_type)
+  judge = row.judge.map(code => u32(judge_id(rules, code)))
+  recused = (row.recused else "").words().map(code => judge_id(rules, code))
+  filing = @todays_filings.get_or_insert((case_type, recused), u32(@log.filings.size))
+  if filing == @log.filings.size {
+    @log.filings.push(Filing { date: row.date, case_type, recused })
+  }
+
+  @ids[number] = u32(@log.cases.size)
+  @log.numbers.push(number)
+  @log.cases.push(Case { filing, judge, follows })
 }
 
 fn PartialLog.link(edit self, row: Row, rules: Rules) -> Link? {
@@ -126,7 +133,7 @@ fn PartialLog.link(edit self, row: Row, rules: Rules) -> Link? {
 
   code = row.earlier_judge else fail Problem.unknown_earlier_case(number)
   @numbers_before_log.add(number)
-  :before_log(judge_id(rules, code))
+  :before_log(u32(judge_id(rules, code)))
 }
 
 fn judge_id(rules: Rules, code: Str) -> JudgeId {

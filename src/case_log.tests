@@ -7,12 +7,20 @@ fn court() -> Rules {
 }
 
 // Reads a row that comes after case 1.
-fn second_case(row: Str) -> Case { parse("{header}1,2026-01-05,writ,A,,,\n{row}\n", court())[1] }
+fn with_second(row: Str) -> CaseLog { parse("{header}1,2026-01-05,writ,A,,,\n{row}\n", court()) }
+fn second_case(row: Str) -> Case { with_second(row).cases[1] }
 
 test "a row's names become positions" {
-  case = second_case("2, 2026-01-05, writ, B, , , B  A")
-  expect case.number == "2" and case.judge == 1 and case.follows is none and case.recused == [1, 0]
+  log = with_second("2, 2026-01-05, writ, B, , , B  A")
+  case = log.cases[1]
+  expect log.numbers[1] == "2" and case.judge == 1 and case.follows is none
+  expect log.filings[case.filing].recused == [1, 0]
   expect second_case("2,2026-01-05,writ,,,,").judge is none
+}
+
+test "cases share a filing if they have the same date, type and recusals" {
+  expect second_case("2,2026-01-05,writ,B,1,,").filing == 0
+  expect second_case(each("2,2026-01-06,writ,A,,,", "2,2026-01-05,writ,A,,,B")).filing == 1
 }
 
 test "a related case follows one in the log, or a judge from before it" {
@@ -22,7 +30,8 @@ test "a related case follows one in the log, or a judge from before it" {
 
 test "a spreadsheet's export is read" {
   source = "\u{feff}note;date;case;type;judge;follows;recused\r\nx,y;2026-01-05;7;writ;B;;\r\n"
-  expect parse(source, court()).map(case => (case.number, case.judge)) == [("7", 1)]
+  log = parse(source, court())
+  expect log.numbers[0] == "7" and log.cases.map(case => case.judge) == [1]
 }
 
 fn problem_with(row: Str) -> Problem? {

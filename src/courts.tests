@@ -1,7 +1,7 @@
 // Courts for the other tests.
 import random
 import time { Date }
-import ./case_log { Case }
+import ./case_log { Case, CaseLog, Filing }
 import ./docket { Docket }
 import ./rules { CaseType, Judge, Leave, Points, Rules, Workload }
 
@@ -48,20 +48,27 @@ pub fn any_court(seed: u64) -> Docket {
     related_cases_add_workload: rng.chance(0.7),
   }
 
-  cases = List.filled_by(rng.below(30), id => Case {
-    number: "{id}",
-    date: day(id),
-    case_type: rng.below(type_count),
-    judge: if rng.chance(0.9) { rng.below(judge_count) } else { none },
-    follows: match rng.below(6) {
-      0 => :before_log(rng.below(judge_count))
-      1 | 2 if id > 0 => :in_log(rng.below(id))
-      else => none
-    },
-    recused: List.filled_by(rng.below(3) / 2, _ => rng.below(judge_count)),
-  })
+  var log = CaseLog {}
+  for id in 0..rng.below(30) {
+    log.numbers.push("{id}")
+    log.filings.push(Filing {
+      date: day(id),
+      case_type: rng.below(type_count),
+      recused: List.filled_by(rng.below(3) / 2, _ => rng.below(judge_count)),
+    })
 
-  Docket.new(invented, cases)
+    log.cases.push(Case {
+      filing: u32(id),
+      judge: if rng.chance(0.9) { u32(rng.below(judge_count)) } else { none },
+      follows: match rng.below(6) {
+        0 => :before_log(u32(rng.below(judge_count)))
+        1 | 2 if id > 0 => :in_log(u32(rng.below(id)))
+        else => none
+      },
+    })
+  }
+
+  Docket.new(invented, log)
 }
 
 fn any_judge(edit rng: random.Rng, code: Str, type_count: Size) -> Judge {

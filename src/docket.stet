@@ -1,56 +1,104 @@
 // The year's cases, with all that's the same in every replay: who may take each case, and whether
 // it's evidence.
-import ./case_log { Case }
+import ./case_log { Case, CaseId, CaseLog, Filing }
 import ./leave { Credit, Owed }
 import ./rules { JudgeId, Rules }
 
-// The eligible judges are in the order of the rules. The credits are for judges who are back from
-// leave, and are paid before the case is assigned.
-pub data Entry { case: Case, eligible: List<JudgeId>, credits: List<Credit> }
-
-pub type Docket { pub readonly rules: Rules, pub readonly entries: List<Entry> }
-  claim every entry in @entries { lists_the_eligible(@rules, entry.case, entry.eligible) }
-
-pub fn Docket.new(take rules: Rules, cases: [Case]) -> Docket {
-  // No case is dropped, changed or moved.
-  claim result.entries.size == cases.size
-  claim every id, case in cases { result.entries[id].case == case }
-  claim result.rules == old rules
-
-  var entries = List<Entry>(), owed = Owed.new(rules)
-  for case in cases {
-    credits = owed.pay(rules, case.date)
-    eligible = eligible_judges(rules, case)
-    owed.add_case(rules, case, eligible)
-    entries.push(Entry { case, eligible, credits })
+// A *panel* is the judges who are eligible for a case, in the order of the rules. There are few
+// different ones, and `panel_ids` has each filing's. The credits are in the order that they're
+// paid.
+pub type Docket {
+  pub readonly rules: Rules,
+  pub readonly log: CaseLog,
+  pub readonly panels: List<List<JudgeId>>,
+  pub readonly panel_ids: List<Size>,
+  pub readonly credits: List<Credit>,
+}
+  claim @panel_ids.size == @log.filings.size
+  claim every id, panel in @panel_ids {
+    panel < @panels.size and lists_the_eligible(@rules, @log.filings[id], @panels[panel])
   }
 
-  Docket { rules, entries }
+pub fn Docket.new(take rules: Rules, take log: CaseLog) -> Docket {
+  // No case is dropped, changed or moved.
+  claim result.log.cases == old log.cases and result.log.filings == old log.filings
+  claim result.rules == old rules
+
+  (panels, panel_ids) = find_panels(rules, log.filings)
+  var loads = List.filled(log.filings.size, 0)
+  for case in log.cases { loads[case.filing] += Int(case.adds_workload(rules)) }
+
+  var owed = Owed.new(rules), credits = List<Credit>()
+  for id, filing in log.filings {
+    if id == 0 or filing.date != log.filings[id - 1].date {
+      credits.append(owed.start_day(rules, filing.date))
+    }
+
+    owed.add_cases(rules, filing, panels[panel_ids[id]], loads[id])
+  }
+
+  Docket { rules, log, panels, panel_ids, credits }
 }
+
+fn find_panels(rules: Rules, filings: [Filing]) -> (List<List<JudgeId>>, List<Size>) {
+  claim result.1.size == filings.size
+  claim every id, panel in result.1 {
+    panel < result.0.size and lists_the_eligible(rules, filings[id], result.0[panel])
+  }
+
+  var panels = List<List<JudgeId>>(), panel_ids = List<Size>(), known = Map<List<JudgeId>, Size>()
+  for filing in filings {
+    eligible = eligible_judges(rules, filing)
+    if known.get(eligible) is some(id) {
+      panel_ids.push(id)
+    } else {
+      known[eligible] = panels.size
+      panel_ids.push(panels.size)
+      panels.push(eligible)
+    }
+  }
+
+  (panels, panel_ids)
+}
+
+// One case, with what the docket knows of it.
+pub data Entry { case: Case, filing: read Filing, eligible: [JudgeId] }
+
+pub inline fn Docket.entry(self, id: CaseId) -> Entry {
+  case = @log.cases[id]
+  Entry { case, filing: @log.filings[case.filing], eligible: @panels[@panel_ids[case.filing]] }
+}
+
+pub fn Docket.size(self) -> Size { @log.cases.size }
 
 // Why a judge can't take a case.
 pub type Obstacle = recused | on_leave | other_type
 
-pub fn obstacle(rules: Rules, case: Case, id: JudgeId) -> Obstacle? {
+pub fn obstacle(rules: Rules, filing: Filing, id: JudgeId) -> Obstacle? {
   require id < rules.judges.size
-  claim (result is none) == is_eligible(rules, case, id)
+  claim (result is none) == is_eligible(rules, filing, id)
 
   judge = rules.judges[id]
-  if case.recused.has(id) { return :recused }
-  if judge.is_on_leave(case.date) { return :on_leave }
-  if not judge.hears.has(case.case_type) { return :other_type }
+  if filing.recused.has(id) { return :recused }
+  if judge.is_on_leave(filing.date) { return :on_leave }
+  if not judge.hears.has(filing.case_type) { return :other_type }
   none
 }
 
-fn eligible_judges(rules: Rules, case: Case) -> List<JudgeId> {
-  claim lists_the_eligible(rules, case, result)
+fn eligible_judges(rules: Rules, filing: Filing) -> List<JudgeId> {
+  claim lists_the_eligible(rules, filing, result)
 
   var eligible = List<JudgeId>()
   for id in 0..rules.judges.size {
-    if obstacle(rules, case, id) is none { eligible.push(id) }
+    if obstacle(rules, filing, id) is none { eligible.push(id) }
   }
 
   eligible
+}
+
+// The workload that the case adds, in hundredths of a point.
+pub fn Entry.weight(self, rules: Rules) -> Int {
+  if @case.adds_workload(rules) { rules.case_types[@filing.case_type].weight.units } else { 0 }
 }
 
 // Whether the case counts toward the shares that are tested. A related case never does, even if it
@@ -61,11 +109,11 @@ pub fn Entry.is_evidence(self) -> Bool {
   @case.follows is none and @case.judge is some(judge) and @eligible.has(judge)
 }
 
-// Returns the judge that the case has to go to, if it follows one whose judge is eligible. `judges`
-// says who got the earlier cases.
-pub fn Entry.bound_judge(self, judges: [JudgeId?]) -> JudgeId? {
-  earlier = match try @case.follows {
-    :in_log(id) => try judges[id]
+// Returns the judge that the case has to go to, if it follows one whose judge is eligible.
+// `judge_of` says who got an earlier case.
+pub inline fn Entry.bound_judge(self, judge_of: fn(CaseId) -> JudgeId?) -> JudgeId? {
+  earlier: JudgeId = match try @case.follows {
+    :in_log(id) => try judge_of(id)
     :before_log(judge) => judge
   }
 
@@ -73,16 +121,24 @@ pub fn Entry.bound_judge(self, judges: [JudgeId?]) -> JudgeId? {
 }
 
 // What the claims mean by eligible.
-pub spec fn is_eligible(rules: Rules, case: Case, id: Int) -> Bool {
+pub spec fn is_eligible(rules: Rules, filing: Filing, id: Int) -> Bool {
   0 <= id < rules.judges.size
-    and (any heard in rules.judges[id].hears { heard == case.case_type })
-    and (every leave in rules.judges[id].leave { case.date < leave.from or leave.to < case.date })
-    and (every recused in case.recused { recused != id })
+    and (any heard in rules.judges[id].hears { heard == filing.case_type })
+    and (every leave in rules.judges[id].leave {
+      filing.date < leave.from or leave.to < filing.date
+    })
+    and (every recused in filing.recused { recused != id })
 }
 
-pub spec fn lists_the_eligible(rules: Rules, case: Case, ids: [JudgeId]) -> Bool {
-  (every id in ids { is_eligible(rules, case, id) })
+pub spec fn lists_the_eligible(rules: Rules, filing: Filing, ids: [JudgeId]) -> Bool {
+  (every id in ids { is_eligible(rules, filing, id) })
     and (every id in 0..rules.judges.size {
-      if is_eligible(rules, case, id) { ids.has(id) }
+      if is_eligible(rules, filing, id) { ids.has(id) }
     })
+}
+
+// The same, for a case.
+pub spec fn may_take(docket: Docket, case: Case, id: Int) -> Bool {
+  case.filing < docket.log.filings.size
+    and is_eligible(docket.rules, docket.log.filings[case.filing], id)
 }

@@ -6,8 +6,9 @@ test "leave, recusal and the type of case each rule a judge out" {
     ["1,9,writ", "2,10,writ", "3,19,appeal", "4,19,appeal,,,,A", "5,20,appeal,,,,A"],
   )
 
-  expect docket.entries.map(entry => entry.eligible) == [[0, 1, 2], [0, 2], [0], [], [1]]
-  expect [0, 1, 2].map(id => obstacle(docket.rules, docket.entries[3].case, id))
+  expect List.filled_by(5, id => copy docket.entry(id).eligible)
+    == [[0, 1, 2], [0, 2], [0], [], [1]]
+  expect [0, 1, 2].map(id => obstacle(docket.rules, docket.entry(3).filing, id))
     == [:recused, :on_leave, :other_type]
 }
 
@@ -24,6 +25,5 @@ test "only an independent case that went to an eligible judge is evidence" {
     ],
   )
 
-  expect docket.entries.filter(entry => entry.is_evidence()).map(entry => entry.case.number)
-    == ["drawn"]
+  for id in 0..docket.size() { expect docket.entry(id).is_evidence() == (id == 0) }
 }

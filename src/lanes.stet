@@ -9,6 +9,7 @@ import ./counts { Batch, Counts, Layout }
 import ./dice { Dice }
 import ./docket { Docket }
 import ./plain
+import ./rules { JudgeId }
 import ./script { Script, Seat, row }
 import ./tally { Tally }
 
@@ -26,7 +27,10 @@ pub fn replay(docket: Docket, seed: u64, replays: Size) -> Counts? {
   script = try Script.of(docket)
   rules = docket.rules
   layout = Layout.of(rules)
-  due = Tally.of(docket, docket.entries.map(entry => entry.eligible.first())).totals()
+  due = Tally.of(
+    docket,
+    List<JudgeId?>.filled_by(docket.size(), id => docket.entry(id).eligible.first()),
+  ).totals()
   batches = parallel.filled_by(replays.ceil_div(width), batch => {
     first = batch * width
     var counts = List.filled(row(rules, rules.case_types.size + 1, 0), [u32(0); width])

@@ -31,12 +31,11 @@ test "the lanes take balances up to 2^32" {
   docket = court([`"A", "share": 1`, `"B", "share": 1`], rows)
   var heavy = Rules { ..docket.rules, related_cases_add_workload: false }
   heavy.case_types[0].weight = 429_496
-  cases = docket.entries.map(entry => entry.case)
 
   heavy.workload = Workload { slow_after: 0, stop_after: 72.94 }
-  largest = Docket.new(heavy, cases)
+  largest = Docket.new(heavy, docket.log)
   expect tallies(largest, 1, width) == plain.tallies(largest, 1, width)
 
   heavy.workload = Workload { slow_after: 0, stop_after: 72.95 }
-  expect tallies(Docket.new(heavy, cases), 1, width) is none
+  expect tallies(Docket.new(heavy, docket.log), 1, width) is none
 }

@@ -1,6 +1,6 @@
 // One draw, and the workload balances that weigh it. Balances and leads are in hundredths of a
 // point.
-import ./case_log { Case }
+import time { Date }
 import ./docket { Entry }
 import ./leave { Credit }
 import ./rules { JudgeId, Rules, Share, Workload }
@@ -25,7 +25,7 @@ pub fn tickets(workload: Workload?, share: Share, lead: Int) -> Int {
 // What a case's weight adds to a balance. It counts double for a judge on half a load.
 pub fn charge(weight_units: Int, share: Share) -> Int { weight_units * 100 / share }
 
-pub type Balances { by_pool: List<List<Int>> }
+pub type Balances { by_pool: List<List<Int>>, credits_paid: Size = 0 }
 
 pub fn Balances.opening(rules: Rules) -> Balances {
   Balances {
@@ -35,21 +35,33 @@ pub fn Balances.opening(rules: Rules) -> Balances {
   }
 }
 
-pub fn Balances.add_case(edit self, rules: Rules, case: Case, judge: JudgeId) {
-  pool = rules.case_types[case.case_type].pool
-  @by_pool[pool][judge] += charge(case.weight(rules), rules.judges[judge].share)
+pub fn Balances.add_case(edit self, rules: Rules, entry: Entry, judge: JudgeId) {
+  pool = rules.case_types[entry.filing.case_type].pool
+  @by_pool[pool][judge] += charge(entry.weight(rules), rules.judges[judge].share)
 }
 
-pub fn Balances.add_credits(edit self, credits: [Credit]) {
-  for credit in credits { @by_pool[credit.pool][credit.judge] += credit.amount }
+// Pays those of the docket's credits that have fallen due.
+pub fn Balances.pay_credits(edit self, credits: [Credit], date: Date) {
+  while credits.get(@credits_paid) is some(credit) and credit.date <= date {
+    @by_pool[credit.pool][credit.judge] += credit.amount
+    @credits_paid += 1
+  }
+}
+
+// Returns an eligible judge's lead.
+pub fn Balances.lead(self, rules: Rules, entry: Entry, judge: JudgeId) -> Int {
+  pool = @by_pool[rules.case_types[entry.filing.case_type].pool]
+  var lowest = pool[judge]
+  for other in entry.eligible { lowest = min(lowest, pool[other]) }
+  pool[judge] - lowest
 }
 
 // Returns each eligible judge's lead.
-pub fn Balances.leads(self, rules: Rules, entry: Entry) -> List<Int> {
+fn Balances.leads(self, rules: Rules, entry: Entry) -> List<Int> {
   claim result.size == entry.eligible.size
   claim result.is_empty() or result.has(0)
 
-  pool = @by_pool[rules.case_types[entry.case.case_type].pool]
+  pool = @by_pool[rules.case_types[entry.filing.case_type].pool]
   balances = entry.eligible.map(judge => pool[judge])
   lowest = balances.min() else return []
   balances.map(balance => balance - lowest)

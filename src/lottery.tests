@@ -20,15 +20,16 @@ test "a lead is measured from the least loaded eligible judge" {
   )
 
   var balances = Balances.opening(docket.rules)
-  balances.add_case(docket.rules, docket.entries[0].case, 1)
-  expect docket.entries.map(entry => balances.leads(docket.rules, entry))
+  balances.add_case(docket.rules, docket.entry(0), 1)
+  expect [0, 1].map(id => balances.leads(docket.rules, docket.entry(id)))
     == [[0, 600, 200], [400, 0]]
+  expect [0, 1].map(id => balances.lead(docket.rules, docket.entry(id), 1)) == [600, 400]
 }
 
 test "the rules say whether a related case adds workload" {
   adds = each(true, false)
   docket =
     court([`"A"`], ["1,1,writ", "2,1,appeal,,1"], `, "related_cases_add_workload": ` + "{adds}")
-  expect docket.entries.map(entry => entry.case.weight(docket.rules))
+  expect [0, 1].map(id => docket.entry(id).weight(docket.rules))
     == [100, if adds { 300 } else { 0 }]
 }

@@ -3,7 +3,7 @@ import cli
 import io
 import system
 import ./audit { Audit }
-import ./case_log { Case }
+import ./case_log { CaseLog }
 import ./counts { Counts }
 import ./counts_csv
 import ./docket { Docket }
@@ -43,22 +43,22 @@ fn read_rules(file: cli.File) -> Rules {
   rules.parse(source) catch e { fail BadInput { message: "{file.text()}: {e}" } }
 }
 
-fn read_log(file: cli.File, court: Rules) -> List<Case> {
+fn read_log(file: cli.File, court: Rules) -> CaseLog {
   source = io.read_text(file.path()) catch e { fail BadInput { message: e.unquoted() } }
-  cases = case_log.parse(source, court) catch e { fail BadInput { message: "{file.text()}: {e}" } }
+  log = case_log.parse(source, court) catch e { fail BadInput { message: "{file.text()}: {e}" } }
 
   // A failed export mustn't get a clean report.
-  if cases.is_empty() {
+  if log.cases.is_empty() {
     fail BadInput { message: "{file.text()}: there are no cases" }
   }
 
-  cases
+  log
 }
 
 fn read_docket(options: Options) -> Docket {
   court = read_rules(options.rules)
-  cases = read_log(options.log, court)
-  Docket.new(court, cases)
+  log = read_log(options.log, court)
+  Docket.new(court, log)
 }
 
 fn replay_all(docket: Docket, options: Options) -> Counts {

@@ -1,7 +1,7 @@
 // The plain version, which replays the year one case at a time.
 import parallel
 import ./dice { Dice }
-import ./docket { Docket, is_eligible }
+import ./docket { Docket, may_take }
 import ./lottery { Balances }
 import ./rules { JudgeId }
 import ./tally { Tally }
@@ -13,14 +13,12 @@ pub fn tallies(docket: Docket, seed: u64, replays: Size) -> List<Tally> {
 // Returns who gets each case.
 pub fn replay(docket: Docket, seed: u64, number: Size) -> List<JudgeId?> {
   // Every case goes to one eligible judge, unless it has none.
-  claim result.size == docket.entries.size
-  claim every id, entry in docket.entries {
+  claim result.size == docket.log.cases.size
+  claim every id, case in docket.log.cases {
     if result[id] is some(judge) {
-      is_eligible(docket.rules, entry.case, judge)
+      may_take(docket, case, judge)
     } else {
-      every judge in 0..docket.rules.judges.size {
-        not is_eligible(docket.rules, entry.case, judge)
-      }
+      every judge in 0..docket.rules.judges.size { not may_take(docket, case, judge) }
     }
   }
 
@@ -29,11 +27,13 @@ pub fn replay(docket: Docket, seed: u64, number: Size) -> List<JudgeId?> {
 
   var dice = Dice.for_replay(seed, number), balances = Balances.opening(docket.rules)
   var judges = List<JudgeId?>()
-  for entry in docket.entries {
-    balances.add_credits(entry.credits)
+  for id in 0..docket.size() {
+    entry = docket.entry(id)
+    balances.pay_credits(docket.credits, entry.filing.date)
     roll = dice.roll()  // Every case uses one, so that replays in different lanes stay in step.
-    judge = entry.bound_judge(judges) else balances.draw(docket.rules, entry, roll)
-    if judge is some(chosen) { balances.add_case(docket.rules, entry.case, chosen) }
+    judge =
+      entry.bound_judge(earlier => judges[earlier]) else balances.draw(docket.rules, entry, roll)
+    if judge is some(chosen) { balances.add_case(docket.rules, entry, chosen) }
     judges.push(judge)
   }
 
@@ -41,15 +41,15 @@ pub fn replay(docket: Docket, seed: u64, number: Size) -> List<JudgeId?> {
 }
 
 spec fn follows_if_it_can(docket: Docket, judges: [JudgeId?], id: Int) -> Bool {
-  if not (0 <= id < judges.size and id < docket.entries.size) { return false }
-  case = docket.entries[id].case
-  earlier_judge = match case.follows {
+  if not (0 <= id < judges.size and id < docket.log.cases.size) { return false }
+  case = docket.log.cases[id]
+  earlier_judge: JudgeId? = match case.follows {
     none => none
     some(:in_log(earlier)) => if earlier < id { judges[earlier] } else { return false }
     some(:before_log(judge)) => some(judge)
   }
 
-  if earlier_judge is some(judge) and is_eligible(docket.rules, case, judge) {
+  if earlier_judge is some(judge) and may_take(docket, case, judge) {
     judges[id] == judge
   } else {
     true

@@ -3,17 +3,18 @@ import printf
 import unicode
 import ./audit { Audit, Share }
 import ./breaches { Fault }
-import ./case_log { Case }
+import ./case_log { CaseId }
 import ./docket { Docket }
 import ./rules { JudgeId, Rules, TypeId }
 import ./statistics { Chance, Level }
+import ./tally { Tally }
 
 // How the audit was run.
 pub data Method { replays: Int, seed: u64, level: Level }
 
 pub fn text(docket: Docket, audit: Audit, method: Method) -> Text {
   var sections: List<Text> = [
-    summary(docket, method),
+    summary(docket, audit.actual, method),
     unusual_shares(docket.rules, audit, method.level),
     breach_list(docket, audit),
     cases_with_no_judge(docket),
@@ -26,18 +27,18 @@ pub fn text(docket: Docket, audit: Audit, method: Method) -> Text {
   sections.join("\n")
 }
 
-fn summary(docket: Docket, method: Method) -> Text {
-  entries = docket.entries
-  evidence = entries.count(entry => entry.is_evidence())
-  related = entries.count(entry => entry.case.follows is not none)
+fn summary(docket: Docket, actual: Tally, method: Method) -> Text {
+  cases = docket.log.cases
+  evidence = actual.evidence.sum(counts => counts.sum())
+  related = cases.count(case => case.follows is not none)
   counts = [
     (evidence, "drawn by lot, and used as evidence"),
     (related, "related to an earlier case, and set aside"),
-    (entries.size - evidence - related, "given to no eligible judge, and set aside"),
+    (cases.size - evidence - related, "given to no eligible judge, and set aside"),
   ]
 
   section(
-    "Cases: {entries.size}. Replays: {method.replays}, with seed {method.seed}.",
+    "Cases: {cases.size}. Replays: {method.replays}, with seed {method.seed}.",
     counts.map(((count, label)) => ["{count}", "{label}"]),
     [:right],
   )
@@ -61,8 +62,8 @@ fn unusual_shares(rules: Rules, audit: Audit, level: Level) -> Text {
 
 fn breach_list(docket: Docket, audit: Audit) -> Text {
   rows = audit.breaches.map(breach => {
-    case = docket.entries[breach.case].case
-    case_row(docket.rules, case, describe(docket.rules, case.judge, breach.fault))
+    judge = docket.log.cases[breach.case].judge
+    case_row(docket, breach.case, describe(docket.rules, judge, breach.fault))
   })
 
   section("Rule breaches: {rows.size}", rows)
@@ -84,10 +85,13 @@ fn describe(rules: Rules, judge: JudgeId?, fault: Fault) -> Text {
 
 // These are the same in every replay.
 fn cases_with_no_judge(docket: Docket) -> Text {
-  rows = docket.entries.filter_map(entry => {
-    if not entry.eligible.is_empty() { return none }
-    case_row(docket.rules, entry.case, outcome(docket.rules, entry.case.judge))
-  })
+  var rows = List<List<Text>>()
+  for id in 0..docket.size() {
+    entry = docket.entry(id)
+    if entry.eligible.is_empty() {
+      rows.push(case_row(docket, id, outcome(docket.rules, entry.case.judge)))
+    }
+  }
 
   section("Cases with no eligible judge: {rows.size}", rows)
 }
@@ -96,8 +100,9 @@ fn outcome(rules: Rules, judge: JudgeId?) -> Text {
   if judge is some(id) { "went to {rules.judges[id].code}" } else { "went to nobody" }
 }
 
-fn case_row(rules: Rules, case: Case, remark: Str) -> List<Text> {
-  [case.number, "{case.date}", rules.case_types[case.case_type].name, remark]
+fn case_row(docket: Docket, id: CaseId, remark: Str) -> List<Text> {
+  filing = docket.entry(id).filing
+  [docket.log.numbers[id], "{filing.date}", docket.rules.case_types[filing.case_type].name, remark]
 }
 
 // The shares are all of one type.

@@ -40,9 +40,9 @@ pub fn Script.of(docket: Docket) -> Script? {
     plateau: u32(curve.plateau),
   }
 
-  var slots = List<u32?>.filled(docket.entries.size, none)
-  for entry in docket.entries {
-    if entry.case.follows is some(:in_log(id)) and slots[id] is none {
+  var slots = List<u32?>.filled(docket.size(), none)
+  for case in docket.log.cases {
+    if case.follows is some(:in_log(id)) and slots[id] is none {
       slots[id] = u32(script.slot_count)
       script.slot_count += 1
     }
@@ -50,14 +50,18 @@ pub fn Script.of(docket: Docket) -> Script? {
 
   // Most cases have the same seats as many others, so sharing them keeps the list in the cache.
   var panels = Map<List<Seat>, Span>()
-  for id, entry in docket.entries {
+  for id in 0..docket.size() {
+    entry = docket.entry(id)
     seats = seats_for(rules, entry)
-    credits = entry.credits.map(credit => RowCredit {
-      balance_row: u32(row(rules, credit.pool, credit.judge)),
-      amount: tracked(rules, credit.amount),
-    })
+    unpaid = docket.credits[script.credits.size..]
+    credits = unpaid[..unpaid.partition_point(credit => credit.date <= entry.filing.date)].map(
+      credit => RowCredit {
+        balance_row: u32(row(rules, credit.pool, credit.judge)),
+        amount: tracked(rules, credit.amount),
+      }
+    )
 
-    group = if entry.is_evidence() { entry.case.case_type } else { rules.case_types.size }
+    group = if entry.is_evidence() { entry.filing.case_type } else { rules.case_types.size }
     script.steps.push(Step {
       seats: panels.get_or_insert_by(seats, () => append(edit script.seats, seats)),
       credits: append(edit script.credits, credits),
@@ -82,13 +86,14 @@ fn fits_in_lanes(docket: Docket) -> Bool {
   if rules.workload is none { return true }
 
   var highest = opening_balances(rules)
-  for entry in docket.entries {
-    for credit in entry.credits {
-      highest[row(rules, credit.pool, credit.judge)] += credit.amount
-    }
+  for credit in docket.credits {
+    highest[row(rules, credit.pool, credit.judge)] += credit.amount
+  }
 
-    pool = rules.case_types[entry.case.case_type].pool
-    weight = entry.case.weight(rules)
+  for id in 0..docket.size() {
+    entry = docket.entry(id)
+    pool = rules.case_types[entry.filing.case_type].pool
+    weight = entry.weight(rules)
     for judge in entry.eligible {
       highest[row(rules, pool, judge)] += charge(weight, rules.judges[judge].share)
     }
@@ -98,8 +103,8 @@ fn fits_in_lanes(docket: Docket) -> Bool {
 }
 
 fn seats_for(rules: Rules, entry: Entry) -> List<Seat> {
-  pool = rules.case_types[entry.case.case_type].pool
-  weight = entry.case.weight(rules)
+  pool = rules.case_types[entry.filing.case_type].pool
+  weight = entry.weight(rules)
   entry.eligible.map(judge => Seat {
     judge: u32(judge),
     balance_row: u32(row(rules, pool, judge)),

@@ -1,5 +1,5 @@
 // How many cases each judge got, in the log or in one replay.
-import ./docket { Docket }
+import ./docket { Docket, may_take }
 import ./rules { JudgeId }
 
 // `evidence` is by type of case and then by judge. `set_aside` has each judge's other cases.
@@ -7,7 +7,7 @@ pub data Tally { evidence: List<List<u32>>, set_aside: List<u32> }
 
 // `judges` says who got each case.
 pub fn Tally.of(docket: Docket, judges: [JudgeId?]) -> Tally {
-  require judges.size == docket.entries.size
+  require judges.size == docket.log.cases.size
 
   // A count is exactly the independent cases of that type that went to that judge.
   claim result.evidence.size == docket.rules.case_types.size
@@ -20,7 +20,7 @@ pub fn Tally.of(docket: Docket, judges: [JudgeId?]) -> Tally {
 
   zeros = List.filled(docket.rules.judges.size, u32(0))
   var evidence = List.filled(docket.rules.case_types.size, zeros), set_aside = zeros
-  for id, entry in docket.entries {
+  for id in 0..docket.size() {
     invariant every case_type, counts in evidence {
       every judge, count in counts {
         count == evidence_count(docket, judges, case_type, judge, id)
@@ -28,8 +28,9 @@ pub fn Tally.of(docket: Docket, judges: [JudgeId?]) -> Tally {
     }
 
     judge = judges[id] else continue
+    entry = docket.entry(id)
     if entry.is_evidence() {
-      evidence[entry.case.case_type][judge] += 1
+      evidence[entry.filing.case_type][judge] += 1
     } else {
       set_aside[judge] += 1
     }
@@ -39,7 +40,7 @@ pub fn Tally.of(docket: Docket, judges: [JudgeId?]) -> Tally {
 }
 
 pub fn Tally.actual(docket: Docket) -> Tally {
-  Tally.of(docket, docket.entries.map(entry => entry.case.judge))
+  Tally.of(docket, List<JudgeId?>.filled_by(docket.size(), id => docket.log.cases[id].judge))
 }
 
 // The number of cases of each type that are evidence, and then of those that are set aside.
@@ -55,11 +56,12 @@ spec fn evidence_count(
   judge: Int,
   end: Int,
 ) -> Int {
-  if end <= 0 or end > judges.size or end > docket.entries.size { return 0 }
-  case = docket.entries[end - 1].case
+  if end <= 0 or end > judges.size or end > docket.log.cases.size { return 0 }
+  case = docket.log.cases[end - 1]
   counts = case.follows is none
-    and case.case_type == case_type
-    and (case.judge is some(actual) and docket.entries[end - 1].eligible.has(actual))
+    and case.filing < docket.log.filings.size
+    and docket.log.filings[case.filing].case_type == case_type
+    and (case.judge is some(actual) and may_take(docket, case, actual))
     and (judges[end - 1] is some(got) and got == judge)
   evidence_count(docket, judges, case_type, judge, end - 1) + Int(counts)
 }
