@@ -1,6 +1,7 @@
 // The court's log: its cases in the order that they were assigned, and who got each.
 import csv
 import time { Date }
+import ./names { Key, NameIndex, NameList }
 import ./rules { JudgeId, Rules, TypeId }
 
 // A position in the log.
@@ -10,7 +11,11 @@ pub type CaseId = Size
 pub type Position = u32 where it < u32.max_value()
 
 // `numbers` has each case's number.
-pub data CaseLog { cases: List<Case> = [], filings: List<Filing> = [], numbers: List<Text> = [] }
+pub data CaseLog {
+  cases: List<Case> = [],
+  filings: List<Filing> = [],
+  numbers: NameList = NameList.new(),
+}
 
 pub data Case { filing: Position, judge: Position?, follows: Link? }
 
@@ -21,6 +26,8 @@ pub data Filing { date: Date, case_type: TypeId, recused: List<JudgeId> }
 // The earlier case that a related one must follow. If it's from before the log begins, all that's
 // known of it is its judge.
 pub type Link = in_log(case: Position) | before_log(judge: Position)
+
+pub fn CaseLog.number(self, id: CaseId) -> Text { @numbers.at(id).utf8_lossy() }
 
 pub fn Case.adds_workload(self, rules: Rules) -> Bool {
   @follows is none or rules.related_cases_add_workload
@@ -76,66 +83,124 @@ LogError is Shown {
 // or a misspelled header would turn related cases into evidence.
 pub fn parse(source: Str, rules: Rules) -> CaseLog {
   options = csv.RecordOptions { allow_missing: ["earlier_judge"], trim_cells: true }
-  var reader = csv.named_reader(source, csv.guess_separator(source)), log = PartialLog {}
+  var reader = csv.named_reader(source, csv.guess_separator(source)), log = PartialLog.new(rules)
   while reader.next() {
     row = reader.decode<Row>(options)
-    log.add(row, rules) catch problem { fail LogError { line: reader.line, problem } }
+    log.add(row.cells()) catch problem { fail LogError { line: reader.line, problem } }
   }
 
-  take log.log
+  log.finish()
 }
 
-type PartialLog {
-  log: CaseLog = CaseLog {},
-  ids: Map<Text, Position> = Map(),
-  numbers_before_log: Set<Text> = Set(),
-  todays_filings: Map<(TypeId, List<JudgeId>), Position> = Map(),
+// A row's cells, with no spaces around them. All are UTF-8.
+pub data Cells {
+  number: [u8],
+  date: Date,
+  case_type: [u8],
+  judge: [u8],
+  follows: [u8],
+  earlier_judge: [u8],
+  recused: [u8],
 }
 
-fn PartialLog.add(edit self, row: Row, rules: Rules) {
-  number = row.number
-  if number.is_empty() { fail Problem.no_number }
-  if @ids.has(number) { fail Problem.repeated_case(number) }
-  if @log.filings.last() is some(previous) {
+fn Row.cells(self) -> Cells {
+  Cells {
+    number: @number,
+    date: @date,
+    case_type: @case_type,
+    judge: @judge?.bytes else [],
+    follows: @follows?.bytes else [],
+    earlier_judge: @earlier_judge?.bytes else [],
+    recused: @recused?.bytes else [],
+  }
+}
+
+pub type PartialLog {
+  type_ids: Map<List<u8>, TypeId>,
+  judge_ids: Map<List<u8>, Position>,
+  cases: List<Case> = [],
+  filings: List<Filing> = [],
+  numbers: NameIndex = NameIndex.new(),
+  numbers_before_log: NameIndex = NameIndex.new(),
+  // The latest filing of each type that has no recusal, and today's others.
+  usual_filings: List<Position?>,
+  todays_recusals: Map<(TypeId, List<JudgeId>), Position> = Map(),
+}
+
+pub fn PartialLog.new(rules: Rules) -> PartialLog {
+  var log = PartialLog {
+    type_ids: Map(),
+    judge_ids: Map(),
+    usual_filings: List.filled(rules.case_types.size, none),
+  }
+
+  for id, case_type in rules.case_types { log.type_ids[case_type.name.bytes] = id }
+  for id, judge in rules.judges { log.judge_ids[judge.code.bytes] = u32(id) }
+  log
+}
+
+pub fn PartialLog.finish(take self) -> CaseLog {
+  PartialLog { cases, filings, numbers, .. } = take self
+  CaseLog { cases, filings, numbers: numbers.into_list() }
+}
+
+pub fn PartialLog.add(edit self, row: Cells) {
+  if row.number.is_empty() { fail Problem.no_number }
+  number = Key.of(row.number)
+  if @numbers.find(number) is not none { fail Problem.repeated_case(row.number.utf8_lossy()) }
+  if @filings.last() is some(previous) and row.date != previous.date {
     if row.date < previous.date { fail Problem.out_of_order }
-    if row.date > previous.date { @todays_filings.clear() }
+    @todays_recusals.clear()
   }
 
-  follows = @link(row, rules)
-  if @numbers_before_log.has(number) { fail Problem.followed_too_soon(number) }
-
-  case_type = rules.find_type(row.case_type) else fail Problem.unknown_type(row.case_type)
-  judge = row.judge.map(code => u32(judge_id(rules, code)))
-  recused = (row.recused else "").words().map(code => judge_id(rules, code))
-  filing = @todays_filings.get_or_insert((case_type, recused), u32(@log.filings.size))
-  if filing == @log.filings.size {
-    @log.filings.push(Filing { date: row.date, case_type, recused })
+  follows = @link(row)
+  if @numbers_before_log.find(number) is not none {
+    fail Problem.followed_too_soon(row.number.utf8_lossy())
   }
 
-  @ids[number] = u32(@log.cases.size)
-  @log.numbers.push(number)
-  @log.cases.push(Case { filing, judge, follows })
+  case_type =
+    @type_ids.get(row.case_type) else fail Problem.unknown_type(row.case_type.utf8_lossy())
+  judge: Position? = if row.judge.is_empty() { none } else { @judge_id(row.judge) }
+  filing = @filing_of(row, case_type)
+  @numbers.push(number)
+  @cases.push(Case { filing, judge, follows })
 }
 
-fn PartialLog.link(edit self, row: Row, rules: Rules) -> Link? {
+inline fn PartialLog.link(edit self, row: Cells) -> Link? {
   // A row that names an earlier case is never taken for an independent one.
-  claim if succeeds { (result is none) == (row.follows is none) }
+  claim if succeeds { (result is none) == row.follows.is_empty() }
 
-  number = row.follows else {
-    if row.earlier_judge is not none { fail Problem.stray_earlier_judge }
+  if row.follows.is_empty() {
+    if not row.earlier_judge.is_empty() { fail Problem.stray_earlier_judge }
     return none
   }
 
-  if @ids.get(number) is some(id) {
-    if row.earlier_judge is not none { fail Problem.stray_earlier_judge }
+  number = Key.of(row.follows)
+  if @numbers.find(number) is some(id) {
+    if not row.earlier_judge.is_empty() { fail Problem.stray_earlier_judge }
     return :in_log(id)
   }
 
-  code = row.earlier_judge else fail Problem.unknown_earlier_case(number)
-  @numbers_before_log.add(number)
-  :before_log(u32(judge_id(rules, code)))
+  if row.earlier_judge.is_empty() { fail Problem.unknown_earlier_case(row.follows.utf8_lossy()) }
+  if @numbers_before_log.find(number) is none { @numbers_before_log.push(number) }
+  :before_log(@judge_id(row.earlier_judge))
 }
 
-fn judge_id(rules: Rules, code: Str) -> JudgeId {
-  rules.find_judge(code) else fail Problem.unknown_judge(code)
+inline fn PartialLog.filing_of(edit self, row: Cells, case_type: TypeId) -> Position {
+  next = u32(@filings.size)
+  if row.recused.is_empty() {
+    if @usual_filings[case_type] is some(id) and @filings[id].date == row.date { return id }
+    @usual_filings[case_type] = next
+    @filings.push(Filing { date: row.date, case_type, recused: [] })
+    return next
+  }
+
+  recused: List<JudgeId> = row.recused.words().map(code => @judge_id(code))
+  id = @todays_recusals.get_or_insert((case_type, recused), next)
+  if id == next { @filings.push(Filing { date: row.date, case_type, recused }) }
+  id
+}
+
+inline fn PartialLog.judge_id(self, code: [u8]) -> Position {
+  @judge_ids.get(code) else fail Problem.unknown_judge(code.utf8_lossy())
 }

@@ -13,7 +13,7 @@ fn second_case(row: Str) -> Case { with_second(row).cases[1] }
 test "a row's names become positions" {
   log = with_second("2, 2026-01-05, writ, B, , , B  A")
   case = log.cases[1]
-  expect log.numbers[1] == "2" and case.judge == 1 and case.follows is none
+  expect log.number(1) == "2" and case.judge == 1 and case.follows is none
   expect log.filings[case.filing].recused == [1, 0]
   expect second_case("2,2026-01-05,writ,,,,").judge is none
 }
@@ -31,7 +31,7 @@ test "a related case follows one in the log, or a judge from before it" {
 test "a spreadsheet's export is read" {
   source = "\u{feff}note;date;case;type;judge;follows;recused\r\nx,y;2026-01-05;7;writ;B;;\r\n"
   log = parse(source, court())
-  expect log.numbers[0] == "7" and log.cases.map(case => case.judge) == [1]
+  expect log.number(0) == "7" and log.cases.map(case => case.judge) == [1]
 }
 
 fn problem_with(row: Str) -> Problem? {

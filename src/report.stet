@@ -102,7 +102,7 @@ fn outcome(rules: Rules, judge: JudgeId?) -> Text {
 
 fn case_row(docket: Docket, id: CaseId, remark: Str) -> List<Text> {
   filing = docket.entry(id).filing
-  [docket.log.numbers[id], "{filing.date}", docket.rules.case_types[filing.case_type].name, remark]
+  [docket.log.number(id), "{filing.date}", docket.rules.case_types[filing.case_type].name, remark]
 }
 
 // The shares are all of one type.
