@@ -79,17 +79,24 @@ LogError is Shown {
   }
 }
 
-// Reads a log from CSV. The columns `follows` and `recused` have to be there even if they're empty,
-// or a misspelled header would turn related cases into evidence.
+// Reads a whole log in the plain way.
 pub fn parse(source: Str, rules: Rules) -> CaseLog {
+  var log = PartialLog.new(rules)
+  _ = log.add_csv(source, csv.guess_separator(source))
+  log.finish()
+}
+
+// Adds the rows under a header, and returns its names. The columns `follows` and `recused` have to
+// be there even if they're empty, or a misspelled header would turn related cases into evidence.
+pub fn PartialLog.add_csv(edit self, source: Str, separator: csv.Separator) -> List<Text> {
   options = csv.RecordOptions { allow_missing: ["earlier_judge"], trim_cells: true }
-  var reader = csv.named_reader(source, csv.guess_separator(source)), log = PartialLog.new(rules)
+  var reader = csv.named_reader(source, separator)
   while reader.next() {
     row = reader.decode<Row>(options)
-    log.add(row.cells()) catch problem { fail LogError { line: reader.line, problem } }
+    @add(row.cells()) catch problem { fail LogError { line: reader.line, problem } }
   }
 
-  log.finish()
+  reader.names
 }
 
 // A row's cells, with no spaces around them. All are UTF-8.
@@ -138,6 +145,17 @@ pub fn PartialLog.new(rules: Rules) -> PartialLog {
   for id, judge in rules.judges { log.judge_ids[judge.code.bytes] = u32(id) }
   log
 }
+
+pub fn PartialLog.size(self) -> Size { @cases.size }
+
+// Makes room for this many cases in all.
+pub fn PartialLog.reserve(edit self, total: Size) {
+  @cases.reserve(total - @cases.size)
+  @numbers.reserve(total)
+}
+
+// Says that this case number will soon be looked up. The index is too large for the cache.
+pub inline fn PartialLog.prefetch(self, number: [u8]) { @numbers.prefetch(Key.of(number)) }
 
 pub fn PartialLog.finish(take self) -> CaseLog {
   PartialLog { cases, filings, numbers, .. } = take self

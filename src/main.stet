@@ -8,6 +8,7 @@ import ./counts { Counts }
 import ./counts_csv
 import ./docket { Docket }
 import ./lanes
+import ./log_file { LogReader, ReadError }
 import ./plain
 import ./report
 import ./rules { Rules }
@@ -43,9 +44,24 @@ fn read_rules(file: cli.File) -> Rules {
   rules.parse(source) catch e { fail BadInput { message: "{file.text()}: {e}" } }
 }
 
+fn read_in_chunks(path: Path, court: Rules) -> CaseLog {
+  file = io.open(path)
+  var reader = LogReader.new(court, file.stat().size)
+  file.read_with(chunk => reader.add(chunk))
+  reader.finish()
+}
+
 fn read_log(file: cli.File, court: Rules) -> CaseLog {
-  source = io.read_text(file.path()) catch e { fail BadInput { message: e.unquoted() } }
-  log = case_log.parse(source, court) catch e { fail BadInput { message: "{file.text()}: {e}" } }
+  path = file.path()
+  log = read_in_chunks(path, court) catch e {
+    message: Text = match e {
+      io.Error(reason) => reason.unquoted()
+      ReadError(:not_utf8) => io.error(path, :not_utf8).unquoted()
+      ReadError(:mistake(mistake)) => "{file.text()}: {mistake}"
+    }
+
+    fail BadInput { message }
+  }
 
   // A failed export mustn't get a clean report.
   if log.cases.is_empty() {

@@ -46,6 +46,8 @@ test "a bad log is refused, with the place and the reason" with scenarios {
     expect run_command("rules absent") == refusal("absent: no such file or folder")
     write_file("bad", two_cases.replace("A,1", "C,1"))
     expect run_command("rules bad") == refusal("bad: line 3: the rules have no judge C")
+    write_file("bad", concat([two_cases.replace("A,1", "C,1"), [u8(0xff)]]))
+    expect run_command("rules bad") == refusal("bad: it isn't UTF-8 text")
     write_file("bad", each("", header))
     expect run_command("rules bad") == refusal("bad: there are no cases")
   })

@@ -82,6 +82,8 @@ pub inline fn NameIndex.find(self, key: Key) -> u32? {
   none
 }
 
+pub inline fn NameIndex.prefetch(self, key: Key) { @slots.prefetch(@home(key.hash)) }
+
 // Adds a name that isn't there yet.
 pub inline fn NameIndex.push(edit self, key: Key) {
   if 2 * @names.size == @slots.size { @reserve(2 * @names.size) }

@@ -28,6 +28,10 @@ mv out report
 expect_exit 1 "$PROGRAM" "$project/example/rules.json" "$project/example/log.csv" --plain
 diff report out
 
+# The log may come from a pipe, which has no size.
+cat "$project/example/log.csv" | expect_exit 1 "$PROGRAM" "$project/example/rules.json" /dev/stdin
+diff report out
+
 code=0
 "$PROGRAM" "$project/example/rules.json" "$project/example/log.csv" > /dev/full 2> err || code=$?
 [ "$code" = 3 ] || { echo "lost output gave exit code $code: $(cat err)"; exit 1; }
