@@ -29,6 +29,13 @@ pub type Link = in_log(case: Position) | before_log(judge: Position)
 
 pub fn CaseLog.number(self, id: CaseId) -> Text { @numbers.at(id).utf8_lossy() }
 
+// Returns how many cases of each filing add workload.
+pub fn CaseLog.loads(self, rules: Rules) -> List<Int> {
+  var loads = List.filled(@filings.size, 0)
+  for case in @cases { loads[case.filing] += Int(case.adds_workload(rules)) }
+  loads
+}
+
 pub fn Case.adds_workload(self, rules: Rules) -> Bool {
   @follows is none or rules.related_cases_add_workload
 }

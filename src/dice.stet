@@ -24,6 +24,31 @@ pub inline fn Dice.roll(edit self) -> u32 {
   roll
 }
 
+// The dice of replays that come one after another, one in each lane.
+pub data DiceRows<lanes> { a: [u32; lanes], b: [u32; lanes], c: [u32; lanes], d: [u32; lanes] }
+
+pub fn DiceRows.new<lanes>(seed: u64, first: Size) -> DiceRows<lanes> {
+  zeros = [u32(0); lanes]
+  var rows = DiceRows { a: zeros, b: zeros, c: zeros, d: zeros }
+  for k in 0..lanes { rows.put(k, Dice.for_replay(seed, first + k)) }
+  rows
+}
+
+inline fn DiceRows.put(edit self, k: Size, dice: Dice) {
+  (@a[k], @b[k], @c[k], @d[k]) = (dice.a, dice.b, dice.c, dice.d)
+}
+
+pub inline fn DiceRows.roll(edit self) -> [u32; lanes] {
+  var rolls = [u32(0); lanes]
+  for k in 0..lanes {
+    var dice = Dice { a: @a[k], b: @b[k], c: @c[k], d: @d[k] }
+    rolls[k] = dice.roll()
+    @put(k, dice)
+  }
+
+  rolls
+}
+
 // Returns SplitMix64's nth number, counting from 1.
 fn split_mix(seed: u64, n: Int) -> u64 {
   var z = seed +% u64(n) *% 0x9e37_79b9_7f4a_7c15

@@ -25,9 +25,7 @@ pub fn Docket.new(take rules: Rules, take log: CaseLog) -> Docket {
   claim result.rules == old rules
 
   (panels, panel_ids) = find_panels(rules, log.filings)
-  var loads = List.filled(log.filings.size, 0)
-  for case in log.cases { loads[case.filing] += Int(case.adds_workload(rules)) }
-
+  loads = log.loads(rules)
   var owed = Owed.new(rules), credits = List<Credit>()
   for id, filing in log.filings {
     if id == 0 or filing.date != log.filings[id - 1].date {

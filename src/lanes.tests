@@ -1,9 +1,6 @@
 import ./courts { any_court, court }
 import ./rules { Rules, Workload }
-
-fn tallies(docket: Docket, seed: u64, replays: Size) -> List<Tally>? {
-  replay(docket, seed, replays).map(counts => counts.tallies())
-}
+import ./wide { width }
 
 test "the counts are the plain version's" (court_seed: u64, seed: u64) {
   docket = any_court(court_seed)

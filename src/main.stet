@@ -12,6 +12,7 @@ import ./log_file { LogReader, ReadError }
 import ./plain
 import ./report
 import ./rules { Rules }
+import ./script { Script }
 import ./statistics { Chance, Level }
 import ./tally { Tally }
 
@@ -79,7 +80,10 @@ fn read_docket(options: Options) -> Docket {
 
 fn replay_all(docket: Docket, options: Options) -> Counts {
   if not options.plain {
-    if lanes.replay(docket, options.seed, options.replays) is some(counts) { return counts }
+    if Script.of(docket) is some(script) {
+      return lanes.replay(script, options.seed, options.replays)
+    }
+
     Log.line("lottery: the points are too large for the fast version, so this will take longer")
   }
 

@@ -1,81 +1,189 @@
-// A docket, boiled down to the 32-bit numbers that the vector version works on.
-import ./docket { Docket, Entry }
+// A docket, boiled down to what the vector versions work on. Every batch of replays reads it from
+// start to end, so it's kept small.
+import ./case_log { Position }
+import ./counts { Layout }
+import ./docket { Docket }
 import ./lottery { Curve, charge }
-import ./rules { Rules }
+import ./rules { JudgeId, PoolId, Rules }
 
-// A row has one number for each lane. The balances' rows are by pool and then by judge. The counts'
-// are by type and then by judge, and end with the cases that are set aside.
+// A *step* is one case, and has an item in `filing_ids` and in `roles`.
+//
+// A *slot* holds the judge of a case, from that case until the last that follows it. The first
+// slots hold each judge in turn, for following a case from before the log. `slot_uses` lists the
+// slots as the steps need them: one to read if the case is related, and then one to write if it's
+// followed.
 pub data Script {
-  steps: List<Step> = [],
-  seats: List<Seat> = [],
-  credits: List<RowCredit> = [],
-  opening_balances: List<u32>,
-  slot_count: Size = 0,
+  days: List<Day>,
+  filing_ids: List<Position>,
+  roles: List<Role>,
+  slot_uses: List<u32>,
+  slot_count: Size,
+  filings: List<Filing>,
+  panels: List<List<JudgeId>>,
+  kinds: List<Kind>,
+  shares: List<u32>,
+  opening_balances: List<List<u32>>,  // by pool and then by judge
   cutoff: u32,
   plateau: u32,
+  layout: Layout,
+  group_sizes: List<Int>,  // how many cases of each of the layout's groups get a judge
 }
 
-// One case. Its eligible judges and its credits are ranges of the script's lists.
-pub data Step {
-  seats: Span,
-  credits: Span,
-  first_count_row: u32,
-  source: Source,
-  slot: u32?,  // where to keep its judge, if a later case follows it
-}
+// The credits are paid before its steps.
+pub data Day { first_step: Size, end_step: Size, credits: List<Credit>, present: List<JudgeId> }
+pub data Credit { pool: PoolId, judge: JudgeId, amount: u32 }
 
-pub data Span { start: u32, end: u32 }
-pub type Source = lot | slot(u32) | judge(u32)
-pub data Seat { judge: u32, balance_row: u32, share: u32, charge: u32 }
-pub data RowCredit { balance_row: u32, amount: u32 }
+pub data Role { origin: Origin, is_followed: Bool }
 
-// Returns none if some replay could have a number that's too large for a lane.
+// A stray case is an independent one that the log gives to no eligible judge.
+pub type Origin = evidence | stray | related
+
+// `kind` and `related_kind` are the kinds of its independent and its related cases.
+pub data Filing { panel: u32, kind: u32, related_kind: u32 }
+
+// What a case adds to each judge's balance, and in which pool. There's one for each type of case,
+// in order. If related cases add no workload, there's one more for each pool.
+pub data Kind { pool: PoolId, charges: List<u32> }
+
+// Returns none if some replay could have a number that's too large for 32 bits.
 pub fn Script.of(docket: Docket) -> Script? {
   if not fits_in_lanes(docket) { return none }
   rules = docket.rules
   curve = curve_of(rules)
   var script = Script {
-    opening_balances: opening_balances(rules).map(balance => tracked(rules, balance)),
+    days: days_of(docket),
+    filing_ids: docket.log.cases.map(case => case.filing),
+    roles: [],
+    slot_uses: [],
+    slot_count: rules.judges.size,
+    filings: List.filled_by(docket.log.filings.size, id => filing_of(docket, id)),
+    panels: docket.panels,
+    kinds: kinds_of(rules),
+    shares: rules.judges.map(judge => u32(judge.share)),
+    opening_balances: List.filled_by(rules.pools.size, pool => {
+      rules.judges.map(judge => tracked(rules, judge.opening_balances[pool].units))
+    }),
     cutoff: u32(curve.cutoff),
     plateau: u32(curve.plateau),
+    layout: Layout.of(rules),
+    group_sizes: List.filled(rules.case_types.size + 1, 0),
   }
 
-  var slots = List<u32?>.filled(docket.size(), none)
-  for case in docket.log.cases {
-    if case.follows is some(:in_log(id)) and slots[id] is none {
-      slots[id] = u32(script.slot_count)
-      script.slot_count += 1
+  script.add_roles(docket)
+  script.add_slots(docket)
+  script
+}
+
+pub inline fn Filing.kind_for(self, role: Role) -> Size {
+  if role.origin is :related { @related_kind } else { @kind }
+}
+
+// Returns which of the layout's groups a step is counted in.
+pub inline fn Script.group_of(self, filing: Filing, role: Role) -> Size {
+  if role.origin is :evidence { filing.kind } else { @group_sizes.size - 1 }
+}
+
+fn Script.add_roles(edit self, docket: Docket) {
+  @roles.reserve(docket.size())
+  for id in 0..docket.size() {
+    entry = docket.entry(id)
+    origin: Origin = if entry.is_evidence() {
+      :evidence
+    } else if entry.case.follows is none {
+      :stray
+    } else {
+      :related
+    }
+
+    role = Role { origin, is_followed: false }
+    @roles.push(role)
+    group = @group_of(@filings[entry.case.filing], role)
+    @group_sizes[group] += Int(not entry.eligible.is_empty())
+  }
+}
+
+// Goes backward, since a case's slot is taken at its last follower and is free before the case.
+fn Script.add_slots(edit self, docket: Docket) {
+  var slots = List<Position?>.filled(docket.size(), none), free = List<Position>()
+  for id, case in reverse docket.log.cases {
+    if slots[id] is some(slot) {
+      @roles[id].is_followed = true
+      @slot_uses.push(slot)
+      free.push(slot)
+    }
+
+    match case.follows {
+      none => {}
+      some(:before_log(judge)) => @slot_uses.push(judge)
+      some(:in_log(earlier)) => {
+        slot = slots[earlier] else free.pop() else u32(@slot_count)
+        @slot_count = max(@slot_count, slot + 1)
+        slots[earlier] = slot
+        @slot_uses.push(slot)
+      }
     }
   }
 
-  // Most cases have the same seats as many others, so sharing them keeps the list in the cache.
-  var panels = Map<List<Seat>, Span>()
-  for id in 0..docket.size() {
-    entry = docket.entry(id)
-    seats = seats_for(rules, entry)
-    unpaid = docket.credits[script.credits.size..]
-    credits = unpaid[..unpaid.partition_point(credit => credit.date <= entry.filing.date)].map(
-      credit => RowCredit {
-        balance_row: u32(row(rules, credit.pool, credit.judge)),
-        amount: tracked(rules, credit.amount),
-      }
-    )
+  @slot_uses.reverse()
+}
 
-    group = if entry.is_evidence() { entry.filing.case_type } else { rules.case_types.size }
-    script.steps.push(Step {
-      seats: panels.get_or_insert_by(seats, () => append(edit script.seats, seats)),
-      credits: append(edit script.credits, credits),
-      first_count_row: u32(row(rules, group, 0)),
-      source: match entry.case.follows {
-        none => :lot
-        some(:in_log(earlier)) => :slot(slots[earlier] else panic("a followed case has a slot"))
-        some(:before_log(judge)) => :judge(u32(judge))
-      },
-      slot: slots[id],
+fn days_of(docket: Docket) -> List<Day> {
+  (rules, log) = (docket.rules, docket.log)
+  everyone = List<JudgeId>.filled_by(rules.judges.size, id => id)
+  var days = List<Day>(), first_step: Size = 0, unpaid = docket.credits[..]
+  while first_step < log.cases.size {
+    date = docket.entry(first_step).filing.date
+    end_step = log.cases.partition_point(case => log.filings[case.filing].date <= date)
+    due = unpaid[..unpaid.partition_point(credit => credit.date <= date)]
+    days.push(Day {
+      first_step,
+      end_step,
+      credits: due.map(it => Credit {
+        pool: it.pool,
+        judge: it.judge,
+        amount: tracked(rules, it.amount),
+      }),
+      present: everyone.filter(id => not rules.judges[id].is_on_leave(date)),
     })
+
+    if end_step <= first_step { panic("the cases are in the order of their dates") }
+    (first_step, unpaid) = (end_step, unpaid[due.size..])
   }
 
-  script
+  days
+}
+
+fn filing_of(docket: Docket, id: Size) -> Filing {
+  rules = docket.rules
+  case_type = docket.log.filings[id].case_type
+  weightless = rules.case_types.size + rules.case_types[case_type].pool
+  Filing {
+    panel: u32(docket.panel_ids[id]),
+    kind: u32(case_type),
+    related_kind: u32(if rules.related_cases_add_workload { case_type } else { weightless }),
+  }
+}
+
+fn kinds_of(rules: Rules) -> List<Kind> {
+  var kinds = rules.case_types.map(case_type => Kind {
+    pool: case_type.pool,
+    // A charge that doesn't fit is one that no case of the log could bring.
+    charges: rules.judges.map(judge => {
+      if rules.workload is none {
+        0
+      } else {
+        u32.of(charge(case_type.weight.units, judge.share)) else u32.max_value()
+      }
+    }),
+  })
+
+  if not rules.related_cases_add_workload {
+    for pool in 0..rules.pools.size {
+      kinds.push(Kind { pool, charges: List.filled(rules.judges.size, 0) })
+    }
+  }
+
+  kinds
 }
 
 // Tests the worst that could happen: a judge gets every case that they're eligible for.
@@ -85,45 +193,21 @@ fn fits_in_lanes(docket: Docket) -> Bool {
   if rules.judges.sum(judge => judge.share) * curve.plateau >= 1 << 31 { return false }
   if rules.workload is none { return true }
 
-  var highest = opening_balances(rules)
-  for credit in docket.credits {
-    highest[row(rules, credit.pool, credit.judge)] += credit.amount
-  }
+  var highest = List.filled_by(rules.pools.size, pool => {
+    rules.judges.map(judge => Int(judge.opening_balances[pool].units))
+  })
 
-  for id in 0..docket.size() {
-    entry = docket.entry(id)
-    pool = rules.case_types[entry.filing.case_type].pool
-    weight = entry.weight(rules)
-    for judge in entry.eligible {
-      highest[row(rules, pool, judge)] += charge(weight, rules.judges[judge].share)
+  for credit in docket.credits { highest[credit.pool][credit.judge] += credit.amount }
+  for id, load in docket.log.loads(rules) {
+    case_type = rules.case_types[docket.log.filings[id].case_type]
+    edit pool = highest[case_type.pool]
+    for judge in docket.panels[docket.panel_ids[id]] {
+      pool[judge] += load * charge(case_type.weight.units, rules.judges[judge].share)
     }
   }
 
-  highest.all(balance => balance + curve.cutoff < 1 << 32)
+  highest.all(pool => pool.all(balance => balance + curve.cutoff < 1 << 32))
 }
-
-fn seats_for(rules: Rules, entry: Entry) -> List<Seat> {
-  pool = rules.case_types[entry.filing.case_type].pool
-  weight = entry.weight(rules)
-  entry.eligible.map(judge => Seat {
-    judge: u32(judge),
-    balance_row: u32(row(rules, pool, judge)),
-    share: u32(rules.judges[judge].share),
-    charge: tracked(rules, charge(weight, rules.judges[judge].share)),
-  })
-}
-
-fn opening_balances(rules: Rules) -> List<Int> {
-  var balances = List<Int>()
-  for pool in 0..rules.pools.size {
-    for judge in rules.judges { balances.push(judge.opening_balances[pool].units) }
-  }
-
-  balances
-}
-
-// Returns a judge's row within a pool of balances, or within a type's counts.
-pub fn row(rules: Rules, group: Size, judge: Size) -> Int { group * rules.judges.size + judge }
 
 // With no rule on workload, every balance stays at zero, and each judge has their share of tickets.
 fn curve_of(rules: Rules) -> Curve {
@@ -132,10 +216,4 @@ fn curve_of(rules: Rules) -> Curve {
 
 fn tracked(rules: Rules, amount: Int) -> u32 {
   if rules.workload is none { 0 } else { u32(amount) }
-}
-
-fn append<T: Plain>(edit list: List<T>, items: [T]) -> Span {
-  start = u32(list.size)
-  list.extend(items)
-  Span { start, end: u32(list.size) }
 }
