@@ -10,8 +10,9 @@ pub fn of(judges: [JudgeId]) -> JudgeSet {
   set
 }
 
-// These three are for a set that isn't empty.
+// These four are for a set that isn't empty.
 pub inline fn first(set: JudgeSet) -> Member { set.trailing_zeros() & 63 }
+pub inline fn last(set: JudgeSet) -> Member { (63 - set.leading_zeros()) & 63 }
 
 pub inline fn pop_first(edit set: JudgeSet) -> Member {
   judge = first(set)
@@ -20,7 +21,7 @@ pub inline fn pop_first(edit set: JudgeSet) -> Member {
 }
 
 pub inline fn pop_last(edit set: JudgeSet) -> Member {
-  judge = (63 - set.leading_zeros()) & 63
+  judge = last(set)
   set ^= u64(1) << judge
   judge
 }
