@@ -75,14 +75,13 @@ inline fn add_lanes(cases: [Judges], bit_of: [u8; 64], first: Size, edit digits:
     for k in 0..64 { terms[i][k] = bit_of[cases[i][first + k] & 63] }
   }
 
-  // Two terms and a digit make a new digit, and one term for the next digit.
-  add_pairs<8>(edit terms, first, edit digits[0])
-  add_pairs<4>(edit terms, first, edit digits[1])
-  add_pairs<2>(edit terms, first, edit digits[2])
-  add_pairs<1>(edit terms, first, edit digits[3])
+  twos = add_pairs<16, 8>(terms, first, edit digits[0])
+  fours = add_pairs<8, 4>(twos, first, edit digits[1])
+  eights = add_pairs<4, 2>(fours, first, edit digits[2])
+  sixteens = add_pairs<2, 1>(eights, first, edit digits[3])
 
   var carry = [u8(0); 64]
-  for k in 0..64 { carry[k] = terms[0][k] }
+  for k in 0..64 { carry[k] = sixteens[0][k] }
   for edit digit in digits[batch_bits..] {
     for k in 0..64 {
       (digit[first + k], carry[k]) = (digit[first + k] ^ carry[k], digit[first + k] & carry[k])
@@ -90,22 +89,24 @@ inline fn add_lanes(cases: [Judges], bit_of: [u8; 64], first: Size, edit digits:
   }
 }
 
-inline fn add_pairs<pairs>(
-  edit terms: [[u8; 64]; batch_size],
+// Adds the terms to a digit two at a time, and returns what each pair carries to the next digit.
+inline fn add_pairs<count, pairs>(
+  terms: [[u8; 64]; count],
   first: Size,
   edit digit: [u8; width],
-) {
-  var sum = [u8(0); 64]
+) -> [[u8; 64]; pairs] {
+  var sum = [u8(0); 64], carries = [[u8(0); 64]; pairs]
   for k in 0..64 { sum[k] = digit[first + k] }
   for i in 0..pairs {
     for k in 0..64 {
       (a, b, c) = (terms[2 * i][k], terms[2 * i + 1][k], sum[k])
-      terms[i][k] = (a & b) | (c & (a ^ b))
+      carries[i][k] = (a & b) | (c & (a ^ b))
       sum[k] = a ^ b ^ c
     }
   }
 
   for k in 0..64 { digit[first + k] = sum[k] }
+  carries
 }
 
 simd fn read_counts(digits: [[u8; width]], bit: Int) -> [u32; width] {

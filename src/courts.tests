@@ -32,8 +32,26 @@ pub fn on_leave(code: Str, make_up: Bool = false) -> Text {
 // A small court with every kind of rule, and a log whose judges are chosen with no regard for them.
 pub fn any_court(seed: u64) -> Docket {
   var rng = random.new(seed)
-  type_count = rng.between(1, 3)
   judge_count = rng.between(1, 5)
+  court_of(edit rng, judge_count)
+}
+
+// The same, with points of the usual size and shares of 50 or 100, as the 16-bit lanes need.
+pub fn usual_court(seed: u64, judge_count: Size) -> Docket {
+  var rng = random.new(seed)
+  docket = court_of(edit rng, judge_count)
+  var usual = Rules { ..docket.rules, workload: Workload { slow_after: 10, stop_after: 50 } }
+  for edit case_type in usual.case_types { case_type.weight = Points.units(rng.below(6000)) }
+  for edit judge in usual.judges {
+    judge.share = if rng.chance(0.2) { 50 } else { 100 }
+    if rng.chance(0.3) { judge.opening_balances[0] = Points.units(rng.below(100_000)) }
+  }
+
+  Docket.new(usual, docket.log)
+}
+
+fn court_of(edit rng: random.Rng, judge_count: Size) -> Docket {
+  type_count = rng.between(1, 3)
   slow_after = any_points(edit rng)
   workload = Workload { slow_after, stop_after: slow_after + any_points(edit rng) }
   invented = Rules {

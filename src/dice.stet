@@ -34,14 +34,16 @@ pub fn DiceRows.new<lanes>(seed: u64, first: Size) -> DiceRows<lanes> {
   rows
 }
 
-inline fn DiceRows.put(edit self, k: Size, dice: Dice) {
+pub inline fn DiceRows.at(self, k: Size) -> Dice { Dice { a: @a[k], b: @b[k], c: @c[k], d: @d[k] } }
+
+pub inline fn DiceRows.put(edit self, k: Size, dice: Dice) {
   (@a[k], @b[k], @c[k], @d[k]) = (dice.a, dice.b, dice.c, dice.d)
 }
 
 pub inline fn DiceRows.roll(edit self) -> [u32; lanes] {
   var rolls = [u32(0); lanes]
   for k in 0..lanes {
-    var dice = Dice { a: @a[k], b: @b[k], c: @c[k], d: @d[k] }
+    var dice = @at(k)
     rolls[k] = dice.roll()
     @put(k, dice)
   }

@@ -4,12 +4,17 @@
 import parallel
 import ./counts { Batch, Counts }
 import ./docket { Docket }
+import ./narrow
 import ./plain
 import ./script { Script }
 import ./tally { Tally }
 import ./wide
 
 pub fn replay(script: Script, seed: u64, replays: Size) -> Counts {
+  if narrow.Plan.of(script) is some(plan) {
+    return in_batches(script, replays, first => narrow.replay(script, plan, seed, first))
+  }
+
   in_batches(script, replays, first => wide.replay(script, seed, first))
 }
 

@@ -1,4 +1,5 @@
-import ./courts { any_court, court }
+import ./counter
+import ./courts { any_court, court, usual_court }
 import ./rules { Rules, Workload }
 import ./wide { width }
 
@@ -7,9 +8,36 @@ test "the counts are the plain version's" (court_seed: u64, seed: u64) {
   expect tallies(docket, seed, 5) == plain.tallies(docket, seed, 5)
 }
 
-test "so are those of every lane, in full and partial batches" {
+test "so are those of the 32-bit lanes, even where 16 would do" (court_seed: u64, seed: u64) {
+  docket = any_court(court_seed)
+  script = Script.of(docket) else panic("the numbers are small")
+  counts = in_batches(script, 5, first => wide.replay(script, seed, first))
+  expect counts.tallies() == plain.tallies(docket, seed, 5)
+}
+
+test "so are those of the 16-bit lanes, for as many judges as they take" (seed: u64, extra: u8) {
+  docket = usual_court(seed, 1 + extra % 63)
+  expect Script.of(docket) is some(script) and narrow.Plan.of(script) is not none
+  expect tallies(docket, seed, 5) == plain.tallies(docket, seed, 5)
+}
+
+test "the 32-bit lanes take over where a judge or a point more wouldn't fit" {
+  rows: List<Text> = ["1,1,appeal,A", "2,1,appeal,A,1", "3,1,writ,A", "4,1,appeal,A,3,,A"]
+  limits = `, "workload": {"slow_after": 600, "stop_after": `
+  (docket, is_narrow) = each(
+    (usual_court(1, 63), true),
+    (usual_court(1, 64), false),
+    (court([`"A"`, `"B"`], rows, limits + "652.34}"), true),
+    (court([`"A"`, `"B"`], rows, limits + "652.35}"), false),
+  )
+
+  expect Script.of(docket) is some(script) and (narrow.Plan.of(script) is not none) == is_narrow
+  expect tallies(docket, 1, 9) == plain.tallies(docket, 1, 9)
+}
+
+test "every lane's counts are right, in full and partial batches" {
   docket = any_court(u64(each(0..4)))
-  replays = each(0, width - 1, width, 2 * width + 1)
+  replays = each(0, width - 1, width, 2 * width + 1, counter.width, counter.width + 1)
   expect tallies(docket, 7, replays) == plain.tallies(docket, 7, replays)
 }
 
