@@ -1,12 +1,13 @@
 // Replays in lanes of 16 bits, which is several times as fast as in 32. It suits a court of up to
 // 63 judges, if one judge's tickets and one case's charge fit in a lane.
 import hint
+import masks
 import ./counter { Counter, Judges, nobody, width }
 import ./dice { DiceRows }
 import ./judge_set { JudgeSet }
 import ./narrow_draw { Deck, Halves }
 import ./pool { Pool, Row }
-import ./script { Script }
+import ./script { Role, Script }
 
 // What a script says, in the form that these lanes need.
 pub type Plan {
@@ -114,6 +115,21 @@ type Desk {
   next_use: Size = 0,
 }
 
+data Step { role: Role, eligible: JudgeSet, kind: Size, pool: Size, group: Size }
+
+inline fn Step.at(script: Script, plan: Plan, step: Size) -> Step {
+  role = script.roles[step]
+  filing = script.filings[script.filing_ids[step]]
+  kind = filing.kind_for(role)
+  Step {
+    role,
+    eligible: plan.panels[filing.panel],
+    kind,
+    pool: plan.kinds[kind].pool,
+    group: script.group_of(filing, role),
+  }
+}
+
 simd fn replay_steps(
   script: Script,
   plan: Plan,
@@ -124,11 +140,11 @@ simd fn replay_steps(
   edit counters: [Counter],
   edit slots: [Judges],
 ) {
+  var next = Step.at(script, plan, first_step)
   for step in first_step..end_step {
     if step % rolls_at_once == 0 { roll_ahead(edit desk.dice, edit desk.rolls) }
-    role = script.roles[step]
-    filing = script.filings[script.filing_ids[step]]
-    eligible = plan.panels[filing.panel]
+    Step { role, eligible, kind: kind_id, pool: pool_id, group } = next
+    next = Step.at(script, plan, min(step + 1, end_step - 1))
 
     var bound = [nobody; width], needs_draw = true
     if role.origin is :related {
@@ -138,8 +154,8 @@ simd fn replay_steps(
 
     var chosen = [nobody; width]
     if eligible != 0 {
-      kind = plan.kinds[filing.kind_for(role)]
-      edit pool = pools[kind.pool]
+      kind = plan.kinds[kind_id]
+      edit pool = pools[pool_id]
       var candidates = pool.start_case(eligible, kind.max_charge), winners = [u16(0); width]
       if needs_draw {
         ceiling = pool.ceiling(candidates)
@@ -158,7 +174,7 @@ simd fn replay_steps(
 
       pool.charge(candidates, winners, kind.charges)
       for k in 0..width { chosen[k] = u8.wrap(winners[k]) }
-      counters[script.group_of(filing, role)].add(chosen)
+      counters[group].add(chosen)
     }
 
     if role.is_followed {
@@ -176,14 +192,13 @@ inline fn use_slot(script: Script, slots: [Judges], edit next_use: Size) -> Size
 
 // Copies the earlier judges who are eligible, and returns whether any lane is left with nobody.
 inline fn keep_eligible(earlier: Judges, eligible: JudgeSet, edit bound: Judges) -> Bool {
-  var if_eligible = [nobody; 64], highest: u8 = 0
+  var if_eligible = [nobody; 64]
   for judge in 0..64 {
     if_eligible[judge] = if (eligible >> judge) & 1 == 1 { u8(judge) } else { nobody }
   }
 
   for k in 0..width { bound[k] = if_eligible[earlier[k] & 63] }
-  for k in 0..width { highest = max(highest, bound[k]) }
-  highest == nobody
+  masks.bitmask_x64(k => max(bound[k], bound[64 + k]) == nobody) != 0
 }
 
 // Does 64 lanes at a time, since the dice of them all wouldn't fit in registers.

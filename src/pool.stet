@@ -80,6 +80,8 @@ pub inline fn Pool.start_case(edit self, eligible: JudgeSet, max_charge: u16) ->
   if @room < max_charge { @make_room(eligible, max_charge) }
   @room -= max_charge
 
+  if @bench_of[first(eligible)] == eligible { return eligible }
+
   var contenders = eligible, rest = eligible
   while rest != 0 {
     judge = first(rest)
@@ -93,6 +95,12 @@ pub inline fn Pool.start_case(edit self, eligible: JudgeSet, max_charge: u16) ->
 // Returns the offset at which a contender holds no ticket.
 pub inline fn Pool.ceiling(self, contenders: JudgeSet) -> Row {
   var lowest = [u16.max_value(); width], rest = contenders
+  if @bench_of[first(contenders)] == contenders {
+    low = @bench_lows[first(contenders)]
+    for k in 0..width { lowest[k] = low[k] }
+    rest = 0
+  }
+
   while rest != 0 {
     judge = first(rest)
     bench = @bench_of[judge]
