@@ -1,11 +1,10 @@
 // Replays in lanes of 16 bits, which is several times as fast as in 32. It suits a court of up to
 // 63 judges, if one judge's tickets and one case's charge fit in a lane.
-import hint
 import masks
 import ./counter { Counter, Judges, nobody, width }
-import ./dice { DiceRows }
 import ./judge_set { JudgeSet }
-import ./narrow_draw { Deck, Halves }
+import ./narrow_dice { Roller }
+import ./narrow_draw { Deck }
 import ./pool { Pool, Row }
 import ./script { Role, Script }
 
@@ -74,13 +73,7 @@ pub fn replay(script: Script, plan: Plan, seed: u64, first: Size) -> List<[u32; 
   var slots = List.filled(script.slot_count, [u8(0); width])
   for judge in 0..script.shares.size { slots[judge] = [u8(judge); width] }
 
-  zeros = [u16(0); width]
-  var desk = Desk {
-    dice: DiceRows.new(seed, first),
-    rolls: [Halves { high: zeros, low: zeros }; rolls_at_once],
-    ends: [zeros; 64],
-  }
-
+  var desk = Desk { roller: Roller.new(seed, first), ends: [[0; width]; 64] }
   for day in script.days {
     for credit in day.credits { pools[credit.pool].add_credit(credit.judge, credit.amount) }
     present = judge_set.of(day.present)
@@ -102,18 +95,10 @@ pub fn replay(script: Script, plan: Plan, seed: u64, first: Size) -> List<[u32; 
   cells
 }
 
-// The dice stay in registers while they're rolled for this many steps.
-const rolls_at_once = 16
-
 // The slots are too large for the nearer caches, so each is fetched this many uses early.
 const uses_ahead = 4
 
-type Desk {
-  rolls: [Halves; rolls_at_once],
-  ends: [Row; 64],
-  dice: DiceRows<width>,
-  next_use: Size = 0,
-}
+type Desk { roller: Roller, ends: [Row; 64], next_use: Size = 0 }
 
 data Step { role: Role, eligible: JudgeSet, kind: Size, pool: Size, group: Size }
 
@@ -142,7 +127,7 @@ simd fn replay_steps(
 ) {
   var next = Step.at(script, plan, first_step)
   for step in first_step..end_step {
-    if step % rolls_at_once == 0 { roll_ahead(edit desk.dice, edit desk.rolls) }
+    desk.roller.roll_ahead(step)
     Step { role, eligible, kind: kind_id, pool: pool_id, group } = next
     next = Step.at(script, plan, min(step + 1, end_step - 1))
 
@@ -159,7 +144,7 @@ simd fn replay_steps(
       var candidates = pool.start_case(eligible, kind.max_charge), winners = [u16(0); width]
       if needs_draw {
         ceiling = pool.ceiling(candidates)
-        roll = desk.rolls[step % rolls_at_once]
+        roll = desk.roller.roll_of(step)
         drawn = plan.deck.draw(candidates, pool.offsets, ceiling, roll, edit desk.ends)
         for k in 0..width { winners[k] = drawn[k] }
       }
@@ -199,20 +184,4 @@ inline fn keep_eligible(earlier: Judges, eligible: JudgeSet, edit bound: Judges)
 
   for k in 0..width { bound[k] = if_eligible[earlier[k] & 63] }
   masks.bitmask_x64(k => max(bound[k], bound[64 + k]) == nobody) != 0
-}
-
-// Does 64 lanes at a time, since the dice of them all wouldn't fit in registers.
-simd fn roll_ahead(edit dice: DiceRows<width>, edit rolls: [Halves; rolls_at_once]) {
-  hint.no_inline()
-  for first in 0..width by 64 {
-    var part = DiceRows { a: [u32(0); 64], b: [u32(0); 64], c: [u32(0); 64], d: [u32(0); 64] }
-    for k in 0..64 { part.put(k, dice.at(first + k)) }
-    for edit roll in rolls {
-      whole = part.roll()
-      for k in 0..64 { roll.high[first + k] = u16(whole[k] >> 16) }
-      for k in 0..64 { roll.low[first + k] = u16.wrap(whole[k]) }
-    }
-
-    for k in 0..64 { dice.put(first + k, part.at(k)) }
-  }
 }

@@ -6,6 +6,7 @@
 // one half to the other, or that the size of a hand keeps from overflowing.
 import ./counter { width }
 import ./judge_set { JudgeSet, pop_first, pop_last }
+import ./narrow_dice { Halves }
 import ./pool { Row }
 
 pub type Deck { shares: [u16; 64], plateau: u16, hand_size: Int }
@@ -24,9 +25,6 @@ pub fn Deck.of(shares: [u32], plateau: u32) -> Deck? {
   if most > u16.max_value() { return none }
   Deck { shares: reduced, plateau: u16(plateau), hand_size: u16.max_value() / most }
 }
-
-// A 32-bit number in each lane.
-pub data Halves { high: Row, low: Row }
 
 // Returns each lane's winner. A judge holds no ticket if their offset is at the ceiling or above
 // it. `ends` is room for where each judge's tickets end, within their hand.
