@@ -1,7 +1,6 @@
 // All that an audit finds.
-import ./breaches { Breach }
 import ./counts { Counts }
-import ./docket { Docket }
+import ./review { Review }
 import ./rules { JudgeId, Rules, TypeId }
 import ./statistics { Comparison, Level, Sample }
 import ./tally { Tally }
@@ -12,13 +11,13 @@ pub data Subject { case_type: TypeId?, judge: JudgeId }
 // `total` is the number of cases that it's a share of.
 pub data Share { subject: Subject, total: Int, comparison: Comparison, is_unusual: Bool }
 
-pub data Audit { actual: Tally, shares: List<Share>, breaches: List<Breach> }
+pub data Audit { review: Review, shares: List<Share> }
 
-pub fn Audit.of(docket: Docket, replays: Counts, level: Level) -> Audit {
+pub fn Audit.of(take review: Review, replays: Counts, level: Level) -> Audit {
   require replays.size > 0
 
-  actual = Tally.actual(docket)
-  subjects = all_subjects(docket.rules).filter(subject => total_in(actual, subject) > 0)
+  actual = review.actual
+  subjects = all_subjects(review.rules).filter(subject => total_in(actual, subject) > 0)
   comparisons = statistics.compare(
     subjects.size,
     replays.size + 1,
@@ -31,11 +30,11 @@ pub fn Audit.of(docket: Docket, replays: Counts, level: Level) -> Audit {
     is_unusual: comparisons[i].adjusted.is_within(level),
   })
 
-  Audit { actual, shares, breaches: breaches.find(docket) }
+  Audit { review, shares }
 }
 
 pub fn Audit.has_findings(self) -> Bool {
-  not @breaches.is_empty() or @shares.any(share => share.is_unusual)
+  not @review.breaches.is_empty() or @shares.any(share => share.is_unusual)
 }
 
 // They're grouped by type. Workload rules even out the totals, so a skew may show only within a

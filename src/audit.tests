@@ -3,7 +3,7 @@ import ./plain
 
 fn audit_of(judges: [Text], rows: [Text]) -> Audit {
   docket = court(judges, rows)
-  Audit.of(docket, Counts.of(docket.rules, plain.tallies(docket, 1, 99)), 0.05)
+  Audit.of(Review.of(docket), Counts.of(docket.rules, plain.tallies(docket, 1, 99)), 0.05)
 }
 
 fn unusual(audit: Audit) -> List<(TypeId?, JudgeId)> {
@@ -14,13 +14,13 @@ test "a skew within types is found, though the totals are even" {
   rows = List<Text>.filled_by(40, n => if n % 2 == 0 { "{n},1,writ,A" } else { "{n},1,appeal,B" })
   audit = audit_of([`"A"`, `"B"`], rows)
   expect unusual(audit) == [(0, 0), (0, 1), (1, 0), (1, 1)]
-  expect audit.has_findings() and audit.breaches.is_empty()
+  expect audit.has_findings() and audit.review.breaches.is_empty()
 }
 
 test "a flood of related cases isn't unusual" {
   rows = List<Text>.filled_by(40, n => if n == 0 { "0,1,writ,A" } else { "{n},1,writ,A,0" })
   audit = audit_of([`"A"`, `"B"`], rows)
-  expect not audit.has_findings() and audit.actual.set_aside == [39, 0]
+  expect not audit.has_findings() and audit.review.actual.set_aside == [39, 0]
   expect audit.shares.all(share => share.total == 1)
 }
 
@@ -30,7 +30,7 @@ test "nor is getting every case while the other judge is recused" {
 
 test "a case that went to an ineligible judge is a breach, and no part of a share" {
   audit = audit_of([`"A"`, `"B", "hears": ["appeal"]`], ["1,1,writ,A", "2,1,writ,B"])
-  expect audit.has_findings() and audit.breaches.size == 1 and unusual(audit).is_empty()
+  expect audit.has_findings() and audit.review.breaches.size == 1 and unusual(audit).is_empty()
   expect audit.shares.map(it => (it.subject.case_type, it.subject.judge, it.comparison.expected))
     == [(none, 0, 1.0), (none, 1, 0.0), (0, 0, 1.0)]
 }

@@ -33,7 +33,7 @@ test "a year that was assigned by the rules has no breaches" (court_seed: u64, s
   docket = any_court(court_seed)
   judges = plain.replay(docket, seed, 0)
   var honest = docket.log
-  for id, edit case in honest.cases { case.judge = judges[id].map(judge => u32(judge)) }
+  for id, edit case in honest.cases { case.judge = judges[id] }
   expect find(Docket.new(docket.rules, honest)).is_empty()
 }
 
@@ -46,7 +46,7 @@ test "a year has no breaches exactly when some replay gives it" {
     `, "workload": {"slow_after": 1, "stop_after": 1}`,
   )
 
-  logged = List<JudgeId?>.filled_by(3, id => docket.log.cases[id].judge)
+  logged = docket.log.cases.map(case => case.judge)
   replays = List.filled_by(200, number => plain.replay(docket, 1, number))
   expect find(docket).is_empty() == replays.has(logged)
 }

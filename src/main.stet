@@ -1,6 +1,7 @@
 // lottery RULES LOG
 import cli
 import io
+import parallel
 import system
 import ./audit { Audit }
 import ./case_log { CaseLog }
@@ -11,10 +12,10 @@ import ./lanes
 import ./log_file { LogReader, ReadError }
 import ./plain
 import ./report
+import ./review { Review }
 import ./rules { Rules }
 import ./script { Script }
 import ./statistics { Chance, Level }
-import ./tally { Tally }
 
 // Reruns a court's assignment of cases, to see whether any judge's share is really unusual.
 data Options {
@@ -78,12 +79,14 @@ fn read_docket(options: Options) -> Docket {
   Docket.new(court, log)
 }
 
-fn replay_all(docket: Docket, options: Options) -> Counts {
-  if not options.plain {
-    if Script.of(docket) is some(script) {
-      return lanes.replay(script, options.seed, options.replays)
-    }
+// The vector version has no use for the docket, so it's freed first.
+fn replay_all(take docket: Docket, take script: Script?, options: Options) -> Counts {
+  if script is some(ready) {
+    drop(docket)
+    return lanes.replay(ready, options.seed, options.replays)
+  }
 
+  if not options.plain {
     Log.line("lottery: the points are too large for the fast version, so this will take longer")
   }
 
@@ -93,15 +96,20 @@ fn replay_all(docket: Docket, options: Options) -> Counts {
 // Returns the exit code.
 fn run(options: Options) -> u8 {
   docket = read_docket(options)
-  replays = replay_all(docket, options)
+  (review, script) = parallel.both_complete(
+    () => Review.of(docket),
+    () => if options.plain { none } else { Script.of(docket) },
+  )
+
+  replays = replay_all(docket, script, options)
   if options.counts {
-    io.with_stdout(add => counts_csv.write(docket.rules, Tally.actual(docket), replays, add))
+    io.with_stdout(add => counts_csv.write(review.rules, review.actual, replays, add))
     return 0
   }
 
-  audit = Audit.of(docket, replays, options.level)
+  audit = Audit.of(review, replays, options.level)
   method = report.Method { replays: replays.size, seed: options.seed, level: options.level }
-  io.with_stdout(add => add(report.text(docket, audit, method)))
+  io.with_stdout(add => add(report.text(audit, method)))
   if audit.has_findings() { found_something } else { 0 }
 }
 

@@ -1,9 +1,9 @@
 // The plain version, which replays the year one case at a time.
 import parallel
+import ./case_log { Position }
 import ./dice { Dice }
 import ./docket { Docket, may_take }
 import ./lottery { Balances }
-import ./rules { JudgeId }
 import ./tally { Tally }
 
 pub fn tallies(docket: Docket, seed: u64, replays: Size) -> List<Tally> {
@@ -11,7 +11,7 @@ pub fn tallies(docket: Docket, seed: u64, replays: Size) -> List<Tally> {
 }
 
 // Returns who gets each case.
-pub fn replay(docket: Docket, seed: u64, number: Size) -> List<JudgeId?> {
+pub fn replay(docket: Docket, seed: u64, number: Size) -> List<Position?> {
   // Every case goes to one eligible judge, unless it has none.
   claim result.size == docket.log.cases.size
   claim every id, case in docket.log.cases {
@@ -26,7 +26,7 @@ pub fn replay(docket: Docket, seed: u64, number: Size) -> List<JudgeId?> {
   claim every id in 0..result.size { follows_if_it_can(docket, result, id) }
 
   var dice = Dice.for_replay(seed, number), balances = Balances.opening(docket.rules)
-  var judges = List<JudgeId?>()
+  var judges = List<Position?>()
   for id in 0..docket.size() {
     entry = docket.entry(id)
     balances.pay_credits(docket.credits, entry.filing.date)
@@ -34,16 +34,16 @@ pub fn replay(docket: Docket, seed: u64, number: Size) -> List<JudgeId?> {
     judge =
       entry.bound_judge(earlier => judges[earlier]) else balances.draw(docket.rules, entry, roll)
     if judge is some(chosen) { balances.add_case(docket.rules, entry, chosen) }
-    judges.push(judge)
+    judges.push(judge.map(chosen => u32(chosen)))
   }
 
   judges
 }
 
-spec fn follows_if_it_can(docket: Docket, judges: [JudgeId?], id: Int) -> Bool {
+spec fn follows_if_it_can(docket: Docket, judges: [Position?], id: Int) -> Bool {
   if not (0 <= id < judges.size and id < docket.log.cases.size) { return false }
   case = docket.log.cases[id]
-  earlier_judge: JudgeId? = match case.follows {
+  earlier_judge: Position? = match case.follows {
     none => none
     some(:in_log(earlier)) => if earlier < id { judges[earlier] } else { return false }
     some(:before_log(judge)) => some(judge)

@@ -3,42 +3,40 @@ import printf
 import unicode
 import ./audit { Audit, Share }
 import ./breaches { Fault }
-import ./case_log { CaseId }
-import ./docket { Docket }
+import ./review { ListedCase, Review }
 import ./rules { JudgeId, Rules, TypeId }
 import ./statistics { Chance, Level }
-import ./tally { Tally }
 
 // How the audit was run.
 pub data Method { replays: Int, seed: u64, level: Level }
 
-pub fn text(docket: Docket, audit: Audit, method: Method) -> Text {
+pub fn text(audit: Audit, method: Method) -> Text {
+  review = audit.review
   var sections: List<Text> = [
-    summary(docket, audit.actual, method),
-    unusual_shares(docket.rules, audit, method.level),
-    breach_list(docket, audit),
-    cases_with_no_judge(docket),
+    summary(review, method),
+    unusual_shares(review.rules, audit, method.level),
+    breach_list(review),
+    cases_with_no_judge(review),
   ]
 
   for _, shares in audit.shares.group_by(share => share.subject.case_type) {
-    sections.push(share_table(docket.rules, shares))
+    sections.push(share_table(review.rules, shares))
   }
 
   sections.join("\n")
 }
 
-fn summary(docket: Docket, actual: Tally, method: Method) -> Text {
-  cases = docket.log.cases
-  evidence = actual.evidence.sum(counts => counts.sum())
-  related = cases.count(case => case.follows is not none)
+fn summary(review: Review, method: Method) -> Text {
+  evidence = review.actual.evidence.sum(counts => counts.sum())
+  related = review.related_count
   counts = [
     (evidence, "drawn by lot, and used as evidence"),
     (related, "related to an earlier case, and set aside"),
-    (cases.size - evidence - related, "given to no eligible judge, and set aside"),
+    (review.case_count - evidence - related, "given to no eligible judge, and set aside"),
   ]
 
   section(
-    "Cases: {cases.size}. Replays: {method.replays}, with seed {method.seed}.",
+    "Cases: {review.case_count}. Replays: {method.replays}, with seed {method.seed}.",
     counts.map(((count, label)) => ["{count}", "{label}"]),
     [:right],
   )
@@ -60,12 +58,11 @@ fn unusual_shares(rules: Rules, audit: Audit, level: Level) -> Text {
   section("Unusual shares: {rows.size} of {audit.shares.size}, at level {level_text}", rows)
 }
 
-fn breach_list(docket: Docket, audit: Audit) -> Text {
-  rows = audit.breaches.map(breach => {
-    judge = docket.log.cases[breach.case].judge
-    case_row(docket, breach.case, describe(docket.rules, judge, breach.fault))
-  })
-
+fn breach_list(review: Review) -> Text {
+  rules = review.rules
+  rows = review.breaches.map(
+    ((case, fault)) => case_row(rules, case, describe(rules, case.judge, fault))
+  )
   section("Rule breaches: {rows.size}", rows)
 }
 
@@ -83,16 +80,9 @@ fn describe(rules: Rules, judge: JudgeId?, fault: Fault) -> Text {
   "{outcome(rules, judge)}, {reason}"
 }
 
-// These are the same in every replay.
-fn cases_with_no_judge(docket: Docket) -> Text {
-  var rows = List<List<Text>>()
-  for id in 0..docket.size() {
-    entry = docket.entry(id)
-    if entry.eligible.is_empty() {
-      rows.push(case_row(docket, id, outcome(docket.rules, entry.case.judge)))
-    }
-  }
-
+fn cases_with_no_judge(review: Review) -> Text {
+  rules = review.rules
+  rows = review.with_no_judge.map(case => case_row(rules, case, outcome(rules, case.judge)))
   section("Cases with no eligible judge: {rows.size}", rows)
 }
 
@@ -100,9 +90,8 @@ fn outcome(rules: Rules, judge: JudgeId?) -> Text {
   if judge is some(id) { "went to {rules.judges[id].code}" } else { "went to nobody" }
 }
 
-fn case_row(docket: Docket, id: CaseId, remark: Str) -> List<Text> {
-  filing = docket.entry(id).filing
-  [docket.log.number(id), "{filing.date}", docket.rules.case_types[filing.case_type].name, remark]
+fn case_row(rules: Rules, case: ListedCase, remark: Str) -> List<Text> {
+  [case.number, "{case.date}", rules.case_types[case.case_type].name, remark]
 }
 
 // The shares are all of one type.

@@ -1,12 +1,12 @@
 // How many cases each judge got, in the log or in one replay.
+import ./case_log { Position }
 import ./docket { Docket, may_take }
-import ./rules { JudgeId }
 
 // `evidence` is by type of case and then by judge. `set_aside` has each judge's other cases.
 pub data Tally { evidence: List<List<u32>>, set_aside: List<u32> }
 
 // `judges` says who got each case.
-pub fn Tally.of(docket: Docket, judges: [JudgeId?]) -> Tally {
+pub fn Tally.of(docket: Docket, judges: [Position?]) -> Tally {
   require judges.size == docket.log.cases.size
 
   // A count is exactly the independent cases of that type that went to that judge.
@@ -40,7 +40,7 @@ pub fn Tally.of(docket: Docket, judges: [JudgeId?]) -> Tally {
 }
 
 pub fn Tally.actual(docket: Docket) -> Tally {
-  Tally.of(docket, List<JudgeId?>.filled_by(docket.size(), id => docket.log.cases[id].judge))
+  Tally.of(docket, docket.log.cases.map(case => case.judge))
 }
 
 // The number of cases of each type that are evidence, and then of those that are set aside.
@@ -51,7 +51,7 @@ pub fn Tally.totals(self) -> List<Int> {
 // Counts among the first `end` cases.
 spec fn evidence_count(
   docket: Docket,
-  judges: [JudgeId?],
+  judges: [Position?],
   case_type: Int,
   judge: Int,
   end: Int,
