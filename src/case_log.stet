@@ -7,8 +7,8 @@ import ./rules { JudgeId, Rules, TypeId }
 // A position in the log.
 pub type CaseId = Size
 
-// A position in some list, as a case stores it. The value that's left out stands for none.
-pub type Position = u32 where it < u32.max_value()
+// A position in some list, as a case stores it.
+pub type Position = u32
 
 // `numbers` has each case's number.
 pub data CaseLog {

@@ -7,7 +7,10 @@ import ./lottery { Balances }
 import ./tally { Tally }
 
 pub fn tallies(docket: Docket, seed: u64, replays: Size) -> List<Tally> {
-  parallel.filled_by(replays, number => Tally.of(docket, replay(docket, seed, number)))
+  parallel.filled_by(replays, number => {
+    judges = replay(docket, seed, number)
+    Tally.of(docket, id => judges[id])
+  })
 }
 
 // Returns who gets each case.

@@ -1,6 +1,6 @@
 // A docket, boiled down to what the vector versions work on. Every batch of replays reads it from
 // start to end, so it's kept small.
-import ./case_log { Position }
+import ./case_log { CaseId, Position }
 import ./counts { Layout }
 import ./docket { Docket }
 import ./lottery { Curve, charge }
@@ -104,10 +104,10 @@ fn Script.add_roles(edit self, docket: Docket) {
 
 // Goes backward, since a case's slot is taken at its last follower and is free before the case.
 fn Script.add_slots(edit self, docket: Docket) {
-  var slots = List<Position?>.filled(docket.size(), none), free = List<Position>()
+  var slots = Map<CaseId, u32>(), free = List<u32>()
   for id, case in reverse docket.log.cases {
-    if slots[id] is some(slot) {
-      @roles[id].is_followed = true
+    if @roles[id].is_followed {
+      slot = slots.swap_remove(id) else panic("a followed case has a slot")
       @slot_uses.push(slot)
       free.push(slot)
     }
@@ -116,9 +116,9 @@ fn Script.add_slots(edit self, docket: Docket) {
       none => {}
       some(:before_log(judge)) => @slot_uses.push(judge)
       some(:in_log(earlier)) => {
-        slot = slots[earlier] else free.pop() else u32(@slot_count)
+        slot = slots.get_or_insert_by(earlier, () => free.pop() else u32(@slot_count))
         @slot_count = max(@slot_count, slot + 1)
-        slots[earlier] = slot
+        @roles[earlier].is_followed = true
         @slot_uses.push(slot)
       }
     }

@@ -1,20 +1,18 @@
 // How many cases each judge got, in the log or in one replay.
-import ./case_log { Position }
+import ./case_log { CaseId, Position }
 import ./docket { Docket, may_take }
 
 // `evidence` is by type of case and then by judge. `set_aside` has each judge's other cases.
 pub data Tally { evidence: List<List<u32>>, set_aside: List<u32> }
 
-// `judges` says who got each case.
-pub fn Tally.of(docket: Docket, judges: [Position?]) -> Tally {
-  require judges.size == docket.log.cases.size
-
+// `judge_of` says who got each case.
+pub fn Tally.of(docket: Docket, judge_of: pure fn(CaseId) -> Position?) -> Tally {
   // A count is exactly the independent cases of that type that went to that judge.
   claim result.evidence.size == docket.rules.case_types.size
   claim every counts in result.evidence { counts.size == docket.rules.judges.size }
   claim every case_type, counts in result.evidence {
     every judge, count in counts {
-      count == evidence_count(docket, judges, case_type, judge, judges.size)
+      count == evidence_count(docket, judge_of, case_type, judge, docket.log.cases.size)
     }
   }
 
@@ -23,11 +21,11 @@ pub fn Tally.of(docket: Docket, judges: [Position?]) -> Tally {
   for id in 0..docket.size() {
     invariant every case_type, counts in evidence {
       every judge, count in counts {
-        count == evidence_count(docket, judges, case_type, judge, id)
+        count == evidence_count(docket, judge_of, case_type, judge, id)
       }
     }
 
-    judge = judges[id] else continue
+    judge = judge_of(id) else continue
     entry = docket.entry(id)
     if entry.is_evidence() {
       evidence[entry.filing.case_type][judge] += 1
@@ -39,9 +37,7 @@ pub fn Tally.of(docket: Docket, judges: [Position?]) -> Tally {
   Tally { evidence, set_aside }
 }
 
-pub fn Tally.actual(docket: Docket) -> Tally {
-  Tally.of(docket, docket.log.cases.map(case => case.judge))
-}
+pub fn Tally.actual(docket: Docket) -> Tally { Tally.of(docket, id => docket.log.cases[id].judge) }
 
 // The number of cases of each type that are evidence, and then of those that are set aside.
 pub fn Tally.totals(self) -> List<Int> {
@@ -51,17 +47,17 @@ pub fn Tally.totals(self) -> List<Int> {
 // Counts among the first `end` cases.
 spec fn evidence_count(
   docket: Docket,
-  judges: [Position?],
+  judge_of: pure fn(CaseId) -> Position?,
   case_type: Int,
   judge: Int,
   end: Int,
 ) -> Int {
-  if end <= 0 or end > judges.size or end > docket.log.cases.size { return 0 }
+  if end <= 0 or end > docket.log.cases.size { return 0 }
   case = docket.log.cases[end - 1]
   counts = case.follows is none
     and case.filing < docket.log.filings.size
     and docket.log.filings[case.filing].case_type == case_type
     and (case.judge is some(actual) and may_take(docket, case, actual))
-    and (judges[end - 1] is some(got) and got == judge)
-  evidence_count(docket, judges, case_type, judge, end - 1) + Int(counts)
+    and (judge_of(end - 1) is some(got) and got == judge)
+  evidence_count(docket, judge_of, case_type, judge, end - 1) + Int(counts)
 }
