@@ -1,0 +1,54 @@
+#!/usr/bin/env python3
+"""Compares the vector version with the plain one on years that are long enough for balances to drift
+far apart, and come together again, which is when the 16-bit lanes have the most to keep track of."""
+import os
+import random
+import subprocess
+
+import model
+
+
+def invent_rules(rng):
+    weight = rng.choice([3, 3, 30, 120])
+    sections = rng.randint(1, 4)
+    types = [
+        {"name": f"t{n}", "weight": rng.randint(0, 100 * weight) / 100, "pool": f"p{rng.randrange(2)}"}
+        for n in range(rng.randint(1, 8))
+    ]
+    shares = rng.choice([[100], [100, 100, 50], [100, 75, 50, 25]])
+    judges = []
+    for n in range(rng.choice([rng.randint(1, 12), rng.randint(1, 66)])):
+        starts = [rng.randrange(365) for _ in range(rng.randrange(3))]
+        judges.append({
+            "code": f"J{n}",
+            "share": rng.choice(shares),
+            "hears": [
+                it["name"]
+                for i, it in enumerate(types)
+                if i == 0 or i % sections == n % sections or rng.random() < 0.03
+            ],
+            "opening_balances": {types[0]["pool"]: rng.choice([0, 0, rng.randrange(2000)])},
+            "leave": [
+                {"from": model.day(it), "to": model.day(it + rng.randrange(60)), "make_up": it % 2 == 0}
+                for it in starts
+            ],
+        })
+    slow = rng.choice([0, 10, 10, 400])
+    return {
+        "case_types": types,
+        "judges": judges,
+        "workload": {"slow_after": slow, "stop_after": slow + rng.choice([0, 40, 40, 150])},
+        "related_cases_add_workload": rng.random() < 0.7,
+    }
+
+
+def counts(*options):
+    command = [os.environ["PROGRAM"], "rules.json", "log.csv", "--counts", "--replays=130", *options]
+    return subprocess.run(command, stdout=subprocess.PIPE, check=True).stdout
+
+
+for court in range(60):
+    rng = random.Random(court)
+    rules = invent_rules(rng)
+    model.save(rules, model.invent_log(rules, rng.randint(1, 4000), court, related=0.3, recusals=0.1))
+    assert counts(f"--seed={court}") == counts(f"--seed={court}", "--plain"), f"court {court} differs"
