@@ -21,7 +21,7 @@ pub type Docket {
 
 pub fn Docket.new(take rules: Rules, take log: CaseLog) -> Docket {
   // No case is dropped, changed or moved.
-  claim result.log.cases == old log.cases and result.log.filings == old log.filings
+  claim result.log == old log
   claim result.rules == old rules
 
   (panels, panel_ids) = find_panels(rules, log.filings)
@@ -45,7 +45,16 @@ fn find_panels(rules: Rules, filings: [Filing]) -> (List<List<JudgeId>>, List<Si
   }
 
   var panels = List<List<JudgeId>>(), panel_ids = List<Size>(), known = Map<List<JudgeId>, Size>()
-  for filing in filings {
+  for at, filing in filings {
+    invariant panel_ids.size == at
+    invariant every judges: List<JudgeId> {
+      if known.get(judges) is some(id) { id < panels.size and panels[id] == judges }
+    }
+
+    invariant every id, panel in panel_ids {
+      panel < panels.size and lists_the_eligible(rules, filings[id], panels[panel])
+    }
+
     eligible = eligible_judges(rules, filing)
     if known.get(eligible) is some(id) {
       panel_ids.push(id)

@@ -9,7 +9,7 @@ import ./tally { Tally }
 pub fn tallies(docket: Docket, seed: u64, replays: Size) -> List<Tally> {
   parallel.filled_by(replays, number => {
     judges = replay(docket, seed, number)
-    Tally.of(docket, id => judges[id])
+    Tally.of(docket, id => try judges.get(id))
   })
 }
 

@@ -5,7 +5,8 @@ import ./docket { Docket, may_take }
 // `evidence` is by type of case and then by judge. `set_aside` has each judge's other cases.
 pub data Tally { evidence: List<List<u32>>, set_aside: List<u32> }
 
-// `judge_of` says who got each case.
+// `judge_of` says who got each case. The claims need it to answer for any position, even one
+// that it's never asked about.
 pub fn Tally.of(docket: Docket, judge_of: pure fn(CaseId) -> Position?) -> Tally {
   // A count is exactly the independent cases of that type that went to that judge.
   claim result.evidence.size == docket.rules.case_types.size
@@ -37,7 +38,9 @@ pub fn Tally.of(docket: Docket, judge_of: pure fn(CaseId) -> Position?) -> Tally
   Tally { evidence, set_aside }
 }
 
-pub fn Tally.actual(docket: Docket) -> Tally { Tally.of(docket, id => docket.log.cases[id].judge) }
+pub fn Tally.actual(docket: Docket) -> Tally {
+  Tally.of(docket, id => docket.log.cases.get(id)?.judge)
+}
 
 // The number of cases of each type that are evidence, and then of those that are set aside.
 pub fn Tally.totals(self) -> List<Int> {
