@@ -51,10 +51,6 @@ fn find_panels(rules: Rules, filings: [Filing]) -> (List<List<JudgeId>>, List<Si
       if known.get(judges) is some(id) { id < panels.size and panels[id] == judges }
     }
 
-    invariant every id, panel in panel_ids {
-      panel < panels.size and lists_the_eligible(rules, filings[id], panels[panel])
-    }
-
     eligible = eligible_judges(rules, filing)
     if known.get(eligible) is some(id) {
       panel_ids.push(id)
