@@ -1,7 +1,6 @@
 // Counts how many cases each judge gets, in every lane, without a sum for each judge and case. A
 // case becomes a byte with a bit set for its judge, and those bytes are added up bit by bit, as a
 // circuit would do it. So one instruction serves eight judges in 64 lanes.
-import hint
 import ./rules { JudgeId }
 
 pub const width = 128
@@ -61,7 +60,6 @@ pub fn Counter.finish(edit self, edit counts: List<[u32; width]>) {
 }
 
 simd fn Counter.add_waiting(edit self) {
-  hint.no_inline()
   cases = @waiting[..batch_size]
   position = (@added / batch_size - 1) % batch_size
   for edit octet in @octets {
@@ -83,7 +81,6 @@ simd fn Counter.add_waiting(edit self) {
 }
 
 simd fn Octet.add_carries(edit self) {
-  hint.no_inline()
   for first in 0..width by 64 {
     var terms = [[u8(0); 64]; batch_size]
     for i in 0..batch_size {

@@ -11,8 +11,8 @@ pub fn of(judges: [JudgeId]) -> JudgeSet {
 }
 
 // These four are for a set that isn't empty.
-pub inline fn first(set: JudgeSet) -> Member { set.trailing_zeros() & 63 }
-pub inline fn last(set: JudgeSet) -> Member { (63 - set.leading_zeros()) & 63 }
+pub inline fn first(set: JudgeSet) -> Member { set.trailing_zeros() }
+pub inline fn last(set: JudgeSet) -> Member { set.bit_width() - 1 }
 
 pub inline fn pop_first(edit set: JudgeSet) -> Member {
   judge = first(set)

@@ -63,48 +63,56 @@ fn sections_of(script: Script, pool: Size) -> List<JudgeSet> {
 
 // Returns each cell's counts, for the replays that start at `first`.
 pub fn replay(script: Script, plan: Plan, seed: u64, first: Size) -> List<[u32; width]> {
-  groups = script.layout.groups
-  var pools = List.filled_by(plan.sections.size, id => {
-    Pool.new(script.opening_balances[id], plan.sections[id], plan.cutoff, plan.max_charge)
-  })
-
-  var counters =
-    List.filled_by(groups.size, id => Counter.new(groups[id].judges, script.group_sizes[id]))
-  var slots = List.filled(script.slot_count, [u8(0); width])
-  for judge in 0..script.shares.size { slots[judge] = [u8(judge); width] }
-
-  var desk = Desk { roller: Roller.new(seed, first), ends: [[0; width]; 64] }
+  var lanes = Lanes.new(script, plan, seed, first)
   for day in script.days {
-    for credit in day.credits { pools[credit.pool].add_credit(credit.judge, credit.amount) }
+    for credit in day.credits {
+      lanes.pools[credit.pool].add_credit(credit.judge, credit.amount)
+    }
+
     present = judge_set.of(day.present)
-    for edit pool in pools { pool.set_present(present) }
-    replay_steps(
-      script,
-      plan,
-      day.first_step,
-      day.end_step,
-      edit desk,
-      edit pools,
-      edit counters,
-      edit slots,
-    )
+    for edit pool in lanes.pools { pool.set_present(present) }
+    lanes.replay_steps(script, plan, day.first_step, day.end_step)
   }
 
   var cells = List<[u32; width]>()
-  for edit counter in counters { counter.finish(edit cells) }
+  for edit counter in lanes.counters { counter.finish(edit cells) }
   cells
 }
 
-// The slots are too large for the nearer caches, so each is fetched this many uses early.
-const uses_ahead = 4
+// A batch of replays, partway through the year.
+type Lanes {
+  roller: Roller,
+  ticket_ends: [Row; 64],
+  pools: List<Pool>,
+  counters: List<Counter>,  // by group
+  slots: List<Judges>,
+  next_use: Size = 0,
+}
 
-type Desk { roller: Roller, ends: [Row; 64], next_use: Size = 0 }
+fn Lanes.new(script: Script, plan: Plan, seed: u64, first: Size) -> Lanes {
+  groups = script.layout.groups
+  var slots = List.filled(script.slot_count, [u8(0); width])
+  for judge in 0..script.shares.size { slots[judge] = [u8(judge); width] }
+
+  Lanes {
+    roller: Roller.new(seed, first),
+    ticket_ends: [[0; width]; 64],
+    pools: List.filled_by(plan.sections.size, id => {
+      Pool.new(script.opening_balances[id], plan.sections[id], plan.cutoff, plan.max_charge)
+    }),
+    counters: List.filled_by(
+      groups.size,
+      id => Counter.new(groups[id].judges, script.group_sizes[id]),
+    ),
+    slots,
+  }
+}
 
 data Step { role: Role, eligible: JudgeSet, kind: Size, pool: Size, group: Size }
 
-inline fn Step.at(script: Script, plan: Plan, step: Size) -> Step {
-  role = script.roles[step]
-  filing = script.filings[script.filing_ids[step]]
+inline fn Step.at(script: Script, plan: Plan, number: Size) -> Step {
+  role = script.roles[number]
+  filing = script.filings[script.filing_ids[number]]
   kind = filing.kind_for(role)
   Step {
     role,
@@ -115,64 +123,61 @@ inline fn Step.at(script: Script, plan: Plan, step: Size) -> Step {
   }
 }
 
-simd fn replay_steps(
-  script: Script,
-  plan: Plan,
-  first_step: Size,
-  end_step: Size,
-  edit desk: Desk,
-  edit pools: [Pool],
-  edit counters: [Counter],
-  edit slots: [Judges],
-) {
-  var next = Step.at(script, plan, first_step)
-  for step in first_step..end_step {
-    desk.roller.roll_ahead(step)
-    Step { role, eligible, kind: kind_id, pool: pool_id, group } = next
-    next = Step.at(script, plan, min(step + 1, end_step - 1))
+// Rows are copied a lane at a time here, which keeps them in registers.
+simd fn Lanes.replay_steps(edit self, script: Script, plan: Plan, first: Size, end: Size) {
+  // Looking a step up is a chain of loads, so it's done one step early.
+  var next = Step.at(script, plan, first)
+  for number in first..end {
+    @roller.roll_ahead(number)
+    step = next
+    next = Step.at(script, plan, min(number + 1, end - 1))
 
     var bound = [nobody; width], needs_draw = true
-    if role.origin is :related {
-      earlier = slots[use_slot(script, slots, edit desk.next_use)]
-      needs_draw = keep_eligible(earlier, eligible, edit bound)
+    if step.role.origin is :related {
+      slot = @next_slot(script)
+      needs_draw = keep_eligible(@slots[slot], step.eligible, edit bound)
     }
 
     var chosen = [nobody; width]
-    if eligible != 0 {
-      kind = plan.kinds[kind_id]
-      edit pool = pools[pool_id]
-      var candidates = pool.start_case(eligible, kind.max_charge), winners = [u16(0); width]
+    if step.eligible != 0 {
+      kind = plan.kinds[step.kind]
+      edit pool = @pools[step.pool]
+      var candidates = pool.start_case(step.eligible, kind.max_charge), winners = [u16(0); width]
       if needs_draw {
         ceiling = pool.ceiling(candidates)
-        roll = desk.roller.roll_of(step)
-        drawn = plan.deck.draw(candidates, pool.offsets, ceiling, roll, edit desk.ends)
+        roll = @roller.roll_of(number)
+        drawn = plan.deck.draw(candidates, pool.offsets, ceiling, roll, edit @ticket_ends)
         for k in 0..width { winners[k] = drawn[k] }
       }
 
-      if role.origin is :related {
+      // A bound judge gets the case however far ahead they are.
+      if step.role.origin is :related {
+        candidates = step.eligible
         for k in 0..width {
           winners[k] = if u16(bound[k]) == u16(nobody) { winners[k] } else { u16(bound[k]) }
         }
-
-        candidates = eligible
       }
 
       pool.charge(candidates, winners, kind.charges)
-      for k in 0..width { chosen[k] = u8.wrap(winners[k]) }
-      counters[group].add(chosen)
+      for k in 0..width { chosen[k] = u8.wrap(winners[k]) }  // A judge is under 64.
+      @counters[step.group].add(chosen)
     }
 
-    if role.is_followed {
-      edit slot = slots[use_slot(script, slots, edit desk.next_use)]
-      for k in 0..width { slot[k] = chosen[k] }
+    if step.role.is_followed {
+      slot = @next_slot(script)
+      edit kept = @slots[slot]
+      for k in 0..width { kept[k] = chosen[k] }
     }
   }
 }
 
-inline fn use_slot(script: Script, slots: [Judges], edit next_use: Size) -> Size {
-  if script.slot_uses.get(next_use + uses_ahead) is some(later) { slots.prefetch(later) }
-  next_use += 1
-  script.slot_uses[next_use - 1]
+// The slots are too large for the nearer caches, so each is fetched this many uses early.
+const uses_ahead = 4
+
+inline fn Lanes.next_slot(edit self, script: Script) -> Size {
+  if script.slot_uses.get(@next_use + uses_ahead) is some(later) { @slots.prefetch(later) }
+  @next_use += 1
+  script.slot_uses[@next_use - 1]
 }
 
 // Copies the earlier judges who are eligible, and returns whether any lane is left with nobody.
@@ -183,5 +188,7 @@ inline fn keep_eligible(earlier: Judges, eligible: JudgeSet, edit bound: Judges)
   }
 
   for k in 0..width { bound[k] = if_eligible[earlier[k] & 63] }
+
+  // `nobody` is the highest number, so this tests two lanes at a time.
   masks.bitmask_x64(k => max(bound[k], bound[64 + k]) == nobody) != 0
 }

@@ -9,7 +9,6 @@
 //
 // A *bench* is the judges of a tier who hear the same types. Most panels are one or more whole
 // benches, so each bench's lowest offset is kept.
-import hint
 import ./counter { width }
 import ./judge_set { JudgeSet, Member, first, for_each, pop_first }
 
@@ -145,7 +144,6 @@ inline fn lower(edit lowest: Row, row: Row) {
 }
 
 fn Pool.make_room(edit self, eligible: JudgeSet, max_charge: u16) {
-  hint.no_inline()
   if eligible & ~@present != 0 { panic("an eligible judge is present, and hears the pool") }
   if @cases_until_retry == 0 {
     @room = if @tiers.is_empty() { -1 } else { @room_left() }
