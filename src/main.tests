@@ -1,4 +1,5 @@
 // These tests run the real main on a simulated machine.
+import sim
 import server/scenarios { CommandResult, run_command, write_file }
 
 const two_judges = `{"case_types": [{"name": "writ"}], "judges": [{"code": "A"}, {"code": "B"}]}`
@@ -50,6 +51,24 @@ test "a bad log is refused, with the place and the reason" with scenarios {
     expect run_command("rules bad") == refusal("bad: it isn't UTF-8 text")
     write_file("bad", each("", header))
     expect run_command("rules bad") == refusal("bad: there are no cases")
+  })
+}
+
+test "a log that's replaced while it's read isn't mixed with the new one" with scenarios {
+  with_tool(() => {
+    // Each is longer than the chunks that it's read in.
+    rows = List<Text>.filled_by(90, n => "{n},2026-01-05,writ,A,,{" ".repeat(900)}\n").join("")
+    write_file("log", "{header}{rows}")
+    operation = each(1..=24)
+    (result, change) = sim.pause_at_file_operation(
+      operation,
+      1m,
+      () => run_command("rules log --counts --replays 1"),
+      _ => write_file("log", "{header}{rows.replace(",A,", ",B,")}\n"),
+    )
+
+    if operation == 24 { expect change is none }  // So no operation was left out.
+    expect result.stdout.lines()[1] is "actual,writ,90,0" | "actual,writ,0,90"
   })
 }
 
