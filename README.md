@@ -97,11 +97,23 @@ Other columns are ignored.
 A *breach* is an assignment in the log that these steps couldn't have made.
 
 ## Speed
-Each vector lane replays the year, 32 at a time on every core. With 33 judges, 18 types and 500,000
-cases, 10,000 replays take 3.5 seconds and 250 MB on four cores with AVX-512. They take about 5.5
-seconds with AVX2, and two minutes with `--plain`. Each replay keeps about 8 bytes for each judge and
-type. If a balance could pass 42 million points, or a draw could have 21 million tickets, the
-program says so and uses the plain version.
+Each vector lane replays the year, on every core. For the court in test/large_court.py, which has 33
+judges, 30 types and 500,000 cases, 20,000 replays take this long on four cores with AVX-512:
+
+| Version | Used when | Time |
+|-|-|-|
+| 128 lanes of 16 bits | The court's numbers fit, as this one's do | 2.2 s, or 5 s with only AVX2 |
+| 32 lanes of 32 bits | They don't | 6.3 s |
+| Plain | You pass `--plain`, or a balance could pass 42 million points, or a draw could have 21 million tickets. The program says so in those two cases | 4 minutes |
+
+The 16-bit lanes take up to 63 judges. `stop_after` and the most that a case can add to a balance
+must come to under 655 points. So must `stop_after - slow_after` times the largest share, once the
+shares are divided by their common factor. Shares of 100, 75 and 50 count as 4, 3 and 2, so they
+leave far more room than 100 and 33 do. All three versions give the same counts.
+
+The vector versions need about 32 MB for that court. Each replay keeps about a byte for each judge
+and each type that they hear, and each core keeps 128 bytes for each case that's waiting for a
+related one.
 
 ## What's proved, and what's tested
 Proved, for any rules and cases once they've been read, in any run that finishes:
@@ -116,8 +128,9 @@ Proved, for any rules and cases once they've been read, in any run that finishes
 Checked on every run: each vector replay hands out the right number of cases of each type.
 
 Only tested:
-- The vector version's counts equal the plain version's, and both equal those of a separate model in
+- The vector versions' counts equal the plain version's, and they equal those of a separate model in
   Python. That also covers tickets, balances and credit for leave.
 - Honest courts are accused no more often than the level says, and a rigged draw is found.
 - The other kinds of breach are found, and a year that followed the rules has none.
-- Reading the files, turning counts into p-values, and printing the report.
+- Reading the files, packing the counts, turning them into p-values, and printing the report. The
+  quick log reader and the statistics are each compared with a plain version.
