@@ -17,6 +17,11 @@ import ./rules { Rules }
 import ./script { Script }
 import ./statistics { Chance, Level }
 
+// `--plain` never runs the lanes. If it did, the scripts would compare them with themselves.
+claim before lanes.replay(_, _, _) {
+  any cli.read<Options>(_, _, _, _, _) returned options { not options.plain }
+}
+
 // Reruns a court's assignment of cases, to see whether any judge's share is really unusual.
 data Options {
   rules: cli.File,            // the court's rules, in JSON
@@ -108,6 +113,11 @@ fn replay_all(take docket: Docket, take script: Script?, options: Options) -> Co
 
 // Returns the exit code.
 fn run(options: Options) -> u8 {
+  claim if succeeds and options.plain { plain.tallies called }
+
+  // Nor does the plain version stand in for the lanes without saying so.
+  claim before plain.tallies(_, _, _) { options.plain or Log.line called }
+
   docket = read_docket(options)
   (review, script) = parallel.both_complete(
     () => Review.of(docket),

@@ -32,6 +32,19 @@ test "the counts are printed as CSV" with scenarios {
   })
 }
 
+test "a court that's too large for the lanes gets the plain counts, and is told" with scenarios {
+  with_tool(() => {
+    workload = `, "workload": {"slow_after": 0, "stop_after": 200000}}`
+    write_file("rules", two_judges.trim_suffix("}") + workload)
+    asked = run_command("rules log --counts --replays 9 --plain")
+    expect asked.exit_code == 0 and asked.stderr.is_empty()
+
+    notice = "lottery: the points are too large for the fast version, so this will take longer\n"
+    expect run_command("rules log --counts --replays 9")
+      == CommandResult { stdout: asked.stdout, stderr: notice }
+  })
+}
+
 test "bad rules are refused, with the place and the reason" with scenarios {
   with_tool(() => {
     expect run_command("absent log") == refusal("absent: no such file or folder")
