@@ -24,6 +24,25 @@ pub inline fn Dice.roll(edit self) -> u32 {
   roll
 }
 
+// What the claims mean by a replay's roll for a case.
+pub spec fn roll_of(seed: u64, replay: Int, case: Int) -> u32 {
+  opaque
+  rolled(dice_after(seed, replay, case)).0
+}
+
+pub spec fn dice_after(seed: u64, replay: Int, rolls: Int) -> Dice {
+  if rolls > 0 { return rolled(dice_after(seed, replay, rolls - 1)).1 }
+  Dice.for_replay(seed, Size.of(replay) else 0)
+}
+
+// A roll, and the dice after it.
+pub spec fn rolled(dice: Dice) -> (u32, Dice) {
+  opaque
+  var next = dice
+  roll = next.roll()
+  (roll, next)
+}
+
 // The dice of replays that come one after another, one in each lane.
 pub data DiceRows<lanes> { a: [u32; lanes], b: [u32; lanes], c: [u32; lanes], d: [u32; lanes] }
 

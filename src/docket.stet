@@ -1,6 +1,6 @@
 // The year's cases, with all that's the same in every replay: who may take each case, and whether
 // it's evidence.
-import ./case_log { Case, CaseId, CaseLog, Filing }
+import ./case_log { Case, CaseId, CaseLog, Filing, Position }
 import ./leave { Credit, Owed }
 import ./rules { JudgeId, Rules }
 
@@ -14,12 +14,16 @@ pub type Docket {
   pub readonly panel_ids: List<Size>,
   pub readonly credits: List<Credit>,
 }
+  claim is_well_formed(@rules, @log)
+  claim are_in_order(@rules, @credits)
   claim @panel_ids.size == @log.filings.size
   claim every id, panel in @panel_ids {
     panel < @panels.size and lists_the_eligible(@rules, @log.filings[id], @panels[panel])
   }
 
 pub fn Docket.new(take rules: Rules, take log: CaseLog) -> Docket {
+  require check_form(rules, log)
+
   // No case is dropped, changed or moved.
   claim result.log == old log
   claim result.rules == old rules
@@ -28,6 +32,11 @@ pub fn Docket.new(take rules: Rules, take log: CaseLog) -> Docket {
   loads = log.loads(rules)
   var owed = Owed.new(rules), credits = List<Credit>()
   for id, filing in log.filings {
+    invariant are_in_order(rules, credits)
+    invariant every credit in credits {
+      id > 0 and credit.date.day_number() <= log.filings[id - 1].date.day_number()
+    }
+
     if id == 0 or filing.date != log.filings[id - 1].date {
       credits.append(owed.start_day(rules, filing.date))
     }
@@ -36,6 +45,39 @@ pub fn Docket.new(take rules: Rules, take log: CaseLog) -> Docket {
   }
 
   Docket { rules, log, panels, panel_ids, credits }
+}
+
+// The readers only make rules and logs that pass. That isn't proved, so it's checked.
+fn check_form(rules: Rules, log: CaseLog) -> Bool {
+  claim if result { is_well_formed(rules, log) }
+
+  filings = log.filings
+  for id, filing in filings {
+    invariant every j in 0..id {
+      every i in 0..j { filings[i].date.day_number() <= filings[j].date.day_number() }
+    }
+
+    if filing.case_type >= rules.case_types.size { return false }
+    if id > 0 and filing.date < filings[id - 1].date { return false }
+  }
+
+  cases = log.cases
+  for id, case in cases {
+    invariant every i in 0..id { is_valid_case(rules, log, i) }
+    invariant every j in 0..id {
+      every i in 0..j { day_in(log, i) <= day_in(log, j) }
+    }
+
+    if case.filing >= filings.size { return false }
+    if case.judge is some(judge) and judge >= rules.judges.size { return false }
+    if case.follows is some(:in_log(earlier)) and earlier >= id { return false }
+    if case.follows is some(:before_log(judge)) and judge >= rules.judges.size { return false }
+    if id > 0 and filings[case.filing].date < filings[cases[id - 1].filing].date { return false }
+  }
+
+  max(rules.judges.size, cases.size) <= Position.max_value()
+    and rules.case_types.all(case_type => case_type.pool < rules.pools.size)
+    and rules.judges.all(judge => judge.opening_balances.size == rules.pools.size)
 }
 
 fn find_panels(rules: Rules, filings: [Filing]) -> (List<List<JudgeId>>, List<Size>) {
@@ -138,10 +180,57 @@ pub spec fn lists_the_eligible(rules: Rules, filing: Filing, ids: [JudgeId]) -> 
     and (every id in 0..rules.judges.size {
       if is_eligible(rules, filing, id) { ids.has(id) }
     })
+    and (every j in 0..ids.size {
+      every i in 0..j { ids[i] < ids[j] }
+    })
 }
 
 // The same, for a case.
 pub spec fn may_take(docket: Docket, case: Case, id: Int) -> Bool {
   case.filing < docket.log.filings.size
     and is_eligible(docket.rules, docket.log.filings[case.filing], id)
+}
+
+// Every position is in range, a case only follows an earlier one, and dates never go backward.
+spec fn is_well_formed(rules: Rules, log: CaseLog) -> Bool {
+  max(rules.judges.size, log.cases.size) < 1 << 32
+    and (every case_type in rules.case_types { case_type.pool < rules.pools.size })
+    and (every judge in rules.judges { judge.opening_balances.size == rules.pools.size })
+    and (every filing in log.filings { filing.case_type < rules.case_types.size })
+    and (every id in 0..log.cases.size { is_valid_case(rules, log, id) })
+    and (every j in 0..log.filings.size {
+      every i in 0..j {
+        log.filings[i].date.day_number() <= log.filings[j].date.day_number()
+      }
+    })
+    and (every j in 0..log.cases.size {
+      every i in 0..j { day_in(log, i) <= day_in(log, j) }
+    })
+}
+
+spec fn is_valid_case(rules: Rules, log: CaseLog, id: Int) -> Bool {
+  require 0 <= id < log.cases.size
+
+  case = log.cases[id]
+  case.filing < log.filings.size
+    and (if case.judge is some(judge) { judge < rules.judges.size })
+    and (if case.follows is some(:in_log(earlier)) { earlier < id })
+    and (if case.follows is some(:before_log(judge)) { judge < rules.judges.size })
+}
+
+pub spec fn day_in(log: CaseLog, id: Int) -> Int {
+  if 0 <= id < log.cases.size and log.cases[id].filing < log.filings.size {
+    log.filings[log.cases[id].filing].date.day_number()
+  } else {
+    0
+  }
+}
+
+spec fn are_in_order(rules: Rules, credits: [Credit]) -> Bool {
+  (every credit in credits {
+    credit.pool < rules.pools.size and credit.judge < rules.judges.size and credit.amount >= 0
+  })
+    and (every j in 0..credits.size {
+      every i in 0..j { credits[i].date.day_number() <= credits[j].date.day_number() }
+    })
 }

@@ -32,11 +32,19 @@ pub fn Owed.add_cases(edit self, rules: Rules, filing: Filing, eligible: [JudgeI
 
 // Pays the judges who are back by this date.
 pub fn Owed.start_day(edit self, rules: Rules, date: Date) -> List<Credit> {
+  claim every credit in result {
+    credit.date == date
+      and credit.pool < rules.pools.size
+      and credit.judge < rules.judges.size
+      and credit.amount >= 0
+  }
+
   var credits = List<Credit>()
   @excused.clear()
-  for judge, edit by_pool in @by_judge {
+  for judge in 0..rules.judges.size {
     if is_excused(rules.judges[judge], date) { @excused.push(judge) }
-    for pool, edit owed in by_pool {
+    for pool in 0..rules.pools.size {
+      edit owed = @by_judge[judge][pool]
       if owed > 0 and not rules.judges[judge].is_on_leave(date) {
         credits.push(Credit { date, pool, judge, amount: owed / precision })
         owed = 0

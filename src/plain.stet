@@ -4,6 +4,7 @@ import ./case_log { Position }
 import ./dice { Dice }
 import ./docket { Docket, may_take }
 import ./lottery { Balances }
+import ./model
 import ./tally { Tally }
 
 pub fn tallies(docket: Docket, seed: u64, replays: Size) -> List<Tally> {

@@ -1,0 +1,190 @@
+part of model
+
+// Each case of a replay is assigned by the rules, given the ones before it.
+pub proof fn replayed_case(docket: Docket, seed: u64, number: Int, id: Int) {
+  require has_case(docket, id)
+
+  spec year = replayed(docket, seed, number)
+  claim judge_of(year, id) == assigned(docket, year, id, roll_of(seed, number, id))
+
+  before = replayed_up_to(docket, seed, number, id)
+  replay_grows(docket, seed, number, id + 1, docket.log.cases.size)
+  replay_grows(docket, seed, number, id, docket.log.cases.size)
+  prove year == replayed_up_to(docket, seed, number, docket.log.cases.size)
+  later_cases_dont_matter(docket, year, before, id, roll_of(seed, number, id))
+  prove year[id] == Position.of(assigned(docket, before, id, roll_of(seed, number, id)))
+}
+
+proof fn replay_grows(docket: Docket, seed: u64, number: Int, short: Int, long: Int) {
+  require 0 <= short <= long
+  decreases long
+  claim every id in 0..short {
+    replayed_up_to(docket, seed, number, long)[id]
+      == replayed_up_to(docket, seed, number, short)[id]
+  }
+
+  if short < long { replay_grows(docket, seed, number, short, long - 1) }
+}
+
+proof fn later_cases_dont_matter(
+  docket: Docket,
+  a: [Position?],
+  b: [Position?],
+  id: Int,
+  roll: u32,
+) {
+  require has_case(docket, id), every i in 0..id { judge_of(a, i) == judge_of(b, i) }
+  claim assigned(docket, a, id, roll) == assigned(docket, b, id, roll)
+
+  pool = pool_of(docket, id)
+  prove every judge in 0..docket.rules.judges.size {
+    charged(docket, a, id, pool, judge) == charged(docket, b, id, pool, judge)
+  } by {
+    same_charges(docket, a, b, id, pool, judge)
+  }
+
+  prove balances_at(docket, a, id) == balances_at(docket, b, id)
+  prove earlier_judge(docket, a, id) == earlier_judge(docket, b, id)
+}
+
+proof fn same_charges(
+  docket: Docket,
+  a: [Position?],
+  b: [Position?],
+  end: Int,
+  pool: Int,
+  judge: Int,
+) {
+  require every i in 0..end { judge_of(a, i) == judge_of(b, i) }
+  claim charged(docket, a, end, pool, judge) == charged(docket, b, end, pool, judge)
+
+  if end > 0 { same_charges(docket, a, b, end - 1, pool, judge) }
+}
+
+pub proof fn tickets_grow(docket: Docket, id: Int, balances: [Int], from: Int, to: Int) {
+  require from <= to
+  decreases to - from
+  claim tickets_before(docket, id, balances, from) <= tickets_before(docket, id, balances, to)
+  claim if every judge in from..to { not is_open_to(docket, id, judge) } {
+    tickets_before(docket, id, balances, from) == tickets_before(docket, id, balances, to)
+  }
+
+  if from < to { tickets_grow(docket, id, balances, from, to - 1) }
+}
+
+pub spec fn all_tickets(docket: Docket, id: Int, balances: [Int]) -> Int {
+  tickets_before(docket, id, balances, docket.rules.judges.size)
+}
+
+// Only one judge can hold the winning ticket.
+pub proof fn holder_is_drawn(docket: Docket, id: Int, balances: [Int], roll: u32, judge: Int) {
+  spec ticket = ticket_at(all_tickets(docket, id, balances), roll)
+
+  require has_judge(docket, judge), holds(docket, id, balances, judge, ticket)
+
+  claim drawn(docket, id, balances, roll) == judge
+
+  holder_is_found(docket, id, balances, ticket, judge, docket.rules.judges.size)
+}
+
+proof fn holder_is_found(
+  docket: Docket,
+  id: Int,
+  balances: [Int],
+  ticket: Int,
+  judge: Int,
+  end: Int,
+) {
+  require 0 <= judge < end, holds(docket, id, balances, judge, ticket)
+  decreases end
+  claim holder(docket, id, balances, ticket, end) == judge
+
+  if judge < end - 1 {
+    tickets_grow(docket, id, balances, judge + 1, end - 1)
+    holder_is_found(docket, id, balances, ticket, judge, end - 1)
+  }
+}
+
+proof fn ticket_has_holder(docket: Docket, id: Int, balances: [Int], ticket: Int, end: Int) {
+  spec found = holder(docket, id, balances, ticket, end)
+
+  decreases end
+
+  claim found == -1 or holds(docket, id, balances, found, ticket)
+  claim if 0 <= ticket < tickets_before(docket, id, balances, end) { found >= 0 }
+
+  if end > 0 { ticket_has_holder(docket, id, balances, ticket, end - 1) }
+}
+
+// The least loaded judge holds a ticket, so there's one to draw.
+pub proof fn has_tickets(docket: Docket, id: Int, balances: [Int], judge: Int) {
+  require balances.size == docket.rules.judges.size, is_open_to(docket, id, judge)
+  claim all_tickets(docket, id, balances) > 0
+
+  lowest = least_loaded(docket, id, balances, balances.size)
+  prove lead_of(docket, id, balances, lowest) == 0
+  prove tickets_of(docket, id, balances, lowest) > 0 by {
+    unfold tickets_of(docket, id, balances, lowest)
+  }
+
+  tickets_grow(docket, id, balances, lowest + 1, balances.size)
+}
+
+// A draw goes to an eligible judge who holds the ticket, unless nobody is eligible.
+pub proof fn draw_finds_judge(docket: Docket, id: Int, balances: [Int], roll: u32) {
+  require balances.size == docket.rules.judges.size
+
+  spec winner = drawn(docket, id, balances, roll)
+  spec ticket = ticket_at(all_tickets(docket, id, balances), roll)
+  claim winner == -1
+    or (is_open_to(docket, id, winner) and holds(docket, id, balances, winner, ticket))
+  claim every judge in 0..balances.size {
+    if is_open_to(docket, id, judge) { winner >= 0 }
+  }
+
+  prove winner == holder(docket, id, balances, ticket, balances.size)
+  ticket_has_holder(docket, id, balances, ticket, balances.size)
+  prove every judge in 0..balances.size {
+    if is_open_to(docket, id, judge) { winner >= 0 }
+  } by {
+    has_tickets(docket, id, balances, judge)
+  }
+}
+
+// In every replay, a case goes to an eligible judge, and to nobody only if there's none. A related
+// one follows its earlier case if it can.
+pub proof fn case_goes_to_eligible_judge(docket: Docket, seed: u64, number: Int, id: Int) {
+  require has_case(docket, id)
+
+  spec year = replayed(docket, seed, number)
+  spec earlier = earlier_judge(docket, year, id)
+  claim judge_of(year, id) == -1 or is_open_to(docket, id, judge_of(year, id))
+  claim every judge in 0..docket.rules.judges.size {
+    if is_open_to(docket, id, judge) { judge_of(year, id) >= 0 }
+  }
+
+  claim if is_open_to(docket, id, earlier) { judge_of(year, id) == earlier }
+
+  replayed_case(docket, seed, number, id)
+  draw_finds_judge(docket, id, balances_at(docket, year, id), roll_of(seed, number, id))
+  unfold assigned(docket, year, id, roll_of(seed, number, id))
+}
+
+// Credits that are in order fall due in order.
+pub proof fn due_come_first(credits: [Credit], day: Int) {
+  require every j in 0..credits.size {
+    every i in 0..j { credits[i].date.day_number() <= credits[j].date.day_number() }
+  }
+
+  decreases credits.size
+  claim every i in 0..credits.size {
+    (i < credits_due(credits, day)) == (credits[i].date.day_number() <= day)
+  }
+
+  if credits.size > 0 {
+    earlier = credits[..credits.size - 1]
+    due_come_first(earlier, day)
+    prove credits_due(credits, day)
+      == credits_due(earlier, day) + Int(credits[credits.size - 1].date.day_number() <= day)
+  }
+}
