@@ -1,8 +1,9 @@
 // Finds the assignments in the log that no draw could have made. These need no statistics.
-import ./case_log { CaseId }
-import ./docket { Docket, Entry, Obstacle, may_take, obstacle }
+import ./case_log { CaseId, Position }
+import ./docket { Docket, Obstacle, may_take, obstacle }
 import ./lottery { Balances, tickets }
-import ./rules { JudgeId, Rules }
+import ./model
+import ./rules { JudgeId }
 
 pub data Breach { case: CaseId, fault: Fault }
 
@@ -22,33 +23,35 @@ pub fn find(docket: Docket) -> List<Breach> {
     }
   }
 
-  var balances = Balances.opening(docket.rules), breaches = List<Breach>()
+  year: ProofOnly<List<Position?>> = proof_only(model.logged(docket))
+  var balances = Balances.opening(docket, year), breaches = List<Breach>()
   for id in 0..docket.size() {
-    entry = docket.entry(id)
-    balances.pay_credits(docket.credits, entry.filing.date)
-    bound = entry.bound_judge(earlier => docket.log.cases[earlier].judge)
-    if fault_in(docket.rules, entry, bound, balances) is some(fault) {
-      breaches.push(Breach { case: id, fault })
-    }
+    invariant balances.are_after(docket, year, id)
 
-    if entry.case.judge is some(judge) { balances.add_case(docket.rules, entry, judge) }
+    balances.start_case(docket, id, year)
+    if fault_in(docket, id, balances) is some(fault) { breaches.push(Breach { case: id, fault }) }
+    balances.end_case(docket, id, docket.log.cases[id].judge, year)
   }
 
   breaches
 }
 
 // Returns the first thing that's wrong with the case's assignment.
-fn fault_in(rules: Rules, entry: Entry, bound: JudgeId?, balances: Balances) -> Fault? {
+fn fault_in(docket: Docket, id: CaseId, balances: Balances) -> Fault? {
+  proved require balances.are_ready(docket, model.logged(docket), id)
+
+  (rules, entry) = (docket.rules, docket.entry(id))
+  proof model.panel_is_open(docket, id)
   judge = entry.case.judge else return if entry.eligible.is_empty() { none } else { :unassigned }
   if not entry.eligible.has(judge) {
     return :ineligible(obstacle(rules, entry.filing, judge) else panic("that judge is ineligible"))
   }
 
-  if bound is some(other) {
+  if entry.bound_judge(earlier => docket.log.cases[earlier].judge) is some(other) {
     return if other == judge { none } else { :did_not_follow(other) }
   }
 
-  lead = balances.lead(rules, entry, judge)
+  lead = balances.lead(docket, id, judge)
   if tickets(rules.workload, rules.judges[judge].share, lead) == 0 {
     :too_far_ahead(lead)
   } else {

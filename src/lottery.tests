@@ -19,11 +19,10 @@ test "a lead is measured from the least loaded eligible judge" {
     ["1,1,appeal", "2,1,writ,,,,A"],
   )
 
-  var balances = Balances.opening(docket.rules)
-  balances.add_case(docket.rules, docket.entry(0), 1)
-  expect [0, 1].map(id => balances.leads(docket.rules, docket.entry(id)))
+  var balances = Balances.opening(docket, proof_only([]))
+  balances.end_case(docket, 0, 1, proof_only([]))
+  expect [0, 1].map(id => docket.entry(id).eligible.map(judge => balances.lead(docket, id, judge)))
     == [[0, 600, 200], [400, 0]]
-  expect [0, 1].map(id => balances.lead(docket.rules, docket.entry(id), 1)) == [600, 400]
 }
 
 test "the rules say whether a related case adds workload" {

@@ -221,6 +221,16 @@ pub spec fn assigned(docket: Docket, year: [Position?], id: Int, roll: u32) -> I
   drawn(docket, id, balances_at(docket, year, id), roll)
 }
 
+// The year that the log gives.
+pub spec fn logged(docket: Docket) -> [Position?] {
+  opaque
+
+  claim result.size == docket.log.cases.size
+  claim every id in 0..result.size { result[id] == docket.log.cases[id].judge }
+
+  docket.log.cases.map(case => case.judge)
+}
+
 // The year that the replay with this number gives.
 pub spec fn replayed(docket: Docket, seed: u64, number: Int) -> [Position?] {
   opaque

@@ -1,7 +1,7 @@
 // The plain version, which replays the year one case at a time.
 import parallel
-import ./case_log { Position }
-import ./dice { Dice }
+import ./case_log { CaseId, Position }
+import ./dice { Dice, dice_after, roll_of }
 import ./docket { Docket, may_take }
 import ./lottery { Balances }
 import ./model
@@ -29,19 +29,74 @@ pub fn replay(docket: Docket, seed: u64, number: Size) -> List<Position?> {
   // A related case goes to its earlier case's judge in this replay, if that judge is eligible.
   claim every id in 0..result.size { follows_if_it_can(docket, result, id) }
 
-  var dice = Dice.for_replay(seed, number), balances = Balances.opening(docket.rules)
+  // All of it is as the model says: each balance, each judge's tickets, and who holds the winner.
+  claim result == model.replayed(docket, seed, number)
+
+  year: ProofOnly<List<Position?>> = proof_only(model.replayed(docket, seed, number))
+  var dice = Dice.for_replay(seed, number), balances = Balances.opening(docket, year)
   var judges = List<Position?>()
   for id in 0..docket.size() {
-    entry = docket.entry(id)
-    balances.pay_credits(docket.credits, entry.filing.date)
+    invariant judges == year[..id] and balances.are_after(docket, year, id)
+    invariant dice == dice_after(seed, number, id)
+
+    balances.start_case(docket, id, year)
     roll = dice.roll()  // Every case uses one, so that replays in different lanes stay in step.
-    judge =
-      entry.bound_judge(earlier => judges[earlier]) else balances.draw(docket.rules, entry, roll)
-    if judge is some(chosen) { balances.add_case(docket.rules, entry, chosen) }
-    judges.push(judge.map(chosen => u32(chosen)))
+    prove roll == roll_of(seed, number, id)
+    judge = assign(docket, id, judges, balances, roll, year)
+    proof model.replayed_case(docket, seed, number, id)
+    balances.end_case(docket, id, judge, year)
+    judges.push(judge)
+  }
+
+  prove judges == year
+  prove every id, case in docket.log.cases {
+    follows_if_it_can(docket, judges, id)
+      and if judges[id] is some(judge) {
+        may_take(docket, case, judge)
+      } else {
+        every judge in 0..docket.rules.judges.size { not may_take(docket, case, judge) }
+      }
+  } by {
+    keeps_the_rules(docket, seed, number, id)
   }
 
   judges
+}
+
+// `judges` says who got the earlier cases.
+fn assign(
+  docket: Docket,
+  id: CaseId,
+  judges: [Position?],
+  balances: Balances,
+  roll: u32,
+  year: ProofOnly<List<Position?>>,
+) -> Position? {
+  proved require balances.are_ready(docket, year, id), id <= year.size and judges == year[..id]
+  claim (result else -1) == model.assigned(docket, year, id, roll)
+
+  proof model.panel_is_open(docket, id)
+  proof unfold model.assigned(docket, year, id, roll)
+  bound = docket.entry(id).bound_judge(earlier => judges[earlier])
+  (bound else balances.draw(docket, id, roll)).map(judge => u32(judge))
+}
+
+proof fn keeps_the_rules(docket: Docket, seed: u64, number: Int, id: Int) {
+  require model.has_case(docket, id)
+
+  spec year = model.replayed(docket, seed, number)
+  spec case = docket.log.cases[id]
+  claim follows_if_it_can(docket, year, id)
+  claim if year[id] is some(judge) {
+    may_take(docket, case, judge)
+  } else {
+    every judge in 0..docket.rules.judges.size { not may_take(docket, case, judge) }
+  }
+
+  model.case_goes_to_eligible_judge(docket, seed, number, id)
+  prove every judge in 0..docket.rules.judges.size {
+    may_take(docket, case, judge) == model.is_open_to(docket, id, judge)
+  }
 }
 
 spec fn follows_if_it_can(docket: Docket, judges: [Position?], id: Int) -> Bool {

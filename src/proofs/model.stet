@@ -188,3 +188,54 @@ pub proof fn due_come_first(credits: [Credit], day: Int) {
       == credits_due(earlier, day) + Int(credits[credits.size - 1].date.day_number() <= day)
   }
 }
+
+// Those that are due by one case are due by the next.
+pub proof fn credits_stay_due(docket: Docket, id: Int) {
+  require has_case(docket, id)
+  claim if has_case(docket, id + 1) { paid_by(docket, id) <= paid_by(docket, id + 1) }
+
+  due_come_first(docket.credits, day_in(docket.log, id))
+  due_come_first(docket.credits, day_in(docket.log, id + 1))
+  if has_case(docket, id + 1) and paid_by(docket, id) > 0 {
+    prove docket.credits[paid_by(docket, id) - 1].date.day_number() <= day_in(docket.log, id + 1)
+  }
+}
+
+pub spec fn panel_of(docket: Docket, id: Int) -> [Size] {
+  if has_case(docket, id) {
+    docket.panels[docket.panel_ids[docket.log.cases[id].filing]]
+  } else {
+    []
+  }
+}
+
+// A case's panel lists the eligible judges, in order.
+pub proof fn panel_is_open(docket: Docket, id: Int) {
+  spec panel = panel_of(docket, id)
+  claim every judge in panel { is_open_to(docket, id, judge) }
+  claim every judge in 0..docket.rules.judges.size {
+    if is_open_to(docket, id, judge) { panel.has(judge) }
+  }
+
+  claim every j in 0..panel.size {
+    every i in 0..j { panel[i] < panel[j] }
+  }
+}
+
+// The tickets can be added up along the panel, as nobody else holds any.
+pub proof fn tickets_by_seat(docket: Docket, id: Int, balances: [Int], held: [Int], seat: Int) {
+  spec panel = panel_of(docket, id)
+
+  require held.size == panel.size, 0 <= seat <= panel.size
+  require every i in 0..held.size { held[i] == tickets_of(docket, id, balances, panel[i]) }
+  decreases seat
+
+  spec end = if seat < panel.size { panel[seat] } else { docket.rules.judges.size }
+  claim held[..seat].sum() == tickets_before(docket, id, balances, end)
+
+  panel_is_open(docket, id)
+  start = if seat > 0 { panel[seat - 1] + 1 } else { 0 }
+  prove every judge in start..end { not panel.has(judge) }
+  tickets_grow(docket, id, balances, start, end)
+  if seat > 0 { tickets_by_seat(docket, id, balances, held, seat - 1) }
+}
