@@ -1,5 +1,6 @@
 // Finds the assignments in the log that no draw could have made. These need no statistics.
 import ./case_log { CaseId, Position }
+import ./dice
 import ./docket { Docket, Obstacle, may_take, obstacle }
 import ./lottery { Balances, tickets }
 import ./model
@@ -16,6 +17,14 @@ pub type Fault =
 // The balances follow what really happened, breaches included, so each case is judged by where the
 // court then stood.
 pub fn find(docket: Docket) -> List<Breach> {
+  // Every breach is listed once, in the order of the log, and nothing else is.
+  claim every id in 0..docket.log.cases.size {
+    result.any(breach => breach.case == id) == not is_allowed(docket, id)
+  }
+
+  claim every breach in result { is_the_fault(docket, breach.case, breach.fault) }
+  claim every i in 1..result.size { result[i - 1].case < result[i].case }
+
   // A case that went to an ineligible judge is always listed.
   claim every id, case in docket.log.cases {
     if case.judge is some(judge) and not may_take(docket, case, judge) {
@@ -27,10 +36,20 @@ pub fn find(docket: Docket) -> List<Breach> {
   var balances = Balances.opening(docket, year), breaches = List<Breach>()
   for id in 0..docket.size() {
     invariant balances.are_after(docket, year, id)
+    invariant every breach in breaches { breach.case < id and not is_allowed(docket, breach.case) }
+    invariant every i in 0..id {
+      is_allowed(docket, i) or breaches.any(breach => breach.case == i)
+    }
 
     balances.start_case(docket, id, year)
     if fault_in(docket, id, balances) is some(fault) { breaches.push(Breach { case: id, fault }) }
     balances.end_case(docket, id, docket.log.cases[id].judge, year)
+  }
+
+  prove every id, case in docket.log.cases {
+    if case.judge is some(judge) and is_allowed(docket, id) { may_take(docket, case, judge) }
+  } by {
+    unfold is_allowed(docket, id)
   }
 
   breaches
@@ -39,7 +58,10 @@ pub fn find(docket: Docket) -> List<Breach> {
 // Returns the first thing that's wrong with the case's assignment.
 fn fault_in(docket: Docket, id: CaseId, balances: Balances) -> Fault? {
   proved require balances.are_ready(docket, model.logged(docket), id)
+  claim (result is none) == is_allowed(docket, id)
+  claim if result is some(fault) { is_the_fault(docket, id, fault) }
 
+  proof unfold is_allowed(docket, id)
   (rules, entry) = (docket.rules, docket.entry(id))
   proof model.panel_is_open(docket, id)
   judge = entry.case.judge else return if entry.eligible.is_empty() { none } else { :unassigned }
@@ -52,9 +74,68 @@ fn fault_in(docket: Docket, id: CaseId, balances: Balances) -> Fault? {
   }
 
   lead = balances.lead(docket, id, judge)
+  proof unfold model.tickets_of(
+    docket,
+    id,
+    model.balances_at(docket, model.logged(docket), id),
+    judge,
+  )
   if tickets(rules.workload, rules.judges[judge].share, lead) == 0 {
     :too_far_ahead(lead)
   } else {
     none
   }
+}
+
+// The rules could have given the case to the log's judge, after the cases that came before it.
+pub spec fn is_allowed(docket: Docket, id: Int) -> Bool {
+  opaque
+  year = model.logged(docket)
+  (judge, earlier) = (model.judge_of(year, id), model.earlier_judge(docket, year, id))
+  if judge == -1 {
+    return every other in 0..docket.rules.judges.size { not model.is_open_to(docket, id, other) }
+  }
+
+  if model.is_open_to(docket, id, earlier) { return judge == earlier }
+  model.tickets_of(docket, id, model.balances_at(docket, year, id), judge) > 0
+}
+
+// What's said of the case is true, and is the first thing that's wrong with it.
+pub spec fn is_the_fault(docket: Docket, id: Int, fault: Fault) -> Bool {
+  if not model.has_case(docket, id) { return false }
+  year = model.logged(docket)
+  judge = docket.log.cases[id].judge else return fault is :unassigned
+  filing = docket.log.filings[docket.log.cases[id].filing]
+  is_recused = filing.recused.has(judge)
+  is_away = any leave in docket.rules.judges[judge].leave {
+    leave.from <= filing.date and filing.date <= leave.to
+  }
+
+  is_eligible = model.is_open_to(docket, id, judge)
+  earlier = model.earlier_judge(docket, year, id)
+  is_bound = model.is_open_to(docket, id, earlier)
+  match fault {
+    :unassigned => false
+    :ineligible(:recused) => is_recused
+    :ineligible(:on_leave) => is_away and not is_recused
+    :ineligible(:other_type) =>
+      not (docket.rules.judges[judge].hears.has(filing.case_type) or is_away or is_recused)
+    :did_not_follow(bound) => is_eligible and is_bound and bound == earlier and bound != judge
+    :too_far_ahead(lead) => is_eligible
+      and not is_bound
+      and lead == model.lead_of(docket, id, model.balances_at(docket, year, id), judge)
+      and (docket.rules.workload is some(limits) and lead > limits.stop_after.units)
+  }
+}
+
+// An honest court has no breach: no case is listed if the log is some replay's year.
+pub proof fn replays_are_allowed(docket: Docket, seed: u64, number: Int, id: Int) {
+  require model.has_case(docket, id), model.logged(docket) == model.replayed(docket, seed, number)
+  claim is_allowed(docket, id)
+
+  (year, roll) = (model.logged(docket), dice.roll_of(seed, number, id))
+  model.replayed_case(docket, seed, number, id)
+  model.draw_finds_judge(docket, id, model.balances_at(docket, year, id), roll)
+  unfold model.assigned(docket, year, id, roll)
+  unfold is_allowed(docket, id)
 }

@@ -29,6 +29,24 @@ test "a judge who's past the limit can't be drawn, but still gets related cases"
     == [(2, :too_far_ahead(200))]
 }
 
+test "another judge's recusal is no excuse for not following" {
+  rows: List<Text> = ["0,1,writ,A", "1,1,writ,B,0,,C"]
+  expect faults([`"A"`, `"B"`, `"C"`], rows) == [(1, :did_not_follow(0))]
+}
+
+const strict = `, "workload": {"slow_after": 0, "stop_after": 1}`
+
+test "a related case that has to be drawn can't go to a judge who's past the limit" {
+  rows: List<Text> = ["0,1,appeal,A", "1,1,writ,A,old,C,C"]
+  expect faults([`"A"`, `"B"`, `"C"`], rows, strict) == [(1, :too_far_ahead(300))]
+}
+
+test "a case that a judge got while ineligible still adds to their balance" {
+  rows: List<Text> = ["0,1,appeal,A,,,A", "1,1,writ,A"]
+  expect faults([`"A"`, `"B"`], rows, strict)
+    == [(0, :ineligible(:recused)), (1, :too_far_ahead(300))]
+}
+
 test "a year that was assigned by the rules has no breaches" (court_seed: u64, seed: u64) {
   docket = any_court(court_seed)
   judges = plain.replay(docket, seed, 0)

@@ -20,6 +20,15 @@ pub data Review {
 pub data ListedCase { number: Text, date: Date, case_type: TypeId, judge: JudgeId? }
 
 pub fn Review.of(docket: Docket) -> Review {
+  // What's passed on to the report is just the breaches, each with its own case and its fault.
+  spec found_in_log = breaches.find(docket)
+  claim result.breaches.size == found_in_log.size
+  claim every i, breach in found_in_log {
+    result.breaches[i] == (listed(docket, breach.case), breach.fault)
+  }
+
+  claim result.actual == Tally.actual(docket)
+
   (found, (actual, with_no_judge)) = parallel.both_complete(
     () => breaches.find(docket),
     () => (Tally.actual(docket), cases_with_no_judge(docket)),
