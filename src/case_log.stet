@@ -31,9 +31,27 @@ pub fn CaseLog.number(self, id: CaseId) -> Text { @numbers.at(id).utf8_lossy() }
 
 // Returns how many cases of each filing add workload.
 pub fn CaseLog.loads(self, rules: Rules) -> List<Int> {
+  claim result.size == @filings.size
+  claim every filing, load in result { load == @load_of(rules, filing, @cases.size) }
+
   var loads = List.filled(@filings.size, 0)
-  for case in @cases { loads[case.filing] += Int(case.adds_workload(rules)) }
+  for id, case in @cases {
+    invariant every filing, load in loads { load == @load_of(rules, filing, id) }
+
+    loads[case.filing] += Int(case.adds_workload(rules))
+  }
+
   loads
+}
+
+// The same, for one filing and the first `end` cases.
+pub spec fn CaseLog.load_of(self, rules: Rules, filing: Int, end: Int) -> Int {
+  claim result >= 0
+
+  if end <= 0 or end > @cases.size { return 0 }
+  case = @cases[end - 1]
+  adds = case.filing == filing and (case.follows is none or rules.related_cases_add_workload)
+  @load_of(rules, filing, end - 1) + Int(adds)
 }
 
 pub fn Case.adds_workload(self, rules: Rules) -> Bool {

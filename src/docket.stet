@@ -1,7 +1,7 @@
 // The year's cases, with all that's the same in every replay: who may take each case, and whether
 // it's evidence.
 import ./case_log { Case, CaseId, CaseLog, Filing, Position }
-import ./leave { Credit, Owed }
+import ./leave { Credit }
 import ./rules { JudgeId, Rules }
 
 // A *panel* is the judges who are eligible for a case, in the order of the rules. There are few
@@ -15,7 +15,8 @@ pub type Docket {
   pub readonly credits: List<Credit>,
 }
   claim is_well_formed(@rules, @log)
-  claim are_in_order(@rules, @credits)
+  claim leave.are_in_order(@rules, @credits)
+  claim leave.are_what_is_earned(@rules, @log, @credits, @log.filings.size)
   claim @panel_ids.size == @log.filings.size
   claim every id, panel in @panel_ids {
     panel < @panels.size and lists_the_eligible(@rules, @log.filings[id], @panels[panel])
@@ -29,21 +30,7 @@ pub fn Docket.new(take rules: Rules, take log: CaseLog) -> Docket {
   claim result.rules == old rules
 
   (panels, panel_ids) = find_panels(rules, log.filings)
-  loads = log.loads(rules)
-  var owed = Owed.new(rules), credits = List<Credit>()
-  for id, filing in log.filings {
-    invariant are_in_order(rules, credits)
-    invariant every credit in credits {
-      id > 0 and credit.date.day_number() <= log.filings[id - 1].date.day_number()
-    }
-
-    if id == 0 or filing.date != log.filings[id - 1].date {
-      credits.append(owed.start_day(rules, filing.date))
-    }
-
-    owed.add_cases(rules, filing, panels[panel_ids[id]], loads[id])
-  }
-
+  credits = leave.credits_of(rules, log, panels, panel_ids)
   Docket { rules, log, panels, panel_ids, credits }
 }
 
@@ -169,9 +156,7 @@ pub inline fn Entry.bound_judge(self, judge_of: fn(CaseId) -> JudgeId?) -> Judge
 pub spec fn is_eligible(rules: Rules, filing: Filing, id: Int) -> Bool {
   0 <= id < rules.judges.size
     and (any heard in rules.judges[id].hears { heard == filing.case_type })
-    and (every leave in rules.judges[id].leave {
-      filing.date < leave.from or leave.to < filing.date
-    })
+    and (every away in rules.judges[id].leave { filing.date < away.from or away.to < filing.date })
     and (every recused in filing.recused { recused != id })
 }
 
@@ -224,13 +209,4 @@ pub spec fn day_in(log: CaseLog, id: Int) -> Int {
   } else {
     0
   }
-}
-
-spec fn are_in_order(rules: Rules, credits: [Credit]) -> Bool {
-  (every credit in credits {
-    credit.pool < rules.pools.size and credit.judge < rules.judges.size and credit.amount >= 0
-  })
-    and (every j in 0..credits.size {
-      every i in 0..j { credits[i].date.day_number() <= credits[j].date.day_number() }
-    })
 }

@@ -8,7 +8,7 @@ part proofs/model
 import ./case_log { Position }
 import ./dice { roll_of }
 import ./docket { Docket, day_in, may_take }
-import ./leave { Credit }
+import ./leave { Credit, total_by }
 import ./rules { Workload }
 
 pub spec fn has_case(docket: Docket, id: Int) -> Bool { 0 <= id < docket.log.cases.size }

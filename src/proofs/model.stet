@@ -239,3 +239,16 @@ pub proof fn tickets_by_seat(docket: Docket, id: Int, balances: [Int], held: [In
   tickets_grow(docket, id, balances, start, end)
   if seat > 0 { tickets_by_seat(docket, id, balances, held, seat - 1) }
 }
+
+// The credits in a balance are all those that are dated no later than the case.
+pub proof fn balance_has_due_credits(docket: Docket, id: Int, pool: Int, judge: Int) {
+  claim credited(docket.credits, paid_by(docket, id), pool, judge)
+    == total_by(docket.credits, day_in(docket.log, id), pool, judge)
+
+  (credits, day) = (docket.credits, day_in(docket.log, id))
+  due_come_first(credits, day)
+  prove every end in 0..credits.size + 1 {
+    credited(credits, min(end, paid_by(docket, id)), pool, judge)
+      == total_by(credits[..end], day, pool, judge)
+  }
+}
