@@ -1,5 +1,5 @@
 import ./counter
-import ./courts { any_court, court, usual_court }
+import ./courts { any_court, court, on_leave, usual_court }
 import ./rules { Rules, Workload }
 import ./wide { width }
 
@@ -62,5 +62,19 @@ test "the lanes take balances up to 2^32" {
   expect tallies(largest, 1, width) == plain.tallies(largest, 1, width)
 
   heavy.workload = Workload { slow_after: 0, stop_after: 72.95 }
+  expect tallies(Docket.new(heavy, docket.log), 1, width) is none
+}
+
+test "an opening balance and a credit for leave count toward that limit" {
+  // A's balance can reach 4,294,967,195 hundredths, but only with both. The cutoff adds 100.
+  rows: List<Text> = List.filled_by(42, n => "{n},{if n < 41 { 10 } else { 20 }},writ,B")
+  docket = court([on_leave("A"), `"B"`], rows)
+  var heavy = Rules { ..docket.rules, workload: Workload { slow_after: 0, stop_after: 0.99 } }
+  heavy.case_types[0].weight = 1_000_000
+  heavy.judges[0].opening_balances[0] = 949_671.95
+  largest = Docket.new(heavy, docket.log)
+  expect tallies(largest, 1, width) == plain.tallies(largest, 1, width)
+
+  heavy.judges[0].opening_balances[0] = 949_671.96
   expect tallies(Docket.new(heavy, docket.log), 1, width) is none
 }

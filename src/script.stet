@@ -1,9 +1,12 @@
 // A docket, boiled down to what the vector versions work on. Every batch of replays reads it from
 // start to end, so it's kept small.
+part proofs/script
+
 import ./case_log { CaseId, Position }
 import ./counts { Layout }
-import ./docket { Docket }
+import ./docket { Docket, is_eligible }
 import ./lottery { Curve, charge }
+import ./model { is_open_to, pool_of }
 import ./rules { JudgeId, PoolId, Rules }
 
 // A *step* is one case, and has an item in `filing_ids` and in `roles`.
@@ -188,6 +191,8 @@ fn kinds_of(rules: Rules) -> List<Kind> {
 
 // Tests the worst that could happen: a judge gets every case that they're eligible for.
 fn fits_in_lanes(docket: Docket) -> Bool {
+  claim result == is_small_enough(docket)
+
   rules = docket.rules
   curve = curve_of(rules)
   if rules.judges.sum(judge => judge.share) * curve.plateau >= 1 << 31 { return false }
@@ -197,16 +202,61 @@ fn fits_in_lanes(docket: Docket) -> Bool {
     rules.judges.map(judge => Int(judge.opening_balances[pool].units))
   })
 
-  for credit in docket.credits { highest[credit.pool][credit.judge] += credit.amount }
+  for at, credit in docket.credits {
+    invariant is_worst_so_far(docket, highest, at, 0, [])
+
+    highest[credit.pool][credit.judge] += credit.amount
+  }
+
   for id, load in docket.log.loads(rules) {
+    invariant is_worst_so_far(docket, highest, docket.credits.size, id, [])
+
     case_type = rules.case_types[docket.log.filings[id].case_type]
-    edit pool = highest[case_type.pool]
-    for judge in docket.panels[docket.panel_ids[id]] {
-      pool[judge] += load * charge(case_type.weight.units, rules.judges[judge].share)
+    panel = docket.panels[docket.panel_ids[id]]
+    for seat, judge in panel {
+      invariant is_worst_so_far(docket, highest, docket.credits.size, id, panel[..seat])
+
+      highest[case_type.pool][judge] += load
+        * charge(case_type.weight.units, rules.judges[judge].share)
     }
   }
 
+  prove every pool in 0..rules.pools.size {
+    every judge in 0..rules.judges.size {
+      highest[pool][judge] == worst_balance(docket, pool, judge)
+    }
+  } by {
+    filings_cover_cases(docket, docket.log.cases.size, pool, judge)
+  }
+
   highest.all(pool => pool.all(balance => balance + curve.cutoff < 1 << 32))
+}
+
+// Every draw's tickets fit in 31 bits, and every balance in 32 with room for the cutoff.
+pub spec fn is_small_enough(docket: Docket) -> Bool {
+  rules = docket.rules
+  curve = curve_of(rules)
+  rules.judges.sum(judge => judge.share) * curve.plateau < 1 << 31
+    and (rules.workload is none or every pool in 0..rules.pools.size {
+      every judge in 0..rules.judges.size {
+        worst_balance(docket, pool, judge) + curve.cutoff < 1 << 32
+      }
+    })
+}
+
+spec fn worst_balance(docket: Docket, pool: Int, judge: Int) -> Int {
+  model.opening_balance(docket, pool, judge)
+    + model.credited(docket.credits, docket.credits.size, pool, judge)
+    + most_charged(docket, docket.log.cases.size, pool, judge)
+}
+
+spec fn most_charged(docket: Docket, end: Int, pool: Int, judge: Int) -> Int {
+  claim result >= 0
+
+  if end <= 0 { return 0 }
+  could_get = is_open_to(docket, end - 1, judge) and pool_of(docket, end - 1) == pool
+  most_charged(docket, end - 1, pool, judge)
+    + if could_get { model.charge_of(docket, end - 1, judge) } else { 0 }
 }
 
 // With no rule on workload, every balance stays at zero, and each judge has their share of tickets.
