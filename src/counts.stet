@@ -1,7 +1,12 @@
 // Every replay's counts. The statistics need them all at once, so they're packed. A count differs
 // little from one replay to the next, and only that difference is kept, in as few bits as it needs.
+part proofs/counts
+
+import cursor/low_bits { bit_at, number_at }
+import ./docket { Docket }
+import ./model
 import ./rules { JudgeId, Rules, TypeId }
-import ./tally { Tally }
+import ./tally { Tally, count_of, group_of, replayed_tallies, same_counts }
 
 // What's counted. A *group* is the cases of one type that are evidence, and the last group is all
 // the cases that are set aside. It has a *cell* for each judge who could get one of them.
@@ -10,13 +15,19 @@ pub type Layout {
   pub readonly cell_count: Size,
   judge_count: Size,
 }
+  claim are_laid_out(@groups, @cell_count, @judge_count) and @groups.size > 0
 
 pub data Group { judges: List<JudgeId>, first_cell: Size }
 
 pub fn Layout.of(rules: Rules) -> Layout {
+  claim result.is_for(rules)
+
   var groups = List<Group>(), cell_count: Size = 0
   everyone = List<JudgeId>.filled_by(rules.judges.size, id => id)
-  for group in 0..=rules.case_types.size {
+  for group in 0..rules.case_types.size + 1 {
+    invariant groups.size == group and are_laid_out(groups, cell_count, rules.judges.size)
+    invariant every id in 0..group { has_its_judges(rules, id, groups[id].judges) }
+
     is_set_aside = group == rules.case_types.size
     judges = everyone.filter(id => is_set_aside or rules.judges[id].hears.has(group))
     groups.push(Group { judges, first_cell: cell_count })
@@ -27,7 +38,7 @@ pub fn Layout.of(rules: Rules) -> Layout {
 }
 
 // The counts of some replays that come one after another.
-pub type Batch { replays: Size, cells: List<Cell>, bits: List<u8> }
+pub type Batch { pub readonly replays: Size, cells: List<Cell>, bits: List<u8> }
 
 // Its counts, less the lowest, take `width` bits each, from the byte at `start`.
 data Cell { lowest: u32, start: u32, width: Width }
@@ -38,71 +49,152 @@ type Width = u8 where it <= 32
 pub fn Batch.pack<lanes>(counts: [[u32; lanes]], replays: Size) -> Batch {
   require 0 < replays <= lanes
 
-  var size = 0
-  cells = counts.map(row => {
+  // Every count comes back whole.
+  claim result.replays == replays and result.cells.size == counts.size
+  claim every cell in 0..counts.size {
+    every replay in 0..replays { result.value(cell, replay) == counts[cell][replay] }
+  }
+
+  var size = 0, cells = List<Cell>()
+  cells.reserve(counts.size)
+  for i, row in counts {
+    invariant cells.size == i and have_room(cells, replays, size)
+    invariant every cell in 0..i { cells[cell].can_hold(counts[cell][..replays]) }
+
     lowest = row[..replays].min() else panic("a batch isn't empty")
     highest = row[..replays].max() else panic("a batch isn't empty")
     cell = Cell { lowest, start: u32(size), width: u8((highest - lowest).bit_width()) }
     size += (replays * cell.width).ceil_div(8)
-    cell
-  })
+    cells.push(cell)
+  }
 
   // Eight bytes are read or written at a time, so there are that many to spare.
   var bits = List.filled(size + 8, u8(0))
   for i, cell in cells {
-    var at: Int = cell.start, word: u64 = 0, used = 0
-    for count in counts[i][..replays] {
-      word |= u64(count - cell.lowest) << used
-      used += cell.width
-      bits.store_le64(at, word)
-      (at, word, used) = (at + used / 8, word >> (used & ~7), used % 8)
+    invariant every done in 0..i { cells[done].is_written(bits, counts[done][..replays]) }
+
+    spec before = bits
+    cell.write(counts[i][..replays], edit bits)
+    prove every done in 0..i { cells[done].is_written(bits, counts[done][..replays]) } by {
+      stays_written(cells[done], before, bits, counts[done][..replays])
     }
   }
 
   Batch { replays, cells, bits }
 }
 
+inline fn Cell.write(self, counts: [u32], edit bits: [u8]) {
+  proved require @can_hold(counts)
+  claim @is_written(bits, counts) and have_same_bits(bits, old bits, 8 * @start)
+
+  var at: Int = @start, word: u64 = 0, used = 0
+  for replay, count in counts {
+    invariant 8 * at + used == 8 * @start + replay * @width and is_pending(bits, at, word, used)
+    invariant @is_written(bits, counts[..replay]) and have_same_bits(bits, old bits, 8 * @start)
+
+    spec (before, pending) = (bits, word)
+    word |= u64(count - @lowest) << used
+    bits.store_le64(at, word)
+    proof store_appends(before, bits, at, pending, used, u64(count - @lowest), @width)
+    proof stays_written(self, before, bits, counts[..replay])
+    used += @width
+    (at, word, used) = (at + used / 8, word >> (used & ~7), used % 8)
+  }
+}
+
 inline fn Batch.count(self, cell: Cell, replay: Size) -> u32 {
+  claim result == cell.value(@bits, replay)
+
   bit = replay * cell.width
   word = @bits.load_le64(cell.start + bit / 8) >> (bit % 8)
+  proof low_bits.shifted_load_matches(@bits, 8 * cell.start + bit)
+  proof low_bits.field_is_number(word, @bits, 8 * cell.start + bit, 0, cell.width)
   cell.lowest + u32(word & ((u64(1) << cell.width) - 1))
 }
 
-// `size` is the number of replays.
-pub type Counts { layout: Layout, batches: List<Batch>, pub readonly size: Size }
+// `size` is the number of replays. `packed` is their tallies, for proofs.
+pub type Counts {
+  layout: Layout,
+  batches: List<Batch>,
+  pub readonly size: Size,
+  pub readonly packed: ProofOnly<List<Tally>>,
+}
+  claim @size == @packed.size and are_packed(@layout, @batches, @packed)
 
-pub fn Counts.new(take layout: Layout, take batches: List<Batch>) -> Counts {
+pub fn Counts.new(
+  take layout: Layout,
+  take batches: List<Batch>,
+  tallies: ProofOnly<List<Tally>>,
+) -> Counts {
+  proved require are_packed(layout, batches, tallies)
+  claim result.packed == tallies
+
   size = batches.sum(batch => batch.replays)
-  Counts { layout, batches, size }
+  Counts { layout, batches, size, packed: tallies }
 }
 
 const tallies_in_batch = 64
 
 pub fn Counts.of(rules: Rules, tallies: [Tally]) -> Counts {
-  layout = Layout.of(rules)
-  batches = tallies.chunks(tallies_in_batch).map(some_tallies => {
-    var counts = List.filled(layout.cell_count, [u32(0); tallies_in_batch])
-    for replay, tally in some_tallies {
-      for id, group in layout.groups {
-        by_judge = tally.evidence.get(id) else tally.set_aside
-        for i, judge in group.judges { counts[group.first_cell + i][replay] = by_judge[judge] }
-      }
-    }
+  proved require every tally in tallies { is_possible(rules, tally) }
+  claim result.packed == tallies
 
-    Batch.pack(counts, some_tallies.size)
+  layout = Layout.of(rules)
+  batches = List.filled_by(tallies.size.ceil_div(tallies_in_batch), batch => {
+    Batch.of(layout, tallies, batch * tallies_in_batch)
   })
 
-  Counts.new(layout, batches)
+  proof equal_batches_are_packed(rules, layout, batches, tallies, tallies_in_batch)
+  Counts.new(layout, batches, proof_only(tallies))
+}
+
+fn Batch.of(layout: Layout, tallies: [Tally], first: Size) -> Batch {
+  claim result.replays == min(tallies_in_batch, tallies.size - first)
+  claim result.has_tallies(layout, tallies, first)
+
+  some_tallies = tallies[first..].first_items(tallies_in_batch)
+  var counts = List<[u32; tallies_in_batch]>()
+  for id, group in layout.groups {
+    invariant counts.size == cells_before(layout, id)
+    invariant every done in 0..id { has_group(layout, counts, tallies, first, done) }
+
+    for seat, judge in group.judges {
+      invariant counts.size == group.first_cell + seat
+      invariant every done in 0..id { has_group(layout, counts, tallies, first, done) }
+      invariant every i in 0..seat {
+        has_counts(counts[group.first_cell + i], tallies, first, id, group.judges[i])
+      }
+
+      var row = [u32(0); tallies_in_batch]
+      for replay, tally in some_tallies {
+        invariant every i in 0..replay { row[i] == tallies[first + i].count(id, judge) }
+
+        row[replay] = (tally.evidence.get(id) else tally.set_aside)[judge]
+      }
+
+      counts.push(row)
+    }
+  }
+
+  Batch.pack(counts, some_tallies.size)
 }
 
 // Adds what the judge drew of one type in each replay to that replay's total.
 pub fn Counts.add_evidence(self, case_type: TypeId, judge: JudgeId, edit totals: [u32]) {
   require totals.size == @size
+  claim every replay in 0..totals.size {
+    totals[replay] == (old totals)[replay] + @packed[replay].count(case_type, judge)
+  }
 
   group = @layout.groups[case_type]
   position = group.judges.find(judge) else return
   var first = 0
-  for batch in @batches {
+  for at, batch in @batches {
+    invariant first == first_of(@batches, at)
+    invariant every i in 0..totals.size {
+      totals[i] == (old totals)[i] + if i < first { @packed[i].count(case_type, judge) } else { 0 }
+    }
+
     cell = batch.cells[group.first_cell + position]
     for replay, edit total in totals[first..first + batch.replays] {
       total += batch.count(cell, replay)
@@ -113,25 +205,50 @@ pub fn Counts.add_evidence(self, case_type: TypeId, judge: JudgeId, edit totals:
 }
 
 // Unpacks the replays one at a time, in order.
-pub fn Counts.each_tally<E>(self, handle: fn(Tally) fails E) {
-  for batch in @batches {
-    for replay in 0..batch.replays {
-      var groups = @layout.groups.map(group => {
-        var by_judge = List.filled(@layout.judge_count, u32(0))
-        for i, judge in group.judges {
-          by_judge[judge] = batch.count(batch.cells[group.first_cell + i], replay)
-        }
-
-        by_judge
-      })
-
-      set_aside = groups.pop() else panic("the last group is what's set aside")
-      handle(Tally { evidence: groups, set_aside })
-    }
+pub inline fn Counts.each_tally<E>(self, handle: fn(Tally) fails E) {
+  for at, batch in @batches {
+    for replay in 0..batch.replays { handle(@tally_in(at, replay)) }
   }
 }
 
+fn Counts.tally_in(self, at: Size, replay: Size) -> Tally {
+  require at < @batches.size and replay < @batches[at].replays
+  spec number = first_of(@batches, at) + replay
+  claim 0 <= number < @packed.size and result == @packed[number]
+
+  last = @layout.groups.size - 1
+  tally = Tally {
+    evidence: List.filled_by(last, id => @group_in(at, replay, id)),
+    set_aside: @group_in(at, replay, last),
+  }
+
+  proof same_counts(tally, @packed[number], last, @layout.judge_count)
+  tally
+}
+
+// Returns each judge's count in one group.
+fn Counts.group_in(self, at: Size, replay: Size, id: Size) -> List<u32> {
+  require at < @batches.size and replay < @batches[at].replays
+  spec number = first_of(@batches, at) + replay
+  claim 0 <= number < @packed.size and result.size == @layout.judge_count
+  claim every judge, count in result { count == @packed[number].count(id, judge) }
+
+  (batch, group) = (@batches[at], @layout.groups[id])
+  var by_judge = List.filled(@layout.judge_count, u32(0))
+  for i, judge in group.judges {
+    invariant every other, count in by_judge {
+      count == if group.judges[..i].has(other) { @packed[number].count(id, other) } else { 0 }
+    }
+
+    by_judge[judge] = batch.count(batch.cells[group.first_cell + i], replay)
+  }
+
+  by_judge
+}
+
 pub fn Counts.tallies(self) -> List<Tally> {
+  claim result == @packed
+
   var tallies = List<Tally>()
   @each_tally(tally => tallies.push(tally))
   tallies

@@ -39,7 +39,7 @@ inline fn in_batches<width>(
     Batch.pack(cells, min(width, replays - first))
   })
 
-  Counts.new(script.layout, batches)
+  Counts.new(script.layout, batches, proof_only([]))
 }
 
 // The lanes aren't proved, so each replay is checked for a case that was lost or given twice.

@@ -108,6 +108,7 @@ fn replay_all(take docket: Docket, take script: Script?, options: Options) -> Co
     Log.line("lottery: the points are too large for the fast version, so this will take longer")
   }
 
+  proof counts.replays_are_possible(docket, options.seed, options.replays)
   Counts.of(docket.rules, plain.tallies(docket, options.seed, options.replays))
 }
 

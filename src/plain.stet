@@ -5,13 +5,19 @@ import ./dice { Dice, dice_after, roll_of }
 import ./docket { Docket, may_take }
 import ./lottery { Balances }
 import ./model
-import ./tally { Tally }
+import ./tally { Tally, replayed_tallies, tally_of }
 
 pub fn tallies(docket: Docket, seed: u64, replays: Size) -> List<Tally> {
-  parallel.filled_by(replays, number => {
-    judges = replay(docket, seed, number)
-    Tally.of(docket, id => try judges.get(id))
-  })
+  claim result == replayed_tallies(docket, seed, replays)
+
+  parallel.filled_by(replays, number => tally_of_replay(docket, seed, number))
+}
+
+fn tally_of_replay(docket: Docket, seed: u64, number: Size) -> Tally {
+  claim result == tally_of(docket, model.replayed(docket, seed, number))
+
+  judges = replay(docket, seed, number)
+  Tally.of(docket, id => try judges.get(id), proof_only(judges))
 }
 
 // Returns who gets each case.

@@ -5,8 +5,9 @@ import time { Date }
 import ./breaches { Fault }
 import ./case_log { CaseId }
 import ./docket { Docket, Entry }
+import ./model
 import ./rules { JudgeId, Rules, TypeId }
-import ./tally { Tally }
+import ./tally { Tally, tally_of }
 
 pub data Review {
   rules: Rules,
@@ -27,7 +28,7 @@ pub fn Review.of(docket: Docket) -> Review {
     result.breaches[i] == (listed(docket, breach.case), breach.fault)
   }
 
-  claim result.actual == Tally.actual(docket)
+  claim result.actual == tally_of(docket, model.logged(docket))
 
   (found, (actual, with_no_judge)) = parallel.both_complete(
     () => breaches.find(docket),

@@ -1,33 +1,37 @@
 // How many cases each judge got, in the log or in one replay.
 import ./case_log { CaseId, Position }
 import ./docket { Docket, may_take }
+import ./model { has_case, judge_of, type_of }
 
 // `evidence` is by type of case and then by judge. `set_aside` has each judge's other cases.
 pub data Tally { evidence: List<List<u32>>, set_aside: List<u32> }
 
-// `judge_of` says who got each case. The claims need it to answer for any position, even one
-// that it's never asked about.
-pub fn Tally.of(docket: Docket, judge_of: pure fn(CaseId) -> Position?) -> Tally {
-  // A count is exactly the independent cases of that type that went to that judge.
-  claim result.evidence.size == docket.rules.case_types.size
-  claim every counts in result.evidence { counts.size == docket.rules.judges.size }
-  claim every case_type, counts in result.evidence {
-    every judge, count in counts {
-      count == evidence_count(docket, judge_of, case_type, judge, docket.log.cases.size)
-    }
-  }
+// `judge_in` says who got each case of `year`, which only proofs look at. The claims need it to
+// answer for any position, even one that it's never asked about.
+pub fn Tally.of(
+  docket: Docket,
+  judge_in: pure fn(CaseId) -> Position?,
+  year: ProofOnly<List<Position?>>,
+) -> Tally {
+  proved require year.size == docket.log.cases.size
+  proved require every id in 0..year.size { judge_in(id) == year[id] }
+  claim result == tally_of(docket, year)
 
   zeros = List.filled(docket.rules.judges.size, u32(0))
   var evidence = List.filled(docket.rules.case_types.size, zeros), set_aside = zeros
   for id in 0..docket.size() {
     invariant every case_type, counts in evidence {
-      every judge, count in counts {
-        count == evidence_count(docket, judge_of, case_type, judge, id)
-      }
+      counts.size == docket.rules.judges.size
+        and every judge, count in counts { count == count_of(docket, year, id, case_type, judge) }
     }
 
-    judge = judge_of(id) else continue
+    invariant every judge, count in set_aside {
+      count == count_of(docket, year, id, evidence.size, judge)
+    }
+
+    judge = judge_in(id) else continue
     entry = docket.entry(id)
+    proof evidence_has_its_type(docket, id)
     if entry.is_evidence() {
       evidence[entry.filing.case_type][judge] += 1
     } else {
@@ -35,11 +39,14 @@ pub fn Tally.of(docket: Docket, judge_of: pure fn(CaseId) -> Position?) -> Tally
     }
   }
 
+  proof is_the_tally(docket, year, Tally { evidence, set_aside })
   Tally { evidence, set_aside }
 }
 
 pub fn Tally.actual(docket: Docket) -> Tally {
-  Tally.of(docket, id => docket.log.cases.get(id)?.judge)
+  claim result == tally_of(docket, model.logged(docket))
+
+  Tally.of(docket, id => docket.log.cases.get(id)?.judge, proof_only(model.logged(docket)))
 }
 
 // The number of cases of each type that are evidence, and then of those that are set aside.
@@ -47,20 +54,141 @@ pub fn Tally.totals(self) -> List<Int> {
   @evidence.map(counts => counts.sum()) + [@set_aside.sum()]
 }
 
-// Counts among the first `end` cases.
-spec fn evidence_count(
+// A case's *group* is its type if it's evidence. Any other case is in the group after the last
+// type.
+pub spec fn group_of(docket: Docket, id: Int) -> Int {
+  opaque
+
+  claim 0 <= result <= docket.rules.case_types.size
+
+  set_aside = docket.rules.case_types.size
+  case = docket.log.cases.get(id) else return set_aside
+  is_evidence =
+    case.follows is none and case.judge is some(actual) and may_take(docket, case, actual)
+  if is_evidence { type_of(docket, id) } else { set_aside }
+}
+
+// How many of the first `end` cases are in this group, and went to this judge.
+pub spec fn count_of(docket: Docket, year: [Position?], end: Int, group: Int, judge: Int) -> Int {
+  claim 0 <= result <= max(end, 0)
+
+  if end <= 0 { return 0 }
+  counts = judge_of(year, end - 1) == judge and group_of(docket, end - 1) == group
+  count_of(docket, year, end - 1, group, judge) + Int(counts)
+}
+
+pub spec fn Tally.count(self, group: Int, judge: Int) -> Int {
+  counts = if 0 <= group < @evidence.size { @evidence[group] } else { @set_aside }
+  if 0 <= judge < counts.size { counts[judge] } else { 0 }
+}
+
+pub spec fn Tally.has_shape(self, types: Int, judges: Int) -> Bool {
+  @evidence.size == types
+    and @set_aside.size == judges
+    and every counts in @evidence { counts.size == judges }
+}
+
+spec fn row_of(docket: Docket, year: [Position?], group: Int) -> [u32] {
+  claim result.size == docket.rules.judges.size
+  claim every judge in 0..result.size {
+    result[judge] == count_of(docket, year, docket.log.cases.size, group, judge)
+  }
+
+  range_list(0, docket.rules.judges.size).map(judge => {
+    u32(count_of(docket, year, docket.log.cases.size, group, judge))
+  })
+}
+
+pub spec fn tally_of(docket: Docket, year: [Position?]) -> Tally {
+  opaque
+  spec (types, judges) = (docket.rules.case_types.size, docket.rules.judges.size)
+  claim result.has_shape(types, judges)
+  claim every group in 0..types + 1 {
+    every judge in 0..judges {
+      result.count(group, judge) == count_of(docket, year, docket.log.cases.size, group, judge)
+    }
+  }
+
+  last = docket.rules.case_types.size
+  Tally {
+    evidence: range_list(0, last).map(group => row_of(docket, year, group)),
+    set_aside: row_of(docket, year, last),
+  }
+}
+
+// What every version of the replay has to give.
+pub spec fn replayed_tallies(docket: Docket, seed: u64, replays: Int) -> [Tally] {
+  opaque
+
+  claim result.size == max(replays, 0)
+  claim every number in 0..result.size {
+    result[number] == tally_of(docket, model.replayed(docket, seed, number))
+  }
+
+  range_list(0, replays).map(number => tally_of(docket, model.replayed(docket, seed, number)))
+}
+
+// Who got the related cases changes no count of evidence, except through who got the others.
+pub proof fn related_cases_are_no_evidence(
   docket: Docket,
-  judge_of: pure fn(CaseId) -> Position?,
+  a: [Position?],
+  b: [Position?],
+  end: Int,
   case_type: Int,
   judge: Int,
-  end: Int,
-) -> Int {
-  if end <= 0 or end > docket.log.cases.size { return 0 }
-  case = docket.log.cases[end - 1]
-  counts = case.follows is none
-    and case.filing < docket.log.filings.size
-    and docket.log.filings[case.filing].case_type == case_type
-    and (case.judge is some(actual) and may_take(docket, case, actual))
-    and (judge_of(end - 1) is some(got) and got == judge)
-  evidence_count(docket, judge_of, case_type, judge, end - 1) + Int(counts)
+) {
+  require end <= docket.log.cases.size, case_type < docket.rules.case_types.size
+  require every id, case in docket.log.cases {
+    case.follows is not none or judge_of(a, id) == judge_of(b, id)
+  }
+
+  claim count_of(docket, a, end, case_type, judge) == count_of(docket, b, end, case_type, judge)
+
+  if end > 0 {
+    related_cases_are_no_evidence(docket, a, b, end - 1, case_type, judge)
+    unfold group_of(docket, end - 1)
+  }
+}
+
+pub proof fn evidence_has_its_type(docket: Docket, id: Int) {
+  require has_case(docket, id)
+  claim group_of(docket, id)
+    == if docket.entry(id).is_evidence() {
+      type_of(docket, id)
+    } else {
+      docket.rules.case_types.size
+    }
+
+  unfold group_of(docket, id)
+}
+
+pub proof fn same_counts(a: Tally, b: Tally, types: Int, judges: Int) {
+  require a.has_shape(types, judges), b.has_shape(types, judges)
+  require every group in 0..types + 1 {
+    every judge in 0..judges { a.count(group, judge) == b.count(group, judge) }
+  }
+
+  claim a == b
+
+  prove every group in 0..types { a.evidence[group] == b.evidence[group] } by {
+    prove every judge in 0..judges { a.evidence[group][judge] == b.count(group, judge) }
+  }
+
+  prove every judge in 0..judges { a.set_aside[judge] == b.count(types, judge) }
+  prove a.set_aside == b.set_aside
+}
+
+proof fn is_the_tally(docket: Docket, year: [Position?], tally: Tally) {
+  spec (types, judges) = (docket.rules.case_types.size, docket.rules.judges.size)
+
+  require tally.has_shape(types, judges)
+  require every group in 0..types + 1 {
+    every judge in 0..judges {
+      tally.count(group, judge) == count_of(docket, year, docket.log.cases.size, group, judge)
+    }
+  }
+
+  claim tally == tally_of(docket, year)
+
+  same_counts(tally, tally_of(docket, year), types, judges)
 }

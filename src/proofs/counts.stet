@@ -1,0 +1,253 @@
+part of counts
+
+// Each group's cells come straight after the group's before it, and its judges are in order.
+spec fn are_laid_out(groups: [Group], cell_count: Int, judge_count: Int) -> Bool {
+  (every id in 0..groups.size + 1 {
+    (if id < groups.size { groups[id].first_cell } else { cell_count })
+      == if id == 0 { 0 } else { groups[id - 1].first_cell + groups[id - 1].judges.size }
+  })
+    and (every j in 0..groups.size {
+      every i in 0..j {
+        groups[i].first_cell + groups[i].judges.size <= groups[j].first_cell
+      }
+    })
+    and every group in groups {
+      group.first_cell + group.judges.size <= cell_count
+        and every judge in group.judges { judge < judge_count }
+    }
+}
+
+pub spec fn cells_before(layout: Layout, group: Int) -> Int {
+  if 0 <= group < layout.groups.size { layout.groups[group].first_cell } else { layout.cell_count }
+}
+
+pub spec fn could_get(rules: Rules, group: Int, judge: Int) -> Bool {
+  0 <= judge < rules.judges.size
+    and (group == rules.case_types.size or rules.judges[judge].hears.has(group))
+}
+
+spec fn has_its_judges(rules: Rules, group: Int, judges: [JudgeId]) -> Bool {
+  (every judge in judges { could_get(rules, group, judge) })
+    and (every judge in 0..rules.judges.size {
+      if could_get(rules, group, judge) { judges.has(judge) }
+    })
+    and (every j in 0..judges.size {
+      every i in 0..j { judges[i] < judges[j] }
+    })
+}
+
+pub spec fn Layout.is_for(self, rules: Rules) -> Bool {
+  @groups.size == rules.case_types.size + 1
+    and @judge_count == rules.judges.size
+    and every id, group in @groups { has_its_judges(rules, id, group.judges) }
+}
+
+// Nobody has evidence of a type that they don't hear, so the counts that have no cell are all 0.
+pub spec fn is_possible(rules: Rules, tally: Tally) -> Bool {
+  tally.has_shape(rules.case_types.size, rules.judges.size)
+    and every group in 0..rules.case_types.size {
+      every judge in 0..rules.judges.size {
+        could_get(rules, group, judge) or tally.count(group, judge) == 0
+      }
+    }
+}
+
+spec fn Layout.suits(self, tally: Tally) -> Bool {
+  tally.has_shape(@groups.size - 1, @judge_count) and every id, group in @groups {
+    every judge in 0..@judge_count { group.judges.has(judge) or tally.count(id, judge) == 0 }
+  }
+}
+
+spec fn Cell.value(self, bits: [u8], replay: Int) -> Int {
+  @lowest + number_at(bits, 8 * @start + replay * @width, @width)
+}
+
+pub spec fn Batch.value(self, cell: Int, replay: Int) -> Int {
+  if 0 <= cell < @cells.size { @cells[cell].value(@bits, replay) } else { 0 }
+}
+
+spec fn Cell.can_hold(self, counts: [u32]) -> Bool {
+  every count in counts { @lowest <= count and count - @lowest < 1 << @width }
+}
+
+spec fn Cell.is_written(self, bits: [u8], counts: [u32]) -> Bool {
+  every replay in 0..counts.size { @value(bits, replay) == counts[replay] }
+}
+
+spec fn have_room(cells: [Cell], replays: Int, size: Int) -> Bool {
+  (every cell in cells { 8 * cell.start + replays * cell.width <= 8 * size })
+    and every j in 0..cells.size {
+      every i in 0..j {
+        8 * cells[i].start + replays * cells[i].width <= 8 * cells[j].start
+      }
+    }
+}
+
+spec fn have_same_bits(a: [u8], b: [u8], end: Int) -> Bool {
+  every bit in 0..end { bit_at(a, bit) == bit_at(b, bit) }
+}
+
+// `word` has just the bits that have been written to the byte at `at`.
+spec fn is_pending(bits: [u8], at: Int, word: u64, used: Int) -> Bool {
+  0 <= used < 8 and word >> used == 0 and low_bits.word_matches(word, bits, 8 * at, 0, used)
+}
+
+proof fn stays_written(cell: Cell, before: [u8], after: [u8], counts: [u32]) {
+  require cell.is_written(before, counts)
+  require have_same_bits(after, before, 8 * cell.start + counts.size * cell.width)
+  claim cell.is_written(after, counts)
+
+  prove every replay in 0..counts.size {
+    cell.value(after, replay) == cell.value(before, replay)
+  } by {
+    bit = 8 * cell.start + replay * cell.width
+    prove (replay + 1) * cell.width <= counts.size * cell.width
+    low_bits.same_bits_give_same_number(after, bit, before, bit, cell.width)
+  }
+}
+
+proof fn store_appends(
+  before: [u8],
+  after: [u8],
+  at: Int,
+  pending: u64,
+  used: Int,
+  value: u64,
+  width: Int,
+) {
+  require is_pending(before, at, pending, used), 0 <= width <= 32, value < 1 << width
+
+  spec word = pending | (value <<% used)
+  spec end = used + width
+
+  require 0 <= at, at + 8 <= after.size, after.size == before.size, after.load_le64(at) == word
+  require every i in 0..at { after[i] == before[i] }
+
+  claim have_same_bits(after, before, 8 * at + used)
+  claim number_at(after, 8 * at + used, width) == value
+  claim is_pending(after, at + end / 8, word >> (end & ~7), end % 8)
+
+  low_bits.load_matches(after, at)
+  word_has_both(pending, used, value, width)
+  low_bits.field_is_number(word, after, 8 * at, used, width)
+  low_bits.right_shift_matches(word, after, 8 * at, 64, end & ~7)
+  prove every bit in 8 * at..8 * at + used { bit_at(after, bit) == bit_at(before, bit) } by {
+    prove has_bit(word, bit - 8 * at) == has_bit(pending, bit - 8 * at)
+  }
+}
+
+proof fn word_has_both(pending: u64, used: Int, value: u64, width: Int) {
+  require 0 <= used < 8, pending >> used == 0, 0 <= width <= 32, value < 1 << width
+
+  spec word = pending | (value <<% used)
+  spec end = used + width
+  claim every i in 0..8 {
+    if i < used { has_bit(word, i) == has_bit(pending, i) }
+  }
+
+  claim (word >> used) & low_bits.low_mask(width) == value
+  claim (word >> (end & ~7)) >> (end % 8) == 0
+}
+
+// A row has one judge's counts in one group, for the replays that start at `first`.
+pub spec fn has_counts(row: [u32], tallies: [Tally], first: Int, group: Int, judge: Int) -> Bool {
+  every lane in 0..row.size {
+    if 0 <= first + lane < tallies.size { row[lane] == tallies[first + lane].count(group, judge) }
+  }
+}
+
+pub spec fn has_group<lanes>(
+  layout: Layout,
+  cells: [[u32; lanes]],
+  tallies: [Tally],
+  first: Int,
+  id: Int,
+) -> Bool {
+  group = layout.groups.get(id) else return false
+  group.first_cell + group.judges.size <= cells.size and every seat, judge in group.judges {
+    has_counts(cells[group.first_cell + seat], tallies, first, id, judge)
+  }
+}
+
+pub spec fn Batch.has_tallies(self, layout: Layout, tallies: [Tally], first: Int) -> Bool {
+  0 <= first and first + @replays <= tallies.size and every id, group in layout.groups {
+    every seat, judge in group.judges {
+      every replay in 0..@replays {
+        @value(group.first_cell + seat, replay) == tallies[first + replay].count(id, judge)
+      }
+    }
+  }
+}
+
+// The number of a batch's first replay.
+spec fn first_of(batches: [Batch], at: Int) -> Int {
+  if 0 <= at <= batches.size { batches[..at].sum(batch => batch.replays) } else { 0 }
+}
+
+pub spec fn are_packed(layout: Layout, batches: [Batch], tallies: [Tally]) -> Bool {
+  first_of(batches, batches.size) == tallies.size
+    and (every tally in tallies { layout.suits(tally) })
+    and every at, batch in batches { batch.has_tallies(layout, tallies, first_of(batches, at)) }
+}
+
+pub proof fn equal_batches_are_packed(
+  rules: Rules,
+  layout: Layout,
+  batches: [Batch],
+  tallies: [Tally],
+  width: Int,
+) {
+  require layout.is_for(rules), every tally in tallies { is_possible(rules, tally) }
+  require width > 0, batches.size == tallies.size.ceil_div(width)
+  require every at, batch in batches {
+    batch.replays == min(width, tallies.size - at * width)
+      and batch.has_tallies(layout, tallies, at * width)
+  }
+
+  claim are_packed(layout, batches, tallies)
+
+  prove every at in 0..batches.size + 1 { first_of(batches, at) == min(at * width, tallies.size) }
+  prove every at in 0..batches.size { first_of(batches, at) == at * width }
+}
+
+// A replay only gives a judge the types that they hear.
+pub proof fn replays_are_possible(docket: Docket, seed: u64, replays: Int) {
+  claim every tally in replayed_tallies(docket, seed, replays) { is_possible(docket.rules, tally) }
+
+  prove every number in 0..replays {
+    every group in 0..docket.rules.case_types.size {
+      every judge in 0..docket.rules.judges.size {
+        could_get(docket.rules, group, judge)
+          or count_of(
+            docket,
+            model.replayed(docket, seed, number),
+            docket.log.cases.size,
+            group,
+            judge,
+          ) == 0
+      }
+    }
+  } by {
+    only_heard_types(docket, seed, number, docket.log.cases.size, group, judge)
+  }
+}
+
+proof fn only_heard_types(
+  docket: Docket,
+  seed: u64,
+  number: Int,
+  end: Int,
+  group: Int,
+  judge: Int,
+) {
+  require end <= docket.log.cases.size, 0 <= judge
+  claim could_get(docket.rules, group, judge)
+    or count_of(docket, model.replayed(docket, seed, number), end, group, judge) == 0
+
+  if end > 0 {
+    only_heard_types(docket, seed, number, end - 1, group, judge)
+    model.case_goes_to_eligible_judge(docket, seed, number, end - 1)
+    unfold group_of(docket, end - 1)
+    unfold model.is_open_to(docket, end - 1, judge)
+  }
+}
