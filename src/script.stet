@@ -1,13 +1,14 @@
 // A docket, boiled down to what the vector versions work on. Every batch of replays reads it from
 // start to end, so it's kept small.
-part proofs/script
+part proofs/limits, proofs/script
 
 import ./case_log { CaseId, Position }
 import ./counts { Layout }
-import ./docket { Docket, is_eligible }
+import ./docket { Docket, day_in, is_eligible }
 import ./lottery { Curve, charge }
-import ./model { is_open_to, pool_of }
+import ./model { is_open_to, paid_by, pool_of }
 import ./rules { JudgeId, PoolId, Rules }
+import ./tally { evidence_has_its_type }
 
 // A *step* is one case, and has an item in `filing_ids` and in `roles`.
 //
@@ -30,7 +31,12 @@ pub data Script {
   plateau: u32,
   layout: Layout,
   group_sizes: List<Int>,  // how many cases of each of the layout's groups get a judge
+  docket: ProofOnly<Docket>,
+  slots_by_step: ProofOnly<List<StepSlots>> = proof_only([]),
 }
+
+// Where a step's items start in `slot_uses`, and the slots that it reads and writes, if it does.
+pub data StepSlots { first_use: Int, read: Int, written: Int }
 
 // The credits are paid before its steps.
 pub data Day { first_step: Size, end_step: Size, credits: List<Credit>, present: List<JudgeId> }
@@ -50,6 +56,9 @@ pub data Kind { pool: PoolId, charges: List<u32> }
 
 // Returns none if some replay could have a number that's too large for 32 bits.
 pub fn Script.of(docket: Docket) -> Script? {
+  claim (result is not none) == is_small_enough(docket)
+  claim if result is some(script) { identical(script.docket, docket) and script.is_faithful() }
+
   if not fits_in_lanes(docket) { return none }
   rules = docket.rules
   curve = curve_of(rules)
@@ -70,10 +79,12 @@ pub fn Script.of(docket: Docket) -> Script? {
     plateau: u32(curve.plateau),
     layout: Layout.of(rules),
     group_sizes: List.filled(rules.case_types.size + 1, 0),
+    docket: proof_only(docket),
   }
 
   script.add_roles(docket)
   script.add_slots(docket)
+  proof unfold script.is_faithful()
   script
 }
 
@@ -87,8 +98,14 @@ pub inline fn Script.group_of(self, filing: Filing, role: Role) -> Size {
 }
 
 fn Script.add_roles(edit self, docket: Docket) {
+  proved require @roles.is_empty()
+  claim are_roles_of(docket, @roles)
+
   @roles.reserve(docket.size())
   for id in 0..docket.size() {
+    invariant @roles.size == id and every i in 0..id { is_role_of(docket, i, @roles[i]) }
+
+    proof evidence_has_its_type(docket, id)
     entry = docket.entry(id)
     origin: Origin = if entry.is_evidence() {
       :evidence
@@ -107,12 +124,37 @@ fn Script.add_roles(edit self, docket: Docket) {
 
 // Goes backward, since a case's slot is taken at its last follower and is free before the case.
 fn Script.add_slots(edit self, docket: Docket) {
+  proved require are_roles_of(docket, @roles), @slot_uses.is_empty()
+  proved require @slot_count == docket.rules.judges.size
+  claim are_roles_of(docket, @roles) and are_slots_of(docket, @roles, @slot_uses, @slots_by_step)
+
   var slots = Map<CaseId, u32>(), free = List<u32>()
+
+  // By step, with one more at the end. Until the uses are reversed, `first_use` counts back.
+  spec var steps =
+    range_list(0, docket.size() + 1).map(_ => StepSlots { first_use: 0, read: -1, written: -1 })
   for id, case in reverse docket.log.cases {
+    invariant are_roles_of(docket, @roles) and steps.size == docket.size() + 1
+    invariant are_apart(slots, free, docket.rules.judges.size, @slot_count, id)
+    invariant every earlier in 0..id {
+      if slots.has(earlier) { @roles[earlier].is_followed }
+    }
+
+    invariant steps[id].first_use == @slot_uses.size and steps[docket.size()].first_use == 0
+    invariant every step in id..docket.size() {
+      is_listed_backward(docket, @roles[step], @slot_uses, steps[step], steps[step + 1])
+    }
+
+    invariant every step in id..docket.size() {
+      will_read_its_judge(docket, steps, slots, id, step)
+    }
+
+    spec var written = -1
     if @roles[id].is_followed {
       slot = slots.swap_remove(id) else panic("a followed case has a slot")
       @slot_uses.push(slot)
       free.push(slot)
+      spec written = slot
     }
 
     match case.follows {
@@ -125,19 +167,34 @@ fn Script.add_slots(edit self, docket: Docket) {
         @slot_uses.push(slot)
       }
     }
+
+    spec last_use = if case.follows is none { -1 } else { Int(@slot_uses[@slot_uses.size - 1]) }
+    spec steps[id] = StepSlots { first_use: @slot_uses.size, read: last_use, written }
   }
 
+  spec backward = @slot_uses
   @slot_uses.reverse()
+  @slots_by_step = proof_only(turned_around(steps, @slot_uses.size))
+  proof slots_turn_around(docket, @roles, backward, steps, slots)
 }
 
 fn days_of(docket: Docket) -> List<Day> {
+  claim are_days_of(docket, result) and start_of(result, result.size) == docket.log.cases.size
+
   (rules, log) = (docket.rules, docket.log)
   everyone = List<JudgeId>.filled_by(rules.judges.size, id => id)
   var days = List<Day>(), first_step: Size = 0, unpaid = docket.credits[..]
   while first_step < log.cases.size {
+    invariant are_days_of(docket, days)
+      and start_of(days, days.size) == first_step <= log.cases.size
+    invariant unpaid == docket.credits[paid_before(docket, first_step)..]
+
     date = docket.entry(first_step).filing.date
+    proof day_is_cut_off(docket, first_step)
     end_step = log.cases.partition_point(case => log.filings[case.filing].date <= date)
     due = unpaid[..unpaid.partition_point(credit => credit.date <= date)]
+    prove every step in first_step..end_step { day_in(log, step) == day_in(log, first_step) }
+    prove paid_before(docket, first_step) + due.size == paid_by(docket, first_step)
     days.push(Day {
       first_step,
       end_step,
@@ -157,6 +214,8 @@ fn days_of(docket: Docket) -> List<Day> {
 }
 
 fn filing_of(docket: Docket, id: Size) -> Filing {
+  claim is_filing_of(docket, id, result)
+
   rules = docket.rules
   case_type = docket.log.filings[id].case_type
   weightless = rules.case_types.size + rules.case_types[case_type].pool
@@ -168,6 +227,8 @@ fn filing_of(docket: Docket, id: Size) -> Filing {
 }
 
 fn kinds_of(rules: Rules) -> List<Kind> {
+  claim are_kinds_of(rules, result)
+
   var kinds = rules.case_types.map(case_type => Kind {
     pool: case_type.pool,
     // A charge that doesn't fit is one that no case of the log could bring.

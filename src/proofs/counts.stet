@@ -23,7 +23,8 @@ pub spec fn cells_before(layout: Layout, group: Int) -> Int {
 
 pub spec fn could_get(rules: Rules, group: Int, judge: Int) -> Bool {
   0 <= judge < rules.judges.size
-    and (group == rules.case_types.size or rules.judges[judge].hears.has(group))
+    and (group == rules.case_types.size
+      or any heard in rules.judges[judge].hears { heard == group })
 }
 
 spec fn has_its_judges(rules: Rules, group: Int, judges: [JudgeId]) -> Bool {

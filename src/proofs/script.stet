@@ -1,132 +1,236 @@
 part of script
 
-// No balance of any replay is ever worse than the worst.
-pub proof fn no_balance_is_worse(
-  docket: Docket,
-  seed: u64,
-  number: Int,
-  paid: Int,
-  end: Int,
-  pool: Int,
-  judge: Int,
-) {
-  require 0 <= paid <= docket.credits.size, 0 <= end <= docket.log.cases.size, 0 <= judge
-
-  spec year = model.replayed(docket, seed, number)
-  claim 0
-    <= model.balance(docket, year, paid, end, pool, judge)
-    <= worst_balance(docket, pool, judge)
-
-  credits_only_add(docket, paid, docket.credits.size, pool, judge)
-  credits_only_add(docket, 0, paid, pool, judge)
-  charges_are_no_worse(docket, seed, number, end, docket.log.cases.size, pool, judge)
+// The script says all that its docket does about the replays, and its numbers fit in the lanes.
+pub spec fn Script.is_faithful(self) -> Bool {
+  opaque
+  (docket, rules) = (@docket, @docket.rules)
+  is_small_enough(docket)
+    and are_days_of(docket, @days)
+    and start_of(@days, @days.size) == docket.log.cases.size
+    and are_roles_of(docket, @roles)
+    and are_slots_of(docket, @roles, @slot_uses, @slots_by_step)
+    and are_kinds_of(rules, @kinds)
+    and @filing_ids == docket.log.cases.map(case => case.filing)
+    and @filings.size == docket.log.filings.size
+    and (every id, filing in @filings { is_filing_of(docket, id, filing) })
+    and @panels == docket.panels
+    and @has_the_court()
 }
 
-proof fn credits_only_add(docket: Docket, paid: Int, end: Int, pool: Int, judge: Int) {
-  require 0 <= paid <= end <= docket.credits.size
-  decreases end
-  claim model.credited(docket.credits, paid, pool, judge)
-    <= model.credited(docket.credits, end, pool, judge)
-
-  if paid < end { credits_only_add(docket, paid, end - 1, pool, judge) }
+pub spec fn Script.has_the_court(self) -> Bool {
+  rules = @docket.rules
+  @shares.size == rules.judges.size
+    and (every judge, share in @shares { share == rules.judges[judge].share })
+    and @opening_balances.size == rules.pools.size
+    and (every pool, row in @opening_balances {
+      row.size == rules.judges.size and every judge, amount in row {
+        amount == in_lanes(rules, model.opening_balance(@docket, pool, judge))
+      }
+    })
+    and @cutoff == curve_of(rules).cutoff
+    and @plateau == curve_of(rules).plateau
+    and 1 <= @plateau <= @cutoff
+    and @layout.is_for(rules)
+    and @group_sizes.size == rules.case_types.size + 1
 }
 
-proof fn charges_are_no_worse(
-  docket: Docket,
-  seed: u64,
-  number: Int,
-  end: Int,
-  later: Int,
-  pool: Int,
-  judge: Int,
-) {
-  require 0 <= end <= later <= docket.log.cases.size, 0 <= judge
-  decreases later
-  claim model.charged(docket, model.replayed(docket, seed, number), end, pool, judge)
-    <= most_charged(docket, later, pool, judge)
+// What an amount of workload comes to in the lanes.
+pub spec fn in_lanes(rules: Rules, amount: Int) -> Int {
+  if rules.workload is none { 0 } else { amount }
+}
 
-  if later > 0 {
-    model.case_goes_to_eligible_judge(docket, seed, number, later - 1)
-    charges_are_no_worse(docket, seed, number, min(end, later - 1), later - 1, pool, judge)
+pub spec fn start_of(days: [Day], at: Int) -> Int {
+  if 0 < at <= days.size { days[at - 1].end_step } else { 0 }
+}
+
+// How many credits were paid before the step before this one.
+pub spec fn paid_before(docket: Docket, step: Int) -> Int {
+  claim 0 <= result <= docket.credits.size
+
+  if step <= 0 { 0 } else { paid_by(docket, step - 1) }
+}
+
+spec fn are_days_of(docket: Docket, days: [Day]) -> Bool {
+  every at, day in days {
+    day.first_step == start_of(days, at) and is_day_of(docket, day)
   }
 }
 
-// `highest` has the first `paid` credits, the first `filings` filings, and the next one for `done`.
-spec fn is_worst_so_far(
-  docket: Docket,
-  highest: [[Int]],
-  paid: Int,
-  filings: Int,
-  done: [JudgeId],
-) -> Bool {
-  highest.size == docket.rules.pools.size
-    and (every row in highest { row.size == docket.rules.judges.size })
-    and every pool in 0..highest.size {
-      every judge in 0..docket.rules.judges.size {
-        highest[pool][judge]
-          == model.opening_balance(docket, pool, judge)
-            + model.credited(docket.credits, paid, pool, judge)
-            + most_by_filing(
-              docket,
-              filings + Int(done.has(judge)),
-              docket.log.cases.size,
-              pool,
-              judge,
-            )
-      }
+pub spec fn is_day_of(docket: Docket, day: Day) -> Bool {
+  paid = paid_before(docket, day.first_step)
+  day.first_step < day.end_step <= docket.log.cases.size
+    and paid + day.credits.size <= docket.credits.size
+    and (every step in day.first_step..day.end_step {
+      paid_by(docket, step) == paid + day.credits.size
+    })
+    and every i, credit in day.credits {
+      credit.pool == docket.credits[paid + i].pool
+        and credit.judge == docket.credits[paid + i].judge
+        and credit.amount == in_lanes(docket.rules, docket.credits[paid + i].amount)
     }
 }
 
-// `most_charged` for the first `end` cases, added up over the first `filings` filings.
-spec fn most_by_filing(docket: Docket, filings: Int, end: Int, pool: Int, judge: Int) -> Int {
-  if filings <= 0 { return 0 }
-  most_by_filing(docket, filings - 1, end, pool, judge)
-    + docket.log.load_of(docket.rules, filings - 1, end) * most_of_one(
-      docket,
-      filings - 1,
-      pool,
-      judge,
-    )
-}
-
-spec fn most_of_one(docket: Docket, id: Int, pool: Int, judge: Int) -> Int {
-  filing = docket.log.filings.get(id) else return 0
-  case_type = docket.rules.case_types[filing.case_type]
-  if case_type.pool != pool or not is_eligible(docket.rules, filing, judge) { return 0 }
-  case_type.weight.units * 100 / docket.rules.judges[judge].share
-}
-
-proof fn one_more_case(docket: Docket, filings: Int, id: Int, pool: Int, judge: Int) {
-  require 0 <= id < docket.log.cases.size
-
-  spec case = docket.log.cases[id]
-  spec adds = case.filing < filings and case.adds_workload(docket.rules)
-
-  decreases filings
-
-  claim most_by_filing(docket, filings, id + 1, pool, judge)
-    == most_by_filing(docket, filings, id, pool, judge)
-      + if adds { most_of_one(docket, case.filing, pool, judge) } else { 0 }
-
-  if filings > 0 { one_more_case(docket, filings - 1, id, pool, judge) }
-}
-
-proof fn no_cases(docket: Docket, filings: Int, pool: Int, judge: Int) {
-  claim most_by_filing(docket, filings, 0, pool, judge) == 0
-}
-
-proof fn filings_cover_cases(docket: Docket, end: Int, pool: Int, judge: Int) {
-  require 0 <= end <= docket.log.cases.size
-  decreases end
-  claim most_by_filing(docket, docket.log.filings.size, end, pool, judge)
-    == most_charged(docket, end, pool, judge)
-
-  if end == 0 {
-    no_cases(docket, docket.log.filings.size, pool, judge)
-  } else {
-    filings_cover_cases(docket, end - 1, pool, judge)
-    one_more_case(docket, docket.log.filings.size, end - 1, pool, judge)
-    unfold model.charge_of(docket, end - 1, judge)
-    unfold is_open_to(docket, end - 1, judge)
+proof fn day_is_cut_off(docket: Docket, step: Int) {
+  require model.has_case(docket, step)
+  claim paid_before(docket, step) <= paid_by(docket, step)
+  claim every i, credit in docket.credits {
+    (i < paid_by(docket, step)) == (credit.date.day_number() <= day_in(docket.log, step))
   }
+
+  model.due_come_first(docket.credits, day_in(docket.log, step))
+  if step > 0 { model.credits_stay_due(docket, step - 1) }
+}
+
+spec fn are_roles_of(docket: Docket, roles: [Role]) -> Bool {
+  roles.size == docket.log.cases.size and every id, role in roles { is_role_of(docket, id, role) }
+}
+
+spec fn is_role_of(docket: Docket, id: Int, role: Role) -> Bool {
+  case = docket.log.cases.get(id) else return false
+  (role.origin is :related) == (case.follows is not none)
+    and tally.group_of(docket, id)
+      == if role.origin is :evidence {
+        model.type_of(docket, id)
+      } else {
+        docket.rules.case_types.size
+      }
+}
+
+spec fn is_filing_of(docket: Docket, id: Int, filing: Filing) -> Bool {
+  rules = docket.rules
+  if not (0 <= id < docket.log.filings.size) { return false }
+  case_type = docket.log.filings[id].case_type
+  weightless = rules.case_types.size + rules.case_types[case_type].pool
+  filing.panel == docket.panel_ids[id]
+    and filing.kind == case_type
+    and filing.related_kind == if rules.related_cases_add_workload { case_type } else { weightless }
+}
+
+spec fn are_kinds_of(rules: Rules, kinds: [Kind]) -> Bool {
+  types = rules.case_types.size
+  kinds.size == types + (if rules.related_cases_add_workload { 0 } else { rules.pools.size })
+    and every id, kind in kinds {
+      kind.pool == (if id < types { rules.case_types[id].pool } else { id - types })
+        and kind.charges.size == rules.judges.size
+        and every judge, amount in kind.charges {
+          weight = if id < types { rules.case_types[id].weight.units } else { 0 }
+          amount == min(in_lanes(rules, weight * 100 / rules.judges[judge].share), (1 << 32) - 1)
+        }
+    }
+}
+
+// Each step's items are in `uses`, and each related one finds its earlier case's judge in its slot.
+spec fn are_slots_of(docket: Docket, roles: [Role], uses: [u32], steps: [StepSlots]) -> Bool {
+  roles.size == docket.log.cases.size
+    and steps.size == roles.size + 1
+    and steps[0].first_use == 0
+    and (every step, role in roles { is_listed(docket, role, uses, steps[step], steps[step + 1]) })
+    and every step in 0..roles.size { reads_its_judge(docket, steps, step) }
+}
+
+pub spec fn is_listed(
+  docket: Docket,
+  role: Role,
+  uses: [u32],
+  own: StepSlots,
+  next: StepSlots,
+) -> Bool {
+  is_related = role.origin is :related
+  0 <= own.first_use
+    and next.first_use == own.first_use + Int(is_related) + Int(role.is_followed)
+    and next.first_use <= uses.size
+    and (if is_related { own.read == uses[own.first_use] })
+    and if role.is_followed {
+      own.written == uses[next.first_use - 1] and own.written >= docket.rules.judges.size
+    } else {
+      own.written == -1
+    }
+}
+
+spec fn is_listed_backward(
+  docket: Docket,
+  role: Role,
+  uses: [u32],
+  own: StepSlots,
+  next: StepSlots,
+) -> Bool {
+  is_related = role.origin is :related
+  0 <= next.first_use
+    and own.first_use == next.first_use + Int(is_related) + Int(role.is_followed)
+    and own.first_use <= uses.size
+    and (if is_related { own.read == uses[own.first_use - 1] })
+    and if role.is_followed {
+      own.written == uses[next.first_use] and own.written >= docket.rules.judges.size
+    } else {
+      own.written == -1
+    }
+}
+
+spec fn reads_its_judge(docket: Docket, steps: [StepSlots], step: Int) -> Bool {
+  if not (model.has_case(docket, step) and step < steps.size) { return false }
+  slot = steps[step].read
+  match docket.log.cases[step].follows {
+    none => true
+    some(:before_log(judge)) => slot == judge
+    some(:in_log(earlier)) => steps[earlier].written == slot
+      and every i in earlier + 1..step { steps[i].written != slot }
+  }
+}
+
+// The same, when only the steps from `start` on have their slots, and `slots` has those of the
+// earlier cases that they follow.
+spec fn will_read_its_judge(
+  docket: Docket,
+  steps: [StepSlots],
+  slots: Map<CaseId, u32>,
+  start: Int,
+  step: Int,
+) -> Bool {
+  if not (model.has_case(docket, step) and 0 <= start and step < steps.size) { return false }
+  slot = steps[step].read
+  match docket.log.cases[step].follows {
+    none => true
+    some(:before_log(judge)) => slot == judge
+    some(:in_log(earlier)) => (if earlier < start {
+      slots.get(earlier) is some(kept) and kept == slot
+    } else {
+      steps[earlier].written == slot
+    }) and every i in max(start, earlier + 1)..step { steps[i].written != slot }
+  }
+}
+
+// No slot is kept for two cases, or is both kept and free, and none is a judge's.
+spec fn are_apart(slots: Map<CaseId, u32>, free: [u32], judges: Int, count: Int, end: Int) -> Bool {
+  judges <= count
+    and (every slot in free { judges <= slot < count })
+    and (every j in 0..free.size {
+      every i in 0..j { free[i] != free[j] }
+    })
+    and (every id in 0..end {
+      if slots.get(id) is some(slot) { judges <= slot < count and not free.has(slot) }
+    })
+    and every j in 0..end {
+      every i in 0..j { not slots.has(i) or slots.get(i) != slots.get(j) }
+    }
+}
+
+spec fn turned_around(steps: [StepSlots], total: Size) -> [StepSlots] {
+  steps.map(step => StepSlots { ..step, first_use: total - step.first_use.clamp(0, total) })
+}
+
+proof fn slots_turn_around(
+  docket: Docket,
+  roles: [Role],
+  uses: List<u32>,
+  steps: [StepSlots],
+  slots: Map<CaseId, u32>,
+) {
+  require roles.size == docket.log.cases.size, steps.size == roles.size + 1
+  require uses.size <= 1 << 56, steps[0].first_use == uses.size
+  require every step, role in roles {
+    is_listed_backward(docket, role, uses, steps[step], steps[step + 1])
+  }
+
+  require every step in 0..roles.size { will_read_its_judge(docket, steps, slots, 0, step) }
+  claim are_slots_of(docket, roles, uses.reversed(), turned_around(steps, uses.size))
 }
