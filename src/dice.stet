@@ -47,10 +47,21 @@ pub spec fn rolled(dice: Dice) -> (u32, Dice) {
 pub data DiceRows<lanes> { a: [u32; lanes], b: [u32; lanes], c: [u32; lanes], d: [u32; lanes] }
 
 pub fn DiceRows.new<lanes>(seed: u64, first: Size) -> DiceRows<lanes> {
+  claim result.are_after(seed, first, 0)
+
   zeros = [u32(0); lanes]
   var rows = DiceRows { a: zeros, b: zeros, c: zeros, d: zeros }
-  for k in 0..lanes { rows.put(k, Dice.for_replay(seed, first + k)) }
+  for k in 0..lanes {
+    invariant every lane in 0..k { rows.at(lane) == dice_after(seed, first + lane, 0) }
+
+    rows.put(k, Dice.for_replay(seed, first + k))
+  }
+
   rows
+}
+
+pub spec fn DiceRows.are_after(self, seed: u64, first: Int, rolls: Int) -> Bool {
+  every k in 0..lanes { @at(k) == dice_after(seed, first + k, rolls) }
 }
 
 pub inline fn DiceRows.at(self, k: Size) -> Dice { Dice { a: @a[k], b: @b[k], c: @c[k], d: @d[k] } }
@@ -60,8 +71,14 @@ pub inline fn DiceRows.put(edit self, k: Size, dice: Dice) {
 }
 
 pub inline fn DiceRows.roll(edit self) -> [u32; lanes] {
+  claim every k in 0..lanes { (result[k], @at(k)) == rolled((old self).at(k)) }
+
   var rolls = [u32(0); lanes]
   for k in 0..lanes {
+    invariant every lane in 0..k { (rolls[lane], @at(lane)) == rolled((old self).at(lane)) }
+    invariant every lane in k..lanes { @at(lane) == (old self).at(lane) }
+
+    proof unfold rolled(@at(k))
     var dice = @at(k)
     rolls[k] = dice.roll()
     @put(k, dice)

@@ -166,7 +166,7 @@ spec fn is_listed_backward(
     }
 }
 
-spec fn reads_its_judge(docket: Docket, steps: [StepSlots], step: Int) -> Bool {
+pub spec fn reads_its_judge(docket: Docket, steps: [StepSlots], step: Int) -> Bool {
   if not (model.has_case(docket, step) and step < steps.size) { return false }
   slot = steps[step].read
   match docket.log.cases[step].follows {

@@ -1,0 +1,426 @@
+part of years
+
+pub proof fn Years.start(self, script: Script) {
+  require @are_of(script)
+  claim script.has_the_court() and @docket.rules.judges.size < 1 << 32
+  claim start_of(script.days, script.days.size) == @docket.log.cases.size
+  claim script.slots_by_step.size == @docket.log.cases.size + 1
+  claim script.slots_by_step[0].first_use == 0
+  claim every k in 0..lanes {
+    every pool, row in script.opening_balances {
+      every judge, amount in row { @balance(k, 0, 0, pool, judge) == amount }
+    }
+  } by {
+    unfold @balance(k, 0, 0, pool, judge)
+  }
+
+  unfold script.is_faithful()
+}
+
+pub proof fn Years.balance_fits(
+  self,
+  script: Script,
+  k: Int,
+  paid: Int,
+  end: Int,
+  pool: Int,
+  judge: Int,
+) {
+  require @are_of(script), 0 <= paid <= @docket.credits.size, 0 <= end <= @docket.log.cases.size
+  require 0 <= pool < @docket.rules.pools.size, has_judge(@docket, judge)
+  claim 0 <= @balance(k, paid, end, pool, judge) < (1 << 32) - script.cutoff
+
+  unfold script.is_faithful()
+  unfold @balance(k, paid, end, pool, judge)
+  no_balance_is_worse(@docket, @seed, @first + k, paid, end, pool, judge)
+}
+
+pub proof fn Years.balances_fit(self, script: Script, paid: Int, end: Int) {
+  require @are_of(script), 0 <= paid <= @docket.credits.size, 0 <= end <= @docket.log.cases.size
+  claim every k in 0..lanes {
+    every pool in 0..@docket.rules.pools.size {
+      every judge in 0..@docket.rules.judges.size {
+        0 <= @balance(k, paid, end, pool, judge) < (1 << 32) - script.cutoff
+      }
+    }
+  } by {
+    @balance_fits(script, k, paid, end, pool, judge)
+  }
+}
+
+pub proof fn Years.start_day(self, script: Script, at: Int) {
+  require @are_of(script), 0 <= at < script.days.size
+
+  spec day = script.days[at]
+  spec paid = paid_before(@docket, day.first_step) + day.credits.size
+  claim day.first_step == start_of(script.days, at)
+  claim day.first_step < day.end_step <= @docket.log.cases.size and paid <= @docket.credits.size
+  claim every step in day.first_step..day.end_step { paid_by(@docket, step) == paid }
+  claim paid_before(@docket, day.end_step) == paid
+
+  unfold script.is_faithful()
+}
+
+// What one of a day's credits does to the balances.
+pub proof fn Years.pay(self, script: Script, at: Int, i: Int) {
+  require @are_of(script), 0 <= at < script.days.size, 0 <= i < script.days[at].credits.size
+
+  spec (step, credit) = (script.days[at].first_step, script.days[at].credits[i])
+  spec paid = paid_before(@docket, step) + i
+  claim credit.pool < @docket.rules.pools.size and credit.judge < @docket.rules.judges.size
+  claim every k in 0..lanes {
+    every pool in 0..@docket.rules.pools.size {
+      every judge in 0..@docket.rules.judges.size {
+        @balance(k, paid + 1, step, pool, judge)
+          == @balance(k, paid, step, pool, judge)
+            + if pool == credit.pool and judge == credit.judge { Int(credit.amount) } else { 0 }
+      }
+    }
+  } by {
+    unfold @balance(k, paid + 1, step, pool, judge)
+    unfold @balance(k, paid, step, pool, judge)
+  }
+
+  unfold script.is_faithful()
+  prove is_day_of(@docket, script.days[at])
+}
+
+pub spec fn filing_at(script: Script, step: Int) -> Filing {
+  none_at_all = Filing { panel: 0, kind: 0, related_kind: 0 }
+  id = script.filing_ids.get(step) else return none_at_all
+  script.filings.get(id) else none_at_all
+}
+
+pub spec fn kind_at(script: Script, step: Int) -> Int {
+  role = script.roles.get(step) else return 0
+  filing_at(script, step).kind_for(role)
+}
+
+// What a step adds to a judge's balance if they get it.
+pub spec fn charge_at(script: Script, step: Int, judge: Int) -> Int {
+  claim result >= 0
+
+  kind = script.kinds.get(kind_at(script, step)) else return 0
+  kind.charges.get(judge) else 0
+}
+
+// What the script says of a step is what the docket does.
+pub proof fn Years.look_up(self, script: Script, step: Int) {
+  require @are_of(script), has_case(@docket, step)
+
+  spec (filing, kind) = (filing_at(script, step), kind_at(script, step))
+  claim step < script.roles.size and step + 1 < script.slots_by_step.size
+  claim filing.panel < script.panels.size and script.panels[filing.panel] == panel_of(@docket, step)
+  claim kind < script.kinds.size and script.kinds[kind].pool == pool_of(@docket, step)
+  claim script.kinds[kind].charges.size == @docket.rules.judges.size
+  claim script.group_sizes.size > 0
+  claim script.group_of(filing, script.roles[step]) == tally.group_of(@docket, step)
+  claim (script.roles[step].origin is :related) == (@docket.log.cases[step].follows is not none)
+  claim is_listed(
+    @docket,
+    script.roles[step],
+    script.slot_uses,
+    script.slots_by_step[step],
+    script.slots_by_step[step + 1],
+  )
+
+  unfold script.is_faithful()
+}
+
+proof fn Years.charge_is_right(self, script: Script, step: Int, judge: Int) {
+  require @are_of(script), has_case(@docket, step), has_judge(@docket, judge)
+  claim charge_at(script, step, judge)
+    == min(in_lanes(@docket.rules, model.charge_of(@docket, step, judge)), (1 << 32) - 1)
+
+  unfold script.is_faithful()
+  unfold model.charge_of(@docket, step, judge)
+  @look_up(script, step)
+}
+
+// Who gets a step's case in each lane.
+pub proof fn Years.outcome(self, step: Int) {
+  require has_case(@docket, step)
+  claim every k in 0..lanes {
+    @judge(k, step)
+        == (if is_open_to(@docket, step, @earlier(k, step)) {
+          @earlier(k, step)
+        } else {
+          @drawn(k, step)
+        })
+      and (@docket.log.cases[step].follows is not none or @earlier(k, step) == -1)
+      and if panel_of(@docket, step).is_empty() {
+        @drawn(k, step) == -1
+      } else {
+        is_open_to(@docket, step, @drawn(k, step))
+      }
+  } by {
+    model.replayed_case(@docket, @seed, @first + k, step)
+    model.draw_finds_judge(@docket, step, @balances(k, step), @roll(k, step))
+    model.panel_is_open(@docket, step)
+    unfold model.assigned(@docket, @year(k), step, @roll(k, step))
+    unfold @judge(k, step)
+    unfold @earlier(k, step)
+    unfold @drawn(k, step)
+  }
+}
+
+// What it does to the balances.
+pub proof fn Years.charge(self, script: Script, step: Int) {
+  require @are_of(script), has_case(@docket, step)
+
+  spec paid = paid_by(@docket, step)
+  claim every k in 0..lanes {
+    every pool in 0..@docket.rules.pools.size {
+      every judge in 0..@docket.rules.judges.size {
+        @balance(k, paid, step + 1, pool, judge)
+          == @balance(k, paid, step, pool, judge)
+            + if pool == pool_of(@docket, step) and judge == @judge(k, step) {
+              charge_at(script, step, judge)
+            } else {
+              0
+            }
+      }
+    }
+  } by {
+    @charge_is_right(script, step, judge)
+    @balance_fits(script, k, paid, step, pool, judge)
+    @balance_fits(script, k, paid, step + 1, pool, judge)
+    unfold @balance(k, paid, step + 1, pool, judge)
+    unfold @balance(k, paid, step, pool, judge)
+    unfold @judge(k, step)
+  }
+}
+
+// And to the counts.
+pub proof fn Years.count_case(self, step: Int) {
+  require has_case(@docket, step)
+  claim every k in 0..lanes {
+    every group in 0..@docket.rules.case_types.size + 1 {
+      every judge in 0..@docket.rules.judges.size {
+        @count(k, step + 1, group, judge)
+          == @count(k, step, group, judge)
+            + Int(group == tally.group_of(@docket, step) and judge == @judge(k, step))
+      }
+    }
+  } by {
+    unfold @count(k, step + 1, group, judge)
+    unfold @count(k, step, group, judge)
+    unfold @judge(k, step)
+  }
+}
+
+pub proof fn Years.read_slot(self, script: Script, step: Int) {
+  require @are_of(script), has_case(@docket, step), @docket.log.cases[step].follows is not none
+
+  spec steps = script.slots_by_step
+  claim step < steps.size
+  claim every k in 0..lanes {
+    @in_slot(steps, k, step, steps[step].read) == @earlier(k, step)
+      and @earlier(k, step) < @docket.rules.judges.size
+  } by {
+    @slot_has_earlier_judge(script, k, step)
+  }
+
+  @look_up(script, step)
+}
+
+proof fn Years.slot_has_earlier_judge(self, script: Script, k: Int, step: Int) {
+  require @are_of(script), has_case(@docket, step), @docket.log.cases[step].follows is not none
+
+  spec steps = script.slots_by_step
+  claim step < steps.size and @in_slot(steps, k, step, steps[step].read) == @earlier(k, step)
+  claim @earlier(k, step) < @docket.rules.judges.size
+
+  unfold script.is_faithful()
+  unfold @earlier(k, step)
+  prove reads_its_judge(@docket, steps, step)
+  if @docket.log.cases[step].follows is some(:in_log(earlier)) {
+    @slot_is_kept(steps, k, earlier + 1, step, steps[step].read)
+    model.replayed_case(@docket, @seed, @first + k, earlier)
+    unfold @judge(k, earlier)
+  } else {
+    prove every i in 0..step {
+      steps[i].written == -1 or steps[i].written >= @docket.rules.judges.size
+    } by {
+      @look_up(script, i)
+    }
+
+    @slot_is_kept(steps, k, 0, step, steps[step].read)
+  }
+}
+
+proof fn Years.slot_is_kept(self, steps: [StepSlots], k: Int, from: Int, to: Int, slot: Int) {
+  require 0 <= from <= to <= steps.size, every i in from..to { steps[i].written != slot }
+  decreases to
+  claim @in_slot(steps, k, to, slot) == @in_slot(steps, k, from, slot)
+
+  if from < to { @slot_is_kept(steps, k, from, to - 1, slot) }
+}
+
+// How many tickets a judge holds for each point of their share.
+pub spec fn margin(script: Script, lead: Int) -> Int {
+  min(max(script.cutoff - lead, 0), script.plateau)
+}
+
+// The lanes' curve and balances give the model's tickets.
+pub proof fn Years.deal_one(self, script: Script, k: Int, step: Int, judge: Int) {
+  require @are_of(script), is_open_to(@docket, step, judge)
+
+  spec least = @least_loaded(k, step)
+  spec lead = @standing(k, step, judge) - @standing(k, step, least)
+  claim is_open_to(@docket, step, least) and lead >= 0 and judge < script.shares.size
+  claim @tickets(k, step, judge) == script.shares[judge] * margin(script, lead)
+
+  (rules, balances) = (@docket.rules, @balances(k, step))
+  real_lead = model.lead_of(@docket, step, balances, judge)
+  prove script.has_the_court() by { unfold script.is_faithful() }
+  unfold @least_loaded(k, step)
+  prove is_open_to(@docket, step, least) and real_lead == balances[judge] - balances[least] >= 0
+  prove lead == in_lanes(rules, real_lead) by {
+    unfold @balance(k, paid_by(@docket, step), step, pool_of(@docket, step), judge)
+    unfold @balance(k, paid_by(@docket, step), step, pool_of(@docket, step), least)
+  }
+
+  prove @tickets(k, step, judge)
+      == model.tickets_for(rules.workload, script.shares[judge], real_lead) by {
+    unfold @tickets(k, step, judge)
+    unfold model.tickets_of(@docket, step, balances, judge)
+  }
+
+  if rules.workload is some(limits) {
+    prove script.cutoff == limits.stop_after.units + 1
+    prove margin(script, lead)
+      == max(limits.stop_after.units + 1 - max(lead, limits.slow_after.units), 0)
+  } else {
+    prove margin(script, lead) == 1
+  }
+}
+
+pub proof fn Years.add_up(self, k: Int, step: Int, judge: Int) {
+  require 0 <= judge
+  claim @tickets_before(k, step, 0) == 0
+  claim @tickets_before(k, step, judge + 1)
+    == @tickets_before(k, step, judge) + @tickets(k, step, judge)
+  claim is_open_to(@docket, step, judge) or @tickets(k, step, judge) == 0
+
+  unfold @tickets_before(k, step, 0)
+  unfold @tickets_before(k, step, judge)
+  unfold @tickets_before(k, step, judge + 1)
+  unfold @tickets(k, step, judge)
+}
+
+// Where the tickets of a seat of the panel begin, or where they all end.
+pub spec fn Years.seat_start(self, k: Int, step: Int, seat: Int) -> Int {
+  opaque
+
+  claim result >= 0
+
+  @tickets_before(k, step, panel_of(@docket, step).get(seat) else @docket.rules.judges.size)
+}
+
+pub spec fn Years.ticket(self, k: Int, step: Int) -> Int {
+  model.ticket_at(@all_tickets(k, step), @roll(k, step))
+}
+
+pub proof fn Years.ends_of_panel(self, k: Int, step: Int) {
+  spec panel = panel_of(@docket, step)
+  claim @seat_start(k, step, 0) == 0 and @seat_start(k, step, panel.size) == @all_tickets(k, step)
+
+  held = panel.map(judge => model.tickets_of(@docket, step, @balances(k, step), judge))
+  model.tickets_by_seat(@docket, step, @balances(k, step), held, 0)
+  unfold @seat_start(k, step, 0)
+  unfold @seat_start(k, step, panel.size)
+}
+
+// A seat wins just if the ticket is among its own.
+pub proof fn Years.next_seat(self, k: Int, step: Int, seat: Int) {
+  spec panel = panel_of(@docket, step)
+
+  require 0 <= seat < panel.size
+
+  spec (start, end) = (@seat_start(k, step, seat), @seat_start(k, step, seat + 1))
+  claim end == start + @tickets(k, step, panel[seat]) and end <= @all_tickets(k, step)
+  claim (@drawn(k, step) == panel[seat]) == (start <= @ticket(k, step) < end)
+
+  (balances, judge) = (@balances(k, step), panel[seat])
+  held = panel.map(other => model.tickets_of(@docket, step, balances, other))
+  model.panel_is_open(@docket, step)
+  model.tickets_by_seat(@docket, step, balances, held, seat)
+  model.tickets_by_seat(@docket, step, balances, held, seat + 1)
+  model.tickets_grow(@docket, step, balances, judge + 1, @docket.rules.judges.size)
+  prove start == model.tickets_before(@docket, step, balances, judge)
+  prove end == model.tickets_before(@docket, step, balances, judge + 1)
+  @holder_wins(k, step, judge)
+}
+
+pub proof fn Years.holder_wins(self, k: Int, step: Int, judge: Int) {
+  require has_judge(@docket, judge)
+  claim (@drawn(k, step) == judge)
+    == (@tickets_before(k, step, judge) <= @ticket(k, step) < @tickets_before(k, step, judge + 1))
+
+  (balances, roll) = (@balances(k, step), @roll(k, step))
+  unfold @drawn(k, step)
+  unfold @tickets_before(k, step, judge)
+  unfold @tickets_before(k, step, judge + 1)
+  unfold @tickets_before(k, step, @docket.rules.judges.size)
+  model.draw_finds_judge(@docket, step, balances, roll)
+  if model.holds(@docket, step, balances, judge, @ticket(k, step)) {
+    model.holder_is_drawn(@docket, step, balances, roll, judge)
+  }
+}
+
+pub proof fn Years.tickets_fit(self, script: Script, k: Int, step: Int) {
+  require @are_of(script)
+  claim @all_tickets(k, step) < 1 << 31
+  claim panel_of(@docket, step).is_empty() or @all_tickets(k, step) > 0
+
+  @few_tickets(script, k, step, @docket.rules.judges.size)
+  unfold script.is_faithful()
+  if panel_of(@docket, step).first() is some(judge) {
+    model.panel_is_open(@docket, step)
+    model.has_tickets(@docket, step, @balances(k, step), judge)
+  }
+}
+
+proof fn Years.few_tickets(self, script: Script, k: Int, step: Int, end: Int) {
+  require @are_of(script), 0 <= end <= @docket.rules.judges.size
+  decreases end
+  claim @tickets_before(k, step, end)
+    <= @docket.rules.judges[..end].sum(judge => judge.share) * script.plateau
+
+  @add_up(k, step, max(end - 1, 0))
+  if end > 0 {
+    @start(script)
+    @few_tickets(script, k, step, end - 1)
+    if is_open_to(@docket, step, end - 1) { @deal_one(script, k, step, end - 1) }
+    prove @tickets(k, step, end - 1) <= @docket.rules.judges[end - 1].share * script.plateau
+  }
+}
+
+// Packed, those cells are these replays' tallies.
+pub proof fn Years.cells_are_tallies<width>(
+  self,
+  script: Script,
+  cells: [[u32; width]],
+  replays: Int,
+) {
+  require @are_of(script), @are_counted(script, cells), 0 <= @first
+
+  spec tallies = tally.replayed_tallies(@docket, @seed, replays)
+  claim every id in 0..script.layout.groups.size {
+    counts.has_group(script.layout, cells, tallies, @first, id)
+  }
+
+  @start(script)
+  prove every k in 0..width {
+    every group in 0..@docket.rules.case_types.size + 1 {
+      every judge in 0..@docket.rules.judges.size {
+        if @first + k < tallies.size {
+          tallies[@first + k].count(group, judge) == @count(k, @docket.log.cases.size, group, judge)
+        }
+      }
+    }
+  } by {
+    unfold @count(k, @docket.log.cases.size, group, judge)
+  }
+}
