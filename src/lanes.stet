@@ -11,6 +11,8 @@ import ./tally { Tally }
 import ./wide
 
 pub fn replay(script: Script, seed: u64, replays: Size) -> Counts {
+  proved require script.is_faithful()
+
   if narrow.Plan.of(script) is some(plan) {
     return in_batches(script, replays, first => narrow.replay(script, plan, seed, first))
   }
