@@ -70,6 +70,13 @@ pub inline fn DiceRows.put(edit self, k: Size, dice: Dice) {
   (@a[k], @b[k], @c[k], @d[k]) = (dice.a, dice.b, dice.c, dice.d)
 }
 
+// Copying a lane at a time keeps them in registers.
+pub inline fn DiceRows.copy_from(edit self, other: DiceRows<lanes>) {
+  claim self == other
+
+  for k in 0..lanes { @put(k, other.at(k)) }
+}
+
 pub inline fn DiceRows.roll(edit self) -> [u32; lanes] {
   claim every k in 0..lanes { (result[k], @at(k)) == rolled((old self).at(k)) }
 
