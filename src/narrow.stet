@@ -146,7 +146,8 @@ simd fn Lanes.replay_steps(edit self, script: Script, plan: Plan, first: Size, e
       if needs_draw {
         ceiling = pool.ceiling(candidates)
         roll = @roller.roll_of(number)
-        drawn = plan.deck.draw(candidates, pool.offsets, ceiling, roll, edit @ticket_ends)
+        drawn =
+          plan.deck.draw(candidates, pool.offsets, ceiling, roll, edit @ticket_ends, proof_only([]))
         for k in 0..width { winners[k] = drawn[k] }
       }
 

@@ -29,7 +29,8 @@ test "the winner holds the ticket that the plain version draws" (seed: u64) {
   }
 
   ceiling = [u16(plateau); width]
-  expect deck.draw(judge_set.of(judges), offsets, ceiling, roll, edit ends) == expected
+  expect deck.draw(judge_set.of(judges), offsets, ceiling, roll, edit ends, proof_only([]))
+    == expected
 }
 
 test "a judge's tickets have to fit in 16 bits" {
