@@ -54,11 +54,6 @@ pub inline fn pop_last(edit set: JudgeSet) -> Member {
   judge
 }
 
-pub inline fn for_each(set: JudgeSet, visit: fn(Member)) {
-  var rest = set
-  while rest != 0 { visit(pop_first(edit rest)) }
-}
-
 // The first judge, or 64 if the set is empty.
 pub spec fn start_of(set: JudgeSet) -> Int {
   opaque
@@ -86,6 +81,6 @@ pub proof fn size_is_count(set: JudgeSet) {
 test "a set gives up its judges from either end" {
   var set = of([63, 0, 5, 9]), rest = List<Int>()
   expect pop_last(edit set) == 63 and pop_first(edit set) == 0
-  for_each(set, judge => rest.push(judge))
+  while set != 0 { rest.push(pop_first(edit set)) }
   expect rest == [5, 9]
 }

@@ -142,9 +142,10 @@ simd fn Lanes.replay_steps(edit self, script: Script, plan: Plan, first: Size, e
     if step.eligible != 0 {
       kind = plan.kinds[step.kind]
       edit pool = @pools[step.pool]
-      var candidates = pool.start_case(step.eligible, kind.max_charge), winners = [u16(0); width]
+      var candidates = pool.start_case(step.eligible, kind.max_charge, proof_only([]))
+      var winners = [u16(0); width]
       if needs_draw {
-        ceiling = pool.ceiling(candidates)
+        ceiling = pool.ceiling(candidates, proof_only([]))
         roll = @roller.roll_of(number)
         drawn =
           plan.deck.draw(candidates, pool.offsets, ceiling, roll, edit @ticket_ends, proof_only([]))
@@ -159,7 +160,7 @@ simd fn Lanes.replay_steps(edit self, script: Script, plan: Plan, first: Size, e
         }
       }
 
-      pool.charge(candidates, winners, kind.charges)
+      pool.charge(candidates, winners, kind.charges, proof_only((step.eligible, kind.max_charge)))
       for k in 0..width { chosen[k] = u8.wrap(winners[k]) }  // A judge is under 64.
       @counters[step.group].add(chosen)
     }

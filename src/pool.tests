@@ -26,10 +26,10 @@ test "the offsets give the leads that plain balances do" (seed: u64) {
 
     eligible = present & u64([0b01101, 0b10010, 0b11111, rng.below(32)][rng.below(4)])
     if eligible == 0 { continue }
-    var judges = List<Member>(), winners = [u16(0); width]
-    for_each(eligible, judge => judges.push(judge))
-    contenders = pool.start_case(eligible, max_charge)
-    ceiling = pool.ceiling(contenders)
+    var judges = List<Member>(), winners = [u16(0); width], rest = eligible
+    while rest != 0 { judges.push(pop_first(edit rest)) }
+    contenders = pool.start_case(eligible, max_charge, proof_only([]))
+    ceiling = pool.ceiling(contenders, proof_only([]))
     for lane in 0..2 {
       lowest = judges.map(judge => plain[judge][lane]).min() else panic("someone is eligible")
       for judge in judges {
@@ -49,12 +49,14 @@ test "the offsets give the leads that plain balances do" (seed: u64) {
       plain[winner][lane] += charges[winner]
     }
 
-    pool.charge(eligible, winners, charges)
+    pool.charge(eligible, winners, charges, proof_only((eligible, max_charge)))
   }
 }
 
 test "a judge who's far ahead isn't a contender, unless the others are ineligible" {
   var pool = Pool.new([0, 100, 1_000_000], [0b111], 5001, 300)
   pool.set_present(0b111)
-  expect [0b111, 0b100].map(eligible => pool.start_case(u64(eligible), 300)) == [0b011, 0b100]
+  least: ProofOnly<List<Int>> = proof_only([])
+  expect [0b111, 0b100].map(eligible => pool.start_case(u64(eligible), 300, least))
+    == [0b011, 0b100]
 }
