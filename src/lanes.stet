@@ -7,23 +7,31 @@ import ./docket { Docket }
 import ./narrow
 import ./plain
 import ./script { Script }
-import ./tally { Tally }
+import ./tally { Tally, replayed_tallies }
 import ./wide
+import ./years { Years }
 
 pub fn replay(script: Script, seed: u64, replays: Size) -> Counts {
   proved require script.is_faithful()
 
-  if narrow.Plan.of(script) is some(plan) {
-    return in_batches(script, replays, first => narrow.replay(script, plan, seed, first))
-  }
+  // These are the tallies that `plain.tallies` claims to give.
+  claim result.packed == replayed_tallies(script.docket, seed, replays)
 
-  in_batches(script, replays, first => wide.replay(script, seed, first))
+  plan = narrow.Plan.of(script) else return replay_wide(script, seed, replays)
+  in_batches(script, seed, replays, first => narrow.replay(script, plan, seed, first))
+}
+
+fn replay_wide(script: Script, seed: u64, replays: Size) -> Counts {
+  proved require script.is_faithful()
+  claim result.packed == replayed_tallies(script.docket, seed, replays)
+
+  in_batches(script, seed, replays, first => wide.replay(script, seed, first))
 }
 
 // The whole way from a docket to its counts, which main takes in two steps so that it can free the
 // docket between them. Returns none if the court's numbers are too large for the lanes.
 pub fn tallies(docket: Docket, seed: u64, replays: Size) -> List<Tally>? {
-  tested claim if result is some(fast) { fast == plain.tallies(docket, seed, replays) }
+  claim if result is some(fast) { fast == plain.tallies(docket, seed, replays) }
 
   replay(try Script.of(docket), seed, replays).tallies()
 }
@@ -31,20 +39,59 @@ pub fn tallies(docket: Docket, seed: u64, replays: Size) -> List<Tally>? {
 // `replay_from` returns each cell's counts, for the replays that start at that number.
 inline fn in_batches<width>(
   script: Script,
+  seed: u64,
   replays: Size,
   replay_from: pure fn(Size) -> List<[u32; width]>,
 ) -> Counts {
   batches = parallel.filled_by(replays.ceil_div(width), batch => {
     first = batch * width
-    cells = replay_from(first)
-    check_totals(script, cells)
-    Batch.pack(cells, min(width, replays - first))
+    pack(script, replay_from(first), seed, first, replays)
   })
 
-  Counts.new(script.layout, batches, proof_only([]))
+  join<width>(script, batches, seed, replays)
 }
 
-// The lanes aren't proved, so each replay is checked for a case that was lost or given twice.
+fn join<width>(script: Script, take batches: List<Batch>, seed: u64, replays: Size) -> Counts {
+  proved require script.is_faithful(), width > 0 and batches.size == replays.ceil_div(width)
+  proved require every at, batch in batches {
+    batch.replays == min(width, replays - at * width)
+      and batch.has_tallies(
+        script.layout,
+        replayed_tallies(script.docket, seed, replays),
+        at * width,
+      )
+  }
+
+  claim result.packed == replayed_tallies(script.docket, seed, replays)
+
+  expected: ProofOnly<List<Tally>> = proof_only(replayed_tallies(script.docket, seed, replays))
+  proof Years { docket: script.docket, seed, first: 0 }.start(script)
+  proof counts.replays_are_possible(script.docket, seed, replays)
+  proof counts.equal_batches_are_packed(
+    script.docket.rules, script.layout, batches, expected, width,
+  )
+  Counts.new(script.layout, batches, expected)
+}
+
+fn pack<width>(
+  script: Script,
+  cells: [[u32; width]],
+  seed: u64,
+  first: Size,
+  replays: Size,
+) -> Batch {
+  proved require script.is_faithful()
+  proved require Years { docket: script.docket, seed: seed, first }.are_counted(script, cells)
+  claim result.replays == min(width, replays - first)
+  claim result.has_tallies(script.layout, replayed_tallies(script.docket, seed, replays), first)
+
+  check_totals(script, cells)
+  proof Years { docket: script.docket, seed: seed, first }.cells_are_tallies(script, cells, replays)
+  Batch.pack(cells, min(width, replays - first))
+}
+
+// Each replay is checked for a case that was lost or given twice. The proofs rule that out, but
+// they trust the compiler and the processor.
 fn check_totals<width>(script: Script, cells: [[u32; width]]) {
   for id, group in script.layout.groups {
     var totals = [0; width]

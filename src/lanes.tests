@@ -11,7 +11,7 @@ test "the counts are the plain version's" (court_seed: u64, seed: u64) {
 test "so are those of the 32-bit lanes, even where 16 would do" (court_seed: u64, seed: u64) {
   docket = any_court(court_seed)
   script = Script.of(docket) else panic("the numbers are small")
-  counts = in_batches(script, 5, first => wide.replay(script, seed, first))
+  counts = replay_wide(script, seed, 5)
   expect counts.tallies() == plain.tallies(docket, seed, 5)
 }
 

@@ -16,6 +16,7 @@ import ./review { Review }
 import ./rules { Rules }
 import ./script { Script }
 import ./statistics { Chance, Level }
+import ./tally
 
 // `--plain` never runs the lanes. If it did, the scripts would compare them with themselves.
 claim before lanes.replay(_, _, _) {
@@ -99,6 +100,13 @@ fn read_docket(options: Options) -> Docket {
 
 // The vector version has no use for the docket, so it's freed first.
 fn replay_all(take docket: Docket, take script: Script?, options: Options) -> Counts {
+  proved require if script is some(ready) {
+    ready.is_faithful() and identical(ready.docket, docket)
+  }
+
+  // Whichever version runs, the counts are the model's.
+  claim result.packed == tally.replayed_tallies(docket, options.seed, options.replays)
+
   if script is some(ready) {
     drop(docket)
     return lanes.replay(ready, options.seed, options.replays)

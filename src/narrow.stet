@@ -1,12 +1,18 @@
 // Replays in lanes of 16 bits, which is several times as fast as in 32. It suits a court of up to
 // 63 judges, if one judge's tickets and one case's charge fit in a lane.
+part proofs/narrow
+
 import masks
+import ./counts { cells_before }
 import ./counter { Counter, Judges, nobody, width }
 import ./judge_set { JudgeSet }
-import ./narrow_dice { Roller }
-import ./narrow_draw { Deck }
-import ./pool { Pool, Row }
-import ./script { Role, Script }
+import ./model { is_open_to, paid_by, pool_of }
+import ./narrow_dice { Halves, Roller }
+import ./narrow_draw { Deck, Draw, scaled }
+import ./pool { Pool, Row, are_apart, is_in_any, is_within, offset_of }
+import ./script { Role, Script, is_listed, paid_before, start_of }
+import ./tally
+import ./years { Years, charge_at, filing_at, kind_at, margin }
 
 // What a script says, in the form that these lanes need.
 pub type Plan {
@@ -22,11 +28,22 @@ data Kind { pool: Size, max_charge: u16, charges: [u16; 64] }
 
 // Returns none if the court doesn't suit these lanes.
 pub fn Plan.of(script: Script) -> Plan? {
+  claim if result is some(plan) { plan.is_for(script) }
+
   if not (0 < script.shares.size <= nobody) { return none }
   var kinds = List<Kind>(), max_charge: u16 = 0
-  for kind in script.kinds {
+  for at, kind in script.kinds {
+    invariant kinds.size == at
+    invariant every id in 0..at {
+      is_kind_of(script, id, kinds[id]) and kinds[id].max_charge <= max_charge
+    }
+
     var narrow = Kind { pool: kind.pool, max_charge: 0, charges: [0; 64] }
     for judge, charge in kind.charges {
+      invariant narrow.pool == kind.pool
+        and every amount in narrow.charges { amount <= narrow.max_charge }
+      invariant judge <= 64 and every i in 0..judge { narrow.charges[i] == kind.charges[i] }
+
       narrow.charges[judge] = try u16.of(charge)
       narrow.max_charge = max(narrow.max_charge, narrow.charges[judge])
     }
@@ -48,34 +65,122 @@ pub fn Plan.of(script: Script) -> Plan? {
 
 // Groups the judges by which of the pool's types they hear.
 fn sections_of(script: Script, pool: Size) -> List<JudgeSet> {
+  claim are_sections_of(script, pool, result)
+
   var sections = List<JudgeSet>(), seen: JudgeSet = 0
   for case_type, group in script.layout.groups[..script.layout.groups.size - 1] {
+    invariant are_apart(sections)
+      and every judge in 0..64 { has_bit(seen, judge) == is_in_any(sections, judge) }
+    invariant has_the_hearers(script, pool, sections, case_type)
+
     if script.kinds[case_type].pool != pool { continue }
     hearers = judge_set.of(group.judges)
-    sections = sections.flat_map(section => [section & hearers, section & ~hearers])
-    sections.push(hearers & ~seen)
-    sections.retain(section => section != 0)
+    sections = split(sections, seen, hearers)
     seen |= hearers
   }
 
   sections
 }
 
+// Splits each section in two, and adds one for the hearers who are in none.
+fn split(sections: [JudgeSet], seen: JudgeSet, hearers: JudgeSet) -> List<JudgeSet> {
+  proved require are_apart(sections)
+  proved require every judge in 0..64 { has_bit(seen, judge) == is_in_any(sections, judge) }
+  claim are_apart(result)
+  claim every judge in 0..64 { is_in_any(result, judge) == has_bit(seen | hearers, judge) }
+
+  var parts = sections.flat_map(section => [section & hearers, section & ~hearers])
+  parts.push(hearers & ~seen)
+  proof parts_are_apart(sections, seen, hearers, parts)
+  parts.retain(section => section != 0)
+  parts
+}
+
 // Returns each cell's counts, for the replays that start at `first`.
 pub fn replay(script: Script, plan: Plan, seed: u64, first: Size) -> List<[u32; width]> {
-  var lanes = Lanes.new(script, plan, seed, first)
-  for day in script.days {
-    for credit in day.credits {
-      lanes.pools[credit.pool].add_credit(credit.judge, credit.amount)
-    }
+  proved require script.is_faithful() and plan.is_for(script)
+  claim Years { docket: script.docket, seed, first }.are_counted(script, result)
 
-    present = judge_set.of(day.present)
-    for edit pool in lanes.pools { pool.set_present(present) }
-    lanes.replay_steps(script, plan, day.first_step, day.end_step)
+  years: ProofOnly<Years> = proof_only(Years { docket: script.docket, seed, first })
+  proof years.start(script)
+  var lanes = Lanes.new(script, plan, seed, first, years)
+  for at, day in script.days {
+    spec start = start_of(script.days, at)
+
+    invariant lanes.are_at(script, plan, years, paid_before(years.docket, start), start)
+
+    proof years.start_day(script, at)
+    start_day(edit lanes.pools, script, at, plan, years)
+    lanes.replay_steps(script, plan, day.first_step, day.end_step, years)
   }
 
-  var cells = List<[u32; width]>()
-  for edit counter in lanes.counters { counter.finish(edit cells) }
+  cells_of(take lanes.counters, script, years)
+}
+
+// Pays a day's credits, and says who is present.
+fn start_day(edit pools: [Pool], script: Script, at: Size, plan: Plan, years: ProofOnly<Years>) {
+  require at < script.days.size
+  spec start = script.days[at].first_step
+  proved require years.are_of(script), plan.is_for(script)
+  proved require has_pools(pools, plan, years, paid_before(years.docket, start), start)
+  claim has_pools(pools, plan, years, paid_by(years.docket, start), start)
+  claim are_present(pools, years, start, script.days[at].end_step)
+
+  day = script.days[at]
+  proof years.start_day(script, at)
+  for i, credit in day.credits {
+    invariant has_pools(
+      pools,
+      plan,
+      years,
+      paid_before(years.docket, day.first_step) + i,
+      day.first_step,
+    )
+
+    proof years.pay(script, at, i)
+    pools[credit.pool].add_credit(credit.judge, credit.amount)
+  }
+
+  present = judge_set.of(day.present)
+  for id in 0..pools.size {
+    invariant has_pools(pools, plan, years, paid_by(years.docket, day.first_step), day.first_step)
+    invariant every done in 0..id { has_present(pools[done], present) }
+
+    pools[id].set_present(present)
+  }
+
+  prove every step in day.first_step..day.end_step {
+    every judge in 0..64 {
+      if is_open_to(years.docket, step, judge) {
+        is_in_any(plan.sections[pool_of(years.docket, step)], judge)
+      }
+    }
+  } by {
+    is_in_a_section(script, plan, years, step, judge)
+  }
+}
+
+fn cells_of(
+  take counters: List<Counter>,
+  script: Script,
+  years: ProofOnly<Years>,
+) -> List<[u32; width]> {
+  proved require years.are_of(script),
+    has_counters(counters, script, years, years.docket.log.cases.size)
+  claim years.are_counted(script, result)
+
+  proof years.start(script)
+  proof years.counts_fit(script, years.docket.log.cases.size)
+  var cells = List<[u32; width]>(), rest = counters
+  for id in 0..rest.size {
+    invariant rest.size == old counters.size
+      and every i in id..rest.size { identical(rest[i], (old counters)[i]) }
+    invariant cells.size == cells_before(script.layout, id)
+    invariant every done in 0..id { years.group_is_counted(script, cells, done) }
+
+    rest[id].finish(edit cells)
+  }
+
   cells
 }
 
@@ -89,7 +194,17 @@ type Lanes {
   next_use: Size = 0,
 }
 
-fn Lanes.new(script: Script, plan: Plan, seed: u64, first: Size) -> Lanes {
+fn Lanes.new(script: Script, plan: Plan, seed: u64, first: Size, years: ProofOnly<Years>) -> Lanes {
+  proved require years.are_of(script), plan.is_for(script), years.seed == seed, years.first == first
+  claim result.are_at(script, plan, years, 0, 0)
+
+  proof years.start(script)
+  prove every group in 0..script.layout.groups.size {
+    every judge in 0..script.shares.size {
+      every k in 0..width { years.count(k, 0, group, judge) == 0 }
+    }
+  }
+
   groups = script.layout.groups
   var slots = List.filled(script.slot_count, [u8(0); width])
   for judge in 0..script.shares.size { slots[judge] = [u8(judge); width] }
@@ -111,6 +226,8 @@ fn Lanes.new(script: Script, plan: Plan, seed: u64, first: Size) -> Lanes {
 data Step { role: Role, eligible: JudgeSet, kind: Size, pool: Size, group: Size }
 
 inline fn Step.at(script: Script, plan: Plan, number: Size) -> Step {
+  claim result.is_at(script, plan, number)
+
   role = script.roles[number]
   filing = script.filings[script.filing_ids[number]]
   kind = filing.kind_for(role)
@@ -124,31 +241,60 @@ inline fn Step.at(script: Script, plan: Plan, number: Size) -> Step {
 }
 
 // Rows are copied a lane at a time here, which keeps them in registers.
-simd fn Lanes.replay_steps(edit self, script: Script, plan: Plan, first: Size, end: Size) {
+simd fn Lanes.replay_steps(
+  edit self,
+  script: Script,
+  plan: Plan,
+  first: Size,
+  end: Size,
+  years: ProofOnly<Years>,
+) {
+  spec paid = paid_by(years.docket, first)
+  proved require years.are_of(script),
+    plan.is_for(script),
+    first < end <= years.docket.log.cases.size
+  proved require every number in first..end { paid_by(years.docket, number) == paid }
+  proved require @are_at(script, plan, years, paid, first), are_present(@pools, years, first, end)
+  claim @are_at(script, plan, years, paid, end)
+
   // Looking a step up is a chain of loads, so it's done one step early.
   var next = Step.at(script, plan, first)
   for number in first..end {
+    invariant @are_at(script, plan, years, paid_by(years.docket, first), number)
+    invariant are_present(@pools, years, first, end)
+    invariant number == end or next.is_at(script, plan, number)
+
     @roller.roll_ahead(number)
     step = next
     next = Step.at(script, plan, min(number + 1, end - 1))
+    proof step_is_right(script, plan, years, step, number)
+    spec before = self
 
     var bound = [nobody; width], needs_draw = true
     if step.role.origin is :related {
       slot = @next_slot(script)
       needs_draw = keep_eligible(@slots[slot], step.eligible, edit bound)
+      proof slot_is_read(before.slots, slot, bound, step.eligible, script, years, number)
     }
 
+    prove are_bound(bound, years, number)
+      and (needs_draw or every k in 0..width { bound[k] != nobody })
     var chosen = [nobody; width]
     if step.eligible != 0 {
       kind = plan.kinds[step.kind]
+      least: ProofOnly<List<Int>> = proof_only(least_loaded(years, number))
+      proof pool_is_ready(@pools, script, plan, years, step.eligible, number)
       edit pool = @pools[step.pool]
-      var candidates = pool.start_case(step.eligible, kind.max_charge, proof_only([]))
+      var candidates = pool.start_case(step.eligible, kind.max_charge, least)
       var winners = [u16(0); width]
       if needs_draw {
-        ceiling = pool.ceiling(candidates, proof_only([]))
+        ceiling = pool.ceiling(candidates, least)
         roll = @roller.roll_of(number)
-        drawn =
-          plan.deck.draw(candidates, pool.offsets, ceiling, roll, edit @ticket_ends, proof_only([]))
+        holders: ProofOnly<List<Int>> = proof_only(drawn_judges(years, number))
+        proof draw_is_won(
+          script, plan, years, number, pool, step.eligible, candidates, ceiling, roll,
+        )
+        drawn = plan.deck.draw(candidates, pool.offsets, ceiling, roll, edit @ticket_ends, holders)
         for k in 0..width { winners[k] = drawn[k] }
       }
 
@@ -160,16 +306,25 @@ simd fn Lanes.replay_steps(edit self, script: Script, plan: Plan, first: Size, e
         }
       }
 
+      prove every k in 0..width {
+        winners[k] == years.judge(k, number) and has_bit(candidates, winners[k])
+      }
+
       pool.charge(candidates, winners, kind.charges, proof_only((step.eligible, kind.max_charge)))
       for k in 0..width { chosen[k] = u8.wrap(winners[k]) }  // A judge is under 64.
       @counters[step.group].add(chosen)
     }
 
+    prove are_assigned(chosen, years, number)
+    proof case_is_charged(before.pools, @pools, script, plan, years, number)
+    proof case_is_counted(before.counters, @counters, chosen, script, years, number)
     if step.role.is_followed {
       slot = @next_slot(script)
       edit kept = @slots[slot]
       for k in 0..width { kept[k] = chosen[k] }
     }
+
+    proof slot_is_written(before.slots, @slots, @next_use, chosen, script, years, number)
   }
 }
 
@@ -184,6 +339,12 @@ inline fn Lanes.next_slot(edit self, script: Script) -> Size {
 
 // Copies the earlier judges who are eligible, and returns whether any lane is left with nobody.
 inline fn keep_eligible(earlier: Judges, eligible: JudgeSet, edit bound: Judges) -> Bool {
+  claim every k in 0..width {
+    bound[k] == if has_bit(eligible, earlier[k] & 63) { earlier[k] & 63 } else { nobody }
+  }
+
+  claim result or every k in 0..width { bound[k] != nobody }
+
   var if_eligible = [nobody; 64]
   for judge in 0..64 {
     if_eligible[judge] = if (eligible >> judge) & 1 == 1 { u8(judge) } else { nobody }

@@ -9,7 +9,7 @@ part proofs/narrow_draw
 import ./counter { width }
 import ./judge_set { JudgeSet, pop_first, pop_last, size_of, start_of }
 import ./narrow_dice { Halves }
-import ./pool { Row }
+import ./pool { Row, offset_of }
 
 // `most` is the most tickets that one judge can hold, and `factor` is what the shares were divided
 // by.

@@ -98,12 +98,14 @@ pub inline fn Script.group_of(self, filing: Filing, role: Role) -> Size {
 }
 
 fn Script.add_roles(edit self, docket: Docket) {
-  proved require @roles.is_empty()
-  claim are_roles_of(docket, @roles)
+  proved require @roles.is_empty(), are_sizes_of(docket, @group_sizes, 0)
+  proved require every id, filing in @filings { is_filing_of(docket, id, filing) }
+  claim are_roles_of(docket, @roles) and are_sizes_of(docket, @group_sizes, docket.log.cases.size)
 
   @roles.reserve(docket.size())
   for id in 0..docket.size() {
     invariant @roles.size == id and every i in 0..id { is_role_of(docket, i, @roles[i]) }
+    invariant are_sizes_of(docket, @group_sizes, id)
 
     proof evidence_has_its_type(docket, id)
     entry = docket.entry(id)
@@ -195,6 +197,14 @@ fn days_of(docket: Docket) -> List<Day> {
     due = unpaid[..unpaid.partition_point(credit => credit.date <= date)]
     prove every step in first_step..end_step { day_in(log, step) == day_in(log, first_step) }
     prove paid_before(docket, first_step) + due.size == paid_by(docket, first_step)
+    prove every step in first_step..end_step {
+      every judge in 0..rules.judges.size {
+        if is_open_to(docket, step, judge) { not rules.judges[judge].is_on_leave(date) }
+      }
+    } by {
+      same_day_same_leave(docket, first_step, step, judge)
+    }
+
     days.push(Day {
       first_step,
       end_step,

@@ -7,8 +7,8 @@ import ./dice { roll_of }
 import ./docket { Docket }
 import ./model { has_case, has_judge, is_open_to, paid_by, panel_of, pool_of }
 import ./script {
-  Filing, Script, StepSlots, in_lanes, is_day_of, is_listed, no_balance_is_worse, paid_before,
-  reads_its_judge, start_of,
+  Filing, Script, StepSlots, are_sizes_of, in_lanes, is_day_of, is_listed, no_balance_is_worse,
+  paid_before, reads_its_judge, size_of_group, start_of,
 }
 import ./tally { count_of }
 

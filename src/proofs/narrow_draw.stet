@@ -17,8 +17,8 @@ pub spec fn Draw.held(self, k: Int, judge: Int) -> Int {
   claim 0 <= result <= @deck.most
   claim has_bit(@contenders, judge) or result == 0
 
-  if not (has_bit(@contenders, judge) and judge < @offsets.size and 0 <= k < width) { return 0 }
-  min(max(@ceiling[k] - @offsets[judge][k], 0), @deck.plateau) * @deck.shares[judge]
+  if not (has_bit(@contenders, judge) and 0 <= k < width) { return 0 }
+  min(max(@ceiling[k] - offset_of(@offsets, judge, k), 0), @deck.plateau) * @deck.shares[judge]
 }
 
 // Where they begin.

@@ -15,6 +15,7 @@ pub spec fn Script.is_faithful(self) -> Bool {
     and (every id, filing in @filings { is_filing_of(docket, id, filing) })
     and @panels == docket.panels
     and @has_the_court()
+    and are_sizes_of(docket, @group_sizes, docket.log.cases.size)
 }
 
 pub spec fn Script.has_the_court(self) -> Bool {
@@ -63,6 +64,12 @@ pub spec fn is_day_of(docket: Docket, day: Day) -> Bool {
     and (every step in day.first_step..day.end_step {
       paid_by(docket, step) == paid + day.credits.size
     })
+    and (every judge in day.present { judge < docket.rules.judges.size })
+    and (every step in day.first_step..day.end_step {
+      every judge in 0..docket.rules.judges.size {
+        if is_open_to(docket, step, judge) { day.present.has(judge) }
+      }
+    })
     and every i, credit in day.credits {
       credit.pool == docket.credits[paid + i].pool
         and credit.judge == docket.credits[paid + i].judge
@@ -79,6 +86,32 @@ proof fn day_is_cut_off(docket: Docket, step: Int) {
 
   model.due_come_first(docket.credits, day_in(docket.log, step))
   if step > 0 { model.credits_stay_due(docket, step - 1) }
+}
+
+proof fn same_day_same_leave(docket: Docket, first: Int, step: Int, judge: Int) {
+  require model.has_case(docket, first), day_in(docket.log, step) == day_in(docket.log, first)
+  claim if is_open_to(docket, step, judge) {
+    not docket.rules.judges[judge].is_on_leave(
+      docket.log.filings[docket.log.cases[first].filing].date
+    )
+  }
+
+  unfold is_open_to(docket, step, judge)
+}
+
+pub spec fn are_sizes_of(docket: Docket, sizes: [Int], end: Int) -> Bool {
+  sizes.size == docket.rules.case_types.size + 1
+    and every group, size in sizes { size == size_of_group(docket, end, group) }
+}
+
+// How many of the first `end` cases are in the group, and have an eligible judge.
+pub spec fn size_of_group(docket: Docket, end: Int, group: Int) -> Int {
+  claim 0 <= result <= max(end, 0)
+
+  if end <= 0 { return 0 }
+  counts =
+    tally.group_of(docket, end - 1) == group and not model.panel_of(docket, end - 1).is_empty()
+  size_of_group(docket, end - 1, group) + Int(counts)
 }
 
 spec fn are_roles_of(docket: Docket, roles: [Role]) -> Bool {

@@ -57,6 +57,7 @@ pub proof fn Years.start_day(self, script: Script, at: Int) {
   claim day.first_step < day.end_step <= @docket.log.cases.size and paid <= @docket.credits.size
   claim every step in day.first_step..day.end_step { paid_by(@docket, step) == paid }
   claim paid_before(@docket, day.end_step) == paid
+  claim is_day_of(@docket, day)
 
   unfold script.is_faithful()
 }
@@ -206,6 +207,42 @@ pub proof fn Years.count_case(self, step: Int) {
     unfold @count(k, step + 1, group, judge)
     unfold @count(k, step, group, judge)
     unfold @judge(k, step)
+  }
+}
+
+// No count is more than the script says that its group has.
+pub proof fn Years.counts_fit(self, script: Script, end: Int) {
+  require @are_of(script), 0 <= end <= @docket.log.cases.size
+  claim script.group_sizes.size == @docket.rules.case_types.size + 1
+  claim every group, size in script.group_sizes {
+    size < 1 << 32 and every judge in 0..@docket.rules.judges.size {
+      every k in 0..lanes { @count(k, end, group, judge) <= size }
+    }
+  }
+
+  prove are_sizes_of(@docket, script.group_sizes, @docket.log.cases.size) by {
+    unfold script.is_faithful()
+  }
+
+  prove every group in 0..script.group_sizes.size {
+    every judge in 0..@docket.rules.judges.size {
+      every k in 0..lanes { @count(k, end, group, judge) <= script.group_sizes[group] }
+    }
+  } by {
+    @count_fits(k, end, @docket.log.cases.size, group, judge)
+    unfold @count(k, end, group, judge)
+  }
+}
+
+proof fn Years.count_fits(self, k: Int, end: Int, later: Int, group: Int, judge: Int) {
+  require 0 <= end <= later <= @docket.log.cases.size, 0 <= judge
+  decreases later
+  claim count_of(@docket, @year(k), end, group, judge) <= size_of_group(@docket, later, group)
+
+  if later > 0 {
+    model.case_goes_to_eligible_judge(@docket, @seed, @first + k, later - 1)
+    model.panel_is_open(@docket, later - 1)
+    @count_fits(k, min(end, later - 1), later - 1, group, judge)
   }
 }
 

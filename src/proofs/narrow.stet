@@ -1,0 +1,568 @@
+part of narrow
+
+pub spec fn Plan.is_for(self, script: Script) -> Bool {
+  0 < script.shares.size <= nobody
+    and @cutoff == script.cutoff
+    and @cutoff + @max_charge <= u16.max_value()
+    and @deck.plateau == script.plateau
+    and @deck.factor > 0
+    and (every judge, share in script.shares { share == @deck.factor * @deck.shares[judge] })
+    and @panels.size == script.panels.size
+    and (every id, panel in @panels {
+      every judge in 0..64 { has_bit(panel, judge) == script.panels[id].has(judge) }
+    })
+    and @kinds.size == script.kinds.size
+    and (every id, kind in @kinds {
+      is_kind_of(script, id, kind) and kind.max_charge <= @max_charge
+    })
+    and @sections.size == script.opening_balances.size
+    and every pool, sections in @sections { are_sections_of(script, pool, sections) }
+}
+
+spec fn is_kind_of(script: Script, id: Int, kind: Kind) -> Bool {
+  wide = script.kinds.get(id) else return false
+  kind.pool == wide.pool
+    and wide.charges.size <= 64
+    and (every judge, charge in wide.charges { kind.charges[judge] == charge })
+    and every charge in kind.charges { charge <= kind.max_charge }
+}
+
+spec fn are_sections_of(script: Script, pool: Int, sections: [JudgeSet]) -> Bool {
+  are_apart(sections) and has_the_hearers(script, pool, sections, script.layout.groups.size - 1)
+}
+
+// Whoever hears one of the first `types`, if it's in the pool, is in a section.
+spec fn has_the_hearers(script: Script, pool: Int, sections: [JudgeSet], types: Int) -> Bool {
+  every id in 0..min(types, script.layout.groups.size) {
+    if script.kinds.get(id) is some(kind) and kind.pool == pool {
+      every judge in 0..64 {
+        if script.layout.groups[id].judges.has(judge) { is_in_any(sections, judge) }
+      }
+    }
+  }
+}
+
+spec fn is_part(sections: [JudgeSet], seen: JudgeSet, hearers: JudgeSet, part: JudgeSet) -> Bool {
+  part == hearers & ~seen
+    or any section in sections { part == section & hearers or part == section & ~hearers }
+}
+
+proof fn parts_are_apart(
+  sections: [JudgeSet],
+  seen: JudgeSet,
+  hearers: JudgeSet,
+  parts: [JudgeSet],
+) {
+  require are_apart(sections),
+    every judge in 0..64 { has_bit(seen, judge) == is_in_any(sections, judge) }
+  require parts
+    == sections.flat_map(section => [section & hearers, section & ~hearers]) + [hearers & ~seen]
+  claim are_apart(parts)
+  claim every judge in 0..64 { is_in_any(parts, judge) == has_bit(seen | hearers, judge) }
+
+  prove every part in parts { is_part(sections, seen, hearers, part) }
+  prove every section in sections {
+    parts.has(section & hearers) and parts.has(section & ~hearers)
+  }
+
+  prove parts.has(hearers & ~seen)
+  prove every one in parts {
+    every other in parts { one == other or one & other == 0 }
+  } by {
+    shared = judge_set.start_of(one & other)
+    if one & other != 0 {
+      prove has_bit(one, shared) and has_bit(other, shared)
+      parts_that_meet(sections, seen, hearers, one, other, shared)
+    }
+  }
+}
+
+proof fn parts_that_meet(
+  sections: [JudgeSet],
+  seen: JudgeSet,
+  hearers: JudgeSet,
+  one: JudgeSet,
+  other: JudgeSet,
+  shared: Int,
+) {
+  require are_apart(sections), has_bit(seen, shared) == is_in_any(sections, shared)
+  require is_part(sections, seen, hearers, one), is_part(sections, seen, hearers, other)
+  require has_bit(one, shared), has_bit(other, shared)
+  claim one == other
+
+  prove every a in sections {
+    every b in sections {
+      if has_bit(a, shared) and has_bit(b, shared) { a == b }
+    }
+  }
+}
+
+proof fn is_in_a_section(script: Script, plan: Plan, years: Years, step: Int, judge: Int) {
+  require years.are_of(script), plan.is_for(script), is_open_to(years.docket, step, judge)
+  claim pool_of(years.docket, step) < plan.sections.size
+  claim is_in_any(plan.sections[pool_of(years.docket, step)], judge)
+
+  case_type = model.type_of(years.docket, step)
+  years.start(script)
+  prove case_type < script.kinds.size
+      and script.kinds[case_type].pool == pool_of(years.docket, step) by {
+    unfold script.is_faithful()
+  }
+
+  prove counts.could_get(years.docket.rules, case_type, judge) by {
+    unfold is_open_to(years.docket, step, judge)
+  }
+
+  prove script.layout.groups[case_type].judges.has(judge)
+}
+
+// The lanes have had `paid` credits and `end` cases.
+spec fn Lanes.are_at(self, script: Script, plan: Plan, years: Years, paid: Int, end: Int) -> Bool {
+  @roller.seed == years.seed
+    and @roller.first == years.first
+    and @roller.next == end
+    and has_pools(@pools, plan, years, paid, end)
+    and has_counters(@counters, script, years, end)
+    and has_slots(@slots, @next_use, script, years, end)
+}
+
+spec fn has_pools(pools: [Pool], plan: Plan, years: Years, paid: Int, end: Int) -> Bool {
+  pools.size == years.docket.rules.pools.size
+    and plan.sections.size == pools.size
+    and every id, pool in pools {
+      pool.is_idle()
+        and pool.sections == plan.sections[id]
+        and pool.cutoff == plan.cutoff
+        and pool.max_charge == plan.max_charge
+        and has_balances(pool, years, paid, end, id)
+    }
+}
+
+spec fn has_balances(pool: Pool, years: Years, paid: Int, end: Int, id: Int) -> Bool {
+  every judge in 0..years.docket.rules.judges.size {
+    every k in 0..width {
+      pool.balance(judge, k) == years.balance(k, paid, end, id, judge)
+    }
+  }
+}
+
+spec fn has_present(pool: Pool, present: JudgeSet) -> Bool {
+  every judge in 0..64 {
+    has_bit(pool.present, judge) == (has_bit(present, judge) and is_in_any(pool.sections, judge))
+  }
+}
+
+// Each of these steps' pools knows that its eligible judges are present.
+spec fn are_present(pools: [Pool], years: Years, first: Int, end: Int) -> Bool {
+  (every pool in pools {
+    every judge in 0..64 {
+      if has_bit(pool.present, judge) { judge < years.docket.rules.judges.size }
+    }
+  })
+    and every step in first..end {
+      every judge in 0..64 {
+        if is_open_to(years.docket, step, judge) {
+          pool_of(years.docket, step) < pools.size
+            and has_bit(pools[pool_of(years.docket, step)].present, judge)
+        }
+      }
+    }
+}
+
+spec fn has_counters(counters: [Counter], script: Script, years: Years, end: Int) -> Bool {
+  counters.size == script.layout.groups.size == script.group_sizes.size
+    and every id, counter in counters {
+      counter.judges == script.layout.groups[id].judges
+        and counter.room == script.group_sizes[id]
+        and every seat, judge in counter.judges {
+          every k in 0..width { counter.count(seat, k) == years.count(k, end, id, judge) }
+        }
+    }
+}
+
+spec fn stands_for(lane: u8, judge: Int) -> Bool {
+  lane == if judge == -1 { Int(nobody) } else { judge }
+}
+
+spec fn has_slots(slots: [Judges], next_use: Int, script: Script, years: Years, step: Int) -> Bool {
+  0 <= step < script.slots_by_step.size
+    and next_use == script.slots_by_step[step].first_use
+    and every slot in 0..slots.size {
+      every k in 0..width {
+        judge = years.in_slot(script.slots_by_step, k, step, slot)
+        judge == -2 or stands_for(slots[slot][k], judge)
+      }
+    }
+}
+
+// Each lane has the judge that the case has to go to, or nobody.
+spec fn are_bound(bound: Judges, years: Years, step: Int) -> Bool {
+  every k in 0..width {
+    earlier = years.earlier(k, step)
+    stands_for(bound[k], if is_open_to(years.docket, step, earlier) { earlier } else { -1 })
+  }
+}
+
+spec fn are_assigned(chosen: Judges, years: Years, step: Int) -> Bool {
+  every k in 0..width { stands_for(chosen[k], years.judge(k, step)) }
+}
+
+spec fn Step.is_at(self, script: Script, plan: Plan, number: Int) -> Bool {
+  filing = filing_at(script, number)
+  script.roles.get(number) == @role
+    and plan.panels.get(filing.panel) == @eligible
+    and @kind == kind_at(script, number) < plan.kinds.size
+    and @pool == plan.kinds[@kind].pool
+    and @group
+      == if @role.origin is :evidence { Int(filing.kind) } else { script.group_sizes.size - 1 }
+}
+
+spec fn is_panel(eligible: JudgeSet, years: Years, step: Int) -> Bool {
+  every judge in 0..64 {
+    has_bit(eligible, judge) == is_open_to(years.docket, step, judge)
+  }
+}
+
+proof fn step_is_right(script: Script, plan: Plan, years: Years, step: Step, number: Int) {
+  require years.are_of(script), plan.is_for(script), model.has_case(years.docket, number)
+  require step.is_at(script, plan, number)
+
+  spec (docket, slots) = (years.docket, script.slots_by_step)
+  claim docket.rules.judges.size <= nobody and is_panel(step.eligible, years, number)
+  claim step.pool == pool_of(docket, number) and step.group == tally.group_of(docket, number)
+  claim (step.role.origin is :related) == (docket.log.cases[number].follows is not none)
+  claim number + 1 < slots.size
+    and is_listed(docket, step.role, script.slot_uses, slots[number], slots[number + 1])
+  claim plan.kinds[step.kind].max_charge <= plan.max_charge
+  claim every charge in plan.kinds[step.kind].charges { charge <= plan.kinds[step.kind].max_charge }
+  claim every judge in 0..docket.rules.judges.size {
+    plan.kinds[step.kind].charges[judge] == charge_at(script, number, judge)
+  }
+
+  claim every k in 0..width {
+    earlier = years.earlier(k, number)
+    years.judge(k, number)
+        == (if is_open_to(docket, number, earlier) { earlier } else { years.drawn(k, number) })
+      and (step.role.origin is :related or earlier == -1)
+      and if step.eligible == 0 {
+        years.drawn(k, number) == -1
+      } else {
+        is_open_to(docket, number, years.drawn(k, number))
+      }
+  }
+
+  years.start(script)
+  years.look_up(script, number)
+  years.outcome(number)
+  model.panel_is_open(docket, number)
+  prove is_panel(step.eligible, years, number)
+  prove (step.eligible == 0) == model.panel_of(docket, number).is_empty() by {
+    prove step.eligible == 0 or is_open_to(docket, number, judge_set.start_of(step.eligible))
+    if model.panel_of(docket, number).first() is some(judge) { prove has_bit(step.eligible, judge) }
+  }
+}
+
+proof fn slot_is_read(
+  slots: [Judges],
+  slot: Int,
+  bound: Judges,
+  eligible: JudgeSet,
+  script: Script,
+  years: Years,
+  step: Int,
+) {
+  require years.are_of(script),
+    model.has_case(years.docket, step),
+    years.docket.rules.judges.size <= nobody
+  require years.docket.log.cases[step].follows is not none, is_panel(eligible, years, step)
+  require step < script.slots_by_step.size,
+    0 <= slot < slots.size,
+    slot == script.slots_by_step[step].read
+  require has_slots(slots, script.slots_by_step[step].first_use, script, years, step)
+  require every k in 0..width {
+    bound[k] == if has_bit(eligible, slots[slot][k] & 63) { slots[slot][k] & 63 } else { nobody }
+  }
+
+  claim are_bound(bound, years, step)
+
+  years.read_slot(script, step)
+}
+
+proof fn slot_is_written(
+  before: [Judges],
+  after: [Judges],
+  next_use: Int,
+  chosen: Judges,
+  script: Script,
+  years: Years,
+  step: Int,
+) {
+  spec steps = script.slots_by_step
+
+  require 0 <= step, step + 1 < steps.size, are_assigned(chosen, years, step)
+  require has_slots(before, steps[step].first_use, script, years, step),
+    next_use == steps[step + 1].first_use
+  require after.size == before.size
+  require every slot in 0..after.size {
+    every k in 0..width {
+      after[slot][k] == if slot == steps[step].written { chosen[k] } else { before[slot][k] }
+    }
+  }
+
+  claim has_slots(after, next_use, script, years, step + 1)
+}
+
+spec fn least_loaded(years: Years, step: Int) -> [Int] {
+  claim result.size == width
+  claim every k in 0..width { result[k] == years.least_loaded(k, step) }
+
+  range_list(0, width).map(k => years.least_loaded(k, step))
+}
+
+spec fn drawn_judges(years: Years, step: Int) -> [Int] {
+  claim result.size == width
+  claim every k in 0..width { result[k] == years.drawn(k, step) }
+
+  range_list(0, width).map(k => years.drawn(k, step))
+}
+
+proof fn pool_is_ready(
+  pools: [Pool],
+  script: Script,
+  plan: Plan,
+  years: Years,
+  eligible: JudgeSet,
+  step: Int,
+) {
+  spec (paid, id) = (paid_by(years.docket, step), pool_of(years.docket, step))
+
+  require years.are_of(script),
+    model.has_case(years.docket, step),
+    years.docket.rules.judges.size <= nobody
+  require has_pools(pools, plan, years, paid, step), are_present(pools, years, step, step + 1)
+  require is_panel(eligible, years, step), eligible != 0
+
+  claim pools[id].fits() and is_within(eligible, pools[id].present)
+  claim pools[id].are_least(eligible, least_loaded(years, step))
+
+  years.balances_fit(script, paid, step)
+  prove every k in 0..width { has_bit(eligible, years.least_loaded(k, step)) } by {
+    years.deal_one(script, k, step, judge_set.start_of(eligible))
+  }
+
+  prove every k in 0..width {
+    every judge in 0..64 {
+      if has_bit(eligible, judge) {
+        years.standing(k, step, years.least_loaded(k, step)) <= years.standing(k, step, judge)
+      }
+    }
+  } by {
+    years.deal_one(script, k, step, judge)
+  }
+}
+
+// The draw that the lanes make has the model's winners.
+proof fn draw_is_won(
+  script: Script,
+  plan: Plan,
+  years: Years,
+  step: Int,
+  pool: Pool,
+  eligible: JudgeSet,
+  contenders: JudgeSet,
+  ceiling: Row,
+  roll: Halves,
+) {
+  spec least = least_loaded(years, step)
+  spec draw = Draw {
+    deck: plan.deck,
+    contenders,
+    offsets: pool.offsets,
+    ceiling,
+    roll,
+    holders: drawn_judges(years, step),
+  }
+
+  require years.are_of(script),
+    plan.is_for(script),
+    is_panel(eligible, years, step),
+    pool.cutoff == plan.cutoff
+  require has_balances(pool, years, paid_by(years.docket, step), step, pool_of(years.docket, step))
+  require pool.gives_leads(eligible, contenders, least)
+  require every k in 0..width {
+    ceiling[k] == offset_of(pool.offsets, least[k], k) + pool.cutoff
+      and roll.at(k) == years.roll(k, step)
+      and is_open_to(years.docket, step, years.drawn(k, step))
+  }
+
+  claim draw.is_won()
+  claim every k in 0..width { has_bit(contenders, years.drawn(k, step)) }
+
+  years.start(script)
+  prove every k in 0..width {
+    every judge in 0..64 {
+      years.tickets(k, step, judge) == plan.deck.factor * draw.held(k, judge)
+    }
+  } by {
+    years.add_up(k, step, judge)
+    if has_bit(eligible, judge) {
+      years.deal_one(script, k, step, judge)
+      lead = years.standing(k, step, judge) - years.standing(k, step, least[k])
+      prove lead == pool.balance(judge, k) - pool.balance(least[k], k)
+      held_is_scaled(script, draw, k, judge, lead)
+    }
+  }
+
+  prove every k in 0..width {
+    holder = years.drawn(k, step)
+    draw.before(k, holder) <= draw.ticket(k) < draw.before(k, holder + 1)
+      and has_bit(contenders, holder)
+  } by {
+    lane_is_won(draw, years, k, step)
+  }
+}
+
+proof fn held_is_scaled(script: Script, draw: Draw, k: Int, judge: Int, lead: Int) {
+  require 0 <= k < width,
+    0 <= judge < min(script.shares.size, 64),
+    draw.deck.plateau == script.plateau
+  require script.shares[judge] == draw.deck.factor * draw.deck.shares[judge]
+  require max(script.cutoff - lead, 0)
+    == if has_bit(draw.contenders, judge) {
+      max(draw.ceiling[k] - offset_of(draw.offsets, judge, k), 0)
+    } else {
+      0
+    }
+
+  claim script.shares[judge] * margin(script, lead) == draw.deck.factor * draw.held(k, judge)
+
+  unfold draw.held(k, judge)
+}
+
+proof fn lane_is_won(draw: Draw, years: Years, k: Int, step: Int) {
+  spec (holder, factor) = (years.drawn(k, step), draw.deck.factor)
+
+  require years.docket.rules.judges.size <= 64, factor > 0, is_open_to(years.docket, step, holder)
+  require draw.roll.at(k) == years.roll(k, step)
+  require every judge in 0..64 {
+    years.tickets(k, step, judge) == factor * draw.held(k, judge)
+  }
+
+  claim draw.before(k, holder) <= draw.ticket(k) < draw.before(k, holder + 1)
+  claim has_bit(draw.contenders, holder)
+
+  everyone = years.docket.rules.judges.size
+  before_is_scaled(draw, years, k, step, holder)
+  before_is_scaled(draw, years, k, step, holder + 1)
+  before_is_scaled(draw, years, k, step, 64)
+  nobody_else_has_tickets(years, k, step, 64)
+  years.holder_wins(k, step, holder)
+  prove years.all_tickets(k, step) == factor * draw.before(k, 64)
+  factor_changes_nothing(
+    factor,
+    draw.before(k, holder),
+    draw.before(k, holder + 1),
+    draw.before(k, 64),
+    years.roll(k, step),
+  )
+  unfold draw.before(k, holder + 1)
+}
+
+proof fn before_is_scaled(draw: Draw, years: Years, k: Int, step: Int, end: Int) {
+  require 0 <= end <= 64
+  require every judge in 0..64 {
+    years.tickets(k, step, judge) == draw.deck.factor * draw.held(k, judge)
+  }
+
+  claim years.tickets_before(k, step, end) == draw.deck.factor * draw.before(k, end)
+
+  years.add_up(k, step, max(end - 1, 0))
+  unfold draw.before(k, end)
+  if end > 0 { before_is_scaled(draw, years, k, step, end - 1) }
+}
+
+proof fn nobody_else_has_tickets(years: Years, k: Int, step: Int, end: Int) {
+  require end >= years.docket.rules.judges.size
+  claim years.tickets_before(k, step, end) == years.all_tickets(k, step)
+
+  if end > years.docket.rules.judges.size {
+    years.add_up(k, step, end - 1)
+    nobody_else_has_tickets(years, k, step, end - 1)
+  }
+}
+
+// Dividing everyone's tickets by a common factor leaves the winner the same.
+proof fn factor_changes_nothing(factor: Int, start: Int, end: Int, total: Int, roll: u32) {
+  require factor > 0,
+    total >= 0,
+    factor * start <= model.ticket_at(factor * total, roll) < factor * end
+  claim start <= scaled(total, roll) < end
+
+  unfold model.ticket_at(factor * total, roll)
+  unfold scaled(total, roll)
+  prove factor * (start * (1 << 32)) <= factor * (total * roll) < factor * (end * (1 << 32))
+  prove start * (1 << 32) <= total * roll < end * (1 << 32)
+}
+
+proof fn case_is_charged(
+  before: [Pool],
+  after: [Pool],
+  script: Script,
+  plan: Plan,
+  years: Years,
+  step: Int,
+) {
+  spec (paid, id) = (paid_by(years.docket, step), pool_of(years.docket, step))
+
+  require years.are_of(script),
+    model.has_case(years.docket, step),
+    has_pools(before, plan, years, paid, step)
+  require after.size == before.size,
+    every other in 0..after.size { other == id or identical(after[other], before[other]) }
+  require after[id].is_idle(), after[id].is_like(before[id])
+  require every judge in 0..years.docket.rules.judges.size {
+    every k in 0..width {
+      after[id].balance(judge, k)
+        == before[id].balance(judge, k)
+          + if years.judge(k, step) == judge { charge_at(script, step, judge) } else { 0 }
+    }
+  }
+
+  claim has_pools(after, plan, years, paid, step + 1)
+
+  years.charge(script, step)
+}
+
+proof fn case_is_counted(
+  before: [Counter],
+  after: [Counter],
+  chosen: Judges,
+  script: Script,
+  years: Years,
+  step: Int,
+) {
+  spec id = tally.group_of(years.docket, step)
+
+  require years.are_of(script),
+    model.has_case(years.docket, step),
+    has_counters(before, script, years, step)
+  require years.docket.rules.judges.size <= nobody, are_assigned(chosen, years, step)
+  require every k in 0..width { years.judge(k, step) < years.docket.rules.judges.size }
+  require id < after.size == before.size,
+    every other in 0..after.size { other == id or identical(after[other], before[other]) }
+  require after[id].judges == before[id].judges, after[id].room == before[id].room
+  require every seat, judge in after[id].judges {
+    every k in 0..width {
+      sum = before[id].count(seat, k) + Int(chosen[k] & 63 == judge)
+      sum > after[id].room
+        or after[id].count(seat, k) == sum
+        or (chosen[k] == nobody and after[id].count(seat, k) == before[id].count(seat, k))
+    }
+  }
+
+  claim has_counters(after, script, years, step + 1)
+
+  years.start(script)
+  years.count_case(step)
+  years.counts_fit(script, step + 1)
+}
