@@ -22,7 +22,7 @@ pub fn Audit.of(take review: Review, replays: Counts, level: Level) -> Audit {
     subjects.size,
     replays.size + 1,
     i => sample_of(subjects[i], actual, replays),
-  )
+  ).comparisons
   shares = List.filled_by(subjects.size, i => Share {
     subject: subjects[i],
     total: total_in(actual, subjects[i]),

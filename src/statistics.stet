@@ -4,6 +4,8 @@
 // A *run* is the actual year or a replay. If the court is honest, the actual year is just one more
 // run, and is as likely as any other to have the oddest count. That only gives an exact level if
 // all runs are scored alike, so `oddness_of` mustn't know which is the actual one.
+part proofs/statistics
+
 import parallel
 
 // The accepted chance of calling any share of an honest court unusual.
@@ -26,46 +28,125 @@ pub data Comparison {
   adjusted: Chance,  // of so odd a count in any comparison
 }
 
+// `samples` is what was compared, for proofs.
+pub data Compared { comparisons: List<Comparison>, samples: ProofOnly<List<Sample>> }
+
+// The samples are scored in this many parts, side by side.
+const parts = 8
+
 // Compares `count` samples, each of `runs` runs. They're asked for as they're needed, since all of
 // them together would be large.
-pub fn compare(count: Size, runs: Size, sample_at: pure fn(Size) -> Sample) -> List<Comparison> {
-  found = parallel.fold(
-    count,
-    8,
-    Findings { oddest: List.filled(runs, Int.min_value()) },
-    (edit findings, i) => findings.add(sample_at(i)),
-    (edit findings, take later) => findings.join(later),
-  )
+pub fn compare(count: Size, runs: Size, sample_at: pure fn(Size) -> Sample) -> Compared {
+  claim result.samples.size == count and result.comparisons.size == count
+  claim every i in 0..count { result.samples[i] == sample_at(i) }
+  claim every i, comparison in result.comparisons {
+    has_p_values(comparison, result.samples, i, runs)
+  }
 
-  var oddest = take found.oddest
-  oddest.sort_by_int(score => score)
-  found.scored.map(((score, comparison)) => {
-    as_odd = runs - oddest.partition_point(other => other < score)
-    Comparison { ..comparison, adjusted: Chance { as_odd, runs } }
+  by_part = parallel.filled_by(parts, part => {
+    Findings.of(count * part / parts, count * (part + 1) / parts, runs, sample_at)
   })
+
+  var found = Findings.new(runs)
+  for part, later in by_part {
+    invariant found.oddest.size == runs and found.samples.size == count * part / parts
+    invariant every i, sample in found.samples { sample == sample_at(i) }
+
+    found.join(later)
+  }
+
+  Compared { comparisons: found.adjusted(), samples: found.samples }
 }
 
 // `oddest` is each run's highest score so far. `scored` has each sample's actual score, and its
 // comparison, which isn't adjusted yet.
-type Findings { oddest: List<Int>, scored: List<(Int, Comparison)> = [] }
+type Findings {
+  oddest: List<Int>,
+  scored: List<(Int, Comparison)> = [],
+  samples: ProofOnly<List<Sample>> = proof_only([]),
+}
+  claim @scored.size == @samples.size
+  claim every i, sample in @samples {
+    sample.size == @oddest.size and is_scored(sample, @scored[i].0, @scored[i].1)
+  }
+
+  claim every run, highest in @oddest { highest == oddest_of(@samples, @samples.size, run) }
+
+fn Findings.new(runs: Size) -> Findings { Findings { oddest: List.filled(runs, Int.min_value()) } }
+
+fn Findings.of(start: Size, end: Size, runs: Size, sample_at: pure fn(Size) -> Sample) -> Findings {
+  require start <= end
+  claim result.oddest.size == runs and result.samples.size == end - start
+  claim every i in start..end { result.samples[i - start] == sample_at(i) }
+
+  var findings = Findings.new(runs)
+  for i in start..end {
+    invariant findings.oddest.size == runs and findings.samples.size == i - start
+    invariant every done in start..i { findings.samples[done - start] == sample_at(done) }
+
+    findings.add(sample_at(i))
+  }
+
+  findings
+}
+
+fn Findings.adjusted(self) -> List<Comparison> {
+  claim result.size == @samples.size
+  claim every i, comparison in result { has_p_values(comparison, @samples, i, @oddest.size) }
+
+  runs = @oddest.size
+  var oddest = copy @oddest
+  oddest.sort_by_int(highest => highest)
+  prove @oddest == oddest_by_run(@samples, runs)
+  @scored.map(((actual_score, comparison)) => {
+    Comparison { ..comparison, adjusted: Chance { as_odd: count_from(oddest, actual_score), runs } }
+  })
+}
+
+fn count_from(sorted: [Int], least: Int) -> Int {
+  proved require sorted.is_sorted()
+  claim result == sorted.count(other => other >= least)
+
+  below = sorted.partition_point(other => other < least)
+  prove sorted == sorted[..below] + sorted[below..]
+  sorted.size - below
+}
 
 fn Findings.add(edit self, sample: Sample) {
   require sample.size == @oddest.size
+  claim @samples == old @samples + [sample] and @oddest.size == old @oddest.size
 
   lowest = sample.min() else panic("a sample isn't empty")
   highest = sample.max() else panic("a sample isn't empty")
   var histogram = List.filled(Int(highest - lowest) + 1, 0)
-  for count in sample { histogram[count - lowest] += 1 }
+  for run, count in sample {
+    invariant every value, times in histogram {
+      times == sample[..run].count(other => other == lowest + value)
+    }
 
-  scores = oddness_of(histogram)
-  for run, edit score in @oddest { score = max(score, scores[sample[run] - lowest]) }
+    histogram[count - lowest] += 1
+  }
+
+  prove histogram == histogram_of(sample) and lowest == lowest_of(sample)
+  scores = oddness(histogram) else panic("every value has a score")
+  prove every count in sample {
+    count - lowest < scores.size and scores[count - lowest] == score(sample, count)
+  }
+
+  for run, edit best in @oddest { best = max(best, scores[sample[run] - lowest]) }
 
   actual_score = scores[sample[0] - lowest]
   var alone = Chance { as_odd: 0, runs: sample.size }
   for value, times in histogram {
+    invariant alone.runs == sample.size
+    invariant alone.as_odd == as_odd_below(sample, actual_score, lowest + value)
+
+    proof one_more_value(sample, actual_score, lowest + value)
     if scores[value] >= actual_score { alone.as_odd += times }
   }
 
+  proof oddest_of_both(@samples, [sample], 1, @oddest.size)
+  @samples = proof_only(@samples + [sample])
   histogram[sample[0] - lowest] -= 1  // The rest is about the replays alone.
   replays = sample[1..]
   outside = replays.size / 40
@@ -84,8 +165,13 @@ fn Findings.add(edit self, sample: Sample) {
   )
 }
 
-fn Findings.join(edit self, take later: Findings) {
-  for run, edit score in @oddest { score = max(score, later.oddest[run]) }
+fn Findings.join(edit self, later: Findings) {
+  require later.oddest.size == @oddest.size
+  claim @samples == old @samples + later.samples and @oddest.size == old @oddest.size
+
+  for run, edit best in @oddest { best = max(best, later.oddest[run]) }
+  proof oddest_of_both(@samples, later.samples, later.samples.size, @oddest.size)
+  @samples = proof_only(@samples + later.samples)
   @scored.extend(later.scored)
 }
 
@@ -105,6 +191,15 @@ fn value_at(histogram: [Int], position: Int) -> Int {
 // comparisons, many runs are the farthest out in one, so a tie goes to the value that's more
 // standard deviations from the mean.
 fn oddness_of(histogram: [Int]) -> List<Int> {
+  claim result.size == histogram.size
+  claim every one in 0..result.size {
+    every other in 0..result.size {
+      if runs_as_far_out(histogram, one) < runs_as_far_out(histogram, other) {
+        result[one] > result[other]
+      }
+    }
+  }
+
   runs = histogram.sum()
   var sum = 0.0, squares = 0.0
   for value, times in histogram { sum += F64(times) * F64(value) }
@@ -114,6 +209,11 @@ fn oddness_of(histogram: [Int]) -> List<Int> {
 
   var scores = List<Int>(), below = 0
   for value, times in histogram {
+    invariant scores.size == value and below == histogram[..value].sum()
+    invariant every done in 0..value {
+      0 <= scores[done] + runs_as_far_out(histogram, done) * tie_range < tie_range
+    }
+
     as_far_out = min(below + times, runs - below)
     distance = if histogram.size == 1 { 0.0 } else { (F64(value) - mean).abs() / deviation }
     thousandths = (1000.0 * distance).to_int(0, tie_range - 1) else panic("see tie_range")
@@ -127,3 +227,67 @@ fn oddness_of(histogram: [Int]) -> List<Int> {
 // None of n numbers is more than sqrt(n) deviations from their mean, and there are at most 2^32
 // runs.
 const tie_range = 1000 << 17
+
+// It's optional so that claims can call it, without a proof that the floats in it behave.
+fn oddness(histogram: [Int]) -> List<Int>? { oddness_of(histogram) }
+
+// How many runs have this value, or one that's farther out on its side.
+spec fn runs_as_far_out(histogram: [Int], value: Int) -> Int {
+  require 0 <= value < histogram.size
+
+  min(histogram[..value + 1].sum(), histogram.sum() - histogram[..value].sum())
+}
+
+// What the p-values of the sample at `i` count.
+pub spec fn has_p_values(comparison: Comparison, samples: [Sample], i: Int, runs: Int) -> Bool {
+  sample = samples.get(i) else return false
+  comparison.actual == sample[0]
+    and comparison.alone.runs == runs
+    and comparison.alone.as_odd == as_odd_alone(sample, score(sample, sample[0]))
+    and comparison.adjusted.runs == runs
+    and comparison.adjusted.as_odd == as_odd_in_any(samples, runs, score(sample, sample[0]))
+}
+
+// How many runs score at least this much in one sample.
+spec fn as_odd_alone(sample: [u32], least: Int) -> Int {
+  sample.count(count => score(sample, count) >= least)
+}
+
+// How many do in any sample.
+spec fn as_odd_in_any(samples: [Sample], runs: Int, least: Int) -> Int {
+  oddest_by_run(samples, runs).count(highest => highest >= least)
+}
+
+spec fn oddest_by_run(samples: [Sample], runs: Int) -> [Int] {
+  claim result.size == max(runs, 0)
+  claim every run in 0..runs { result[run] == oddest_of(samples, samples.size, run) }
+
+  range_list(0, runs).map(run => oddest_of(samples, samples.size, run))
+}
+
+// A run's highest score in the first `end` samples.
+spec fn oddest_of(samples: [Sample], end: Int, run: Int) -> Int {
+  claim result >= Int.min_value()
+
+  if end <= 0 or end > samples.size { return Int.min_value() }
+  sample = samples[end - 1]
+  max(oddest_of(samples, end - 1, run), score(sample, sample.get(run) else 0))
+}
+
+// A count's score depends only on how often each count comes up, and not on which run is actual.
+spec fn score(sample: [u32], count: Int) -> Int {
+  opaque
+  if sample.size > 1 << 48 { return 0 }
+  oddness(histogram_of(sample))?.get(count - lowest_of(sample)) else 0
+}
+
+spec fn lowest_of(sample: [u32]) -> Int { sample.min() else 0 }
+
+spec fn histogram_of(sample: [u32]) -> [Int] {
+  spec lowest = lowest_of(sample)
+  claim result.size == (sample.max() else 0) + 1 - lowest
+  claim every value, times in result { times == sample.count(count => count == lowest + value) }
+
+  range_list(lowest_of(sample), (sample.max() else 0) + 1)
+    .map(value => sample.count(count => count == value))
+}

@@ -1,7 +1,7 @@
 import random
 
 fn compare_all(samples: [Sample]) -> List<Comparison> {
-  compare(samples.size, samples.first()?.size else 0, i => samples[i])
+  compare(samples.size, samples.first()?.size else 0, i => samples[i]).comparisons
 }
 
 fn as_odd(samples: [Sample]) -> List<(Int, Int)> {
@@ -82,12 +82,12 @@ fn plain_compare(samples: [Sample]) -> List<Comparison> {
   var alone = List<(Int, Chance)>()
   for sample in samples {
     scores = plain_oddness(sample)
-    for run, score in scores { oddest[run] = max(oddest[run], score) }
+    for run, own in scores { oddest[run] = max(oddest[run], own) }
     alone.push((scores[0], chance_of(scores[0], scores)))
   }
 
   List.filled_by(samples.size, i => {
-    (score, chance) = alone[i]
+    (own, chance) = alone[i]
     var replays = copy samples[i][1..]
     replays.sort_by_int(count => count)
     outside = replays.size / 40
@@ -97,13 +97,13 @@ fn plain_compare(samples: [Sample]) -> List<Comparison> {
       low: replays[outside],
       high: replays[replays.size - 1 - outside],
       alone: chance,
-      adjusted: chance_of(score, oddest),
+      adjusted: chance_of(own, oddest),
     }
   })
 }
 
-fn chance_of(score: Int, scores: [Int]) -> Chance {
-  Chance { as_odd: scores.count(other => other >= score), runs: scores.size }
+fn chance_of(own: Int, scores: [Int]) -> Chance {
+  Chance { as_odd: scores.count(other => other >= own), runs: scores.size }
 }
 
 fn plain_oddness(counts: Sample) -> List<Int> {
