@@ -2,7 +2,7 @@
 import ./counts { Counts }
 import ./review { Review }
 import ./rules { JudgeId, Rules, TypeId }
-import ./statistics { Comparison, Level, Sample }
+import ./statistics { Compared, Comparison, Level, Sample }
 import ./tally { Tally }
 
 // A judge's share of one type of case, or of all types if it's none.
@@ -11,18 +11,32 @@ pub data Subject { case_type: TypeId?, judge: JudgeId }
 // `total` is the number of cases that it's a share of.
 pub data Share { subject: Subject, total: Int, comparison: Comparison, is_unusual: Bool }
 
-pub data Audit { review: Review, shares: List<Share> }
+// `samples` has each share's counts, for proofs.
+pub data Audit { review: Review, shares: List<Share>, samples: ProofOnly<List<Sample>> }
 
 pub fn Audit.of(take review: Review, replays: Counts, level: Level) -> Audit {
   require replays.size > 0
+  claim result.review == old review and result.samples.size == result.shares.size
+
+  // Each share's p-values come from its own counts of evidence, in the log and in every replay.
+  claim every i, share in result.shares {
+    is_sample_of(result.samples[i], share.subject, (old review).actual, replays.packed)
+      and statistics.has_p_values(share.comparison, result.samples, i, replays.size + 1)
+  }
+
+  // It's the adjusted one that has to be within the level.
+  claim every share in result.shares {
+    adjusted = share.comparison.adjusted
+    share.is_unusual == (adjusted.as_odd * 10_000 <= level.units * adjusted.runs)
+  }
 
   actual = review.actual
   subjects = all_subjects(review.rules).filter(subject => total_in(actual, subject) > 0)
-  comparisons = statistics.compare(
+  Compared { comparisons, samples } = statistics.compare(
     subjects.size,
     replays.size + 1,
     i => sample_of(subjects[i], actual, replays),
-  ).comparisons
+  )
   shares = List.filled_by(subjects.size, i => Share {
     subject: subjects[i],
     total: total_in(actual, subjects[i]),
@@ -30,7 +44,7 @@ pub fn Audit.of(take review: Review, replays: Counts, level: Level) -> Audit {
     is_unusual: comparisons[i].adjusted.is_within(level),
   })
 
-  Audit { review, shares }
+  Audit { review, shares, samples }
 }
 
 pub fn Audit.has_findings(self) -> Bool {
@@ -55,9 +69,16 @@ fn all_subjects(rules: Rules) -> List<Subject> {
 }
 
 fn sample_of(subject: Subject, actual: Tally, replays: Counts) -> Sample {
+  claim is_sample_of(result, subject, actual, replays.packed)
+
   var counts = List.filled(replays.size + 1, u32(0))
   counts[0] = count_in(actual, subject)
   for id in 0..actual.evidence.size {
+    invariant counts[0] == evidence_of(actual, subject, actual.evidence.size)
+    invariant every replay in 0..replays.size {
+      counts[replay + 1] == evidence_of(replays.packed[replay], subject, id)
+    }
+
     if (subject.case_type else id) == id {
       replays.add_evidence(id, subject.judge, edit counts[1..])
     }
@@ -67,6 +88,17 @@ fn sample_of(subject: Subject, actual: Tally, replays: Counts) -> Sample {
 }
 
 fn count_in(tally: Tally, subject: Subject) -> u32 {
+  claim result == evidence_of(tally, subject, tally.evidence.size)
+
+  prove every types in 0..tally.evidence.size + 1 {
+    evidence_of(tally, subject, types)
+      == if subject.case_type is some(id) {
+        if id < types { tally.count(id, subject.judge) } else { 0 }
+      } else {
+        tally.evidence[..types].sum(counts => counts.get(subject.judge) else 0)
+      }
+  }
+
   if subject.case_type is some(id) { return tally.evidence[id][subject.judge] }
   u32(tally.evidence.sum(counts => counts[subject.judge]))
 }
@@ -74,4 +106,20 @@ fn count_in(tally: Tally, subject: Subject) -> u32 {
 fn total_in(tally: Tally, subject: Subject) -> Int {
   if subject.case_type is some(id) { return tally.evidence[id].sum() }
   tally.evidence.sum(counts => counts.sum())
+}
+
+// The actual count comes first, and then each replay's.
+spec fn is_sample_of(sample: [u32], subject: Subject, actual: Tally, replays: [Tally]) -> Bool {
+  types = actual.evidence.size
+  sample.size == replays.size + 1
+    and sample[0] == evidence_of(actual, subject, types)
+    and every replay, tally in replays { sample[replay + 1] == evidence_of(tally, subject, types) }
+}
+
+// The subject's cases among the first `types`. Those that are set aside come after them all.
+spec fn evidence_of(tally: Tally, subject: Subject, types: Int) -> Int {
+  if types <= 0 { return 0 }
+  counts = subject.case_type is none or subject.case_type is some(id) and id == types - 1
+  evidence_of(tally, subject, types - 1)
+    + if counts { tally.count(types - 1, subject.judge) } else { 0 }
 }

@@ -10,13 +10,14 @@ import ./counts_csv
 import ./docket { Docket }
 import ./lanes
 import ./log_file { LogReader, ReadError }
+import ./model
 import ./plain
 import ./report
 import ./review { Review }
 import ./rules { Rules }
 import ./script { Script }
 import ./statistics { Chance, Level }
-import ./tally
+import ./tally { Tally }
 
 // `--plain` never runs the lanes. If it did, the scripts would compare them with themselves.
 claim before lanes.replay(_, _, _) {
@@ -127,6 +128,17 @@ fn run(options: Options) -> u8 {
   // Nor does the plain version stand in for the lanes without saying so.
   claim before plain.tallies(_, _, _) { options.plain or Log.line called }
 
+  // What's audited or printed is the model's counts, for the files that were read and this seed.
+  claim before Audit.of(review, replays, level) {
+    level == options.level and any read_docket(_) returned docket {
+      are_results(review.actual, replays, docket, options)
+    }
+  }
+
+  claim before counts_csv.write(_, actual, replays, _) {
+    any read_docket(_) returned docket { are_results(actual, replays, docket, options) }
+  }
+
   docket = read_docket(options)
   (review, script) = parallel.both_complete(
     () => Review.of(docket),
@@ -143,6 +155,11 @@ fn run(options: Options) -> u8 {
   method = report.Method { replays: replays.size, seed: options.seed, level: options.level }
   io.with_stdout(add => add(report.text(audit, method)))
   if audit.has_findings() { found_something } else { 0 }
+}
+
+spec fn are_results(actual: Tally, replays: Counts, docket: Docket, options: Options) -> Bool {
+  actual == tally.tally_of(docket, model.logged(docket))
+    and replays.packed == tally.replayed_tallies(docket, options.seed, options.replays)
 }
 
 fn report_error(exit_code: u8, message: Str) -> u8 {

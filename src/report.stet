@@ -136,8 +136,18 @@ fn percentage(count: F64, total: Int) -> Text { "{(100.0 * count / F64(total)).t
 
 // It's rounded up, so it's never zero, and it looks within the level only if it is.
 fn p_value(chance: Chance) -> Text {
-  units = (chance.as_odd * 10_000).ceil_div(chance.runs)
+  units = ten_thousandths(chance)
   "{units / 10_000}.{(units % 10_000).zero_pad(4)}"
+}
+
+fn ten_thousandths(chance: Chance) -> Int {
+  require chance.runs > 0
+  claim (result > 0) == (chance.as_odd > 0)
+  claim every level: Level {
+    (result <= level.units) == (chance.as_odd * 10_000 <= level.units * chance.runs)
+  }
+
+  (chance.as_odd * 10_000).ceil_div(chance.runs)
 }
 
 fn section(title: Str, rows: [List<Text>], alignments: [unicode.Align] = []) -> Text {

@@ -291,3 +291,56 @@ spec fn histogram_of(sample: [u32]) -> [Int] {
   range_list(lowest_of(sample), (sample.max() else 0) + 1)
     .map(value => sample.count(count => count == value))
 }
+
+// A court is accused if any of its adjusted p-values is within the level. `most` is the level's
+// share of the runs.
+spec fn is_accused(samples: [Sample], runs: Int, most: Int) -> Bool {
+  any sample in samples {
+    as_odd_in_any(samples, runs, score(sample, sample[0])) <= most
+  }
+}
+
+// The same samples, if this run had been the actual year.
+spec fn with_actual(samples: [Sample], run: Int) -> [Sample] {
+  claim result.size == samples.size
+  claim every i in 0..samples.size { result[i] == swapped(samples[i], run) }
+
+  samples.map(sample => swapped(sample, run))
+}
+
+spec fn swapped(sample: Sample, run: Int) -> Sample {
+  if not (0 <= run < sample.size) { return sample }
+  sample.with_item_at(0, sample[run]).with_item_at(run, sample[0])
+}
+
+// An honest court is rarely accused. If it's honest, any run is as likely to be the actual year as
+// any other. And however many samples there are, no more than `most` of the runs would be accused.
+pub proof fn few_runs_would_be_accused(samples: [Sample], runs: Int, most: Int) {
+  require most >= 0, every sample in samples { sample.size == runs }
+  claim range_list(0, runs).count(run => is_accused(with_actual(samples, run), runs, most)) <= most
+
+  oddest = oddest_by_run(samples, runs)
+  prove every run in 0..runs {
+    if is_accused(with_actual(samples, run), runs, most) {
+      is_among_highest(oddest, oddest[run], most)
+    }
+  } by {
+    accused_run_is_among_oddest(samples, runs, most, run)
+  }
+
+  few_are_highest(oddest, most)
+  accused_are_no_more(samples, runs, most, runs)
+}
+
+// That's the test that the audit makes.
+pub proof fn unusual_means_accused(
+  comparison: Comparison,
+  samples: [Sample],
+  i: Int,
+  runs: Int,
+  level: Level,
+) {
+  require has_p_values(comparison, samples, i, runs), runs >= 0
+  require comparison.adjusted.as_odd * 10_000 <= level.units * comparison.adjusted.runs
+  claim is_accused(samples, runs, level.units * runs / 10_000)
+}
