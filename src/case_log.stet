@@ -158,6 +158,18 @@ pub type PartialLog {
   usual_filings: List<Position?>,
   todays_recusals: Map<(TypeId, List<JudgeId>), Position> = Map(),
 }
+  claim every case_type, usual in @usual_filings {
+    if usual is some(id) {
+      id < @filings.size and @filings[id].case_type == case_type and @filings[id].recused.is_empty()
+    }
+  }
+
+  claim every key, id in @todays_recusals {
+    id < @filings.size
+      and @filings[id].date == @filings[@filings.size - 1].date
+      and @filings[id].case_type == key.0
+      and @filings[id].recused == key.1
+  }
 
 pub fn PartialLog.new(rules: Rules) -> PartialLog {
   var log = PartialLog {
@@ -188,6 +200,14 @@ pub fn PartialLog.finish(take self) -> CaseLog {
 }
 
 pub fn PartialLog.add(edit self, row: Cells) {
+  // A row adds one case, which says what the row does, and changes no earlier case.
+  claim (old @filings).is_prefix_of(@filings)
+  claim if succeeds {
+    @cases.size == old @cases.size + 1
+      and (old @cases).is_prefix_of(@cases)
+      and @is_case_of(row, @cases[@cases.size - 1])
+  }
+
   if row.number.is_empty() { fail Problem.no_number }
   number = Key.of(row.number)
   if @numbers.find(number) is not none { fail Problem.repeated_case(row.number.utf8_lossy()) }
@@ -230,6 +250,12 @@ inline fn PartialLog.link(edit self, row: Cells) -> Link? {
 }
 
 inline fn PartialLog.filing_of(edit self, row: Cells, case_type: TypeId) -> Position {
+  proved require @todays_recusals.is_empty() or @filings.last()?.date == row.date
+  claim (old @filings).is_prefix_of(@filings)
+  claim if succeeds {
+    @is_filing_of(row, result) and @filings[result].case_type == case_type
+  }
+
   next = u32(@filings.size)
   if row.recused.is_empty() {
     if @usual_filings[case_type] is some(id) and @filings[id].date == row.date { return id }
@@ -238,10 +264,36 @@ inline fn PartialLog.filing_of(edit self, row: Cells, case_type: TypeId) -> Posi
     return next
   }
 
-  recused: List<JudgeId> = row.recused.words().map(code => @judge_id(code))
+  recused: List<JudgeId> = @judges_in(row.recused)
   id = @todays_recusals.get_or_insert((case_type, recused), next)
   if id == next { @filings.push(Filing { date: row.date, case_type, recused }) }
   id
+}
+
+fn PartialLog.judges_in(self, codes: [u8]) -> List<JudgeId> {
+  claim if succeeds { @are_judges_in(codes, result) }
+
+  codes.words().map(code => @judge_id(code))
+}
+
+spec fn PartialLog.is_case_of(self, row: Cells, case: Case) -> Bool {
+  @is_filing_of(row, case.filing)
+    and @type_ids.get(row.case_type) == @filings[case.filing].case_type
+    and (case.judge is none) == row.judge.is_empty()
+    and (case.judge is none or case.judge == @judge_ids.get(row.judge))
+    and (case.follows is none) == row.follows.is_empty()
+}
+
+// A filing that's shared with other cases still has this row's date and recusals.
+spec fn PartialLog.is_filing_of(self, row: Cells, id: Int) -> Bool {
+  filing = @filings.get(id) else return false
+  filing.date == row.date and @are_judges_in(row.recused, filing.recused)
+}
+
+spec fn PartialLog.are_judges_in(self, cell: [u8], judges: [JudgeId]) -> Bool {
+  codes = cell.word_list()
+  judges.size == codes.size
+    and every i, code in codes { @judge_ids.get(code) is some(judge) and judge == judges[i] }
 }
 
 inline fn PartialLog.judge_id(self, code: [u8]) -> Position {
