@@ -74,11 +74,6 @@ fn sample_of(subject: Subject, actual: Tally, replays: Counts) -> Sample {
   var counts = List.filled(replays.size + 1, u32(0))
   counts[0] = count_in(actual, subject)
   for id in 0..actual.evidence.size {
-    invariant counts[0] == evidence_of(actual, subject, actual.evidence.size)
-    invariant every replay in 0..replays.size {
-      counts[replay + 1] == evidence_of(replays.packed[replay], subject, id)
-    }
-
     if (subject.case_type else id) == id {
       replays.add_evidence(id, subject.judge, edit counts[1..])
     }
@@ -89,15 +84,6 @@ fn sample_of(subject: Subject, actual: Tally, replays: Counts) -> Sample {
 
 fn count_in(tally: Tally, subject: Subject) -> u32 {
   claim result == evidence_of(tally, subject, tally.evidence.size)
-
-  prove every types in 0..tally.evidence.size + 1 {
-    evidence_of(tally, subject, types)
-      == if subject.case_type is some(id) {
-        if id < types { tally.count(id, subject.judge) } else { 0 }
-      } else {
-        tally.evidence[..types].sum(counts => counts.get(subject.judge) else 0)
-      }
-  }
 
   if subject.case_type is some(id) { return tally.evidence[id][subject.judge] }
   u32(tally.evidence.sum(counts => counts[subject.judge]))

@@ -35,21 +35,13 @@ pub fn find(docket: Docket) -> List<Breach> {
   year: ProofOnly<List<Position?>> = proof_only(model.logged(docket))
   var balances = Balances.opening(docket, year), breaches = List<Breach>()
   for id in 0..docket.size() {
+    // The balances are those of the log's own year.
     invariant balances.are_after(docket, year, id)
     invariant every breach in breaches { breach.case < id and not is_allowed(docket, breach.case) }
-    invariant every i in 0..id {
-      is_allowed(docket, i) or breaches.any(breach => breach.case == i)
-    }
 
     balances.start_case(docket, id, year)
     if fault_in(docket, id, balances) is some(fault) { breaches.push(Breach { case: id, fault }) }
     balances.end_case(docket, id, docket.log.cases[id].judge, year)
-  }
-
-  prove every id, case in docket.log.cases {
-    if case.judge is some(judge) and is_allowed(docket, id) { may_take(docket, case, judge) }
-  } by {
-    unfold is_allowed(docket, id)
   }
 
   breaches
@@ -63,7 +55,6 @@ fn fault_in(docket: Docket, id: CaseId, balances: Balances) -> Fault? {
 
   proof unfold is_allowed(docket, id)
   (rules, entry) = (docket.rules, docket.entry(id))
-  proof model.panel_is_open(docket, id)
   judge = entry.case.judge else return if entry.eligible.is_empty() { none } else { :unassigned }
   if not entry.eligible.has(judge) {
     return :ineligible(obstacle(rules, entry.filing, judge) else panic("that judge is ineligible"))
@@ -74,12 +65,6 @@ fn fault_in(docket: Docket, id: CaseId, balances: Balances) -> Fault? {
   }
 
   lead = balances.lead(docket, id, judge)
-  proof unfold model.tickets_of(
-    docket,
-    id,
-    model.balances_at(docket, model.logged(docket), id),
-    judge,
-  )
   if tickets(rules.workload, rules.judges[judge].share, lead) == 0 {
     :too_far_ahead(lead)
   } else {
@@ -136,6 +121,4 @@ pub proof fn replays_are_allowed(docket: Docket, seed: u64, number: Int, id: Int
   (year, roll) = (model.logged(docket), dice.roll_of(seed, number, id))
   model.replayed_case(docket, seed, number, id)
   model.draw_finds_judge(docket, id, model.balances_at(docket, year, id), roll)
-  unfold model.assigned(docket, year, id, roll)
-  unfold is_allowed(docket, id)
 }

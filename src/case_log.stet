@@ -35,11 +35,7 @@ pub fn CaseLog.loads(self, rules: Rules) -> List<Int> {
   claim every filing, load in result { load == @load_of(rules, filing, @cases.size) }
 
   var loads = List.filled(@filings.size, 0)
-  for id, case in @cases {
-    invariant every filing, load in loads { load == @load_of(rules, filing, id) }
-
-    loads[case.filing] += Int(case.adds_workload(rules))
-  }
+  for case in @cases { loads[case.filing] += Int(case.adds_workload(rules)) }
 
   loads
 }

@@ -119,7 +119,6 @@ pub fn Counter.finish(edit self, edit counts: List<[u32; width]>) {
   }
 
   while @added % batch_size != 0 {
-    invariant @judges == old @judges and @room == old @room
     invariant every seat in 0..@judges.size {
       every k in 0..width { @count(seat, k) == (old self).count(seat, k) }
     }
@@ -147,12 +146,6 @@ pub fn Counter.finish(edit self, edit counts: List<[u32; width]>) {
       every k in 0..width { counts[old counts.size + seat][k] == full.count(seat, k) }
     }
 
-    prove every k in 0..width {
-      number(@octets[i / 8].digits, 0, k, i % 8) == full.count(i, k)
-    } by {
-      unfold full.count(i, k)
-    }
-
     counts.push(read_counts(@octets[i / 8].digits, i % 8))
   }
 }
@@ -167,7 +160,6 @@ fn Octet.flush(edit self, kept: Size) {
     every b in 0..8 { @total(batch_size, k, b) == (old self).total(kept, k, b) }
   } by {
     same_ones(@carries, old @carries, kept, k, b)
-    no_more_ones(@carries, kept, batch_size, k, b)
   }
 
   @add_carries()
@@ -206,8 +198,6 @@ simd fn Counter.add_waiting(edit self) {
     every k in 0..width {
       @count(seat, k) == @octets[seat / 8].total((position + 1) % batch_size, k, seat % 8)
     }
-  } by {
-    unfold @count(seat, k)
   }
 }
 
@@ -247,7 +237,6 @@ inline fn Octet.add_half(edit self, bit_of: [u8; 64], cases: [Judges], position:
   carry = add_batch(terms, first, edit @digits[..batch_bits])
   edit kept = @carries[position]
   for k in 0..64 { kept[first + k] = carry[k] }
-  proof other_lanes_are_kept(self, old self, first)
   prove every k in first..first + 64 {
     every b in 0..8 {
       @total(position + 1, k, b)
@@ -255,7 +244,6 @@ inline fn Octet.add_half(edit self, bit_of: [u8; 64], cases: [Judges], position:
     }
   } by {
     terms_are_wins(terms, bit_of, cases, batch_size, first, k - first, b)
-    same_ones(@carries, old @carries, position, k, b)
     same_number(@digits, old @digits, 2 * batch_bits, k, b)
   }
 }
@@ -289,7 +277,6 @@ inline fn Octet.carry_half(edit self, first: Size) {
   var carry = add_batch(terms, first, edit @digits[batch_bits..2 * batch_bits])
   spec (middle, first_carry) = (@digits, carry)
   for at in 2 * batch_bits..@digits.size {
-    invariant @digits.size == middle.size
     invariant every k in 0..64 {
       carry[k] == carry_into(middle, first_carry[k], at, first + k)
     }
@@ -316,7 +303,6 @@ inline fn Octet.carry_half(edit self, first: Size) {
     every b in 0..8 { @has_carried(old self, k, b) }
   } by {
     ones_are_moved(terms, @carries, batch_size, first, k - first, b)
-    same_number(middle, old @digits, 2 * batch_bits, k, b)
     carry_ripples(middle, @digits, first_carry[k - first], 2 * batch_bits, k, b)
     prove pow2(@digits.size) == 256 * pow2(@digits.size - 8)
   }
@@ -398,13 +384,6 @@ simd fn read_counts(digits: [Bits], b: Int) -> [u32; width] {
   for at, digit in reverse digits {
     invariant every k in 0..width {
       number(digits, at, k, b) >= 1 << 32 or counts[k] == number(digits, at, k, b)
-    }
-
-    prove every k in 0..width {
-      counts[k] >= 1 << 31
-        or (counts[k] <<% 1) | ((u32(digit[k]) >> b) & 1) == 2 * counts[k] + bit(digit[k], b)
-    } by {
-      digit_is_appended(counts[k], digit[k], b)
     }
 
     for k in 0..width { counts[k] = (counts[k] <<% 1) | ((u32(digit[k]) >> b) & 1) }

@@ -59,7 +59,6 @@ pub fn Batch.pack<lanes>(counts: [[u32; lanes]], replays: Size) -> Batch {
   cells.reserve(counts.size)
   for i, row in counts {
     invariant cells.size == i and have_room(cells, replays, size)
-    invariant every cell in 0..i { cells[cell].can_hold(counts[cell][..replays]) }
 
     lowest = row[..replays].min() else panic("a batch isn't empty")
     highest = row[..replays].max() else panic("a batch isn't empty")
@@ -71,8 +70,6 @@ pub fn Batch.pack<lanes>(counts: [[u32; lanes]], replays: Size) -> Batch {
   // Eight bytes are read or written at a time, so there are that many to spare.
   var bits = List.filled(size + 8, u8(0))
   for i, cell in cells {
-    invariant every done in 0..i { cells[done].is_written(bits, counts[done][..replays]) }
-
     spec before = bits
     cell.write(counts[i][..replays], edit bits)
     prove every done in 0..i { cells[done].is_written(bits, counts[done][..replays]) } by {
@@ -96,7 +93,6 @@ inline fn Cell.write(self, counts: [u32], edit bits: [u8]) {
     word |= u64(count - @lowest) << used
     bits.store_le64(at, word)
     proof store_appends(before, bits, at, pending, used, u64(count - @lowest), @width)
-    proof stays_written(self, before, bits, counts[..replay])
     used += @width
     (at, word, used) = (at + used / 8, word >> (used & ~7), used % 8)
   }
@@ -155,9 +151,6 @@ fn Batch.of(layout: Layout, tallies: [Tally], first: Size) -> Batch {
   some_tallies = tallies[first..].first_items(tallies_in_batch)
   var counts = List<[u32; tallies_in_batch]>()
   for id, group in layout.groups {
-    invariant counts.size == cells_before(layout, id)
-    invariant every done in 0..id { has_group(layout, counts, tallies, first, done) }
-
     for seat, judge in group.judges {
       invariant counts.size == group.first_cell + seat
       invariant every done in 0..id { has_group(layout, counts, tallies, first, done) }
@@ -222,7 +215,6 @@ fn Counts.tally_in(self, at: Size, replay: Size) -> Tally {
     set_aside: @group_in(at, replay, last),
   }
 
-  proof same_counts(tally, @packed[number], last, @layout.judge_count)
   tally
 }
 

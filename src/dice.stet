@@ -51,11 +51,7 @@ pub fn DiceRows.new<lanes>(seed: u64, first: Size) -> DiceRows<lanes> {
 
   zeros = [u32(0); lanes]
   var rows = DiceRows { a: zeros, b: zeros, c: zeros, d: zeros }
-  for k in 0..lanes {
-    invariant every lane in 0..k { rows.at(lane) == dice_after(seed, first + lane, 0) }
-
-    rows.put(k, Dice.for_replay(seed, first + k))
-  }
+  for k in 0..lanes { rows.put(k, Dice.for_replay(seed, first + k)) }
 
   rows
 }
@@ -82,10 +78,6 @@ pub inline fn DiceRows.roll(edit self) -> [u32; lanes] {
 
   var rolls = [u32(0); lanes]
   for k in 0..lanes {
-    invariant every lane in 0..k { (rolls[lane], @at(lane)) == rolled((old self).at(lane)) }
-    invariant every lane in k..lanes { @at(lane) == (old self).at(lane) }
-
-    proof unfold rolled(@at(k))
     var dice = @at(k)
     rolls[k] = dice.roll()
     @put(k, dice)

@@ -40,21 +40,12 @@ fn check_form(rules: Rules, log: CaseLog) -> Bool {
 
   filings = log.filings
   for id, filing in filings {
-    invariant every j in 0..id {
-      every i in 0..j { filings[i].date.day_number() <= filings[j].date.day_number() }
-    }
-
     if filing.case_type >= rules.case_types.size { return false }
     if id > 0 and filing.date < filings[id - 1].date { return false }
   }
 
   cases = log.cases
   for id, case in cases {
-    invariant every i in 0..id { is_valid_case(rules, log, i) }
-    invariant every j in 0..id {
-      every i in 0..j { day_in(log, i) <= day_in(log, j) }
-    }
-
     if case.filing >= filings.size { return false }
     if case.judge is some(judge) and judge >= rules.judges.size { return false }
     if case.follows is some(:in_log(earlier)) and earlier >= id { return false }

@@ -65,7 +65,6 @@ fn join<width>(script: Script, take batches: List<Batch>, seed: u64, replays: Si
   claim result.packed == replayed_tallies(script.docket, seed, replays)
 
   expected: ProofOnly<List<Tally>> = proof_only(replayed_tallies(script.docket, seed, replays))
-  proof Years { docket: script.docket, seed, first: 0 }.start(script)
   proof counts.replays_are_possible(script.docket, seed, replays)
   proof counts.equal_batches_are_packed(
     script.docket.rules, script.layout, batches, expected, width,
@@ -81,12 +80,12 @@ fn pack<width>(
   replays: Size,
 ) -> Batch {
   proved require script.is_faithful()
-  proved require Years { docket: script.docket, seed: seed, first }.are_counted(script, cells)
+  proved require Years { docket: script.docket, seed, first }.are_counted(script, cells)
   claim result.replays == min(width, replays - first)
   claim result.has_tallies(script.layout, replayed_tallies(script.docket, seed, replays), first)
 
   check_totals(script, cells)
-  proof Years { docket: script.docket, seed: seed, first }.cells_are_tallies(script, cells, replays)
+  proof Years { docket: script.docket, seed, first }.cells_are_tallies(script, cells, replays)
   Batch.pack(cells, min(width, replays - first))
 }
 

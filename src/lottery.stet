@@ -96,7 +96,7 @@ pub fn Balances.end_case(
   (rules, entry) = (docket.rules, docket.entry(id))
   pool = rules.case_types[entry.filing.case_type].pool
   amount = charge(entry.weight(rules), rules.judges[chosen].share)
-  prove amount == charge_of(docket, id, chosen) by { unfold charge_of(docket, id, chosen) }
+  prove amount == charge_of(docket, id, chosen)
   @by_pool[pool][chosen] += amount
 }
 
@@ -151,21 +151,13 @@ pub fn Balances.draw(self, docket: Docket, id: CaseId, roll: u32) -> JudgeId? {
 
   (rules, eligible, row) = (docket.rules, docket.entry(id).eligible, @row(docket, id))
   proof model.panel_is_open(docket, id)
-  proof model.draw_finds_judge(docket, id, row, roll)
   if eligible.is_empty() { return none }
   lowest = lowest_in(row, docket, id)
   held = eligible.map(judge => {
     tickets(rules.workload, rules.judges[judge].share, row[judge] - lowest)
   })
 
-  prove every seat in 0..held.size {
-    held[seat] == model.tickets_of(docket, id, row, eligible[seat])
-  } by {
-    unfold model.tickets_of(docket, id, row, eligible[seat])
-  }
-
   proof model.tickets_by_seat(docket, id, row, held, held.size)
-  proof model.has_tickets(docket, id, row, eligible[0])
   seat = winner(held, roll)
   proof model.tickets_by_seat(docket, id, row, held, seat)
   proof model.holder_is_drawn(docket, id, row, roll, eligible[seat])
@@ -182,10 +174,7 @@ fn winner(held: [Int], roll: u32) -> Size {
   claim held[..result].sum() <= winning < held[..result].sum() + held[result]
 
   var ticket = Int(i128(held.sum()) * i128(roll) / (1 << 32)), seat: Size = 0
-  prove ticket == winning by { unfold model.ticket_at(held.sum(), roll) }
   while ticket >= held[seat] {
-    invariant seat <= held.size and 0 <= ticket == winning - held[..seat].sum()
-
     ticket -= held[seat]
     seat += 1
   }

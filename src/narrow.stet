@@ -69,10 +69,6 @@ fn sections_of(script: Script, pool: Size) -> List<JudgeSet> {
 
   var sections = List<JudgeSet>(), seen: JudgeSet = 0
   for case_type, group in script.layout.groups[..script.layout.groups.size - 1] {
-    invariant are_apart(sections)
-      and every judge in 0..64 { has_bit(seen, judge) == is_in_any(sections, judge) }
-    invariant has_the_hearers(script, pool, sections, case_type)
-
     if script.kinds[case_type].pool != pool { continue }
     hearers = judge_set.of(group.judges)
     sections = split(sections, seen, hearers)
@@ -102,7 +98,6 @@ pub fn replay(script: Script, plan: Plan, seed: u64, first: Size) -> List<[u32; 
   claim Years { docket: script.docket, seed, first }.are_counted(script, result)
 
   years: ProofOnly<Years> = proof_only(Years { docket: script.docket, seed, first })
-  proof years.start(script)
   var lanes = Lanes.new(script, plan, seed, first, years)
   for at, day in script.days {
     spec start = start_of(script.days, at)
@@ -143,7 +138,6 @@ fn start_day(edit pools: [Pool], script: Script, at: Size, plan: Plan, years: Pr
 
   present = judge_set.of(day.present)
   for id in 0..pools.size {
-    invariant has_pools(pools, plan, years, paid_by(years.docket, day.first_step), day.first_step)
     invariant every done in 0..id { has_present(pools[done], present) }
 
     pools[id].set_present(present)
@@ -176,7 +170,6 @@ fn cells_of(
     invariant rest.size == old counters.size
       and every i in id..rest.size { identical(rest[i], (old counters)[i]) }
     invariant cells.size == cells_before(script.layout, id)
-    invariant every done in 0..id { years.group_is_counted(script, cells, done) }
 
     rest[id].finish(edit cells)
   }
@@ -199,11 +192,6 @@ fn Lanes.new(script: Script, plan: Plan, seed: u64, first: Size, years: ProofOnl
   claim result.are_at(script, plan, years, 0, 0)
 
   proof years.start(script)
-  prove every group in 0..script.layout.groups.size {
-    every judge in 0..script.shares.size {
-      every k in 0..width { years.count(k, 0, group, judge) == 0 }
-    }
-  }
 
   groups = script.layout.groups
   var slots = List.filled(script.slot_count, [u8(0); width])
@@ -261,8 +249,6 @@ simd fn Lanes.replay_steps(
   var next = Step.at(script, plan, first)
   for number in first..end {
     invariant @are_at(script, plan, years, paid_by(years.docket, first), number)
-    invariant are_present(@pools, years, first, end)
-    invariant number == end or next.is_at(script, plan, number)
 
     @roller.roll_ahead(number)
     step = next
@@ -277,8 +263,10 @@ simd fn Lanes.replay_steps(
       proof slot_is_read(before.slots, slot, bound, step.eligible, script, years, number)
     }
 
+    // The draw is skipped only if every lane has to follow.
     prove are_bound(bound, years, number)
       and (needs_draw or every k in 0..width { bound[k] != nobody })
+
     var chosen = [nobody; width]
     if step.eligible != 0 {
       kind = plan.kinds[step.kind]
@@ -315,7 +303,6 @@ simd fn Lanes.replay_steps(
       @counters[step.group].add(chosen)
     }
 
-    prove are_assigned(chosen, years, number)
     proof case_is_charged(before.pools, @pools, script, plan, years, number)
     proof case_is_counted(before.counters, @counters, chosen, script, years, number)
     if step.role.is_followed {

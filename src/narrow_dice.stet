@@ -54,11 +54,7 @@ pub fn Roller.new(seed: u64, first: Size) -> Roller {
     next: proof_only(-parts),
   }
 
-  for step in parts..2 * parts {
-    invariant roller.next == step - 2 * parts and roller.seed == seed and roller.first == first
-
-    roller.roll_ahead(step)
-  }
+  for step in parts..2 * parts { roller.roll_ahead(step) }
 
   roller
 }
@@ -90,9 +86,7 @@ pub inline fn Roller.roll_ahead(edit self, step: Size) {
     }
 
     whole = dice.roll()
-    prove every k in 0..part_width { whole[k] == roll_of(@seed, replays + k, done + i) } by {
-      unfold roll_of(@seed, replays + k, done + i)
-    }
+    prove every k in 0..part_width { whole[k] == roll_of(@seed, replays + k, done + i) }
 
     @rolls[next_round + i].put(first, whole)
   }

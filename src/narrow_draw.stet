@@ -36,10 +36,6 @@ pub fn Deck.of(shares: [u32], plateau: u32) -> Deck? {
   for at, share in shares {
     invariant every i in 0..at { divides(factor, shares[i]) }
 
-    prove every i in 0..at + 1 { divides(factor.gcd(share), shares[i]) } by {
-      gcd_divides(factor, share, shares[i])
-    }
-
     factor = factor.gcd(share)
   }
 
@@ -111,12 +107,7 @@ inline fn Deck.draw_from_two(
   prove rest == 0
 
   spec middle = start_of(second_hand)
-  prove every k in 0..width {
-    first_total[k] == draw.before(k, middle)
-      and first_total[k] + second_total[k] == draw.before(k, 64)
-  }
 
-  prove draw.has_ends(ends, 0, middle) and draw.has_ends(ends, middle, 64)
   var in_first = [u16(0); width], in_second = [u16(0); width]
   for k in 0..width {
     invariant every lane in 0..k {
@@ -168,10 +159,7 @@ inline fn ticket_in_two(first: u16, second: u16, roll_high: u16, roll_low: u16) 
   ticket = if sum < fraction { units +% 1 } else { units }
   extra = if has_carry { roll_high } else { 0 }
   prove units < u16.max_value()
-  proof unfold scaled(Int(first) + second, whole(roll_high, roll_low))
-  prove scaled(Int(first) + second, whole(roll_high, roll_low)) == ticket + extra by {
-    cases has_carry
-  }
+  prove scaled(Int(first) + second, whole(roll_high, roll_low)) == ticket + extra
 
   (ticket.saturating_add(extra), ticket +% extra -% first)
 }
@@ -202,22 +190,13 @@ inline fn Deck.draw_from_many(
     proof lowest_bit(rest)
     leads |= rest & (0 -% rest)
     total = @deal(edit rest, offsets, ceiling, edit ends, draw)
-    prove every k in 0..width { draw.before(k, start_of(rest)) < 1 << 22 } by {
-      draw.has_few_tickets(k, start_of(rest))
-    }
 
     add(edit high, edit low, total)
-    proof draw.one_more_hand(old_ends, ends, old_leads, leads, starts, start, start_of(rest))
     spec starts = with_hand(starts, start)
   }
 
   // The total becomes the winning ticket less the total.
   for k in 0..width {
-    invariant every lane in 0..width {
-      whole(high[lane], low[lane])
-        == if lane < k { draw.left(lane, 64) } else { draw.before(lane, 64) }
-    }
-
     (high[k], low[k]) = ticket_less_total(high[k], low[k], roll.high[k], roll.low[k])
   }
 
@@ -226,16 +205,12 @@ inline fn Deck.draw_from_many(
   spec all_leads = leads
   spec var end = 64
   while rest != 0 {
-    invariant 0 <= end <= 64 and (end == 64 or has_bit(all_leads, end))
     invariant is_before(rest, contenders, end) and is_before(leads, all_leads, end)
     invariant every k in 0..width { whole(high[k], low[k]) == draw.left(k, end) }
     invariant every k in 0..width { draw.holders[k] < end or winners[k] == draw.holders[k] }
 
     start = pop_last(edit leads)
     hand = rest & (u64.max_value() <<% start)
-    prove every judge in 0..64 {
-      has_bit(hand, judge) == (has_bit(rest, judge) and judge >= start)
-    }
 
     rest ^= hand
     last = judge_set.last(hand)
@@ -268,10 +243,7 @@ inline fn ticket_less_total(high: u16, low: u16, roll_high: u16, roll_low: u16) 
   (fraction, units) = times_roll(low, roll_high, roll_low)
   (upper_fraction, upper_units) = (high *% roll_low, high_product(high, roll_low))
   small = if fraction +% upper_fraction < fraction { upper_units +% 1 } else { upper_units }
-  prove whole(upper_units, upper_fraction) == high * roll_low and upper_units < u16.max_value()
   product = high *% roll_high
-  prove whole(high_product(high, roll_high), product) == high * roll_high
-  proof unfold scaled(whole(high, low), whole(roll_high, roll_low))
   prove scaled(whole(high, low), whole(roll_high, roll_low)) == high * roll_high + units + small
   partial = product +% units
   ticket = partial +% small
@@ -318,6 +290,7 @@ inline fn Deck.deal(
         <= (@hand_size - count) * @most
     }
 
+    // Each end is counted from the start of the hand, and the earlier hands' are left alone.
     invariant draw.has_ends(ends, start_of(old rest), start_of(rest))
     invariant every judge in 0..start_of(old rest) { ends[judge] == (old ends)[judge] }
 
@@ -325,11 +298,11 @@ inline fn Deck.deal(
     share = @shares[judge]
     offset = offsets[judge]
     proof draw.next_contender(judge, start_of(rest))
+
+    // The size of a hand keeps the total from wrapping.
     prove (@hand_size - count + 1) * @most <= u16.max_value()
     prove every k in 0..width {
       min(ceiling[k].saturating_sub(offset[k]), plateau) *% share == draw.held(k, judge)
-    } by {
-      draw.product_fits(k, judge)
     }
 
     for k in 0..width {

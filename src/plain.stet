@@ -42,7 +42,6 @@ pub fn replay(docket: Docket, seed: u64, number: Size) -> List<Position?> {
   var dice = Dice.for_replay(seed, number), balances = Balances.opening(docket, year)
   var judges = List<Position?>()
   for id in 0..docket.size() {
-    invariant judges == year[..id] and balances.are_after(docket, year, id)
     invariant dice == dice_after(seed, number, id)
 
     balances.start_case(docket, id, year)
@@ -54,7 +53,6 @@ pub fn replay(docket: Docket, seed: u64, number: Size) -> List<Position?> {
     judges.push(judge)
   }
 
-  prove judges == year
   prove every id, case in docket.log.cases {
     follows_if_it_can(docket, judges, id)
       and if judges[id] is some(judge) {
@@ -81,8 +79,6 @@ fn assign(
   proved require balances.are_ready(docket, year, id), id <= year.size and judges == year[..id]
   claim (result else -1) == model.assigned(docket, year, id, roll)
 
-  proof model.panel_is_open(docket, id)
-  proof unfold model.assigned(docket, year, id, roll)
   bound = docket.entry(id).bound_judge(earlier => judges[earlier])
   (bound else balances.draw(docket, id, roll)).map(judge => u32(judge))
 }
@@ -100,9 +96,6 @@ proof fn keeps_the_rules(docket: Docket, seed: u64, number: Int, id: Int) {
   }
 
   model.case_goes_to_eligible_judge(docket, seed, number, id)
-  prove every judge in 0..docket.rules.judges.size {
-    may_take(docket, case, judge) == model.is_open_to(docket, id, judge)
-  }
 }
 
 spec fn follows_if_it_can(docket: Docket, judges: [Position?], id: Int) -> Bool {

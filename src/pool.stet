@@ -161,11 +161,9 @@ pub inline fn Pool.ceiling(self, contenders: JudgeSet, least: ProofOnly<List<Int
   claim every k in 0..width { result[k] == offset_of(@offsets, least[k], k) + @cutoff }
 
   var lowest = [u16.max_value(); width], rest = contenders
-  proof none_are_lowest(lowest, contenders & ~rest, @offsets)
   if @bench_of[first(contenders)] == contenders {
     low = @bench_lows[first(contenders)]
     for k in 0..width { lowest[k] = low[k] }
-    prove lowest == low
     rest = 0
   }
 
@@ -187,12 +185,7 @@ pub inline fn Pool.ceiling(self, contenders: JudgeSet, least: ProofOnly<List<Int
       proof lows_join(before, done, @bench_lows[judge], bench, lowest, contenders & ~rest, @offsets)
     } else {
       lower(edit lowest, @offsets[pop_first(edit rest)])
-      proof one_more_low(before, done, judge, lowest, contenders & ~rest, @offsets)
     }
-  }
-
-  prove every k in 0..width { lowest[k] == offset_of(@offsets, least[k], k) } by {
-    unfold are_lowest(lowest, contenders & ~rest, @offsets)
   }
 
   cutoff = @cutoff
@@ -240,7 +233,6 @@ pub inline fn Pool.charge(
     rest &= ~bench
     spec before = self
     @charge_bench(bench, winners, charges)
-    proof lows_go_stale(@present, bench, @bench_of, before.bench_lows, before.offsets, @offsets)
     proof low_is_renewed(
       @present, bench, member, @bench_of, @later_tiers, before.bench_lows, @bench_lows, @offsets,
     )
@@ -266,7 +258,6 @@ inline fn Pool.charge_bench(edit self, bench: JudgeSet, winners: Row, charges: [
   while rest != 0 {
     invariant is_within(rest, bench) and are_lowest(lowest, bench & ~rest, @offsets)
     invariant are_charged(old @offsets, @offsets, bench & ~rest, winners, charges)
-    invariant keep_others(old @offsets, @offsets, bench)
 
     spec (before, done, old_offsets) = (lowest, bench & ~rest, @offsets)
     judge = pop_first(edit rest)
@@ -285,18 +276,6 @@ inline fn Pool.charge_bench(edit self, bench: JudgeSet, winners: Row, charges: [
         == if winners[k] == judge { (offset + charge) % 65_536 } else { offset }
     }
 
-    prove every other in 0..64 {
-      every k in 0..width {
-        other == judge or offset_of(@offsets, other, k) == offset_of(old_offsets, other, k)
-      }
-    }
-
-    prove every other in 0..64 {
-      has_bit(bench & ~rest, other) == (has_bit(done, other) or other == judge)
-    }
-
-    prove not has_bit(done, judge)
-    proof lows_stay(before, done, old_offsets, @offsets)
     proof one_more_low(before, done, judge, lowest, bench & ~rest, @offsets)
   }
 
@@ -394,7 +373,6 @@ fn Pool.form_tiers(edit self) {
   @places = proof_only(range_list(0, 64).map(_ => Place { tier: 0, base: 0, limit: 0 }))
   var start = 0, later = @present
   while start < extents.size {
-    invariant 0 <= start <= extents.size and @room >= @min_room
     invariant @has_balances_of(old self) and are_from(extents, start, later)
     invariant @has_tiers_for(@present & ~later, @room)
     invariant are_ahead(
@@ -467,17 +445,6 @@ inline fn Pool.next_tier(self, extents: [Extent], edit start: Int) -> (JudgeSet,
 
   var judges: JudgeSet = 0, high = extents[start].low
   while extents.get(start) is some(next) and next.low <= high + @cutoff + 3 * @min_room {
-    invariant old start <= start <= extents.size and high >= extents[old start].low
-    invariant every i in old start..start {
-      has_bit(judges, extents[i].judge) and extents[i].high <= high
-    }
-
-    invariant every judge in 0..64 {
-      if has_bit(judges, judge) {
-        any i in old start..start { extents[i].judge == judge }
-      }
-    }
-
     judges |= u64(1) << next.judge
     high = max(high, next.high)
     start += 1
@@ -547,13 +514,6 @@ fn Pool.seat(edit self, tier: JudgeSet, later: JudgeSet) {
   }
 
   for i in 0..@sections.size {
-    invariant keep_others(old @bench_lows, @bench_lows, tier)
-    invariant every judge in 0..64 {
-      has_bit(tier, judge)
-        or (@later_tiers[judge] == (old @later_tiers)[judge]
-          and @bench_of[judge] == (old @bench_of)[judge])
-    }
-
     invariant every done in 0..i {
       every judge in 0..64 {
         if has_bit(@sections[done], judge) and has_bit(tier, judge) {
@@ -620,8 +580,6 @@ simd fn Pool.extent_of(self, judge: Member) -> Extent {
   bases = @bases[judge]
   offsets = @offsets[judge]
   for k in 0..width {
-    invariant every lane in 0..k { low <= @balance(judge, lane) <= high }
-
     low = min(low, balance(bases[k], offsets[k]))
     high = max(high, balance(bases[k], offsets[k]))
   }
@@ -666,7 +624,6 @@ simd fn Pool.measure_from_lowest(edit self, eligible: JudgeSet, least: ProofOnly
   var rest = eligible
   while rest != 0 {
     invariant is_within(rest, eligible) and @has_balances_of(old self)
-    invariant keep_others(old @offsets, @offsets, eligible)
     invariant every judge in 0..64 {
       every k in 0..width {
         if has_bit(eligible, judge) and not has_bit(rest, judge) {
@@ -681,9 +638,6 @@ simd fn Pool.measure_from_lowest(edit self, eligible: JudgeSet, least: ProofOnly
   proof lows_go_stale(@present, eligible, @bench_of, @bench_lows, old @offsets, @offsets)
   rest = eligible
   while rest != 0 {
-    invariant is_within(rest, eligible)
-      and have_lows(@present, rest, @bench_of, @bench_lows, @offsets)
-
     member = first(rest)
     bench = @bench_of[member]
     spec old_lows = @bench_lows
@@ -714,7 +668,6 @@ inline fn Pool.lowest_balances(
     judge = pop_first(edit rest)
     bases = @bases[judge]
     offsets = @offsets[judge]
-    prove every k in 0..width { balance(bases[k], offsets[k]) == @balance(judge, k) }
     for k in 0..width { lowest[k] = min(lowest[k], balance(bases[k], offsets[k])) }
   }
 

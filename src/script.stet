@@ -84,7 +84,6 @@ pub fn Script.of(docket: Docket) -> Script? {
 
   script.add_roles(docket)
   script.add_slots(docket)
-  proof unfold script.is_faithful()
   script
 }
 
@@ -105,7 +104,6 @@ fn Script.add_roles(edit self, docket: Docket) {
   @roles.reserve(docket.size())
   for id in 0..docket.size() {
     invariant @roles.size == id and every i in 0..id { is_role_of(docket, i, @roles[i]) }
-    invariant are_sizes_of(docket, @group_sizes, id)
 
     proof evidence_has_its_type(docket, id)
     entry = docket.entry(id)

@@ -82,7 +82,6 @@ fn Findings.of(start: Size, end: Size, runs: Size, sample_at: pure fn(Size) -> S
   var findings = Findings.new(runs)
   for i in start..end {
     invariant findings.oddest.size == runs and findings.samples.size == i - start
-    invariant every done in start..i { findings.samples[done - start] == sample_at(done) }
 
     findings.add(sample_at(i))
   }
@@ -97,7 +96,6 @@ fn Findings.adjusted(self) -> List<Comparison> {
   runs = @oddest.size
   var oddest = copy @oddest
   oddest.sort_by_int(highest => highest)
-  prove @oddest == oddest_by_run(@samples, runs)
   @scored.map(((actual_score, comparison)) => {
     Comparison { ..comparison, adjusted: Chance { as_odd: count_from(oddest, actual_score), runs } }
   })
@@ -108,7 +106,6 @@ fn count_from(sorted: [Int], least: Int) -> Int {
   claim result == sorted.count(other => other >= least)
 
   below = sorted.partition_point(other => other < least)
-  prove sorted == sorted[..below] + sorted[below..]
   sorted.size - below
 }
 
@@ -329,7 +326,6 @@ pub proof fn few_runs_would_be_accused(samples: [Sample], runs: Int, most: Int) 
   }
 
   few_are_highest(oddest, most)
-  accused_are_no_more(samples, runs, most, runs)
 }
 
 // That's the test that the audit makes.

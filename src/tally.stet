@@ -39,7 +39,6 @@ pub fn Tally.of(
     }
   }
 
-  proof is_the_tally(docket, year, Tally { evidence, set_aside })
   Tally { evidence, set_aside }
 }
 
@@ -146,7 +145,6 @@ pub proof fn related_cases_are_no_evidence(
 
   if end > 0 {
     related_cases_are_no_evidence(docket, a, b, end - 1, case_type, judge)
-    unfold group_of(docket, end - 1)
   }
 }
 
@@ -158,8 +156,6 @@ pub proof fn evidence_has_its_type(docket: Docket, id: Int) {
     } else {
       docket.rules.case_types.size
     }
-
-  unfold group_of(docket, id)
 }
 
 pub proof fn same_counts(a: Tally, b: Tally, types: Int, judges: Int) {
@@ -169,26 +165,4 @@ pub proof fn same_counts(a: Tally, b: Tally, types: Int, judges: Int) {
   }
 
   claim a == b
-
-  prove every group in 0..types { a.evidence[group] == b.evidence[group] } by {
-    prove every judge in 0..judges { a.evidence[group][judge] == b.count(group, judge) }
-  }
-
-  prove every judge in 0..judges { a.set_aside[judge] == b.count(types, judge) }
-  prove a.set_aside == b.set_aside
-}
-
-proof fn is_the_tally(docket: Docket, year: [Position?], tally: Tally) {
-  spec (types, judges) = (docket.rules.case_types.size, docket.rules.judges.size)
-
-  require tally.has_shape(types, judges)
-  require every group in 0..types + 1 {
-    every judge in 0..judges {
-      tally.count(group, judge) == count_of(docket, year, docket.log.cases.size, group, judge)
-    }
-  }
-
-  claim tally == tally_of(docket, year)
-
-  same_counts(tally, tally_of(docket, year), types, judges)
 }

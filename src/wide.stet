@@ -37,7 +37,6 @@ pub fn replay(script: Script, seed: u64, first: Size) -> List<Row> {
 
     for seat, judge in group.judges {
       invariant cells.size == group.first_cell + seat
-      invariant every done in 0..id { years.group_is_counted(script, cells, done) }
       invariant every i in 0..seat { cells[group.first_cell + i] == counts[id][group.judges[i]] }
 
       cells.push(counts[id][judge])
@@ -117,7 +116,6 @@ simd fn replay_year(
 
       prove are_bound(chosen, years, step)
       prove are_charged(old_balances, balances, seats.charges, chosen)
-      prove are_counted(old_own_counts, own_counts, chosen)
       if role.origin is not :related or has_nobody(chosen) {
         totals = deal_tickets(
           script,
@@ -143,7 +141,6 @@ simd fn replay_year(
 
       prove are_assigned(chosen, years, step)
       prove are_charged(old_balances, balances, seats.charges, chosen)
-      prove are_counted(old_own_counts, own_counts, chosen)
       proof case_is_charged(old_pools, pools, chosen, script, years, step)
       proof case_is_counted(old_counts, counts, chosen, years, step)
       if role.is_followed {
@@ -191,14 +188,7 @@ inline fn follow(
   claim are_charged(old balances, balances, seats.charges, chosen)
   claim are_counted(old counts, counts, chosen)
 
-  for i, judge in seats.judges {
-    invariant every k in 0..width {
-      chosen[k] == if seats.judges[..i].has(earlier[k]) { earlier[k] } else { nobody }
-    }
-
-    invariant are_charged(old balances, balances, seats.charges, chosen)
-    invariant are_counted(old counts, counts, chosen)
-
+  for judge in seats.judges {
     (id, charge) = (u32.wrap(judge), seats.charges[judge])
     var balance = balances[judge], count = counts[judge]
     for k in 0..width {
@@ -270,22 +260,13 @@ inline fn deal_tickets(
       totals[k] == dealt(tickets, k, i) <= most_dealt(script, judges, i)
     }
 
-    invariant every seat in 0..i {
-      every k in 0..width {
-        tickets[seat][k] == held_at(script, ceiling[k], balances[judges[seat]][k], judges[seat])
-      }
-    }
-
     proof few_are_dealt(script, years, step, i + 1)
     prove most_dealt(script, judges, i) + most_held(script, judge) < 1 << 31
-    spec (old_tickets, old_totals) = (tickets, totals)
     share = script.shares[judge]
     balance = balances[judge]
     prove every k in 0..width {
       min(ceiling[k] -% min(balance[k], ceiling[k]), plateau) *% share
         == held_at(script, ceiling[k], balance[k], judge)
-    } by {
-      product_fits(script, ceiling[k], balance[k], judge)
     }
 
     edit held = tickets[i]
@@ -297,10 +278,6 @@ inline fn deal_tickets(
 
     prove every k in 0..width {
       tickets[i][k] == held_at(script, ceiling[k], balance[k], judge) <= most_held(script, judge)
-    }
-
-    prove every k in 0..width { dealt(tickets, k, i) == dealt(old_tickets, k, i) } by {
-      same_dealt(tickets, old_tickets, k, i)
     }
   }
 

@@ -170,8 +170,6 @@ proof fn one_more_waits(before: Counter, after: Counter, judges: Judges) {
         and (at == batch_size - 1 or after.count(seat, k) == sum)
     }
   } by {
-    unfold before.count(seat, k)
-    unfold after.count(seat, k)
     same_wins(after.octets[seat / 8].bit_of, after.waiting, before.waiting, at, k, seat % 8)
   }
 }
@@ -205,14 +203,6 @@ proof fn zeros_are_zero(digits: [[u8]], at: Int, k: Int, b: Int) {
   claim number(digits, at, k, b) == 0 and bit(0, b) == 0
 
   if at < digits.size { zeros_are_zero(digits, at + 1, k, b) }
-}
-
-proof fn no_more_ones(rows: [[u8]], start: Int, end: Int, k: Int, b: Int) {
-  require start <= end, every at in start..end { byte_at(rows, at, k) == 0 }
-  decreases end - start
-  claim ones(rows, end, k, b) == ones(rows, start, k, b)
-
-  if start < end { no_more_ones(rows, start, end - 1, k, b) }
 }
 
 proof fn ones_are_moved(terms: [[u8]], rows: [[u8]], end: Int, first: Int, k: Int, b: Int) {
@@ -270,7 +260,6 @@ proof fn pairs_add_up(terms: [[u8]], carries: [[u8]], digit: u8, pairs: Int, k: 
     pairs_add_up(terms, carries, digit, pairs - 1, k, b)
     (x, y) = (byte_at(terms, 2 * pairs - 2, k), byte_at(terms, 2 * pairs - 1, k))
     adds_three(x, y, running_sum(terms, digit, pairs - 1, k), b)
-    unfold ones(terms, 2 * pairs, k, b) 2
   }
 }
 
@@ -295,9 +284,4 @@ proof fn carry_ripples(before: [[u8]], after: [[u8]], carry: u8, at: Int, k: Int
     carry_ripples(before, after, carry, at + 1, k, b)
     adds_two(byte_at(before, at, k), carry_into(before, carry, at, k), b)
   }
-}
-
-proof fn digit_is_appended(count: u32, digit: u8, b: Int) {
-  require 0 <= b < 8
-  claim count >= 1 << 31 or (count <<% 1) | ((u32(digit) >> b) & 1) == 2 * count + bit(digit, b)
 }

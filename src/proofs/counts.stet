@@ -97,14 +97,6 @@ proof fn stays_written(cell: Cell, before: [u8], after: [u8], counts: [u32]) {
   require cell.is_written(before, counts)
   require have_same_bits(after, before, 8 * cell.start + counts.size * cell.width)
   claim cell.is_written(after, counts)
-
-  prove every replay in 0..counts.size {
-    cell.value(after, replay) == cell.value(before, replay)
-  } by {
-    bit = 8 * cell.start + replay * cell.width
-    prove (replay + 1) * cell.width <= counts.size * cell.width
-    low_bits.same_bits_give_same_number(after, bit, before, bit, cell.width)
-  }
 }
 
 proof fn store_appends(
@@ -131,10 +123,6 @@ proof fn store_appends(
   low_bits.load_matches(after, at)
   word_has_both(pending, used, value, width)
   low_bits.field_is_number(word, after, 8 * at, used, width)
-  low_bits.right_shift_matches(word, after, 8 * at, 64, end & ~7)
-  prove every bit in 8 * at..8 * at + used { bit_at(after, bit) == bit_at(before, bit) } by {
-    prove has_bit(word, bit - 8 * at) == has_bit(pending, bit - 8 * at)
-  }
 }
 
 proof fn word_has_both(pending: u64, used: Int, value: u64, width: Int) {
@@ -208,7 +196,6 @@ pub proof fn equal_batches_are_packed(
   claim are_packed(layout, batches, tallies)
 
   prove every at in 0..batches.size + 1 { first_of(batches, at) == min(at * width, tallies.size) }
-  prove every at in 0..batches.size { first_of(batches, at) == at * width }
 }
 
 // A replay only gives a judge the types that they hear.
@@ -248,7 +235,5 @@ proof fn only_heard_types(
   if end > 0 {
     only_heard_types(docket, seed, number, end - 1, group, judge)
     model.case_goes_to_eligible_judge(docket, seed, number, end - 1)
-    unfold group_of(docket, end - 1)
-    unfold model.is_open_to(docket, end - 1, judge)
   }
 }

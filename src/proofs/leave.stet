@@ -88,22 +88,7 @@ proof fn shares_by_seat(rules: Rules, filing: Filing, ids: [JudgeId], seat: Int)
   spec end = if seat < ids.size { ids[seat] } else { rules.judges.size }
   claim ids[..seat].sum(id => rules.judges[id].share) == eligible_shares(rules, filing, end)
 
-  start = if seat > 0 { ids[seat - 1] + 1 } else { 0 }
-  prove every id in start..end { not ids.has(id) }
-  prove every id in start..end + 1 {
-    eligible_shares(rules, filing, id) == eligible_shares(rules, filing, start)
-  }
-
   if seat > 0 { shares_by_seat(rules, filing, ids, seat - 1) }
-}
-
-proof fn same_day_is_paid(rules: Rules, log: CaseLog, credits: [Credit], id: Int) {
-  require 0 < id < log.filings.size, log.filings[id].date == log.filings[id - 1].date
-  require are_what_is_earned(rules, log, credits, id)
-  claim are_what_is_earned(rules, log, credits, id + 1)
-
-  unfold are_what_is_earned(rules, log, credits, id)
-  unfold are_what_is_earned(rules, log, credits, id + 1)
 }
 
 proof fn new_day_is_paid(rules: Rules, log: CaseLog, credits: [Credit], due: [Credit], id: Int) {
@@ -127,14 +112,9 @@ proof fn new_day_is_paid(rules: Rules, log: CaseLog, credits: [Credit], due: [Cr
   claim are_what_is_earned(rules, log, credits + due, id + 1)
 
   unfold are_what_is_earned(rules, log, credits, id)
-  prove id == 0 or log.filings[id - 1].date.day_number() < date.day_number()
   prove every judge in 0..rules.judges.size {
     every pool in 0..rules.pools.size {
       total_by(credits, date.day_number(), pool, judge) == paid(rules, log, id, pool, judge)
-    }
-  } by {
-    if id > 0 {
-      same_total(credits, log.filings[id - 1].date.day_number(), date.day_number(), pool, judge)
     }
   }
 
@@ -148,13 +128,6 @@ proof fn new_day_is_paid(rules: Rules, log: CaseLog, credits: [Credit], due: [Cr
   } by {
     totals_join(credits, due, log.filings[i].date.day_number(), pool, judge)
   }
-
-  unfold are_what_is_earned(rules, log, credits + due, id + 1)
-}
-
-proof fn same_total(credits: [Credit], day: Int, later: Int, pool: Int, judge: Int) {
-  require day <= later, every credit in credits { credit.date.day_number() <= day }
-  claim total_by(credits, day, pool, judge) == total_by(credits, later, pool, judge)
 }
 
 proof fn totals_join(a: [Credit], b: [Credit], day: Int, pool: Int, judge: Int) {

@@ -17,18 +17,7 @@ pub proof fn no_balance_is_worse(
     <= model.balance(docket, year, paid, end, pool, judge)
     <= worst_balance(docket, pool, judge)
 
-  credits_only_add(docket, paid, docket.credits.size, pool, judge)
-  credits_only_add(docket, 0, paid, pool, judge)
   charges_are_no_worse(docket, seed, number, end, docket.log.cases.size, pool, judge)
-}
-
-proof fn credits_only_add(docket: Docket, paid: Int, end: Int, pool: Int, judge: Int) {
-  require 0 <= paid <= end <= docket.credits.size
-  decreases end
-  claim model.credited(docket.credits, paid, pool, judge)
-    <= model.credited(docket.credits, end, pool, judge)
-
-  if paid < end { credits_only_add(docket, paid, end - 1, pool, judge) }
 }
 
 proof fn charges_are_no_worse(
@@ -126,7 +115,5 @@ proof fn filings_cover_cases(docket: Docket, end: Int, pool: Int, judge: Int) {
   } else {
     filings_cover_cases(docket, end - 1, pool, judge)
     one_more_case(docket, docket.log.filings.size, end - 1, pool, judge)
-    unfold model.charge_of(docket, end - 1, judge)
-    unfold is_open_to(docket, end - 1, judge)
   }
 }

@@ -9,10 +9,7 @@ pub proof fn replayed_case(docket: Docket, seed: u64, number: Int, id: Int) {
 
   before = replayed_up_to(docket, seed, number, id)
   replay_grows(docket, seed, number, id + 1, docket.log.cases.size)
-  replay_grows(docket, seed, number, id, docket.log.cases.size)
-  prove year == replayed_up_to(docket, seed, number, docket.log.cases.size)
   later_cases_dont_matter(docket, year, before, id, roll_of(seed, number, id))
-  prove year[id] == Position.of(assigned(docket, before, id, roll_of(seed, number, id)))
 }
 
 proof fn replay_grows(docket: Docket, seed: u64, number: Int, short: Int, long: Int) {
@@ -35,30 +32,6 @@ proof fn later_cases_dont_matter(
 ) {
   require has_case(docket, id), every i in 0..id { judge_of(a, i) == judge_of(b, i) }
   claim assigned(docket, a, id, roll) == assigned(docket, b, id, roll)
-
-  pool = pool_of(docket, id)
-  prove every judge in 0..docket.rules.judges.size {
-    charged(docket, a, id, pool, judge) == charged(docket, b, id, pool, judge)
-  } by {
-    same_charges(docket, a, b, id, pool, judge)
-  }
-
-  prove balances_at(docket, a, id) == balances_at(docket, b, id)
-  prove earlier_judge(docket, a, id) == earlier_judge(docket, b, id)
-}
-
-proof fn same_charges(
-  docket: Docket,
-  a: [Position?],
-  b: [Position?],
-  end: Int,
-  pool: Int,
-  judge: Int,
-) {
-  require every i in 0..end { judge_of(a, i) == judge_of(b, i) }
-  claim charged(docket, a, end, pool, judge) == charged(docket, b, end, pool, judge)
-
-  if end > 0 { same_charges(docket, a, b, end - 1, pool, judge) }
 }
 
 pub proof fn tickets_grow(docket: Docket, id: Int, balances: [Int], from: Int, to: Int) {
@@ -100,7 +73,6 @@ proof fn holder_is_found(
   claim holder(docket, id, balances, ticket, end) == judge
 
   if judge < end - 1 {
-    tickets_grow(docket, id, balances, judge + 1, end - 1)
     holder_is_found(docket, id, balances, ticket, judge, end - 1)
   }
 }
@@ -116,20 +88,6 @@ proof fn ticket_has_holder(docket: Docket, id: Int, balances: [Int], ticket: Int
   if end > 0 { ticket_has_holder(docket, id, balances, ticket, end - 1) }
 }
 
-// The least loaded judge holds a ticket, so there's one to draw.
-pub proof fn has_tickets(docket: Docket, id: Int, balances: [Int], judge: Int) {
-  require balances.size == docket.rules.judges.size, is_open_to(docket, id, judge)
-  claim all_tickets(docket, id, balances) > 0
-
-  lowest = least_loaded(docket, id, balances, balances.size)
-  prove lead_of(docket, id, balances, lowest) == 0
-  prove tickets_of(docket, id, balances, lowest) > 0 by {
-    unfold tickets_of(docket, id, balances, lowest)
-  }
-
-  tickets_grow(docket, id, balances, lowest + 1, balances.size)
-}
-
 // A draw goes to an eligible judge who holds the ticket, unless nobody is eligible.
 pub proof fn draw_finds_judge(docket: Docket, id: Int, balances: [Int], roll: u32) {
   require balances.size == docket.rules.judges.size
@@ -142,13 +100,7 @@ pub proof fn draw_finds_judge(docket: Docket, id: Int, balances: [Int], roll: u3
     if is_open_to(docket, id, judge) { winner >= 0 }
   }
 
-  prove winner == holder(docket, id, balances, ticket, balances.size)
   ticket_has_holder(docket, id, balances, ticket, balances.size)
-  prove every judge in 0..balances.size {
-    if is_open_to(docket, id, judge) { winner >= 0 }
-  } by {
-    has_tickets(docket, id, balances, judge)
-  }
 }
 
 // In every replay, a case goes to an eligible judge, and to nobody only if there's none. A related
@@ -167,7 +119,6 @@ pub proof fn case_goes_to_eligible_judge(docket: Docket, seed: u64, number: Int,
 
   replayed_case(docket, seed, number, id)
   draw_finds_judge(docket, id, balances_at(docket, year, id), roll_of(seed, number, id))
-  unfold assigned(docket, year, id, roll_of(seed, number, id))
 }
 
 // Credits that are in order fall due in order.
@@ -184,8 +135,6 @@ pub proof fn due_come_first(credits: [Credit], day: Int) {
   if credits.size > 0 {
     earlier = credits[..credits.size - 1]
     due_come_first(earlier, day)
-    prove credits_due(credits, day)
-      == credits_due(earlier, day) + Int(credits[credits.size - 1].date.day_number() <= day)
   }
 }
 
@@ -193,12 +142,6 @@ pub proof fn due_come_first(credits: [Credit], day: Int) {
 pub proof fn credits_stay_due(docket: Docket, id: Int) {
   require has_case(docket, id)
   claim if has_case(docket, id + 1) { paid_by(docket, id) <= paid_by(docket, id + 1) }
-
-  due_come_first(docket.credits, day_in(docket.log, id))
-  due_come_first(docket.credits, day_in(docket.log, id + 1))
-  if has_case(docket, id + 1) and paid_by(docket, id) > 0 {
-    prove docket.credits[paid_by(docket, id) - 1].date.day_number() <= day_in(docket.log, id + 1)
-  }
 }
 
 pub spec fn panel_of(docket: Docket, id: Int) -> [Size] {
@@ -233,9 +176,7 @@ pub proof fn tickets_by_seat(docket: Docket, id: Int, balances: [Int], held: [In
   spec end = if seat < panel.size { panel[seat] } else { docket.rules.judges.size }
   claim held[..seat].sum() == tickets_before(docket, id, balances, end)
 
-  panel_is_open(docket, id)
   start = if seat > 0 { panel[seat - 1] + 1 } else { 0 }
-  prove every judge in start..end { not panel.has(judge) }
   tickets_grow(docket, id, balances, start, end)
   if seat > 0 { tickets_by_seat(docket, id, balances, held, seat - 1) }
 }
@@ -247,8 +188,4 @@ pub proof fn balance_has_due_credits(docket: Docket, id: Int, pool: Int, judge: 
 
   (credits, day) = (docket.credits, day_in(docket.log, id))
   due_come_first(credits, day)
-  prove every end in 0..credits.size + 1 {
-    credited(credits, min(end, paid_by(docket, id)), pool, judge)
-      == total_by(credits[..end], day, pool, judge)
-  }
 }

@@ -61,39 +61,9 @@ proof fn parts_are_apart(
   claim every judge in 0..64 { is_in_any(parts, judge) == has_bit(seen | hearers, judge) }
 
   prove every part in parts { is_part(sections, seen, hearers, part) }
-  prove every section in sections {
-    parts.has(section & hearers) and parts.has(section & ~hearers)
-  }
 
-  prove parts.has(hearers & ~seen)
   prove every one in parts {
     every other in parts { one == other or one & other == 0 }
-  } by {
-    shared = judge_set.start_of(one & other)
-    if one & other != 0 {
-      prove has_bit(one, shared) and has_bit(other, shared)
-      parts_that_meet(sections, seen, hearers, one, other, shared)
-    }
-  }
-}
-
-proof fn parts_that_meet(
-  sections: [JudgeSet],
-  seen: JudgeSet,
-  hearers: JudgeSet,
-  one: JudgeSet,
-  other: JudgeSet,
-  shared: Int,
-) {
-  require are_apart(sections), has_bit(seen, shared) == is_in_any(sections, shared)
-  require is_part(sections, seen, hearers, one), is_part(sections, seen, hearers, other)
-  require has_bit(one, shared), has_bit(other, shared)
-  claim one == other
-
-  prove every a in sections {
-    every b in sections {
-      if has_bit(a, shared) and has_bit(b, shared) { a == b }
-    }
   }
 }
 
@@ -103,17 +73,8 @@ proof fn is_in_a_section(script: Script, plan: Plan, years: Years, step: Int, ju
   claim is_in_any(plan.sections[pool_of(years.docket, step)], judge)
 
   case_type = model.type_of(years.docket, step)
-  years.start(script)
-  prove case_type < script.kinds.size
-      and script.kinds[case_type].pool == pool_of(years.docket, step) by {
-    unfold script.is_faithful()
-  }
 
-  prove counts.could_get(years.docket.rules, case_type, judge) by {
-    unfold is_open_to(years.docket, step, judge)
-  }
-
-  prove script.layout.groups[case_type].judges.has(judge)
+  prove counts.could_get(years.docket.rules, case_type, judge)
 }
 
 // The lanes have had `paid` credits and `end` cases.
@@ -251,15 +212,11 @@ proof fn step_is_right(script: Script, plan: Plan, years: Years, step: Step, num
       }
   }
 
-  years.start(script)
   years.look_up(script, number)
   years.outcome(number)
   model.panel_is_open(docket, number)
   prove is_panel(step.eligible, years, number)
-  prove (step.eligible == 0) == model.panel_of(docket, number).is_empty() by {
-    prove step.eligible == 0 or is_open_to(docket, number, judge_set.start_of(step.eligible))
-    if model.panel_of(docket, number).first() is some(judge) { prove has_bit(step.eligible, judge) }
-  }
+  prove (step.eligible == 0) == model.panel_of(docket, number).is_empty()
 }
 
 proof fn slot_is_read(
@@ -346,9 +303,7 @@ proof fn pool_is_ready(
   claim pools[id].are_least(eligible, least_loaded(years, step))
 
   years.balances_fit(script, paid, step)
-  prove every k in 0..width { has_bit(eligible, years.least_loaded(k, step)) } by {
-    years.deal_one(script, k, step, judge_set.start_of(eligible))
-  }
+  prove every k in 0..width { has_bit(eligible, years.least_loaded(k, step)) }
 
   prove every k in 0..width {
     every judge in 0..64 {
@@ -356,8 +311,6 @@ proof fn pool_is_ready(
         years.standing(k, step, years.least_loaded(k, step)) <= years.standing(k, step, judge)
       }
     }
-  } by {
-    years.deal_one(script, k, step, judge)
   }
 }
 
@@ -404,12 +357,10 @@ proof fn draw_is_won(
       years.tickets(k, step, judge) == plan.deck.factor * draw.held(k, judge)
     }
   } by {
-    years.add_up(k, step, judge)
     if has_bit(eligible, judge) {
       years.deal_one(script, k, step, judge)
       lead = years.standing(k, step, judge) - years.standing(k, step, least[k])
       prove lead == pool.balance(judge, k) - pool.balance(least[k], k)
-      held_is_scaled(script, draw, k, judge, lead)
     }
   }
 
@@ -420,23 +371,6 @@ proof fn draw_is_won(
   } by {
     lane_is_won(draw, years, k, step)
   }
-}
-
-proof fn held_is_scaled(script: Script, draw: Draw, k: Int, judge: Int, lead: Int) {
-  require 0 <= k < width,
-    0 <= judge < min(script.shares.size, 64),
-    draw.deck.plateau == script.plateau
-  require script.shares[judge] == draw.deck.factor * draw.deck.shares[judge]
-  require max(script.cutoff - lead, 0)
-    == if has_bit(draw.contenders, judge) {
-      max(draw.ceiling[k] - offset_of(draw.offsets, judge, k), 0)
-    } else {
-      0
-    }
-
-  claim script.shares[judge] * margin(script, lead) == draw.deck.factor * draw.held(k, judge)
-
-  unfold draw.held(k, judge)
 }
 
 proof fn lane_is_won(draw: Draw, years: Years, k: Int, step: Int) {
@@ -453,11 +387,9 @@ proof fn lane_is_won(draw: Draw, years: Years, k: Int, step: Int) {
 
   everyone = years.docket.rules.judges.size
   before_is_scaled(draw, years, k, step, holder)
-  before_is_scaled(draw, years, k, step, holder + 1)
   before_is_scaled(draw, years, k, step, 64)
   nobody_else_has_tickets(years, k, step, 64)
   years.holder_wins(k, step, holder)
-  prove years.all_tickets(k, step) == factor * draw.before(k, 64)
   factor_changes_nothing(
     factor,
     draw.before(k, holder),
@@ -465,7 +397,6 @@ proof fn lane_is_won(draw: Draw, years: Years, k: Int, step: Int) {
     draw.before(k, 64),
     years.roll(k, step),
   )
-  unfold draw.before(k, holder + 1)
 }
 
 proof fn before_is_scaled(draw: Draw, years: Years, k: Int, step: Int, end: Int) {
@@ -476,8 +407,6 @@ proof fn before_is_scaled(draw: Draw, years: Years, k: Int, step: Int, end: Int)
 
   claim years.tickets_before(k, step, end) == draw.deck.factor * draw.before(k, end)
 
-  years.add_up(k, step, max(end - 1, 0))
-  unfold draw.before(k, end)
   if end > 0 { before_is_scaled(draw, years, k, step, end - 1) }
 }
 
@@ -485,10 +414,7 @@ proof fn nobody_else_has_tickets(years: Years, k: Int, step: Int, end: Int) {
   require end >= years.docket.rules.judges.size
   claim years.tickets_before(k, step, end) == years.all_tickets(k, step)
 
-  if end > years.docket.rules.judges.size {
-    years.add_up(k, step, end - 1)
-    nobody_else_has_tickets(years, k, step, end - 1)
-  }
+  if end > years.docket.rules.judges.size { nobody_else_has_tickets(years, k, step, end - 1) }
 }
 
 // Dividing everyone's tickets by a common factor leaves the winner the same.
@@ -497,11 +423,6 @@ proof fn factor_changes_nothing(factor: Int, start: Int, end: Int, total: Int, r
     total >= 0,
     factor * start <= model.ticket_at(factor * total, roll) < factor * end
   claim start <= scaled(total, roll) < end
-
-  unfold model.ticket_at(factor * total, roll)
-  unfold scaled(total, roll)
-  prove factor * (start * (1 << 32)) <= factor * (total * roll) < factor * (end * (1 << 32))
-  prove start * (1 << 32) <= total * roll < end * (1 << 32)
 }
 
 proof fn case_is_charged(

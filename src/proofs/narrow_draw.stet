@@ -111,27 +111,6 @@ spec fn with_hand(starts: [Int], start: Int) -> [Int] {
   range_list(0, starts.size).map(judge => if judge < start { starts[judge] } else { start })
 }
 
-proof fn Draw.one_more_hand(
-  self,
-  old_ends: [Row; 64],
-  ends: [Row; 64],
-  old_leads: JudgeSet,
-  leads: JudgeSet,
-  starts: [Int],
-  start: Int,
-  end: Int,
-) {
-  require @has_hands(old_ends, old_leads, starts, start), @has_ends(ends, start, end)
-  require start < end,
-    has_bit(@contenders, start),
-    every judge in 0..start { ends[judge] == old_ends[judge] }
-  require every lead in 0..64 {
-    has_bit(leads, lead) == (has_bit(old_leads, lead) or lead == start)
-  }
-
-  claim @has_hands(ends, leads, with_hand(starts, start), end)
-}
-
 proof fn Draw.is_a_hand(
   self,
   ends: [Row; 64],
@@ -150,20 +129,12 @@ proof fn Draw.is_a_hand(
 
   require has_bit(hand, last), every judge in 0..64 { judge <= last or not has_bit(hand, judge) }
   claim @has_ends(ends, start, end)
-  claim every k in 0..width { ends[last][k] == @before(k, end) - @before(k, start) } by {
-    @grows(k, last + 1, end)
-  }
-
-  prove every judge in start..end {
-    if has_bit(@contenders, judge) { starts[judge] == start }
-  }
+  claim every k in 0..width { ends[last][k] == @before(k, end) - @before(k, start) }
 }
 
 proof fn lowest_bit(set: JudgeSet) {
   require set != 0
   claim every judge in 0..64 { has_bit(set & (0 -% set), judge) == (judge == start_of(set)) }
-
-  unfold start_of(set)
 }
 
 pub proof fn Draw.grows(self, k: Int, from: Int, to: Int) {
@@ -174,21 +145,7 @@ pub proof fn Draw.grows(self, k: Int, from: Int, to: Int) {
     @before(k, from) == @before(k, to)
   }
 
-  if from < to {
-    @grows(k, from, to - 1)
-    unfold @before(k, to)
-  }
-}
-
-proof fn same_size(set: JudgeSet, from: Int, to: Int) {
-  require 0 <= from <= to
-  decreases to
-  claim size_of(set, from) <= size_of(set, to)
-  claim if every judge in from..to { not has_bit(set, judge) } {
-    size_of(set, from) == size_of(set, to)
-  }
-
-  if from < to { same_size(set, from, to - 1) }
+  if from < to { @grows(k, from, to - 1) }
 }
 
 proof fn Draw.start(self) {
@@ -200,18 +157,12 @@ proof fn Draw.start(self) {
     @before(k, first) == 0 and @before(k, 0) == 0 and has_bit(@contenders, @holders[k])
   } by {
     @grows(k, 0, first)
-    unfold @before(k, 0)
-    unfold @before(k, @holders[k] + 1)
   }
-
-  same_size(@contenders, 0, first)
 }
 
 proof fn two_hands_are_enough(set: JudgeSet, end: Int) {
   require 0 <= end <= 64
   claim if has_bit(set, end) { size_of(set, end) < size_of(set, 64) }
-
-  if end < 64 { same_size(set, end + 1, 64) }
 }
 
 proof fn Draw.next_contender(self, judge: Int, next: Int) {
@@ -220,29 +171,13 @@ proof fn Draw.next_contender(self, judge: Int, next: Int) {
   claim size_of(@contenders, next) == size_of(@contenders, judge) + 1
   claim every k in 0..width {
     @before(k, next) == @before(k, judge + 1) == @before(k, judge) + @held(k, judge)
-  } by {
-    @grows(k, judge + 1, next)
-    unfold @before(k, judge + 1)
   }
-
-  same_size(@contenders, judge + 1, next)
-}
-
-proof fn Draw.product_fits(self, k: Int, judge: Int) {
-  require has_bit(@contenders, judge), judge < @offsets.size, 0 <= k < width
-  claim min(@ceiling[k].saturating_sub(@offsets[judge][k]), @deck.plateau) *% @deck.shares[judge]
-    == @held(k, judge)
-
-  unfold @held(k, judge)
-  prove @deck.most <= u16.max_value()
 }
 
 proof fn Draw.has_few_tickets(self, k: Int, end: Int) {
   require 0 <= end
   claim @before(k, end) <= end * u16.max_value()
 
-  unfold @before(k, end)
-  prove @deck.most <= u16.max_value()
   if end > 0 { @has_few_tickets(k, end - 1) }
 }
 
@@ -325,10 +260,6 @@ proof fn Draw.picks_holder(
   @start()
   if holder >= start { @grows(k, start, holder) }
   if holder >= start and ticket[k] == min(left, u16.max_value()) {
-    prove every judge in 0..holder { not has_bit(hand, judge) or ticket[k] >= ends[judge][k] } by {
-      @grows(k, judge + 1, holder)
-    }
-
     none_are_skipped(hand, ticket, ends, k, 0, holder, before)
     if every judge in holder..64 { not has_bit(hand, judge) } {
       none_are_skipped(hand, ticket, ends, k, 0, 64, before)
@@ -338,11 +269,4 @@ proof fn Draw.picks_holder(
 
 spec fn divides(factor: Int, n: Int) -> Bool {
   if factor == 0 { n == 0 } else { n % factor == 0 }
-}
-
-proof fn gcd_divides(factor: u32, share: u32, n: u32) {
-  claim if divides(factor, n) or n == share { divides(factor.gcd(share), n) }
-
-  common = factor.gcd(share)
-  if factor > 0 and divides(factor, n) { prove n == (n / factor) * (factor / common) * common }
 }

@@ -209,8 +209,6 @@ spec fn are_charged(
 proof fn none_are_lowest(row: Row, judges: JudgeSet, offsets: [Row]) {
   require judges == 0, every k in 0..width { row[k] == u16.max_value() }
   claim are_lowest(row, judges, offsets)
-
-  unfold are_lowest(row, judges, offsets)
 }
 
 proof fn one_more_low(
@@ -228,9 +226,6 @@ proof fn one_more_low(
 
   require every k in 0..width { after[k] == min(before[k], offset_of(offsets, judge, k)) }
   claim are_lowest(after, all, offsets)
-
-  unfold are_lowest(before, done, offsets)
-  unfold are_lowest(after, all, offsets)
 }
 
 proof fn lows_join(
@@ -249,10 +244,6 @@ proof fn lows_join(
 
   require every k in 0..width { both[k] == min(a[k], b[k]) }
   claim are_lowest(both, all, offsets)
-
-  unfold are_lowest(a, of_a, offsets)
-  unfold are_lowest(b, of_b, offsets)
-  unfold are_lowest(both, all, offsets)
 }
 
 proof fn lows_stay(row: Row, judges: JudgeSet, before: [Row], after: [Row]) {
@@ -263,9 +254,6 @@ proof fn lows_stay(row: Row, judges: JudgeSet, before: [Row], after: [Row]) {
   require after.size == before.size
 
   claim if are_lowest(row, judges, before) and are_same { are_lowest(row, judges, after) }
-
-  unfold are_lowest(row, judges, before)
-  unfold are_lowest(row, judges, after)
 }
 
 proof fn lows_go_stale(
@@ -283,12 +271,6 @@ proof fn lows_go_stale(
     if has_bit(judges, judge) and bench_of[judge] & stale == 0 {
       has_low(lows, bench_of[judge], after)
     }
-  } by {
-    prove every other in 0..64 {
-      not (has_bit(bench_of[judge], other) and has_bit(stale, other))
-    }
-
-    lows_stay(lows[start_of(bench_of[judge])], bench_of[judge], before, after)
   }
 }
 
@@ -315,8 +297,6 @@ proof fn low_is_renewed(
     if has_bit(judges, judge) and bench_of[judge] != bench {
       bench_of[judge] & bench == 0 and start_of(bench_of[judge]) != start_of(bench)
     }
-  } by {
-    prove not has_bit(bench_of[judge] & bench, start_of(bench_of[judge] & bench))
   }
 }
 
@@ -455,9 +435,7 @@ proof fn one_more_tier(
     lows_stay(before.bench_lows[start_of(bench)], bench, before.offsets, after.offsets)
   }
 
-  prove are_placed(all, after.places, after.tiers, after.cutoff)
   prove are_in_order(all, after.places, after.later_tiers, after.cutoff)
-  prove have_room(all, after.places, after.bases, after.offsets, after.room)
 }
 
 spec fn Pool.is_extent(self, extent: Extent) -> Bool {
@@ -566,9 +544,4 @@ proof fn tiers_give_leads(pool: Pool, eligible: JudgeSet, contenders: JudgeSet, 
   }
 
   prove every k in 0..width { has_bit(contenders, least[k]) }
-  prove every judge in 0..64 {
-    every k in 0..width {
-      if has_bit(contenders, judge) { pool.places[judge].base == pool.places[least[k]].base }
-    }
-  }
 }

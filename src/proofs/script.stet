@@ -85,7 +85,6 @@ proof fn day_is_cut_off(docket: Docket, step: Int) {
   }
 
   model.due_come_first(docket.credits, day_in(docket.log, step))
-  if step > 0 { model.credits_stay_due(docket, step - 1) }
 }
 
 proof fn same_day_same_leave(docket: Docket, first: Int, step: Int, judge: Int) {
@@ -95,8 +94,6 @@ proof fn same_day_same_leave(docket: Docket, first: Int, step: Int, judge: Int) 
       docket.log.filings[docket.log.cases[first].filing].date
     )
   }
-
-  unfold is_open_to(docket, step, judge)
 }
 
 pub spec fn are_sizes_of(docket: Docket, sizes: [Int], end: Int) -> Bool {

@@ -25,21 +25,7 @@ proof fn oddest_of_both(first: [Sample], second: [Sample], end: Int, runs: Int) 
       == max(oddest_of(first, first.size, run), oddest_of(second, end, run))
   }
 
-  if end == 0 {
-    later_samples_dont_matter(first, second, first.size, runs)
-  } else {
-    oddest_of_both(first, second, end - 1, runs)
-  }
-}
-
-proof fn later_samples_dont_matter(first: [Sample], second: [Sample], end: Int, runs: Int) {
-  require 0 <= end <= first.size
-  decreases end
-  claim every run in 0..runs {
-    oddest_of(first + second, end, run) == oddest_of(first, end, run)
-  }
-
-  if end > 0 { later_samples_dont_matter(first, second, end - 1, runs) }
+  if end > 0 { oddest_of_both(first, second, end - 1, runs) }
 }
 
 spec fn is_among_highest(scores: [Int], own: Int, most: Int) -> Bool {
@@ -77,28 +63,10 @@ proof fn few_are_highest(scores: [Int], most: Int) {
   }
 }
 
-proof fn accused_are_no_more(samples: [Sample], runs: Int, most: Int, end: Int) {
-  spec oddest = oddest_by_run(samples, runs)
-
-  require end <= runs
-  require every run in 0..runs {
-    if is_accused(with_actual(samples, run), runs, most) {
-      is_among_highest(oddest, oddest[run], most)
-    }
-  }
-
-  claim range_list(0, end).count(run => is_accused(with_actual(samples, run), runs, most))
-    <= oddest[..max(end, 0)].count(own => is_among_highest(oddest, own, most))
-
-  if end > 0 { accused_are_no_more(samples, runs, most, end - 1) }
-}
-
 proof fn swap_keeps_scores(sample: Sample, run: Int) {
   claim every count: u32 { score(swapped(sample, run), count) == score(sample, count) }
 
   other = swapped(sample, run)
-  prove is_permutation(other, sample)
-  prove lowest_of(other) == lowest_of(sample) and other.max() == sample.max()
   prove histogram_of(other) == histogram_of(sample)
 }
 
@@ -134,8 +102,5 @@ proof fn accused_run_is_among_oddest(samples: [Sample], runs: Int, most: Int, ru
       >= oddest.count(other => other >= oddest[run])
   } by {
     swap_keeps_scores(samples[i], run)
-    least = score(samples[i], samples[i][run])
-    prove score(moved[i], moved[i][0]) == least <= oddest[run]
-    prove as_odd_in_any(moved, runs, least) == oddest.count(other => other >= least)
   }
 }

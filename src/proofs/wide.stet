@@ -118,7 +118,6 @@ proof fn credit_is_paid(
 
   claim has_balances(after, years, paid + 1, step)
 
-  years.start_day(script, at)
   years.pay(script, at, i)
   years.balances_fit(script, paid + 1, step)
 }
@@ -161,8 +160,6 @@ proof fn case_is_counted(before: [[Row]], after: [[Row]], chosen: Row, years: Ye
   require are_counted(before[group], after[group], chosen)
 
   claim has_counts(after, years, step + 1)
-
-  years.count_case(step)
 }
 
 proof fn slot_is_written(
@@ -206,16 +203,6 @@ spec fn most_held(script: Script, judge: Int) -> Int {
   (script.shares.get(judge) else 0) * script.plateau
 }
 
-proof fn product_fits(script: Script, ceiling: u32, balance: u32, judge: Int) {
-  require 0 <= judge < script.shares.size, most_held(script, judge) < 1 << 31
-  claim min(ceiling -% min(balance, ceiling), script.plateau) *% script.shares[judge]
-    == held_at(script, ceiling, balance, judge)
-
-  unfold held_at(script, ceiling, balance, judge)
-  prove min(ceiling -% min(balance, ceiling), script.plateau)
-    == min(max(ceiling - balance, 0), script.plateau)
-}
-
 proof fn lane_deals_tickets(
   script: Script,
   years: Years,
@@ -244,7 +231,6 @@ proof fn lane_deals_tickets(
 
   model.panel_is_open(years.docket, step)
   years.deal_one(script, k, step, judge)
-  unfold held_at(script, lowest +% script.cutoff, balances[judge][k], judge)
   least = years.least_loaded(k, step)
   years.balance_fits(
     script,
@@ -254,13 +240,6 @@ proof fn lane_deals_tickets(
     pool_of(years.docket, step),
     least,
   )
-  prove every other in panel {
-    years.standing(k, step, least) <= years.standing(k, step, other)
-  } by {
-    years.deal_one(script, k, step, other)
-  }
-
-  prove if is_drawn { lowest == years.standing(k, step, least) }
 }
 
 // One lane's tickets for the first `seats`.
@@ -269,13 +248,6 @@ spec fn dealt(tickets: [Row], k: Int, seats: Int) -> Int {
 
   if not (0 < seats <= tickets.size and 0 <= k < width) { return 0 }
   dealt(tickets, k, seats - 1) + tickets[seats - 1][k]
-}
-
-proof fn same_dealt(a: [Row], b: [Row], k: Int, seats: Int) {
-  require a.size == b.size, seats <= a.size, every seat in 0..seats { a[seat] == b[seat] }
-  claim dealt(a, k, seats) == dealt(b, k, seats)
-
-  if seats > 0 { same_dealt(a, b, k, seats - 1) }
 }
 
 proof fn dealt_grows(tickets: [Row], k: Int, few: Int, many: Int) {
@@ -301,8 +273,6 @@ proof fn few_are_dealt(script: Script, years: Years, step: Int, seats: Int) {
   claim most_dealt(script, panel, seats) < 1 << 31
 
   most_dealt_is_within(script, years, step, seats, years.docket.rules.judges.size)
-  model.panel_is_open(years.docket, step)
-  unfold script.is_faithful()
 }
 
 proof fn most_dealt_is_within(script: Script, years: Years, step: Int, seats: Int, end: Int) {
@@ -315,10 +285,7 @@ proof fn most_dealt_is_within(script: Script, years: Years, step: Int, seats: In
     most_dealt(script, panel, seats) <= judges[..end].sum(judge => judge.share) * script.plateau
   }
 
-  model.panel_is_open(years.docket, step)
-  years.start(script)
   if end > 0 {
-    unfold most_held(script, end - 1)
     most_dealt_is_within(script, years, step, seats, end - 1)
     most_dealt_is_within(script, years, step, max(seats - 1, 0), end - 1)
   }
@@ -393,10 +360,6 @@ proof fn seat_wins(
   claim is_counted_down(ticket -% tickets[seat][k], tickets, bound[k], years, k, step, seat + 1)
 
   lane_is_dealt(tickets, totals, bound, years, k, step, seat)
-  lane_is_dealt(tickets, totals, bound, years, k, step, panel.size)
   years.next_seat(k, step, seat)
   dealt_grows(tickets, k, seat + 1, panel.size)
-  prove if bound[k] == nobody { 0 <= years.ticket(k, step) < 1 << 31 } by {
-    unfold model.ticket_at(years.all_tickets(k, step), years.roll(k, step))
-  }
 }

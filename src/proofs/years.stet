@@ -10,11 +10,7 @@ pub proof fn Years.start(self, script: Script) {
     every pool, row in script.opening_balances {
       every judge, amount in row { @balance(k, 0, 0, pool, judge) == amount }
     }
-  } by {
-    unfold @balance(k, 0, 0, pool, judge)
   }
-
-  unfold script.is_faithful()
 }
 
 pub proof fn Years.balance_fits(
@@ -30,8 +26,6 @@ pub proof fn Years.balance_fits(
   require 0 <= pool < @docket.rules.pools.size, has_judge(@docket, judge)
   claim 0 <= @balance(k, paid, end, pool, judge) < (1 << 32) - script.cutoff
 
-  unfold script.is_faithful()
-  unfold @balance(k, paid, end, pool, judge)
   no_balance_is_worse(@docket, @seed, @first + k, paid, end, pool, judge)
 }
 
@@ -58,8 +52,6 @@ pub proof fn Years.start_day(self, script: Script, at: Int) {
   claim every step in day.first_step..day.end_step { paid_by(@docket, step) == paid }
   claim paid_before(@docket, day.end_step) == paid
   claim is_day_of(@docket, day)
-
-  unfold script.is_faithful()
 }
 
 // What one of a day's credits does to the balances.
@@ -77,13 +69,7 @@ pub proof fn Years.pay(self, script: Script, at: Int, i: Int) {
             + if pool == credit.pool and judge == credit.judge { Int(credit.amount) } else { 0 }
       }
     }
-  } by {
-    unfold @balance(k, paid + 1, step, pool, judge)
-    unfold @balance(k, paid, step, pool, judge)
   }
-
-  unfold script.is_faithful()
-  prove is_day_of(@docket, script.days[at])
 }
 
 pub spec fn filing_at(script: Script, step: Int) -> Filing {
@@ -124,18 +110,12 @@ pub proof fn Years.look_up(self, script: Script, step: Int) {
     script.slots_by_step[step],
     script.slots_by_step[step + 1],
   )
-
-  unfold script.is_faithful()
 }
 
 proof fn Years.charge_is_right(self, script: Script, step: Int, judge: Int) {
   require @are_of(script), has_case(@docket, step), has_judge(@docket, judge)
   claim charge_at(script, step, judge)
     == min(in_lanes(@docket.rules, model.charge_of(@docket, step, judge)), (1 << 32) - 1)
-
-  unfold script.is_faithful()
-  unfold model.charge_of(@docket, step, judge)
-  @look_up(script, step)
 }
 
 // Who gets a step's case in each lane.
@@ -158,10 +138,6 @@ pub proof fn Years.outcome(self, step: Int) {
     model.replayed_case(@docket, @seed, @first + k, step)
     model.draw_finds_judge(@docket, step, @balances(k, step), @roll(k, step))
     model.panel_is_open(@docket, step)
-    unfold model.assigned(@docket, @year(k), step, @roll(k, step))
-    unfold @judge(k, step)
-    unfold @earlier(k, step)
-    unfold @drawn(k, step)
   }
 }
 
@@ -184,11 +160,7 @@ pub proof fn Years.charge(self, script: Script, step: Int) {
     }
   } by {
     @charge_is_right(script, step, judge)
-    @balance_fits(script, k, paid, step, pool, judge)
     @balance_fits(script, k, paid, step + 1, pool, judge)
-    unfold @balance(k, paid, step + 1, pool, judge)
-    unfold @balance(k, paid, step, pool, judge)
-    unfold @judge(k, step)
   }
 }
 
@@ -203,10 +175,6 @@ pub proof fn Years.count_case(self, step: Int) {
             + Int(group == tally.group_of(@docket, step) and judge == @judge(k, step))
       }
     }
-  } by {
-    unfold @count(k, step + 1, group, judge)
-    unfold @count(k, step, group, judge)
-    unfold @judge(k, step)
   }
 }
 
@@ -220,17 +188,12 @@ pub proof fn Years.counts_fit(self, script: Script, end: Int) {
     }
   }
 
-  prove are_sizes_of(@docket, script.group_sizes, @docket.log.cases.size) by {
-    unfold script.is_faithful()
-  }
-
   prove every group in 0..script.group_sizes.size {
     every judge in 0..@docket.rules.judges.size {
       every k in 0..lanes { @count(k, end, group, judge) <= script.group_sizes[group] }
     }
   } by {
     @count_fits(k, end, @docket.log.cases.size, group, judge)
-    unfold @count(k, end, group, judge)
   }
 }
 
@@ -241,7 +204,6 @@ proof fn Years.count_fits(self, k: Int, end: Int, later: Int, group: Int, judge:
 
   if later > 0 {
     model.case_goes_to_eligible_judge(@docket, @seed, @first + k, later - 1)
-    model.panel_is_open(@docket, later - 1)
     @count_fits(k, min(end, later - 1), later - 1, group, judge)
   }
 }
@@ -257,8 +219,6 @@ pub proof fn Years.read_slot(self, script: Script, step: Int) {
   } by {
     @slot_has_earlier_judge(script, k, step)
   }
-
-  @look_up(script, step)
 }
 
 proof fn Years.slot_has_earlier_judge(self, script: Script, k: Int, step: Int) {
@@ -268,20 +228,11 @@ proof fn Years.slot_has_earlier_judge(self, script: Script, k: Int, step: Int) {
   claim step < steps.size and @in_slot(steps, k, step, steps[step].read) == @earlier(k, step)
   claim @earlier(k, step) < @docket.rules.judges.size
 
-  unfold script.is_faithful()
-  unfold @earlier(k, step)
   prove reads_its_judge(@docket, steps, step)
   if @docket.log.cases[step].follows is some(:in_log(earlier)) {
     @slot_is_kept(steps, k, earlier + 1, step, steps[step].read)
     model.replayed_case(@docket, @seed, @first + k, earlier)
-    unfold @judge(k, earlier)
   } else {
-    prove every i in 0..step {
-      steps[i].written == -1 or steps[i].written >= @docket.rules.judges.size
-    } by {
-      @look_up(script, i)
-    }
-
     @slot_is_kept(steps, k, 0, step, steps[step].read)
   }
 }
@@ -310,40 +261,15 @@ pub proof fn Years.deal_one(self, script: Script, k: Int, step: Int, judge: Int)
 
   (rules, balances) = (@docket.rules, @balances(k, step))
   real_lead = model.lead_of(@docket, step, balances, judge)
-  prove script.has_the_court() by { unfold script.is_faithful() }
-  unfold @least_loaded(k, step)
-  prove is_open_to(@docket, step, least) and real_lead == balances[judge] - balances[least] >= 0
-  prove lead == in_lanes(rules, real_lead) by {
-    unfold @balance(k, paid_by(@docket, step), step, pool_of(@docket, step), judge)
-    unfold @balance(k, paid_by(@docket, step), step, pool_of(@docket, step), least)
-  }
+  prove script.has_the_court()
 
   prove @tickets(k, step, judge)
-      == model.tickets_for(rules.workload, script.shares[judge], real_lead) by {
-    unfold @tickets(k, step, judge)
-    unfold model.tickets_of(@docket, step, balances, judge)
-  }
+    == model.tickets_for(rules.workload, script.shares[judge], real_lead)
 
   if rules.workload is some(limits) {
-    prove script.cutoff == limits.stop_after.units + 1
     prove margin(script, lead)
       == max(limits.stop_after.units + 1 - max(lead, limits.slow_after.units), 0)
-  } else {
-    prove margin(script, lead) == 1
   }
-}
-
-pub proof fn Years.add_up(self, k: Int, step: Int, judge: Int) {
-  require 0 <= judge
-  claim @tickets_before(k, step, 0) == 0
-  claim @tickets_before(k, step, judge + 1)
-    == @tickets_before(k, step, judge) + @tickets(k, step, judge)
-  claim is_open_to(@docket, step, judge) or @tickets(k, step, judge) == 0
-
-  unfold @tickets_before(k, step, 0)
-  unfold @tickets_before(k, step, judge)
-  unfold @tickets_before(k, step, judge + 1)
-  unfold @tickets(k, step, judge)
 }
 
 // Where the tickets of a seat of the panel begin, or where they all end.
@@ -365,8 +291,6 @@ pub proof fn Years.ends_of_panel(self, k: Int, step: Int) {
 
   held = panel.map(judge => model.tickets_of(@docket, step, @balances(k, step), judge))
   model.tickets_by_seat(@docket, step, @balances(k, step), held, 0)
-  unfold @seat_start(k, step, 0)
-  unfold @seat_start(k, step, panel.size)
 }
 
 // A seat wins just if the ticket is among its own.
@@ -381,12 +305,9 @@ pub proof fn Years.next_seat(self, k: Int, step: Int, seat: Int) {
 
   (balances, judge) = (@balances(k, step), panel[seat])
   held = panel.map(other => model.tickets_of(@docket, step, balances, other))
-  model.panel_is_open(@docket, step)
   model.tickets_by_seat(@docket, step, balances, held, seat)
   model.tickets_by_seat(@docket, step, balances, held, seat + 1)
   model.tickets_grow(@docket, step, balances, judge + 1, @docket.rules.judges.size)
-  prove start == model.tickets_before(@docket, step, balances, judge)
-  prove end == model.tickets_before(@docket, step, balances, judge + 1)
   @holder_wins(k, step, judge)
 }
 
@@ -396,41 +317,9 @@ pub proof fn Years.holder_wins(self, k: Int, step: Int, judge: Int) {
     == (@tickets_before(k, step, judge) <= @ticket(k, step) < @tickets_before(k, step, judge + 1))
 
   (balances, roll) = (@balances(k, step), @roll(k, step))
-  unfold @drawn(k, step)
-  unfold @tickets_before(k, step, judge)
-  unfold @tickets_before(k, step, judge + 1)
-  unfold @tickets_before(k, step, @docket.rules.judges.size)
   model.draw_finds_judge(@docket, step, balances, roll)
   if model.holds(@docket, step, balances, judge, @ticket(k, step)) {
     model.holder_is_drawn(@docket, step, balances, roll, judge)
-  }
-}
-
-pub proof fn Years.tickets_fit(self, script: Script, k: Int, step: Int) {
-  require @are_of(script)
-  claim @all_tickets(k, step) < 1 << 31
-  claim panel_of(@docket, step).is_empty() or @all_tickets(k, step) > 0
-
-  @few_tickets(script, k, step, @docket.rules.judges.size)
-  unfold script.is_faithful()
-  if panel_of(@docket, step).first() is some(judge) {
-    model.panel_is_open(@docket, step)
-    model.has_tickets(@docket, step, @balances(k, step), judge)
-  }
-}
-
-proof fn Years.few_tickets(self, script: Script, k: Int, step: Int, end: Int) {
-  require @are_of(script), 0 <= end <= @docket.rules.judges.size
-  decreases end
-  claim @tickets_before(k, step, end)
-    <= @docket.rules.judges[..end].sum(judge => judge.share) * script.plateau
-
-  @add_up(k, step, max(end - 1, 0))
-  if end > 0 {
-    @start(script)
-    @few_tickets(script, k, step, end - 1)
-    if is_open_to(@docket, step, end - 1) { @deal_one(script, k, step, end - 1) }
-    prove @tickets(k, step, end - 1) <= @docket.rules.judges[end - 1].share * script.plateau
   }
 }
 
@@ -448,7 +337,6 @@ pub proof fn Years.cells_are_tallies<width>(
     counts.has_group(script.layout, cells, tallies, @first, id)
   }
 
-  @start(script)
   prove every k in 0..width {
     every group in 0..@docket.rules.case_types.size + 1 {
       every judge in 0..@docket.rules.judges.size {
@@ -457,7 +345,5 @@ pub proof fn Years.cells_are_tallies<width>(
         }
       }
     }
-  } by {
-    unfold @count(k, @docket.log.cases.size, group, judge)
   }
 }
