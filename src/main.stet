@@ -135,6 +135,10 @@ fn run(options: Options) -> u8 {
     }
   }
 
+  claim before Audit.of(review, _, _) {
+    any read_docket(_) returned docket { identical(review, Review.of(docket)) }
+  }
+
   claim before counts_csv.write(_, actual, replays, _) {
     any read_docket(_) returned docket { are_results(actual, replays, docket, options) }
   }

@@ -25,10 +25,16 @@ pub fn Review.of(docket: Docket) -> Review {
   spec found_in_log = breaches.find(docket)
   claim result.breaches.size == found_in_log.size
   claim every i, breach in found_in_log {
-    result.breaches[i] == (listed(docket, breach.case), breach.fault)
+    is_listing(docket, breach.case, result.breaches[i].0) and result.breaches[i].1 == breach.fault
   }
 
   claim result.actual == tally_of(docket, model.logged(docket))
+
+  // A case is reported as having no judge just if nobody is eligible for it.
+  claim result.with_no_judge.size == closed_cases(docket, docket.log.cases.size).size
+  claim every i, id in closed_cases(docket, docket.log.cases.size) {
+    is_listing(docket, id, result.with_no_judge[i])
+  }
 
   (found, (actual, with_no_judge)) = parallel.both_complete(
     () => breaches.find(docket),
@@ -46,8 +52,15 @@ pub fn Review.of(docket: Docket) -> Review {
 }
 
 fn cases_with_no_judge(docket: Docket) -> List<ListedCase> {
+  spec ids = closed_cases(docket, docket.log.cases.size)
+  claim result.size == ids.size and every i, id in ids { is_listing(docket, id, result[i]) }
+
   var cases = List<ListedCase>()
   for id in 0..docket.size() {
+    invariant cases.size == closed_cases(docket, id).size
+    invariant every i, done in closed_cases(docket, id) { is_listing(docket, done, cases[i]) }
+
+    proof model.panel_is_open(docket, id)
     if docket.entry(id).eligible.is_empty() { cases.push(listed(docket, id)) }
   }
 
@@ -55,6 +68,8 @@ fn cases_with_no_judge(docket: Docket) -> List<ListedCase> {
 }
 
 fn listed(docket: Docket, id: CaseId) -> ListedCase {
+  claim is_listing(docket, id, result)
+
   Entry { case, filing, .. } = docket.entry(id)
   ListedCase {
     number: docket.log.number(id),
@@ -62,4 +77,20 @@ fn listed(docket: Docket, id: CaseId) -> ListedCase {
     case_type: filing.case_type,
     judge: case.judge,
   }
+}
+
+// Those of the first `end` cases that no judge is eligible for.
+spec fn closed_cases(docket: Docket, end: Int) -> [Int] {
+  if end <= 0 { return [] }
+  is_open = any judge in 0..docket.rules.judges.size { model.is_open_to(docket, end - 1, judge) }
+  if is_open { closed_cases(docket, end - 1) } else { closed_cases(docket, end - 1) + [end - 1] }
+}
+
+spec fn is_listing(docket: Docket, id: Int, listing: ListedCase) -> Bool {
+  case = docket.log.cases.get(id) else return false
+  filing = docket.log.filings[case.filing]
+  listing.date == filing.date
+    and listing.case_type == filing.case_type
+    and listing.judge == case.judge
+    and listing.number == docket.log.number(id)
 }
