@@ -24,6 +24,13 @@ pub fn Audit.of(take review: Review, replays: Counts, level: Level) -> Audit {
       and statistics.has_p_values(share.comparison, result.samples, i, replays.size + 1)
   }
 
+  // No share is left out, if the log has any evidence for it.
+  claim every subject: Subject {
+    if is_compared((old review).rules, subject) and total_in((old review).actual, subject) > 0 {
+      result.shares.any(share => share.subject == subject)
+    }
+  }
+
   // It's the adjusted one that has to be within the level.
   claim every share in result.shares {
     adjusted = share.comparison.adjusted
@@ -48,19 +55,37 @@ pub fn Audit.of(take review: Review, replays: Counts, level: Level) -> Audit {
 }
 
 pub fn Audit.has_findings(self) -> Bool {
+  claim result == (@review.breaches.size > 0 or any share in @shares { share.is_unusual })
+
   not @review.breaches.is_empty() or @shares.any(share => share.is_unusual)
 }
 
 // They're grouped by type. Workload rules even out the totals, so a skew may show only within a
 // type.
 fn all_subjects(rules: Rules) -> List<Subject> {
+  claim every subject: Subject { result.has(subject) == is_compared(rules, subject) }
+
   var subjects = List<Subject>()
   if rules.case_types.size > 1 {
     for judge in 0..rules.judges.size { subjects.push(Subject { case_type: none, judge }) }
   }
 
   for case_type in 0..rules.case_types.size {
+    invariant every subject in subjects { is_compared(rules, subject) }
+    invariant every subject: Subject {
+      if is_compared(rules, subject) and (subject.case_type else -1) < case_type {
+        subjects.has(subject)
+      }
+    }
+
     for id, judge in rules.judges {
+      invariant every subject in subjects { is_compared(rules, subject) }
+      invariant every subject: Subject {
+        is_done = (subject.case_type else -1) < case_type
+          or (subject.case_type == case_type and subject.judge < id)
+        if is_compared(rules, subject) and is_done { subjects.has(subject) }
+      }
+
       if judge.hears.has(case_type) { subjects.push(Subject { case_type, judge: id }) }
     }
   }
@@ -108,4 +133,11 @@ spec fn evidence_of(tally: Tally, subject: Subject, types: Int) -> Int {
   counts = subject.case_type is none or subject.case_type is some(id) and id == types - 1
   evidence_of(tally, subject, types - 1)
     + if counts { tally.count(types - 1, subject.judge) } else { 0 }
+}
+
+// A judge has a share of each type that they hear, and of all types if there are several.
+spec fn is_compared(rules: Rules, subject: Subject) -> Bool {
+  judge = rules.judges.get(subject.judge) else return false
+  case_type = subject.case_type else return rules.case_types.size > 1
+  case_type < rules.case_types.size and judge.hears.has(case_type)
 }

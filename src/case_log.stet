@@ -278,6 +278,7 @@ spec fn PartialLog.is_case_of(self, row: Cells, case: Case) -> Bool {
     and (case.judge is none) == row.judge.is_empty()
     and (case.judge is none or case.judge == @judge_ids.get(row.judge))
     and (case.follows is none) == row.follows.is_empty()
+    and if case.follows is some(:before_log(judge)) { @judge_ids.get(row.earlier_judge) == judge }
 }
 
 // A filing that's shared with other cases still has this row's date and recusals.

@@ -102,3 +102,13 @@ test "the generators give their reference versions' numbers" {
     expect Int(dice.roll()) == expected
   }
 }
+
+// These come from test/model.py. The claims take the dice as they are, so only tests cover them.
+test "a replay's dice depend on all of its seed and its number" {
+  rolls = [0, 65_536, 4_294_967_295].map(replay => {
+    var dice = Dice.for_replay(u64.max_value(), replay)
+    dice.roll()
+  })
+
+  expect rolls == [3_599_651_311, 877_573_071, 4_125_299_208]
+}

@@ -25,6 +25,11 @@ test "a leave includes its first and last days" {
   expect days.map(date => rules.judges[0].is_on_leave(date)) == [false, true, true, true, false]
 }
 
+test "a leave needn't be made up, unless it says so" {
+  rules = with_judges(`{"code": "A", "leave": [{"from": "2026-02-27", "to": "2026-03-01"}]}`)
+  expect not rules.judges[0].leave[0].make_up
+}
+
 test "a name that's repeated or unknown is refused" {
   expect with_judges(`{"code": "A"}, {"code": "A"}`) fails :repeated_judge("A")
   expect with_judges(`{"code": "A", "hears": ["x"]}`) fails :unknown_type("A", "x")
