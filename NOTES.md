@@ -30,6 +30,8 @@
 - A breach is judged by the log's own balances, which include the earlier breaches. A case that's set
   aside is still assigned in each replay, and adds workload there.
 - A case with no eligible judge is listed, but is a breach only if the log gave it to someone.
+- Each case's part of a credit for leave is rounded down to a millionth of a point before they're
+  added up. A case that adds no workload, or has no eligible judge, earns no credit.
 - Where leaves overlap, a day is credited if any of them needn't be made up.
 - A share is compared only if the judge hears that type and some case of it is evidence. The shares
   of all types together are compared too, unless there's only one type.

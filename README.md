@@ -116,21 +116,55 @@ and each type that they hear, and each core keeps 128 bytes for each case that's
 related one.
 
 ## What's proved, and what's tested
-Proved, for any rules and cases once they've been read, in any run that finishes:
-- In the plain version, every case goes to exactly one eligible judge in each replay, and to none
-  only if nobody is eligible. A related case goes to its earlier case's judge whenever they're
-  eligible.
-- No related case is counted as evidence, in the log or in a plain replay. Each count is exactly the
+The proofs cover any rules and cases once they've been read, in any run that finishes. They stop at
+the numbers and lists that are handed to the report or to `--counts`. They hold the code to
+[src/model.stet](src/model.stet) and the end of [src/leave.stet](src/leave.stet), which say "How a
+case is assigned" again, so read those to judge them. The longer proofs are in src/proofs/.
+
+Proved, of the replays:
+- In the model, every case goes to exactly one eligible judge, and to none only if nobody is
+  eligible. A related case goes to its earlier case's judge whenever they're eligible. The cases
+  that are listed as having no judge are exactly those that nobody is eligible for.
+- All three versions give exactly the model's counts for the seed, and so each other's. That covers
+  every balance, each judge's tickets and who holds the winning one, and packing and unpacking the
+  counts.
+- Each credit for leave comes to what step 5 says, and is paid by the judge's first day back that
+  has a case.
+- The lanes take a court just if its worst balance and its tickets fit, counting opening balances and
+  credits. `--plain` never runs them.
+- No related case is counted as evidence, in the log or in a replay. Each count is exactly the
   independent cases of its type that went to its judge, of those that the log gave to someone
   eligible.
-- Every case that the log gives to an ineligible judge is among the breaches that are found.
 
-Checked on every run: each vector replay hands out the right number of cases of each type.
+Proved, of the findings:
+- A case is listed as a breach just if the steps above rule it out, by the log's own balances. It's
+  listed once, with a true reason, and the first that applies. A log that's some replay's year has
+  no breach.
+- Every share that has evidence is compared, using its own count in the log and in each replay.
+  *p alone* counts the runs (the log and the replays) that score at least as high as the log for
+  that share, and *p adjusted* those that do for any share. A count that fewer runs are as far out
+  as always scores higher. A share is unusual just if its adjusted p is within the level.
+- If each run in turn were taken for the log, no more than the level's share of them would have an
+  unusual share, however many shares are compared. So an honest court is accused no more often than
+  that, provided that its year is as likely to be any one run as another. That isn't proved, as it
+  rests on the dice, and on the court drawing as its rules say.
+
+Proved, of reading: once a row is split into cells, its case gets that row's date, type, judge and
+recusals, and is related just if the row says so. Finding the case that it follows is only tested.
+
+Checked on every run:
+- What the readers made is well formed: its positions are in range, its dates are in order, and a
+  case only follows an earlier one. The proofs rely on that.
+- Each vector replay hands out the right number of cases of each type.
 
 Only tested:
-- The vector versions' counts equal the plain version's, and they equal those of a separate model in
-  Python. That also covers tickets, balances and credit for leave.
-- Honest courts are accused no more often than the level says, and a rigged draw is found.
-- The other kinds of breach are found, and a year that followed the rules has none.
-- Reading the files, packing the counts, turning them into p-values, and printing the report. The
-  quick log reader and the statistics are each compared with a plain version.
+- That the model is the lottery that this page describes. The counts are compared with a separate
+  model's, in Python.
+- The dice, which the model shares with the code. They give their reference versions' numbers,
+  honest courts are accused no more often than the level says, and a rigged draw is found.
+- How a tie between two scores is broken, and a share's expected count and 95% range. They're
+  compared with a plain version's.
+- Reading the rules, splitting the log into cells, and refusing mistakes in either. The quick log
+  reader is compared with a plain one.
+- Printing the report and the CSV, and the exit code.
+- That valid input gets an answer, with no panic, and that the usual courts get the 16-bit lanes.
