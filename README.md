@@ -142,15 +142,16 @@ Proved, of the findings:
   no breach.
 - Every share that has evidence is compared, using its own count in the log and in each replay.
   *p alone* counts the runs (the log and the replays) that score at least as high as the log for
-  that share, and *p adjusted* those that do for any share. A count that fewer runs are as far out
-  as always scores higher. A share is unusual just if its adjusted p is within the level.
+  that share, and *p adjusted* those that do for any share. The fewer runs that are as far out on
+  a count's side, the higher it scores. A share is unusual just if its adjusted p is within the level.
 - If each run in turn were taken for the log, no more than the level's share of them would have an
   unusual share, however many shares are compared. So an honest court is accused no more often than
   that, provided that its year is as likely to be any one run as another. That isn't proved, as it
   rests on the dice, and on the court drawing as its rules say.
 
 Proved, of reading: once a row is split into cells, its case gets that row's date, type, judge and
-recusals, and is related just if the row says so. Finding the case that it follows is only tested.
+recusals, and is related just if the row says so. The tables of names that it goes by, and finding
+the case that it follows, are only tested.
 
 Checked on every run:
 - What the readers made is well formed: its positions are in range, its dates are in order, and a

@@ -26,7 +26,7 @@ pub fn Audit.of(take review: Review, replays: Counts, level: Level) -> Audit {
 
   // No share is left out, if the log has any evidence for it.
   claim every subject: Subject {
-    if is_compared((old review).rules, subject) and total_in((old review).actual, subject) > 0 {
+    if is_compared((old review).rules, subject) and has_evidence((old review).actual, subject) {
       result.shares.any(share => share.subject == subject)
     }
   }
@@ -115,6 +115,8 @@ fn count_in(tally: Tally, subject: Subject) -> u32 {
 }
 
 fn total_in(tally: Tally, subject: Subject) -> Int {
+  claim (result > 0) == has_evidence(tally, subject)
+
   if subject.case_type is some(id) { return tally.evidence[id].sum() }
   tally.evidence.sum(counts => counts.sum())
 }
@@ -140,4 +142,11 @@ spec fn is_compared(rules: Rules, subject: Subject) -> Bool {
   judge = rules.judges.get(subject.judge) else return false
   case_type = subject.case_type else return rules.case_types.size > 1
   case_type < rules.case_types.size and judge.hears.has(case_type)
+}
+
+// Some judge drew a case of the subject's type.
+spec fn has_evidence(tally: Tally, subject: Subject) -> Bool {
+  any case_type, counts in tally.evidence {
+    (subject.case_type else case_type) == case_type and counts.sum() > 0
+  }
 }

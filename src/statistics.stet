@@ -188,14 +188,7 @@ fn value_at(histogram: [Int], position: Int) -> Int {
 // comparisons, many runs are the farthest out in one, so a tie goes to the value that's more
 // standard deviations from the mean.
 fn oddness_of(histogram: [Int]) -> List<Int> {
-  claim result.size == histogram.size
-  claim every one in 0..result.size {
-    every other in 0..result.size {
-      if runs_as_far_out(histogram, one) < runs_as_far_out(histogram, other) {
-        result[one] > result[other]
-      }
-    }
-  }
+  claim are_ranked(histogram, result)
 
   runs = histogram.sum()
   var sum = 0.0, squares = 0.0
@@ -226,7 +219,22 @@ fn oddness_of(histogram: [Int]) -> List<Int> {
 const tie_range = 1000 << 17
 
 // It's optional so that claims can call it, without a proof that the floats in it behave.
-fn oddness(histogram: [Int]) -> List<Int>? { oddness_of(histogram) }
+fn oddness(histogram: [Int]) -> List<Int>? {
+  claim result is some(scores) and are_ranked(histogram, scores)
+
+  oddness_of(histogram)
+}
+
+// A value always scores higher than one that more runs are as far out as.
+spec fn are_ranked(histogram: [Int], scores: [Int]) -> Bool {
+  scores.size == histogram.size and every one in 0..scores.size {
+    every other in 0..scores.size {
+      if runs_as_far_out(histogram, one) < runs_as_far_out(histogram, other) {
+        scores[one] > scores[other]
+      }
+    }
+  }
+}
 
 // How many runs have this value, or one that's farther out on its side.
 spec fn runs_as_far_out(histogram: [Int], value: Int) -> Int {
