@@ -79,7 +79,6 @@ fn all_subjects(rules: Rules) -> List<Subject> {
     }
 
     for id, judge in rules.judges {
-      invariant every subject in subjects { is_compared(rules, subject) }
       invariant every subject: Subject {
         is_done = (subject.case_type else -1) < case_type
           or (subject.case_type == case_type and subject.judge < id)

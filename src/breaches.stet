@@ -53,7 +53,6 @@ fn fault_in(docket: Docket, id: CaseId, balances: Balances) -> Fault? {
   claim (result is none) == is_allowed(docket, id)
   claim if result is some(fault) { is_the_fault(docket, id, fault) }
 
-  proof unfold is_allowed(docket, id)
   (rules, entry) = (docket.rules, docket.entry(id))
   judge = entry.case.judge else return if entry.eligible.is_empty() { none } else { :unassigned }
   if not entry.eligible.has(judge) {

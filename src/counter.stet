@@ -165,8 +165,6 @@ fn Octet.flush(edit self, kept: Size) {
   @add_carries()
   prove every k in 0..width {
     every b in 0..8 { number(@digits, 0, k, b) == @total(0, k, b) }
-  } by {
-    unfold number(@digits, 0, k, b) 8
   }
 }
 
@@ -182,17 +180,7 @@ simd fn Counter.add_waiting(edit self) {
 
   cases = @waiting[..batch_size]
   position = (@added / batch_size - 1) % batch_size
-  for at, edit octet in @octets {
-    invariant every i in 0..@octets.size {
-      if i < at {
-        @octets[i].has_added((old @octets)[i], cases, position)
-      } else {
-        @octets[i] == (old @octets)[i]
-      }
-    }
-
-    octet.add_cases(cases, position)
-  }
+  for edit octet in @octets { octet.add_cases(cases, position) }
 
   prove every seat in 0..@judges.size {
     every k in 0..width {
@@ -244,7 +232,6 @@ inline fn Octet.add_half(edit self, bit_of: [u8; 64], cases: [Judges], position:
     }
   } by {
     terms_are_wins(terms, bit_of, cases, batch_size, first, k - first, b)
-    same_number(@digits, old @digits, 2 * batch_bits, k, b)
   }
 }
 

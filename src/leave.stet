@@ -34,8 +34,6 @@ pub fn credits_of(
   loads = log.loads(rules)
   var owed = Owed.new(rules), credits = List<Credit>()
   for id, filing in log.filings {
-    invariant are_in_order(rules, credits)
-
     invariant owed.is_after(rules, log, id)
     invariant if id > 0 { owed.is_for_day(rules, log.filings[id - 1].date) }
 
@@ -103,8 +101,6 @@ fn Owed.start_day(edit self, rules: Rules, date: Date) -> List<Credit> {
   var credits = List<Credit>()
   @excused.clear()
   for judge in 0..rules.judges.size {
-    invariant @has_settled_up_to(old self, rules, date, credits, 0, judge)
-
     if is_excused(rules.judges[judge], date) { @excused.push(judge) }
     for pool in 0..rules.pools.size {
       invariant @suits(rules) and are_all_on(rules, credits, date)

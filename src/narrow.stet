@@ -104,7 +104,6 @@ pub fn replay(script: Script, plan: Plan, seed: u64, first: Size) -> List<[u32; 
 
     invariant lanes.are_at(script, plan, years, paid_before(years.docket, start), start)
 
-    proof years.start_day(script, at)
     start_day(edit lanes.pools, script, at, plan, years)
     lanes.replay_steps(script, plan, day.first_step, day.end_step, years)
   }

@@ -290,8 +290,10 @@ inline fn Deck.deal(
         <= (@hand_size - count) * @most
     }
 
-    // Each end is counted from the start of the hand, and the earlier hands' are left alone.
+    // Each end is counted from the start of the hand.
     invariant draw.has_ends(ends, start_of(old rest), start_of(rest))
+
+    // The earlier hands' ends are left alone.
     invariant every judge in 0..start_of(old rest) { ends[judge] == (old ends)[judge] }
 
     judge = pop_first(edit rest)

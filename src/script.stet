@@ -195,13 +195,6 @@ fn days_of(docket: Docket) -> List<Day> {
     due = unpaid[..unpaid.partition_point(credit => credit.date <= date)]
     prove every step in first_step..end_step { day_in(log, step) == day_in(log, first_step) }
     prove paid_before(docket, first_step) + due.size == paid_by(docket, first_step)
-    prove every step in first_step..end_step {
-      every judge in 0..rules.judges.size {
-        if is_open_to(docket, step, judge) { not rules.judges[judge].is_on_leave(date) }
-      }
-    } by {
-      same_day_same_leave(docket, first_step, step, judge)
-    }
 
     days.push(Day {
       first_step,

@@ -95,6 +95,8 @@ simd fn replay_year(
       at_step: ProofOnly<Int> = proof_only(step)
 
       rolls = dice.roll()
+
+      // Each lane has its own replay's roll for this case.
       prove every k in 0..width { rolls[k] == years.roll(k, step) } by {
         unfold roll_of(years.seed, years.first + k, step)
       }
@@ -114,6 +116,7 @@ simd fn replay_year(
         next_use += 1
       }
 
+      // The lanes that have to follow are done, and the draw sees to the rest.
       prove are_bound(chosen, years, step)
       prove are_charged(old_balances, balances, seats.charges, chosen)
       if role.origin is not :related or has_nobody(chosen) {

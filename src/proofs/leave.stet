@@ -117,23 +117,4 @@ proof fn new_day_is_paid(rules: Rules, log: CaseLog, credits: [Credit], due: [Cr
       total_by(credits, date.day_number(), pool, judge) == paid(rules, log, id, pool, judge)
     }
   }
-
-  prove every i in 0..id + 1 {
-    every judge in 0..rules.judges.size {
-      every pool in 0..rules.pools.size {
-        total_by(credits + due, log.filings[i].date.day_number(), pool, judge)
-          == paid(rules, log, i + 1, pool, judge)
-      }
-    }
-  } by {
-    totals_join(credits, due, log.filings[i].date.day_number(), pool, judge)
-  }
-}
-
-proof fn totals_join(a: [Credit], b: [Credit], day: Int, pool: Int, judge: Int) {
-  claim total_by(a + b, day, pool, judge)
-    == total_by(a, day, pool, judge) + total_by(b, day, pool, judge)
-  claim if every credit in b { credit.date.day_number() > day } {
-    total_by(b, day, pool, judge) == 0
-  }
 }

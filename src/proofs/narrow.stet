@@ -214,7 +214,6 @@ proof fn step_is_right(script: Script, plan: Plan, years: Years, step: Step, num
 
   years.look_up(script, number)
   years.outcome(number)
-  model.panel_is_open(docket, number)
   prove is_panel(step.eligible, years, number)
   prove (step.eligible == 0) == model.panel_of(docket, number).is_empty()
 }
@@ -351,7 +350,6 @@ proof fn draw_is_won(
   claim draw.is_won()
   claim every k in 0..width { has_bit(contenders, years.drawn(k, step)) }
 
-  years.start(script)
   prove every k in 0..width {
     every judge in 0..64 {
       years.tickets(k, step, judge) == plan.deck.factor * draw.held(k, judge)

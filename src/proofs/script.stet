@@ -87,15 +87,6 @@ proof fn day_is_cut_off(docket: Docket, step: Int) {
   model.due_come_first(docket.credits, day_in(docket.log, step))
 }
 
-proof fn same_day_same_leave(docket: Docket, first: Int, step: Int, judge: Int) {
-  require model.has_case(docket, first), day_in(docket.log, step) == day_in(docket.log, first)
-  claim if is_open_to(docket, step, judge) {
-    not docket.rules.judges[judge].is_on_leave(
-      docket.log.filings[docket.log.cases[first].filing].date
-    )
-  }
-}
-
 pub spec fn are_sizes_of(docket: Docket, sizes: [Int], end: Int) -> Bool {
   sizes.size == docket.rules.case_types.size + 1
     and every group, size in sizes { size == size_of_group(docket, end, group) }

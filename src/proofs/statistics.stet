@@ -65,9 +65,6 @@ proof fn few_are_highest(scores: [Int], most: Int) {
 
 proof fn swap_keeps_scores(sample: Sample, run: Int) {
   claim every count: u32 { score(swapped(sample, run), count) == score(sample, count) }
-
-  other = swapped(sample, run)
-  prove histogram_of(other) == histogram_of(sample)
 }
 
 proof fn swap_moves_oddest(samples: [Sample], runs: Int, run: Int, end: Int) {

@@ -228,7 +228,6 @@ proof fn Years.slot_has_earlier_judge(self, script: Script, k: Int, step: Int) {
   claim step < steps.size and @in_slot(steps, k, step, steps[step].read) == @earlier(k, step)
   claim @earlier(k, step) < @docket.rules.judges.size
 
-  prove reads_its_judge(@docket, steps, step)
   if @docket.log.cases[step].follows is some(:in_log(earlier)) {
     @slot_is_kept(steps, k, earlier + 1, step, steps[step].read)
     model.replayed_case(@docket, @seed, @first + k, earlier)
@@ -265,11 +264,6 @@ pub proof fn Years.deal_one(self, script: Script, k: Int, step: Int, judge: Int)
 
   prove @tickets(k, step, judge)
     == model.tickets_for(rules.workload, script.shares[judge], real_lead)
-
-  if rules.workload is some(limits) {
-    prove margin(script, lead)
-      == max(limits.stop_after.units + 1 - max(lead, limits.slow_after.units), 0)
-  }
 }
 
 // Where the tickets of a seat of the panel begin, or where they all end.
@@ -307,7 +301,6 @@ pub proof fn Years.next_seat(self, k: Int, step: Int, seat: Int) {
   held = panel.map(other => model.tickets_of(@docket, step, balances, other))
   model.tickets_by_seat(@docket, step, balances, held, seat)
   model.tickets_by_seat(@docket, step, balances, held, seat + 1)
-  model.tickets_grow(@docket, step, balances, judge + 1, @docket.rules.judges.size)
   @holder_wins(k, step, judge)
 }
 
