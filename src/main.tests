@@ -134,6 +134,26 @@ test "too few replays to find anything are refused" with scenarios {
   })
 }
 
+// Writes a court whose judges are J0, J1 and so on, and whose types are t0, t1 and so on. Each case
+// is a type and a judge.
+fn write_court(judges: Size, types: Size, cases: [(Int, Int)]) {
+  names = List<Text>.filled_by(types, n => `{"name": "t` + "{n}" + `"}`).join(", ")
+  codes = List<Text>.filled_by(judges, n => `{"code": "J` + "{n}" + `"}`).join(", ")
+  write_file("rules", `{"case_types": [` + names + `], "judges": [` + codes + "]}")
+
+  var log = "{header}"
+  for n, (case_type, judge) in cases { log.add("{n},2026-01-05,t{case_type},J{judge},,\n") }
+  write_file("log", log)
+}
+
+// Some replay is the only one to give a rare type to some judge, and so looks odder still.
+test "a judge who gets every case of a type isn't cleared for lack of replays" with scenarios {
+  with_tool(() => {
+    write_court(33, 31, List.filled(200, (0, 0)) + List.filled_by(30, n => (n + 1, n + 1)))
+    expect run_command("rules log --replays 99").exit_code != 0
+  })
+}
+
 test "a name can't put control characters on the terminal" with scenarios {
   with_tool(() => {
     write_file("rules", two_judges.replace("writ", `w\u001b`).replace(`"A"`, `"A\u001b"`))
