@@ -1,4 +1,5 @@
 // These tests run the real main on a simulated machine.
+import random
 import sim
 import server/scenarios { CommandResult, run_command, write_file }
 
@@ -151,6 +152,42 @@ test "a judge who gets every case of a type isn't cleared for lack of replays" w
   with_tool(() => {
     write_court(33, 31, List.filled(200, (0, 0)) + List.filled_by(30, n => (n + 1, n + 1)))
     expect run_command("rules log --replays 99").exit_code != 0
+  })
+}
+
+// Returns the judges whose count of t0 is above every replay's, or below, going by `--counts`.
+fn judges_beyond_replays(replays: Int) -> List<Int> {
+  csv = run_command("rules log --counts --replays {replays}").stdout
+  runs = csv.lines().filter(line => line.contains(",t0,")).map(line => {
+    line.split(',').list()[2..].map(cell => cell.to_int() else panic("that's a count"))
+  })
+
+  List<Int>.filled_by(runs[0].size, judge => judge).filter(judge => {
+    actual = runs[0][judge]
+    runs[1..].all(run => run[judge] < actual) or runs[1..].all(run => run[judge] > actual)
+  })
+}
+
+// The replays can't say how odd such a count is, so it may be as odd as you like.
+test "a count that's beyond every replay's is never passed in silence" (seed: u64) with scenarios {
+  with_tool(() => {
+    var rng = random.new(seed)
+    (judges, rare_types, replays) = (rng.between(2, 12), rng.below(12), rng.between(19, 60))
+    rigging = rng.float()
+    var cases = List<(Int, Int)>()
+    for _ in 0..40 {
+      cases.push((0, if rng.chance(rigging) { 0 } else { rng.below(judges) }))
+    }
+
+    for _ in 0..3 * rare_types { cases.push((rng.between(1, rare_types), rng.below(judges))) }
+    write_court(judges, rare_types + 1, cases)
+
+    result = run_command("rules log --replays {replays}")
+    table = result.stdout.cut_text("Shares of t0:").1 else panic("t0 has cases")
+    for judge in judges_beyond_replays(replays) {
+      // A judge's row has eight cells, and then any remark.
+      expect table.lines()[2 + judge].words().count() == 9 and result.exit_code != 0
+    }
   })
 }
 
