@@ -19,6 +19,7 @@
    is called unusual is no more than the stated level.
 5. Every outright breach is listed, and nothing that the rules allow is listed as one.
 6. A mistake in the rules or the log is refused, and never guessed at.
+7. A share whose count is beyond every replay's is never cleared. It's unusual or undecided.
 
 ## Other rules
 - The log's dates can't go backward, it needs at least one case, and a judge or a type that isn't in
@@ -36,7 +37,7 @@
 - A share is compared only if the judge hears that type and some case of it is evidence. The shares
   of all types together are compared too, unless there's only one type.
 - A p-value counts the actual year as one of the replays, and is rounded up, so it's never 0.
-- Too few replays to reach the level are refused, except with `--counts`, which gives no verdict and
-  exits with 0.
+- Replays so few that no p-value could reach the level are refused, except with `--counts`, which
+  gives no verdict and exits with 0.
 - Replays are numbered from 0, and asking for more doesn't change the earlier ones. Reordering the
   judges in the rules gives different replays.

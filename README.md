@@ -36,14 +36,18 @@ A table of every judge's share follows, for all types together and then for each
 | `--counts` | Print the log's and every replay's counts as CSV, in place of the report. A row with no type has the cases that were set aside |
 | `--plain` | Use the slow, plain version in place of the vector one |
 
-It exits with 0 if it found nothing, 1 for an unusual share or a breach, 2 for bad input, and 3 if
-it couldn't write the output.
+It exits with 0 if it found nothing, 1 for an unusual share or a breach, 2 for bad input, 3 if it
+couldn't write the output, and 4 if it found nothing but left a share undecided.
 
 ## Reading the report
 *Expected* is the replays' mean. *p alone* is how often a replay has so odd a count, high or low, for
 that judge and type. With many judges and types, some of those are small by luck, so go by
 *p adjusted*, which is how often a replay has so odd a count for any of them (Westfall and Young's
-method). Choose the seed and the level before you look.
+method). Choose the seed, the level and the number of replays before you look.
+
+A share is *undecided* if its count is above every replay's, or below, and yet isn't unusual. There
+were too few replays for so many shares, and it may be luck or a gross skew. The report then says
+how many are enough, which is 40 for each share at level 0.05. Run that many, and go by that report.
 
 An unusual share means that the rules, as you wrote them, don't explain the log. It doesn't say why.
 One skew often shows several times, as J4's does, since extra cases of one type displace others. A
@@ -144,6 +148,7 @@ Proved, of the findings:
   *p alone* counts the runs (the log and the replays) that score at least as high as the log for
   that share, and *p adjusted* those that do for any share. The fewer runs that are as far out on
   a count's side, the higher it scores. A share is unusual just if its adjusted p is within the level.
+  Any other share is undecided just if its count is beyond every replay's.
 - If each run in turn were taken for the log, no more than the level's share of them would have an
   unusual share, however many shares are compared. So an honest court is accused no more often than
   that, provided that its year is as likely to be any one run as another. That isn't proved, as it
@@ -165,6 +170,7 @@ Only tested:
   honest courts are accused no more often than the level says, and a rigged draw is found.
 - How a tie between two scores is broken, and a share's expected count and 95% range. They're
   compared with a plain version's.
+- That the number of replays which the report asks for leaves no share undecided.
 - Reading the rules, splitting the log into cells, and refusing mistakes in either. The quick log
   reader is compared with a plain one.
 - Printing the report and the CSV, and the exit code.

@@ -8,8 +8,12 @@ import ./tally { Tally }
 // A judge's share of one type of case, or of all types if it's none.
 pub data Subject { case_type: TypeId?, judge: JudgeId }
 
+// A share is *undecided* if it isn't unusual, though its count is beyond every replay's. They can't
+// say how odd such a count is, so it mustn't be cleared.
+pub type Verdict = usual | undecided | unusual
+
 // `total` is the number of cases that it's a share of.
-pub data Share { subject: Subject, total: Int, comparison: Comparison, is_unusual: Bool }
+pub data Share { subject: Subject, total: Int, comparison: Comparison, verdict: Verdict }
 
 // `samples` has each share's counts, for proofs.
 pub data Audit { review: Review, shares: List<Share>, samples: ProofOnly<List<Sample>> }
@@ -34,7 +38,13 @@ pub fn Audit.of(take review: Review, replays: Counts, level: Level) -> Audit {
   // It's the adjusted one that has to be within the level.
   claim every share in result.shares {
     adjusted = share.comparison.adjusted
-    share.is_unusual == (adjusted.as_odd * 10_000 <= level.units * adjusted.runs)
+    (share.verdict is :unusual) == (adjusted.as_odd * 10_000 <= level.units * adjusted.runs)
+  }
+
+  // A share is only cleared if the replays reached its count, and only undecided if they didn't.
+  claim every i, share in result.shares {
+    share.verdict is :unusual
+      or (share.verdict is :usual) == statistics.is_among_replays(result.samples[i])
   }
 
   actual = review.actual
@@ -48,16 +58,27 @@ pub fn Audit.of(take review: Review, replays: Counts, level: Level) -> Audit {
     subject: subjects[i],
     total: total_in(actual, subjects[i]),
     comparison: comparisons[i],
-    is_unusual: comparisons[i].adjusted.is_within(level),
+    verdict: verdict_on(comparisons[i], level),
   })
 
   Audit { review, shares, samples }
 }
 
-pub fn Audit.has_findings(self) -> Bool {
-  claim result == (@review.breaches.size > 0 or any share in @shares { share.is_unusual })
+fn verdict_on(comparison: Comparison, level: Level) -> Verdict {
+  if comparison.adjusted.is_within(level) { return :unusual }
+  if comparison.is_beyond_replays { :undecided } else { :usual }
+}
 
-  not @review.breaches.is_empty() or @shares.any(share => share.is_unusual)
+pub fn Audit.has_findings(self) -> Bool {
+  claim result == (@review.breaches.size > 0 or any share in @shares { share.verdict is :unusual })
+
+  not @review.breaches.is_empty() or @shares.any(share => share.verdict is :unusual)
+}
+
+pub fn Audit.has_undecided_shares(self) -> Bool {
+  claim result == any share in @shares { share.verdict is :undecided }
+
+  @shares.any(share => share.verdict is :undecided)
 }
 
 // They're grouped by type. Workload rules even out the totals, so a skew may show only within a

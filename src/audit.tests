@@ -7,7 +7,9 @@ fn audit_of(judges: [Text], rows: [Text]) -> Audit {
 }
 
 fn unusual(audit: Audit) -> List<(TypeId?, JudgeId)> {
-  audit.shares.filter(it => it.is_unusual).map(it => (it.subject.case_type, it.subject.judge))
+  audit.shares
+    .filter(it => it.verdict is :unusual)
+    .map(it => (it.subject.case_type, it.subject.judge))
 }
 
 test "a skew within types is found, though the totals are even" {

@@ -34,7 +34,7 @@ data Options {
   counts: Bool,               // print every replay's counts as CSV, in place of the report
   plain: Bool,                // use the slow, plain version, which gives the same counts
 }
-  // Otherwise even a rigged court would get a clean report.
+  // Otherwise even a rigged court couldn't be accused.
   where counts or Chance { as_odd: 1, runs: Int(replays) + 1 }.is_within(level),
     "with so few replays, no share could be unusual at this level"
 
@@ -45,6 +45,7 @@ type Replays = u32 where it >= 1
 const found_something: u8 = 1
 const bad_input: u8 = 2
 const lost_output: u8 = 3
+const undecided: u8 = 4
 
 type BadInput { message: Text }
 
@@ -158,7 +159,13 @@ fn run(options: Options) -> u8 {
   audit = Audit.of(review, replays, options.level)
   method = report.Method { replays: replays.size, seed: options.seed, level: options.level }
   io.with_stdout(add => add(report.text(audit, method)))
-  if audit.has_findings() { found_something } else { 0 }
+  if audit.has_findings() {
+    found_something
+  } else if audit.has_undecided_shares() {
+    undecided
+  } else {
+    0
+  }
 }
 
 spec fn are_results(actual: Tally, replays: Counts, docket: Docket, options: Options) -> Bool {

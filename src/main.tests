@@ -151,7 +151,17 @@ fn write_court(judges: Size, types: Size, cases: [(Int, Int)]) {
 test "a judge who gets every case of a type isn't cleared for lack of replays" with scenarios {
   with_tool(() => {
     write_court(33, 31, List.filled(200, (0, 0)) + List.filled_by(30, n => (n + 1, n + 1)))
-    expect run_command("rules log --replays 99").exit_code != 0
+    result = run_command("rules log --replays 99")
+    expect result.exit_code == 4
+    expect result.stdout.lines()[5..9] == [
+      "Unusual shares: 0 of 1056, at level 0.05",
+      "",
+      "Undecided shares, beyond every replay: 52. Use --replays 42240",
+      "  J0   all types  200, more than the 6.9 expected  adjusted p = 0.7200",
+    ]
+
+    enough = run_command("rules log --replays 42240")
+    expect enough.exit_code == 1 and not enough.stdout.lower_ascii().contains("undecided")
   })
 }
 

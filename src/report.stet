@@ -1,7 +1,7 @@
 // The report that an auditor reads.
 import printf
 import unicode
-import ./audit { Audit, Share }
+import ./audit { Audit, Share, Verdict }
 import ./breaches { Fault }
 import ./review { ListedCase, Review }
 import ./rules { JudgeId, Rules, TypeId }
@@ -15,10 +15,14 @@ pub fn text(audit: Audit, method: Method) -> Text {
   var sections: List<Text> = [
     summary(review, method),
     unusual_shares(review.rules, audit, method.level),
-    breach_list(review),
-    cases_with_no_judge(review),
   ]
 
+  if audit.has_undecided_shares() {
+    sections.push(undecided_shares(review.rules, audit, method.level))
+  }
+
+  sections.push(breach_list(review))
+  sections.push(cases_with_no_judge(review))
   for _, shares in audit.shares.group_by(share => share.subject.case_type) {
     sections.push(share_table(review.rules, shares))
   }
@@ -43,7 +47,19 @@ fn summary(review: Review, method: Method) -> Text {
 }
 
 fn unusual_shares(rules: Rules, audit: Audit, level: Level) -> Text {
-  rows: List<List<Text>> = audit.shares.filter(share => share.is_unusual).map(share => {
+  rows = share_rows(rules, audit, :unusual)
+  level_text = level.text().without_trailing_zeros()
+  section("Unusual shares: {rows.size} of {audit.shares.size}, at level {level_text}", rows)
+}
+
+fn undecided_shares(rules: Rules, audit: Audit, level: Level) -> Text {
+  rows = share_rows(rules, audit, :undecided)
+  enough = statistics.enough_replays(audit.shares.size, level)
+  section("Undecided shares, beyond every replay: {rows.size}. Use --replays {enough}", rows)
+}
+
+fn share_rows(rules: Rules, audit: Audit, verdict: Verdict) -> List<List<Text>> {
+  audit.shares.filter(share => share.verdict == verdict).map(share => {
     found = share.comparison
     direction = if F64(found.actual) > found.expected { "more" } else { "fewer" }
     [
@@ -53,9 +69,6 @@ fn unusual_shares(rules: Rules, audit: Audit, level: Level) -> Text {
       "adjusted p = {p_value(found.adjusted)}",
     ]
   })
-
-  level_text = level.text().without_trailing_zeros()
-  section("Unusual shares: {rows.size} of {audit.shares.size}, at level {level_text}", rows)
 }
 
 fn breach_list(review: Review) -> Text {
@@ -111,7 +124,7 @@ fn share_table(rules: Rules, shares: [Share]) -> Text {
       "{found.low}-{found.high}",
       p_value(found.alone),
       p_value(found.adjusted),
-      if share.is_unusual { "unusual" } else { "" },
+      if share.verdict is :usual { "" } else { share.verdict.name },
     ])
   }
 

@@ -24,8 +24,15 @@ pub data Comparison {
   expected: F64,  // the replays' mean
   low: Int,       // at least 95% of the replays are from `low` to `high`
   high: Int,
-  alone: Chance,     // of so odd a count here
-  adjusted: Chance,  // of so odd a count in any comparison
+  alone: Chance,            // of so odd a count here
+  adjusted: Chance,         // of so odd a count in any comparison
+  is_beyond_replays: Bool,  // it's above them all, or below
+}
+
+// With this many replays, a count that's beyond them all is always within the level. It can only be
+// outscored by a run that's beyond all the others too, and each comparison has two such at most.
+pub fn enough_replays(comparisons: Size, level: Level) -> Int {
+  (2 * comparisons * 10_000).ceil_div(level.units)
 }
 
 // `samples` is what was compared, for proofs.
@@ -157,6 +164,8 @@ fn Findings.add(edit self, sample: Sample) {
         high: lowest + value_at(histogram, replays.size - 1 - outside),
         alone,
         adjusted: alone,
+        is_beyond_replays: replays.all(count => count < sample[0])
+          or replays.all(count => count > sample[0]),
       },
     )
   )
@@ -247,10 +256,17 @@ spec fn runs_as_far_out(histogram: [Int], value: Int) -> Int {
 pub spec fn has_p_values(comparison: Comparison, samples: [Sample], i: Int, runs: Int) -> Bool {
   sample = samples.get(i) else return false
   comparison.actual == sample[0]
+    and comparison.is_beyond_replays == not is_among_replays(sample)
     and comparison.alone.runs == runs
     and comparison.alone.as_odd == as_odd_alone(sample, score(sample, sample[0]))
     and comparison.adjusted.runs == runs
     and comparison.adjusted.as_odd == as_odd_in_any(samples, runs, score(sample, sample[0]))
+}
+
+// Some replay's count is as high as the actual one, and some replay's is as low.
+pub spec fn is_among_replays(sample: Sample) -> Bool {
+  (any run in 1..sample.size { sample[run] >= sample[0] })
+    and any run in 1..sample.size { sample[run] <= sample[0] }
 }
 
 // How many runs score at least this much in one sample.

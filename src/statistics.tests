@@ -62,6 +62,22 @@ test "of all runs, no more than the level would be accused" (seed: u64, level: L
   expect accused * 10_000 <= level.units * runs
 }
 
+// This is the worst case: each comparison has two runs of its own that are far out, and the actual
+// year is the least so.
+test "with enough replays, a count that's beyond them all is within the level" {
+  level: Level = each(0.01, 0.05, 0.07, 0.5)
+  count = each(1, 2, 7)
+  samples = List<Sample>.filled_by(count, i => {
+    var counts = List.filled(enough_replays(count, level) + 1, u32(100))
+    (counts[2 * i], counts[2 * i + 1]) = (if i == 0 { 101 } else { 200 }, 0)
+    counts
+  })
+
+  found = compare_all(samples)[0]
+  expect found.is_beyond_replays and found.adjusted.as_odd == 2 * count
+  expect found.adjusted.is_within(level)
+}
+
 test "the comparisons are the plain version's" (seed: u64) {
   var rng = random.new(seed)
   runs = rng.between(2, 130)
@@ -98,6 +114,7 @@ fn plain_compare(samples: [Sample]) -> List<Comparison> {
       high: replays[replays.size - 1 - outside],
       alone: chance,
       adjusted: chance_of(own, oddest),
+      is_beyond_replays: not (replays[0] <= samples[i][0] <= replays[replays.size - 1]),
     }
   })
 }

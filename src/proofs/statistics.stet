@@ -3,6 +3,7 @@ part of statistics
 spec fn is_scored(sample: Sample, actual_score: Int, comparison: Comparison) -> Bool {
   actual_score == score(sample, sample[0])
     and comparison.actual == sample[0]
+    and comparison.is_beyond_replays == not is_among_replays(sample)
     and comparison.alone.runs == sample.size
     and comparison.alone.as_odd == as_odd_alone(sample, actual_score)
 }
