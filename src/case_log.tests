@@ -65,6 +65,11 @@ test "a case can't follow itself or a later one" {
   }
 }
 
+test "a case from before the log can't have had two judges" {
+  rows = "2,2026-01-05,writ,A,old,A,\n3,2026-01-05,writ,B,old,B,"
+  expect with_second(rows) fails LogError { line: 4, .. }
+}
+
 test "a misspelled column is refused" {
   column = each("case", "date", "type", "judge", "follows", "recused")
   expect parse(
