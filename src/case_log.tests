@@ -1,3 +1,4 @@
+import random
 import ./rules
 
 const header = "case,date,type,judge,follows,earlier_judge,recused\n"
@@ -68,6 +69,32 @@ test "a case can't follow itself or a later one" {
 test "a case from before the log can't have had two judges" {
   rows = "2,2026-01-05,writ,A,old,A,\n3,2026-01-05,writ,B,old,B,"
   expect with_second(rows) fails LogError { line: 4, .. }
+}
+
+// Each row says who got its own case, and may say who got an earlier one.
+test "a log is read just if its rows agree on every case" (seed: u64) {
+  var rng = random.new(seed), source = "{header}", agrees = true
+  var logged = Set<Int>(), before_log = Map<Int, Text>()
+  for _ in 0..rng.between(1, 6) {
+    (number, earlier) = (rng.below(40), rng.below(3))
+    judge: Text = if rng.chance(0.8) { "A" } else { "B" }
+    earlier_judge: Text = if logged.has(earlier) == rng.chance(0.95) { "" } else { judge }
+    source.add("{number},2026-01-05,writ,{judge},{earlier},{earlier_judge},\n")
+
+    if logged.has(earlier) != earlier_judge.is_empty() { agrees = false }
+    if not logged.has(earlier) and before_log.get_or_insert(earlier, judge) != judge {
+      agrees = false
+    }
+
+    if logged.has(number) or before_log.has(number) { agrees = false }
+    logged.add(number)
+  }
+
+  if agrees {
+    expect parse(source, court()).cases.size == logged.size
+  } else {
+    expect parse(source, court()) fails LogError { .. }
+  }
 }
 
 test "a misspelled column is refused" {
