@@ -84,7 +84,7 @@ Other columns are ignored.
 | `type` | One of the rules' types |
 | `judge` | Who got it, or empty if nobody did |
 | `follows` | The earlier case that it has to follow, or empty |
-| `earlier_judge` | That case's judge, only if that case isn't in the log. This column may be left out |
+| `earlier_judge` | That case's judge, only if that case isn't in the log. Rows that follow the same case must agree on it. This column may be left out |
 | `recused` | The judges who can't hear it, with spaces between them, or empty |
 
 ## How a case is assigned

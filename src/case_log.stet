@@ -79,6 +79,7 @@ pub type Problem =
   | unknown_earlier_case(Text)
   | followed_too_soon(Text)
   | stray_earlier_judge
+  | two_earlier_judges(Text)
 
 pub data LogError { line: Size, problem: Problem }
 
@@ -94,6 +95,7 @@ LogError is Shown {
         "{number} isn't an earlier case, and there's no earlier_judge"
       :followed_too_soon(number) => "{number} comes after a case that follows it"
       :stray_earlier_judge => "earlier_judge is only for following a case that isn't in the log"
+      :two_earlier_judges(number) => "an earlier row gives {number} a different earlier_judge"
     }
 
     "line {@line}: {reason}"
@@ -150,6 +152,7 @@ pub type PartialLog {
   filings: List<Filing> = [],
   numbers: NameIndex = NameIndex.new(),
   numbers_before_log: NameIndex = NameIndex.new(),
+  judges_before_log: List<Position> = [],  // who got each of those
   // The latest filing of each type that has no recusal, and today's others.
   usual_filings: List<Position?>,
   todays_recusals: Map<(TypeId, List<JudgeId>), Position> = Map(),
@@ -241,8 +244,15 @@ inline fn PartialLog.link(edit self, row: Cells) -> Link? {
   }
 
   if row.earlier_judge.is_empty() { fail Problem.unknown_earlier_case(row.follows.utf8_lossy()) }
-  if @numbers_before_log.find(number) is none { @numbers_before_log.push(number) }
-  :before_log(@judge_id(row.earlier_judge))
+  judge = @judge_id(row.earlier_judge)
+  if @numbers_before_log.find(number) is some(id) {
+    if @judges_before_log[id] != judge { fail Problem.two_earlier_judges(row.follows.utf8_lossy()) }
+  } else {
+    @numbers_before_log.push(number)
+    @judges_before_log.push(judge)
+  }
+
+  :before_log(judge)
 }
 
 inline fn PartialLog.filing_of(edit self, row: Cells, case_type: TypeId) -> Position {

@@ -68,7 +68,7 @@ test "a case can't follow itself or a later one" {
 
 test "a case from before the log can't have had two judges" {
   rows = "2,2026-01-05,writ,A,old,A,\n3,2026-01-05,writ,B,old,B,"
-  expect with_second(rows) fails LogError { line: 4, .. }
+  expect with_second(rows) fails LogError { line: 4, problem: :two_earlier_judges("old") }
 }
 
 // Each row says who got its own case, and may say who got an earlier one.
