@@ -29,6 +29,23 @@ pub fn on_leave(code: Str, make_up: Bool = false) -> Text {
   `"` + code + `", "leave": [{"from": "2026-01-10", "to": "2026-01-19", "make_up": ` + "{make_up}}]"
 }
 
+// The same rules, with writs of this weight and a log of `size` of them, from the 10th of
+// January to the 19th. The first judge gets them all, and one more in February.
+pub fn busy_court(small: Docket, weight: Points, size: Size) -> Docket {
+  var busy = Rules { ..small.rules }, log = CaseLog {}
+  busy.case_types[0].weight = weight
+  for number in [9, 12, 18, 31] {
+    log.filings.push(Filing { date: day(number), case_type: 0, recused: [] })
+  }
+
+  for id in 0..=size {
+    log.numbers.push("{id}")
+    log.cases.push(Case { filing: u32(3 * id / size), judge: 0, follows: none })
+  }
+
+  Docket.new(busy, log)
+}
+
 // A small court with every kind of rule, and a log whose judges are chosen with no regard for them.
 pub fn any_court(seed: u64) -> Docket {
   var rng = random.new(seed)

@@ -1,4 +1,4 @@
-import ./courts { court, on_leave }
+import ./courts { busy_court, court, on_leave }
 
 fn credits(judges: [Text], rows: [Text]) -> List<Credit> { court(judges, rows).credits }
 
@@ -15,4 +15,9 @@ test "there's no credit for a case that the judge couldn't have got, or that nob
   judges: List<Text> = [on_leave("A") + `, "hears": ["writ"]`, `"B"`]
   rows: List<Text> = ["1,10,appeal", "2,10,writ,,,,A", "3,10,writ,,,,B", "4,20,writ"]
   expect credits(judges, rows).is_empty()
+}
+
+test "a credit can be as large as the rules allow" {
+  docket = busy_court(court([`"A", "share": 1`, on_leave("B")], []), 1_000_000, 100_000)
+  expect docket.credits.map(credit => credit.amount) == [100_000 * 100_000_000 * 100]
 }
