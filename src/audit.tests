@@ -1,5 +1,7 @@
-import ./courts { court }
+import ./courts { busy_court, court, on_leave }
+import ./lanes
 import ./plain
+import ./rules { Points }
 
 fn audit_of(judges: [Text], rows: [Text]) -> Audit {
   docket = court(judges, rows)
@@ -35,4 +37,25 @@ test "a case that went to an ineligible judge is a breach, and no part of a shar
   expect audit.has_findings() and audit.review.breaches.size == 1 and unusual(audit).is_empty()
   expect audit.shares.map(it => (it.subject.case_type, it.subject.judge, it.comparison.expected))
     == [(none, 0, 1.0), (none, 1, 0.0), (0, 0, 1.0)]
+}
+
+// The proofs are about runs that finish, so this looks for an overflow anywhere on the way.
+test "a long log is audited with every number in the rules at either limit" {
+  weight: Points = each(0, 1_000_000)
+  limits = each(
+    "",
+    `, "workload": {"slow_after": 0, "stop_after": 0}`,
+    `, "workload": {"slow_after": 0, "stop_after": 1000000}`,
+    `, "workload": {"slow_after": 1000000, "stop_after": 1000000}`,
+  )
+  first = `"A", "opening_balances": {"main": 1000000}, "share": ` + each("1", "100")
+  docket = busy_court(court([first, on_leave("B")], [], limits), weight, 100_000)
+
+  tallies = plain.tallies(docket, 1, 1)
+  expect (lanes.tallies(docket, 1, 1) else tallies) == tallies
+  audit = Audit.of(Review.of(docket), Counts.of(docket.rules, tallies), 0.5)
+  expect audit.shares.all(share => share.total == 100_001)
+
+  // A is alone until the last case, and B's credit then leaves A ahead by its opening balance.
+  expect audit.review.breaches.size == Int(limits.contains(`"stop_after": 0`))
 }
