@@ -11,10 +11,11 @@ import ./rules { Judge, JudgeId, PoolId, Rules }
 pub data Credit { date: Date, pool: PoolId, judge: JudgeId, amount: Int }
 
 // One case's part of a credit is small, so it's kept to this many more places until it's paid.
+// With those, the largest credits need more than 64 bits.
 const precision = 10_000
 
 // The credits that haven't been paid yet, by judge and then by pool, and who is earning them today.
-type Owed { by_judge: List<List<Int>>, excused: List<JudgeId> = [] }
+type Owed { by_judge: List<List<i128>>, excused: List<JudgeId> = [] }
 
 // Returns every credit, in the order that they're paid. `panel_ids` has each filing's panel.
 pub fn credits_of(
@@ -50,7 +51,7 @@ pub fn credits_of(
 }
 
 fn Owed.new(rules: Rules) -> Owed {
-  Owed { by_judge: List.filled(rules.judges.size, List.filled(rules.pools.size, 0)) }
+  Owed { by_judge: List.filled(rules.judges.size, List.filled(rules.pools.size, i128(0))) }
 }
 
 // Credits each excused judge with what `count` of today's cases would add to every eligible judge's
@@ -80,7 +81,7 @@ fn Owed.add_cases(edit self, rules: Rules, filing: Filing, eligible: [JudgeId], 
     }
 
     if rules.judges[id].hears.has(filing.case_type) and not filing.recused.has(id) {
-      @by_judge[id][case_type.pool] += count * amount
+      @by_judge[id][case_type.pool] += i128(count) * amount
     }
   }
 }
@@ -108,7 +109,7 @@ fn Owed.start_day(edit self, rules: Rules, date: Date) -> List<Credit> {
 
       edit owed = @by_judge[judge][pool]
       if owed > 0 and not rules.judges[judge].is_on_leave(date) {
-        credits.push(Credit { date, pool, judge, amount: owed / precision })
+        credits.push(Credit { date, pool, judge, amount: Int(owed / precision) })
         owed = 0
       }
     }

@@ -7,7 +7,7 @@ pub type JudgeId = Size
 pub type TypeId = Size
 pub type PoolId = Size
 
-// Workload. The range keeps the balances of any log that fits in memory within an Int.
+// Workload. The range keeps the balances of up to 900 million cases within an Int.
 pub type Points = Decimal(2) where 0 <= it <= 1_000_000
 
 // The percentage of a full load that a judge takes.
