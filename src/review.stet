@@ -30,6 +30,9 @@ pub fn Review.of(docket: Docket) -> Review {
 
   claim result.actual == tally_of(docket, model.logged(docket))
 
+  // The audit goes by these to decide which shares to compare.
+  claim result.rules == docket.rules
+
   // A case is reported as having no judge just if nobody is eligible for it.
   claim result.with_no_judge.size == closed_cases(docket, docket.log.cases.size).size
   claim every i, id in closed_cases(docket, docket.log.cases.size) {
