@@ -10,6 +10,21 @@
 - **Should a breach also count toward a judge's share?** A case that went to an ineligible judge, or
   to nobody, is left out of the shares on both sides. One that went to an eligible judge who was too
   far ahead is counted, since leaving it out would hide the very excess that's being looked for.
+  Leaving a case out can mislead, since the replays give its workload to someone else. With three
+  judges and 20 of 600 cases given to one who was recused, the other two are called unusually high,
+  and that judge unusually low. The replays could instead give such a case to the log's judge.
+- **Does a judge on leave earn credit for a case that had to follow someone else?** Here they do, if
+  it adds workload, so they come back level with the others' average. If the court credits only the
+  cases that were drawn, a case that they get on their return can be listed as a breach wrongly.
+- **Can a case from before the log change judges during the year?** Here it can't, so rows that give
+  it different `earlier_judge`s are refused. Allowing it would let a log hide a case that didn't
+  follow.
+- **Should the default number of replays grow with the court?** It's 10,000, which at level 0.05
+  always decides up to 250 shares. A larger court may get an undecided share, and exit code 4. The
+  longer run that's then asked for is a second look, which adds a little to the chance in rule 4.
+- **Should the report show who gains from recusals and related cases?** They're taken on trust, and
+  only `--counts` shows who got the related ones. A log that sends every case to one judge, and calls
+  the others recused, gets a clean report.
 
 ## Rules that must always hold
 1. In each replay, every case goes to exactly one eligible judge, or is reported as having none.

@@ -53,6 +53,9 @@ An unusual share means that the rules, as you wrote them, don't explain the log.
 One skew often shows several times, as J4's does, since extra cases of one type displace others. A
 clean report doesn't show that no single case was steered.
 
+Look at any breaches first, since they upset the balances and can make other judges' shares unusual.
+The log's recusals and related cases are taken on trust, so steering by false ones goes unseen.
+
 ## The rules
 They're JSON, as in [example/rules.json](example/rules.json). Points go from 0 to 1,000,000, with up
 to two decimal places.
@@ -75,7 +78,7 @@ before it with `"hears": []`.
 
 ## The log
 It's CSV in UTF-8, with commas or semicolons, and has the cases in the order that they were assigned.
-Other columns are ignored.
+Other columns are ignored, but no two columns may have the same name.
 
 | Column | Meaning |
 |-|-|
@@ -95,8 +98,9 @@ Other columns are ignored.
    eligible balance. They hold `share × (stop_after + 0.01 − max(lead, slow_after))` tickets, or
    none if their lead is over `stop_after`. With no `workload`, they hold `share` tickets.
 4. Its judge's balance goes up by `weight × 100 / share`, rounded down to a hundredth.
-5. A judge who missed it only by being on a leave that needn't be made up is credited, on their
-   return, with `weight × 100 / the sum of the eligible judges' shares`. The total is rounded down.
+5. A judge who would be eligible but for a leave that needn't be made up is credited, on their
+   return, with `weight × 100 / the sum of the eligible judges' shares`, even if the case had to
+   follow another judge. The total is rounded down.
 
 A *breach* is an assignment in the log that these steps couldn't have made.
 
@@ -116,8 +120,8 @@ shares are divided by their common factor. Shares of 100, 75 and 50 count as 4, 
 leave far more room than 100 and 33 do. All three versions give the same counts.
 
 The vector versions need about 32 MB for that court. Each replay keeps about a byte for each judge
-and each type that they hear, and each core keeps 128 bytes for each case that's waiting for a
-related one.
+and each type that they hear, and about 80 more for the statistics. Each core keeps 128 bytes for
+each case that's waiting for a related one.
 
 ## What's proved, and what's tested
 The proofs cover any rules and cases once they've been read, in any run that finishes. They stop at
@@ -155,8 +159,8 @@ Proved, of the findings:
   rests on the dice, and on the court drawing as its rules say.
 
 Proved, of reading: once a row is split into cells, its case gets that row's date, type, judge and
-recusals, and is related just if the row says so. The tables of names that it goes by, and finding
-the case that it follows, are only tested.
+recusals, and is related just if the row says so. The tables of names that it goes by, finding the
+case that it follows, and keeping its number for the report, are only tested.
 
 Checked on every run:
 - What the readers made is well formed: its positions are in range, its dates are in order, and a
@@ -173,5 +177,5 @@ Only tested:
 - That the number of replays which the report asks for leaves no share undecided.
 - Reading the rules, splitting the log into cells, and refusing mistakes in either. The quick log
   reader is compared with a plain one.
-- Printing the report and the CSV, and the exit code.
+- Printing the report and the CSV, the report's totals and percentages, and the exit code.
 - That valid input gets an answer, with no panic, and that the usual courts get the 16-bit lanes.
