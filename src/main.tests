@@ -120,6 +120,34 @@ test "the report lists unusual shares, breaches and cases with no judge apart" w
   })
 }
 
+// A and B are drawn in turn, after six cases that went to C in spite of a recusal.
+fn write_six_breaches() {
+  write_file(
+    "rules",
+    """
+      \{"case_types": [\{"name": "appeal"}], "judges": [\{"code": "A"}, \{"code": "B"}, \{"code": "C"}],
+      "workload": \{"slow_after": 0, "stop_after": 1}}
+      """,
+  )
+
+  var log = "{header}"
+  for n in 1..=6 { log.add("{n},2026-03-02,appeal,C,,C\n") }
+  for n in 7..=18 {
+    log.add("{n},2026-03-02,appeal,{if n % 2 == 1 { "A" } else { "B" }},,\n")
+  }
+
+  write_file("log", log)
+}
+
+test "breaches don't make the fair draws after them look unusual" with scenarios {
+  with_tool(() => {
+    write_six_breaches()
+    result = run_command("rules log")
+    expect result.exit_code == 1
+    expect result.stdout.contains("Unusual shares: 0 of 3, at level 0.05\n\nRule breaches: 6\n")
+  })
+}
+
 test "a court with nothing to report exits with 0" with scenarios {
   with_tool(() => {
     result = run_command("rules log --replays 19")
