@@ -1,5 +1,7 @@
 import ./counter
 import ./courts { any_court, court, on_leave, usual_court }
+import ./dice { Dice }
+import ./lottery { Balances }
 import ./rules { Rules, Workload }
 import ./wide { width }
 
@@ -77,4 +79,35 @@ test "an opening balance and a credit for leave count toward that limit" {
 
   heavy.judges[0].opening_balances[0] = 949_671.96
   expect tallies(Docket.new(heavy, docket.log), 1, width) is none
+}
+
+// Assigns the log's cases again as a court would, by its own balances and the first replay's dice.
+// The breaches stay, apart from those for a lead, and those that a later case follows, since that
+// case would follow another judge in a replay.
+fn with_fair_draws(docket: Docket, seed: u64) -> Docket {
+  var log = docket.log, dice = Dice.for_replay(seed, 0)
+  var balances = Balances.opening(docket, proof_only([]))
+  for id in 0..docket.size() {
+    balances.start_case(docket, id, proof_only([]))
+    (entry, roll) = (docket.entry(id), dice.roll())
+    bound = entry.bound_judge(earlier => log.cases[earlier].judge)
+    could_be_fair =
+      entry.case.judge is some(judge) and entry.eligible.has(judge) and (bound else judge) == judge
+    if could_be_fair or log.cases.any(case => case.follows == :in_log(u32(id))) {
+      log.cases[id].judge = (bound else balances.draw(docket, id, roll)).map(judge => u32(judge))
+    }
+
+    balances.end_case(docket, id, log.cases[id].judge, proof_only([]))
+  }
+
+  Docket.new(docket.rules, log)
+}
+
+test "a replay with the court's dice repeats its fair draws, among any breaches" (seed: u64) {
+  docket = with_fair_draws(each(any_court(seed), usual_court(seed, 7)), seed)
+  script = Script.of(docket) else panic("the numbers are small")
+  actual = Tally.actual(docket).evidence
+  expect plain.tallies(docket, seed, 1)[0].evidence == actual
+  expect replay(script, seed, 1).tallies()[0].evidence == actual
+  expect replay_wide(script, seed, 1).tallies()[0].evidence == actual
 }
