@@ -10,9 +10,6 @@
 - **Should a breach also count toward a judge's share?** A case that went to an ineligible judge, or
   to nobody, is left out of the shares on both sides. One that went to an eligible judge who was too
   far ahead is counted, since leaving it out would hide the very excess that's being looked for.
-  Leaving a case out can mislead, since the replays give its workload to someone else. With three
-  judges and 20 of 600 cases given to one who was recused, the other two are called unusually high,
-  and that judge unusually low. The replays could instead give such a case to the log's judge.
 - **Does a judge on leave earn credit for a case that had to follow someone else?** Here they do, if
   it adds workload, so they come back level with the others' average. If the court credits only the
   cases that were drawn, a case that they get on their return can be listed as a breach wrongly.
@@ -35,6 +32,8 @@
 5. Every outright breach is listed, and nothing that the rules allow is listed as one.
 6. A mistake in the rules or the log is refused, and never guessed at.
 7. A share whose count is beyond every replay's is never cleared. It's unusual or undecided.
+8. In every replay, the workload of a breach goes where it went in the log, so that it doesn't change
+   the odds of later draws. The exception is a breach for too large a lead.
 
 ## Other rules
 - The log's dates can't go backward, it needs at least one case, and a judge or a type that isn't in
@@ -44,7 +43,7 @@
 - A case is listed as one breach at most. Recusal comes first, then leave, then type, then not
   following, and then too large a lead.
 - A breach is judged by the log's own balances, which include the earlier breaches. A case that's set
-  aside is still assigned in each replay, and adds workload there.
+  aside is still assigned in each replay, and adds workload there, subject to rule 8.
 - A case with no eligible judge is listed, but is a breach only if the log gave it to someone.
 - Each case's part of a credit for leave is rounded down to a millionth of a point before they're
   added up. A case that adds no workload, or has no eligible judge, earns no credit.

@@ -14,10 +14,10 @@ The example is made up, and its draw was rigged to send corruption cases to J4:
         2  given to no eligible judge, and set aside
 
     Unusual shares: 4 of 23, at level 0.05
-      J4  all types      76, fewer than the 94.3 expected  adjusted p = 0.0433
-      J4  appeal         10, fewer than the 29.5 expected  adjusted p = 0.0007
-      J4  habeas-corpus  10, fewer than the 29.4 expected  adjusted p = 0.0114
-      J4  corruption     56, more than the 35.3 expected   adjusted p = 0.0001
+      J4  all types      76, fewer than the 94.4 expected  adjusted p = 0.0470
+      J4  appeal         10, fewer than the 29.6 expected  adjusted p = 0.0009
+      J4  habeas-corpus  10, fewer than the 29.5 expected  adjusted p = 0.0079
+      J4  corruption     56, more than the 35.4 expected   adjusted p = 0.0001
 
     Rule breaches: 2
       26-216  2026-05-11  appeal         went to J2, who was on leave
@@ -53,7 +53,7 @@ An unusual share means that the rules, as you wrote them, don't explain the log.
 One skew often shows several times, as J4's does, since extra cases of one type displace others. A
 clean report doesn't show that no single case was steered.
 
-Look at any breaches first, since they upset the balances and can make other judges' shares unusual.
+The replays put a breach's workload where the log did, so it doesn't make later fair draws look odd.
 The log's recusals and related cases are taken on trust, so steering by false ones goes unseen.
 
 ## The rules
@@ -102,7 +102,11 @@ Other columns are ignored, but no two columns may have the same name.
    return, with `weight × 100 / the sum of the eligible judges' shares`, even if the case had to
    follow another judge. The total is rounded down.
 
-A *breach* is an assignment in the log that these steps couldn't have made.
+A *breach* is an assignment in the log that these steps couldn't have made. A replay assigns such a
+case like any other, but in step 4 it's the log's judge whose balance goes up, by that judge's share,
+or nobody's if the log gave it to nobody. That holds even if nobody was eligible. The case is counted
+as set aside under the replay's judge, and its related cases follow that judge. The exception is a
+breach for too large a lead, which is replayed by the steps alone.
 
 ## Speed
 Each vector lane replays the year, on every core. For the court in test/large_court.py, which has 33

@@ -47,12 +47,18 @@ test "a case that a judge got while ineligible still adds to their balance" {
     == [(0, :ineligible(:recused)), (1, :too_far_ahead(300))]
 }
 
-test "a year that was assigned by the rules has no breaches" (court_seed: u64, seed: u64) {
-  docket = any_court(court_seed)
+fn with_replayed_log(docket: Docket, seed: u64) -> Docket {
   judges = plain.replay(docket, seed, 0)
-  var honest = docket.log
-  for id, edit case in honest.cases { case.judge = judges[id] }
-  expect find(Docket.new(docket.rules, honest)).is_empty()
+  var log = docket.log
+  for id, edit case in log.cases { case.judge = judges[id] }
+  Docket.new(docket.rules, log)
+}
+
+test "a year that was assigned by the rules has no breaches" (court_seed: u64, seed: u64) {
+  // The first replay's balances go by the misassigned cases of the made-up log, but it has none.
+  once = with_replayed_log(any_court(court_seed), seed)
+  expect find(once).all(breach => breach.fault is :too_far_ahead(_))
+  expect find(with_replayed_log(once, seed)).is_empty()
 }
 
 test "a year has no breaches exactly when some replay gives it" {

@@ -2,6 +2,7 @@
 // it's evidence.
 import ./case_log { Case, CaseId, CaseLog, Filing, Position }
 import ./leave { Credit }
+import ./model
 import ./rules { JudgeId, Rules }
 
 // A *panel* is the judges who are eligible for a case, in the order of the rules. There are few
@@ -141,6 +142,17 @@ pub inline fn Entry.bound_judge(self, judge_of: fn(CaseId) -> JudgeId?) -> Judge
   }
 
   if @eligible.has(earlier) { earlier } else { none }
+}
+
+// Whether the case is a breach other than too large a lead. Its workload then goes where it went in
+// the log, whoever a replay gives it to.
+pub fn Docket.is_misassigned(self, id: CaseId) -> Bool {
+  claim result == model.is_misassigned(self, id)
+
+  entry = @entry(id)
+  judge = entry.case.judge else return not entry.eligible.is_empty()
+  if not entry.eligible.has(judge) { return true }
+  entry.bound_judge(earlier => @log.cases[earlier].judge) is some(bound) and bound != judge
 }
 
 // What the claims mean by eligible.

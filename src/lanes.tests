@@ -81,6 +81,18 @@ test "an opening balance and a credit for leave count toward that limit" {
   expect tallies(Docket.new(heavy, docket.log), 1, width) is none
 }
 
+test "so does a case that the log gives to an ineligible judge" {
+  // Nobody is eligible for it, and it lifts A's balance to 4,294,960,000 hundredths.
+  docket = court([`"A", "share": 1`, `"B"`], ["1,1,writ,A,,,A B", "2,1,appeal,B"])
+  var heavy = Rules { ..docket.rules, workload: Workload { slow_after: 0, stop_after: 72.94 } }
+  (heavy.case_types[0].weight, heavy.case_types[1].weight) = (429_496, 0)
+  largest = Docket.new(heavy, docket.log)
+  expect tallies(largest, 1, width) == plain.tallies(largest, 1, width)
+
+  heavy.workload = Workload { slow_after: 0, stop_after: 72.95 }
+  expect tallies(Docket.new(heavy, docket.log), 1, width) is none
+}
+
 // Assigns the log's cases again as a court would, by its own balances and the first replay's dice.
 // The breaches stay, apart from those for a lead, and those that a later case follows, since that
 // case would follow another judge in a replay.

@@ -80,24 +80,24 @@ pub fn Balances.start_case(
   }
 }
 
-// Adds the case to its judge's balance, whether or not they were eligible.
+// Adds the case to its bearer's balance, whether or not they were eligible.
 pub fn Balances.end_case(
   edit self,
   docket: Docket,
   id: CaseId,
-  judge: Position?,
+  bearer: Position?,
   year: ProofOnly<List<Position?>>,
 ) {
-  proved require @are_ready(docket, year, id), id < year.size and year[id] == judge
+  proved require @are_ready(docket, year, id), (bearer else -1) == model.bearer_of(docket, year, id)
   claim @are_after(docket, year, id + 1)
 
   proof model.credits_stay_due(docket, id)
-  chosen = judge else return
+  judge = bearer else return
   (rules, entry) = (docket.rules, docket.entry(id))
   pool = rules.case_types[entry.filing.case_type].pool
-  amount = charge(entry.weight(rules), rules.judges[chosen].share)
-  prove amount == charge_of(docket, id, chosen)
-  @by_pool[pool][chosen] += amount
+  amount = charge(entry.weight(rules), rules.judges[judge].share)
+  prove amount == charge_of(docket, id, judge)
+  @by_pool[pool][judge] += amount
 }
 
 // Returns the balances in the case's pool.

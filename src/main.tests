@@ -148,6 +148,42 @@ test "breaches don't make the fair draws after them look unusual" with scenarios
   })
 }
 
+const two_level_judges = """
+  \{"case_types": [\{"name": "appeal"}], "judges": [\{"code": "A"}, \{"code": "B"}],
+  "workload": \{"slow_after": 0, "stop_after": 0}}
+  """
+
+test "a breach's workload goes where it went in the log, or nowhere" with scenarios {
+  with_tool(() => {
+    write_file("rules", two_level_judges)
+    write_file(
+      "log",
+      """
+        case,date,type,judge,follows,earlier_judge,recused
+        1,2026-03-02,appeal,B,old,A,
+        2,2026-03-02,appeal,A,,,
+        3,2026-03-02,appeal,,,,B
+        4,2026-03-02,appeal,A,,,A B
+        5,2026-03-02,appeal,B,,,
+        """,
+    )
+
+    replays = ["0", "1", "2"].map(n => "{n},appeal,1,1\n{n},,2,0\n").join("")
+    expect run_command("rules log --replays 3 --counts")
+      == CommandResult { stdout: "replay,type,A,B\nactual,appeal,1,1\nactual,,1,1\n{replays}" }
+  })
+}
+
+test "a breach for too large a lead is replayed like any draw" with scenarios {
+  with_tool(() => {
+    write_file("rules", two_level_judges)
+    write_file("log", header + [1, 2, 3, 4].map(n => "{n},2026-03-02,appeal,A,,\n").join(""))
+    replays = "0,appeal,2,2\n0,,0,0\n1,appeal,2,2\n1,,0,0\n"
+    expect run_command("rules log --replays 2 --counts")
+      == CommandResult { stdout: "replay,type,A,B\nactual,appeal,4,0\nactual,,0,0\n{replays}" }
+  })
+}
+
 test "a court with nothing to report exits with 0" with scenarios {
   with_tool(() => {
     result = run_command("rules log --replays 19")

@@ -42,7 +42,25 @@ pub spec fn judge_of(year: [Position?], id: Int) -> Int {
   if 0 <= id < year.size and year[id] is some(judge) { judge } else { -1 }
 }
 
-// What a case adds to the balance of the judge who gets it.
+// The log gives the case to an ineligible judge, to nobody though someone is eligible, or away from
+// the judge that it had to follow. That's every breach but too large a lead.
+pub spec fn is_misassigned(docket: Docket, id: Int) -> Bool {
+  opaque
+  (judge, earlier) = (judge_of(logged(docket), id), earlier_judge(docket, logged(docket), id))
+  if judge == -1 {
+    return any other in 0..docket.rules.judges.size { is_open_to(docket, id, other) }
+  }
+
+  not is_open_to(docket, id, judge) or (is_open_to(docket, id, earlier) and judge != earlier)
+}
+
+// A case's *bearer* is the judge whose balance it adds to, or -1 for nobody. The court's later
+// draws went by where a misassigned case really went, so every year's do.
+pub spec fn bearer_of(docket: Docket, year: [Position?], id: Int) -> Int {
+  judge_of(if is_misassigned(docket, id) { logged(docket) } else { year }, id)
+}
+
+// What a case adds to its bearer's balance.
 pub spec fn charge_of(docket: Docket, id: Int, judge: Int) -> Int {
   opaque
 
@@ -62,7 +80,7 @@ pub spec fn charged(docket: Docket, year: [Position?], end: Int, pool: Int, judg
 
   if end <= 0 { return 0 }
   id = end - 1
-  is_theirs = judge_of(year, id) == judge and pool_of(docket, id) == pool
+  is_theirs = bearer_of(docket, year, id) == judge and pool_of(docket, id) == pool
   charged(docket, year, id, pool, judge) + if is_theirs { charge_of(docket, id, judge) } else { 0 }
 }
 

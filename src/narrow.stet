@@ -26,6 +26,8 @@ pub type Plan {
 
 data Kind { pool: Size, max_charge: u16, charges: [u16; 64] }
 
+const no_charges = [u16(0); 64]
+
 // Returns none if the court doesn't suit these lanes.
 pub fn Plan.of(script: Script) -> Plan? {
   claim if result is some(plan) { plan.is_for(script) }
@@ -297,9 +299,14 @@ simd fn Lanes.replay_steps(
         winners[k] == years.judge(k, number) and has_bit(candidates, winners[k])
       }
 
-      pool.charge(candidates, winners, kind.charges, proof_only((step.eligible, kind.max_charge)))
+      charges = if step.role.is_misassigned { no_charges } else { kind.charges }
+      pool.charge(candidates, winners, charges, proof_only((step.eligible, kind.max_charge)))
       for k in 0..width { chosen[k] = u8.wrap(winners[k]) }  // A judge is under 64.
       @counters[step.group].add(chosen)
+    }
+
+    if step.role.is_misassigned and script.bearers.get(number) is some(bearer) {
+      @pools[step.pool].add_credit(bearer, plan.kinds[step.kind].charges[bearer])
     }
 
     proof case_is_charged(before.pools, @pools, script, plan, years, number)

@@ -1,7 +1,9 @@
 import ./courts { court, on_leave }
 
+const no_lead = `, "workload": {"slow_after": 0, "stop_after": 0}`
+
 fn writs(count: Size, day: Int = 1) -> List<Text> {
-  List.filled_by(count, n => "{day}-{n},{day},writ,A")
+  List.filled_by(count, n => "{day}-{n},{day},writ,B")
 }
 
 test "a related case follows this replay's judge, and not the log's" (seed: u64) {
@@ -18,11 +20,7 @@ test "a related case is drawn if its judge can't take it, and isn't evidence" (s
 }
 
 test "with no lead allowed, cases are divided exactly by share" (seed: u64) {
-  docket = court(
-    [`"A"`, `"B", "share": 50`],
-    writs(30),
-    `, "workload": {"slow_after": 0, "stop_after": 0}`,
-  )
+  docket = court([`"A"`, `"B", "share": 50`], writs(30), no_lead)
 
   expect tallies(docket, seed, 1)[0].evidence[0] == [20, 10]
 }
@@ -38,11 +36,26 @@ test "with no rule on workload, cases are divided roughly by share" {
 
 test "a judge catches up after a leave only if it's to be made up" (seed: u64) {
   make_up = each(true, false)
-  docket = court(
-    [on_leave("A", make_up), `"B"`],
-    writs(10, day: 10) + writs(20, day: 20),
-    `, "workload": {"slow_after": 0, "stop_after": 0}`,
-  )
+  docket = court([on_leave("A", make_up), `"B"`], writs(10, day: 10) + writs(20, day: 20), no_lead)
 
   expect replay(docket, seed, 0).count(judge => judge == 0) == if make_up { 15 } else { 10 }
+}
+
+test "a breach's workload goes to the log's judge, and its related case to the replay's" (
+  seed: u64,
+) {
+  // A's balance is 2 after the first case, as they have half a share.
+  rows: List<Text> = ["1,1,writ,A,,,A", "2,1,writ,B", "3,1,writ,B", "4,1,writ,A,1"]
+  expect replay(court([`"A", "share": 50`, `"B"`], rows, no_lead), seed, 0) == [1, 1, 1, 1]
+}
+
+test "a related breach adds workload only if related cases do" (seed: u64) {
+  adds = each(true, false)
+  docket = court(
+    [`"A", "opening_balances": {"main": 1}`, `"B"`],
+    ["1,1,appeal,B,old,A", "2,1,writ,A"],
+    no_lead + `, "related_cases_add_workload": ` + "{adds}",
+  )
+
+  expect replay(docket, seed, 0) == [0, if adds { 0 } else { 1 }]
 }

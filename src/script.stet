@@ -16,10 +16,14 @@ import ./tally { evidence_has_its_type }
 // slots hold each judge in turn, for following a case from before the log. `slot_uses` lists the
 // slots as the steps need them: one to read if the case is related, and then one to write if it's
 // followed.
+//
+// A misassigned step adds nothing to the balance of the judge that a lane gives it to. It adds to
+// that of its judge in `bearers`, if the log gave it to anyone.
 pub data Script {
   days: List<Day>,
   filing_ids: List<Position>,
   roles: List<Role>,
+  bearers: Map<CaseId, Position>,
   slot_uses: List<u32>,
   slot_count: Size,
   filings: List<Filing>,
@@ -42,7 +46,7 @@ pub data StepSlots { first_use: Int, read: Int, written: Int }
 pub data Day { first_step: Size, end_step: Size, credits: List<Credit>, present: List<JudgeId> }
 pub data Credit { pool: PoolId, judge: JudgeId, amount: u32 }
 
-pub data Role { origin: Origin, is_followed: Bool }
+pub data Role { origin: Origin, is_followed: Bool, is_misassigned: Bool }
 
 // A stray case is an independent one that the log gives to no eligible judge.
 pub type Origin = evidence | stray | related
@@ -66,6 +70,7 @@ pub fn Script.of(docket: Docket) -> Script? {
     days: days_of(docket),
     filing_ids: docket.log.cases.map(case => case.filing),
     roles: [],
+    bearers: Map(),
     slot_uses: [],
     slot_count: rules.judges.size,
     filings: List.filled_by(docket.log.filings.size, id => filing_of(docket, id)),
@@ -115,8 +120,9 @@ fn Script.add_roles(edit self, docket: Docket) {
       :related
     }
 
-    role = Role { origin, is_followed: false }
+    role = Role { origin, is_followed: false, is_misassigned: docket.is_misassigned(id) }
     @roles.push(role)
+    if role.is_misassigned and entry.case.judge is some(judge) { @bearers[id] = judge }
     group = @group_of(@filings[entry.case.filing], role)
     @group_sizes[group] += Int(not entry.eligible.is_empty())
   }
@@ -251,7 +257,8 @@ fn kinds_of(rules: Rules) -> List<Kind> {
   kinds
 }
 
-// Tests the worst that could happen: a judge gets every case that they're eligible for.
+// Tests the worst that could happen: a judge bears every case that they're eligible for, and any
+// other that the log gives them.
 fn fits_in_lanes(docket: Docket) -> Bool {
   claim result == is_small_enough(docket)
 
@@ -283,6 +290,14 @@ fn fits_in_lanes(docket: Docket) -> Bool {
     }
   }
 
+  for id in 0..docket.size() {
+    entry = docket.entry(id)
+    if entry.case.judge is some(judge) and not entry.eligible.has(judge) {
+      pool = rules.case_types[entry.filing.case_type].pool
+      highest[pool][judge] += charge(entry.weight(rules), rules.judges[judge].share)
+    }
+  }
+
   prove every pool in 0..rules.pools.size {
     every judge in 0..rules.judges.size {
       highest[pool][judge] == worst_balance(docket, pool, judge)
@@ -310,6 +325,7 @@ spec fn worst_balance(docket: Docket, pool: Int, judge: Int) -> Int {
   model.opening_balance(docket, pool, judge)
     + model.credited(docket.credits, docket.credits.size, pool, judge)
     + most_charged(docket, docket.log.cases.size, pool, judge)
+    + wrongly_charged(docket, docket.log.cases.size, pool, judge)
 }
 
 spec fn most_charged(docket: Docket, end: Int, pool: Int, judge: Int) -> Int {
@@ -319,6 +335,21 @@ spec fn most_charged(docket: Docket, end: Int, pool: Int, judge: Int) -> Int {
   could_get = is_open_to(docket, end - 1, judge) and pool_of(docket, end - 1) == pool
   most_charged(docket, end - 1, pool, judge)
     + if could_get { model.charge_of(docket, end - 1, judge) } else { 0 }
+}
+
+// What those of the first `end` cases add that the log gives to a judge who's ineligible for them.
+spec fn wrongly_charged(docket: Docket, end: Int, pool: Int, judge: Int) -> Int {
+  claim result >= 0
+
+  if end <= 0 { return 0 }
+  id = end - 1
+  is_theirs = model.judge_of(model.logged(docket), id) == judge and pool_of(docket, id) == pool
+  wrongly_charged(docket, id, pool, judge)
+    + if is_theirs and not is_open_to(docket, id, judge) {
+      model.charge_of(docket, id, judge)
+    } else {
+      0
+    }
 }
 
 // With no rule on workload, every balance stays at zero, and each judge has their share of tickets.

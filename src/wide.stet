@@ -61,6 +61,7 @@ simd fn replay_year(
   var pools = script.opening_balances.map(pool => pool.map(balance => [balance; width]))
   var slots = List.filled_by(script.slot_count, judge => [u32(judge); width])
   var tickets = List.filled(script.shares.size, [u32(0); width])
+  no_charges = List.filled(script.shares.size, u32(0))
   for at, day in script.days {
     spec start = start_of(script.days, at)
 
@@ -74,7 +75,7 @@ simd fn replay_year(
       invariant has_balances(pools, years, paid + i, day.first_step)
 
       spec before = pools
-      add_credit(edit pools[credit.pool][credit.judge], credit.amount)
+      add_to_all(edit pools[credit.pool][credit.judge], credit.amount)
       proof credit_is_paid(before, pools, script, years, at, i)
     }
 
@@ -88,7 +89,8 @@ simd fn replay_year(
       role = script.roles[step]
       filing = script.filings[script.filing_ids[step]]
       kind = script.kinds[filing.kind_for(role)]
-      seats = Seats { judges: script.panels[filing.panel], charges: kind.charges }
+      charges = if role.is_misassigned { no_charges[..] } else { kind.charges[..] }
+      seats = Seats { judges: script.panels[filing.panel], charges }
       edit balances = pools[kind.pool][..]
       edit own_counts = counts[script.group_of(filing, role)][..]
       spec (old_balances, old_own_counts) = (balances, own_counts)
@@ -144,6 +146,10 @@ simd fn replay_year(
 
       prove are_assigned(chosen, years, step)
       prove are_charged(old_balances, balances, seats.charges, chosen)
+      if role.is_misassigned and script.bearers.get(step) is some(bearer) {
+        add_to_all(edit balances[bearer], kind.charges[bearer])
+      }
+
       proof case_is_charged(old_pools, pools, chosen, script, years, step)
       proof case_is_counted(old_counts, counts, chosen, years, step)
       if role.is_followed {
@@ -160,7 +166,7 @@ simd fn replay_year(
 // The eligible judges, and what the case would add to each judge's balance.
 data Seats { judges: [JudgeId], charges: [u32] }
 
-inline fn add_credit(edit balance: Row, amount: u32) {
+inline fn add_to_all(edit balance: Row, amount: u32) {
   claim every k in 0..width { balance[k] == (old balance)[k] +% amount }
 
   for k in 0..width { balance[k] = balance[k] +% amount }

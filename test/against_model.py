@@ -46,7 +46,9 @@ def expected_counts(rules, cases, seed, replays):
         for it in cases
     }
     runs = [("actual", {it["case"]: it["judge"] for it in cases})]
-    runs += [(str(n), model.assign(rules, cases, model.rolls(seed, n))) for n in range(replays)]
+    bearers = model.misassigned(rules, cases)
+    for n in range(replays):
+        runs.append((str(n), model.assign(rules, cases, model.rolls(seed, n), bearers=bearers)))
     lines = [["replay", "type"] + codes]
     for name, got in runs:
         counts = collections.Counter((rows[number], judge) for number, judge in got.items())
@@ -60,10 +62,12 @@ def run(*options):
     return subprocess.run(command, stdout=subprocess.PIPE, text=True).stdout
 
 
-for court in range(60):
+for court in range(120):
     rng = random.Random(court)
     rules = invent_rules(rng)
     cases = model.invent_log(rules, rng.randint(1, 200), court, related=0.3, recusals=0.2)
+    if court >= 60:
+        cases = model.tamper(rules, cases, rng.choice([0.05, 0.3, 1]), rng)
     model.save(rules, cases)
     seed, replays = rng.getrandbits(64), rng.choice([1, 5, 70])
     expected = expected_counts(rules, cases, seed, replays)

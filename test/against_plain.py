@@ -47,8 +47,11 @@ def counts(*options):
     return subprocess.run(command, stdout=subprocess.PIPE, check=True).stdout
 
 
-for court in range(60):
+for court in range(120):
     rng = random.Random(court)
     rules = invent_rules(rng)
-    model.save(rules, model.invent_log(rules, rng.randint(1, 4000), court, related=0.3, recusals=0.1))
+    cases = model.invent_log(rules, rng.randint(1, 4000), court, related=0.3, recusals=0.1)
+    if court >= 60:
+        cases = model.tamper(rules, cases, rng.choice([0.01, 0.1, 1]), rng)
+    model.save(rules, cases)
     assert counts(f"--seed={court}") == counts(f"--seed={court}", "--plain"), f"court {court} differs"

@@ -3,6 +3,7 @@
 import json
 import os
 import pathlib
+import random
 import subprocess
 
 import model
@@ -10,14 +11,34 @@ import model
 rules = json.loads((pathlib.Path(__file__).parent.parent / "example/rules.json").read_text())
 
 
-def unusual_shares(year, size, **options):
-    model.save(rules, model.invent_log(rules, size, year, **options))
+def unusual_shares(year, rules, cases, breaches=0):
+    model.save(rules, cases)
     command = [os.environ["PROGRAM"], "rules.json", "log.csv", "--replays=999", f"--seed={year}"]
     result = subprocess.run(command, stdout=subprocess.PIPE, text=True)
-    assert "\nRule breaches: 0\n" in result.stdout, f"year {year} broke no rule"
+    assert f"\nRule breaches: {breaches}\n" in result.stdout, f"year {year} has {breaches} breaches"
     unusual = [line.split() for line in result.stdout.splitlines() if "adjusted p =" in line]
-    assert result.returncode == (1 if unusual else 0)
+    assert result.returncode == (1 if unusual or breaches else 0)
     return unusual
+
+
+def audit_year(year, size, **options):
+    return unusual_shares(year, rules, model.invent_log(rules, size, year, **options))
+
+
+def audit_year_with_breaches(year):
+    """Of 600 cases, 20 go to C in spite of a recusal, and the rest are drawn fairly."""
+    rng = random.Random(year)
+    court = {
+        "case_types": [{"name": "appeal"}],
+        "judges": [{"code": it} for it in "ABC"],
+        "workload": {"slow_after": 2, "stop_after": 10},
+    }
+    cases = model.invent_log(court, 600, year, related=0, recusals=0)
+    bearers = {}
+    for case in rng.sample(cases, 20):
+        case["recused"] = bearers[case["case"]] = "C"
+    got = model.assign(court, cases, iter(lambda: rng.getrandbits(32), None), bearers=bearers) | bearers
+    return unusual_shares(year, court, [dict(it, judge=got[it["case"]]) for it in cases], 20)
 
 
 def favor_j4(case, tickets):
@@ -26,10 +47,15 @@ def favor_j4(case, tickets):
 
 
 # At the level of 0.05, the number accused has a mean of 30 and a standard deviation of 5.3.
-accused = sum(bool(unusual_shares(year, 300)) for year in range(600))
+accused = sum(bool(audit_year(year, 300)) for year in range(600))
 print(f"{accused} of 600 honest years were accused")
 assert 14 <= accused <= 46
 
+# Here the mean is at most 10, and the standard deviation 3.1.
+accused = sum(bool(audit_year_with_breaches(year)) for year in range(200))
+print(f"{accused} of 200 fairly drawn years with breaches had an unusual share")
+assert accused <= 19
+
 for year in range(20):
-    found = [(it[0], it[1], it[3]) for it in unusual_shares(year, 2000, rig=favor_j4)]
+    found = [(it[0], it[1], it[3]) for it in audit_year(year, 2000, rig=favor_j4)]
     assert ("J4", "corruption", "more") in found, f"the rigging of year {year} was missed"

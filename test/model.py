@@ -42,8 +42,23 @@ def eligible(rules, case):
     return [it["code"] for it in rules["judges"] if could_hear(it, case) and not leaves(it, case)]
 
 
-def assign(rules, cases, dice, rig=lambda case, tickets: None):
-    """Returns each case's judge, by its number. `rig` may change the tickets before a draw."""
+def misassigned(rules, cases):
+    """Returns the log's judge, or "", for each breach other than too large a lead."""
+    logged = {it["case"]: it["judge"] for it in cases}
+    found = {}
+    for case in cases:
+        codes = eligible(rules, case)
+        earlier = logged.get(case["follows"], case["earlier_judge"])
+        if case["judge"] not in ([earlier] if earlier in codes else codes or [""]):
+            found[case["case"]] = case["judge"]
+    return found
+
+
+def assign(rules, cases, dice, rig=lambda case, tickets: None, bearers={}):
+    """Returns each case's judge, by its number. `rig` may change the tickets before a draw.
+
+    A case that's in `bearers` adds its workload to that judge, or to nobody.
+    """
     types = {it["name"]: it for it in rules["case_types"]}
     share = {it["code"]: it.get("share", 100) for it in rules["judges"]}
     balance = {
@@ -58,18 +73,14 @@ def assign(rules, cases, dice, rig=lambda case, tickets: None):
             if not leaves(judges[code], case):
                 balance[code, pool] += owed.pop((code, pool)) // 10_000
 
-        codes = eligible(rules, case)
-        got[case["case"]] = None
-        if not codes:
-            continue
-
         pool = types[case["type"]].get("pool", "main")
         weight = hundredths(types[case["type"]].get("weight", 1))
         if case["follows"] and not rules.get("related_cases_add_workload", True):
             weight = 0
 
-        chosen = got.get(case["follows"], case["earlier_judge"])
-        if chosen not in codes:
+        codes = eligible(rules, case)
+        chosen = got.get(case["follows"], case["earlier_judge"]) if codes else None
+        if codes and chosen not in codes:
             tickets = {code: share[code] for code in codes}
             if "workload" in rules:
                 slow, stop = (hundredths(rules["workload"][it]) for it in ("slow_after", "stop_after"))
@@ -84,7 +95,11 @@ def assign(rules, cases, dice, rig=lambda case, tickets: None):
                     break
 
         got[case["case"]] = chosen
-        balance[chosen, pool] += weight * 100 // share[chosen]
+        if bearer := bearers.get(case["case"], chosen):
+            balance[bearer, pool] += weight * 100 // share[bearer]
+        if not codes:
+            continue
+
         for code, judge in judges.items():
             if any(not it.get("make_up") for it in leaves(judge, case)) and could_hear(judge, case):
                 part = weight * 1_000_000 // sum(share[it] for it in codes)
@@ -120,6 +135,12 @@ def invent_log(rules, size, seed, related=0.15, recusals=0.05, mix=None, **optio
 
     got = assign(rules, cases, iter(lambda: rng.getrandbits(32), None), **options)
     return [dict(case, judge=got[case["case"]] or "") for case in cases]
+
+
+def tamper(rules, cases, rate, rng):
+    """Gives that part of the cases to any judge or to nobody, which makes breaches of every kind."""
+    codes = [it["code"] for it in rules["judges"]] + [""]
+    return [dict(it, judge=rng.choice(codes)) if rng.random() < rate else it for it in cases]
 
 
 def save(rules, cases):
