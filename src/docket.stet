@@ -1,23 +1,25 @@
-// The year's cases, with all that's the same in every replay: who may take each case, and whether
-// it's evidence.
+// The year's cases, with all that's the same in every replay: who may take each case, whether it's
+// evidence, and whether its workload goes where it went in the log.
 import ./case_log { Case, CaseId, CaseLog, Filing, Position }
 import ./leave { Credit }
-import ./model
 import ./rules { JudgeId, Rules }
 
 // A *panel* is the judges who are eligible for a case, in the order of the rules. There are few
 // different ones, and `panel_ids` has each filing's. The credits are in the order that they're
-// paid.
+// paid. A case is *misassigned* if it's a breach other than too large a lead.
 pub type Docket {
   pub readonly rules: Rules,
   pub readonly log: CaseLog,
   pub readonly panels: List<List<JudgeId>>,
   pub readonly panel_ids: List<Size>,
   pub readonly credits: List<Credit>,
+  pub readonly misassigned: List<Bool>,  // by case
 }
   claim is_well_formed(@rules, @log)
   claim leave.are_in_order(@rules, @credits)
   claim leave.are_what_is_earned(@rules, @log, @credits, @log.filings.size)
+  claim @misassigned.size == @log.cases.size
+  claim every id, flag in @misassigned { flag == is_misassigned(@rules, @log, id) }
   claim @panel_ids.size == @log.filings.size
   claim every id, panel in @panel_ids {
     panel < @panels.size and lists_the_eligible(@rules, @log.filings[id], @panels[panel])
@@ -32,7 +34,17 @@ pub fn Docket.new(take rules: Rules, take log: CaseLog) -> Docket {
 
   (panels, panel_ids) = find_panels(rules, log.filings)
   credits = leave.credits_of(rules, log, panels, panel_ids)
-  Docket { rules, log, panels, panel_ids, credits }
+  misassigned = log.cases.map(case => {
+    entry = Entry {
+      case,
+      filing: log.filings[case.filing],
+      eligible: panels[panel_ids[case.filing]],
+    }
+
+    entry.is_misassigned(log)
+  })
+
+  Docket { rules, log, panels, panel_ids, credits, misassigned }
 }
 
 // The readers only make rules and logs that pass. That isn't proved, so it's checked.
@@ -144,15 +156,10 @@ pub inline fn Entry.bound_judge(self, judge_of: fn(CaseId) -> JudgeId?) -> Judge
   if @eligible.has(earlier) { earlier } else { none }
 }
 
-// Whether the case is a breach other than too large a lead. Its workload then goes where it went in
-// the log, whoever a replay gives it to.
-pub fn Docket.is_misassigned(self, id: CaseId) -> Bool {
-  claim result == model.is_misassigned(self, id)
-
-  entry = @entry(id)
-  judge = entry.case.judge else return not entry.eligible.is_empty()
-  if not entry.eligible.has(judge) { return true }
-  entry.bound_judge(earlier => @log.cases[earlier].judge) is some(bound) and bound != judge
+fn Entry.is_misassigned(self, log: CaseLog) -> Bool {
+  judge = @case.judge else return not @eligible.is_empty()
+  if not @eligible.has(judge) { return true }
+  @bound_judge(earlier => log.cases[earlier].judge) is some(bound) and bound != judge
 }
 
 // What the claims mean by eligible.
@@ -177,6 +184,25 @@ pub spec fn lists_the_eligible(rules: Rules, filing: Filing, ids: [JudgeId]) -> 
 pub spec fn may_take(docket: Docket, case: Case, id: Int) -> Bool {
   case.filing < docket.log.filings.size
     and is_eligible(docket.rules, docket.log.filings[case.filing], id)
+}
+
+// The log gives the case to nobody though someone is eligible, to an ineligible judge, or away from
+// the judge that it had to follow.
+pub spec fn is_misassigned(rules: Rules, log: CaseLog, id: Int) -> Bool {
+  opaque
+  case = log.cases.get(id) else return false
+  filing = log.filings.get(case.filing) else return false
+  judge = case.judge
+    else return any other in 0..rules.judges.size { is_eligible(rules, filing, other) }
+
+  earlier: Position? = match case.follows {
+    none => none
+    some(:in_log(followed)) => log.cases.get(followed)?.judge
+    some(:before_log(known)) => some(known)
+  }
+
+  not is_eligible(rules, filing, judge)
+    or (earlier is some(bound) and bound != judge and is_eligible(rules, filing, bound))
 }
 
 // Every position is in range, a case only follows an earlier one, and dates never go backward.

@@ -1,4 +1,5 @@
-import ./courts { court, on_leave }
+import ./breaches
+import ./courts { any_court, court, on_leave }
 
 test "leave, recusal and the type of case each rule a judge out" {
   docket = court(
@@ -26,4 +27,12 @@ test "only an independent case that went to an eligible judge is evidence" {
   )
 
   for id in 0..docket.size() { expect docket.entry(id).is_evidence() == (id == 0) }
+}
+
+test "the misassigned cases are the breaches, apart from those for a lead" (seed: u64) {
+  docket = any_court(seed)
+  listed = breaches.find(docket).filter(breach => breach.fault is not :too_far_ahead(_))
+  for id, is_found in docket.misassigned {
+    expect is_found == listed.any(breach => breach.case == id)
+  }
 }

@@ -7,7 +7,7 @@ part proofs/model
 
 import ./case_log { Position }
 import ./dice { roll_of }
-import ./docket { Docket, day_in, may_take }
+import ./docket { Docket, day_in, is_misassigned, may_take }
 import ./leave { Credit, total_by }
 import ./rules { Workload }
 
@@ -42,22 +42,10 @@ pub spec fn judge_of(year: [Position?], id: Int) -> Int {
   if 0 <= id < year.size and year[id] is some(judge) { judge } else { -1 }
 }
 
-// The log gives the case to an ineligible judge, to nobody though someone is eligible, or away from
-// the judge that it had to follow. That's every breach but too large a lead.
-pub spec fn is_misassigned(docket: Docket, id: Int) -> Bool {
-  opaque
-  (judge, earlier) = (judge_of(logged(docket), id), earlier_judge(docket, logged(docket), id))
-  if judge == -1 {
-    return any other in 0..docket.rules.judges.size { is_open_to(docket, id, other) }
-  }
-
-  not is_open_to(docket, id, judge) or (is_open_to(docket, id, earlier) and judge != earlier)
-}
-
 // A case's *bearer* is the judge whose balance it adds to, or -1 for nobody. The court's later
 // draws went by where a misassigned case really went, so every year's do.
 pub spec fn bearer_of(docket: Docket, year: [Position?], id: Int) -> Int {
-  judge_of(if is_misassigned(docket, id) { logged(docket) } else { year }, id)
+  judge_of(if is_misassigned(docket.rules, docket.log, id) { logged(docket) } else { year }, id)
 }
 
 // What a case adds to its bearer's balance.

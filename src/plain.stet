@@ -49,7 +49,7 @@ pub fn replay(docket: Docket, seed: u64, number: Size) -> List<Position?> {
     prove roll == roll_of(seed, number, id)
     judge = assign(docket, id, judges, balances, roll, year)
     proof model.replayed_case(docket, seed, number, id)
-    bearer = if docket.is_misassigned(id) { docket.log.cases[id].judge } else { judge }
+    bearer = if docket.misassigned[id] { docket.log.cases[id].judge } else { judge }
     balances.end_case(docket, id, bearer, year)
     judges.push(judge)
   }

@@ -120,7 +120,7 @@ fn Script.add_roles(edit self, docket: Docket) {
       :related
     }
 
-    role = Role { origin, is_followed: false, is_misassigned: docket.is_misassigned(id) }
+    role = Role { origin, is_followed: false, is_misassigned: docket.misassigned[id] }
     @roles.push(role)
     if role.is_misassigned and entry.case.judge is some(judge) { @bearers[id] = judge }
     group = @group_of(@filings[entry.case.filing], role)
@@ -291,6 +291,7 @@ fn fits_in_lanes(docket: Docket) -> Bool {
   }
 
   for id in 0..docket.size() {
+    if not docket.misassigned[id] { continue }
     entry = docket.entry(id)
     if entry.case.judge is some(judge) and not entry.eligible.has(judge) {
       pool = rules.case_types[entry.filing.case_type].pool
