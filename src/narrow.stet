@@ -306,7 +306,7 @@ simd fn Lanes.replay_steps(
     }
 
     if step.role.is_misassigned and script.bearers.get(number) is some(bearer) {
-      @pools[step.pool].add_credit(bearer, plan.kinds[step.kind].charges[bearer])
+      @pools[step.pool].charge_all_lanes(bearer, plan.kinds[step.kind].charges[bearer])
     }
 
     proof case_is_charged(before.pools, @pools, script, plan, years, number)

@@ -103,7 +103,24 @@ pub fn Pool.add_credit(edit self, judge: Size, amount: u32) {
   }
 
   for edit base in @bases[judge] { base += amount }
-  (@tiers, @room, @cases_until_retry) = ([], -1, 0)
+  if (@present >> judge) & 1 == 1 { (@tiers, @room, @cases_until_retry) = ([], -1, 0) }
+}
+
+// Adds a case to one judge's balance in every lane. A credit would too, but this keeps the tiers.
+pub simd fn Pool.charge_all_lanes(edit self, judge: Member, amount: u16) {
+  proved require @is_idle() and @fits(), amount <= @max_charge
+  claim @is_idle() and @is_like(old self) and @present == old @present
+  claim every other in 0..64 {
+    every k in 0..width {
+      @balance(other, k)
+        == (old self).balance(other, k) + if other == judge { Int(amount) } else { 0 }
+    }
+  }
+
+  alone = u64(1) << judge
+  if alone & @present == 0 { return @add_credit(judge, amount) }
+  _ = @start_case(alone, amount, proof_only(range_list(0, width).map(_ => Int(judge))))
+  @charge(alone, [u16(judge); width], [amount; 64], proof_only((alone, amount)))
 }
 
 // Starts a case that adds no more than `max_charge`, and returns those of the eligible who might

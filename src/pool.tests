@@ -24,6 +24,12 @@ test "the offsets give the leads that plain balances do" (seed: u64) {
       for edit balance in plain[judge] { balance += amount }
     }
 
+    if rng.chance(0.1) {
+      judge = rng.below(judge_count)
+      pool.charge_all_lanes(judge, charges[judge])
+      for edit balance in plain[judge] { balance += charges[judge] }
+    }
+
     eligible = present & u64([0b01101, 0b10010, 0b11111, rng.below(32)][rng.below(4)])
     if eligible == 0 { continue }
     var judges = List<Member>(), winners = [u16(0); width], rest = eligible
