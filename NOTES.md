@@ -1,27 +1,7 @@
 # Notes
 
 ## Open questions
-- **Which formula does the court use?** SPEC.md gives none. Here a judge's chance is their share,
-  and it falls to nothing as their workload pulls ahead of the least loaded eligible judge's. A
-  court with another formula needs a change to the program, and not just to its rules file.
-- **Does a related case follow a judge who is on leave?** SPEC.md says that every case goes to an
-  eligible judge, so here it doesn't. It's drawn among the others, and still isn't evidence. A court
-  that lets it follow will see those cases listed as breaches.
-- **Should a breach also count toward a judge's share?** A case that went to an ineligible judge, or
-  to nobody, is left out of the shares on both sides. One that went to an eligible judge who was too
-  far ahead is counted, since leaving it out would hide the very excess that's being looked for.
-- **Does a judge on leave earn credit for a case that had to follow someone else?** Here they do, if
-  it adds workload, so they come back level with the others' average. If the court credits only the
-  cases that were drawn, a case that they get on their return can be listed as a breach wrongly.
-- **Can a case from before the log change judges during the year?** Here it can't, so rows that give
-  it different `earlier_judge`s are refused. Allowing it would let a log hide a case that didn't
-  follow.
-- **Should the default number of replays grow with the court?** It's 10,000, which at level 0.05
-  always decides up to 250 shares. A larger court may get an undecided share, and exit code 4. The
-  longer run that's then asked for is a second look, which adds a little to the chance in rule 4.
-- **Should the report show who gains from recusals and related cases?** They're taken on trust, and
-  only `--counts` shows who got the related ones. A log that sends every case to one judge, and calls
-  the others recused, gets a clean report.
+None.
 
 ## Rules that must always hold
 1. In each replay, every case goes to exactly one eligible judge, or is reported as having none.
@@ -36,6 +16,20 @@
    the odds of later draws. The exception is a breach for too large a lead.
 
 ## Other rules
+- A judge's chance is their share, and it falls to nothing as their workload pulls ahead of the least
+  loaded eligible judge's, by the formula for tickets in README.md. The rules file can't change that.
+- A related case doesn't follow a judge who is on leave. It's drawn among the others, and isn't
+  evidence. A log in which it followed has a breach.
+- A case that went to an eligible judge who was too far ahead counts in their share, since leaving it
+  out would hide the very excess that's being looked for. No other breach counts in a share.
+- A related case that adds workload earns credit for a judge on leave, even if it had to follow
+  someone else.
+- A case from before the log has one judge, so rows that give it different `earlier_judge`s are
+  refused.
+- Without `--replays`, the number is twice the shares compared, divided by the level and rounded up,
+  but from 10,000 to 200,000. `--counts` uses the same number. A given number is used as it is.
+- Recusals and related cases are taken on trust. If the log has any, the report counts them for every
+  judge, breaches included. That changes no verdict and no exit code.
 - The log's dates can't go backward, it needs at least one case, and a judge or a type that isn't in
   the rules is an error and not a breach. So is an unknown field in the rules.
 - A related case follows the case that it names, and not the first of their family. If that case had
