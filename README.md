@@ -30,7 +30,7 @@ A table of every judge's share follows, for all types together and then for each
 
 | Option | |
 |-|-|
-| `--replays N` | How many times to replay the year, 10,000 by default |
+| `--replays N` | How many times to replay the year. By default it's twice the number of shares compared, divided by the level and rounded up, but at least 10,000 and at most 200,000 |
 | `--seed N` | The same seed gives the same replays on any machine. It's 1 by default |
 | `--level P` | The accepted chance of calling any share of an honest court unusual, 0.05 by default |
 | `--counts` | Print the log's and every replay's counts as CSV, in place of the report. A row with no type has the cases that were set aside |
@@ -48,6 +48,7 @@ method). Choose the seed, the level and the number of replays before you look.
 A share is *undecided* if its count is above every replay's, or below, and yet isn't unusual. There
 were too few replays for so many shares, and it may be luck or a gross skew. The report then says
 how many are enough, which is 40 for each share at level 0.05. Run that many, and go by that report.
+The default is already enough, unless that would take over 200,000.
 
 An unusual share means that the rules, as you wrote them, don't explain the log. It doesn't say why.
 One skew often shows several times, as J4's does, since extra cases of one type displace others. A

@@ -48,7 +48,7 @@ pub fn Audit.of(take review: Review, replays: Counts, level: Level) -> Audit {
   }
 
   actual = review.actual
-  subjects = all_subjects(review.rules).filter(subject => total_in(actual, subject) > 0)
+  subjects = compared_subjects(review.rules, actual)
   Compared { comparisons, samples } = statistics.compare(
     subjects.size,
     replays.size + 1,
@@ -79,6 +79,16 @@ pub fn Audit.has_undecided_shares(self) -> Bool {
   claim result == any share in @shares { share.verdict is :undecided }
 
   @shares.any(share => share.verdict is :undecided)
+}
+
+// The number that the report would ask for, within limits. Below the upper one, it leaves no share
+// undecided.
+pub fn default_replays(rules: Rules, actual: Tally, level: Level) -> Size {
+  statistics.enough_replays(compared_subjects(rules, actual).size, level).clamp(10_000, 200_000)
+}
+
+fn compared_subjects(rules: Rules, actual: Tally) -> List<Subject> {
+  all_subjects(rules).filter(subject => total_in(actual, subject) > 0)
 }
 
 // They're grouped by type. Workload rules even out the totals, so a skew may show only within a

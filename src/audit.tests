@@ -39,6 +39,21 @@ test "a case that went to an ineligible judge is a breach, and no part of a shar
     == [(none, 0, 1.0), (none, 1, 0.0), (0, 0, 1.0)]
 }
 
+test "the default number of replays goes by the shares that are compared, within its limits" {
+  // Only writs are evidence, so each judge has a share of those and one of all types.
+  (judges, level, replays) = each(
+    (125, Level.units(500), 10_000),
+    (126, Level.units(500), 10_080),
+    (2, Level.units(7), 11_429),
+    (5, Level.units(1), 200_000),
+    (6, Level.units(1), 200_000),
+  )
+
+  codes = List<Text>.filled_by(judges, n => `"J` + "{n}" + `"`)
+  review = Review.of(court(codes, ["1,1,writ,J0", "2,1,appeal,J0,1"]))
+  expect default_replays(review.rules, review.actual, level) == replays
+}
+
 // The proofs are about runs that finish, so this looks for an overflow anywhere on the way.
 test "a long log is audited with every number in the rules at either limit" {
   weight: Points = each(0, 1_000_000)

@@ -26,16 +26,20 @@ claim before lanes.replay(_, _, _) {
 
 // Reruns a court's assignment of cases, to see whether any judge's share is really unusual.
 data Options {
-  rules: cli.File,            // the court's rules, in JSON
-  log: cli.File,              // its log of cases, in CSV
-  replays: Replays = 10_000,  // how many times to replay the year
-  seed: u64 = 1,              // the same seed gives the same replays
-  level: Level = 0.05,        // the accepted chance of calling any honest share unusual
-  counts: Bool,               // print every replay's counts as CSV, in place of the report
-  plain: Bool,                // use the slow, plain version, which gives the same counts
+  rules: cli.File,  // the court's rules, in JSON
+  log: cli.File,    // its log of cases, in CSV
+  // how many times to replay the year. By default it's twice the shares compared, divided by the
+  // level, but from 10,000 to 200,000. A number that you give is used as it is
+  replays: Replays?,
+  seed: u64 = 1,        // the same seed gives the same replays
+  level: Level = 0.05,  // the accepted chance of calling any honest share unusual
+  counts: Bool,         // print every replay's counts as CSV, in place of the report
+  plain: Bool,          // use the slow, plain version, which gives the same counts
 }
-  // Otherwise even a rigged court couldn't be accused.
-  where counts or Chance { as_odd: 1, runs: Int(replays) + 1 }.is_within(level),
+  // Otherwise even a rigged court couldn't be accused. The default is enough for any level.
+  where counts
+      or replays is not some(given)
+      or Chance { as_odd: 1, runs: Int(given) + 1 }.is_within(level),
     "with so few replays, no share could be unusual at this level"
 
 Options is cli.Cli { rules as "RULES", log as "LOG" }
@@ -100,26 +104,30 @@ fn read_docket(options: Options) -> Docket {
   Docket.new(court, log)
 }
 
+fn replay_count(court: Rules, actual: Tally, options: Options) -> Size {
+  options.replays else audit.default_replays(court, actual, options.level)
+}
+
 // The vector version has no use for the docket, so it's freed first.
-fn replay_all(take docket: Docket, take script: Script?, options: Options) -> Counts {
+fn replay_all(take docket: Docket, take script: Script?, count: Size, options: Options) -> Counts {
   proved require if script is some(ready) {
     ready.is_faithful() and identical(ready.docket, docket)
   }
 
   // Whichever version runs, the counts are the model's.
-  claim result.packed == tally.replayed_tallies(docket, options.seed, options.replays)
+  claim result.packed == tally.replayed_tallies(docket, options.seed, count)
 
   if script is some(ready) {
     drop(docket)
-    return lanes.replay(ready, options.seed, options.replays)
+    return lanes.replay(ready, options.seed, count)
   }
 
   if not options.plain {
     Log.line("lottery: the points are too large for the fast version, so this will take longer")
   }
 
-  proof counts.replays_are_possible(docket, options.seed, options.replays)
-  Counts.of(docket.rules, plain.tallies(docket, options.seed, options.replays))
+  proof counts.replays_are_possible(docket, options.seed, count)
+  Counts.of(docket.rules, plain.tallies(docket, options.seed, count))
 }
 
 // Returns the exit code.
@@ -150,7 +158,8 @@ fn run(options: Options) -> u8 {
     () => if options.plain { none } else { Script.of(docket) },
   )
 
-  replays = replay_all(docket, script, options)
+  count = replay_count(review.rules, review.actual, options)
+  replays = replay_all(docket, script, count, options)
   if options.counts {
     io.with_stdout(add => counts_csv.write(review.rules, review.actual, replays, add))
     return 0
@@ -170,7 +179,8 @@ fn run(options: Options) -> u8 {
 
 spec fn are_results(actual: Tally, replays: Counts, docket: Docket, options: Options) -> Bool {
   actual == tally.tally_of(docket, model.logged(docket))
-    and replays.packed == tally.replayed_tallies(docket, options.seed, options.replays)
+    and replays.packed
+      == tally.replayed_tallies(docket, options.seed, replay_count(docket.rules, actual, options))
 }
 
 fn report_error(exit_code: u8, message: Str) -> u8 {

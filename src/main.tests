@@ -229,6 +229,31 @@ test "a judge who gets every case of a type isn't cleared for lack of replays" w
   })
 }
 
+test "the default is the number of replays that the report would ask for" with scenarios {
+  with_tool(() => {
+    write_court(3, 1, List.filled_by(6, n => (0, n % 3)))
+    (level, replays) = each(("0.05", 10_000), ("0.0005", 12_000))
+    result = run_command("rules log --level {level}")
+    expect result.stdout.starts_with("Cases: 6. Replays: {replays}, with seed 1.\n")
+    expect result == run_command("rules log --level {level} --replays {replays}")
+
+    counts = run_command("rules log --level {level} --counts").stdout
+    expect counts.lines().size == 1 + 2 * (1 + replays)
+  })
+}
+
+test "the default stops at 200,000 replays" with scenarios {
+  with_tool(() => {
+    write_court(11, 1, [(0, 0), (0, 1)])
+    result = run_command("rules log --level 0.0001")
+    expect result.exit_code == 0 and result.stdout.starts_with("Cases: 2. Replays: 200000,")
+    expect result.stdout.lines()[13..15] == [
+      "  J0          1  50.0%       0.2   9.2%        0-1   0.1750      1.0000",
+      "  J1          1  50.0%       0.2   9.1%        0-1   0.1734      0.8331",
+    ]
+  })
+}
+
 // Returns the judges whose count of t0 is above every replay's, or below, going by `--counts`.
 fn judges_beyond_replays(replays: Int) -> List<Int> {
   csv = run_command("rules log --counts --replays {replays}").stdout
