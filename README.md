@@ -26,6 +26,15 @@ The example is made up, and its draw was rigged to send corruption cases to J4:
     Cases with no eligible judge: 1
       26-591  2026-12-25  corruption  went to nobody
 
+    Related cases and recusals, taken on trust
+      judge  related  with a recusal  recused
+      J1          11               3        7
+      J2           5               6        6
+      J3          16               4       10
+      J4          19               4       12
+      J5          23               7        8
+      J6          19               8        8
+
 A table of every judge's share follows, for all types together and then for each.
 
 | Option | |
@@ -55,7 +64,11 @@ One skew often shows several times, as J4's does, since extra cases of one type 
 clean report doesn't show that no single case was steered.
 
 The replays put a breach's workload where the log did, so it doesn't make later fair draws look odd.
-The log's recusals and related cases are taken on trust, so steering by false ones goes unseen.
+
+The log's recusals and related cases are taken on trust, so steering by false ones changes no verdict.
+If it has any, a table shows whose to check. *related* is the related cases that the log gives a
+judge, *with a recusal* is the cases that it gives them in which anyone is recused, and *recused* is
+the cases in which they are. Breaches count too, and a case can be in several columns.
 
 ## The rules
 They're JSON, as in [example/rules.json](example/rules.json). Points go from 0 to 1,000,000, with up

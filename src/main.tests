@@ -108,6 +108,11 @@ test "the report lists unusual shares, breaches and cases with no judge apart" w
       Cases with no eligible judge: 1
         c  2026-01-05  writ  went to nobody
 
+      Related cases and recusals, taken on trust
+        judge  related  with a recusal  recused
+        A            1               0        1
+        B            0               1        2
+
       Shares of writ: 20 drawn
         judge  actual   share  expected  share  95% range  p alone  p adjusted
         A          20  100.0%      10.1  50.6%       6-15   0.0100      0.0100  unusual
@@ -142,9 +147,39 @@ fn write_six_breaches() {
 test "breaches don't make the fair draws after them look unusual" with scenarios {
   with_tool(() => {
     write_six_breaches()
-    result = run_command("rules log")
-    expect result.exit_code == 1
-    expect result.stdout.contains("Unusual shares: 0 of 3, at level 0.05\n\nRule breaches: 6\n")
+    report = """
+      Cases: 18. Replays: 10000, with seed 1.
+        12  drawn by lot, and used as evidence
+         0  related to an earlier case, and set aside
+         6  given to no eligible judge, and set aside
+
+      Unusual shares: 0 of 3, at level 0.05
+
+      Rule breaches: 6
+        1  2026-03-02  appeal  went to C, who was recused
+        2  2026-03-02  appeal  went to C, who was recused
+        3  2026-03-02  appeal  went to C, who was recused
+        4  2026-03-02  appeal  went to C, who was recused
+        5  2026-03-02  appeal  went to C, who was recused
+        6  2026-03-02  appeal  went to C, who was recused
+
+      Cases with no eligible judge: 0
+
+      Related cases and recusals, taken on trust
+        judge  related  with a recusal  recused
+        A            0               0        0
+        B            0               0        0
+        C            0               6        6
+
+      Shares of appeal: 12 drawn
+        judge  actual  share  expected  share  95% range  p alone  p adjusted
+        A           6  50.0%       6.0  49.9%        6-6   1.0000      1.0000
+        B           6  50.0%       6.0  49.9%        6-6   1.0000      1.0000
+        C           0   0.0%       0.0   0.1%        0-0   1.0000      1.0000
+
+      """
+
+    expect run_command("rules log") == CommandResult { exit_code: 1, stdout: report }
   })
 }
 
@@ -181,6 +216,128 @@ test "a breach for too large a lead is replayed like any draw" with scenarios {
     replays = "0,appeal,2,2\n0,,0,0\n1,appeal,2,2\n1,,0,0\n"
     expect run_command("rules log --replays 2 --counts")
       == CommandResult { stdout: "replay,type,A,B\nactual,appeal,4,0\nactual,,0,0\n{replays}" }
+  })
+}
+
+test "breaches are replayed by share and pool, and count among what's taken on trust"
+    with scenarios {
+  with_tool(() => {
+    write_file(
+      "rules",
+      """
+        \{"case_types": [\{"name": "appeal", "weight": 2}, \{"name": "writ", "pool": "urgent"}],
+        "judges": [\{"code": "A", "share": 50, "leave": [\{"from": "2026-03-02", "to": "2026-03-02"}]},
+        \{"code": "B"}, \{"code": "C", "hears": ["appeal"]}],
+        "workload": \{"slow_after": 1, "stop_after": 4}, "related_cases_add_workload": false}
+        """,
+    )
+
+    write_file(
+      "log",
+      """
+        case,date,type,judge,follows,earlier_judge,recused
+        1,2026-03-02,appeal,A,,,
+        2,2026-03-02,writ,C,,,
+        3,2026-03-02,appeal,B,,,
+        4,2026-03-03,appeal,A,1,,
+        5,2026-03-03,appeal,C,3,,
+        6,2026-03-03,appeal,C,,,
+        7,2026-03-03,writ,B,,,
+        8,2026-03-03,appeal,C,,,B B
+        9,2026-03-03,appeal,B,,,
+        """,
+    )
+
+    report = """
+      Cases: 9. Replays: 999, with seed 1.
+        5  drawn by lot, and used as evidence
+        2  related to an earlier case, and set aside
+        2  given to no eligible judge, and set aside
+
+      Unusual shares: 0 of 8, at level 0.05
+
+      Rule breaches: 3
+        1  2026-03-02  appeal  went to A, who was on leave
+        2  2026-03-02  writ    went to C, who doesn't hear this type
+        5  2026-03-03  appeal  went to C, but had to follow its earlier case to B
+
+      Cases with no eligible judge: 0
+
+      Related cases and recusals, taken on trust
+        judge  related  with a recusal  recused
+        A            1               0        0
+        B            0               0        1
+        C            1               1        0
+
+      Shares of all types: 5 drawn
+        judge  actual  share  expected  share  95% range  p alone  p adjusted
+        A           0   0.0%       0.4   7.7%        0-1   1.0000      1.0000
+        B           3  60.0%       2.3  46.3%        1-4   0.5520      1.0000
+        C           2  40.0%       2.3  46.0%        1-3   1.0000      1.0000
+
+      Shares of appeal: 4 drawn
+        judge  actual  share  expected  share  95% range  p alone  p adjusted
+        A           0   0.0%       0.1   1.4%        0-1   1.0000      1.0000
+        B           2  50.0%       1.6  41.1%        1-3   1.0000      1.0000
+        C           2  50.0%       2.3  57.5%        1-3   1.0000      1.0000
+
+      Shares of writ: 1 drawn
+        judge  actual   share  expected  share  95% range  p alone  p adjusted
+        A           0    0.0%       0.3  33.1%        0-1   1.0000      1.0000
+        B           1  100.0%       0.7  66.9%        0-1   1.0000      1.0000
+
+      """
+
+    expect run_command("rules log --replays 999") == CommandResult { exit_code: 1, stdout: report }
+  })
+}
+
+test "steering by recusals gets a clean report, which shows whose to check" with scenarios {
+  with_tool(() => {
+    write_file(
+      "rules",
+      `{"case_types": [{"name": "appeal"}], "judges": [{"code": "A"}, {"code": "B"}, {"code": "C"}]}`,
+    )
+    var log = "case,date,type,judge,follows,earlier_judge,recused\n"
+    for n in 1..=12 { log.add("{n},2026-03-02,appeal,A,,,B C\n") }
+    write_file("log", "{log}13,2026-03-02,appeal,A,1,,\n14,2026-03-02,appeal,B,old,B,C\n")
+    report = """
+      Cases: 14. Replays: 99, with seed 1.
+        12  drawn by lot, and used as evidence
+         2  related to an earlier case, and set aside
+         0  given to no eligible judge, and set aside
+
+      Unusual shares: 0 of 3, at level 0.05
+
+      Rule breaches: 0
+
+      Cases with no eligible judge: 0
+
+      Related cases and recusals, taken on trust
+        judge  related  with a recusal  recused
+        A            1              12        0
+        B            1               1       12
+        C            0               0       13
+
+      Shares of appeal: 12 drawn
+        judge  actual   share  expected   share  95% range  p alone  p adjusted
+        A          12  100.0%      12.0  100.0%      12-12   1.0000      1.0000
+        B           0    0.0%       0.0    0.0%        0-0   1.0000      1.0000
+        C           0    0.0%       0.0    0.0%        0-0   1.0000      1.0000
+
+      """
+
+    expect run_command("rules log --replays 99") == CommandResult { stdout: report }
+  })
+}
+
+test "that table is there just if some case is related or has a recusal, whoever got it"
+    with scenarios {
+  with_tool(() => {
+    (cells, has_table) = each(("B,,", false), ("B,, ", false), (",1,", true), (",,A B", true))
+    write_file("log", "{header}1,2026-01-05,writ,A,,\n2,2026-01-05,writ,{cells}\n")
+    report = run_command("rules log --replays 19").stdout
+    expect report.contains("Shares of writ") and report.contains("taken on trust") == has_table
   })
 }
 
@@ -293,7 +450,7 @@ test "a count that's beyond every replay's is never passed in silence" (seed: u6
 test "a name can't put control characters on the terminal" with scenarios {
   with_tool(() => {
     write_file("rules", two_judges.replace("writ", `w\u001b`).replace(`"A"`, `"A\u001b"`))
-    write_file("log", "{header}\u{1b},2026-01-05,w\u{1b},,,\n2,2026-01-05,w\u{1b},B,,\n")
+    write_file("log", "{header}\u{1b},2026-01-05,w\u{1b},,,\n2,2026-01-05,w\u{1b},B,,A\u{1b}\n")
     result = run_command("rules log --replays 19")
     expect result.exit_code == 1 and not result.stdout.contains("\u{1b}")
   })

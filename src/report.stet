@@ -23,6 +23,10 @@ pub fn text(audit: Audit, method: Method) -> Text {
 
   sections.push(breach_list(review))
   sections.push(cases_with_no_judge(review))
+  if review.related_count > 0 or review.trusted.any(counts => counts.recused > 0) {
+    sections.push(taken_on_trust(review))
+  }
+
   for _, shares in audit.shares.group_by(share => share.subject.case_type) {
     sections.push(share_table(review.rules, shares))
   }
@@ -105,6 +109,16 @@ fn outcome(rules: Rules, judge: JudgeId?) -> Text {
 
 fn case_row(rules: Rules, case: ListedCase, remark: Str) -> List<Text> {
   [case.number, "{case.date}", rules.case_types[case.case_type].name, remark]
+}
+
+fn taken_on_trust(review: Review) -> Text {
+  var rows: List<List<Text>> = [["judge", "related", "with a recusal", "recused"]]
+  for judge, counts in review.trusted {
+    code = review.rules.judges[judge].code
+    rows.push([code, "{counts.related}", "{counts.with_recusal}", "{counts.recused}"])
+  }
+
+  section("Related cases and recusals, taken on trust", rows, [:left, :right, :right, :right])
 }
 
 // The shares are all of one type.

@@ -8,6 +8,7 @@ import ./docket { Docket, Entry }
 import ./model
 import ./rules { JudgeId, Rules, TypeId }
 import ./tally { Tally, tally_of }
+import ./trust { Trusted }
 
 pub data Review {
   rules: Rules,
@@ -16,6 +17,7 @@ pub data Review {
   actual: Tally,
   breaches: List<(ListedCase, Fault)>,
   with_no_judge: List<ListedCase>,  // These are the same in every replay.
+  trusted: List<Trusted>,           // by judge
 }
 
 pub data ListedCase { number: Text, date: Date, case_type: TypeId, judge: JudgeId? }
@@ -39,9 +41,11 @@ pub fn Review.of(docket: Docket) -> Review {
     is_listing(docket, id, result.with_no_judge[i])
   }
 
-  (found, (actual, with_no_judge)) = parallel.both_complete(
+  claim trust.are_counts_of(docket, docket.log.cases.size, result.trusted)
+
+  (found, (actual, with_no_judge, trusted)) = parallel.both_complete(
     () => breaches.find(docket),
-    () => (Tally.actual(docket), cases_with_no_judge(docket)),
+    () => (Tally.actual(docket), cases_with_no_judge(docket), trust.by_judge(docket)),
   )
 
   Review {
@@ -51,6 +55,7 @@ pub fn Review.of(docket: Docket) -> Review {
     actual,
     breaches: found.map(breach => (listed(docket, breach.case), breach.fault)),
     with_no_judge,
+    trusted,
   }
 }
 

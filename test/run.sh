@@ -22,8 +22,8 @@ project="$(dirname "$0")/.."
 
 # The report starts as README.md shows it, and the plain version's is the same.
 expect_exit 1 "$PROGRAM" "$project/example/rules.json" "$project/example/log.csv"
-sed -n '/^    Cases: /,/went to nobody/{s/^    //;p;}' "$project/README.md" > expected
-head -n 17 out | diff expected -
+sed -n '/^    Cases: /,/^      J6 /{s/^    //;p;}' "$project/README.md" > expected
+head -n 26 out | diff expected -
 mv out report
 expect_exit 1 "$PROGRAM" "$project/example/rules.json" "$project/example/log.csv" --plain
 diff report out
