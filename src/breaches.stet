@@ -25,6 +25,12 @@ pub fn find(docket: Docket) -> List<Breach> {
   claim every breach in result { is_the_fault(docket, breach.case, breach.fault) }
   claim every i in 1..result.size { result[i - 1].case < result[i].case }
 
+  // The cases whose workload the replays take from the log are just these, but for those of a lead.
+  claim every id, is_misassigned in docket.misassigned {
+    is_misassigned
+      == result.any(breach => breach.case == id and breach.fault is not :too_far_ahead(_))
+  }
+
   // A case that went to an ineligible judge is always listed.
   claim every id, case in docket.log.cases {
     if case.judge is some(judge) and not may_take(docket, case, judge) {
@@ -52,6 +58,7 @@ fn fault_in(docket: Docket, id: CaseId, balances: Balances) -> Fault? {
   proved require balances.are_ready(docket, model.logged(docket), id)
   claim (result is none) == is_allowed(docket, id)
   claim if result is some(fault) { is_the_fault(docket, id, fault) }
+  claim docket.misassigned[id] == (result is some(fault) and fault is not :too_far_ahead(_))
 
   (rules, entry) = (docket.rules, docket.entry(id))
   judge = entry.case.judge else return if entry.eligible.is_empty() { none } else { :unassigned }
@@ -129,10 +136,34 @@ pub proof fn breaches_leave_the_odds(docket: Docket, year: [Position?], id: Int)
   require model.has_case(docket, id)
   require every earlier in 0..id {
     model.judge_of(year, earlier) == model.judge_of(model.logged(docket), earlier)
-      or any fault: Fault {
+      or (not is_allowed(docket, earlier) and any fault: Fault {
         fault is not :too_far_ahead(_) and is_the_fault(docket, earlier, fault)
-      }
+      })
   }
 
   claim model.balances_at(docket, year, id) == model.balances_at(docket, model.logged(docket), id)
+
+  (logged, pool) = (model.logged(docket), model.pool_of(docket, id))
+  prove every earlier in 0..id {
+    model.bearer_of(docket, year, earlier) == model.judge_of(logged, earlier)
+  }
+
+  prove every judge in 0..docket.rules.judges.size {
+    model.charged(docket, year, id, pool, judge) == model.charged(docket, logged, id, pool, judge)
+  } by {
+    bears_as_logged(docket, year, id, pool, judge)
+  }
+}
+
+proof fn bears_as_logged(docket: Docket, year: [Position?], end: Int, pool: Int, judge: Int) {
+  spec logged = model.logged(docket)
+
+  require every id in 0..end {
+    model.bearer_of(docket, year, id) == model.judge_of(logged, id)
+  }
+
+  claim model.charged(docket, year, end, pool, judge)
+    == model.charged(docket, logged, end, pool, judge)
+
+  if end > 0 { bears_as_logged(docket, year, end - 1, pool, judge) }
 }

@@ -31,7 +31,9 @@ fn replay_wide(script: Script, seed: u64, replays: Size) -> Counts {
 // The whole way from a docket to its counts, which main takes in two steps so that it can free the
 // docket between them. Returns none if the court's numbers are too large for the lanes.
 pub fn tallies(docket: Docket, seed: u64, replays: Size) -> List<Tally>? {
-  claim if result is some(fast) { fast == plain.tallies(docket, seed, replays) }
+  claim if result is some(fast) {
+    if plain.tallies(docket, seed, replays) returns slow { fast == slow }
+  }
 
   replay(try Script.of(docket), seed, replays).tallies()
 }

@@ -105,6 +105,8 @@ fn read_docket(options: Options) -> Docket {
 }
 
 fn replay_count(court: Rules, actual: Tally, options: Options) -> Size {
+  claim if options.replays is some(given) { result == given } else { 10_000 <= result <= 200_000 }
+
   options.replays else audit.default_replays(court, actual, options.level)
 }
 

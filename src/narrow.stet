@@ -12,7 +12,7 @@ import ./narrow_draw { Deck, Draw, scaled }
 import ./pool { Pool, Row, are_apart, is_in_any, is_within, offset_of }
 import ./script { Role, Script, is_listed, paid_before, start_of }
 import ./tally
-import ./years { Years, charge_at, filing_at, kind_at, margin }
+import ./years { Years, charge_at, filing_at, is_misassigned_at, kind_at, margin }
 
 // What a script says, in the form that these lanes need.
 pub type Plan {
@@ -305,10 +305,6 @@ simd fn Lanes.replay_steps(
       @counters[step.group].add(chosen)
     }
 
-    if step.role.is_misassigned and script.bearers.get(number) is some(bearer) {
-      @pools[step.pool].charge_all_lanes(bearer, plan.kinds[step.kind].charges[bearer])
-    }
-
     proof case_is_charged(before.pools, @pools, script, plan, years, number)
     proof case_is_counted(before.counters, @counters, chosen, script, years, number)
     if step.role.is_followed {
@@ -318,7 +314,32 @@ simd fn Lanes.replay_steps(
     }
 
     proof slot_is_written(before.slots, @slots, @next_use, chosen, script, years, number)
+    if step.role.is_misassigned { charge_bearer(edit @pools, script, plan, number, years) }
   }
+}
+
+// Adds a misassigned step's workload to the log's judge.
+fn charge_bearer(
+  edit pools: [Pool],
+  script: Script,
+  plan: Plan,
+  number: Size,
+  years: ProofOnly<Years>,
+) {
+  spec paid = paid_by(years.docket, number)
+  proved require years.are_of(script), plan.is_for(script), model.has_case(years.docket, number)
+  proved require is_misassigned_at(script, number), has_pools(pools, plan, years, paid, number)
+  proved require are_present(pools, years, number, number + 1)
+  claim has_pools(pools, plan, years, paid, number + 1)
+  claim every id, pool in pools { pool.present == (old pools)[id].present }
+
+  step = Step.at(script, plan, number)
+  proof step_is_right(script, plan, years, step, number)
+  proof years.charge(script, number)
+  proof years.balances_fit(script, paid, number)
+  proof years.bearer_is_right(script, 0, number)
+  bearer = script.bearers.get(number) else return
+  pools[step.pool].charge_all_lanes(bearer, plan.kinds[step.kind].charges[bearer])
 }
 
 // The slots are too large for the nearer caches, so each is fetched this many uses early.

@@ -104,11 +104,14 @@ pub inline fn Script.group_of(self, filing: Filing, role: Role) -> Size {
 fn Script.add_roles(edit self, docket: Docket) {
   proved require @roles.is_empty(), are_sizes_of(docket, @group_sizes, 0)
   proved require every id, filing in @filings { is_filing_of(docket, id, filing) }
+  proved require @bearers.is_empty()
+  claim are_bearers_of(docket, @bearers, docket.log.cases.size)
   claim are_roles_of(docket, @roles) and are_sizes_of(docket, @group_sizes, docket.log.cases.size)
 
   @roles.reserve(docket.size())
   for id in 0..docket.size() {
     invariant @roles.size == id and every i in 0..id { is_role_of(docket, i, @roles[i]) }
+    invariant are_bearers_of(docket, @bearers, id)
 
     proof evidence_has_its_type(docket, id)
     entry = docket.entry(id)
@@ -290,21 +293,23 @@ fn fits_in_lanes(docket: Docket) -> Bool {
     }
   }
 
+  prove every pool in 0..rules.pools.size {
+    every judge in 0..rules.judges.size {
+      highest[pool][judge] == worst_if_eligible(docket, pool, judge)
+    }
+  } by {
+    filings_cover_cases(docket, docket.log.cases.size, pool, judge)
+  }
+
   for id in 0..docket.size() {
+    invariant is_worst_up_to(docket, highest, id)
+
     if not docket.misassigned[id] { continue }
     entry = docket.entry(id)
     if entry.case.judge is some(judge) and not entry.eligible.has(judge) {
       pool = rules.case_types[entry.filing.case_type].pool
       highest[pool][judge] += charge(entry.weight(rules), rules.judges[judge].share)
     }
-  }
-
-  prove every pool in 0..rules.pools.size {
-    every judge in 0..rules.judges.size {
-      highest[pool][judge] == worst_balance(docket, pool, judge)
-    }
-  } by {
-    filings_cover_cases(docket, docket.log.cases.size, pool, judge)
   }
 
   highest.all(pool => pool.all(balance => balance + curve.cutoff < 1 << 32))
@@ -323,10 +328,14 @@ pub spec fn is_small_enough(docket: Docket) -> Bool {
 }
 
 spec fn worst_balance(docket: Docket, pool: Int, judge: Int) -> Int {
+  worst_if_eligible(docket, pool, judge)
+    + wrongly_charged(docket, docket.log.cases.size, pool, judge)
+}
+
+spec fn worst_if_eligible(docket: Docket, pool: Int, judge: Int) -> Int {
   model.opening_balance(docket, pool, judge)
     + model.credited(docket.credits, docket.credits.size, pool, judge)
     + most_charged(docket, docket.log.cases.size, pool, judge)
-    + wrongly_charged(docket, docket.log.cases.size, pool, judge)
 }
 
 spec fn most_charged(docket: Docket, end: Int, pool: Int, judge: Int) -> Int {

@@ -10,7 +10,7 @@ import ./model { is_open_to, paid_by, panel_of, pool_of }
 import ./rules { JudgeId }
 import ./script { Script, paid_before, start_of }
 import ./tally
-import ./years { Years, kind_at }
+import ./years { Years, is_misassigned_at, kind_at }
 
 pub const width = 32
 
@@ -146,11 +146,7 @@ simd fn replay_year(
 
       prove are_assigned(chosen, years, step)
       prove are_charged(old_balances, balances, seats.charges, chosen)
-      if role.is_misassigned and script.bearers.get(step) is some(bearer) {
-        add_to_all(edit balances[bearer], kind.charges[bearer])
-      }
-
-      proof case_is_charged(old_pools, pools, chosen, script, years, step)
+      proof case_is_charged(old_pools, pools, charges, chosen, script, years, step)
       proof case_is_counted(old_counts, counts, chosen, years, step)
       if role.is_followed {
         edit slot = slots[script.slot_uses[next_use]]
@@ -159,8 +155,29 @@ simd fn replay_year(
       }
 
       proof slot_is_written(old_slots, slots, next_use, chosen, script, years, step)
+      if role.is_misassigned { charge_bearer(edit pools, script, step, years) }
     }
   }
+}
+
+// Adds a misassigned step's workload to the log's judge.
+simd fn charge_bearer(
+  edit pools: [List<Row>],
+  script: Script,
+  step: Size,
+  years: ProofOnly<Years>,
+) {
+  spec paid = paid_by(years.docket, step)
+  proved require years.are_of(script), model.has_case(years.docket, step)
+  proved require is_misassigned_at(script, step), has_balances(pools, years, paid, step)
+  claim has_balances(pools, years, paid, step + 1)
+
+  proof years.look_up(script, step)
+  proof years.charge(script, step)
+  proof years.balances_fit(script, paid, step + 1)
+  bearer = script.bearers.get(step) else return
+  kind = script.kinds[script.filings[script.filing_ids[step]].kind_for(script.roles[step])]
+  add_to_all(edit pools[kind.pool][bearer], kind.charges[bearer])
 }
 
 // The eligible judges, and what the case would add to each judge's balance.

@@ -32,7 +32,7 @@ proof fn charges_are_no_worse(
   require 0 <= end <= later <= docket.log.cases.size, 0 <= judge
   decreases later
   claim model.charged(docket, model.replayed(docket, seed, number), end, pool, judge)
-    <= most_charged(docket, later, pool, judge)
+    <= most_charged(docket, later, pool, judge) + wrongly_charged(docket, later, pool, judge)
 
   if later > 0 {
     model.case_goes_to_eligible_judge(docket, seed, number, later - 1)
@@ -62,6 +62,18 @@ spec fn is_worst_so_far(
               pool,
               judge,
             )
+      }
+    }
+}
+
+// `highest` has all of that, and the wrong charges of the first `end` cases.
+spec fn is_worst_up_to(docket: Docket, highest: [[Int]], end: Int) -> Bool {
+  highest.size == docket.rules.pools.size
+    and (every row in highest { row.size == docket.rules.judges.size })
+    and every pool in 0..highest.size {
+      every judge in 0..docket.rules.judges.size {
+        highest[pool][judge]
+          == worst_if_eligible(docket, pool, judge) + wrongly_charged(docket, end, pool, judge)
       }
     }
 }

@@ -423,6 +423,7 @@ proof fn factor_changes_nothing(factor: Int, start: Int, end: Int, total: Int, r
   claim start <= scaled(total, roll) < end
 }
 
+// A misassigned case leaves the balances as they were, until its bearer is charged.
 proof fn case_is_charged(
   before: [Pool],
   after: [Pool],
@@ -432,6 +433,7 @@ proof fn case_is_charged(
   step: Int,
 ) {
   spec (paid, id) = (paid_by(years.docket, step), pool_of(years.docket, step))
+  spec adds = not is_misassigned_at(script, step)
 
   require years.are_of(script),
     model.has_case(years.docket, step),
@@ -443,11 +445,11 @@ proof fn case_is_charged(
     every k in 0..width {
       after[id].balance(judge, k)
         == before[id].balance(judge, k)
-          + if years.judge(k, step) == judge { charge_at(script, step, judge) } else { 0 }
+          + if adds and years.judge(k, step) == judge { charge_at(script, step, judge) } else { 0 }
     }
   }
 
-  claim has_pools(after, plan, years, paid, step + 1)
+  claim has_pools(after, plan, years, paid, if adds { step + 1 } else { step })
 
   years.charge(script, step)
 }

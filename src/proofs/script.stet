@@ -8,6 +8,7 @@ pub spec fn Script.is_faithful(self) -> Bool {
     and are_days_of(docket, @days)
     and start_of(@days, @days.size) == docket.log.cases.size
     and are_roles_of(docket, @roles)
+    and are_bearers_of(docket, @bearers, docket.log.cases.size)
     and are_slots_of(docket, @roles, @slot_uses, @slots_by_step)
     and are_kinds_of(rules, @kinds)
     and @filing_ids == docket.log.cases.map(case => case.filing)
@@ -109,12 +110,20 @@ spec fn are_roles_of(docket: Docket, roles: [Role]) -> Bool {
 spec fn is_role_of(docket: Docket, id: Int, role: Role) -> Bool {
   case = docket.log.cases.get(id) else return false
   (role.origin is :related) == (case.follows is not none)
+    and role.is_misassigned == docket.misassigned[id]
     and tally.group_of(docket, id)
       == if role.origin is :evidence {
         model.type_of(docket, id)
       } else {
         docket.rules.case_types.size
       }
+}
+
+// These are the log's judges of the misassigned cases among the first `end`.
+spec fn are_bearers_of(docket: Docket, bearers: Map<CaseId, Position>, end: Int) -> Bool {
+  every id, case in docket.log.cases {
+    bearers.get(id) == if id < end and docket.misassigned[id] { case.judge } else { none }
+  }
 }
 
 spec fn is_filing_of(docket: Docket, id: Int, filing: Filing) -> Bool {

@@ -122,9 +122,11 @@ proof fn credit_is_paid(
   years.balances_fit(script, paid + 1, step)
 }
 
+// A misassigned case leaves the balances as they were, until its bearer is charged.
 proof fn case_is_charged(
   before: [[Row]],
   after: [[Row]],
+  charges: [u32],
   chosen: Row,
   script: Script,
   years: Years,
@@ -138,14 +140,19 @@ proof fn case_is_charged(
 
   require has_balances(before, years, paid, step), differ_only_at(before, after, pool)
   require 0 <= kind_at(script, step) < script.kinds.size
-  require are_charged(
-    before[pool],
-    after[pool],
-    script.kinds[kind_at(script, step)].charges,
-    chosen,
-  )
+  require are_charged(before[pool], after[pool], charges, chosen)
+  require if is_misassigned_at(script, step) {
+    every charge in charges { charge == 0 }
+  } else {
+    charges == script.kinds[kind_at(script, step)].charges
+  }
 
-  claim has_balances(after, years, paid, step + 1)
+  claim has_balances(
+    after,
+    years,
+    paid,
+    if is_misassigned_at(script, step) { step } else { step + 1 },
+  )
 
   years.charge(script, step)
   years.balances_fit(script, paid, step + 1)

@@ -141,6 +141,22 @@ pub proof fn Years.outcome(self, step: Int) {
   }
 }
 
+pub spec fn is_misassigned_at(script: Script, step: Int) -> Bool {
+  script.roles.get(step) is some(role) and role.is_misassigned
+}
+
+// Whose balance a step adds to in one lane, or -1 for nobody's.
+pub spec fn Years.bearer(self, script: Script, k: Int, step: Size) -> Int {
+  if not is_misassigned_at(script, step) { return @judge(k, step) }
+  script.bearers.get(step) else -1
+}
+
+pub proof fn Years.bearer_is_right(self, script: Script, k: Int, step: Int) {
+  require @are_of(script), has_case(@docket, step)
+  claim @bearer(script, k, step) == model.bearer_of(@docket, @year(k), step)
+  claim if script.bearers.get(step) is some(judge) { has_judge(@docket, judge) }
+}
+
 // What it does to the balances.
 pub proof fn Years.charge(self, script: Script, step: Int) {
   require @are_of(script), has_case(@docket, step)
@@ -151,7 +167,7 @@ pub proof fn Years.charge(self, script: Script, step: Int) {
       every judge in 0..@docket.rules.judges.size {
         @balance(k, paid, step + 1, pool, judge)
           == @balance(k, paid, step, pool, judge)
-            + if pool == pool_of(@docket, step) and judge == @judge(k, step) {
+            + if pool == pool_of(@docket, step) and judge == @bearer(script, k, step) {
               charge_at(script, step, judge)
             } else {
               0
@@ -160,6 +176,7 @@ pub proof fn Years.charge(self, script: Script, step: Int) {
     }
   } by {
     @charge_is_right(script, step, judge)
+    @bearer_is_right(script, k, step)
     @balance_fits(script, k, paid, step + 1, pool, judge)
   }
 }
