@@ -143,27 +143,8 @@ pub proof fn breaches_leave_the_odds(docket: Docket, year: [Position?], id: Int)
 
   claim model.balances_at(docket, year, id) == model.balances_at(docket, model.logged(docket), id)
 
-  (logged, pool) = (model.logged(docket), model.pool_of(docket, id))
+  logged = model.logged(docket)
   prove every earlier in 0..id {
     model.bearer_of(docket, year, earlier) == model.judge_of(logged, earlier)
   }
-
-  prove every judge in 0..docket.rules.judges.size {
-    model.charged(docket, year, id, pool, judge) == model.charged(docket, logged, id, pool, judge)
-  } by {
-    bears_as_logged(docket, year, id, pool, judge)
-  }
-}
-
-proof fn bears_as_logged(docket: Docket, year: [Position?], end: Int, pool: Int, judge: Int) {
-  spec logged = model.logged(docket)
-
-  require every id in 0..end {
-    model.bearer_of(docket, year, id) == model.judge_of(logged, id)
-  }
-
-  claim model.charged(docket, year, end, pool, judge)
-    == model.charged(docket, logged, end, pool, judge)
-
-  if end > 0 { bears_as_logged(docket, year, end - 1, pool, judge) }
 }

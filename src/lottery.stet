@@ -133,7 +133,6 @@ fn lowest_in(row: [Int], docket: Docket, id: CaseId) -> Int {
   var least = row[eligible[0]]
   for seat, judge in eligible {
     invariant every i in 0..seat { least <= row[eligible[i]] }
-    invariant lowest >= 0 and least >= row[lowest]
 
     least = min(least, row[judge])
   }

@@ -249,6 +249,7 @@ simd fn Lanes.replay_steps(
   // Looking a step up is a chain of loads, so it's done one step early.
   var next = Step.at(script, plan, first)
   for number in first..end {
+    // Before each step, every lane has the model's balances, counts and slots.
     invariant @are_at(script, plan, years, paid_by(years.docket, first), number)
 
     @roller.roll_ahead(number)

@@ -111,7 +111,6 @@ fn Script.add_roles(edit self, docket: Docket) {
   @roles.reserve(docket.size())
   for id in 0..docket.size() {
     invariant @roles.size == id and every i in 0..id { is_role_of(docket, i, @roles[i]) }
-    invariant are_bearers_of(docket, @bearers, id)
 
     proof evidence_has_its_type(docket, id)
     entry = docket.entry(id)

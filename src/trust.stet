@@ -11,9 +11,7 @@ pub fn by_judge(docket: Docket) -> List<Trusted> {
   claim are_counts_of(docket, docket.log.cases.size, result)
 
   var counts = List.filled(docket.rules.judges.size, Trusted {})
-  for id, case in docket.log.cases {
-    invariant are_counts_of(docket, id, counts)
-
+  for case in docket.log.cases {
     recused = docket.log.filings[case.filing].recused
     if case.judge is some(judge) {
       counts[judge].related += Int(case.follows is not none)

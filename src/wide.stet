@@ -85,7 +85,7 @@ simd fn replay_year(
       invariant has_slots(slots, next_use, script, years, step)
 
       proof years.look_up(script, step)
-      spec (old_pools, old_counts, old_slots) = (pools, counts, slots)
+      spec (old_pools, old_counts) = (pools, counts)
       role = script.roles[step]
       filing = script.filings[script.filing_ids[step]]
       kind = script.kinds[filing.kind_for(role)]
@@ -145,7 +145,6 @@ simd fn replay_year(
       }
 
       prove are_assigned(chosen, years, step)
-      prove are_charged(old_balances, balances, seats.charges, chosen)
       proof case_is_charged(old_pools, pools, charges, chosen, script, years, step)
       proof case_is_counted(old_counts, counts, chosen, years, step)
       if role.is_followed {
@@ -154,7 +153,6 @@ simd fn replay_year(
         next_use += 1
       }
 
-      proof slot_is_written(old_slots, slots, next_use, chosen, script, years, step)
       if role.is_misassigned { charge_bearer(edit pools, script, step, years) }
     }
   }

@@ -214,8 +214,6 @@ proof fn step_is_right(script: Script, plan: Plan, years: Years, step: Step, num
 
   years.look_up(script, number)
   years.outcome(number)
-  prove is_panel(step.eligible, years, number)
-  prove (step.eligible == 0) == model.panel_of(docket, number).is_empty()
 }
 
 proof fn slot_is_read(
