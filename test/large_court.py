@@ -33,7 +33,8 @@ rules = {"case_types": types, "judges": judges, "workload": {"slow_after": 10, "
 
 # The nth type is 1/n as common as the first, which every judge hears.
 mix = [it for n, it in enumerate(types) for _ in range(300 // (n + 1))]
-model.save(rules, model.invent_log(rules, 500_000, 1, recusals=0.03, mix=mix))
+cases = model.invent_log(rules, 500_000, 1, recusals=0.03, mix=mix)
+model.save(rules, cases)
 
 
 def run(*options):
@@ -46,4 +47,10 @@ def run(*options):
 
 
 assert "\nRule breaches: 0\n" in run("--replays=20000")
+assert run("--replays=140", "--counts") == run("--replays=140", "--counts", "--plain")
+
+# By default there are 40 replays for each of its 385 shares.
+assert run().startswith("Cases: 500000. Replays: 15400,")
+
+model.save(rules, model.tamper(rules, cases, 0.1, rng))
 assert run("--replays=140", "--counts") == run("--replays=140", "--counts", "--plain")
