@@ -12,8 +12,8 @@ None.
 5. Every outright breach is listed, and nothing that the rules allow is listed as one.
 6. A mistake in the rules or the log is refused, and never guessed at.
 7. A share whose count is beyond every replay's is never cleared. It's unusual or undecided.
-8. In every replay, the workload of a breach goes where it went in the log, so that it doesn't change
-   the odds of later draws. The exception is a breach for too large a lead.
+8. In every replay, the workload of a breach goes where it went in the log, even if nobody was
+   eligible. The exception is a breach for too large a lead.
 
 ## Other rules
 - A judge's chance is their share, and it falls to nothing as their workload pulls ahead of the least
@@ -38,6 +38,8 @@ None.
   following, and then too large a lead.
 - A breach is judged by the log's own balances, which include the earlier breaches. A case that's set
   aside is still assigned in each replay, and adds workload there, subject to rule 8.
+- Only a breach's own workload follows the log. Its related cases follow the replay's judge, and add
+  their workload there, so many of them can still make fair shares unusual.
 - A case with no eligible judge is listed, but is a breach only if the log gave it to someone.
 - Each case's part of a credit for leave is rounded down to a millionth of a point before they're
   added up. A case that adds no workload, or has no eligible judge, earns no credit.

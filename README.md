@@ -64,6 +64,8 @@ One skew often shows several times, as J4's does, since extra cases of one type 
 clean report doesn't show that no single case was steered.
 
 The replays put a breach's workload where the log did, so it doesn't make later fair draws look odd.
+But a related case that follows a breach goes to the replay's judge for it, with its own workload.
+Many such cases can still make fair shares unusual, so look for them before you name a judge.
 
 The log's recusals and related cases are taken on trust, so steering by false ones changes no verdict.
 If it has any, a table shows whose to check. *related* is the related cases that the log gives a
@@ -144,8 +146,9 @@ each case that's waiting for a related one.
 ## What's proved, and what's tested
 The proofs cover any rules and cases once they've been read, in any run that finishes. They stop at
 the numbers and lists that are handed to the report or to `--counts`. They hold the code to
-[src/model.stet](src/model.stet) and the end of [src/leave.stet](src/leave.stet), which say "How a
-case is assigned" again, so read those to judge them. The longer proofs are in src/proofs/.
+[src/model.stet](src/model.stet) and the ends of [src/docket.stet](src/docket.stet) and
+[src/leave.stet](src/leave.stet), which say "How a case is assigned" again, so read those to judge
+them. The longer proofs are in src/proofs/.
 
 Proved, of the replays:
 - In the model, every case goes to exactly one eligible judge, and to none only if nobody is
@@ -154,10 +157,14 @@ Proved, of the replays:
 - All three versions give exactly the model's counts for the seed, and so each other's. That covers
   every balance, each judge's tickets and who holds the winning one, and packing and unpacking the
   counts.
+- The cases whose workload goes where it went in the log are exactly the listed breaches, apart from
+  those for a lead. A replay that agrees with the log on the other cases so far has the log's
+  balances, whoever it gave those breaches to.
 - Each credit for leave comes to what step 5 says, and is paid by the judge's first day back that
   has a case.
-- The lanes take a court just if its worst balance and its tickets fit, counting opening balances and
-  credits. `--plain` never runs them.
+- The lanes take a court just if its worst balance and its tickets fit, counting opening balances,
+  credits and the cases that the log gives to an ineligible judge. `--plain` never runs them.
+- A given `--replays` is used as it is, and the default is from 10,000 to 200,000.
 - No related case is counted as evidence, in the log or in a replay. Each count is exactly the
   independent cases of its type that went to its judge, of those that the log gave to someone
   eligible.
@@ -166,6 +173,7 @@ Proved, of the findings:
 - A case is listed as a breach just if the steps above rule it out, by the log's own balances. It's
   listed once, with a true reason, and the first that applies. A log that's some replay's year has
   no breach.
+- Each judge's counts of related cases and recusals are the log's.
 - Every share that has evidence is compared, using its own count in the log and in each replay.
   *p alone* counts the runs (the log and the replays) that score at least as high as the log for
   that share, and *p adjusted* those that do for any share. The fewer runs that are as far out on
@@ -189,11 +197,14 @@ Only tested:
 - That the model is the lottery that this page describes. The counts are compared with a separate
   model's, in Python.
 - The dice, which the model shares with the code. They give their reference versions' numbers,
-  honest courts are accused no more often than the level says, and a rigged draw is found.
+  honest courts are accused no more often than the level says, nor are fair draws among cases that
+  went to a recused judge, and a rigged draw is found.
 - How a tie between two scores is broken, and a share's expected count and 95% range. They're
   compared with a plain version's.
-- That the number of replays which the report asks for leaves no share undecided.
+- That the number of replays which the report asks for leaves no share undecided, and that it's the
+  default within those limits.
 - Reading the rules, splitting the log into cells, and refusing mistakes in either. The quick log
   reader is compared with a plain one.
-- Printing the report and the CSV, the report's totals and percentages, and the exit code.
+- Printing the report and the CSV, which sections the report has, its totals and percentages, and
+  the exit code.
 - That valid input gets an answer, with no panic, and that the usual courts get the 16-bit lanes.
