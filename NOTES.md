@@ -1,19 +1,23 @@
 # Notes
 
 ## Open questions
-None.
+- Is `--by type+month` "the same `--by`" as `--by month+type`? For now only the same text is refused.
+  Both are compared, under their own labels. That changes no p-value, but counts their shares twice.
 
 ## Rules that must always hold
 1. In each replay, every case goes to exactly one eligible judge, or is reported as having none.
 2. A case that must follow an earlier one is never treated as random evidence.
 3. The counts match the plain version's exactly for the same seed.
-4. An honest court is rarely accused: however many shares are compared, the chance that any of them
-   is called unusual is no more than the stated level.
+4. An honest court is rarely accused: however many shares and groups are compared, the chance that
+   any of them is called unusual is no more than the stated level.
 5. Every outright breach is listed, and nothing that the rules allow is listed as one.
 6. A mistake in the rules or the log is refused, and never guessed at.
 7. A share whose count is beyond every replay's is never cleared. It's unusual or undecided.
 8. In every replay, the workload of a breach goes where it went in the log, even if nobody was
    eligible. The exception is a breach for too large a lead.
+9. Grouping only counts, and never changes a draw. For the same seed and replays, the counts by type,
+   their *p alone* values and the breaches are the same with any `--by` as without.
+10. A group's counts are exactly those of its cases that are evidence.
 
 ## Other rules
 - A judge's chance is their share, and it falls to nothing as their workload pulls ahead of the least
@@ -44,8 +48,15 @@ None.
 - Each case's part of a credit for leave is rounded down to a millionth of a point before they're
   added up. A case that adds no workload, or has no eligible judge, earns no credit.
 - Where leaves overlap, a day is credited if any of them needn't be made up.
-- A share is compared only if the judge hears that type and some case of it is evidence. The shares
-  of all types together are compared too, unless there's only one type.
+- A share of a type is compared only if the judge hears that type and some case of it is evidence.
+  The shares of all types together are compared too, unless there's only one type.
+- A group is compared if it has `--min-cases` cases of evidence, and has a share for each judge who's
+  eligible for any of them. Those shares count like any other, in the adjustment, the exit code and
+  the number of replays. More than 10,000 of them are refused, even with `--counts`.
+- A name in `--by` is matched exactly, with the header's names less the spaces and tabs around them.
+  An empty name is refused, and so is one that two columns have. A `+` always joins two names.
+- Groups go by their values, so two whose labels happen to read the same are still compared apart.
+- `--min-cases` does nothing without `--by`.
 - A p-value counts the actual year as one of the replays, and is rounded up, so it's never 0.
 - Replays so few that no p-value could reach the level are refused, except with `--counts`, which
   gives no verdict and exits with 0.
