@@ -6,35 +6,35 @@ import cursor/low_bits { bit_at, number_at }
 import ./docket { Docket }
 import ./model
 import ./rules { JudgeId, Rules, TypeId }
-import ./tally { Tally, count_of, group_of, replayed_tallies, same_counts }
+import ./tally { Tally, count_of, bucket_of, replayed_tallies, same_counts }
 
-// What's counted. A *group* is the cases of one type that are evidence, and the last group is all
+// What's counted. A *bucket* is the cases of one type that are evidence, and the last bucket is all
 // the cases that are set aside. It has a *cell* for each judge who could get one of them.
 pub type Layout {
-  pub readonly groups: List<Group>,
+  pub readonly buckets: List<Bucket>,
   pub readonly cell_count: Size,
   judge_count: Size,
 }
-  claim are_laid_out(@groups, @cell_count, @judge_count) and @groups.size > 0
+  claim are_laid_out(@buckets, @cell_count, @judge_count) and @buckets.size > 0
 
-pub data Group { judges: List<JudgeId>, first_cell: Size }
+pub data Bucket { judges: List<JudgeId>, first_cell: Size }
 
 pub fn Layout.of(rules: Rules) -> Layout {
   claim result.is_for(rules)
 
-  var groups = List<Group>(), cell_count: Size = 0
+  var buckets = List<Bucket>(), cell_count: Size = 0
   everyone = List<JudgeId>.filled_by(rules.judges.size, id => id)
-  for group in 0..rules.case_types.size + 1 {
-    invariant groups.size == group and are_laid_out(groups, cell_count, rules.judges.size)
-    invariant every id in 0..group { has_its_judges(rules, id, groups[id].judges) }
+  for bucket in 0..rules.case_types.size + 1 {
+    invariant buckets.size == bucket and are_laid_out(buckets, cell_count, rules.judges.size)
+    invariant every id in 0..bucket { has_its_judges(rules, id, buckets[id].judges) }
 
-    is_set_aside = group == rules.case_types.size
-    judges = everyone.filter(id => is_set_aside or rules.judges[id].hears.has(group))
-    groups.push(Group { judges, first_cell: cell_count })
+    is_set_aside = bucket == rules.case_types.size
+    judges = everyone.filter(id => is_set_aside or rules.judges[id].hears.has(bucket))
+    buckets.push(Bucket { judges, first_cell: cell_count })
     cell_count += judges.size
   }
 
-  Layout { groups, cell_count, judge_count: rules.judges.size }
+  Layout { buckets, cell_count, judge_count: rules.judges.size }
 }
 
 // The counts of some replays that come one after another.
@@ -150,12 +150,12 @@ fn Batch.of(layout: Layout, tallies: [Tally], first: Size) -> Batch {
 
   some_tallies = tallies[first..].first_items(tallies_in_batch)
   var counts = List<[u32; tallies_in_batch]>()
-  for id, group in layout.groups {
-    for seat, judge in group.judges {
-      invariant counts.size == group.first_cell + seat
-      invariant every done in 0..id { has_group(layout, counts, tallies, first, done) }
+  for id, bucket in layout.buckets {
+    for seat, judge in bucket.judges {
+      invariant counts.size == bucket.first_cell + seat
+      invariant every done in 0..id { has_bucket(layout, counts, tallies, first, done) }
       invariant every i in 0..seat {
-        has_counts(counts[group.first_cell + i], tallies, first, id, group.judges[i])
+        has_counts(counts[bucket.first_cell + i], tallies, first, id, bucket.judges[i])
       }
 
       var row = [u32(0); tallies_in_batch]
@@ -179,8 +179,8 @@ pub fn Counts.add_evidence(self, case_type: TypeId, judge: JudgeId, edit totals:
     totals[replay] == (old totals)[replay] + @packed[replay].count(case_type, judge)
   }
 
-  group = @layout.groups[case_type]
-  position = group.judges.find(judge) else return
+  bucket = @layout.buckets[case_type]
+  position = bucket.judges.find(judge) else return
   var first = 0
   for at, batch in @batches {
     invariant first == first_of(@batches, at)
@@ -188,7 +188,7 @@ pub fn Counts.add_evidence(self, case_type: TypeId, judge: JudgeId, edit totals:
       totals[i] == (old totals)[i] + if i < first { @packed[i].count(case_type, judge) } else { 0 }
     }
 
-    cell = batch.cells[group.first_cell + position]
+    cell = batch.cells[bucket.first_cell + position]
     for replay, edit total in totals[first..first + batch.replays] {
       total += batch.count(cell, replay)
     }
@@ -209,30 +209,30 @@ fn Counts.tally_in(self, at: Size, replay: Size) -> Tally {
   spec number = first_of(@batches, at) + replay
   claim 0 <= number < @packed.size and result == @packed[number]
 
-  last = @layout.groups.size - 1
+  last = @layout.buckets.size - 1
   tally = Tally {
-    evidence: List.filled_by(last, id => @group_in(at, replay, id)),
-    set_aside: @group_in(at, replay, last),
+    evidence: List.filled_by(last, id => @bucket_in(at, replay, id)),
+    set_aside: @bucket_in(at, replay, last),
   }
 
   tally
 }
 
-// Returns each judge's count in one group.
-fn Counts.group_in(self, at: Size, replay: Size, id: Size) -> List<u32> {
+// Returns each judge's count in one bucket.
+fn Counts.bucket_in(self, at: Size, replay: Size, id: Size) -> List<u32> {
   require at < @batches.size and replay < @batches[at].replays
   spec number = first_of(@batches, at) + replay
   claim 0 <= number < @packed.size and result.size == @layout.judge_count
   claim every judge, count in result { count == @packed[number].count(id, judge) }
 
-  (batch, group) = (@batches[at], @layout.groups[id])
+  (batch, bucket) = (@batches[at], @layout.buckets[id])
   var by_judge = List.filled(@layout.judge_count, u32(0))
-  for i, judge in group.judges {
+  for i, judge in bucket.judges {
     invariant every other, count in by_judge {
-      count == if group.judges[..i].has(other) { @packed[number].count(id, other) } else { 0 }
+      count == if bucket.judges[..i].has(other) { @packed[number].count(id, other) } else { 0 }
     }
 
-    by_judge[judge] = batch.count(batch.cells[group.first_cell + i], replay)
+    by_judge[judge] = batch.count(batch.cells[bucket.first_cell + i], replay)
   }
 
   by_judge

@@ -94,13 +94,13 @@ fn pack<width>(
 // Each replay is checked for a case that was lost or given twice. The proofs rule that out, but
 // they trust the compiler and the processor.
 fn check_totals<width>(script: Script, cells: [[u32; width]]) {
-  for id, group in script.layout.groups {
+  for id, bucket in script.layout.buckets {
     var totals = [0; width]
-    for counts in cells[group.first_cell..][..group.judges.size] {
+    for counts in cells[bucket.first_cell..][..bucket.judges.size] {
       for k in 0..width { totals[k] += counts[k] }
     }
 
-    if totals.any(total => total != script.group_sizes[id]) {
+    if totals.any(total => total != script.bucket_sizes[id]) {
       panic("a replay's counts don't add up")
     }
   }

@@ -70,9 +70,9 @@ fn sections_of(script: Script, pool: Size) -> List<JudgeSet> {
   claim are_sections_of(script, pool, result)
 
   var sections = List<JudgeSet>(), seen: JudgeSet = 0
-  for case_type, group in script.layout.groups[..script.layout.groups.size - 1] {
+  for case_type, bucket in script.layout.buckets[..script.layout.buckets.size - 1] {
     if script.kinds[case_type].pool != pool { continue }
-    hearers = judge_set.of(group.judges)
+    hearers = judge_set.of(bucket.judges)
     sections = split(sections, seen, hearers)
     seen |= hearers
   }
@@ -183,7 +183,7 @@ type Lanes {
   roller: Roller,
   ticket_ends: [Row; 64],
   pools: List<Pool>,
-  counters: List<Counter>,  // by group
+  counters: List<Counter>,  // by bucket
   slots: List<Judges>,
   next_use: Size = 0,
 }
@@ -194,7 +194,7 @@ fn Lanes.new(script: Script, plan: Plan, seed: u64, first: Size, years: ProofOnl
 
   proof years.start(script)
 
-  groups = script.layout.groups
+  buckets = script.layout.buckets
   var slots = List.filled(script.slot_count, [u8(0); width])
   for judge in 0..script.shares.size { slots[judge] = [u8(judge); width] }
 
@@ -205,14 +205,14 @@ fn Lanes.new(script: Script, plan: Plan, seed: u64, first: Size, years: ProofOnl
       Pool.new(script.opening_balances[id], plan.sections[id], plan.cutoff, plan.max_charge)
     }),
     counters: List.filled_by(
-      groups.size,
-      id => Counter.new(groups[id].judges, script.group_sizes[id]),
+      buckets.size,
+      id => Counter.new(buckets[id].judges, script.bucket_sizes[id]),
     ),
     slots,
   }
 }
 
-data Step { role: Role, eligible: JudgeSet, kind: Size, pool: Size, group: Size }
+data Step { role: Role, eligible: JudgeSet, kind: Size, pool: Size, bucket: Size }
 
 inline fn Step.at(script: Script, plan: Plan, number: Size) -> Step {
   claim result.is_at(script, plan, number)
@@ -225,7 +225,7 @@ inline fn Step.at(script: Script, plan: Plan, number: Size) -> Step {
     eligible: plan.panels[filing.panel],
     kind,
     pool: plan.kinds[kind].pool,
-    group: script.group_of(filing, role),
+    bucket: script.bucket_of(filing, role),
   }
 }
 
@@ -303,7 +303,7 @@ simd fn Lanes.replay_steps(
       charges = if step.role.is_misassigned { no_charges } else { kind.charges }
       pool.charge(candidates, winners, charges, proof_only((step.eligible, kind.max_charge)))
       for k in 0..width { chosen[k] = u8.wrap(winners[k]) }  // A judge is under 64.
-      @counters[step.group].add(chosen)
+      @counters[step.bucket].add(chosen)
     }
 
     proof case_is_charged(before.pools, @pools, script, plan, years, number)

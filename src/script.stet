@@ -34,7 +34,7 @@ pub data Script {
   cutoff: u32,
   plateau: u32,
   layout: Layout,
-  group_sizes: List<Int>,  // how many cases of each of the layout's groups get a judge
+  bucket_sizes: List<Int>,  // how many cases of each of the layout's buckets get a judge
   docket: ProofOnly<Docket>,
   slots_by_step: ProofOnly<List<StepSlots>> = proof_only([]),
 }
@@ -83,7 +83,7 @@ pub fn Script.of(docket: Docket) -> Script? {
     cutoff: u32(curve.cutoff),
     plateau: u32(curve.plateau),
     layout: Layout.of(rules),
-    group_sizes: List.filled(rules.case_types.size + 1, 0),
+    bucket_sizes: List.filled(rules.case_types.size + 1, 0),
     docket: proof_only(docket),
   }
 
@@ -96,17 +96,17 @@ pub inline fn Filing.kind_for(self, role: Role) -> Size {
   if role.origin is :related { @related_kind } else { @kind }
 }
 
-// Returns which of the layout's groups a step is counted in.
-pub inline fn Script.group_of(self, filing: Filing, role: Role) -> Size {
-  if role.origin is :evidence { filing.kind } else { @group_sizes.size - 1 }
+// Returns which of the layout's buckets a step is counted in.
+pub inline fn Script.bucket_of(self, filing: Filing, role: Role) -> Size {
+  if role.origin is :evidence { filing.kind } else { @bucket_sizes.size - 1 }
 }
 
 fn Script.add_roles(edit self, docket: Docket) {
-  proved require @roles.is_empty(), are_sizes_of(docket, @group_sizes, 0)
+  proved require @roles.is_empty(), are_sizes_of(docket, @bucket_sizes, 0)
   proved require every id, filing in @filings { is_filing_of(docket, id, filing) }
   proved require @bearers.is_empty()
   claim are_bearers_of(docket, @bearers, docket.log.cases.size)
-  claim are_roles_of(docket, @roles) and are_sizes_of(docket, @group_sizes, docket.log.cases.size)
+  claim are_roles_of(docket, @roles) and are_sizes_of(docket, @bucket_sizes, docket.log.cases.size)
 
   @roles.reserve(docket.size())
   for id in 0..docket.size() {
@@ -125,8 +125,8 @@ fn Script.add_roles(edit self, docket: Docket) {
     role = Role { origin, is_followed: false, is_misassigned: docket.misassigned[id] }
     @roles.push(role)
     if role.is_misassigned and entry.case.judge is some(judge) { @bearers[id] = judge }
-    group = @group_of(@filings[entry.case.filing], role)
-    @group_sizes[group] += Int(not entry.eligible.is_empty())
+    bucket = @bucket_of(@filings[entry.case.filing], role)
+    @bucket_sizes[bucket] += Int(not entry.eligible.is_empty())
   }
 }
 

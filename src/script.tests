@@ -9,5 +9,5 @@ test "a slot is used again once the last follower has read it" {
   expect script.slot_uses == [2, 2, 2, 2, 2, 1] and script.slot_count == 3
   expect script.roles.map(role => role.is_followed) == [true, false, true, false, false, false]
   expect script.days.map(day => (day.first_step, day.end_step)) == [(0, 2), (2, 6)]
-  expect script.group_sizes == [1, 0, 5]
+  expect script.bucket_sizes == [1, 0, 5]
 }

@@ -53,9 +53,9 @@ pub fn Tally.totals(self) -> List<Int> {
   @evidence.map(counts => counts.sum()) + [@set_aside.sum()]
 }
 
-// A case's *group* is its type if it's evidence. Any other case is in the group after the last
+// A case's *bucket* is its type if it's evidence. Any other case is in the bucket after the last
 // type.
-pub spec fn group_of(docket: Docket, id: Int) -> Int {
+pub spec fn bucket_of(docket: Docket, id: Int) -> Int {
   opaque
 
   claim 0 <= result <= docket.rules.case_types.size
@@ -67,17 +67,17 @@ pub spec fn group_of(docket: Docket, id: Int) -> Int {
   if is_evidence { type_of(docket, id) } else { set_aside }
 }
 
-// How many of the first `end` cases are in this group, and went to this judge.
-pub spec fn count_of(docket: Docket, year: [Position?], end: Int, group: Int, judge: Int) -> Int {
+// How many of the first `end` cases are in this bucket, and went to this judge.
+pub spec fn count_of(docket: Docket, year: [Position?], end: Int, bucket: Int, judge: Int) -> Int {
   claim 0 <= result <= max(end, 0)
 
   if end <= 0 { return 0 }
-  counts = judge_of(year, end - 1) == judge and group_of(docket, end - 1) == group
-  count_of(docket, year, end - 1, group, judge) + Int(counts)
+  counts = judge_of(year, end - 1) == judge and bucket_of(docket, end - 1) == bucket
+  count_of(docket, year, end - 1, bucket, judge) + Int(counts)
 }
 
-pub spec fn Tally.count(self, group: Int, judge: Int) -> Int {
-  counts = if 0 <= group < @evidence.size { @evidence[group] } else { @set_aside }
+pub spec fn Tally.count(self, bucket: Int, judge: Int) -> Int {
+  counts = if 0 <= bucket < @evidence.size { @evidence[bucket] } else { @set_aside }
   if 0 <= judge < counts.size { counts[judge] } else { 0 }
 }
 
@@ -87,14 +87,14 @@ pub spec fn Tally.has_shape(self, types: Int, judges: Int) -> Bool {
     and every counts in @evidence { counts.size == judges }
 }
 
-spec fn row_of(docket: Docket, year: [Position?], group: Int) -> [u32] {
+spec fn row_of(docket: Docket, year: [Position?], bucket: Int) -> [u32] {
   claim result.size == docket.rules.judges.size
   claim every judge in 0..result.size {
-    result[judge] == count_of(docket, year, docket.log.cases.size, group, judge)
+    result[judge] == count_of(docket, year, docket.log.cases.size, bucket, judge)
   }
 
   range_list(0, docket.rules.judges.size).map(judge => {
-    u32(count_of(docket, year, docket.log.cases.size, group, judge))
+    u32(count_of(docket, year, docket.log.cases.size, bucket, judge))
   })
 }
 
@@ -102,15 +102,15 @@ pub spec fn tally_of(docket: Docket, year: [Position?]) -> Tally {
   opaque
   spec (types, judges) = (docket.rules.case_types.size, docket.rules.judges.size)
   claim result.has_shape(types, judges)
-  claim every group in 0..types + 1 {
+  claim every bucket in 0..types + 1 {
     every judge in 0..judges {
-      result.count(group, judge) == count_of(docket, year, docket.log.cases.size, group, judge)
+      result.count(bucket, judge) == count_of(docket, year, docket.log.cases.size, bucket, judge)
     }
   }
 
   last = docket.rules.case_types.size
   Tally {
-    evidence: range_list(0, last).map(group => row_of(docket, year, group)),
+    evidence: range_list(0, last).map(bucket => row_of(docket, year, bucket)),
     set_aside: row_of(docket, year, last),
   }
 }
@@ -150,7 +150,7 @@ pub proof fn related_cases_are_no_evidence(
 
 pub proof fn evidence_has_its_type(docket: Docket, id: Int) {
   require has_case(docket, id)
-  claim group_of(docket, id)
+  claim bucket_of(docket, id)
     == if docket.entry(id).is_evidence() {
       type_of(docket, id)
     } else {
@@ -160,8 +160,8 @@ pub proof fn evidence_has_its_type(docket: Docket, id: Int) {
 
 pub proof fn same_counts(a: Tally, b: Tally, types: Int, judges: Int) {
   require a.has_shape(types, judges), b.has_shape(types, judges)
-  require every group in 0..types + 1 {
-    every judge in 0..judges { a.count(group, judge) == b.count(group, judge) }
+  require every bucket in 0..types + 1 {
+    every judge in 0..judges { a.count(bucket, judge) == b.count(bucket, judge) }
   }
 
   claim a == b

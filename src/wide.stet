@@ -26,18 +26,18 @@ pub fn replay(script: Script, seed: u64, first: Size) -> List<Row> {
 
   years: ProofOnly<Years> = proof_only(Years { docket: script.docket, seed, first })
   proof years.start(script)
-  groups = script.layout.groups
-  var counts = List.filled(groups.size, List.filled(script.shares.size, [u32(0); width]))
+  buckets = script.layout.buckets
+  var counts = List.filled(buckets.size, List.filled(script.shares.size, [u32(0); width]))
   replay_year(script, DiceRows.new(seed, first), edit counts, years)
 
   var cells = List<Row>()
-  for id, group in groups {
+  for id, bucket in buckets {
     invariant cells.size == cells_before(script.layout, id)
-    invariant every done in 0..id { years.group_is_counted(script, cells, done) }
+    invariant every done in 0..id { years.bucket_is_counted(script, cells, done) }
 
-    for seat, judge in group.judges {
-      invariant cells.size == group.first_cell + seat
-      invariant every i in 0..seat { cells[group.first_cell + i] == counts[id][group.judges[i]] }
+    for seat, judge in bucket.judges {
+      invariant cells.size == bucket.first_cell + seat
+      invariant every i in 0..seat { cells[bucket.first_cell + i] == counts[id][bucket.judges[i]] }
 
       cells.push(counts[id][judge])
     }
@@ -92,7 +92,7 @@ simd fn replay_year(
       charges = if role.is_misassigned { no_charges[..] } else { kind.charges[..] }
       seats = Seats { judges: script.panels[filing.panel], charges }
       edit balances = pools[kind.pool][..]
-      edit own_counts = counts[script.group_of(filing, role)][..]
+      edit own_counts = counts[script.bucket_of(filing, role)][..]
       spec (old_balances, old_own_counts) = (balances, own_counts)
       at_step: ProofOnly<Int> = proof_only(step)
 

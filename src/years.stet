@@ -8,7 +8,7 @@ import ./docket { Docket }
 import ./model { has_case, has_judge, is_open_to, paid_by, panel_of, pool_of }
 import ./script {
   Filing, Script, StepSlots, are_sizes_of, in_lanes, is_day_of, is_listed, no_balance_is_worse,
-  paid_before, reads_its_judge, size_of_group, start_of,
+  paid_before, reads_its_judge, size_of_bucket, start_of,
 }
 import ./tally { count_of }
 
@@ -87,12 +87,12 @@ pub spec fn Years.drawn(self, k: Int, step: Int) -> Int {
   model.drawn(@docket, step, @balances(k, step), @roll(k, step))
 }
 
-pub spec fn Years.count(self, k: Int, end: Int, group: Int, judge: Int) -> Int {
+pub spec fn Years.count(self, k: Int, end: Int, bucket: Int, judge: Int) -> Int {
   opaque
 
   claim 0 <= result <= max(end, 0)
 
-  count_of(@docket, @year(k), end, group, judge)
+  count_of(@docket, @year(k), end, bucket, judge)
 }
 
 // The judge that a slot holds before a step. That's -1 for nobody, and -2 if it hasn't been set.
@@ -107,19 +107,19 @@ pub spec fn Years.in_slot(self, steps: [StepSlots], k: Int, step: Int, slot: Int
 
 // The cells have the whole year's counts, as the script lays them out.
 pub spec fn Years.are_counted<width>(self, script: Script, cells: [[u32; width]]) -> Bool {
-  every id in 0..script.layout.groups.size { @group_is_counted(script, cells, id) }
+  every id in 0..script.layout.buckets.size { @bucket_is_counted(script, cells, id) }
 }
 
-pub spec fn Years.group_is_counted<width>(
+pub spec fn Years.bucket_is_counted<width>(
   self,
   script: Script,
   cells: [[u32; width]],
   id: Int,
 ) -> Bool {
-  group = script.layout.groups.get(id) else return false
-  group.first_cell + group.judges.size <= cells.size and every seat, judge in group.judges {
+  bucket = script.layout.buckets.get(id) else return false
+  bucket.first_cell + bucket.judges.size <= cells.size and every seat, judge in bucket.judges {
     every k in 0..width {
-      cells[group.first_cell + seat][k] == @count(k, @docket.log.cases.size, id, judge)
+      cells[bucket.first_cell + seat][k] == @count(k, @docket.log.cases.size, id, judge)
     }
   }
 }

@@ -1,36 +1,40 @@
 part of counts
 
-// Each group's cells come straight after the group's before it, and its judges are in order.
-spec fn are_laid_out(groups: [Group], cell_count: Int, judge_count: Int) -> Bool {
-  (every id in 0..groups.size + 1 {
-    (if id < groups.size { groups[id].first_cell } else { cell_count })
-      == if id == 0 { 0 } else { groups[id - 1].first_cell + groups[id - 1].judges.size }
+// Each bucket's cells come straight after the bucket's before it, and its judges are in order.
+spec fn are_laid_out(buckets: [Bucket], cell_count: Int, judge_count: Int) -> Bool {
+  (every id in 0..buckets.size + 1 {
+    (if id < buckets.size { buckets[id].first_cell } else { cell_count })
+      == if id == 0 { 0 } else { buckets[id - 1].first_cell + buckets[id - 1].judges.size }
   })
-    and (every j in 0..groups.size {
+    and (every j in 0..buckets.size {
       every i in 0..j {
-        groups[i].first_cell + groups[i].judges.size <= groups[j].first_cell
+        buckets[i].first_cell + buckets[i].judges.size <= buckets[j].first_cell
       }
     })
-    and every group in groups {
-      group.first_cell + group.judges.size <= cell_count
-        and every judge in group.judges { judge < judge_count }
+    and every bucket in buckets {
+      bucket.first_cell + bucket.judges.size <= cell_count
+        and every judge in bucket.judges { judge < judge_count }
     }
 }
 
-pub spec fn cells_before(layout: Layout, group: Int) -> Int {
-  if 0 <= group < layout.groups.size { layout.groups[group].first_cell } else { layout.cell_count }
+pub spec fn cells_before(layout: Layout, bucket: Int) -> Int {
+  if 0 <= bucket < layout.buckets.size {
+    layout.buckets[bucket].first_cell
+  } else {
+    layout.cell_count
+  }
 }
 
-pub spec fn could_get(rules: Rules, group: Int, judge: Int) -> Bool {
+pub spec fn could_get(rules: Rules, bucket: Int, judge: Int) -> Bool {
   0 <= judge < rules.judges.size
-    and (group == rules.case_types.size
-      or any heard in rules.judges[judge].hears { heard == group })
+    and (bucket == rules.case_types.size
+      or any heard in rules.judges[judge].hears { heard == bucket })
 }
 
-spec fn has_its_judges(rules: Rules, group: Int, judges: [JudgeId]) -> Bool {
-  (every judge in judges { could_get(rules, group, judge) })
+spec fn has_its_judges(rules: Rules, bucket: Int, judges: [JudgeId]) -> Bool {
+  (every judge in judges { could_get(rules, bucket, judge) })
     and (every judge in 0..rules.judges.size {
-      if could_get(rules, group, judge) { judges.has(judge) }
+      if could_get(rules, bucket, judge) { judges.has(judge) }
     })
     and (every j in 0..judges.size {
       every i in 0..j { judges[i] < judges[j] }
@@ -38,24 +42,24 @@ spec fn has_its_judges(rules: Rules, group: Int, judges: [JudgeId]) -> Bool {
 }
 
 pub spec fn Layout.is_for(self, rules: Rules) -> Bool {
-  @groups.size == rules.case_types.size + 1
+  @buckets.size == rules.case_types.size + 1
     and @judge_count == rules.judges.size
-    and every id, group in @groups { has_its_judges(rules, id, group.judges) }
+    and every id, bucket in @buckets { has_its_judges(rules, id, bucket.judges) }
 }
 
 // Nobody has evidence of a type that they don't hear, so the counts that have no cell are all 0.
 pub spec fn is_possible(rules: Rules, tally: Tally) -> Bool {
   tally.has_shape(rules.case_types.size, rules.judges.size)
-    and every group in 0..rules.case_types.size {
+    and every bucket in 0..rules.case_types.size {
       every judge in 0..rules.judges.size {
-        could_get(rules, group, judge) or tally.count(group, judge) == 0
+        could_get(rules, bucket, judge) or tally.count(bucket, judge) == 0
       }
     }
 }
 
 spec fn Layout.suits(self, tally: Tally) -> Bool {
-  tally.has_shape(@groups.size - 1, @judge_count) and every id, group in @groups {
-    every judge in 0..@judge_count { group.judges.has(judge) or tally.count(id, judge) == 0 }
+  tally.has_shape(@buckets.size - 1, @judge_count) and every id, bucket in @buckets {
+    every judge in 0..@judge_count { bucket.judges.has(judge) or tally.count(id, judge) == 0 }
   }
 }
 
@@ -138,31 +142,31 @@ proof fn word_has_both(pending: u64, used: Int, value: u64, width: Int) {
   claim (word >> (end & ~7)) >> (end % 8) == 0
 }
 
-// A row has one judge's counts in one group, for the replays that start at `first`.
-pub spec fn has_counts(row: [u32], tallies: [Tally], first: Int, group: Int, judge: Int) -> Bool {
+// A row has one judge's counts in one bucket, for the replays that start at `first`.
+pub spec fn has_counts(row: [u32], tallies: [Tally], first: Int, bucket: Int, judge: Int) -> Bool {
   every lane in 0..row.size {
-    if 0 <= first + lane < tallies.size { row[lane] == tallies[first + lane].count(group, judge) }
+    if 0 <= first + lane < tallies.size { row[lane] == tallies[first + lane].count(bucket, judge) }
   }
 }
 
-pub spec fn has_group<lanes>(
+pub spec fn has_bucket<lanes>(
   layout: Layout,
   cells: [[u32; lanes]],
   tallies: [Tally],
   first: Int,
   id: Int,
 ) -> Bool {
-  group = layout.groups.get(id) else return false
-  group.first_cell + group.judges.size <= cells.size and every seat, judge in group.judges {
-    has_counts(cells[group.first_cell + seat], tallies, first, id, judge)
+  bucket = layout.buckets.get(id) else return false
+  bucket.first_cell + bucket.judges.size <= cells.size and every seat, judge in bucket.judges {
+    has_counts(cells[bucket.first_cell + seat], tallies, first, id, judge)
   }
 }
 
 pub spec fn Batch.has_tallies(self, layout: Layout, tallies: [Tally], first: Int) -> Bool {
-  0 <= first and first + @replays <= tallies.size and every id, group in layout.groups {
-    every seat, judge in group.judges {
+  0 <= first and first + @replays <= tallies.size and every id, bucket in layout.buckets {
+    every seat, judge in bucket.judges {
       every replay in 0..@replays {
-        @value(group.first_cell + seat, replay) == tallies[first + replay].count(id, judge)
+        @value(bucket.first_cell + seat, replay) == tallies[first + replay].count(id, judge)
       }
     }
   }
@@ -203,20 +207,20 @@ pub proof fn replays_are_possible(docket: Docket, seed: u64, replays: Int) {
   claim every tally in replayed_tallies(docket, seed, replays) { is_possible(docket.rules, tally) }
 
   prove every number in 0..replays {
-    every group in 0..docket.rules.case_types.size {
+    every bucket in 0..docket.rules.case_types.size {
       every judge in 0..docket.rules.judges.size {
-        could_get(docket.rules, group, judge)
+        could_get(docket.rules, bucket, judge)
           or count_of(
             docket,
             model.replayed(docket, seed, number),
             docket.log.cases.size,
-            group,
+            bucket,
             judge,
           ) == 0
       }
     }
   } by {
-    only_heard_types(docket, seed, number, docket.log.cases.size, group, judge)
+    only_heard_types(docket, seed, number, docket.log.cases.size, bucket, judge)
   }
 }
 
@@ -225,15 +229,15 @@ proof fn only_heard_types(
   seed: u64,
   number: Int,
   end: Int,
-  group: Int,
+  bucket: Int,
   judge: Int,
 ) {
   require end <= docket.log.cases.size, 0 <= judge
-  claim could_get(docket.rules, group, judge)
-    or count_of(docket, model.replayed(docket, seed, number), end, group, judge) == 0
+  claim could_get(docket.rules, bucket, judge)
+    or count_of(docket, model.replayed(docket, seed, number), end, bucket, judge) == 0
 
   if end > 0 {
-    only_heard_types(docket, seed, number, end - 1, group, judge)
+    only_heard_types(docket, seed, number, end - 1, bucket, judge)
     model.case_goes_to_eligible_judge(docket, seed, number, end - 1)
   }
 }

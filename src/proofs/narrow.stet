@@ -28,15 +28,15 @@ spec fn is_kind_of(script: Script, id: Int, kind: Kind) -> Bool {
 }
 
 spec fn are_sections_of(script: Script, pool: Int, sections: [JudgeSet]) -> Bool {
-  are_apart(sections) and has_the_hearers(script, pool, sections, script.layout.groups.size - 1)
+  are_apart(sections) and has_the_hearers(script, pool, sections, script.layout.buckets.size - 1)
 }
 
 // Whoever hears one of the first `types`, if it's in the pool, is in a section.
 spec fn has_the_hearers(script: Script, pool: Int, sections: [JudgeSet], types: Int) -> Bool {
-  every id in 0..min(types, script.layout.groups.size) {
+  every id in 0..min(types, script.layout.buckets.size) {
     if script.kinds.get(id) is some(kind) and kind.pool == pool {
       every judge in 0..64 {
-        if script.layout.groups[id].judges.has(judge) { is_in_any(sections, judge) }
+        if script.layout.buckets[id].judges.has(judge) { is_in_any(sections, judge) }
       }
     }
   }
@@ -131,10 +131,10 @@ spec fn are_present(pools: [Pool], years: Years, first: Int, end: Int) -> Bool {
 }
 
 spec fn has_counters(counters: [Counter], script: Script, years: Years, end: Int) -> Bool {
-  counters.size == script.layout.groups.size == script.group_sizes.size
+  counters.size == script.layout.buckets.size == script.bucket_sizes.size
     and every id, counter in counters {
-      counter.judges == script.layout.groups[id].judges
-        and counter.room == script.group_sizes[id]
+      counter.judges == script.layout.buckets[id].judges
+        and counter.room == script.bucket_sizes[id]
         and every seat, judge in counter.judges {
           every k in 0..width { counter.count(seat, k) == years.count(k, end, id, judge) }
         }
@@ -174,8 +174,8 @@ spec fn Step.is_at(self, script: Script, plan: Plan, number: Int) -> Bool {
     and plan.panels.get(filing.panel) == @eligible
     and @kind == kind_at(script, number) < plan.kinds.size
     and @pool == plan.kinds[@kind].pool
-    and @group
-      == if @role.origin is :evidence { Int(filing.kind) } else { script.group_sizes.size - 1 }
+    and @bucket
+      == if @role.origin is :evidence { Int(filing.kind) } else { script.bucket_sizes.size - 1 }
 }
 
 spec fn is_panel(eligible: JudgeSet, years: Years, step: Int) -> Bool {
@@ -190,7 +190,7 @@ proof fn step_is_right(script: Script, plan: Plan, years: Years, step: Step, num
 
   spec (docket, slots) = (years.docket, script.slots_by_step)
   claim docket.rules.judges.size <= nobody and is_panel(step.eligible, years, number)
-  claim step.pool == pool_of(docket, number) and step.group == tally.group_of(docket, number)
+  claim step.pool == pool_of(docket, number) and step.bucket == tally.bucket_of(docket, number)
   claim (step.role.origin is :related) == (docket.log.cases[number].follows is not none)
   claim number + 1 < slots.size
     and is_listed(docket, step.role, script.slot_uses, slots[number], slots[number + 1])
@@ -460,7 +460,7 @@ proof fn case_is_counted(
   years: Years,
   step: Int,
 ) {
-  spec id = tally.group_of(years.docket, step)
+  spec id = tally.bucket_of(years.docket, step)
 
   require years.are_of(script),
     model.has_case(years.docket, step),

@@ -16,7 +16,7 @@ pub spec fn Script.is_faithful(self) -> Bool {
     and (every id, filing in @filings { is_filing_of(docket, id, filing) })
     and @panels == docket.panels
     and @has_the_court()
-    and are_sizes_of(docket, @group_sizes, docket.log.cases.size)
+    and are_sizes_of(docket, @bucket_sizes, docket.log.cases.size)
 }
 
 pub spec fn Script.has_the_court(self) -> Bool {
@@ -33,7 +33,7 @@ pub spec fn Script.has_the_court(self) -> Bool {
     and @plateau == curve_of(rules).plateau
     and 1 <= @plateau <= @cutoff
     and @layout.is_for(rules)
-    and @group_sizes.size == rules.case_types.size + 1
+    and @bucket_sizes.size == rules.case_types.size + 1
 }
 
 // What an amount of workload comes to in the lanes.
@@ -90,17 +90,17 @@ proof fn day_is_cut_off(docket: Docket, step: Int) {
 
 pub spec fn are_sizes_of(docket: Docket, sizes: [Int], end: Int) -> Bool {
   sizes.size == docket.rules.case_types.size + 1
-    and every group, size in sizes { size == size_of_group(docket, end, group) }
+    and every bucket, size in sizes { size == size_of_bucket(docket, end, bucket) }
 }
 
-// How many of the first `end` cases are in the group, and have an eligible judge.
-pub spec fn size_of_group(docket: Docket, end: Int, group: Int) -> Int {
+// How many of the first `end` cases are in the bucket, and have an eligible judge.
+pub spec fn size_of_bucket(docket: Docket, end: Int, bucket: Int) -> Int {
   claim 0 <= result <= max(end, 0)
 
   if end <= 0 { return 0 }
   counts =
-    tally.group_of(docket, end - 1) == group and not model.panel_of(docket, end - 1).is_empty()
-  size_of_group(docket, end - 1, group) + Int(counts)
+    tally.bucket_of(docket, end - 1) == bucket and not model.panel_of(docket, end - 1).is_empty()
+  size_of_bucket(docket, end - 1, bucket) + Int(counts)
 }
 
 spec fn are_roles_of(docket: Docket, roles: [Role]) -> Bool {
@@ -111,7 +111,7 @@ spec fn is_role_of(docket: Docket, id: Int, role: Role) -> Bool {
   case = docket.log.cases.get(id) else return false
   (role.origin is :related) == (case.follows is not none)
     and role.is_misassigned == docket.misassigned[id]
-    and tally.group_of(docket, id)
+    and tally.bucket_of(docket, id)
       == if role.origin is :evidence {
         model.type_of(docket, id)
       } else {

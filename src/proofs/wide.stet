@@ -26,9 +26,11 @@ spec fn has_balances(pools: [[Row]], years: Years, paid: Int, end: Int) -> Bool 
 
 spec fn has_counts(counts: [[Row]], years: Years, end: Int) -> Bool {
   has_shape(counts, years.docket.rules.case_types.size + 1, years)
-    and every group in 0..counts.size {
+    and every bucket in 0..counts.size {
       every judge in 0..years.docket.rules.judges.size {
-        every k in 0..width { counts[group][judge][k] == years.count(k, end, group, judge) }
+        every k in 0..width {
+          counts[bucket][judge][k] == years.count(k, end, bucket, judge)
+        }
       }
     }
 }
@@ -161,10 +163,10 @@ proof fn case_is_charged(
 proof fn case_is_counted(before: [[Row]], after: [[Row]], chosen: Row, years: Years, step: Int) {
   require model.has_case(years.docket, step), are_assigned(chosen, years, step)
 
-  spec group = tally.group_of(years.docket, step)
+  spec bucket = tally.bucket_of(years.docket, step)
 
-  require has_counts(before, years, step), differ_only_at(before, after, group)
-  require are_counted(before[group], after[group], chosen)
+  require has_counts(before, years, step), differ_only_at(before, after, bucket)
+  require are_counted(before[bucket], after[bucket], chosen)
 
   claim has_counts(after, years, step + 1)
 }

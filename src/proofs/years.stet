@@ -100,8 +100,8 @@ pub proof fn Years.look_up(self, script: Script, step: Int) {
   claim filing.panel < script.panels.size and script.panels[filing.panel] == panel_of(@docket, step)
   claim kind < script.kinds.size and script.kinds[kind].pool == pool_of(@docket, step)
   claim script.kinds[kind].charges.size == @docket.rules.judges.size
-  claim script.group_sizes.size > 0
-  claim script.group_of(filing, script.roles[step]) == tally.group_of(@docket, step)
+  claim script.bucket_sizes.size > 0
+  claim script.bucket_of(filing, script.roles[step]) == tally.bucket_of(@docket, step)
   claim (script.roles[step].origin is :related) == (@docket.log.cases[step].follows is not none)
   claim is_listed(
     @docket,
@@ -185,43 +185,43 @@ pub proof fn Years.charge(self, script: Script, step: Int) {
 pub proof fn Years.count_case(self, step: Int) {
   require has_case(@docket, step)
   claim every k in 0..lanes {
-    every group in 0..@docket.rules.case_types.size + 1 {
+    every bucket in 0..@docket.rules.case_types.size + 1 {
       every judge in 0..@docket.rules.judges.size {
-        @count(k, step + 1, group, judge)
-          == @count(k, step, group, judge)
-            + Int(group == tally.group_of(@docket, step) and judge == @judge(k, step))
+        @count(k, step + 1, bucket, judge)
+          == @count(k, step, bucket, judge)
+            + Int(bucket == tally.bucket_of(@docket, step) and judge == @judge(k, step))
       }
     }
   }
 }
 
-// No count is more than the script says that its group has.
+// No count is more than the script says that its bucket has.
 pub proof fn Years.counts_fit(self, script: Script, end: Int) {
   require @are_of(script), 0 <= end <= @docket.log.cases.size
-  claim script.group_sizes.size == @docket.rules.case_types.size + 1
-  claim every group, size in script.group_sizes {
+  claim script.bucket_sizes.size == @docket.rules.case_types.size + 1
+  claim every bucket, size in script.bucket_sizes {
     size < 1 << 32 and every judge in 0..@docket.rules.judges.size {
-      every k in 0..lanes { @count(k, end, group, judge) <= size }
+      every k in 0..lanes { @count(k, end, bucket, judge) <= size }
     }
   }
 
-  prove every group in 0..script.group_sizes.size {
+  prove every bucket in 0..script.bucket_sizes.size {
     every judge in 0..@docket.rules.judges.size {
-      every k in 0..lanes { @count(k, end, group, judge) <= script.group_sizes[group] }
+      every k in 0..lanes { @count(k, end, bucket, judge) <= script.bucket_sizes[bucket] }
     }
   } by {
-    @count_fits(k, end, @docket.log.cases.size, group, judge)
+    @count_fits(k, end, @docket.log.cases.size, bucket, judge)
   }
 }
 
-proof fn Years.count_fits(self, k: Int, end: Int, later: Int, group: Int, judge: Int) {
+proof fn Years.count_fits(self, k: Int, end: Int, later: Int, bucket: Int, judge: Int) {
   require 0 <= end <= later <= @docket.log.cases.size, 0 <= judge
   decreases later
-  claim count_of(@docket, @year(k), end, group, judge) <= size_of_group(@docket, later, group)
+  claim count_of(@docket, @year(k), end, bucket, judge) <= size_of_bucket(@docket, later, bucket)
 
   if later > 0 {
     model.case_goes_to_eligible_judge(@docket, @seed, @first + k, later - 1)
-    @count_fits(k, min(end, later - 1), later - 1, group, judge)
+    @count_fits(k, min(end, later - 1), later - 1, bucket, judge)
   }
 }
 
@@ -343,15 +343,16 @@ pub proof fn Years.cells_are_tallies<width>(
   require @are_of(script), @are_counted(script, cells), 0 <= @first
 
   spec tallies = tally.replayed_tallies(@docket, @seed, replays)
-  claim every id in 0..script.layout.groups.size {
-    counts.has_group(script.layout, cells, tallies, @first, id)
+  claim every id in 0..script.layout.buckets.size {
+    counts.has_bucket(script.layout, cells, tallies, @first, id)
   }
 
   prove every k in 0..width {
-    every group in 0..@docket.rules.case_types.size + 1 {
+    every bucket in 0..@docket.rules.case_types.size + 1 {
       every judge in 0..@docket.rules.judges.size {
         if @first + k < tallies.size {
-          tallies[@first + k].count(group, judge) == @count(k, @docket.log.cases.size, group, judge)
+          tallies[@first + k].count(bucket, judge)
+            == @count(k, @docket.log.cases.size, bucket, judge)
         }
       }
     }
