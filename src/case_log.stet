@@ -1,6 +1,7 @@
 // The court's log: its cases in the order that they were assigned, and who got each.
 import csv
 import time { Date }
+import ./keys { KeyReader, Keys }
 import ./names { Key, NameIndex, NameList }
 import ./rules { JudgeId, Rules, TypeId }
 
@@ -103,8 +104,11 @@ LogError is Shown {
 }
 
 // Reads a whole log in the plain way.
-pub fn parse(source: Str, rules: Rules) -> CaseLog {
-  var log = PartialLog.new(rules)
+pub fn parse(source: Str, rules: Rules) -> CaseLog { parse_with_keys(source, rules, []).0 }
+
+// The same, with the cases' keys for each `--by`.
+pub fn parse_with_keys(source: Str, rules: Rules, by: [Text]) -> (CaseLog, List<Keys>) {
+  var log = PartialLog.new(rules, by)
   _ = log.add_csv(source, csv.guess_separator(source))
   log.finish()
 }
@@ -114,13 +118,19 @@ pub fn parse(source: Str, rules: Rules) -> CaseLog {
 pub fn PartialLog.add_csv(edit self, source: Str, separator: csv.Separator) -> List<Text> {
   options = csv.RecordOptions { allow_missing: ["earlier_judge"], trim_cells: true }
   var reader = csv.named_reader(source, separator)
+  header = reader.names.map(name => name.trim_chars(blank))
+  for edit key_reader in @key_readers { key_reader.find_columns(header) }
   while reader.next() {
     row = reader.decode<Row>(options)
     @add(row.cells()) catch problem { fail LogError { line: reader.line, problem } }
+    @add_keys(column => reader.row[column].trim_chars(blank).bytes)
   }
 
   reader.names
 }
+
+// What's trimmed from around a cell.
+pub const blank = ascii_set(" \t")
 
 // A row's cells, with no spaces around them. All are UTF-8.
 pub data Cells {
@@ -156,6 +166,7 @@ pub type PartialLog {
   // The latest filing of each type that has no recusal, and today's others.
   usual_filings: List<Position?>,
   todays_recusals: Map<(TypeId, List<JudgeId>), Position> = Map(),
+  key_readers: List<KeyReader>,  // one for each `--by`
 }
   claim every case_type, usual in @usual_filings {
     if usual is some(id) {
@@ -170,11 +181,12 @@ pub type PartialLog {
       and @filings[id].recused == key.1
   }
 
-pub fn PartialLog.new(rules: Rules) -> PartialLog {
+pub fn PartialLog.new(rules: Rules, by: [Text] = []) -> PartialLog {
   var log = PartialLog {
     type_ids: Map(),
     judge_ids: Map(),
     usual_filings: List.filled(rules.case_types.size, none),
+    key_readers: by.map(names => KeyReader.new(names)),
   }
 
   for id, case_type in rules.case_types { log.type_ids[case_type.name.bytes] = id }
@@ -193,9 +205,16 @@ pub fn PartialLog.reserve(edit self, total: Size) {
 // Says that this case number will soon be looked up. The index is too large for the cache.
 pub inline fn PartialLog.prefetch(self, number: [u8]) { @numbers.prefetch(Key.of(number)) }
 
-pub fn PartialLog.finish(take self) -> CaseLog {
-  PartialLog { cases, filings, numbers, .. } = take self
-  CaseLog { cases, filings, numbers: numbers.into_list() }
+pub fn PartialLog.finish(take self) -> (CaseLog, List<Keys>) {
+  PartialLog { cases, filings, numbers, key_readers, .. } = take self
+  var all_keys = List<Keys>()
+  for key_reader in take key_readers { all_keys.push(key_reader.finish()) }
+  (CaseLog { cases, filings, numbers: numbers.into_list() }, all_keys)
+}
+
+// Notes the keys of the row that was just added. `cell` returns its cell in any column.
+pub inline fn PartialLog.add_keys(edit self, cell: fn(Size) -> [u8]) {
+  for edit key_reader in @key_readers { key_reader.add(cell) }
 }
 
 pub fn PartialLog.add(edit self, row: Cells) {

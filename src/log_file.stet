@@ -4,7 +4,8 @@
 import csv
 import masks
 import time { Date }
-import ./case_log { CaseLog, Cells, LogError, PartialLog }
+import ./case_log { CaseLog, Cells, LogError, PartialLog, blank }
+import ./keys { ColumnError, Keys }
 import ./pieces { Cutter }
 import ./rules { Rules }
 
@@ -13,13 +14,13 @@ pub type ReadError = not_utf8 | mistake(Text)
 pub type LogReader { cutter: Cutter, rows: RowReader }
 
 // The file's size only says how much room to make, and may be 0.
-pub fn LogReader.new(rules: Rules, file_size: Size) -> LogReader {
-  LogReader { cutter: Cutter.new(), rows: RowReader { log: PartialLog.new(rules), file_size } }
+pub fn LogReader.new(rules: Rules, by: [Text], file_size: Size) -> LogReader {
+  LogReader { cutter: Cutter.new(), rows: RowReader { log: PartialLog.new(rules, by), file_size } }
 }
 
 pub fn LogReader.add(edit self, chunk: [u8]) { @cutter.add(chunk, piece => @rows.add(piece)) }
 
-pub fn LogReader.finish(take self) -> CaseLog {
+pub fn LogReader.finish(take self) -> (CaseLog, List<Keys>) {
   var rows = take @rows
   rows.add(@cutter.rest())
   if rows.mistake is some(message) { fail ReadError.mistake(message) }
@@ -59,6 +60,7 @@ fn RowReader.add_text(edit self, text: Str) {
       csv.ParseError(error) => fail csv.ParseError { ..error, line: error.line + shift }
       csv.RecordError(error) => fail csv.RecordError { ..error, line: error.line + shift }
       LogError(error) => fail LogError { ..error, line: error.line + shift }
+      ColumnError(error) => fail error
     }
   }
 
@@ -109,8 +111,6 @@ fn Columns.of(written: [Text]) -> Columns? {
   }
 }
 
-const blank = ascii_set(" \t")
-
 const rows_ahead = 6
 
 // Adds rows until one isn't ordinary, and returns where that starts. An ordinary row has no quotes,
@@ -156,6 +156,7 @@ fn add_ordinary(
       fail LogError { line: lines_read, problem }
     }
 
+    log.add_keys(column => line.cell(column))
     start = line_end + 1
   }
 

@@ -6,10 +6,10 @@ fn court() -> Rules {
   rules.parse(`{"case_types": ` + types + `, "judges": [{"code": "A"}, {"code": "B"}]}`)
 }
 
-type Outcome = log(CaseLog) | refused(ReadError)
+type Outcome = log((CaseLog, List<Keys>)) | refused(ReadError)
 
-fn outcome(source: [u8], chunk_size: Size) -> Outcome {
-  var reader = LogReader.new(court(), source.size)
+fn outcome(source: [u8], by: [Text], chunk_size: Size) -> Outcome {
+  var reader = LogReader.new(court(), by, source.size)
   for chunk in source.chunks(chunk_size) {
     reader.add(chunk) catch e { return :refused(e) }
   }
@@ -18,9 +18,9 @@ fn outcome(source: [u8], chunk_size: Size) -> Outcome {
 }
 
 // The plain version, which gives the whole file to the CSV library.
-fn plain_outcome(source: [u8]) -> Outcome {
+fn plain_outcome(source: [u8], by: [Text]) -> Outcome {
   text = source.utf8() else return :refused(:not_utf8)
-  :log(case_log.parse(text, court()) catch e { return :refused(:mistake("{e}")) })
+  :log(case_log.parse_with_keys(text, court(), by) catch e { return :refused(:mistake("{e}")) })
 }
 
 // A valid log that's longer than the first piece, in any of the ways that one might be written.
@@ -61,6 +61,10 @@ fn any_row(edit rng: random.Rng, row: Int, has_earlier_judge: Bool) -> List<Text
   ]
 }
 
+fn any_by(edit rng: random.Rng) -> List<Text> {
+  ["case", "month+type", "recused+date"].filter(_ => rng.chance(0.5)).map(by => "{by}")
+}
+
 fn any_spelling(edit rng: random.Rng, cell: Str) -> Text {
   if cell.has('\n') or rng.chance(0.005) { return "\"{cell}\"" }
   if rng.chance(0.05) { " {cell} " } else { cell }
@@ -69,9 +73,17 @@ fn any_spelling(edit rng: random.Rng, cell: Str) -> Text {
 test "a valid log is read as the plain version reads it" (seed: u64) {
   var rng = random.new(seed)
   source = any_log(edit rng)
-  expected = plain_outcome(source)
+  by = any_by(edit rng)
+  expected = plain_outcome(source, by)
   expect expected is :log(_)
-  expect outcome(source, rng.between(1, 300)) == expected
+  expect outcome(source, by, rng.between(1, 300)) == expected
+}
+
+test "reading the keys changes nothing else that's read" (seed: u64) {
+  var rng = random.new(seed)
+  source = any_log(edit rng)
+  :log((log, _)) = outcome(source, any_by(edit rng), 100) else panic("the log is valid")
+  expect outcome(source, [], 100) == :log((log, []))
 }
 
 test "a damaged log gets the plain version's answer, word for word" (seed: u64) {
@@ -87,7 +99,8 @@ test "a damaged log gets the plain version's answer, word for word" (seed: u64) 
     }
   }
 
-  expect outcome(source, rng.between(1, 300)) == plain_outcome(source)
+  by = any_by(edit rng)
+  expect outcome(source, by, rng.between(1, 300)) == plain_outcome(source, by)
 }
 
 test "ordinary rows aren't left to the library" {

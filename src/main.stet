@@ -61,21 +61,21 @@ fn read_rules(file: cli.File) -> Rules {
 fn read_in_chunks(path: Path, court: Rules) -> CaseLog {
   file = io.open(path)
   stat = file.stat()
-  var reader = LogReader.new(court, stat.size)
+  var reader = LogReader.new(court, [], stat.size)
   if stat.kind is not :file {
     file.read_with(chunk => reader.add(chunk))
-    return reader.finish()
+    return reader.finish().0
   }
 
   file.fail_if_changed(() => file.read_with(chunk => reader.add(chunk))) catch e {
     if e is not io.Error { reason: :changed | :busy, .. } { fail e }
 
     // Parts of two exports mustn't pass for one log. `io.read` waits for the file to hold still.
-    reader = LogReader.new(court, 0)
+    reader = LogReader.new(court, [], 0)
     reader.add(io.read(path))
   }
 
-  reader.finish()
+  reader.finish().0
 }
 
 fn read_log(file: cli.File, court: Rules) -> CaseLog {
