@@ -3,25 +3,36 @@ import random
 import time { Date }
 import ./case_log { Case, CaseLog, Filing }
 import ./docket { Docket }
+import ./groups { MinCases }
+import ./keys { Keys }
 import ./rules { CaseType, Judge, Leave, Points, Rules, Workload }
 
 // A court that hears writs, which weigh 1, and appeals, which weigh 3. `more` is the rest of its
-// rules. A row of the log is `case,date,type,judge,follows,earlier_judge,recused`, where the date
-// is a day of January.
-pub fn court(judges: [Text], rows: [Text], more: Str = "") -> Docket {
+// rules. A row of the log is `case,date,type,judge,follows,earlier_judge,recused,party,firm`, where
+// the date is a day of January.
+pub fn court(
+  judges: [Text],
+  rows: [Text],
+  more: Str = "",
+  by: [Text] = [],
+  min_cases: MinCases = 1,
+) -> Docket {
   types = `[{"name": "writ"}, {"name": "appeal", "weight": 3}]`
   written = judges.map(judge => `{"code": ` + judge + "}").join(", ")
   parsed = rules.parse(`{"case_types": ` + types + `, "judges": [` + written + "]" + more + "}")
 
-  var log = "case,date,type,judge,follows,earlier_judge,recused\n"
+  var log = "case,date,type,judge,follows,earlier_judge,recused,party,firm\n"
   for row in rows {
     var cells = row.split(',').map(cell => "{cell}")
     cells[1] = "2026-01-{cells[1].pad_start(2, '0')}"
-    cells.grow_to(7, "")
+    cells.grow_to(9, "")
     log.add("{cells.join(",")}\n")
   }
 
-  Docket.new(parsed, case_log.parse(log, parsed))
+  (cases, all_keys) = case_log.parse_with_keys(log, parsed, by)
+  var docket = Docket.new(parsed, cases)
+  docket.form_groups(all_keys, min_cases)
+  docket
 }
 
 // A judge who's on leave from the 10th of January to the 19th.
@@ -65,6 +76,23 @@ pub fn usual_court(seed: u64, judge_count: Size) -> Docket {
   }
 
   Docket.new(usual, docket.log)
+}
+
+// Made-up keys, for up to three `--by`.
+pub fn any_keys(docket: Docket, seed: u64) -> List<Keys> {
+  var rng = random.new(~seed)
+  List.filled_by(rng.below(4), _ => {
+    count = rng.between(1, 5)
+    Keys {
+      names: ["party"],
+      distinct: List.filled_by(count, n => [concat(["p{count - n}"])]),
+      ids: List.filled_by(docket.size(), _ => if rng.chance(0.8) {
+        u32(rng.below(count))
+      } else {
+        none
+      }),
+    }
+  })
 }
 
 fn court_of(edit rng: random.Rng, judge_count: Size) -> Docket {

@@ -1,6 +1,8 @@
 // The year's cases, with all that's the same in every replay: who may take each case, whether it's
-// evidence, and whether its workload goes where it went in the log.
+// evidence, whether its workload goes where it went in the log, and which groups it's in.
 import ./case_log { Case, CaseId, CaseLog, Filing, Position }
+import ./groups { Groups, MinCases }
+import ./keys { Keys }
 import ./leave { Credit }
 import ./rules { JudgeId, Rules }
 
@@ -14,6 +16,7 @@ pub type Docket {
   pub readonly panel_ids: List<Size>,
   pub readonly credits: List<Credit>,
   pub readonly misassigned: List<Bool>,  // by case
+  pub readonly groups: Groups = Groups {},
 }
   claim is_well_formed(@rules, @log)
   claim leave.are_in_order(@rules, @credits)
@@ -45,6 +48,10 @@ pub fn Docket.new(take rules: Rules, take log: CaseLog) -> Docket {
   })
 
   Docket { rules, log, panels, panel_ids, credits, misassigned }
+}
+
+pub fn Docket.form_groups(edit self, all_keys: [Keys], min_cases: MinCases) {
+  @groups = Groups.of(self, all_keys, min_cases)
 }
 
 // The readers only make rules and logs that pass. That isn't proved, so it's checked.
