@@ -61,3 +61,10 @@ fn eligible_for_any(docket: Docket, cases: [CaseId]) -> List<JudgeId> {
 
   List<JudgeId>.filled_by(is_found.size, judge => judge).filter(judge => is_found[judge])
 }
+
+// Whether a case is in a group.
+pub spec fn Groups.has(self, group: Int, id: Int) -> Bool {
+  by = @list.get(group)?.by else return false
+  ids = @ids.get(by) else return false
+  0 <= id < ids.size and ids[id] is some(own) and own == group
+}

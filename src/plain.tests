@@ -1,4 +1,4 @@
-import ./courts { court, on_leave }
+import ./courts { any_court, any_keys, court, on_leave }
 
 const no_lead = `, "workload": {"slow_after": 0, "stop_after": 0}`
 
@@ -58,4 +58,20 @@ test "a related breach adds workload only if related cases do" (seed: u64) {
   )
 
   expect replay(docket, seed, 0) == [0, if adds { 0 } else { 1 }]
+}
+
+test "a group counts its evidence under this replay's judge, and no related case" (seed: u64) {
+  rows: List<Text> = ["1,1,writ,A,,,,Acme", "2,1,writ,A,1,,,Acme", "3,1,writ,A,,,B,Banco"]
+  docket = court([`"A"`, `"B"`], rows, by: ["party", "month"])
+  expect Tally.actual(docket).groups == [[1, 0], [1, 0], [2, 0]]
+
+  to_b = u32(Int(replay(docket, seed, 0)[0] == 1))
+  expect tallies(docket, seed, 1)[0].groups == [[1 - to_b, to_b], [1, 0], [2 - to_b, to_b]]
+}
+
+test "groups change no draw" (seed: u64) {
+  docket = any_court(seed)
+  var grouped = copy docket
+  grouped.form_groups(any_keys(docket, seed), 1)
+  expect replay(grouped, seed, 0) == replay(Docket.new(docket.rules, docket.log), seed, 0)
 }

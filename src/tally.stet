@@ -4,7 +4,8 @@ import ./docket { Docket, may_take }
 import ./model { has_case, judge_of, type_of }
 
 // `evidence` is by type of case and then by judge. `set_aside` has each judge's other cases.
-pub data Tally { evidence: List<List<u32>>, set_aside: List<u32> }
+// `groups` counts some of the evidence again, by group and then by judge.
+pub data Tally { evidence: List<List<u32>>, set_aside: List<u32>, groups: List<List<u32>> = [] }
 
 // `judge_in` says who got each case of `year`, which only proofs look at. The claims need it to
 // answer for any position, even one that it's never asked about.
@@ -39,7 +40,26 @@ pub fn Tally.of(
     }
   }
 
-  Tally { evidence, set_aside }
+  Tally { evidence, set_aside, groups: count_groups(docket, judge_in, year) }
+}
+
+fn count_groups(
+  docket: Docket,
+  judge_in: pure fn(CaseId) -> Position?,
+  year: ProofOnly<List<Position?>>,
+) -> List<List<u32>> {
+  proved require year.size == docket.log.cases.size
+  proved require every id in 0..year.size { judge_in(id) == year[id] }
+  claim are_group_counts(docket, year, result, 0, docket.groups.ids.size)
+
+  var groups = List.filled(docket.groups.list.size, List.filled(docket.rules.judges.size, u32(0)))
+  for by, ids in docket.groups.ids {
+    for id, group in ids {
+      if group is some(own) and judge_in(id) is some(judge) { groups[own][judge] += 1 }
+    }
+  }
+
+  groups
 }
 
 pub fn Tally.actual(docket: Docket) -> Tally {
@@ -53,8 +73,20 @@ pub fn Tally.totals(self) -> List<Int> {
   @evidence.map(counts => counts.sum()) + [@set_aside.sum()]
 }
 
-// A case's *bucket* is its type if it's evidence. Any other case is in the bucket after the last
-// type.
+// A *bucket* is some cases that are counted together. There's one for the evidence of each type,
+// then one for all the other cases, and then one for each group.
+pub spec fn bucket_count(docket: Docket) -> Int { group_bucket(docket, docket.groups.list.size) }
+
+pub spec fn group_bucket(docket: Docket, group: Int) -> Int {
+  docket.rules.case_types.size + 1 + group
+}
+
+pub spec fn is_in(docket: Docket, id: Int, bucket: Int) -> Bool {
+  group = bucket - group_bucket(docket, 0)
+  if group < 0 { bucket_of(docket, id) == bucket } else { docket.groups.has(group, id) }
+}
+
+// The one bucket that a case is in, apart from its groups'.
 pub spec fn bucket_of(docket: Docket, id: Int) -> Int {
   opaque
 
@@ -72,19 +104,39 @@ pub spec fn count_of(docket: Docket, year: [Position?], end: Int, bucket: Int, j
   claim 0 <= result <= max(end, 0)
 
   if end <= 0 { return 0 }
-  counts = judge_of(year, end - 1) == judge and bucket_of(docket, end - 1) == bucket
+  counts = judge_of(year, end - 1) == judge and is_in(docket, end - 1, bucket)
   count_of(docket, year, end - 1, bucket, judge) + Int(counts)
 }
 
 pub spec fn Tally.count(self, bucket: Int, judge: Int) -> Int {
-  counts = if 0 <= bucket < @evidence.size { @evidence[bucket] } else { @set_aside }
+  counts = @evidence.get(bucket) else @groups.get(bucket - @evidence.size - 1) else @set_aside
   if 0 <= judge < counts.size { counts[judge] } else { 0 }
 }
 
-pub spec fn Tally.has_shape(self, types: Int, judges: Int) -> Bool {
+pub spec fn Tally.has_shape(self, types: Int, groups: Int, judges: Int) -> Bool {
   @evidence.size == types
     and @set_aside.size == judges
-    and every counts in @evidence { counts.size == judges }
+    and @groups.size == groups
+    and (every counts in @evidence { counts.size == judges })
+    and every counts in @groups { counts.size == judges }
+}
+
+// The groups of the first `by` options have the whole year, and those of the next its first `end`
+// cases.
+spec fn are_group_counts(
+  docket: Docket,
+  year: [Position?],
+  groups: [[u32]],
+  end: Int,
+  by: Int,
+) -> Bool {
+  groups.size == docket.groups.list.size and every group, counts in groups {
+    own = docket.groups.list[group].by
+    done = if own < by { docket.log.cases.size } else if own == by { end } else { 0 }
+    counts.size == docket.rules.judges.size and every judge, count in counts {
+      count == count_of(docket, year, done, group_bucket(docket, group), judge)
+    }
+  }
 }
 
 spec fn row_of(docket: Docket, year: [Position?], bucket: Int) -> [u32] {
@@ -101,8 +153,8 @@ spec fn row_of(docket: Docket, year: [Position?], bucket: Int) -> [u32] {
 pub spec fn tally_of(docket: Docket, year: [Position?]) -> Tally {
   opaque
   spec (types, judges) = (docket.rules.case_types.size, docket.rules.judges.size)
-  claim result.has_shape(types, judges)
-  claim every bucket in 0..types + 1 {
+  claim result.has_shape(types, docket.groups.list.size, judges)
+  claim every bucket in 0..bucket_count(docket) {
     every judge in 0..judges {
       result.count(bucket, judge) == count_of(docket, year, docket.log.cases.size, bucket, judge)
     }
@@ -112,6 +164,7 @@ pub spec fn tally_of(docket: Docket, year: [Position?]) -> Tally {
   Tally {
     evidence: range_list(0, last).map(bucket => row_of(docket, year, bucket)),
     set_aside: row_of(docket, year, last),
+    groups: range_list(last + 1, bucket_count(docket)).map(bucket => row_of(docket, year, bucket)),
   }
 }
 
@@ -127,24 +180,25 @@ pub spec fn replayed_tallies(docket: Docket, seed: u64, replays: Int) -> [Tally]
   range_list(0, replays).map(number => tally_of(docket, model.replayed(docket, seed, number)))
 }
 
-// Who got the related cases changes no count of evidence, except through who got the others.
+// Who got the related cases changes no count of evidence, by type or by group, except through who
+// got the others.
 pub proof fn related_cases_are_no_evidence(
   docket: Docket,
   a: [Position?],
   b: [Position?],
   end: Int,
-  case_type: Int,
+  bucket: Int,
   judge: Int,
 ) {
-  require end <= docket.log.cases.size, case_type < docket.rules.case_types.size
+  require end <= docket.log.cases.size, bucket != docket.rules.case_types.size
   require every id, case in docket.log.cases {
     case.follows is not none or judge_of(a, id) == judge_of(b, id)
   }
 
-  claim count_of(docket, a, end, case_type, judge) == count_of(docket, b, end, case_type, judge)
+  claim count_of(docket, a, end, bucket, judge) == count_of(docket, b, end, bucket, judge)
 
   if end > 0 {
-    related_cases_are_no_evidence(docket, a, b, end - 1, case_type, judge)
+    related_cases_are_no_evidence(docket, a, b, end - 1, bucket, judge)
   }
 }
 
@@ -158,9 +212,9 @@ pub proof fn evidence_has_its_type(docket: Docket, id: Int) {
     }
 }
 
-pub proof fn same_counts(a: Tally, b: Tally, types: Int, judges: Int) {
-  require a.has_shape(types, judges), b.has_shape(types, judges)
-  require every bucket in 0..types + 1 {
+pub proof fn same_counts(a: Tally, b: Tally, types: Int, groups: Int, judges: Int) {
+  require a.has_shape(types, groups, judges), b.has_shape(types, groups, judges)
+  require every bucket in 0..types + 1 + groups {
     every judge in 0..judges { a.count(bucket, judge) == b.count(bucket, judge) }
   }
 

@@ -49,7 +49,7 @@ pub spec fn Layout.is_for(self, rules: Rules) -> Bool {
 
 // Nobody has evidence of a type that they don't hear, so the counts that have no cell are all 0.
 pub spec fn is_possible(rules: Rules, tally: Tally) -> Bool {
-  tally.has_shape(rules.case_types.size, rules.judges.size)
+  tally.has_shape(rules.case_types.size, 0, rules.judges.size)
     and every bucket in 0..rules.case_types.size {
       every judge in 0..rules.judges.size {
         could_get(rules, bucket, judge) or tally.count(bucket, judge) == 0
@@ -58,7 +58,7 @@ pub spec fn is_possible(rules: Rules, tally: Tally) -> Bool {
 }
 
 spec fn Layout.suits(self, tally: Tally) -> Bool {
-  tally.has_shape(@buckets.size - 1, @judge_count) and every id, bucket in @buckets {
+  tally.has_shape(@buckets.size - 1, 0, @judge_count) and every id, bucket in @buckets {
     every judge in 0..@judge_count { bucket.judges.has(judge) or tally.count(id, judge) == 0 }
   }
 }
