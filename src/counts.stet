@@ -4,38 +4,48 @@ part proofs/counts
 
 import cursor/low_bits { bit_at, number_at }
 import ./docket { Docket }
+import ./groups { GroupId }
 import ./model
-import ./rules { JudgeId, Rules, TypeId }
-import ./tally { Tally, count_of, bucket_of, replayed_tallies, same_counts }
+import ./rules { JudgeId, TypeId }
+import ./tally { Tally, bucket_count, count_of, group_bucket, replayed_tallies, same_counts }
 
-// What's counted. A *bucket* is the cases of one type that are evidence, and the last bucket is all
-// the cases that are set aside. It has a *cell* for each judge who could get one of them.
+// What's counted. There's a *bucket* for the evidence of each type, then one for the cases that are
+// set aside, and then one for each group. It has a *cell* for each judge who could get one of them.
 pub type Layout {
   pub readonly buckets: List<Bucket>,
+  pub readonly type_count: Size,
   pub readonly cell_count: Size,
   judge_count: Size,
 }
-  claim are_laid_out(@buckets, @cell_count, @judge_count) and @buckets.size > 0
+  claim are_laid_out(@buckets, @cell_count, @judge_count) and @buckets.size > @type_count
 
 pub data Bucket { judges: List<JudgeId>, first_cell: Size }
 
-pub fn Layout.of(rules: Rules) -> Layout {
-  claim result.is_for(rules)
+pub fn Layout.of(docket: Docket) -> Layout {
+  claim result.is_for(docket)
 
+  (rules, groups) = (docket.rules, docket.groups.list)
+  type_count = rules.case_types.size
   var buckets = List<Bucket>(), cell_count: Size = 0
   everyone = List<JudgeId>.filled_by(rules.judges.size, id => id)
-  for bucket in 0..rules.case_types.size + 1 {
+  for bucket in 0..type_count + 1 + groups.size {
     invariant buckets.size == bucket and are_laid_out(buckets, cell_count, rules.judges.size)
-    invariant every id in 0..bucket { has_its_judges(rules, id, buckets[id].judges) }
+    invariant every id in 0..bucket { has_its_judges(docket, id, buckets[id].judges) }
 
-    is_set_aside = bucket == rules.case_types.size
-    judges = everyone.filter(id => is_set_aside or rules.judges[id].hears.has(bucket))
+    judges: List<JudgeId> = if bucket > type_count {
+      groups[bucket - type_count - 1].judges
+    } else {
+      everyone.filter(id => bucket == type_count or rules.judges[id].hears.has(bucket))
+    }
+
     buckets.push(Bucket { judges, first_cell: cell_count })
     cell_count += judges.size
   }
 
-  Layout { buckets, cell_count, judge_count: rules.judges.size }
+  Layout { buckets, type_count, cell_count, judge_count: rules.judges.size }
 }
+
+pub inline fn Layout.bucket_for(self, group: GroupId) -> Size { @type_count + 1 + group }
 
 // The counts of some replays that come one after another.
 pub type Batch { pub readonly replays: Size, cells: List<Cell>, bits: List<u8> }
@@ -131,16 +141,16 @@ pub fn Counts.new(
 
 const tallies_in_batch = 64
 
-pub fn Counts.of(rules: Rules, tallies: [Tally]) -> Counts {
-  proved require every tally in tallies { is_possible(rules, tally) }
+pub fn Counts.of(docket: Docket, tallies: [Tally]) -> Counts {
+  proved require every tally in tallies { is_possible(docket, tally) }
   claim result.packed == tallies
 
-  layout = Layout.of(rules)
+  layout = Layout.of(docket)
   batches = List.filled_by(tallies.size.ceil_div(tallies_in_batch), batch => {
     Batch.of(layout, tallies, batch * tallies_in_batch)
   })
 
-  proof equal_batches_are_packed(rules, layout, batches, tallies, tallies_in_batch)
+  proof equal_batches_are_packed(docket, layout, batches, tallies, tallies_in_batch)
   Counts.new(layout, batches, proof_only(tallies))
 }
 
@@ -162,7 +172,7 @@ fn Batch.of(layout: Layout, tallies: [Tally], first: Size) -> Batch {
       for replay, tally in some_tallies {
         invariant every i in 0..replay { row[i] == tallies[first + i].count(id, judge) }
 
-        row[replay] = (tally.evidence.get(id) else tally.set_aside)[judge]
+        row[replay] = tally.in_bucket(id)[judge]
       }
 
       counts.push(row)
@@ -209,10 +219,13 @@ fn Counts.tally_in(self, at: Size, replay: Size) -> Tally {
   spec number = first_of(@batches, at) + replay
   claim 0 <= number < @packed.size and result == @packed[number]
 
-  last = @layout.buckets.size - 1
+  types = @layout.type_count
   tally = Tally {
-    evidence: List.filled_by(last, id => @bucket_in(at, replay, id)),
-    set_aside: @bucket_in(at, replay, last),
+    evidence: List.filled_by(types, id => @bucket_in(at, replay, id)),
+    set_aside: @bucket_in(at, replay, types),
+    groups: List.filled_by(@layout.buckets.size - types - 1, group => {
+      @bucket_in(at, replay, @layout.bucket_for(group))
+    }),
   }
 
   tally

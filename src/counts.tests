@@ -20,7 +20,7 @@ test "counts of every width come back as they were packed" (seed: u64) {
 test "tallies come back whole, or a judge and a type at a time" {
   docket = any_court(u64(each(0..6)))
   tallies = plain.tallies(docket, 1, each(0, 1, tallies_in_batch + 3))
-  counts = Counts.of(docket.rules, tallies)
+  counts = Counts.of(docket, tallies)
   expect counts.tallies() == tallies
 
   for case_type in 0..docket.rules.case_types.size {

@@ -57,11 +57,12 @@ pub fn busy_court(small: Docket, weight: Points, size: Size) -> Docket {
   Docket.new(busy, log)
 }
 
-// A small court with every kind of rule, and a log whose judges are chosen with no regard for them.
+// A small court with every kind of rule, a log whose judges are chosen with no regard for them, and
+// often some groups.
 pub fn any_court(seed: u64) -> Docket {
   var rng = random.new(seed)
   judge_count = rng.between(1, 5)
-  court_of(edit rng, judge_count)
+  with_groups(court_of(edit rng, judge_count), seed)
 }
 
 // The same, with points of the usual size and shares of 50 or 100, as the 16-bit lanes need.
@@ -75,7 +76,12 @@ pub fn usual_court(seed: u64, judge_count: Size) -> Docket {
     if rng.chance(0.3) { judge.opening_balances[0] = Points.units(rng.below(100_000)) }
   }
 
-  Docket.new(usual, docket.log)
+  with_groups(Docket.new(usual, docket.log), seed)
+}
+
+fn with_groups(take docket: Docket, seed: u64) -> Docket {
+  docket.form_groups(any_keys(docket, seed), 1 + Int(seed % 2))
+  docket
 }
 
 // Made-up keys, for up to three `--by`.

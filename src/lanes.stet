@@ -68,9 +68,7 @@ fn join<width>(script: Script, take batches: List<Batch>, seed: u64, replays: Si
 
   expected: ProofOnly<List<Tally>> = proof_only(replayed_tallies(script.docket, seed, replays))
   proof counts.replays_are_possible(script.docket, seed, replays)
-  proof counts.equal_batches_are_packed(
-    script.docket.rules, script.layout, batches, expected, width,
-  )
+  proof counts.equal_batches_are_packed(script.docket, script.layout, batches, expected, width)
   Counts.new(script.layout, batches, expected)
 }
 

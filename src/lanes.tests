@@ -123,3 +123,20 @@ test "a replay with the court's dice repeats its fair draws, among any breaches"
   expect replay(script, seed, 1).tallies()[0].evidence == actual
   expect replay_wide(script, seed, 1).tallies()[0].evidence == actual
 }
+
+test "the lanes count groups that are large, or have few of the judges" {
+  rows = List<Text>.filled_by(600, n => {
+    if n % 3 == 0 {
+      "{n},{1 + n / 30},writ,C,,,A,Acme,F{n % 2}"
+    } else {
+      "{n},{1 + n / 30},appeal,A,,,,,F1"
+    }
+  })
+
+  docket = court([`"A"`, on_leave("B"), `"C"`], rows, by: ["party", "firm", "date+type"])
+  script = Script.of(docket) else panic("the numbers are small")
+  expected = plain.tallies(docket, 1, 9)
+  expect expected[0].groups[..3].map(counts => counts.sum()) == [200, 100, 500]
+  expect replay(script, 1, 9).tallies() == expected
+    and replay_wide(script, 1, 9).tallies() == expected
+}

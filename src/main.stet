@@ -129,7 +129,7 @@ fn replay_all(take docket: Docket, take script: Script?, count: Size, options: O
   }
 
   proof counts.replays_are_possible(docket, options.seed, count)
-  Counts.of(docket.rules, plain.tallies(docket, options.seed, count))
+  Counts.of(docket, plain.tallies(docket, options.seed, count))
 }
 
 // Returns the exit code.

@@ -70,7 +70,7 @@ fn sections_of(script: Script, pool: Size) -> List<JudgeSet> {
   claim are_sections_of(script, pool, result)
 
   var sections = List<JudgeSet>(), seen: JudgeSet = 0
-  for case_type, bucket in script.layout.buckets[..script.layout.buckets.size - 1] {
+  for case_type, bucket in script.layout.buckets[..script.layout.type_count] {
     if script.kinds[case_type].pool != pool { continue }
     hearers = judge_set.of(bucket.judges)
     sections = split(sections, seen, hearers)
@@ -308,6 +308,7 @@ simd fn Lanes.replay_steps(
 
     proof case_is_charged(before.pools, @pools, script, plan, years, number)
     proof case_is_counted(before.counters, @counters, chosen, script, years, number)
+    count_in_groups(edit @counters, chosen, script, number, years)
     if step.role.is_followed {
       slot = @next_slot(script)
       edit kept = @slots[slot]
@@ -316,6 +317,25 @@ simd fn Lanes.replay_steps(
 
     proof slot_is_written(before.slots, @slots, @next_use, chosen, script, years, number)
     if step.role.is_misassigned { charge_bearer(edit @pools, script, plan, number, years) }
+  }
+}
+
+inline fn count_in_groups(
+  edit counters: [Counter],
+  chosen: Judges,
+  script: Script,
+  number: Size,
+  years: ProofOnly<Years>,
+) {
+  proved require years.are_of(script), model.has_case(years.docket, number)
+  proved require years.docket.rules.judges.size <= nobody, are_assigned(chosen, years, number)
+  proved require has_counters_within(counters, script, years, number, 0)
+  claim has_counters(counters, script, years, number + 1)
+
+  for by, ids in script.group_ids {
+    invariant has_counters_within(counters, script, years, number, by)
+
+    if ids[number] is some(group) { counters[script.layout.bucket_for(group)].add(chosen) }
   }
 }
 

@@ -1,4 +1,4 @@
-import ./courts { any_court, any_keys, court, on_leave }
+import ./courts { any_court, court, on_leave }
 
 const no_lead = `, "workload": {"slow_after": 0, "stop_after": 0}`
 
@@ -71,7 +71,5 @@ test "a group counts its evidence under this replay's judge, and no related case
 
 test "groups change no draw" (seed: u64) {
   docket = any_court(seed)
-  var grouped = copy docket
-  grouped.form_groups(any_keys(docket, seed), 1)
-  expect replay(grouped, seed, 0) == replay(Docket.new(docket.rules, docket.log), seed, 0)
+  expect replay(docket, seed, 0) == replay(Docket.new(docket.rules, docket.log), seed, 0)
 }

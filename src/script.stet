@@ -8,7 +8,7 @@ import ./docket { Docket, day_in, is_eligible }
 import ./lottery { Curve, charge }
 import ./model { is_open_to, paid_by, pool_of }
 import ./rules { JudgeId, PoolId, Rules }
-import ./tally { evidence_has_its_type }
+import ./tally { evidence_has_its_type, group_bucket }
 
 // A *step* is one case, and has an item in `filing_ids` and in `roles`.
 //
@@ -24,6 +24,7 @@ pub data Script {
   filing_ids: List<Position>,
   roles: List<Role>,
   bearers: Map<CaseId, Position>,
+  group_ids: List<List<Position?>>,  // by `--by` and then by step
   slot_uses: List<u32>,
   slot_count: Size,
   filings: List<Filing>,
@@ -71,6 +72,7 @@ pub fn Script.of(docket: Docket) -> Script? {
     filing_ids: docket.log.cases.map(case => case.filing),
     roles: [],
     bearers: Map(),
+    group_ids: docket.groups.ids,
     slot_uses: [],
     slot_count: rules.judges.size,
     filings: List.filled_by(docket.log.filings.size, id => filing_of(docket, id)),
@@ -82,13 +84,14 @@ pub fn Script.of(docket: Docket) -> Script? {
     }),
     cutoff: u32(curve.cutoff),
     plateau: u32(curve.plateau),
-    layout: Layout.of(rules),
+    layout: Layout.of(docket),
     bucket_sizes: List.filled(rules.case_types.size + 1, 0),
     docket: proof_only(docket),
   }
 
   script.add_roles(docket)
   script.add_slots(docket)
+  script.bucket_sizes.append(group_sizes(docket))
   script
 }
 
@@ -96,15 +99,16 @@ pub inline fn Filing.kind_for(self, role: Role) -> Size {
   if role.origin is :related { @related_kind } else { @kind }
 }
 
-// Returns which of the layout's buckets a step is counted in.
+// Returns which of the layout's buckets a step is counted in, apart from its groups'.
 pub inline fn Script.bucket_of(self, filing: Filing, role: Role) -> Size {
-  if role.origin is :evidence { filing.kind } else { @bucket_sizes.size - 1 }
+  if role.origin is :evidence { filing.kind } else { @layout.type_count }
 }
 
 fn Script.add_roles(edit self, docket: Docket) {
   proved require @roles.is_empty(), are_sizes_of(docket, @bucket_sizes, 0)
   proved require every id, filing in @filings { is_filing_of(docket, id, filing) }
-  proved require @bearers.is_empty()
+  proved require @bearers.is_empty(), @layout.is_for(docket)
+  proved require @bucket_sizes.size == docket.rules.case_types.size + 1
   claim are_bearers_of(docket, @bearers, docket.log.cases.size)
   claim are_roles_of(docket, @roles) and are_sizes_of(docket, @bucket_sizes, docket.log.cases.size)
 
@@ -128,6 +132,23 @@ fn Script.add_roles(edit self, docket: Docket) {
     bucket = @bucket_of(@filings[entry.case.filing], role)
     @bucket_sizes[bucket] += Int(not entry.eligible.is_empty())
   }
+}
+
+fn group_sizes(docket: Docket) -> List<Int> {
+  claim are_group_sizes(docket, result, 0, docket.groups.ids.size)
+
+  var sizes = List.filled(docket.groups.list.size, 0)
+  for by, ids in docket.groups.ids {
+    invariant are_group_sizes(docket, sizes, 0, by)
+
+    for id, group in ids {
+      invariant are_group_sizes(docket, sizes, id, by)
+
+      if group is some(own) { sizes[own] += 1 }
+    }
+  }
+
+  sizes
 }
 
 // Goes backward, since a case's slot is taken at its last follower and is free before the case.

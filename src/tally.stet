@@ -54,7 +54,11 @@ fn count_groups(
 
   var groups = List.filled(docket.groups.list.size, List.filled(docket.rules.judges.size, u32(0)))
   for by, ids in docket.groups.ids {
+    invariant are_group_counts(docket, year, groups, 0, by)
+
     for id, group in ids {
+      invariant are_group_counts(docket, year, groups, id, by)
+
       if group is some(own) and judge_in(id) is some(judge) { groups[own][judge] += 1 }
     }
   }
@@ -66,6 +70,12 @@ pub fn Tally.actual(docket: Docket) -> Tally {
   claim result == tally_of(docket, model.logged(docket))
 
   Tally.of(docket, id => docket.log.cases.get(id)?.judge, proof_only(model.logged(docket)))
+}
+
+// Returns each judge's count.
+pub inline fn Tally.in_bucket(self, bucket: Size) -> [u32] {
+  if bucket < @evidence.size { return @evidence[bucket] }
+  if bucket == @evidence.size { @set_aside } else { @groups[bucket - @evidence.size - 1] }
 }
 
 // The number of cases of each type that are evidence, and then of those that are set aside.

@@ -147,6 +147,7 @@ simd fn replay_year(
       prove are_assigned(chosen, years, step)
       proof case_is_charged(old_pools, pools, charges, chosen, script, years, step)
       proof case_is_counted(old_counts, counts, chosen, years, step)
+      count_in_groups(edit counts, chosen, script, step, years)
       if role.is_followed {
         edit slot = slots[script.slot_uses[next_use]]
         for k in 0..width { slot[k] = chosen[k] }
@@ -155,6 +156,42 @@ simd fn replay_year(
 
       if role.is_misassigned { charge_bearer(edit pools, script, step, years) }
     }
+  }
+}
+
+inline fn count_in_groups(
+  edit counts: [List<Row>],
+  chosen: Row,
+  script: Script,
+  step: Size,
+  years: ProofOnly<Years>,
+) {
+  proved require years.are_of(script), model.has_case(years.docket, step)
+  proved require are_assigned(chosen, years, step), has_counts_within(counts, years, step, 0)
+  claim has_counts(counts, years, step + 1)
+
+  for by, ids in script.group_ids {
+    invariant has_counts_within(counts, years, step, by)
+
+    group = ids[step] else continue
+    bucket = script.layout.bucket_for(group)
+    count_winners(script.layout.buckets[bucket].judges, chosen, edit counts[bucket])
+  }
+}
+
+inline fn count_winners(judges: [JudgeId], chosen: Row, edit counts: [Row]) {
+  proved require are_in_order(judges), counts.size < 1 << 32
+  proved require every k in 0..width { judges.has(chosen[k]) }
+  claim are_counted(old counts, counts, chosen)
+
+  for judge in judges {
+    id = u32.wrap(judge)
+    var count = counts[judge]
+    for k in 0..width {
+      count[k] = if chosen[k] == id { count[k] +% 1 } else { count[k] }
+    }
+
+    counts[judge] = count
   }
 }
 

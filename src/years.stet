@@ -10,7 +10,7 @@ import ./script {
   Filing, Script, StepSlots, are_sizes_of, in_lanes, is_day_of, is_listed, no_balance_is_worse,
   paid_before, reads_its_judge, size_of_bucket, start_of,
 }
-import ./tally { count_of }
+import ./tally { bucket_count, count_of, group_bucket }
 
 // The replays from `first` on. Each of the methods below is about the one in lane `k`.
 pub spec data Years { docket: Docket, seed: u64, first: Int }
@@ -93,6 +93,13 @@ pub spec fn Years.count(self, k: Int, end: Int, bucket: Int, judge: Int) -> Int 
   claim 0 <= result <= max(end, 0)
 
   count_of(@docket, @year(k), end, bucket, judge)
+}
+
+// The same, partway through a step: its case has been counted in its own bucket, and in its groups
+// for the first `by` options.
+pub spec fn Years.count_within(self, k: Int, step: Int, by: Int, bucket: Int, judge: Int) -> Int {
+  group = @docket.groups.list.get(bucket - group_bucket(@docket, 0))
+  @count(k, if group is some(it) and it.by >= by { step } else { step + 1 }, bucket, judge)
 }
 
 // The judge that a slot holds before a step. That's -1 for nobody, and -2 if it hasn't been set.

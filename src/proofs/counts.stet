@@ -25,42 +25,50 @@ pub spec fn cells_before(layout: Layout, bucket: Int) -> Int {
   }
 }
 
-pub spec fn could_get(rules: Rules, bucket: Int, judge: Int) -> Bool {
+pub spec fn could_get(docket: Docket, bucket: Int, judge: Int) -> Bool {
+  rules = docket.rules
+  if docket.groups.list.get(bucket - group_bucket(docket, 0)) is some(group) {
+    return 0 <= judge < rules.judges.size and any member in group.judges { member == judge }
+  }
+
   0 <= judge < rules.judges.size
     and (bucket == rules.case_types.size
       or any heard in rules.judges[judge].hears { heard == bucket })
 }
 
-spec fn has_its_judges(rules: Rules, bucket: Int, judges: [JudgeId]) -> Bool {
-  (every judge in judges { could_get(rules, bucket, judge) })
-    and (every judge in 0..rules.judges.size {
-      if could_get(rules, bucket, judge) { judges.has(judge) }
+spec fn has_its_judges(docket: Docket, bucket: Int, judges: [JudgeId]) -> Bool {
+  (every judge in judges { could_get(docket, bucket, judge) })
+    and (every judge in 0..docket.rules.judges.size {
+      if could_get(docket, bucket, judge) { judges.has(judge) }
     })
     and (every j in 0..judges.size {
       every i in 0..j { judges[i] < judges[j] }
     })
 }
 
-pub spec fn Layout.is_for(self, rules: Rules) -> Bool {
-  @buckets.size == rules.case_types.size + 1
-    and @judge_count == rules.judges.size
-    and every id, bucket in @buckets { has_its_judges(rules, id, bucket.judges) }
+pub spec fn Layout.is_for(self, docket: Docket) -> Bool {
+  @buckets.size == bucket_count(docket)
+    and @type_count == docket.rules.case_types.size
+    and @judge_count == docket.rules.judges.size
+    and every id, bucket in @buckets { has_its_judges(docket, id, bucket.judges) }
 }
 
-// Nobody has evidence of a type that they don't hear, so the counts that have no cell are all 0.
-pub spec fn is_possible(rules: Rules, tally: Tally) -> Bool {
-  tally.has_shape(rules.case_types.size, 0, rules.judges.size)
-    and every bucket in 0..rules.case_types.size {
-      every judge in 0..rules.judges.size {
-        could_get(rules, bucket, judge) or tally.count(bucket, judge) == 0
+// Nobody has evidence of a type that they don't hear, or of a group that they're not eligible for,
+// so the counts that have no cell are all 0.
+pub spec fn is_possible(docket: Docket, tally: Tally) -> Bool {
+  tally.has_shape(docket.rules.case_types.size, docket.groups.list.size, docket.rules.judges.size)
+    and every bucket in 0..bucket_count(docket) {
+      every judge in 0..docket.rules.judges.size {
+        could_get(docket, bucket, judge) or tally.count(bucket, judge) == 0
       }
     }
 }
 
 spec fn Layout.suits(self, tally: Tally) -> Bool {
-  tally.has_shape(@buckets.size - 1, 0, @judge_count) and every id, bucket in @buckets {
-    every judge in 0..@judge_count { bucket.judges.has(judge) or tally.count(id, judge) == 0 }
-  }
+  tally.has_shape(@type_count, @buckets.size - @type_count - 1, @judge_count)
+    and every id, bucket in @buckets {
+      every judge in 0..@judge_count { bucket.judges.has(judge) or tally.count(id, judge) == 0 }
+    }
 }
 
 spec fn Cell.value(self, bits: [u8], replay: Int) -> Int {
@@ -184,13 +192,13 @@ pub spec fn are_packed(layout: Layout, batches: [Batch], tallies: [Tally]) -> Bo
 }
 
 pub proof fn equal_batches_are_packed(
-  rules: Rules,
+  docket: Docket,
   layout: Layout,
   batches: [Batch],
   tallies: [Tally],
   width: Int,
 ) {
-  require layout.is_for(rules), every tally in tallies { is_possible(rules, tally) }
+  require layout.is_for(docket), every tally in tallies { is_possible(docket, tally) }
   require width > 0, batches.size == tallies.size.ceil_div(width)
   require every at, batch in batches {
     batch.replays == min(width, tallies.size - at * width)
@@ -202,14 +210,14 @@ pub proof fn equal_batches_are_packed(
   prove every at in 0..batches.size + 1 { first_of(batches, at) == min(at * width, tallies.size) }
 }
 
-// A replay only gives a judge the types that they hear.
+// A replay only gives a judge the types that they hear, and the groups that they have a share of.
 pub proof fn replays_are_possible(docket: Docket, seed: u64, replays: Int) {
-  claim every tally in replayed_tallies(docket, seed, replays) { is_possible(docket.rules, tally) }
+  claim every tally in replayed_tallies(docket, seed, replays) { is_possible(docket, tally) }
 
   prove every number in 0..replays {
-    every bucket in 0..docket.rules.case_types.size {
+    every bucket in 0..bucket_count(docket) {
       every judge in 0..docket.rules.judges.size {
-        could_get(docket.rules, bucket, judge)
+        could_get(docket, bucket, judge)
           or count_of(
             docket,
             model.replayed(docket, seed, number),
@@ -220,11 +228,11 @@ pub proof fn replays_are_possible(docket: Docket, seed: u64, replays: Int) {
       }
     }
   } by {
-    only_heard_types(docket, seed, number, docket.log.cases.size, bucket, judge)
+    only_what_they_could_get(docket, seed, number, docket.log.cases.size, bucket, judge)
   }
 }
 
-proof fn only_heard_types(
+proof fn only_what_they_could_get(
   docket: Docket,
   seed: u64,
   number: Int,
@@ -233,11 +241,11 @@ proof fn only_heard_types(
   judge: Int,
 ) {
   require end <= docket.log.cases.size, 0 <= judge
-  claim could_get(docket.rules, bucket, judge)
+  claim could_get(docket, bucket, judge)
     or count_of(docket, model.replayed(docket, seed, number), end, bucket, judge) == 0
 
   if end > 0 {
-    only_heard_types(docket, seed, number, end - 1, bucket, judge)
+    only_what_they_could_get(docket, seed, number, end - 1, bucket, judge)
     model.case_goes_to_eligible_judge(docket, seed, number, end - 1)
   }
 }

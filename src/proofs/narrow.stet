@@ -28,7 +28,7 @@ spec fn is_kind_of(script: Script, id: Int, kind: Kind) -> Bool {
 }
 
 spec fn are_sections_of(script: Script, pool: Int, sections: [JudgeSet]) -> Bool {
-  are_apart(sections) and has_the_hearers(script, pool, sections, script.layout.buckets.size - 1)
+  are_apart(sections) and has_the_hearers(script, pool, sections, script.layout.type_count)
 }
 
 // Whoever hears one of the first `types`, if it's in the pool, is in a section.
@@ -74,7 +74,7 @@ proof fn is_in_a_section(script: Script, plan: Plan, years: Years, step: Int, ju
 
   case_type = model.type_of(years.docket, step)
 
-  prove counts.could_get(years.docket.rules, case_type, judge)
+  prove counts.could_get(years.docket, case_type, judge)
 }
 
 // The lanes have had `paid` credits and `end` cases.
@@ -141,6 +141,25 @@ spec fn has_counters(counters: [Counter], script: Script, years: Years, end: Int
     }
 }
 
+spec fn has_counters_within(
+  counters: [Counter],
+  script: Script,
+  years: Years,
+  step: Int,
+  by: Int,
+) -> Bool {
+  counters.size == script.layout.buckets.size == script.bucket_sizes.size
+    and every id, counter in counters {
+      counter.judges == script.layout.buckets[id].judges
+        and counter.room == script.bucket_sizes[id]
+        and every seat, judge in counter.judges {
+          every k in 0..width {
+            counter.count(seat, k) == years.count_within(k, step, by, id, judge)
+          }
+        }
+    }
+}
+
 spec fn stands_for(lane: u8, judge: Int) -> Bool {
   lane == if judge == -1 { Int(nobody) } else { judge }
 }
@@ -175,7 +194,7 @@ spec fn Step.is_at(self, script: Script, plan: Plan, number: Int) -> Bool {
     and @kind == kind_at(script, number) < plan.kinds.size
     and @pool == plan.kinds[@kind].pool
     and @bucket
-      == if @role.origin is :evidence { Int(filing.kind) } else { script.bucket_sizes.size - 1 }
+      == if @role.origin is :evidence { Int(filing.kind) } else { script.layout.type_count }
 }
 
 spec fn is_panel(eligible: JudgeSet, years: Years, step: Int) -> Bool {
@@ -479,7 +498,7 @@ proof fn case_is_counted(
     }
   }
 
-  claim has_counters(after, script, years, step + 1)
+  claim has_counters_within(after, script, years, step, 0)
 
   years.start(script)
   years.count_case(step)

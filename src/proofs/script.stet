@@ -14,6 +14,7 @@ pub spec fn Script.is_faithful(self) -> Bool {
     and @filing_ids == docket.log.cases.map(case => case.filing)
     and @filings.size == docket.log.filings.size
     and (every id, filing in @filings { is_filing_of(docket, id, filing) })
+    and @group_ids == docket.groups.ids
     and @panels == docket.panels
     and @has_the_court()
     and are_sizes_of(docket, @bucket_sizes, docket.log.cases.size)
@@ -32,8 +33,8 @@ pub spec fn Script.has_the_court(self) -> Bool {
     and @cutoff == curve_of(rules).cutoff
     and @plateau == curve_of(rules).plateau
     and 1 <= @plateau <= @cutoff
-    and @layout.is_for(rules)
-    and @bucket_sizes.size == rules.case_types.size + 1
+    and @layout.is_for(@docket)
+    and @bucket_sizes.size == tally.bucket_count(@docket)
 }
 
 // What an amount of workload comes to in the lanes.
@@ -89,8 +90,16 @@ proof fn day_is_cut_off(docket: Docket, step: Int) {
 }
 
 pub spec fn are_sizes_of(docket: Docket, sizes: [Int], end: Int) -> Bool {
-  sizes.size == docket.rules.case_types.size + 1
-    and every bucket, size in sizes { size == size_of_bucket(docket, end, bucket) }
+  every bucket, size in sizes { size == size_of_bucket(docket, end, bucket) }
+}
+
+// The groups of the first `by` options have all their cases, and those of the next the first `end`.
+spec fn are_group_sizes(docket: Docket, sizes: [Int], end: Int, by: Int) -> Bool {
+  sizes.size == docket.groups.list.size and every group, size in sizes {
+    own = docket.groups.list[group].by
+    done = if own < by { docket.log.cases.size } else if own == by { end } else { 0 }
+    size == size_of_bucket(docket, done, group_bucket(docket, group))
+  }
 }
 
 // How many of the first `end` cases are in the bucket, and have an eligible judge.
@@ -98,8 +107,7 @@ pub spec fn size_of_bucket(docket: Docket, end: Int, bucket: Int) -> Int {
   claim 0 <= result <= max(end, 0)
 
   if end <= 0 { return 0 }
-  counts =
-    tally.bucket_of(docket, end - 1) == bucket and not model.panel_of(docket, end - 1).is_empty()
+  counts = tally.is_in(docket, end - 1, bucket) and not model.panel_of(docket, end - 1).is_empty()
   size_of_bucket(docket, end - 1, bucket) + Int(counts)
 }
 

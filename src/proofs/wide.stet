@@ -25,14 +25,23 @@ spec fn has_balances(pools: [[Row]], years: Years, paid: Int, end: Int) -> Bool 
 }
 
 spec fn has_counts(counts: [[Row]], years: Years, end: Int) -> Bool {
-  has_shape(counts, years.docket.rules.case_types.size + 1, years)
-    and every bucket in 0..counts.size {
-      every judge in 0..years.docket.rules.judges.size {
-        every k in 0..width {
-          counts[bucket][judge][k] == years.count(k, end, bucket, judge)
-        }
+  has_shape(counts, tally.bucket_count(years.docket), years) and every bucket in 0..counts.size {
+    every judge in 0..years.docket.rules.judges.size {
+      every k in 0..width {
+        counts[bucket][judge][k] == years.count(k, end, bucket, judge)
       }
     }
+  }
+}
+
+spec fn has_counts_within(counts: [[Row]], years: Years, step: Int, by: Int) -> Bool {
+  has_shape(counts, tally.bucket_count(years.docket), years) and every bucket in 0..counts.size {
+    every judge in 0..years.docket.rules.judges.size {
+      every k in 0..width {
+        counts[bucket][judge][k] == years.count_within(k, step, by, bucket, judge)
+      }
+    }
+  }
 }
 
 spec fn has_slots(slots: [Row], next_use: Int, script: Script, years: Years, step: Int) -> Bool {
@@ -168,7 +177,7 @@ proof fn case_is_counted(before: [[Row]], after: [[Row]], chosen: Row, years: Ye
   require has_counts(before, years, step), differ_only_at(before, after, bucket)
   require are_counted(before[bucket], after[bucket], chosen)
 
-  claim has_counts(after, years, step + 1)
+  claim has_counts_within(after, years, step, 0)
 }
 
 // A judge's tickets, with no wrapping.

@@ -185,11 +185,11 @@ pub proof fn Years.charge(self, script: Script, step: Int) {
 pub proof fn Years.count_case(self, step: Int) {
   require has_case(@docket, step)
   claim every k in 0..lanes {
-    every bucket in 0..@docket.rules.case_types.size + 1 {
+    every bucket in 0..bucket_count(@docket) {
       every judge in 0..@docket.rules.judges.size {
         @count(k, step + 1, bucket, judge)
           == @count(k, step, bucket, judge)
-            + Int(bucket == tally.bucket_of(@docket, step) and judge == @judge(k, step))
+            + Int(tally.is_in(@docket, step, bucket) and judge == @judge(k, step))
       }
     }
   }
@@ -198,7 +198,7 @@ pub proof fn Years.count_case(self, step: Int) {
 // No count is more than the script says that its bucket has.
 pub proof fn Years.counts_fit(self, script: Script, end: Int) {
   require @are_of(script), 0 <= end <= @docket.log.cases.size
-  claim script.bucket_sizes.size == @docket.rules.case_types.size + 1
+  claim script.bucket_sizes.size == bucket_count(@docket)
   claim every bucket, size in script.bucket_sizes {
     size < 1 << 32 and every judge in 0..@docket.rules.judges.size {
       every k in 0..lanes { @count(k, end, bucket, judge) <= size }
@@ -348,7 +348,7 @@ pub proof fn Years.cells_are_tallies<width>(
   }
 
   prove every k in 0..width {
-    every bucket in 0..@docket.rules.case_types.size + 1 {
+    every bucket in 0..bucket_count(@docket) {
       every judge in 0..@docket.rules.judges.size {
         if @first + k < tallies.size {
           tallies[@first + k].count(bucket, judge)
