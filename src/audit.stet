@@ -1,12 +1,14 @@
 // All that an audit finds.
 import ./counts { Counts }
+import ./groups { Group, GroupId }
 import ./review { Review }
 import ./rules { JudgeId, Rules, TypeId }
 import ./statistics { Compared, Comparison, Level, Sample }
 import ./tally { Tally }
 
-// A judge's share of one type of case, or of all types if it's none.
-pub data Subject { case_type: TypeId?, judge: JudgeId }
+// A judge's share of some of the evidence.
+pub data Subject { scope: Scope, judge: JudgeId }
+pub type Scope = all_types | of_type(TypeId) | group(GroupId)
 
 // A share is *undecided* if it isn't unusual, though its count is beyond every replay's. They can't
 // say how odd such a count is, so it mustn't be cleared.
@@ -30,7 +32,7 @@ pub fn Audit.of(take review: Review, replays: Counts, level: Level) -> Audit {
 
   // No share is left out, if the log has any evidence for it.
   claim every subject: Subject {
-    if is_compared((old review).rules, subject) and has_evidence((old review).actual, subject) {
+    if is_compared(old review, subject) and has_evidence((old review).actual, subject) {
       result.shares.any(share => share.subject == subject)
     }
   }
@@ -48,7 +50,7 @@ pub fn Audit.of(take review: Review, replays: Counts, level: Level) -> Audit {
   }
 
   actual = review.actual
-  subjects = compared_subjects(review.rules, actual)
+  subjects = compared_subjects(review)
   Compared { comparisons, samples } = statistics.compare(
     subjects.size,
     replays.size + 1,
@@ -83,41 +85,53 @@ pub fn Audit.has_undecided_shares(self) -> Bool {
 
 // The number that the report would ask for, within limits. Below the upper one, it leaves no share
 // undecided.
-pub fn default_replays(rules: Rules, actual: Tally, level: Level) -> Size {
-  statistics.enough_replays(compared_subjects(rules, actual).size, level).clamp(10_000, 200_000)
+pub fn default_replays(review: Review, level: Level) -> Size {
+  statistics.enough_replays(compared_subjects(review).size, level).clamp(10_000, 200_000)
 }
 
-fn compared_subjects(rules: Rules, actual: Tally) -> List<Subject> {
-  all_subjects(rules).filter(subject => total_in(actual, subject) > 0)
+fn compared_subjects(review: Review) -> List<Subject> {
+  subjects = type_subjects(review.rules) + group_subjects(review.groups)
+  subjects.filter(subject => total_in(review.actual, subject) > 0)
 }
 
-// They're grouped by type. Workload rules even out the totals, so a skew may show only within a
-// type.
-fn all_subjects(rules: Rules) -> List<Subject> {
-  claim every subject: Subject { result.has(subject) == is_compared(rules, subject) }
+// They're in the order of the types. Workload rules even out the totals, so a skew may show only
+// within a type.
+fn type_subjects(rules: Rules) -> List<Subject> {
+  claim every subject: Subject { result.has(subject) == is_type_share(rules, subject) }
 
   var subjects = List<Subject>()
   if rules.case_types.size > 1 {
-    for judge in 0..rules.judges.size { subjects.push(Subject { case_type: none, judge }) }
+    for judge in 0..rules.judges.size { subjects.push(Subject { scope: :all_types, judge }) }
   }
 
   for case_type in 0..rules.case_types.size {
-    invariant every subject in subjects { is_compared(rules, subject) }
+    invariant every subject in subjects { is_type_share(rules, subject) }
     invariant every subject: Subject {
-      if is_compared(rules, subject) and (subject.case_type else -1) < case_type {
-        subjects.has(subject)
-      }
+      if is_type_share(rules, subject) and type_in(subject) < case_type { subjects.has(subject) }
     }
 
     for id, judge in rules.judges {
       invariant every subject: Subject {
-        is_done = (subject.case_type else -1) < case_type
-          or (subject.case_type == case_type and subject.judge < id)
-        if is_compared(rules, subject) and is_done { subjects.has(subject) }
+        is_done =
+          type_in(subject) < case_type or (type_in(subject) == case_type and subject.judge < id)
+        if is_type_share(rules, subject) and is_done { subjects.has(subject) }
       }
 
-      if judge.hears.has(case_type) { subjects.push(Subject { case_type, judge: id }) }
+      if judge.hears.has(case_type) {
+        subjects.push(Subject { scope: :of_type(case_type), judge: id })
+      }
     }
+  }
+
+  subjects
+}
+
+fn group_subjects(groups: [Group]) -> List<Subject> {
+  claim every subject: Subject { result.has(subject) == is_group_share(groups, subject) }
+
+  var subjects = List<Subject>()
+  for id, group in groups {
+    for judge in group.judges { subjects.push(Subject { scope: :group(id), judge }) }
   }
 
   subjects
@@ -128,10 +142,11 @@ fn sample_of(subject: Subject, actual: Tally, replays: Counts) -> Sample {
 
   var counts = List.filled(replays.size + 1, u32(0))
   counts[0] = count_in(actual, subject)
-  for id in 0..actual.evidence.size {
-    if (subject.case_type else id) == id {
-      replays.add_evidence(id, subject.judge, edit counts[1..])
-    }
+  types = actual.evidence.size
+  match subject.scope {
+    :all_types => for id in 0..types { replays.add_bucket(id, subject.judge, edit counts[1..]) }
+    :of_type(id) => replays.add_bucket(id, subject.judge, edit counts[1..])
+    :group(id) => replays.add_bucket(types + 1 + id, subject.judge, edit counts[1..])
   }
 
   counts
@@ -140,15 +155,21 @@ fn sample_of(subject: Subject, actual: Tally, replays: Counts) -> Sample {
 fn count_in(tally: Tally, subject: Subject) -> u32 {
   claim result == evidence_of(tally, subject, tally.evidence.size)
 
-  if subject.case_type is some(id) { return tally.evidence[id][subject.judge] }
-  u32(tally.evidence.sum(counts => counts[subject.judge]))
+  match subject.scope {
+    :all_types => u32(tally.evidence.sum(counts => counts[subject.judge]))
+    :of_type(id) => tally.evidence[id][subject.judge]
+    :group(id) => tally.groups[id][subject.judge]
+  }
 }
 
 fn total_in(tally: Tally, subject: Subject) -> Int {
   claim (result > 0) == has_evidence(tally, subject)
 
-  if subject.case_type is some(id) { return tally.evidence[id].sum() }
-  tally.evidence.sum(counts => counts.sum())
+  match subject.scope {
+    :all_types => tally.evidence.sum(counts => counts.sum())
+    :of_type(id) => tally.evidence[id].sum()
+    :group(id) => tally.groups[id].sum()
+  }
 }
 
 // The actual count comes first, and then each replay's.
@@ -159,24 +180,48 @@ spec fn is_sample_of(sample: [u32], subject: Subject, actual: Tally, replays: [T
     and every replay, tally in replays { sample[replay + 1] == evidence_of(tally, subject, types) }
 }
 
-// The subject's cases among the first `types`. Those that are set aside come after them all.
+// The subject's count, in a court with so many types. The cases that are set aside are in the
+// bucket after those, which is no subject's.
 spec fn evidence_of(tally: Tally, subject: Subject, types: Int) -> Int {
+  match subject.scope {
+    :all_types => of_first_types(tally, subject.judge, types)
+    :of_type(id) => if id < types { tally.count(id, subject.judge) } else { 0 }
+    :group(id) => tally.count(types + 1 + id, subject.judge)
+  }
+}
+
+spec fn of_first_types(tally: Tally, judge: Int, types: Int) -> Int {
   if types <= 0 { return 0 }
-  counts = subject.case_type is none or subject.case_type is some(id) and id == types - 1
-  evidence_of(tally, subject, types - 1)
-    + if counts { tally.count(types - 1, subject.judge) } else { 0 }
+  of_first_types(tally, judge, types - 1) + tally.count(types - 1, judge)
+}
+
+spec fn is_compared(review: Review, subject: Subject) -> Bool {
+  is_type_share(review.rules, subject) or is_group_share(review.groups, subject)
 }
 
 // A judge has a share of each type that they hear, and of all types if there are several.
-spec fn is_compared(rules: Rules, subject: Subject) -> Bool {
+spec fn is_type_share(rules: Rules, subject: Subject) -> Bool {
   judge = rules.judges.get(subject.judge) else return false
-  case_type = subject.case_type else return rules.case_types.size > 1
-  case_type < rules.case_types.size and judge.hears.has(case_type)
+  match subject.scope {
+    :all_types => rules.case_types.size > 1
+    :of_type(id) => id < rules.case_types.size and judge.hears.has(id)
+    :group(_) => false
+  }
 }
 
-// Some judge drew a case of the subject's type.
+spec fn is_group_share(groups: [Group], subject: Subject) -> Bool {
+  subject.scope is :group(id) and id < groups.size and groups[id].judges.has(subject.judge)
+}
+
+spec fn type_in(subject: Subject) -> Int {
+  if subject.scope is :of_type(id) { id } else { -1 }
+}
+
+// Some judge drew a case in the subject's scope.
 spec fn has_evidence(tally: Tally, subject: Subject) -> Bool {
-  any case_type, counts in tally.evidence {
-    (subject.case_type else case_type) == case_type and counts.sum() > 0
+  match subject.scope {
+    :all_types => any counts in tally.evidence { counts.sum() > 0 }
+    :of_type(id) => id < tally.evidence.size and tally.evidence[id].sum() > 0
+    :group(id) => id < tally.groups.size and tally.groups[id].sum() > 0
   }
 }

@@ -1,24 +1,45 @@
-import ./courts { busy_court, court, on_leave }
+import ./courts { any_court, busy_court, court, on_leave }
+import ./docket { Docket }
 import ./lanes
 import ./plain
 import ./rules { Points }
 
-fn audit_of(judges: [Text], rows: [Text]) -> Audit {
-  docket = court(judges, rows)
+fn audit_of(judges: [Text], rows: [Text], by: [Text] = []) -> Audit {
+  audited(court(judges, rows, by: by))
+}
+
+fn audited(docket: Docket) -> Audit {
   Audit.of(Review.of(docket), Counts.of(docket, plain.tallies(docket, 1, 99)), 0.05)
 }
 
-fn unusual(audit: Audit) -> List<(TypeId?, JudgeId)> {
-  audit.shares
-    .filter(it => it.verdict is :unusual)
-    .map(it => (it.subject.case_type, it.subject.judge))
+fn unusual(audit: Audit) -> List<(Scope, JudgeId)> {
+  audit.shares.filter(it => it.verdict is :unusual).map(it => (it.subject.scope, it.subject.judge))
 }
 
 test "a skew within types is found, though the totals are even" {
   rows = List<Text>.filled_by(40, n => if n % 2 == 0 { "{n},1,writ,A" } else { "{n},1,appeal,B" })
   audit = audit_of([`"A"`, `"B"`], rows)
-  expect unusual(audit) == [(0, 0), (0, 1), (1, 0), (1, 1)]
+  expect unusual(audit) == [(:of_type(0), 0), (:of_type(0), 1), (:of_type(1), 0), (:of_type(1), 1)]
   expect audit.has_findings() and audit.review.breaches.is_empty()
+}
+
+test "so is one within a group, though the types' totals are even" {
+  rows =
+    List<Text>.filled_by(40, n => if n % 2 == 0 { "{n},1,writ,A,,,,Acme" } else { "{n},1,writ,B" })
+  expect not audit_of([`"A"`, `"B"`], rows).has_findings()
+  expect unusual(audit_of([`"A"`, `"B"`], rows, ["party"])) == [(:group(0), 0), (:group(0), 1)]
+}
+
+test "groups leave the other shares as they were, but for a larger adjustment" (seed: u64) {
+  grouped = any_court(seed)
+  (before, after) = (audited(Docket.new(grouped.rules, grouped.log)), audited(grouped))
+  expect after.review.breaches == before.review.breaches
+  expect after.shares.size == before.shares.size + grouped.groups.share_count()
+  for i, share in before.shares {
+    found = after.shares[i].comparison
+    expect Comparison { ..found, adjusted: share.comparison.adjusted } == share.comparison
+    expect found.adjusted.as_odd >= share.comparison.adjusted.as_odd
+  }
 }
 
 test "a flood of related cases isn't unusual" {
@@ -35,8 +56,8 @@ test "nor is getting every case while the other judge is recused" {
 test "a case that went to an ineligible judge is a breach, and no part of a share" {
   audit = audit_of([`"A"`, `"B", "hears": ["appeal"]`], ["1,1,writ,A", "2,1,writ,B"])
   expect audit.has_findings() and audit.review.breaches.size == 1 and unusual(audit).is_empty()
-  expect audit.shares.map(it => (it.subject.case_type, it.subject.judge, it.comparison.expected))
-    == [(none, 0, 1.0), (none, 1, 0.0), (0, 0, 1.0)]
+  expect audit.shares.map(it => (it.subject.scope, it.subject.judge, it.comparison.expected))
+    == [(:all_types, 0, 1.0), (:all_types, 1, 0.0), (:of_type(0), 0, 1.0)]
 }
 
 test "the default number of replays goes by the shares that are compared, within its limits" {
@@ -51,7 +72,7 @@ test "the default number of replays goes by the shares that are compared, within
 
   codes = List<Text>.filled_by(judges, n => `"J` + "{n}" + `"`)
   review = Review.of(court(codes, ["1,1,writ,J0", "2,1,appeal,J0,1"]))
-  expect default_replays(review.rules, review.actual, level) == replays
+  expect default_replays(review, level) == replays
 }
 
 // The proofs are about runs that finish, so this looks for an overflow anywhere on the way.

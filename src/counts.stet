@@ -6,7 +6,7 @@ import cursor/low_bits { bit_at, number_at }
 import ./docket { Docket }
 import ./groups { GroupId }
 import ./model
-import ./rules { JudgeId, TypeId }
+import ./rules { JudgeId }
 import ./tally { Tally, bucket_count, count_of, group_bucket, replayed_tallies, same_counts }
 
 // What's counted. There's a *bucket* for the evidence of each type, then one for the cases that are
@@ -182,20 +182,20 @@ fn Batch.of(layout: Layout, tallies: [Tally], first: Size) -> Batch {
   Batch.pack(counts, some_tallies.size)
 }
 
-// Adds what the judge drew of one type in each replay to that replay's total.
-pub fn Counts.add_evidence(self, case_type: TypeId, judge: JudgeId, edit totals: [u32]) {
+// Adds what the judge got of one bucket in each replay to that replay's total.
+pub fn Counts.add_bucket(self, id: Size, judge: JudgeId, edit totals: [u32]) {
   require totals.size == @size
   claim every replay in 0..totals.size {
-    totals[replay] == (old totals)[replay] + @packed[replay].count(case_type, judge)
+    totals[replay] == (old totals)[replay] + @packed[replay].count(id, judge)
   }
 
-  bucket = @layout.buckets[case_type]
+  bucket = @layout.buckets[id]
   position = bucket.judges.find(judge) else return
   var first = 0
   for at, batch in @batches {
     invariant first == first_of(@batches, at)
     invariant every i in 0..totals.size {
-      totals[i] == (old totals)[i] + if i < first { @packed[i].count(case_type, judge) } else { 0 }
+      totals[i] == (old totals)[i] + if i < first { @packed[i].count(id, judge) } else { 0 }
     }
 
     cell = batch.cells[bucket.first_cell + position]

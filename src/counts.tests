@@ -17,17 +17,17 @@ test "counts of every width come back as they were packed" (seed: u64) {
   }
 }
 
-test "tallies come back whole, or a judge and a type at a time" {
+test "tallies come back whole, or a judge and a bucket at a time" {
   docket = any_court(u64(each(0..6)))
   tallies = plain.tallies(docket, 1, each(0, 1, tallies_in_batch + 3))
   counts = Counts.of(docket, tallies)
   expect counts.tallies() == tallies
 
-  for case_type in 0..docket.rules.case_types.size {
+  for bucket in 0..counts.layout.buckets.size {
     for judge in 0..docket.rules.judges.size {
       var totals = List.filled(tallies.size, u32(100))
-      counts.add_evidence(case_type, judge, edit totals)
-      expect totals == tallies.map(tally => 100 + tally.evidence[case_type][judge])
+      counts.add_bucket(bucket, judge, edit totals)
+      expect totals == tallies.map(tally => 100 + tally.in_bucket(bucket)[judge])
     }
   }
 }

@@ -104,10 +104,10 @@ fn read_docket(options: Options) -> Docket {
   Docket.new(court, log)
 }
 
-fn replay_count(court: Rules, actual: Tally, options: Options) -> Size {
+fn replay_count(review: Review, options: Options) -> Size {
   claim if options.replays is some(given) { result == given } else { 10_000 <= result <= 200_000 }
 
-  options.replays else audit.default_replays(court, actual, options.level)
+  options.replays else audit.default_replays(review, options.level)
 }
 
 // The vector version has no use for the docket, so it's freed first.
@@ -160,7 +160,7 @@ fn run(options: Options) -> u8 {
     () => if options.plain { none } else { Script.of(docket) },
   )
 
-  count = replay_count(review.rules, review.actual, options)
+  count = replay_count(review, options)
   replays = replay_all(docket, script, count, options)
   if options.counts {
     io.with_stdout(add => counts_csv.write(review.rules, review.actual, replays, add))
@@ -182,7 +182,7 @@ fn run(options: Options) -> u8 {
 spec fn are_results(actual: Tally, replays: Counts, docket: Docket, options: Options) -> Bool {
   actual == tally.tally_of(docket, model.logged(docket))
     and replays.packed
-      == tally.replayed_tallies(docket, options.seed, replay_count(docket.rules, actual, options))
+      == tally.replayed_tallies(docket, options.seed, replay_count(Review.of(docket), options))
 }
 
 fn report_error(exit_code: u8, message: Str) -> u8 {

@@ -1,10 +1,10 @@
 // The report that an auditor reads.
 import printf
 import unicode
-import ./audit { Audit, Share, Verdict }
+import ./audit { Audit, Scope, Share, Verdict }
 import ./breaches { Fault }
 import ./review { ListedCase, Review }
-import ./rules { JudgeId, Rules, TypeId }
+import ./rules { JudgeId, Rules }
 import ./statistics { Chance, Level }
 
 // How the audit was run.
@@ -12,14 +12,9 @@ pub data Method { replays: Int, seed: u64, level: Level }
 
 pub fn text(audit: Audit, method: Method) -> Text {
   review = audit.review
-  var sections: List<Text> = [
-    summary(review, method),
-    unusual_shares(review.rules, audit, method.level),
-  ]
+  var sections: List<Text> = [summary(review, method), unusual_shares(audit, method.level)]
 
-  if audit.has_undecided_shares() {
-    sections.push(undecided_shares(review.rules, audit, method.level))
-  }
+  if audit.has_undecided_shares() { sections.push(undecided_shares(audit, method.level)) }
 
   sections.push(breach_list(review))
   sections.push(cases_with_no_judge(review))
@@ -27,8 +22,8 @@ pub fn text(audit: Audit, method: Method) -> Text {
     sections.push(taken_on_trust(review))
   }
 
-  for _, shares in audit.shares.group_by(share => share.subject.case_type) {
-    sections.push(share_table(review.rules, shares))
+  for _, shares in audit.shares.group_by(share => share.subject.scope) {
+    sections.push(share_table(review, shares))
   }
 
   sections.join("\n")
@@ -50,25 +45,25 @@ fn summary(review: Review, method: Method) -> Text {
   )
 }
 
-fn unusual_shares(rules: Rules, audit: Audit, level: Level) -> Text {
-  rows = share_rows(rules, audit, :unusual)
+fn unusual_shares(audit: Audit, level: Level) -> Text {
+  rows = share_rows(audit, :unusual)
   level_text = level.text().without_trailing_zeros()
   section("Unusual shares: {rows.size} of {audit.shares.size}, at level {level_text}", rows)
 }
 
-fn undecided_shares(rules: Rules, audit: Audit, level: Level) -> Text {
-  rows = share_rows(rules, audit, :undecided)
+fn undecided_shares(audit: Audit, level: Level) -> Text {
+  rows = share_rows(audit, :undecided)
   enough = statistics.enough_replays(audit.shares.size, level)
   section("Undecided shares, beyond every replay: {rows.size}. Use --replays {enough}", rows)
 }
 
-fn share_rows(rules: Rules, audit: Audit, verdict: Verdict) -> List<List<Text>> {
+fn share_rows(audit: Audit, verdict: Verdict) -> List<List<Text>> {
   audit.shares.filter(share => share.verdict == verdict).map(share => {
     found = share.comparison
     direction = if F64(found.actual) > found.expected { "more" } else { "fewer" }
     [
-      rules.judges[share.subject.judge].code,
-      type_name(rules, share.subject.case_type),
+      audit.review.rules.judges[share.subject.judge].code,
+      scope_name(audit.review, share.subject.scope),
       "{found.actual}, {direction} than the {found.expected.to_fixed(1)} expected",
       "adjusted p = {p_value(found.adjusted)}",
     ]
@@ -121,8 +116,8 @@ fn taken_on_trust(review: Review) -> Text {
   section("Related cases and recusals, taken on trust", rows, [:left, :right, :right, :right])
 }
 
-// The shares are all of one type.
-fn share_table(rules: Rules, shares: [Share]) -> Text {
+// The shares are all of one scope.
+fn share_table(review: Review, shares: [Share]) -> Text {
   var rows: List<List<Text>> = [
     ["judge", "actual", "share", "expected", "share", "95% range", "p alone", "p adjusted"],
   ]
@@ -130,7 +125,7 @@ fn share_table(rules: Rules, shares: [Share]) -> Text {
   for share in shares {
     found = share.comparison
     rows.push([
-      rules.judges[share.subject.judge].code,
+      review.rules.judges[share.subject.judge].code,
       "{found.actual}",
       percentage(F64(found.actual), share.total),
       found.expected.to_fixed(1),
@@ -142,7 +137,7 @@ fn share_table(rules: Rules, shares: [Share]) -> Text {
     ])
   }
 
-  name = printf.replace_control_chars(type_name(rules, shares[0].subject.case_type))
+  name = printf.replace_control_chars(scope_name(review, shares[0].subject.scope))
   section("Shares of {name}: {shares[0].total} drawn", rows, [
     :left,
     :right,
@@ -155,8 +150,12 @@ fn share_table(rules: Rules, shares: [Share]) -> Text {
   ])
 }
 
-fn type_name(rules: Rules, case_type: TypeId?) -> Text {
-  if case_type is some(id) { rules.case_types[id].name } else { "all types" }
+fn scope_name(review: Review, scope: Scope) -> Text {
+  match scope {
+    :all_types => "all types"
+    :of_type(id) => review.rules.case_types[id].name
+    :group(id) => review.groups[id].label
+  }
 }
 
 fn percentage(count: F64, total: Int) -> Text { "{(100.0 * count / F64(total)).to_fixed(1)}%" }

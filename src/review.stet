@@ -5,6 +5,7 @@ import time { Date }
 import ./breaches { Fault }
 import ./case_log { CaseId }
 import ./docket { Docket, Entry }
+import ./groups { Group }
 import ./model
 import ./rules { JudgeId, Rules, TypeId }
 import ./tally { Tally, tally_of }
@@ -12,6 +13,7 @@ import ./trust { Trusted }
 
 pub data Review {
   rules: Rules,
+  groups: List<Group>,
   case_count: Size,
   related_count: Size,
   actual: Tally,
@@ -33,7 +35,7 @@ pub fn Review.of(docket: Docket) -> Review {
   claim result.actual == tally_of(docket, model.logged(docket))
 
   // The audit goes by these to decide which shares to compare.
-  claim result.rules == docket.rules
+  claim result.rules == docket.rules and result.groups == docket.groups.list
 
   // A case is reported as having no judge just if nobody is eligible for it.
   claim result.with_no_judge.size == closed_cases(docket, docket.log.cases.size).size
@@ -50,6 +52,7 @@ pub fn Review.of(docket: Docket) -> Review {
 
   Review {
     rules: docket.rules,
+    groups: docket.groups.list,
     case_count: docket.size(),
     related_count: docket.log.cases.count(case => case.follows is not none),
     actual,
