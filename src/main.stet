@@ -8,6 +8,8 @@ import ./case_log { CaseLog }
 import ./counts { Counts }
 import ./counts_csv
 import ./docket { Docket }
+import ./groups { MinCases }
+import ./keys { Keys }
 import ./lanes
 import ./log_file { LogReader, ReadError }
 import ./model
@@ -33,18 +35,26 @@ data Options {
   replays: Replays?,
   seed: u64 = 1,        // the same seed gives the same replays
   level: Level = 0.05,  // the accepted chance of calling any honest share unusual
-  counts: Bool,         // print every replay's counts as CSV, in place of the report
-  plain: Bool,          // use the slow, plain version, which gives the same counts
+  // also compare the shares of the cases that have the same NAME, which is a column of the log, or
+  // month, or several joined by +, as in month+type. It may be given several times
+  by: List<Text>,
+  min_cases: MinCases = 5,  // compare only the groups that have this many drawn cases
+  counts: Bool,             // print every replay's counts as CSV, in place of the report
+  plain: Bool,              // use the slow, plain version, which gives the same counts
 }
   // Otherwise even a rigged court couldn't be accused. The default is enough for any level.
   where counts
       or replays is not some(given)
       or Chance { as_odd: 1, runs: Int(given) + 1 }.is_within(level),
-    "with so few replays, no share could be unusual at this level"
+    "with so few replays, no share could be unusual at this level",
+    by.all(names => not keys.names_in(names).has("judge")),
+    "--by can't name judge, since groups made by the outcome would accuse an honest court"
 
-Options is cli.Cli { rules as "RULES", log as "LOG" }
+Options is cli.Cli { rules as "RULES", log as "LOG", by as "--by NAME" }
 
 type Replays = u32 where it >= 1
+
+const max_group_shares = 10_000
 
 const found_something: u8 = 1
 const bad_input: u8 = 2
@@ -58,29 +68,29 @@ fn read_rules(file: cli.File) -> Rules {
   rules.parse(source) catch e { fail BadInput { message: "{file.text()}: {e}" } }
 }
 
-fn read_in_chunks(path: Path, court: Rules) -> CaseLog {
+fn read_in_chunks(path: Path, court: Rules, by: [Text]) -> (CaseLog, List<Keys>) {
   file = io.open(path)
   stat = file.stat()
-  var reader = LogReader.new(court, [], stat.size)
+  var reader = LogReader.new(court, by, stat.size)
   if stat.kind is not :file {
     file.read_with(chunk => reader.add(chunk))
-    return reader.finish().0
+    return reader.finish()
   }
 
   file.fail_if_changed(() => file.read_with(chunk => reader.add(chunk))) catch e {
     if e is not io.Error { reason: :changed | :busy, .. } { fail e }
 
     // Parts of two exports mustn't pass for one log. `io.read` waits for the file to hold still.
-    reader = LogReader.new(court, [], 0)
+    reader = LogReader.new(court, by, 0)
     reader.add(io.read(path))
   }
 
-  reader.finish().0
+  reader.finish()
 }
 
-fn read_log(file: cli.File, court: Rules) -> CaseLog {
+fn read_log(file: cli.File, court: Rules, by: [Text]) -> (CaseLog, List<Keys>) {
   path = file.path()
-  log = read_in_chunks(path, court) catch e {
+  (log, all_keys) = read_in_chunks(path, court, by) catch e {
     message: Text = match e {
       io.Error(reason) => reason.unquoted()
       ReadError(:not_utf8) => io.error(path, :not_utf8).unquoted()
@@ -95,13 +105,25 @@ fn read_log(file: cli.File, court: Rules) -> CaseLog {
     fail BadInput { message: "{file.text()}: there are no cases" }
   }
 
-  log
+  (log, all_keys)
 }
 
 fn read_docket(options: Options) -> Docket {
+  for i, names in options.by {
+    if options.by[..i].has(names) { fail BadInput { message: "--by {names} is given twice" } }
+  }
+
   court = read_rules(options.rules)
-  log = read_log(options.log, court)
-  Docket.new(court, log)
+  (log, all_keys) = read_log(options.log, court, options.by)
+  var docket = Docket.new(court, log)
+  docket.form_groups(all_keys, options.min_cases)
+  shares = docket.groups.share_count()
+  if shares > max_group_shares {
+    excess = "{shares.with_commas()} shares, and the limit is {max_group_shares.with_commas()}"
+    fail BadInput { message: "the groups have {excess}. Use a larger --min-cases, or fewer --by" }
+  }
+
+  docket
 }
 
 fn replay_count(review: Review, options: Options) -> Size {
@@ -168,7 +190,14 @@ fn run(options: Options) -> u8 {
   }
 
   audit = Audit.of(review, replays, options.level)
-  method = report.Method { replays: replays.size, seed: options.seed, level: options.level }
+  method = report.Method {
+    replays: replays.size,
+    seed: options.seed,
+    level: options.level,
+    by: options.by,
+    min_cases: options.min_cases,
+  }
+
   io.with_stdout(add => add(report.text(audit, method)))
   if audit.has_findings() {
     found_something

@@ -8,12 +8,13 @@ import ./rules { JudgeId, Rules }
 import ./statistics { Chance, Level }
 
 // How the audit was run.
-pub data Method { replays: Int, seed: u64, level: Level }
+pub data Method { replays: Int, seed: u64, level: Level, by: List<Text>, min_cases: Int }
 
 pub fn text(audit: Audit, method: Method) -> Text {
   review = audit.review
-  var sections: List<Text> = [summary(review, method), unusual_shares(audit, method.level)]
-
+  var sections: List<Text> = [summary(review, method)]
+  if not method.by.is_empty() { sections.push(group_table(review, method)) }
+  sections.push(unusual_shares(audit, method.level))
   if audit.has_undecided_shares() { sections.push(undecided_shares(audit, method.level)) }
 
   sections.push(breach_list(review))
@@ -30,7 +31,7 @@ pub fn text(audit: Audit, method: Method) -> Text {
 }
 
 fn summary(review: Review, method: Method) -> Text {
-  evidence = review.actual.evidence.sum(counts => counts.sum())
+  evidence = evidence_count(review)
   related = review.related_count
   counts = [
     (evidence, "drawn by lot, and used as evidence"),
@@ -43,6 +44,24 @@ fn summary(review: Review, method: Method) -> Text {
     counts.map(((count, label)) => ["{count}", "{label}"]),
     [:right],
   )
+}
+
+fn evidence_count(review: Review) -> Int { review.actual.evidence.sum(counts => counts.sum()) }
+
+fn group_table(review: Review, method: Method) -> Text {
+  var rows: List<List<Text>> = [["by", "groups", "cases", "left out"]]
+  for by, names in method.by {
+    var groups = 0, cases = 0
+    for id, group in review.groups {
+      if group.by != by { continue }
+      groups += 1
+      cases += review.actual.groups[id].sum()
+    }
+
+    rows.push([names, "{groups}", "{cases}", "{evidence_count(review) - cases}"])
+  }
+
+  section("Groups of {method.min_cases} or more drawn cases", rows, [:left, :right, :right, :right])
 }
 
 fn unusual_shares(audit: Audit, level: Level) -> Text {
