@@ -172,8 +172,8 @@ fn run(options: Options) -> u8 {
     any read_docket(_) returned docket { identical(review, Review.of(docket)) }
   }
 
-  claim before counts_csv.write(_, actual, replays, _) {
-    any read_docket(_) returned docket { are_results(actual, replays, docket, options) }
+  claim before counts_csv.write(review, replays, _) {
+    any read_docket(_) returned docket { are_results(review.actual, replays, docket, options) }
   }
 
   docket = read_docket(options)
@@ -185,7 +185,7 @@ fn run(options: Options) -> u8 {
   count = replay_count(review, options)
   replays = replay_all(docket, script, count, options)
   if options.counts {
-    io.with_stdout(add => counts_csv.write(review.rules, review.actual, replays, add))
+    io.with_stdout(add => counts_csv.write(review, replays, add))
     return 0
   }
 

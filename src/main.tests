@@ -798,3 +798,79 @@ test "a group's label can't put control characters on the terminal" with scenari
     expect report.count("p\u{fffd}:a\u{fffd}\u{fffd}b") == 3 and not report.contains("\u{1b}")
   })
 }
+
+test "each group has a row of counts, after the cases that are set aside" with scenarios {
+  with_tool(() => {
+    write_file(
+      "rules",
+      """
+        \{"case_types": [\{"name": "tax", "weight": 2}, \{"name": "appeal"}],
+        "judges": [\{"code": "A"}, \{"code": "B", "share": 50},
+        \{"code": "C", "leave": [\{"from": "2026-02-01", "to": "2026-02-28"}]}],
+        "workload": \{"slow_after": 1, "stop_after": 3}}
+        """,
+    )
+
+    write_file(
+      "log",
+      """
+        case,date,type,judge,follows,earlier_judge,recused,party
+        1,2026-01-05,tax,A,,,,Zeta
+        2,2026-01-06,tax,B,,,,"Silva Souza"
+        3,2026-01-07,appeal,C,,,,{" Zeta "}
+        4,2026-01-08,appeal,C,,,,acme
+        5,2026-01-09,appeal,A,1,,,Zeta
+        6,2026-01-12,appeal,C,,,,Acme
+        7,2026-02-02,tax,C,,,,acme
+        8,2026-02-03,tax,A,,,,"Silva Souza"
+        9,2026-02-04,tax,A,,,,acme
+        10,2026-02-05,tax,A,,,,
+        11,2026-02-06,appeal,B,,,,
+        """,
+    )
+
+    counts = """
+      replay,type,A,B,C
+      actual,tax,4,1,0
+      actual,appeal,0,1,3
+      actual,,1,0,1
+      actual,party:Silva Souza,1,1,0
+      actual,party:Zeta,1,0,1
+      actual,party:acme,1,0,1
+      actual,month:2026-01 type:appeal,0,0,3
+      actual,month:2026-01 type:tax,1,1,0
+      actual,month:2026-02 type:tax,3,0,0
+      0,tax,3,1,1
+      0,appeal,2,1,1
+      0,,1,0,1
+      0,party:Silva Souza,1,1,0
+      0,party:Zeta,0,0,2
+      0,party:acme,2,0,0
+      0,month:2026-01 type:appeal,2,0,1
+      0,month:2026-01 type:tax,0,1,1
+      0,month:2026-02 type:tax,3,0,0
+      1,tax,3,1,1
+      1,appeal,0,3,1
+      1,,2,0,0
+      1,party:Silva Souza,0,1,1
+      1,party:Zeta,1,0,1
+      1,party:acme,1,1,0
+      1,month:2026-01 type:appeal,0,2,1
+      1,month:2026-01 type:tax,1,0,1
+      1,month:2026-02 type:tax,2,1,0
+
+      """
+
+    expect run_command(
+      "rules log --by party --by month+type --min-cases 2 --replays 2 --seed 7 --counts"
+    ) == CommandResult { stdout: counts }
+  })
+}
+
+test "a label is quoted in the CSV, and can't run as a formula" with scenarios {
+  with_tool(() => {
+    write_file("log", "{header.trim_end()},=p\n1,2026-01-05,writ,A,,B,\"Silva, S.A.\"\n")
+    counts = run_command("rules log --by =p --min-cases 1 --counts --replays 1").stdout
+    expect counts.lines()[3] == `actual,"'=p:Silva, S.A.","1","0"`
+  })
+}
