@@ -36,7 +36,7 @@ data Options {
   seed: u64 = 1,        // the same seed gives the same replays
   level: Level = 0.05,  // the accepted chance of calling any honest share unusual
   // also compare the shares of the cases that have the same NAME, which is a column of the log, or
-  // month, or several joined by +, as in month+type. It may be given several times
+  // month, or several joined by +, as in month+type
   by: List<Text>,
   min_cases: MinCases = 5,  // compare only the groups that have this many drawn cases
   counts: Bool,             // print every replay's counts as CSV, in place of the report
