@@ -9,7 +9,7 @@ fn audit_of(judges: [Text], rows: [Text], by: [Text] = []) -> Audit {
 }
 
 fn audited(docket: Docket) -> Audit {
-  Audit.of(Review.of(docket), Counts.of(docket, plain.tallies(docket, 1, 99)), 0.05)
+  Audit.of(Review.of(docket), plain.packed_tallies(docket, 1, 99), 0.05)
 }
 
 fn unusual(audit: Audit) -> List<(Scope, JudgeId)> {
@@ -89,7 +89,7 @@ test "a long log is audited with every number in the rules at either limit" {
 
   tallies = plain.tallies(docket, 1, 1)
   expect (lanes.tallies(docket, 1, 1) else tallies) == tallies
-  audit = Audit.of(Review.of(docket), Counts.of(docket, tallies), 0.5)
+  audit = Audit.of(Review.of(docket), plain.packed_tallies(docket, 1, 1), 0.5)
   expect audit.shares.all(share => share.total == 100_001)
 
   // A is alone until the last case, and B's credit then leaves A ahead by its opening balance.

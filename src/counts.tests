@@ -20,7 +20,7 @@ test "counts of every width come back as they were packed" (seed: u64) {
 test "tallies come back whole, or a judge and a bucket at a time" {
   docket = any_court(u64(each(0..6)))
   tallies = plain.tallies(docket, 1, each(0, 1, tallies_in_batch + 3))
-  counts = Counts.of(docket, tallies)
+  counts = plain.packed_tallies(docket, 1, tallies.size)
   expect counts.tallies() == tallies
 
   for bucket in 0..counts.layout.buckets.size {

@@ -150,16 +150,15 @@ fn replay_all(take docket: Docket, take script: Script?, count: Size, options: O
     Log.line("lottery: the points are too large for the fast version, so this will take longer")
   }
 
-  proof counts.replays_are_possible(docket, options.seed, count)
-  Counts.of(docket, plain.tallies(docket, options.seed, count))
+  plain.packed_tallies(docket, options.seed, count)
 }
 
 // Returns the exit code.
 fn run(options: Options) -> u8 {
-  claim if succeeds and options.plain { plain.tallies called }
+  claim if succeeds and options.plain { plain.packed_tallies called }
 
   // Nor does the plain version stand in for the lanes without saying so.
-  claim before plain.tallies(_, _, _) { options.plain or Log.line called }
+  claim before plain.packed_tallies(_, _, _) { options.plain or Log.line called }
 
   // What's audited or printed is the model's counts, for the files that were read and this seed.
   claim before Audit.of(review, replays, level) {

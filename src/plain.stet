@@ -1,6 +1,7 @@
 // The plain version, which replays the year one case at a time.
 import parallel
 import ./case_log { CaseId, Position }
+import ./counts { Counts, replays_are_possible }
 import ./dice { Dice, dice_after, roll_of }
 import ./docket { Docket, may_take }
 import ./lottery { Balances }
@@ -11,6 +12,15 @@ pub fn tallies(docket: Docket, seed: u64, replays: Size) -> List<Tally> {
   claim result == replayed_tallies(docket, seed, replays)
 
   parallel.filled_by(replays, number => tally_of_replay(docket, seed, number))
+}
+
+// The same, packed.
+pub fn packed_tallies(docket: Docket, seed: u64, replays: Size) -> Counts {
+  claim result.packed == replayed_tallies(docket, seed, replays)
+
+  expected: ProofOnly<List<Tally>> = proof_only(replayed_tallies(docket, seed, replays))
+  proof replays_are_possible(docket, seed, replays)
+  Counts.of(docket, replays, number => tally_of_replay(docket, seed, number), expected)
 }
 
 fn tally_of_replay(docket: Docket, seed: u64, number: Size) -> Tally {
