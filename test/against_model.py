@@ -39,12 +39,9 @@ def invent_rules(rng):
     return rules
 
 
-def expected_counts(rules, cases, seed, replays):
+def expected_counts(rules, cases, seed, replays, groups):
     codes = [it["code"] for it in rules["judges"]]
-    rows = {
-        it["case"]: it["type"] if not it["follows"] and it["judge"] in model.eligible(rules, it) else ""
-        for it in cases
-    }
+    rows = {it["case"]: it["type"] if model.is_evidence(rules, it) else "" for it in cases}
     runs = [("actual", {it["case"]: it["judge"] for it in cases})]
     bearers = model.misassigned(rules, cases)
     for n in range(replays):
@@ -54,12 +51,15 @@ def expected_counts(rules, cases, seed, replays):
         counts = collections.Counter((rows[number], judge) for number, judge in got.items())
         for row in [it["name"] for it in rules["case_types"]] + [""]:
             lines.append([name, row] + [str(counts[row, code]) for code in codes])
+        for label, members in groups:
+            judges = [got[it["case"]] for it in members]
+            lines.append([name, label] + [str(judges.count(code)) for code in codes])
     return [",".join(line) for line in lines]
 
 
 def run(*options):
     command = [os.environ["PROGRAM"], "rules.json", "log.csv", *options]
-    return subprocess.run(command, stdout=subprocess.PIPE, text=True).stdout
+    return subprocess.run(command, stdout=subprocess.PIPE, encoding="utf-8").stdout
 
 
 for court in range(120):
@@ -68,9 +68,16 @@ for court in range(120):
     cases = model.invent_log(rules, rng.randint(1, 200), court, related=0.3, recusals=0.2)
     if court >= 60:
         cases = model.tamper(rules, cases, rng.choice([0.05, 0.3, 1]), rng)
-    model.save(rules, cases)
     seed, replays = rng.getrandbits(64), rng.choice([1, 5, 70])
-    expected = expected_counts(rules, cases, seed, replays)
-    for version in [], ["--plain"]:
-        counts = run("--counts", f"--seed={seed}", f"--replays={replays}", *version).splitlines()
-        assert counts == expected, f"court {court} differs with {version}"
+    cases = model.with_parties(cases, ["", "Acme", " Acme ", "acme", "Acme 2", "Ação", "Zeta"], rng)
+    model.save(rules, cases)
+    choices = ["party", "month", "month+type", "party+month", "recused", "case"]
+    min_cases = rng.choice([1, 2, 5])
+    for bys in [], rng.sample(choices, rng.randint(1, 3)):
+        groups = [it for by in bys for it in model.groups(rules, cases, by, min_cases)]
+        expected = expected_counts(rules, cases, seed, replays, groups)
+        options = [f"--seed={seed}", f"--replays={replays}", f"--min-cases={min_cases}"]
+        options += [f"--by={it}" for it in bys]
+        for version in [], ["--plain"]:
+            counts = run("--counts", *options, *version).splitlines()
+            assert counts == expected, f"court {court} differs with {options + version}"

@@ -11,9 +11,9 @@ import model
 rules = json.loads((pathlib.Path(__file__).parent.parent / "example/rules.json").read_text())
 
 
-def unusual_shares(year, rules, cases, breaches=0):
+def unusual_shares(year, rules, cases, breaches=0, options=("--replays=999",)):
     model.save(rules, cases)
-    command = [os.environ["PROGRAM"], "rules.json", "log.csv", "--replays=999", f"--seed={year}"]
+    command = [os.environ["PROGRAM"], "rules.json", "log.csv", f"--seed={year}", *options]
     result = subprocess.run(command, stdout=subprocess.PIPE, text=True)
     assert f"\nRule breaches: {breaches}\n" in result.stdout, f"year {year} has {breaches} breaches"
     unusual = [line.split() for line in result.stdout.splitlines() if "adjusted p =" in line]
@@ -41,6 +41,40 @@ def audit_year_with_breaches(year):
     return unusual_shares(year, court, [dict(it, judge=got[it["case"]]) for it in cases], 20)
 
 
+def is_accused_by_groups(year):
+    """Some 300 shares are compared, so 999 replays may leave a few undecided."""
+    cases = model.with_parties(model.invent_log(rules, 300, year), range(20), random.Random(-year))
+    model.save(rules, cases)
+    command = [os.environ["PROGRAM"], "rules.json", "log.csv", "--replays=999", f"--seed={year}"]
+    command += ["--by=party", "--by=month", "--by=month+type"]
+    result = subprocess.run(command, stdout=subprocess.PIPE, text=True)
+    is_accused = "\nUnusual shares: 0 of " not in result.stdout
+    assert "\nRule breaches: 0\n" in result.stdout
+    assert result.returncode == (1 if is_accused else 4 if "\nUndecided" in result.stdout else 0)
+    return is_accused
+
+
+def audit_steered_year(year):
+    """Of 3,000 cases and 11 judges, all 15 of one party's go to J4, who is favored for May's t0."""
+    court = {
+        "case_types": [{"name": f"t{n}"} for n in range(3)],
+        "judges": [{"code": f"J{n}"} for n in range(11)],
+    }
+    steered = {f"26-{n}" for n in range(100, 3000, 200)}
+
+    def rig(case, tickets):
+        if case["case"] in steered:
+            tickets["J4"] *= 10**9
+        elif case["type"] == "t0" and case["date"].startswith("2026-05"):
+            tickets["J4"] *= 6
+
+    cases = model.invent_log(court, 3000, year, related=0, recusals=0, rig=rig)
+    cases = model.with_parties(cases, range(100), random.Random(-year))
+    cases = [dict(it, party="Acme") if it["case"] in steered else it for it in cases]
+    found = unusual_shares(year, court, cases, options=["--by=party", "--by=month+type"])
+    return [" ".join(it) for it in found]
+
+
 def favor_j4(case, tickets):
     if case["type"] == "corruption" and "J4" in tickets:
         tickets["J4"] *= 4
@@ -59,3 +93,13 @@ assert accused <= 19
 for year in range(20):
     found = [(it[0], it[1], it[3]) for it in audit_year(year, 2000, rig=favor_j4)]
     assert ("J4", "corruption", "more") in found, f"the rigging of year {year} was missed"
+
+# With groups the mean is still at most 30.
+accused = sum(is_accused_by_groups(year) for year in range(600))
+print(f"{accused} of 600 honest years were accused, with groups")
+assert 14 <= accused <= 46
+
+for year in range(10):
+    found = audit_steered_year(year)
+    for share in "J4 party:Acme 15, more", "J4 month:2026-05 type:t0":
+        assert any(it.startswith(share) for it in found), f"year {year} lacks {share}"

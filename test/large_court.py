@@ -37,10 +37,10 @@ cases = model.invent_log(rules, 500_000, 1, recusals=0.03, mix=mix)
 model.save(rules, cases)
 
 
-def run(*options):
+def run(*options, check=True):
     start = time.monotonic()
     command = [os.environ["PROGRAM"], "rules.json", "log.csv", *options]
-    result = subprocess.run(command, capture_output=True, text=True, check=True)
+    result = subprocess.run(command, capture_output=True, text=True, check=check)
     print(f"{' '.join(options)}: {time.monotonic() - start:.1f} s")
     assert result.stderr == "", result.stderr
     return result.stdout
@@ -52,5 +52,22 @@ assert run("--replays=140", "--counts") == run("--replays=140", "--counts", "--p
 # By default there are 40 replays for each of its 385 shares.
 assert run().startswith("Cases: 500000. Replays: 15400,")
 
+
+def seconds(*options):
+    start = time.monotonic()
+    run("--replays=5120", *options, check=False)
+    return time.monotonic() - start
+
+
+# Each is the best of three, since the machine may be busy.
+pairs = [(seconds(), seconds("--by=month+type")) for _ in range(3)]
+assert min(it[1] for it in pairs) <= 3 * min(it[0] for it in pairs)
+
 model.save(rules, model.tamper(rules, cases, 0.1, rng))
-assert run("--replays=140", "--counts") == run("--replays=140", "--counts", "--plain")
+counts = run("--replays=140", "--counts")
+assert counts == run("--replays=140", "--counts", "--plain")
+
+grouped = run("--replays=140", "--counts", "--by=month+type")
+assert grouped == run("--replays=140", "--counts", "--by=month+type", "--plain")
+assert [it for it in grouped.splitlines() if ",month:" not in it] == counts.splitlines()
+assert grouped.count(",month:") == 141 * 12 * 30

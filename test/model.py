@@ -42,6 +42,14 @@ def eligible(rules, case):
     return [it["code"] for it in rules["judges"] if could_hear(it, case) and not leaves(it, case)]
 
 
+def credited(rules, case):
+    return [
+        judge["code"]
+        for judge in rules["judges"]
+        if any(not it.get("make_up") for it in leaves(judge, case)) and could_hear(judge, case)
+    ]
+
+
 def misassigned(rules, cases):
     """Returns the log's judge, or "", for each breach other than too large a lead."""
     logged = {it["case"]: it["judge"] for it in cases}
@@ -52,6 +60,25 @@ def misassigned(rules, cases):
         if case["judge"] not in ([earlier] if earlier in codes else codes or [""]):
             found[case["case"]] = case["judge"]
     return found
+
+
+def is_evidence(rules, case):
+    return not case["follows"] and case["judge"] in eligible(rules, case)
+
+
+def groups(rules, cases, by, min_cases):
+    """Returns the label and the cases of each group that's compared for one --by, in order."""
+    names = by.split("+")
+    found = {}
+    for case in cases:
+        values = tuple(case["date"][:7] if it == "month" else case[it].strip() for it in names)
+        if is_evidence(rules, case) and all(values):
+            found.setdefault(values, []).append(case)
+    return [
+        (" ".join(f"{name}:{value}" for name, value in zip(names, values)), found[values])
+        for values in sorted(found, key=lambda values: [it.encode() for it in values])
+        if len(found[values]) >= min_cases
+    ]
 
 
 def assign(rules, cases, dice, rig=lambda case, tickets: None, bearers={}):
@@ -67,7 +94,7 @@ def assign(rules, cases, dice, rig=lambda case, tickets: None, bearers={}):
         for pool in {it.get("pool", "main") for it in types.values()}
     }
     judges = {it["code"]: it for it in rules["judges"]}
-    owed, got = {}, {}
+    owed, got, panels = {}, {}, {}
     for case, roll in zip(cases, dice):
         for code, pool in list(owed):
             if not leaves(judges[code], case):
@@ -78,7 +105,11 @@ def assign(rules, cases, dice, rig=lambda case, tickets: None, bearers={}):
         if case["follows"] and not rules.get("related_cases_add_workload", True):
             weight = 0
 
-        codes = eligible(rules, case)
+        # Finding these for every case would take most of a large court's time.
+        filing = case["date"], case["type"], case["recused"]
+        if filing not in panels:
+            panels[filing] = eligible(rules, case), credited(rules, case)
+        codes, away = panels[filing]
         chosen = got.get(case["follows"], case["earlier_judge"]) if codes else None
         if codes and chosen not in codes:
             tickets = {code: share[code] for code in codes}
@@ -100,10 +131,9 @@ def assign(rules, cases, dice, rig=lambda case, tickets: None, bearers={}):
         if not codes:
             continue
 
-        for code, judge in judges.items():
-            if any(not it.get("make_up") for it in leaves(judge, case)) and could_hear(judge, case):
-                part = weight * 1_000_000 // sum(share[it] for it in codes)
-                owed[code, pool] = owed.get((code, pool), 0) + part
+        for code in away:
+            part = weight * 1_000_000 // sum(share[it] for it in codes)
+            owed[code, pool] = owed.get((code, pool), 0) + part
     return got
 
 
@@ -143,10 +173,14 @@ def tamper(rules, cases, rate, rng):
     return [dict(it, judge=rng.choice(codes)) if rng.random() < rate else it for it in cases]
 
 
+def with_parties(cases, parties, rng):
+    return [dict(it, party=rng.choice(parties)) for it in cases]
+
+
 def save(rules, cases):
     with open("rules.json", "w") as file:
         json.dump(rules, file)
-    with open("log.csv", "w", newline="") as file:
-        writer = csv.DictWriter(file, COLUMNS, lineterminator="\n")
+    with open("log.csv", "w", newline="", encoding="utf-8") as file:
+        writer = csv.DictWriter(file, list(cases[0]), lineterminator="\n")
         writer.writeheader()
         writer.writerows(cases)
