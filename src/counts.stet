@@ -2,7 +2,6 @@
 // little from one replay to the next, and only that difference is kept, in as few bits as it needs.
 part proofs/counts
 
-import parallel
 import cursor/low_bits { bit_at, number_at }
 import ./docket { Docket }
 import ./groups { GroupId }
@@ -140,34 +139,10 @@ pub fn Counts.new(
   Counts { layout, batches, size, packed: tallies }
 }
 
-const tallies_in_batch = 64
-
-// `tally_at` returns each of `tallies`, which only proofs look at. They're asked for a batch at a
-// time, since with many groups they'd take far more room than they do once they're packed.
-pub fn Counts.of(
-  docket: Docket,
-  size: Size,
-  tally_at: pure fn(Size) -> Tally,
-  tallies: ProofOnly<List<Tally>>,
-) -> Counts {
-  proved require size == tallies.size
-  proved require every number in 0..size { tally_at(number) == tallies[number] }
-  proved require every tally in tallies { is_possible(docket, tally) }
-  claim result.packed == tallies
-
-  layout = Layout.of(docket)
-  batches = List.filled_by(size.ceil_div(tallies_in_batch), batch => {
-    first = batch * tallies_in_batch
-    some_tallies = parallel.filled_by(min(tallies_in_batch, size - first), i => tally_at(first + i))
-    Batch.of(layout, some_tallies, first, tallies)
-  })
-
-  proof equal_batches_are_packed(docket, layout, batches, tallies, tallies_in_batch)
-  Counts.new(layout, batches, tallies)
-}
+pub const tallies_in_batch = 64
 
 // `some_tallies` are those of `tallies` that start at `first`.
-fn Batch.of(
+pub fn Batch.of(
   layout: Layout,
   some_tallies: [Tally],
   first: Size,

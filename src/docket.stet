@@ -23,6 +23,7 @@ pub type Docket {
   claim leave.are_what_is_earned(@rules, @log, @credits, @log.filings.size)
   claim @misassigned.size == @log.cases.size
   claim every id, flag in @misassigned { flag == is_misassigned(@rules, @log, id) }
+  claim @groups.suit(@rules, @log)
   claim @panel_ids.size == @log.filings.size
   claim every id, panel in @panel_ids {
     panel < @panels.size and lists_the_eligible(@rules, @log.filings[id], @panels[panel])
@@ -51,6 +52,9 @@ pub fn Docket.new(take rules: Rules, take log: CaseLog) -> Docket {
 }
 
 pub fn Docket.form_groups(edit self, all_keys: [Keys], min_cases: MinCases) {
+  claim @groups.are_formed(@rules, @log, all_keys, min_cases)
+  claim @has_same_court(old self)
+
   @groups = Groups.of(self, all_keys, min_cases)
 }
 
@@ -191,6 +195,24 @@ pub spec fn lists_the_eligible(rules: Rules, filing: Filing, ids: [JudgeId]) -> 
 pub spec fn may_take(docket: Docket, case: Case, id: Int) -> Bool {
   case.filing < docket.log.filings.size
     and is_eligible(docket.rules, docket.log.filings[case.filing], id)
+}
+
+// The case is independent, and the log gives it to an eligible judge.
+pub spec fn is_evidence(rules: Rules, log: CaseLog, id: Int) -> Bool {
+  case = log.cases.get(id) else return false
+  case.follows is none and case.judge is some(judge) and could_take(rules, log, id, judge)
+}
+
+pub spec fn could_take(rules: Rules, log: CaseLog, id: Int, judge: Int) -> Bool {
+  case = log.cases.get(id) else return false
+  log.filings.get(case.filing) is some(filing) and is_eligible(rules, filing, judge)
+}
+
+// The dockets differ only in their groups, if at all.
+pub spec fn Docket.has_same_court(self, other: Docket) -> Bool {
+  identical(@rules, other.rules)
+    and identical(@log, other.log)
+    and identical(@credits, other.credits)
 }
 
 // The log gives the case to nobody though someone is eligible, to an ineligible judge, or away from

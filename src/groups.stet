@@ -1,9 +1,11 @@
 // The groups of cases that `--by` asks for. A *group* is the evidence that has one key, and only
 // those that are large enough to compare are kept.
-import ./case_log { CaseId, Position }
-import ./docket { Docket }
+part proofs/groups
+
+import ./case_log { CaseId, CaseLog, Position }
+import ./docket { Docket, could_take, is_evidence }
 import ./keys { Keys }
-import ./rules { JudgeId }
+import ./rules { JudgeId, Rules }
 
 // A position in `Groups.list`.
 pub type GroupId = Size
@@ -19,34 +21,93 @@ pub data Groups { list: List<Group> = [], ids: List<List<Position?>> = [] }
 pub type MinCases = Int where it >= 1
 
 pub fn Groups.of(docket: Docket, all_keys: [Keys], min_cases: MinCases) -> Groups {
+  claim result.suit(docket.rules, docket.log)
+  claim result.are_formed(docket.rules, docket.log, all_keys, min_cases)
+
   var groups = Groups {}
-  for keys in all_keys { groups.add(docket, keys, min_cases) }
+  for by, keys in all_keys {
+    invariant groups.suit(docket.rules, docket.log)
+    invariant groups.are_formed(docket.rules, docket.log, all_keys[..by], min_cases)
+
+    groups.add(docket, keys, min_cases)
+  }
+
   groups
 }
 
 pub fn Groups.share_count(self) -> Int { @list.sum(group => group.judges.size) }
 
 fn Groups.add(edit self, docket: Docket, keys: Keys, min_cases: MinCases) {
+  spec rules = docket.rules
+  spec log = docket.log
+  proved require @suit(rules, log)
+  claim @suit(rules, log)
+  claim @ids.size == old @ids.size + 1 and (old @ids).is_prefix_of(@ids)
+  claim (old @list).is_prefix_of(@list)
+  claim every id in old @list.size..@list.size { @list[id].by == old @ids.size }
+  claim @are_formed_for(rules, log, old @ids.size, keys, min_cases)
+
   members = evidence_by_key(docket, keys)
+  compared = compared_keys(keys, members, min_cases)
+  (by, first) = (@ids.size, @list.size)
+  @ids.push(number_cases(docket, keys, members, compared, first))
+  @list.append(compared.map(key => {
+    Group { by, key, label: keys.label(key), judges: eligible_for_any(docket, members[key]) }
+  }))
+}
+
+// Returns the keys that have enough cases, in the order of their values.
+fn compared_keys(keys: Keys, members: [List<CaseId>], min_cases: MinCases) -> List<Size> {
+  claim every key in result { key < members.size and members[key].size >= min_cases }
+  claim every key, cases in members { cases.size < min_cases or result.has(key) }
+  claim are_different(result)
+
   var compared = List<Size>.filled_by(members.size, key => key)
   compared.retain(key => members[key].size >= min_cases)
   compared.sort_with((a, b) => keys.distinct[a] < keys.distinct[b])
+  compared
+}
+
+// Returns each case's group, if those of the compared keys are numbered from `first`.
+fn number_cases(
+  docket: Docket,
+  keys: Keys,
+  members: [List<CaseId>],
+  compared: [Size],
+  first: Size,
+) -> List<Position?> {
+  proved require are_members(docket, keys, members, docket.log.cases.size), are_different(compared)
+  claim are_numbered(docket, keys, compared, first, result)
 
   var ids = List<Position?>.filled(docket.size(), none)
-  for key in compared {
-    for id in members[key] { ids[id] = u32(@list.size) }
-    judges = eligible_for_any(docket, members[key])
-    @list.push(Group { by: @ids.size, key, label: keys.label(key), judges })
+  for i, key in compared {
+    invariant are_numbered(docket, keys, compared[..i], first, ids)
+
+    spec before = ids
+    for done, id in members[key] {
+      invariant every other, group in ids {
+        if members[key][..done].has(other) {
+          group is some(own) and own == first + i
+        } else {
+          group == before[other]
+        }
+      }
+
+      ids[id] = u32(first + i)
+    }
   }
 
-  @ids.push(ids)
+  ids
 }
 
 fn evidence_by_key(docket: Docket, keys: Keys) -> List<List<CaseId>> {
   require keys.ids.size == docket.size()
+  claim are_members(docket, keys, result, docket.log.cases.size)
 
   var members = List<List<CaseId>>.filled(keys.distinct.size, [])
   for id, key in keys.ids {
+    invariant are_members(docket, keys, members, id)
+
     if key is some(known) and docket.entry(id).is_evidence() { members[known].push(id) }
   }
 
@@ -54,9 +115,26 @@ fn evidence_by_key(docket: Docket, keys: Keys) -> List<List<CaseId>> {
 }
 
 fn eligible_for_any(docket: Docket, cases: [CaseId]) -> List<JudgeId> {
+  claim are_in_order(docket.rules, result)
+  claim every judge in 0..docket.rules.judges.size {
+    result.has(judge) == any id in cases { could_take(docket.rules, docket.log, id, judge) }
+  }
+
   var is_found = List.filled(docket.rules.judges.size, false)
-  for id in cases {
-    for judge in docket.entry(id).eligible { is_found[judge] = true }
+  for done, id in cases {
+    invariant every judge, flag in is_found {
+      flag == any other in cases[..done] { could_take(docket.rules, docket.log, other, judge) }
+    }
+
+    spec before = is_found
+    eligible = docket.entry(id).eligible
+    for seat, judge in eligible {
+      invariant every other, flag in is_found {
+        flag == (before[other] or eligible[..seat].has(other))
+      }
+
+      is_found[judge] = true
+    }
   }
 
   List<JudgeId>.filled_by(is_found.size, judge => judge).filter(judge => is_found[judge])
@@ -67,4 +145,61 @@ pub spec fn Groups.has(self, group: Int, id: Int) -> Bool {
   by = @list.get(group)?.by else return false
   ids = @ids.get(by) else return false
   0 <= id < ids.size and ids[id] is some(own) and own == group
+}
+
+// These are the groups that each `--by` asks for, and no others.
+pub spec fn Groups.are_formed(
+  self,
+  rules: Rules,
+  log: CaseLog,
+  all_keys: [Keys],
+  min_cases: Int,
+) -> Bool {
+  @ids.size == all_keys.size
+    and (every group in @list { group.by < all_keys.size })
+    and every by, keys in all_keys { @are_formed_for(rules, log, by, keys, min_cases) }
+}
+
+// A key has a group just if it has enough evidence. The group has exactly those cases, and the
+// judges who are eligible for any of them.
+spec fn Groups.are_formed_for(
+  self,
+  rules: Rules,
+  log: CaseLog,
+  by: Int,
+  keys: Keys,
+  min_cases: Int,
+) -> Bool {
+  (every key in 0..keys.distinct.size {
+    is_enough = evidence_with(rules, log, keys, key, log.cases.size) >= min_cases
+    is_enough == any group in @list { group.by == by and group.key == key }
+  })
+    and every at, group in @list {
+      if group.by == by {
+        group.key < keys.distinct.size
+          and (every id in 0..log.cases.size {
+            @has(at, id) == is_evidence_with(rules, log, keys, group.key, id)
+          })
+          and has_its_judges(rules, log, keys, group)
+      }
+    }
+}
+
+spec fn has_its_judges(rules: Rules, log: CaseLog, keys: Keys, group: Group) -> Bool {
+  every judge in 0..rules.judges.size {
+    group.judges.has(judge) == any id in 0..log.cases.size {
+      is_evidence_with(rules, log, keys, group.key, id) and could_take(rules, log, id, judge)
+    }
+  }
+}
+
+spec fn is_evidence_with(rules: Rules, log: CaseLog, keys: Keys, key: Int, id: Int) -> Bool {
+  is_evidence(rules, log, id) and id < keys.ids.size and keys.ids[id] is some(own) and own == key
+}
+
+// How many of the first `end` cases are evidence, and have this key.
+spec fn evidence_with(rules: Rules, log: CaseLog, keys: Keys, key: Int, end: Int) -> Int {
+  if end <= 0 { return 0 }
+  evidence_with(rules, log, keys, key, end - 1)
+    + Int(is_evidence_with(rules, log, keys, key, end - 1))
 }

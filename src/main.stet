@@ -109,6 +109,16 @@ fn read_log(file: cli.File, court: Rules, by: [Text]) -> (CaseLog, List<Keys>) {
 }
 
 fn read_docket(options: Options) -> Docket {
+  // The groups are formed from the keys that were read for these options.
+  claim if succeeds {
+    any read_log(_, _, by) returned (_, found) {
+      by == options.by
+        and result.groups.are_formed(result.rules, result.log, found, options.min_cases)
+    }
+  }
+
+  claim if succeeds { result.groups.share_count() <= 10_000 }
+
   for i, names in options.by {
     if options.by[..i].has(names) { fail BadInput { message: "--by {names} is given twice" } }
   }

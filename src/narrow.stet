@@ -335,7 +335,12 @@ inline fn count_in_groups(
   for by, ids in script.group_ids {
     invariant has_counters_within(counters, script, years, number, by)
 
-    if ids[number] is some(group) { counters[script.layout.bucket_for(group)].add(chosen) }
+    spec before = counters
+    proof years.count_in_group(script, number, by)
+    if ids[number] is some(group) {
+      counters[script.layout.bucket_for(group)].add(chosen)
+      proof group_is_counted(before, counters, chosen, script, years, number, by, group)
+    }
   }
 }
 

@@ -1,7 +1,7 @@
 // The plain version, which replays the year one case at a time.
 import parallel
 import ./case_log { CaseId, Position }
-import ./counts { Counts, replays_are_possible }
+import ./counts { Batch, Counts, Layout, tallies_in_batch }
 import ./dice { Dice, dice_after, roll_of }
 import ./docket { Docket, may_take }
 import ./lottery { Balances }
@@ -14,13 +14,23 @@ pub fn tallies(docket: Docket, seed: u64, replays: Size) -> List<Tally> {
   parallel.filled_by(replays, number => tally_of_replay(docket, seed, number))
 }
 
-// The same, packed.
+// The same, packed. That's done a batch at a time, since with many groups they'd take far more room
+// unpacked.
 pub fn packed_tallies(docket: Docket, seed: u64, replays: Size) -> Counts {
   claim result.packed == replayed_tallies(docket, seed, replays)
 
   expected: ProofOnly<List<Tally>> = proof_only(replayed_tallies(docket, seed, replays))
-  proof replays_are_possible(docket, seed, replays)
-  Counts.of(docket, replays, number => tally_of_replay(docket, seed, number), expected)
+  layout = Layout.of(docket)
+  batches = List.filled_by(replays.ceil_div(tallies_in_batch), batch => {
+    first = batch * tallies_in_batch
+    size = min(tallies_in_batch, replays - first)
+    some_tallies = parallel.filled_by(size, i => tally_of_replay(docket, seed, first + i))
+    Batch.of(layout, some_tallies, first, expected)
+  })
+
+  proof counts.replays_are_possible(docket, seed, replays)
+  proof counts.equal_batches_are_packed(docket, layout, batches, expected, tallies_in_batch)
+  Counts.new(layout, batches, expected)
 }
 
 fn tally_of_replay(docket: Docket, seed: u64, number: Size) -> Tally {

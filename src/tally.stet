@@ -212,6 +212,36 @@ pub proof fn related_cases_are_no_evidence(
   }
 }
 
+// Grouping only counts. In the log and in every replay, the other counts are as they'd be without
+// it.
+pub proof fn groups_change_no_count(
+  a: Docket,
+  b: Docket,
+  seed: u64,
+  number: Int,
+  bucket: Int,
+  judge: Int,
+) {
+  require a.has_same_court(b), bucket <= a.rules.case_types.size
+
+  spec end = a.log.cases.size
+  claim count_of(a, model.logged(a), end, bucket, judge)
+    == count_of(b, model.logged(b), end, bucket, judge)
+  claim count_of(a, model.replayed(a, seed, number), end, bucket, judge)
+    == count_of(b, model.replayed(b, seed, number), end, bucket, judge)
+
+  model.groups_change_no_draw(a, b, seed, number)
+  same_count(a, b, model.logged(a), end, bucket, judge)
+  same_count(a, b, model.replayed(a, seed, number), end, bucket, judge)
+}
+
+proof fn same_count(a: Docket, b: Docket, year: [Position?], end: Int, bucket: Int, judge: Int) {
+  require a.has_same_court(b), bucket <= a.rules.case_types.size
+  claim count_of(a, year, end, bucket, judge) == count_of(b, year, end, bucket, judge)
+
+  if end > 0 { same_count(a, b, year, end - 1, bucket, judge) }
+}
+
 pub proof fn evidence_has_its_type(docket: Docket, id: Int) {
   require has_case(docket, id)
   claim bucket_of(docket, id)

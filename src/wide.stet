@@ -173,6 +173,7 @@ inline fn count_in_groups(
   for by, ids in script.group_ids {
     invariant has_counts_within(counts, years, step, by)
 
+    proof years.count_in_group(script, step, by)
     group = ids[step] else continue
     bucket = script.layout.bucket_for(group)
     count_winners(script.layout.buckets[bucket].judges, chosen, edit counts[bucket])
@@ -184,7 +185,14 @@ inline fn count_winners(judges: [JudgeId], chosen: Row, edit counts: [Row]) {
   proved require every k in 0..width { judges.has(chosen[k]) }
   claim are_counted(old counts, counts, chosen)
 
-  for judge in judges {
+  for seat, judge in judges {
+    invariant counts.size == old counts.size and every other in 0..counts.size {
+      every k in 0..width {
+        wins = chosen[k] == other and judges[..seat].has(other)
+        counts[other][k] == if wins { (old counts)[other][k] +% 1 } else { (old counts)[other][k] }
+      }
+    }
+
     id = u32.wrap(judge)
     var count = counts[judge]
     for k in 0..width {

@@ -504,3 +504,37 @@ proof fn case_is_counted(
   years.count_case(step)
   years.counts_fit(script, step + 1)
 }
+
+proof fn group_is_counted(
+  before: [Counter],
+  after: [Counter],
+  chosen: Judges,
+  script: Script,
+  years: Years,
+  step: Int,
+  by: Int,
+  group: Int,
+) {
+  spec id = tally.group_bucket(years.docket, group)
+
+  require years.are_of(script), model.has_case(years.docket, step)
+  require 0 <= by < script.group_ids.size, step < script.group_ids[by].size
+  require script.group_ids[by][step] is some(own) and own == group
+  require has_counters_within(before, script, years, step, by)
+  require years.docket.rules.judges.size <= nobody, are_assigned(chosen, years, step)
+  require id < after.size == before.size,
+    every other in 0..after.size { other == id or identical(after[other], before[other]) }
+  require after[id].judges == before[id].judges, after[id].room == before[id].room
+  require every seat, judge in after[id].judges {
+    every k in 0..width {
+      sum = before[id].count(seat, k) + Int(chosen[k] & 63 == judge)
+      sum > after[id].room or after[id].count(seat, k) == sum
+    }
+  }
+
+  claim has_counters_within(after, script, years, step, by + 1)
+
+  years.start(script)
+  years.count_in_group(script, step, by)
+  years.counts_fit(script, step + 1)
+}

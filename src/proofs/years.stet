@@ -195,6 +195,40 @@ pub proof fn Years.count_case(self, step: Int) {
   }
 }
 
+// And to those of its group for one `--by`, if it's in one.
+pub proof fn Years.count_in_group(self, script: Script, step: Int, by: Int) {
+  require @are_of(script), has_case(@docket, step), 0 <= by < script.group_ids.size
+
+  claim step < script.group_ids[by].size
+  claim script.layout.buckets.size == bucket_count(@docket)
+  claim if script.group_ids[by][step] is some(group) {
+    bucket = group_bucket(@docket, group)
+    script.layout.type_count == @docket.rules.case_types.size
+      and bucket < bucket_count(@docket)
+      and every k in 0..lanes {
+        any judge in script.layout.buckets[bucket].judges { judge == @judge(k, step) }
+      }
+  }
+
+  claim every k in 0..lanes {
+    every bucket in 0..bucket_count(@docket) {
+      every judge in 0..@docket.rules.judges.size {
+        is_own =
+          script.group_ids[by][step] is some(group) and bucket == group_bucket(@docket, group)
+        after = @count_within(k, step, by + 1, bucket, judge)
+        after
+            == @count_within(k, step, by, bucket, judge) + Int(is_own and judge == @judge(k, step))
+          and (not is_own or after == @count(k, step + 1, bucket, judge))
+      }
+    }
+  }
+
+  @start(script)
+  @count_case(step)
+  @outcome(step)
+  model.panel_is_open(@docket, step)
+}
+
 // No count is more than the script says that its bucket has.
 pub proof fn Years.counts_fit(self, script: Script, end: Int) {
   require @are_of(script), 0 <= end <= @docket.log.cases.size
