@@ -105,7 +105,6 @@ fn type_subjects(rules: Rules) -> List<Subject> {
   }
 
   for case_type in 0..rules.case_types.size {
-    invariant every subject in subjects { is_type_share(rules, subject) }
     invariant every subject: Subject {
       if is_type_share(rules, subject) and type_in(subject) < case_type { subjects.has(subject) }
     }

@@ -25,13 +25,7 @@ pub fn Groups.of(docket: Docket, all_keys: [Keys], min_cases: MinCases) -> Group
   claim result.are_formed(docket.rules, docket.log, all_keys, min_cases)
 
   var groups = Groups {}
-  for by, keys in all_keys {
-    invariant groups.suit(docket.rules, docket.log)
-    invariant groups.are_formed(docket.rules, docket.log, all_keys[..by], min_cases)
-
-    groups.add(docket, keys, min_cases)
-  }
-
+  for keys in all_keys { groups.add(docket, keys, min_cases) }
   groups
 }
 
@@ -81,8 +75,6 @@ fn number_cases(
 
   var ids = List<Position?>.filled(docket.size(), none)
   for i, key in compared {
-    invariant are_numbered(docket, keys, compared[..i], first, ids)
-
     spec before = ids
     for done, id in members[key] {
       invariant every other, group in ids {

@@ -139,8 +139,6 @@ fn group_sizes(docket: Docket) -> List<Int> {
 
   var sizes = List.filled(docket.groups.list.size, 0)
   for by, ids in docket.groups.ids {
-    invariant are_group_sizes(docket, sizes, 0, by)
-
     for id, group in ids {
       invariant are_group_sizes(docket, sizes, id, by)
 

@@ -54,8 +54,6 @@ fn count_groups(
 
   var groups = List.filled(docket.groups.list.size, List.filled(docket.rules.judges.size, u32(0)))
   for by, ids in docket.groups.ids {
-    invariant are_group_counts(docket, year, groups, 0, by)
-
     for id, group in ids {
       invariant are_group_counts(docket, year, groups, id, by)
 
@@ -212,8 +210,7 @@ pub proof fn related_cases_are_no_evidence(
   }
 }
 
-// Grouping only counts. In the log and in every replay, the other counts are as they'd be without
-// it.
+// Grouping only counts. In the log and in every replay, the other counts are the same without it.
 pub proof fn groups_change_no_count(
   a: Docket,
   b: Docket,
@@ -230,7 +227,6 @@ pub proof fn groups_change_no_count(
   claim count_of(a, model.replayed(a, seed, number), end, bucket, judge)
     == count_of(b, model.replayed(b, seed, number), end, bucket, judge)
 
-  model.groups_change_no_draw(a, b, seed, number)
   same_count(a, b, model.logged(a), end, bucket, judge)
   same_count(a, b, model.replayed(a, seed, number), end, bucket, judge)
 }

@@ -148,12 +148,14 @@ simd fn replay_year(
       proof case_is_charged(old_pools, pools, charges, chosen, script, years, step)
       proof case_is_counted(old_counts, counts, chosen, years, step)
       count_in_groups(edit counts, chosen, script, step, years)
+      spec old_slots = slots
       if role.is_followed {
         edit slot = slots[script.slot_uses[next_use]]
         for k in 0..width { slot[k] = chosen[k] }
         next_use += 1
       }
 
+      proof slot_is_written(old_slots, slots, next_use, chosen, script, years, step)
       if role.is_misassigned { charge_bearer(edit pools, script, step, years) }
     }
   }

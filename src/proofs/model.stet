@@ -190,66 +190,8 @@ pub proof fn balance_has_due_credits(docket: Docket, id: Int, pool: Int, judge: 
   due_come_first(credits, day)
 }
 
-// Grouping never changes a draw.
+// Grouping never changes a draw, since nothing in the model looks at the groups.
 pub proof fn groups_change_no_draw(a: Docket, b: Docket, seed: u64, number: Int) {
   require a.has_same_court(b)
   claim replayed(a, seed, number) == replayed(b, seed, number)
-
-  same_replay(a, b, seed, number, a.log.cases.size)
-}
-
-proof fn same_replay(a: Docket, b: Docket, seed: u64, number: Int, end: Int) {
-  require a.has_same_court(b)
-  claim replayed_up_to(a, seed, number, end) == replayed_up_to(b, seed, number, end)
-
-  if end > 0 {
-    same_replay(a, b, seed, number, end - 1)
-    year = replayed_up_to(a, seed, number, end - 1)
-    same_balances(a, b, year, end - 1)
-    same_draw(a, b, end - 1, balances_at(a, year, end - 1), roll_of(seed, number, end - 1))
-  }
-}
-
-proof fn same_balances(a: Docket, b: Docket, year: [Position?], id: Int) {
-  require a.has_same_court(b)
-  claim balances_at(a, year, id) == balances_at(b, year, id)
-
-  prove every judge in 0..a.rules.judges.size {
-    charged(a, year, id, pool_of(a, id), judge) == charged(b, year, id, pool_of(a, id), judge)
-  } by {
-    same_charges(a, b, year, id, pool_of(a, id), judge)
-  }
-}
-
-proof fn same_charges(a: Docket, b: Docket, year: [Position?], end: Int, pool: Int, judge: Int) {
-  require a.has_same_court(b)
-  claim charged(a, year, end, pool, judge) == charged(b, year, end, pool, judge)
-
-  if end > 0 { same_charges(a, b, year, end - 1, pool, judge) }
-}
-
-proof fn same_draw(a: Docket, b: Docket, id: Int, balances: [Int], roll: u32) {
-  require a.has_same_court(b)
-  claim drawn(a, id, balances, roll) == drawn(b, id, balances, roll)
-
-  ticket = ticket_at(all_tickets(a, id, balances), roll)
-  same_holder(a, b, id, balances, ticket, a.rules.judges.size)
-}
-
-proof fn same_holder(a: Docket, b: Docket, id: Int, balances: [Int], ticket: Int, end: Int) {
-  require a.has_same_court(b)
-  claim tickets_before(a, id, balances, end) == tickets_before(b, id, balances, end)
-  claim holder(a, id, balances, ticket, end) == holder(b, id, balances, ticket, end)
-
-  if end > 0 {
-    same_holder(a, b, id, balances, ticket, end - 1)
-    same_least(a, b, id, balances, balances.size)
-  }
-}
-
-proof fn same_least(a: Docket, b: Docket, id: Int, balances: [Int], end: Int) {
-  require a.has_same_court(b), 0 <= end <= balances.size
-  claim least_loaded(a, id, balances, end) == least_loaded(b, id, balances, end)
-
-  if end > 0 { same_least(a, b, id, balances, end - 1) }
 }

@@ -180,6 +180,30 @@ proof fn case_is_counted(before: [[Row]], after: [[Row]], chosen: Row, years: Ye
   claim has_counts_within(after, years, step, 0)
 }
 
+proof fn slot_is_written(
+  before: [Row],
+  after: [Row],
+  next_use: Int,
+  chosen: Row,
+  script: Script,
+  years: Years,
+  step: Int,
+) {
+  spec steps = script.slots_by_step
+
+  require 0 <= step, step + 1 < steps.size, are_assigned(chosen, years, step)
+  require has_slots(before, steps[step].first_use, script, years, step),
+    next_use == steps[step + 1].first_use
+  require after.size == before.size
+  require every slot in 0..after.size {
+    every k in 0..width {
+      after[slot][k] == if slot == steps[step].written { chosen[k] } else { before[slot][k] }
+    }
+  }
+
+  claim has_slots(after, next_use, script, years, step + 1)
+}
+
 // A judge's tickets, with no wrapping.
 spec fn held_at(script: Script, ceiling: u32, balance: u32, judge: Int) -> Int {
   opaque
