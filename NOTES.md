@@ -2,7 +2,8 @@
 
 ## Open questions
 - Is `--by type+month` "the same `--by`" as `--by month+type`? For now only the same text is refused.
-  Both are compared, under their own labels. That changes no p-value, but counts their shares twice.
+  Both are compared, under their own labels. For the same replays that changes no p-value, but their
+  shares count twice toward the limit and the default replays.
 
 ## Rules that must always hold
 1. In each replay, every case goes to exactly one eligible judge, or is reported as having none.

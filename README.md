@@ -42,7 +42,9 @@ A table of every judge's share follows, for all types together and then for each
 | `--replays N` | How many times to replay the year. By default it's twice the number of shares compared, divided by the level and rounded up, but at least 10,000 and at most 200,000 |
 | `--seed N` | The same seed gives the same replays on any machine. It's 1 by default |
 | `--level P` | The accepted chance of calling any share of an honest court unusual, 0.05 by default |
-| `--counts` | Print the log's and every replay's counts as CSV, in place of the report. A row with no type has the cases that were set aside |
+| `--by NAME` | Also compare shares within [groups](#groups) of cases. It may be given several times |
+| `--min-cases N` | Compare only the groups that have at least this many drawn cases, 5 by default |
+| `--counts` | Print the log's and every replay's counts as CSV, in place of the report. A row with no type has the cases that were set aside, and each group's row follows it |
 | `--plain` | Use the slow, plain version in place of the vector one |
 
 It exits with 0 if it found nothing, 1 for an unusual share or a breach, 2 for bad input, 3 if it
@@ -72,6 +74,39 @@ If it has any, a table shows whose to check. *related* is the related cases that
 judge, *with a recusal* is the cases that it gives them in which anyone is recused, and *recused* is
 the cases in which they are. Breaches count too, and a case can be in several columns.
 
+## Groups
+A year's totals can hide steering that's confined to one party or one month. `--by NAME` also compares
+the shares within each *group* of cases that have the same NAME. That's a column of the log, or
+`month`, or several of these joined by `+`, as in `--by party --by month+type`. `month` is always the
+date's first seven characters, even if a column has that name.
+
+    tmp/lottery example/rules.json example/log.csv --by month --by month+type --min-cases 12
+
+After the summary, it prints this:
+
+    Groups of 12 or more drawn cases
+      by          groups  cases  left out
+      month           12    505         0
+      month+type      27    416        89
+
+Values are compared exactly, without the spaces around them, so `Acme` and `ACME` are two groups. Only
+evidence is in groups, and a case with an empty value is in none for that `--by`. *left out* is the
+evidence that's in no group, or in one that's too small.
+
+A group has a label, such as `month:2026-10 type:appeal`, and a share for each judge who's eligible
+for any of its cases. Its table follows the types', in the order of the options and then of the
+values' bytes. These are shares like any other, under the same adjustment. So each `--by` raises the
+bar for all of them, and may raise the default number of replays. It changes no draw.
+
+- **Choose the groups before you look.** The adjustment only allows for the groups of one run. If you
+  try one `--by` or `--min-cases` after another, or add a column to fit what you saw, you'll accuse
+  an honest court more often than the level says.
+- **Don't group by a column that depends on who got the case,** such as a chamber or a ruling. That
+  makes the verdicts meaningless, and the program can't detect it. It only refuses `judge` itself.
+
+It also refuses a name that isn't a column, the same `--by` twice, and more than 10,000 shares of
+groups in all. For fewer shares, raise `--min-cases`.
+
 ## The rules
 They're JSON, as in [example/rules.json](example/rules.json). Points go from 0 to 1,000,000, with up
 to two decimal places.
@@ -94,7 +129,7 @@ before it with `"hears": []`.
 
 ## The log
 It's CSV in UTF-8, with commas or semicolons, and has the cases in the order that they were assigned.
-Other columns are ignored, but no two columns may have the same name.
+Other columns are ignored unless `--by` names them, but no two columns may have the same name.
 
 | Column | Meaning |
 |-|-|
@@ -143,12 +178,16 @@ The vector versions need about 32 MB for that court. Each replay keeps about a b
 and each type that they hear, and about 80 more for the statistics. Each core keeps 128 bytes for
 each case that's waiting for a related one.
 
+`--by month+type` adds 4,224 shares to that court's 385. The same replays take up to a third longer,
+and keep about a byte more for each of those shares. But the default becomes 184,360 replays, which
+take about 40 s and 760 MB. Near the limit of 10,000 shares, the default needs 1.6 GB.
+
 ## What's proved, and what's tested
 The proofs cover any rules and cases once they've been read, in any run that finishes. They stop at
 the numbers and lists that are handed to the report or to `--counts`. They hold the code to
-[src/model.stet](src/model.stet) and the ends of [src/docket.stet](src/docket.stet) and
-[src/leave.stet](src/leave.stet), which say "How a case is assigned" again, so read those to judge
-them. The longer proofs are in src/proofs/.
+[src/model.stet](src/model.stet) and the ends of [src/docket.stet](src/docket.stet),
+[src/leave.stet](src/leave.stet) and [src/groups.stet](src/groups.stet), which say "How a case is
+assigned" and what a group is again, so read those to judge them. The longer proofs are in src/proofs/.
 
 Proved, of the replays:
 - In the model, every case goes to exactly one eligible judge, and to none only if nobody is
@@ -168,6 +207,14 @@ Proved, of the replays:
 - No related case is counted as evidence, in the log or in a replay. Each count is exactly the
   independent cases of its type that went to its judge, of those that the log gave to someone
   eligible.
+
+Proved, of groups, once it's known which cases have the same values:
+- Such cases form a group just if at least `--min-cases` of them are evidence. It has exactly those,
+  and the judges who are eligible for any of them. No run has more than 10,000 shares of groups.
+- A group's counts are exactly its cases that went to each judge, in the log and in each replay, in
+  all three versions.
+- Forming groups changes no draw, and no count of a type or of the cases that are set aside.
+- Their shares are compared with the others, so what follows about shares holds for them too.
 
 Proved, of the findings:
 - A case is listed as a breach just if the steps above rule it out, by the log's own balances. It's
@@ -198,13 +245,17 @@ Only tested:
   model's, in Python.
 - The dice, which the model shares with the code. They give their reference versions' numbers,
   honest courts are accused no more often than the level says, nor are fair draws among cases that
-  went to a recused judge, and a rigged draw is found.
+  went to a recused judge, and a rigged draw is found. With groups, honest courts are still accused
+  no more often, and steering of one party or in one month is found.
+- Reading the columns for `--by`, and so which cases have the same values. So are the groups' labels
+  and order, and that `--by` leaves the rest of what's read, the breaches and the other shares'
+  *p alone* as they were.
 - How a tie between two scores is broken, and a share's expected count and 95% range. They're
   compared with a plain version's.
 - That the number of replays which the report asks for leaves no share undecided, and that it's the
   default within those limits.
-- Reading the rules, splitting the log into cells, and refusing mistakes in either. The quick log
-  reader is compared with a plain one.
+- Reading the rules, splitting the log into cells, and refusing mistakes in either or in `--by`.
+  The quick log reader is compared with a plain one.
 - Printing the report and the CSV, which sections the report has, its totals and percentages, and
   the exit code.
 - That valid input gets an answer, with no panic, and that the usual courts get the 16-bit lanes.

@@ -28,6 +28,12 @@ mv out report
 expect_exit 1 "$PROGRAM" "$project/example/rules.json" "$project/example/log.csv" --plain
 diff report out
 
+# README.md's example of groups prints what it shows.
+options=$(sed -n 's/^    tmp.lottery example.rules.json example.log.csv --by/--by/p' "$project/README.md")
+expect_exit 1 "$PROGRAM" "$project/example/rules.json" "$project/example/log.csv" $options
+sed -n '/^    Groups of /,/^$/{s/^    //;p;}' "$project/README.md" > expected
+sed -n 6,10p out | diff expected -
+
 # The log may come from a pipe, which has no size.
 cat "$project/example/log.csv" | expect_exit 1 "$PROGRAM" "$project/example/rules.json" /dev/stdin
 diff report out
@@ -42,3 +48,5 @@ expect_text err 'no such file or folder'
 expect_exit 0 "$PROGRAM" --help
 expect_text out usage
 expect_text out 'from 10,000 to 200,000'
+expect_text out '--by NAME'
+expect_text out '--min-cases N'
