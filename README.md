@@ -187,7 +187,8 @@ The proofs cover any rules and cases once they've been read, in any run that fin
 the numbers and lists that are handed to the report or to `--counts`. They hold the code to
 [src/model.stet](src/model.stet) and the ends of [src/docket.stet](src/docket.stet),
 [src/leave.stet](src/leave.stet) and [src/groups.stet](src/groups.stet), which say "How a case is
-assigned" and what a group is again, so read those to judge them. The longer proofs are in src/proofs/.
+assigned" and what a group is again, so read those to judge them. The longer proofs are in
+src/proofs/.
 
 Proved, of the replays:
 - In the model, every case goes to exactly one eligible judge, and to none only if nobody is
@@ -238,7 +239,7 @@ case that it follows, and keeping its number for the report, are only tested.
 Checked on every run:
 - What the readers made is well formed: its positions are in range, its dates are in order, and a
   case only follows an earlier one. The proofs rely on that.
-- Each vector replay hands out the right number of cases of each type.
+- Each vector replay hands out the right number of cases of each type and each group.
 
 Only tested:
 - That the model is the lottery that this page describes. The counts are compared with a separate
