@@ -1,13 +1,15 @@
 # Notes
 
 ## Open questions
-- Is `--by type+month` "the same `--by`" as `--by month+type`? For now only the same text is refused.
-  Both are compared, under their own labels. For the same replays that changes no p-value, but their
-  shares count twice toward the limit and the default replays.
+- With `--redrawn`, who is "its earlier case's judge" in a replay? For now it's whoever got that case
+  in that replay, so each run counts the cases that it redrew itself, and the totals can differ.
+  Counting the log's redrawn cases in every replay would count some that had to follow there, which
+  breaks rules 2 and 4.
 
 ## Rules that must always hold
 1. In each replay, every case goes to exactly one eligible judge, or is reported as having none.
-2. A case that must follow an earlier one is never treated as random evidence.
+2. A case that must follow an earlier one is never treated as random evidence, in the log or in any
+   replay.
 3. The counts match the plain version's exactly for the same seed.
 4. An honest court is rarely accused: however many shares and groups are compared, the chance that
    any of them is called unusual is no more than the stated level.
@@ -19,12 +21,19 @@
 9. Grouping only counts, and never changes a draw. For the same seed and replays, the counts by type,
    their *p alone* values and the breaches are the same with any `--by` as without.
 10. A group's counts are exactly those of its cases that are evidence.
+11. `--redrawn` only counts. It changes no draw and no breach.
 
 ## Other rules
 - A judge's chance is their share, and it falls to nothing as their workload pulls ahead of the least
   loaded eligible judge's, by the formula for tickets in README.md. The rules file can't change that.
-- A related case doesn't follow a judge who is on leave. It's drawn among the others, and isn't
-  evidence. A log in which it followed has a breach.
+- A related case doesn't follow a judge who is on leave. It's drawn among the others, and is evidence
+  only with `--redrawn`. A log in which it followed has a breach.
+- With `--redrawn`, a related case is evidence in each run in which its earlier case's judge isn't
+  eligible for it. It's set aside in every run if the log gave it to nobody, to an ineligible judge or
+  away from the judge that it had to follow, or if nobody is eligible for its earlier case.
+- A *candidate* is a case that could be evidence. With `--redrawn`, a related case is one unless it's
+  set aside as above, or its earlier case's judge is sure to be eligible for it. For an earlier case in
+  the log, that means the log's judge and everyone who's eligible for that case.
 - A case that went to an eligible judge who was too far ahead counts in their share, since leaving it
   out would hide the very excess that's being looked for. No other breach counts in a share.
 - A related case that adds workload earns credit for a judge on leave, even if it had to follow
@@ -38,22 +47,27 @@
 - The log's dates can't go backward, it needs at least one case, and a judge or a type that isn't in
   the rules is an error and not a breach. So is an unknown field in the rules.
 - A related case follows the case that it names, and not the first of their family. If that case had
-  no judge, it's drawn, and still isn't evidence.
+  no judge, it's drawn, and isn't evidence even with `--redrawn`.
 - A case is listed as one breach at most. Recusal comes first, then leave, then type, then not
   following, and then too large a lead.
 - A breach is judged by the log's own balances, which include the earlier breaches. A case that's set
   aside is still assigned in each replay, and adds workload there, subject to rule 8.
 - Only a breach's own workload follows the log. Its related cases follow the replay's judge, and add
-  their workload there, so many of them can still make fair shares unusual.
+  their workload there, so many of them can still make fair shares unusual. They're redrawn or not
+  by the replay's judge too.
 - A case with no eligible judge is listed, but is a breach only if the log gave it to someone.
 - Each case's part of a credit for leave is rounded down to a millionth of a point before they're
   added up. A case that adds no workload, or has no eligible judge, earns no credit.
 - Where leaves overlap, a day is credited if any of them needn't be made up.
-- A share of a type is compared only if the judge hears that type and some case of it is evidence.
+- A share of a type is compared only if the judge hears that type and some case of it is a candidate.
   The shares of all types together are compared too, unless there's only one type.
-- A group is compared if it has `--min-cases` cases of evidence, and has a share for each judge who's
+- A group is compared if it has `--min-cases` candidates, and has a share for each judge who's
   eligible for any of them. Those shares count like any other, in the adjustment, the exit code and
   the number of replays. More than 10,000 of them are refused, even with `--counts`.
+- A compared share is shown, and gets a verdict, only if the log has evidence for it: `--min-cases`
+  cases for a group, and one otherwise. The rest, which only `--redrawn` can bring, still count in the
+  adjustment, the number of replays and the limit, or the log's luck would choose what's compared.
+- Only the same text is the same `--by`, so `type+month` and `month+type` are both compared.
 - A name in `--by` is matched exactly, with the header's names less the spaces and tabs around them.
   An empty name is refused, and so is one that two columns have. A `+` always joins two names.
 - Groups go by their values, so two whose labels happen to read the same are still compared apart.
