@@ -1,5 +1,5 @@
-// The year's cases, with all that's the same in every replay: who may take each case, whether it's
-// evidence, whether its workload goes where it went in the log, and which groups it's in.
+// The year's cases, with all that's the same in every replay: who may take each case, whether it
+// could be evidence, whether its workload goes where it went in the log, and which groups it's in.
 import ./case_log { Case, CaseId, CaseLog, Filing, Position }
 import ./groups { Groups, MinCases }
 import ./keys { Keys }
@@ -8,7 +8,8 @@ import ./rules { JudgeId, Rules }
 
 // A *panel* is the judges who are eligible for a case, in the order of the rules. There are few
 // different ones, and `panel_ids` has each filing's. The credits are in the order that they're
-// paid. A case is *misassigned* if it's a breach other than too large a lead.
+// paid. A case is *misassigned* if it's a breach other than too large a lead, and a *candidate* if
+// it could count toward the shares that are tested.
 pub type Docket {
   pub readonly rules: Rules,
   pub readonly log: CaseLog,
@@ -16,6 +17,7 @@ pub type Docket {
   pub readonly panel_ids: List<Size>,
   pub readonly credits: List<Credit>,
   pub readonly misassigned: List<Bool>,  // by case
+  pub readonly candidates: List<Bool>,   // by case
   pub readonly groups: Groups = Groups {},
 }
   claim is_well_formed(@rules, @log)
@@ -23,7 +25,9 @@ pub type Docket {
   claim leave.are_what_is_earned(@rules, @log, @credits, @log.filings.size)
   claim @misassigned.size == @log.cases.size
   claim every id, flag in @misassigned { flag == is_misassigned(@rules, @log, id) }
-  claim @groups.suit(@rules, @log)
+  claim @candidates.size == @log.cases.size
+  claim every id, flag in @candidates { flag == is_candidate(@rules, @log, id) }
+  claim @groups.suit(@rules, @log, @candidates)
   claim @panel_ids.size == @log.filings.size
   claim every id, panel in @panel_ids {
     panel < @panels.size and lists_the_eligible(@rules, @log.filings[id], @panels[panel])
@@ -48,11 +52,16 @@ pub fn Docket.new(take rules: Rules, take log: CaseLog) -> Docket {
     entry.is_misassigned(log)
   })
 
-  Docket { rules, log, panels, panel_ids, credits, misassigned }
+  // No draw gave a case to nobody, or to an ineligible judge.
+  candidates = log.cases.map(case => {
+    case.follows is none and case.judge is some(judge) and panels[panel_ids[case.filing]].has(judge)
+  })
+
+  Docket { rules, log, panels, panel_ids, credits, misassigned, candidates }
 }
 
 pub fn Docket.form_groups(edit self, all_keys: [Keys], min_cases: MinCases) {
-  claim @groups.are_formed(@rules, @log, all_keys, min_cases)
+  claim @groups.are_formed(@rules, @log, @candidates, all_keys, min_cases)
   claim @has_same_court(old self)
 
   @groups = Groups.of(self, all_keys, min_cases)
@@ -148,14 +157,6 @@ pub fn Entry.weight(self, rules: Rules) -> Int {
   if @case.adds_workload(rules) { rules.case_types[@filing.case_type].weight.units } else { 0 }
 }
 
-// Whether the case counts toward the shares that are tested. A related case never does, even if it
-// had to be drawn. Nor does one that the log gives to no eligible judge, since no draw did that.
-pub fn Entry.is_evidence(self) -> Bool {
-  claim if @case.follows is not none { not result }
-
-  @case.follows is none and @case.judge is some(judge) and @eligible.has(judge)
-}
-
 // Returns the judge that the case has to go to, if it follows one whose judge is eligible.
 // `judge_of` says who got an earlier case.
 pub inline fn Entry.bound_judge(self, judge_of: fn(CaseId) -> JudgeId?) -> JudgeId? {
@@ -198,7 +199,7 @@ pub spec fn may_take(docket: Docket, case: Case, id: Int) -> Bool {
 }
 
 // The case is independent, and the log gives it to an eligible judge.
-pub spec fn is_evidence(rules: Rules, log: CaseLog, id: Int) -> Bool {
+pub spec fn is_candidate(rules: Rules, log: CaseLog, id: Int) -> Bool {
   case = log.cases.get(id) else return false
   case.follows is none and case.judge is some(judge) and could_take(rules, log, id, judge)
 }

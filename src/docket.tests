@@ -26,7 +26,7 @@ test "only an independent case that went to an eligible judge is evidence" {
     ],
   )
 
-  for id in 0..docket.size() { expect docket.entry(id).is_evidence() == (id == 0) }
+  for id in 0..docket.size() { expect docket.candidates[id] == (id == 0) }
 }
 
 test "the misassigned cases are the breaches, apart from those for a lead" (seed: u64) {

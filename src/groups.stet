@@ -1,9 +1,9 @@
-// The groups of cases that `--by` asks for. A *group* is the evidence that has one key, and only
-// those that are large enough to compare are kept.
+// The groups of cases that `--by` asks for. A *group* is the candidates that have one key, and
+// only those that are large enough to compare are kept.
 part proofs/groups
 
 import ./case_log { CaseId, CaseLog, Position }
-import ./docket { Docket, could_take, is_evidence }
+import ./docket { Docket, could_take }
 import ./keys { Keys }
 import ./rules { JudgeId, Rules }
 
@@ -21,8 +21,8 @@ pub data Groups { list: List<Group> = [], ids: List<List<Position?>> = [] }
 pub type MinCases = Int where it >= 1
 
 pub fn Groups.of(docket: Docket, all_keys: [Keys], min_cases: MinCases) -> Groups {
-  claim result.suit(docket.rules, docket.log)
-  claim result.are_formed(docket.rules, docket.log, all_keys, min_cases)
+  claim result.suit(docket.rules, docket.log, docket.candidates)
+  claim result.are_formed(docket.rules, docket.log, docket.candidates, all_keys, min_cases)
 
   var groups = Groups {}
   for keys in all_keys { groups.add(docket, keys, min_cases) }
@@ -34,14 +34,14 @@ pub fn Groups.share_count(self) -> Int { @list.sum(group => group.judges.size) }
 fn Groups.add(edit self, docket: Docket, keys: Keys, min_cases: MinCases) {
   spec rules = docket.rules
   spec log = docket.log
-  proved require @suit(rules, log)
-  claim @suit(rules, log)
+  proved require @suit(rules, log, docket.candidates)
+  claim @suit(rules, log, docket.candidates)
   claim @ids.size == old @ids.size + 1 and (old @ids).is_prefix_of(@ids)
   claim (old @list).is_prefix_of(@list)
   claim every id in old @list.size..@list.size { @list[id].by == old @ids.size }
-  claim @are_formed_for(rules, log, old @ids.size, keys, min_cases)
+  claim @are_formed_for(rules, log, docket.candidates, old @ids.size, keys, min_cases)
 
-  members = evidence_by_key(docket, keys)
+  members = candidates_by_key(docket, keys)
   compared = compared_keys(keys, members, min_cases)
   (by, first) = (@ids.size, @list.size)
   @ids.push(number_cases(docket, keys, members, compared, first))
@@ -92,7 +92,7 @@ fn number_cases(
   ids
 }
 
-fn evidence_by_key(docket: Docket, keys: Keys) -> List<List<CaseId>> {
+fn candidates_by_key(docket: Docket, keys: Keys) -> List<List<CaseId>> {
   require keys.ids.size == docket.size()
   claim are_members(docket, keys, result, docket.log.cases.size)
 
@@ -100,7 +100,7 @@ fn evidence_by_key(docket: Docket, keys: Keys) -> List<List<CaseId>> {
   for id, key in keys.ids {
     invariant are_members(docket, keys, members, id)
 
-    if key is some(known) and docket.entry(id).is_evidence() { members[known].push(id) }
+    if key is some(known) and docket.candidates[id] { members[known].push(id) }
   }
 
   members
@@ -144,54 +144,66 @@ pub spec fn Groups.are_formed(
   self,
   rules: Rules,
   log: CaseLog,
+  candidates: [Bool],
   all_keys: [Keys],
   min_cases: Int,
 ) -> Bool {
   @ids.size == all_keys.size
     and (every group in @list { group.by < all_keys.size })
-    and every by, keys in all_keys { @are_formed_for(rules, log, by, keys, min_cases) }
+    and every by, keys in all_keys { @are_formed_for(rules, log, candidates, by, keys, min_cases) }
 }
 
-// A key has a group just if it has enough evidence. The group has exactly those cases, and the
+// A key has a group just if it has enough candidates. The group has exactly those cases, and the
 // judges who are eligible for any of them.
 spec fn Groups.are_formed_for(
   self,
   rules: Rules,
   log: CaseLog,
+  candidates: [Bool],
   by: Int,
   keys: Keys,
   min_cases: Int,
 ) -> Bool {
   (every key in 0..keys.distinct.size {
-    is_enough = evidence_with(rules, log, keys, key, log.cases.size) >= min_cases
+    is_enough = candidates_with(candidates, keys, key, log.cases.size) >= min_cases
     is_enough == any group in @list { group.by == by and group.key == key }
   })
     and every at, group in @list {
       if group.by == by {
         group.key < keys.distinct.size
           and (every id in 0..log.cases.size {
-            @has(at, id) == is_evidence_with(rules, log, keys, group.key, id)
+            @has(at, id) == is_candidate_with(candidates, keys, group.key, id)
           })
-          and has_its_judges(rules, log, keys, group)
+          and has_its_judges(rules, log, candidates, keys, group)
       }
     }
 }
 
-spec fn has_its_judges(rules: Rules, log: CaseLog, keys: Keys, group: Group) -> Bool {
+spec fn has_its_judges(
+  rules: Rules,
+  log: CaseLog,
+  candidates: [Bool],
+  keys: Keys,
+  group: Group,
+) -> Bool {
   every judge in 0..rules.judges.size {
     group.judges.has(judge) == any id in 0..log.cases.size {
-      is_evidence_with(rules, log, keys, group.key, id) and could_take(rules, log, id, judge)
+      is_candidate_with(candidates, keys, group.key, id) and could_take(rules, log, id, judge)
     }
   }
 }
 
-spec fn is_evidence_with(rules: Rules, log: CaseLog, keys: Keys, key: Int, id: Int) -> Bool {
-  is_evidence(rules, log, id) and id < keys.ids.size and keys.ids[id] is some(own) and own == key
+spec fn is_candidate_with(candidates: [Bool], keys: Keys, key: Int, id: Int) -> Bool {
+  0 <= id < candidates.size
+    and candidates[id]
+    and id < keys.ids.size
+    and keys.ids[id] is some(own)
+    and own == key
 }
 
-// How many of the first `end` cases are evidence, and have this key.
-spec fn evidence_with(rules: Rules, log: CaseLog, keys: Keys, key: Int, end: Int) -> Int {
+// How many of the first `end` cases are candidates, and have this key.
+spec fn candidates_with(candidates: [Bool], keys: Keys, key: Int, end: Int) -> Int {
   if end <= 0 { return 0 }
-  evidence_with(rules, log, keys, key, end - 1)
-    + Int(is_evidence_with(rules, log, keys, key, end - 1))
+  candidates_with(candidates, keys, key, end - 1)
+    + Int(is_candidate_with(candidates, keys, key, end - 1))
 }

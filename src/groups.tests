@@ -41,8 +41,7 @@ test "a case is in its key's group just if it and enough others are evidence" (s
   (docket, min_cases) = (any_court(seed), each(1, 3))
   all_keys = any_keys(docket, seed)
   groups = Groups.of(docket, all_keys, min_cases)
-  evidence =
-    List<CaseId>.filled_by(docket.size(), id => id).filter(id => docket.entry(id).is_evidence())
+  evidence = List<CaseId>.filled_by(docket.size(), id => id).filter(id => docket.candidates[id])
   for by, keys in all_keys {
     for id, key in keys.ids {
       is_enough = evidence.count(other => keys.ids[other] == key) >= min_cases

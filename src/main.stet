@@ -113,7 +113,9 @@ fn read_docket(options: Options) -> Docket {
   claim if succeeds {
     any read_log(_, _, by) returned (_, found) {
       by == options.by
-        and result.groups.are_formed(result.rules, result.log, found, options.min_cases)
+        and result.groups.are_formed(
+          result.rules, result.log, result.candidates, found, options.min_cases,
+        )
     }
   }
 

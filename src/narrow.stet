@@ -259,7 +259,7 @@ simd fn Lanes.replay_steps(
     spec before = self
 
     var bound = [nobody; width], needs_draw = true
-    if step.role.origin is :related {
+    if step.role.is_related {
       slot = @next_slot(script)
       needs_draw = keep_eligible(@slots[slot], step.eligible, edit bound)
       proof slot_is_read(before.slots, slot, bound, step.eligible, script, years, number)
@@ -289,7 +289,7 @@ simd fn Lanes.replay_steps(
       }
 
       // A bound judge gets the case however far ahead they are.
-      if step.role.origin is :related {
+      if step.role.is_related {
         candidates = step.eligible
         for k in 0..width {
           winners[k] = if u16(bound[k]) == u16(nobody) { winners[k] } else { u16(bound[k]) }

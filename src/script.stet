@@ -8,7 +8,7 @@ import ./docket { Docket, day_in, is_eligible }
 import ./lottery { Curve, charge }
 import ./model { is_open_to, paid_by, pool_of }
 import ./rules { JudgeId, PoolId, Rules }
-import ./tally { evidence_has_its_type, group_bucket }
+import ./tally { group_bucket }
 
 // A *step* is one case, and has an item in `filing_ids` and in `roles`.
 //
@@ -47,10 +47,7 @@ pub data StepSlots { first_use: Int, read: Int, written: Int }
 pub data Day { first_step: Size, end_step: Size, credits: List<Credit>, present: List<JudgeId> }
 pub data Credit { pool: PoolId, judge: JudgeId, amount: u32 }
 
-pub data Role { origin: Origin, is_followed: Bool, is_misassigned: Bool }
-
-// A stray case is an independent one that the log gives to no eligible judge.
-pub type Origin = evidence | stray | related
+pub data Role { is_related: Bool, is_candidate: Bool, is_followed: Bool, is_misassigned: Bool }
 
 // `kind` and `related_kind` are the kinds of its independent and its related cases.
 pub data Filing { panel: u32, kind: u32, related_kind: u32 }
@@ -96,12 +93,12 @@ pub fn Script.of(docket: Docket) -> Script? {
 }
 
 pub inline fn Filing.kind_for(self, role: Role) -> Size {
-  if role.origin is :related { @related_kind } else { @kind }
+  if role.is_related { @related_kind } else { @kind }
 }
 
 // Returns which of the layout's buckets a step is counted in, apart from its groups'.
 pub inline fn Script.bucket_of(self, filing: Filing, role: Role) -> Size {
-  if role.origin is :evidence { filing.kind } else { @layout.type_count }
+  if role.is_candidate { filing.kind } else { @layout.type_count }
 }
 
 fn Script.add_roles(edit self, docket: Docket) {
@@ -116,17 +113,14 @@ fn Script.add_roles(edit self, docket: Docket) {
   for id in 0..docket.size() {
     invariant @roles.size == id and every i in 0..id { is_role_of(docket, i, @roles[i]) }
 
-    proof evidence_has_its_type(docket, id)
     entry = docket.entry(id)
-    origin: Origin = if entry.is_evidence() {
-      :evidence
-    } else if entry.case.follows is none {
-      :stray
-    } else {
-      :related
+    role = Role {
+      is_related: entry.case.follows is not none,
+      is_candidate: docket.candidates[id],
+      is_followed: false,
+      is_misassigned: docket.misassigned[id],
     }
 
-    role = Role { origin, is_followed: false, is_misassigned: docket.misassigned[id] }
     @roles.push(role)
     if role.is_misassigned and entry.case.judge is some(judge) { @bearers[id] = judge }
     bucket = @bucket_of(@filings[entry.case.filing], role)

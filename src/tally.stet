@@ -1,6 +1,6 @@
 // How many cases each judge got, in the log or in one replay.
 import ./case_log { CaseId, Position }
-import ./docket { Docket, may_take }
+import ./docket { Docket }
 import ./model { has_case, judge_of, type_of }
 
 // `evidence` is by type of case and then by judge. `set_aside` has each judge's other cases.
@@ -31,10 +31,8 @@ pub fn Tally.of(
     }
 
     judge = judge_in(id) else continue
-    entry = docket.entry(id)
-    proof evidence_has_its_type(docket, id)
-    if entry.is_evidence() {
-      evidence[entry.filing.case_type][judge] += 1
+    if docket.candidates[id] {
+      evidence[docket.entry(id).filing.case_type][judge] += 1
     } else {
       set_aside[judge] += 1
     }
@@ -100,11 +98,8 @@ pub spec fn bucket_of(docket: Docket, id: Int) -> Int {
 
   claim 0 <= result <= docket.rules.case_types.size
 
-  set_aside = docket.rules.case_types.size
-  case = docket.log.cases.get(id) else return set_aside
-  is_evidence =
-    case.follows is none and case.judge is some(actual) and may_take(docket, case, actual)
-  if is_evidence { type_of(docket, id) } else { set_aside }
+  is_candidate = has_case(docket, id) and docket.candidates[id]
+  if is_candidate { type_of(docket, id) } else { docket.rules.case_types.size }
 }
 
 // How many of the first `end` cases are in this bucket, and went to this judge.
@@ -236,16 +231,6 @@ proof fn same_count(a: Docket, b: Docket, year: [Position?], end: Int, bucket: I
   claim count_of(a, year, end, bucket, judge) == count_of(b, year, end, bucket, judge)
 
   if end > 0 { same_count(a, b, year, end - 1, bucket, judge) }
-}
-
-pub proof fn evidence_has_its_type(docket: Docket, id: Int) {
-  require has_case(docket, id)
-  claim bucket_of(docket, id)
-    == if docket.entry(id).is_evidence() {
-      type_of(docket, id)
-    } else {
-      docket.rules.case_types.size
-    }
 }
 
 pub proof fn same_counts(a: Tally, b: Tally, types: Int, groups: Int, judges: Int) {

@@ -106,7 +106,7 @@ simd fn replay_year(
       proof years.outcome(step)
       proof model.panel_is_open(years.docket, step)
       var chosen = [nobody; width]
-      if role.origin is :related {
+      if role.is_related {
         proof years.read_slot(script, step)
         follow(
           seats,
@@ -121,7 +121,7 @@ simd fn replay_year(
       // The lanes that have to follow are done, and the draw sees to the rest.
       prove are_bound(chosen, years, step)
       prove are_charged(old_balances, balances, seats.charges, chosen)
-      if role.origin is not :related or has_nobody(chosen) {
+      if not role.is_related or has_nobody(chosen) {
         totals = deal_tickets(
           script,
           seats.judges,

@@ -1,20 +1,22 @@
 part of groups
 
-// What counting relies on. A group's cases are evidence, and it has all their eligible judges.
-pub spec fn Groups.suit(self, rules: Rules, log: CaseLog) -> Bool {
+// What counting relies on. A group's cases are candidates, and it has all their eligible judges.
+pub spec fn Groups.suit(self, rules: Rules, log: CaseLog, candidates: [Bool]) -> Bool {
   opaque
   (every group in @list { group.by < @ids.size and are_in_order(rules, group.judges) })
     and every by, ids in @ids {
       ids.size == log.cases.size and every id, group in ids {
         if group is some(own) {
-          own < @list.size and @list[own].by == by and can_hold(rules, log, @list[own], id)
+          own < @list.size
+            and @list[own].by == by
+            and can_hold(rules, log, candidates, @list[own], id)
         }
       }
     }
 }
 
-spec fn can_hold(rules: Rules, log: CaseLog, group: Group, id: Int) -> Bool {
-  is_evidence(rules, log, id) and every judge in 0..rules.judges.size {
+spec fn can_hold(rules: Rules, log: CaseLog, candidates: [Bool], group: Group, id: Int) -> Bool {
+  0 <= id < candidates.size and candidates[id] and every judge in 0..rules.judges.size {
     if could_take(rules, log, id, judge) { group.judges.has(judge) }
   }
 }
@@ -31,13 +33,13 @@ spec fn are_different(keys: [Size]) -> Bool {
   }
 }
 
-// Each key's members are its evidence among the first `end` cases.
+// Each key's members are its candidates among the first `end` cases.
 spec fn are_members(docket: Docket, keys: Keys, members: [[CaseId]], end: Int) -> Bool {
   members.size == keys.distinct.size and every key, cases in members {
-    cases.size == evidence_with(docket.rules, docket.log, keys, key, end)
-      and (every id in cases { is_evidence_with(docket.rules, docket.log, keys, key, id) })
+    cases.size == candidates_with(docket.candidates, keys, key, end)
+      and (every id in cases { is_candidate_with(docket.candidates, keys, key, id) })
       and every id in 0..min(end, docket.log.cases.size) {
-        if is_evidence_with(docket.rules, docket.log, keys, key, id) { cases.has(id) }
+        if is_candidate_with(docket.candidates, keys, key, id) { cases.has(id) }
       }
   }
 }
@@ -52,7 +54,7 @@ spec fn are_numbered(
   ids.size == docket.log.cases.size and every id, group in ids {
     (if group is some(own) { first <= own < first + compared.size }) and every i, key in compared {
       (group is some(own) and own == first + i)
-        == is_evidence_with(docket.rules, docket.log, keys, key, id)
+        == is_candidate_with(docket.candidates, keys, key, id)
     }
   }
 }

@@ -193,8 +193,7 @@ spec fn Step.is_at(self, script: Script, plan: Plan, number: Int) -> Bool {
     and plan.panels.get(filing.panel) == @eligible
     and @kind == kind_at(script, number) < plan.kinds.size
     and @pool == plan.kinds[@kind].pool
-    and @bucket
-      == if @role.origin is :evidence { Int(filing.kind) } else { script.layout.type_count }
+    and @bucket == if @role.is_candidate { Int(filing.kind) } else { script.layout.type_count }
 }
 
 spec fn is_panel(eligible: JudgeSet, years: Years, step: Int) -> Bool {
@@ -210,7 +209,7 @@ proof fn step_is_right(script: Script, plan: Plan, years: Years, step: Step, num
   spec (docket, slots) = (years.docket, script.slots_by_step)
   claim docket.rules.judges.size <= nobody and is_panel(step.eligible, years, number)
   claim step.pool == pool_of(docket, number) and step.bucket == tally.bucket_of(docket, number)
-  claim (step.role.origin is :related) == (docket.log.cases[number].follows is not none)
+  claim step.role.is_related == (docket.log.cases[number].follows is not none)
   claim number + 1 < slots.size
     and is_listed(docket, step.role, script.slot_uses, slots[number], slots[number + 1])
   claim plan.kinds[step.kind].max_charge <= plan.max_charge
@@ -223,7 +222,7 @@ proof fn step_is_right(script: Script, plan: Plan, years: Years, step: Step, num
     earlier = years.earlier(k, number)
     years.judge(k, number)
         == (if is_open_to(docket, number, earlier) { earlier } else { years.drawn(k, number) })
-      and (step.role.origin is :related or earlier == -1)
+      and (step.role.is_related or earlier == -1)
       and if step.eligible == 0 {
         years.drawn(k, number) == -1
       } else {

@@ -117,14 +117,9 @@ spec fn are_roles_of(docket: Docket, roles: [Role]) -> Bool {
 
 spec fn is_role_of(docket: Docket, id: Int, role: Role) -> Bool {
   case = docket.log.cases.get(id) else return false
-  (role.origin is :related) == (case.follows is not none)
+  role.is_related == (case.follows is not none)
+    and role.is_candidate == docket.candidates[id]
     and role.is_misassigned == docket.misassigned[id]
-    and tally.bucket_of(docket, id)
-      == if role.origin is :evidence {
-        model.type_of(docket, id)
-      } else {
-        docket.rules.case_types.size
-      }
 }
 
 // These are the log's judges of the misassigned cases among the first `end`.
@@ -173,11 +168,10 @@ pub spec fn is_listed(
   own: StepSlots,
   next: StepSlots,
 ) -> Bool {
-  is_related = role.origin is :related
   0 <= own.first_use
-    and next.first_use == own.first_use + Int(is_related) + Int(role.is_followed)
+    and next.first_use == own.first_use + Int(role.is_related) + Int(role.is_followed)
     and next.first_use <= uses.size
-    and (if is_related { own.read == uses[own.first_use] })
+    and (if role.is_related { own.read == uses[own.first_use] })
     and if role.is_followed {
       own.written == uses[next.first_use - 1] and own.written >= docket.rules.judges.size
     } else {
@@ -192,11 +186,10 @@ spec fn is_listed_backward(
   own: StepSlots,
   next: StepSlots,
 ) -> Bool {
-  is_related = role.origin is :related
   0 <= next.first_use
-    and own.first_use == next.first_use + Int(is_related) + Int(role.is_followed)
+    and own.first_use == next.first_use + Int(role.is_related) + Int(role.is_followed)
     and own.first_use <= uses.size
-    and (if is_related { own.read == uses[own.first_use - 1] })
+    and (if role.is_related { own.read == uses[own.first_use - 1] })
     and if role.is_followed {
       own.written == uses[next.first_use] and own.written >= docket.rules.judges.size
     } else {

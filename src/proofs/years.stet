@@ -102,7 +102,7 @@ pub proof fn Years.look_up(self, script: Script, step: Int) {
   claim script.kinds[kind].charges.size == @docket.rules.judges.size
   claim script.bucket_sizes.size > 0
   claim script.bucket_of(filing, script.roles[step]) == tally.bucket_of(@docket, step)
-  claim (script.roles[step].origin is :related) == (@docket.log.cases[step].follows is not none)
+  claim script.roles[step].is_related == (@docket.log.cases[step].follows is not none)
   claim is_listed(
     @docket,
     script.roles[step],
