@@ -16,6 +16,7 @@ pub fn court(
   more: Str = "",
   by: [Text] = [],
   min_cases: MinCases = 1,
+  redrawn: Bool = false,
 ) -> Docket {
   types = `[{"name": "writ"}, {"name": "appeal", "weight": 3}]`
   written = judges.map(judge => `{"code": ` + judge + "}").join(", ")
@@ -31,6 +32,7 @@ pub fn court(
 
   (cases, all_keys) = case_log.parse_with_keys(log, parsed, by)
   var docket = Docket.new(parsed, cases)
+  if redrawn { docket.count_redrawn() }
   docket.form_groups(all_keys, min_cases)
   docket
 }
@@ -77,6 +79,13 @@ pub fn usual_court(seed: u64, judge_count: Size) -> Docket {
   }
 
   with_groups(Docket.new(usual, docket.log), seed)
+}
+
+// The same court, with its redrawn cases counted.
+pub fn with_redrawn(docket: Docket, seed: u64) -> Docket {
+  var counting = Docket.new(docket.rules, docket.log)
+  counting.count_redrawn()
+  with_groups(counting, seed)
 }
 
 fn with_groups(take docket: Docket, seed: u64) -> Docket {

@@ -18,6 +18,7 @@ pub type Docket {
   pub readonly credits: List<Credit>,
   pub readonly misassigned: List<Bool>,  // by case
   pub readonly candidates: List<Bool>,   // by case
+  pub readonly counts_redrawn: Bool = false,
   pub readonly groups: Groups = Groups {},
 }
   claim is_well_formed(@rules, @log)
@@ -26,7 +27,7 @@ pub type Docket {
   claim @misassigned.size == @log.cases.size
   claim every id, flag in @misassigned { flag == is_misassigned(@rules, @log, id) }
   claim @candidates.size == @log.cases.size
-  claim every id, flag in @candidates { flag == is_candidate(@rules, @log, id) }
+  claim every id, flag in @candidates { flag == is_candidate(@rules, @log, @counts_redrawn, id) }
   claim @groups.suit(@rules, @log, @candidates)
   claim @panel_ids.size == @log.filings.size
   claim every id, panel in @panel_ids {
@@ -39,6 +40,7 @@ pub fn Docket.new(take rules: Rules, take log: CaseLog) -> Docket {
   // No case is dropped, changed or moved.
   claim result.log == old log
   claim result.rules == old rules
+  claim not result.counts_redrawn
 
   (panels, panel_ids) = find_panels(rules, log.filings)
   credits = leave.credits_of(rules, log, panels, panel_ids)
@@ -60,9 +62,38 @@ pub fn Docket.new(take rules: Rules, take log: CaseLog) -> Docket {
   Docket { rules, log, panels, panel_ids, credits, misassigned, candidates }
 }
 
+// Lets a related case be evidence in the runs that redraw it. A breach is still set aside.
+pub fn Docket.count_redrawn(edit self) {
+  require @groups.ids.is_empty()
+  claim @counts_redrawn and @has_same_court(old self)
+
+  @candidates = List.filled_by(@size(), id => {
+    is_assigned = @log.cases[id].judge is not none and not @misassigned[id]
+    @candidates[id] or (is_assigned and @could_redraw(id))
+  })
+
+  @counts_redrawn = true
+}
+
+fn Docket.could_redraw(self, id: CaseId) -> Bool {
+  claim result == could_be_redrawn(@rules, @log, id)
+
+  entry = @entry(id)
+  match entry.case.follows {
+    none => false
+    some(:before_log(judge)) => not entry.eligible.has(judge)
+    some(:in_log(followed)) => {
+      earlier = @entry(followed)
+      if earlier.eligible.is_empty() { return false }
+      earlier.eligible.any(judge => not entry.eligible.has(judge))
+        or (earlier.case.judge is some(actual) and not entry.eligible.has(actual))
+    }
+  }
+}
+
 pub fn Docket.form_groups(edit self, all_keys: [Keys], min_cases: MinCases) {
   claim @groups.are_formed(@rules, @log, @candidates, all_keys, min_cases)
-  claim @has_same_court(old self)
+  claim @has_same_court(old self) and @counts_redrawn == old @counts_redrawn
 
   @groups = Groups.of(self, all_keys, min_cases)
 }
@@ -157,14 +188,17 @@ pub fn Entry.weight(self, rules: Rules) -> Int {
   if @case.adds_workload(rules) { rules.case_types[@filing.case_type].weight.units } else { 0 }
 }
 
-// Returns the judge that the case has to go to, if it follows one whose judge is eligible.
-// `judge_of` says who got an earlier case.
-pub inline fn Entry.bound_judge(self, judge_of: fn(CaseId) -> JudgeId?) -> JudgeId? {
-  earlier: JudgeId = match try @case.follows {
-    :in_log(id) => try judge_of(id)
+// Returns the judge of the case that this one follows. `judge_of` says who got an earlier case.
+pub inline fn Entry.earlier_judge(self, judge_of: fn(CaseId) -> JudgeId?) -> JudgeId? {
+  match try @case.follows {
+    :in_log(id) => judge_of(id)
     :before_log(judge) => judge
   }
+}
 
+// Returns the judge that the case has to go to, if it follows one whose judge is eligible.
+pub inline fn Entry.bound_judge(self, judge_of: fn(CaseId) -> JudgeId?) -> JudgeId? {
+  earlier = try @earlier_judge(judge_of)
   if @eligible.has(earlier) { earlier } else { none }
 }
 
@@ -198,10 +232,34 @@ pub spec fn may_take(docket: Docket, case: Case, id: Int) -> Bool {
     and is_eligible(docket.rules, docket.log.filings[case.filing], id)
 }
 
-// The case is independent, and the log gives it to an eligible judge.
-pub spec fn is_candidate(rules: Rules, log: CaseLog, id: Int) -> Bool {
+// The log gives the case to an eligible judge. It's independent, or else it's no breach, could be
+// redrawn, and such cases count.
+pub spec fn is_candidate(rules: Rules, log: CaseLog, counts_redrawn: Bool, id: Int) -> Bool {
   case = log.cases.get(id) else return false
-  case.follows is none and case.judge is some(judge) and could_take(rules, log, id, judge)
+  case.judge is some(judge)
+    and could_take(rules, log, id, judge)
+    and (case.follows is none
+      or (counts_redrawn
+        and not is_misassigned(rules, log, id)
+        and could_be_redrawn(rules, log, id)))
+}
+
+// Its earlier case could have a judge who isn't eligible for it, in the log or in a replay. A case
+// that nobody is eligible for has no judge.
+pub spec fn could_be_redrawn(rules: Rules, log: CaseLog, id: Int) -> Bool {
+  opaque
+  case = log.cases.get(id) else return false
+  match case.follows {
+    none => false
+    some(:before_log(judge)) => not could_take(rules, log, id, judge)
+    some(:in_log(earlier)) => (any judge in 0..rules.judges.size {
+      could_take(rules, log, earlier, judge)
+    })
+      and any judge in 0..rules.judges.size {
+        (could_take(rules, log, earlier, judge) or log.cases.get(earlier)?.judge == judge)
+          and not could_take(rules, log, id, judge)
+      }
+  }
 }
 
 pub spec fn could_take(rules: Rules, log: CaseLog, id: Int, judge: Int) -> Bool {
@@ -209,7 +267,7 @@ pub spec fn could_take(rules: Rules, log: CaseLog, id: Int, judge: Int) -> Bool 
   log.filings.get(case.filing) is some(filing) and is_eligible(rules, filing, judge)
 }
 
-// The dockets differ only in their groups, if at all.
+// The dockets differ only in what they count, if at all.
 pub spec fn Docket.has_same_court(self, other: Docket) -> Bool {
   identical(@rules, other.rules)
     and identical(@log, other.log)

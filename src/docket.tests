@@ -1,5 +1,5 @@
 import ./breaches
-import ./courts { any_court, court, on_leave }
+import ./courts { any_court, court, on_leave, with_redrawn }
 
 test "leave, recusal and the type of case each rule a judge out" {
   docket = court(
@@ -27,6 +27,38 @@ test "only an independent case that went to an eligible judge is evidence" {
   )
 
   for id in 0..docket.size() { expect docket.candidates[id] == (id == 0) }
+}
+
+test "a related case is a candidate if it could be redrawn, and is no breach" {
+  (row, is_candidate) = each(
+    ("writ,B,old,A,A", true),
+    ("writ,A,old,A,B", false),
+    ("writ,B,to A,,A", true),
+    ("writ,A,to A,,B", true),  // A replay could give the earlier case to B.
+    ("writ,A,to A", false),
+    ("writ,A,only A,,B", false),
+    ("writ,A,wrongly to B,,B", true),
+    ("writ,A,closed,,B", false),
+    ("writ,,old,A,A", false),
+    ("writ,A,old,A,A", false),
+    ("writ,C,to A,,B", false),
+  )
+
+  rows: List<Text> = [
+    "to A,1,writ,A",
+    "only A,1,writ,A,,,B C",
+    "wrongly to B,1,writ,B,,,B",
+    "closed,1,writ,B,,,A B C",
+    "related,1,{row}",
+  ]
+
+  expect court([`"A"`, `"B"`, `"C"`], rows, redrawn: true).candidates
+    == [true, true, false, false, is_candidate]
+}
+
+test "counting redrawn cases changes no breach" (seed: u64) {
+  docket = any_court(seed)
+  expect breaches.find(with_redrawn(docket, seed)) == breaches.find(docket)
 }
 
 test "the misassigned cases are the breaches, apart from those for a lead" (seed: u64) {

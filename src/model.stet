@@ -216,6 +216,12 @@ pub spec fn earlier_judge(docket: Docket, year: [Position?], id: Int) -> Int {
   }
 }
 
+// The case follows one whose judge in this year isn't eligible for it.
+pub spec fn is_redrawn(docket: Docket, year: [Position?], id: Int) -> Bool {
+  earlier = earlier_judge(docket, year, id)
+  earlier >= 0 and not is_open_to(docket, id, earlier)
+}
+
 // Who gets a case, given the year so far, or -1 for nobody.
 pub spec fn assigned(docket: Docket, year: [Position?], id: Int, roll: u32) -> Int {
   opaque

@@ -1,4 +1,4 @@
-import ./courts { any_court, court, on_leave }
+import ./courts { any_court, court, on_leave, with_redrawn }
 
 const no_lead = `, "workload": {"slow_after": 0, "stop_after": 0}`
 
@@ -72,4 +72,25 @@ test "a group counts its evidence under this replay's judge, and no related case
 test "groups change no draw" (seed: u64) {
   docket = any_court(seed)
   expect replay(docket, seed, 0) == replay(Docket.new(docket.rules, docket.log), seed, 0)
+}
+
+test "nor does counting redrawn cases" (seed: u64) {
+  docket = any_court(seed)
+  expect replay(with_redrawn(docket, seed), seed, 0) == replay(docket, seed, 0)
+}
+
+test "a related case is evidence in just the runs that redraw it" (seed: u64) {
+  (logged, is_redrawn) = each(("A", true), ("B", false))
+  rows: List<Text> = ["1,1,writ,{logged}", "2,10,appeal,B,1,,,Acme"]
+  docket = court([on_leave("A"), `"B"`], rows, by: ["party"], redrawn: true)
+  redrawn = Tally { evidence: [[1, 0], [0, 1]], set_aside: [0, 0], groups: [[0, 1]] }
+  followed = Tally { evidence: [[0, 1], [0, 0]], set_aside: [0, 1], groups: [[0, 0]] }
+  expect Tally.actual(docket) == if is_redrawn { redrawn } else { followed }
+  expect tallies(docket, seed, 1)[0]
+    == if replay(docket, seed, 0)[0] == 0 { redrawn } else { followed }
+}
+
+test "it's set aside where its earlier case went to nobody" {
+  docket = court([on_leave("A"), `"B"`], ["1,1,writ,", "2,10,appeal,B,1"], redrawn: true)
+  expect Tally.actual(docket) == Tally { evidence: [[0, 0], [0, 0]], set_aside: [0, 1] }
 }

@@ -31,7 +31,7 @@ pub fn Tally.of(
     }
 
     judge = judge_in(id) else continue
-    if docket.candidates[id] {
+    if counts_as_evidence(docket, id, judge_in, year) {
       evidence[docket.entry(id).filing.case_type][judge] += 1
     } else {
       set_aside[judge] += 1
@@ -39,6 +39,25 @@ pub fn Tally.of(
   }
 
   Tally { evidence, set_aside, groups: count_groups(docket, judge_in, year) }
+}
+
+// Whether a related case was redrawn depends on who got its earlier case, so each run decides that
+// for itself. Otherwise a replay would count cases that had to follow there.
+inline fn counts_as_evidence(
+  docket: Docket,
+  id: CaseId,
+  judge_in: pure fn(CaseId) -> Position?,
+  year: ProofOnly<List<Position?>>,
+) -> Bool {
+  proved require year.size == docket.log.cases.size
+  proved require every other in 0..year.size { judge_in(other) == year[other] }
+  claim result == is_evidence(docket, year, id)
+
+  if not docket.candidates[id] { return false }
+  entry = docket.entry(id)
+  entry.case.follows is none
+    or (entry.earlier_judge(earlier => judge_in(earlier)) is some(judge)
+      and not entry.eligible.has(judge))
 }
 
 fn count_groups(
@@ -55,7 +74,9 @@ fn count_groups(
     for id, group in ids {
       invariant are_group_counts(docket, year, groups, id, by)
 
-      if group is some(own) and judge_in(id) is some(judge) { groups[own][judge] += 1 }
+      own = group else continue
+      judge = judge_in(id) else continue
+      if counts_as_evidence(docket, id, judge_in, year) { groups[own][judge] += 1 }
     }
   }
 
@@ -87,12 +108,27 @@ pub spec fn group_bucket(docket: Docket, group: Int) -> Int {
   docket.rules.case_types.size + 1 + group
 }
 
-pub spec fn is_in(docket: Docket, id: Int, bucket: Int) -> Bool {
+// A candidate is evidence in a year if it's independent, or if that year redraws it.
+pub spec fn is_evidence(docket: Docket, year: [Position?], id: Int) -> Bool {
+  has_case(docket, id)
+    and docket.candidates[id]
+    and (docket.log.cases[id].follows is none or model.is_redrawn(docket, year, id))
+}
+
+pub spec fn is_in(docket: Docket, year: [Position?], id: Int, bucket: Int) -> Bool {
+  if is_evidence(docket, year, id) {
+    is_in_if_drawn(docket, id, bucket)
+  } else {
+    bucket == docket.rules.case_types.size
+  }
+}
+
+pub spec fn is_in_if_drawn(docket: Docket, id: Int, bucket: Int) -> Bool {
   group = bucket - group_bucket(docket, 0)
   if group < 0 { bucket_of(docket, id) == bucket } else { docket.groups.has(group, id) }
 }
 
-// The one bucket that a case is in, apart from its groups'.
+// The one bucket that a case is in if it's drawn, apart from its groups'.
 pub spec fn bucket_of(docket: Docket, id: Int) -> Int {
   opaque
 
@@ -107,7 +143,7 @@ pub spec fn count_of(docket: Docket, year: [Position?], end: Int, bucket: Int, j
   claim 0 <= result <= max(end, 0)
 
   if end <= 0 { return 0 }
-  counts = judge_of(year, end - 1) == judge and is_in(docket, end - 1, bucket)
+  counts = judge_of(year, end - 1) == judge and is_in(docket, year, end - 1, bucket)
   count_of(docket, year, end - 1, bucket, judge) + Int(counts)
 }
 
@@ -183,8 +219,8 @@ pub spec fn replayed_tallies(docket: Docket, seed: u64, replays: Int) -> [Tally]
   range_list(0, replays).map(number => tally_of(docket, model.replayed(docket, seed, number)))
 }
 
-// Who got the related cases changes no count of evidence, by type or by group, except through who
-// got the others.
+// Without `--redrawn`, who got the related cases changes no count of evidence, by type or by group,
+// except through who got the others.
 pub proof fn related_cases_are_no_evidence(
   docket: Docket,
   a: [Position?],
@@ -193,6 +229,7 @@ pub proof fn related_cases_are_no_evidence(
   bucket: Int,
   judge: Int,
 ) {
+  require not docket.counts_redrawn
   require end <= docket.log.cases.size, bucket != docket.rules.case_types.size
   require every id, case in docket.log.cases {
     case.follows is not none or judge_of(a, id) == judge_of(b, id)
@@ -214,7 +251,8 @@ pub proof fn groups_change_no_count(
   bucket: Int,
   judge: Int,
 ) {
-  require a.has_same_court(b), bucket <= a.rules.case_types.size
+  require a.has_same_court(b), a.counts_redrawn == b.counts_redrawn
+  require bucket <= a.rules.case_types.size
 
   spec end = a.log.cases.size
   claim count_of(a, model.logged(a), end, bucket, judge)
@@ -227,7 +265,8 @@ pub proof fn groups_change_no_count(
 }
 
 proof fn same_count(a: Docket, b: Docket, year: [Position?], end: Int, bucket: Int, judge: Int) {
-  require a.has_same_court(b), bucket <= a.rules.case_types.size
+  require a.has_same_court(b), a.counts_redrawn == b.counts_redrawn
+  require bucket <= a.rules.case_types.size
   claim count_of(a, year, end, bucket, judge) == count_of(b, year, end, bucket, judge)
 
   if end > 0 { same_count(a, b, year, end - 1, bucket, judge) }

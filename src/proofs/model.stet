@@ -190,8 +190,8 @@ pub proof fn balance_has_due_credits(docket: Docket, id: Int, pool: Int, judge: 
   due_come_first(credits, day)
 }
 
-// Grouping never changes a draw, since nothing in the model looks at the groups.
-pub proof fn groups_change_no_draw(a: Docket, b: Docket, seed: u64, number: Int) {
+// Neither groups nor `--redrawn` ever change a draw, since nothing in the model looks at them.
+pub proof fn counting_changes_no_draw(a: Docket, b: Docket, seed: u64, number: Int) {
   require a.has_same_court(b)
   claim replayed(a, seed, number) == replayed(b, seed, number)
 }

@@ -107,7 +107,8 @@ pub spec fn size_of_bucket(docket: Docket, end: Int, bucket: Int) -> Int {
   claim 0 <= result <= max(end, 0)
 
   if end <= 0 { return 0 }
-  counts = tally.is_in(docket, end - 1, bucket) and not model.panel_of(docket, end - 1).is_empty()
+  counts =
+    tally.is_in_if_drawn(docket, end - 1, bucket) and not model.panel_of(docket, end - 1).is_empty()
   size_of_bucket(docket, end - 1, bucket) + Int(counts)
 }
 

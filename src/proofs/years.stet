@@ -189,7 +189,7 @@ pub proof fn Years.count_case(self, step: Int) {
       every judge in 0..@docket.rules.judges.size {
         @count(k, step + 1, bucket, judge)
           == @count(k, step, bucket, judge)
-            + Int(tally.is_in(@docket, step, bucket) and judge == @judge(k, step))
+            + Int(tally.is_in_if_drawn(@docket, step, bucket) and judge == @judge(k, step))
       }
     }
   }
