@@ -92,14 +92,27 @@ fn pack<width>(
 // Each replay is checked for a case that was lost or given twice. The proofs rule that out, but
 // they trust the compiler and the processor.
 fn check_totals<width>(script: Script, cells: [[u32; width]]) {
+  // An unsure case is either evidence of its type or set aside, so it's missing from one of the
+  // two.
+  set_aside = script.layout.type_count
+  var missing = [0; width]
   for id, bucket in script.layout.buckets {
     var totals = [0; width]
     for counts in cells[bucket.first_cell..][..bucket.judges.size] {
       for k in 0..width { totals[k] += counts[k] }
     }
 
-    if totals.any(total => total != script.bucket_sizes[id]) {
+    most = script.bucket_sizes[id]
+    if totals.any(total => not (most - script.unsure_sizes[id] <= total <= most)) {
       panic("a replay's counts don't add up")
     }
+
+    if id <= set_aside {
+      for k in 0..width { missing[k] += most - totals[k] }
+    }
+  }
+
+  if missing.any(count => count != script.unsure_sizes[set_aside]) {
+    panic("a replay's redrawn cases don't add up")
   }
 }

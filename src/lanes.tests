@@ -1,5 +1,5 @@
 import ./counter
-import ./courts { any_court, court, on_leave, usual_court }
+import ./courts { any_court, court, on_leave, usual_court, with_redrawn }
 import ./dice { Dice }
 import ./lottery { Balances }
 import ./rules { Rules, Workload }
@@ -139,4 +139,27 @@ test "the lanes count groups that are large, or have few of the judges" {
   expect expected[0].groups[..3].map(counts => counts.sum()) == [200, 100, 500]
   expect replay(script, 1, 9).tallies() == expected
     and replay_wide(script, 1, 9).tallies() == expected
+}
+
+test "both widths count the redrawn cases as the plain version does" (seed: u64, extra: u8) {
+  docket = with_redrawn(each(any_court(seed), usual_court(seed, 1 + extra % 63)), seed)
+  script = Script.of(docket) else panic("the numbers are small")
+  expected = plain.tallies(docket, seed, 5)
+  expect replay(script, seed, 5).tallies() == expected
+  expect replay_wide(script, seed, 5).tallies() == expected
+}
+
+test "a large family is evidence in the lanes that redraw it, and set aside in the others" {
+  rows = List<Text>.filled_by(601, n => {
+    if n == 0 { "0,1,writ,A" } else { "{n},10,appeal,B,0,,,Acme" }
+  })
+
+  docket = court([on_leave("A"), `"B"`], rows, by: ["party"], redrawn: true)
+  script = Script.of(docket) else panic("the numbers are small")
+  redrawn = Tally { evidence: [[1, 0], [0, 600]], set_aside: [0, 0], groups: [[0, 600]] }
+  followed = Tally { evidence: [[0, 1], [0, 0]], set_aside: [0, 600], groups: [[0, 0]] }
+  expected = plain.tallies(docket, 1, 9)
+  expect expected.has(redrawn) and expected.has(followed)
+  expect replay(script, 1, 9).tallies() == expected
+  expect replay_wide(script, 1, 9).tallies() == expected
 }

@@ -303,12 +303,10 @@ simd fn Lanes.replay_steps(
       charges = if step.role.is_misassigned { no_charges } else { kind.charges }
       pool.charge(candidates, winners, charges, proof_only((step.eligible, kind.max_charge)))
       for k in 0..width { chosen[k] = u8.wrap(winners[k]) }  // A judge is under 64.
-      @counters[step.bucket].add(chosen)
     }
 
     proof case_is_charged(before.pools, @pools, script, plan, years, number)
-    proof case_is_counted(before.counters, @counters, chosen, script, years, number)
-    count_in_groups(edit @counters, chosen, script, number, years)
+    count_case(edit @counters, step, bound, chosen, script, number, years)
     if step.role.is_followed {
       slot = @next_slot(script)
       edit kept = @slots[slot]
@@ -320,15 +318,50 @@ simd fn Lanes.replay_steps(
   }
 }
 
-inline fn count_in_groups(
+inline fn count_case(
   edit counters: [Counter],
+  step: Step,
+  bound: Judges,
   chosen: Judges,
   script: Script,
   number: Size,
   years: ProofOnly<Years>,
 ) {
   proved require years.are_of(script), model.has_case(years.docket, number)
-  proved require years.docket.rules.judges.size <= nobody, are_assigned(chosen, years, number)
+  proved require years.docket.rules.judges.size <= nobody
+  proved require script.roles.get(number) == step.role
+  proved require step.bucket == tally.bucket_of(years.docket, number)
+  proved require are_bound(bound, years, number), are_assigned(chosen, years, number)
+  proved require has_counters(counters, script, years, number)
+  claim has_counters(counters, script, years, number + 1)
+
+  spec before = counters
+  var counted = [nobody; width]
+  for k in 0..width { counted[k] = chosen[k] }
+  if step.role.is_unsure() {
+    counters[script.layout.type_count].add(bound)
+    for k in 0..width {
+      counted[k] = if bound[k] == nobody { chosen[k] } else { nobody }
+    }
+  }
+
+  spec between = counters
+  counters[step.bucket].add(counted)
+  proof case_is_counted(before, between, counters, bound, counted, script, years, number)
+  if step.role.is_candidate {
+    count_in_groups(edit counters, counted, script, number, years)
+  }
+}
+
+inline fn count_in_groups(
+  edit counters: [Counter],
+  winners: Judges,
+  script: Script,
+  number: Size,
+  years: ProofOnly<Years>,
+) {
+  proved require years.are_of(script), model.has_case(years.docket, number)
+  proved require years.docket.rules.judges.size <= nobody, are_winners(winners, years, number)
   proved require has_counters_within(counters, script, years, number, 0)
   claim has_counters(counters, script, years, number + 1)
 
@@ -338,8 +371,8 @@ inline fn count_in_groups(
     spec before = counters
     proof years.count_in_group(script, number, by)
     if ids[number] is some(group) {
-      counters[script.layout.bucket_for(group)].add(chosen)
-      proof group_is_counted(before, counters, chosen, script, years, number, by, group)
+      counters[script.layout.bucket_for(group)].add(winners)
+      proof group_is_counted(before, counters, winners, script, years, number, by, group)
     }
   }
 }

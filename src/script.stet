@@ -35,7 +35,8 @@ pub data Script {
   cutoff: u32,
   plateau: u32,
   layout: Layout,
-  bucket_sizes: List<Int>,  // how many cases of each of the layout's buckets get a judge
+  bucket_sizes: List<Int>,  // how many cases of each of the layout's buckets could get a judge
+  unsure_sizes: List<Int>,  // how many of those are in it in some replays only
   docket: ProofOnly<Docket>,
   slots_by_step: ProofOnly<List<StepSlots>> = proof_only([]),
 }
@@ -83,6 +84,7 @@ pub fn Script.of(docket: Docket) -> Script? {
     plateau: u32(curve.plateau),
     layout: Layout.of(docket),
     bucket_sizes: List.filled(rules.case_types.size + 1, 0),
+    unsure_sizes: unsure_sizes(docket),
     docket: proof_only(docket),
   }
 
@@ -96,7 +98,10 @@ pub inline fn Filing.kind_for(self, role: Role) -> Size {
   if role.is_related { @related_kind } else { @kind }
 }
 
-// Returns which of the layout's buckets a step is counted in, apart from its groups'.
+// Whether it's evidence in the lanes that draw it, and set aside in those where it follows.
+pub inline fn Role.is_unsure(self) -> Bool { @is_related and @is_candidate }
+
+// Returns which of the layout's buckets a step is counted in if it's drawn, apart from its groups'.
 pub inline fn Script.bucket_of(self, filing: Filing, role: Role) -> Size {
   if role.is_candidate { filing.kind } else { @layout.type_count }
 }
@@ -125,7 +130,23 @@ fn Script.add_roles(edit self, docket: Docket) {
     if role.is_misassigned and entry.case.judge is some(judge) { @bearers[id] = judge }
     bucket = @bucket_of(@filings[entry.case.filing], role)
     @bucket_sizes[bucket] += Int(not entry.eligible.is_empty())
+    if role.is_unsure() { @bucket_sizes[@layout.type_count] += 1 }
   }
+}
+
+fn unsure_sizes(docket: Docket) -> List<Int> {
+  set_aside = docket.rules.case_types.size
+  var sizes = List.filled(set_aside + 1 + docket.groups.list.size, 0)
+  for id, case in docket.log.cases {
+    if case.follows is none or not docket.candidates[id] { continue }
+    sizes[docket.log.filings[case.filing].case_type] += 1
+    sizes[set_aside] += 1
+    for ids in docket.groups.ids {
+      if ids[id] is some(group) { sizes[set_aside + 1 + group] += 1 }
+    }
+  }
+
+  sizes
 }
 
 fn group_sizes(docket: Docket) -> List<Int> {

@@ -92,8 +92,7 @@ simd fn replay_year(
       charges = if role.is_misassigned { no_charges[..] } else { kind.charges[..] }
       seats = Seats { judges: script.panels[filing.panel], charges }
       edit balances = pools[kind.pool][..]
-      edit own_counts = counts[script.bucket_of(filing, role)][..]
-      spec (old_balances, old_own_counts) = (balances, own_counts)
+      spec old_balances = balances
       at_step: ProofOnly<Int> = proof_only(step)
 
       rolls = dice.roll()
@@ -112,13 +111,15 @@ simd fn replay_year(
           seats,
           slots[script.slot_uses[next_use]],
           edit balances,
-          edit own_counts,
+          edit counts[script.layout.type_count],
           edit chosen,
         )
         next_use += 1
       }
 
       // The lanes that have to follow are done, and the draw sees to the rest.
+      bound = chosen
+      spec bound_counts = counts
       prove are_bound(chosen, years, step)
       prove are_charged(old_balances, balances, seats.charges, chosen)
       if not role.is_related or has_nobody(chosen) {
@@ -137,7 +138,7 @@ simd fn replay_year(
           totals,
           rolls,
           edit balances,
-          edit own_counts,
+          edit counts[script.bucket_of(filing, role)],
           edit chosen,
           years,
           at_step,
@@ -146,8 +147,8 @@ simd fn replay_year(
 
       prove are_assigned(chosen, years, step)
       proof case_is_charged(old_pools, pools, charges, chosen, script, years, step)
-      proof case_is_counted(old_counts, counts, chosen, years, step)
-      count_in_groups(edit counts, chosen, script, step, years)
+      proof case_is_counted(old_counts, bound_counts, counts, bound, chosen, years, step)
+      count_in_groups(edit counts, bound, chosen, script, step, years)
       spec old_slots = slots
       if role.is_followed {
         edit slot = slots[script.slot_uses[next_use]]
@@ -161,15 +162,18 @@ simd fn replay_year(
   }
 }
 
+// A group only counts a case in the lanes that drew it.
 inline fn count_in_groups(
   edit counts: [List<Row>],
+  bound: Row,
   chosen: Row,
   script: Script,
   step: Size,
   years: ProofOnly<Years>,
 ) {
   proved require years.are_of(script), model.has_case(years.docket, step)
-  proved require are_assigned(chosen, years, step), has_counts_within(counts, years, step, 0)
+  proved require are_bound(bound, years, step), are_assigned(chosen, years, step)
+  proved require has_counts_within(counts, years, step, 0)
   claim has_counts(counts, years, step + 1)
 
   for by, ids in script.group_ids {
@@ -178,13 +182,18 @@ inline fn count_in_groups(
     proof years.count_in_group(script, step, by)
     group = ids[step] else continue
     bucket = script.layout.bucket_for(group)
-    count_winners(script.layout.buckets[bucket].judges, chosen, edit counts[bucket])
+    var winners = [nobody; width]
+    for k in 0..width {
+      winners[k] = if bound[k] == nobody { chosen[k] } else { nobody }
+    }
+
+    count_winners(script.layout.buckets[bucket].judges, winners, edit counts[bucket])
   }
 }
 
 inline fn count_winners(judges: [JudgeId], chosen: Row, edit counts: [Row]) {
   proved require are_in_order(judges), counts.size < 1 << 32
-  proved require every k in 0..width { judges.has(chosen[k]) }
+  proved require every k in 0..width { chosen[k] == nobody or judges.has(chosen[k]) }
   claim are_counted(old counts, counts, chosen)
 
   for seat, judge in judges {

@@ -87,6 +87,17 @@ pub spec fn Years.drawn(self, k: Int, step: Int) -> Int {
   model.drawn(@docket, step, @balances(k, step), @roll(k, step))
 }
 
+// The judge that a case has to go to, or -1.
+pub spec fn Years.bound(self, k: Int, step: Int) -> Int {
+  earlier = @earlier(k, step)
+  if is_open_to(@docket, step, earlier) { earlier } else { -1 }
+}
+
+// Who gets a case by lot, or -1 if it isn't drawn.
+pub spec fn Years.winner(self, k: Int, step: Int) -> Int {
+  if is_open_to(@docket, step, @earlier(k, step)) { -1 } else { @judge(k, step) }
+}
+
 pub spec fn Years.count(self, k: Int, end: Int, bucket: Int, judge: Int) -> Int {
   opaque
 

@@ -177,10 +177,11 @@ spec fn has_slots(slots: [Judges], next_use: Int, script: Script, years: Years, 
 
 // Each lane has the judge that the case has to go to, or nobody.
 spec fn are_bound(bound: Judges, years: Years, step: Int) -> Bool {
-  every k in 0..width {
-    earlier = years.earlier(k, step)
-    stands_for(bound[k], if is_open_to(years.docket, step, earlier) { earlier } else { -1 })
-  }
+  every k in 0..width { stands_for(bound[k], years.bound(k, step)) }
+}
+
+spec fn are_winners(winners: Judges, years: Years, step: Int) -> Bool {
+  every k in 0..width { stands_for(winners[k], years.winner(k, step)) }
 }
 
 spec fn are_assigned(chosen: Judges, years: Years, step: Int) -> Bool {
@@ -470,36 +471,55 @@ proof fn case_is_charged(
   years.charge(script, step)
 }
 
+// The judges were added to one counter, and the others are as they were.
+spec fn are_added(before: [Counter], after: [Counter], id: Int, judges: Judges) -> Bool {
+  0 <= id < after.size == before.size
+    and (every other in 0..after.size { other == id or identical(after[other], before[other]) })
+    and after[id].judges == before[id].judges
+    and after[id].room == before[id].room
+    and every seat, judge in after[id].judges {
+      every k in 0..width {
+        sum = before[id].count(seat, k) + Int(judges[k] & 63 == judge)
+        sum > after[id].room or after[id].count(seat, k) == sum
+      }
+    }
+}
+
+// `between` has had the lanes in which an unsure case follows, and `after` the others too.
 proof fn case_is_counted(
   before: [Counter],
+  between: [Counter],
   after: [Counter],
-  chosen: Judges,
+  bound: Judges,
+  counted: Judges,
   script: Script,
   years: Years,
   step: Int,
 ) {
-  spec id = tally.bucket_of(years.docket, step)
+  spec docket = years.docket
 
-  require years.are_of(script),
-    model.has_case(years.docket, step),
-    has_counters(before, script, years, step)
-  require years.docket.rules.judges.size <= nobody, are_assigned(chosen, years, step)
-  require every k in 0..width { years.judge(k, step) < years.docket.rules.judges.size }
-  require id < after.size == before.size,
-    every other in 0..after.size { other == id or identical(after[other], before[other]) }
-  require after[id].judges == before[id].judges, after[id].room == before[id].room
-  require every seat, judge in after[id].judges {
-    every k in 0..width {
-      sum = before[id].count(seat, k) + Int(chosen[k] & 63 == judge)
-      sum > after[id].room
-        or after[id].count(seat, k) == sum
-        or (chosen[k] == nobody and after[id].count(seat, k) == before[id].count(seat, k))
-    }
+  require years.are_of(script), model.has_case(docket, step)
+  require has_counters(before, script, years, step)
+  require docket.rules.judges.size <= nobody, are_bound(bound, years, step)
+  require if docket.candidates[step] {
+    are_winners(counted, years, step)
+  } else {
+    are_assigned(counted, years, step)
   }
 
+  require if docket.candidates[step] and docket.log.cases[step].follows is not none {
+    are_added(before, between, docket.rules.case_types.size, bound)
+  } else {
+    identical(between, before)
+  }
+
+  require are_added(between, after, tally.bucket_of(docket, step), counted)
+
   claim has_counters_within(after, script, years, step, 0)
+  claim docket.candidates[step] or has_counters(after, script, years, step + 1)
 
   years.start(script)
+  years.outcome(step)
   years.count_case(step)
   years.counts_fit(script, step + 1)
 }
@@ -507,29 +527,19 @@ proof fn case_is_counted(
 proof fn group_is_counted(
   before: [Counter],
   after: [Counter],
-  chosen: Judges,
+  winners: Judges,
   script: Script,
   years: Years,
   step: Int,
   by: Int,
   group: Int,
 ) {
-  spec id = tally.group_bucket(years.docket, group)
-
   require years.are_of(script), model.has_case(years.docket, step)
   require 0 <= by < script.group_ids.size, step < script.group_ids[by].size
   require script.group_ids[by][step] is some(own) and own == group
   require has_counters_within(before, script, years, step, by)
-  require years.docket.rules.judges.size <= nobody, are_assigned(chosen, years, step)
-  require id < after.size == before.size,
-    every other in 0..after.size { other == id or identical(after[other], before[other]) }
-  require after[id].judges == before[id].judges, after[id].room == before[id].room
-  require every seat, judge in after[id].judges {
-    every k in 0..width {
-      sum = before[id].count(seat, k) + Int(chosen[k] & 63 == judge)
-      sum > after[id].room or after[id].count(seat, k) == sum
-    }
-  }
+  require years.docket.rules.judges.size <= nobody, are_winners(winners, years, step)
+  require are_added(before, after, tally.group_bucket(years.docket, group), winners)
 
   claim has_counters_within(after, script, years, step, by + 1)
 

@@ -102,13 +102,15 @@ spec fn are_group_sizes(docket: Docket, sizes: [Int], end: Int, by: Int) -> Bool
   }
 }
 
-// How many of the first `end` cases are in the bucket, and have an eligible judge.
+// How many of the first `end` cases could be in the bucket, and have an eligible judge.
 pub spec fn size_of_bucket(docket: Docket, end: Int, bucket: Int) -> Int {
   claim 0 <= result <= max(end, 0)
 
   if end <= 0 { return 0 }
-  counts =
-    tally.is_in_if_drawn(docket, end - 1, bucket) and not model.panel_of(docket, end - 1).is_empty()
+  could_follow = docket.log.cases.get(end - 1) is some(case) and case.follows is not none
+  could_be_in = tally.is_in_if_drawn(docket, end - 1, bucket)
+    or (could_follow and bucket == docket.rules.case_types.size)
+  counts = could_be_in and not model.panel_of(docket, end - 1).is_empty()
   size_of_bucket(docket, end - 1, bucket) + Int(counts)
 }
 

@@ -57,10 +57,7 @@ spec fn has_slots(slots: [Row], next_use: Int, script: Script, years: Years, ste
 
 // Each lane has the judge that the case has to go to, or nobody.
 spec fn are_bound(chosen: Row, years: Years, step: Int) -> Bool {
-  every k in 0..width {
-    earlier = years.earlier(k, step)
-    stands_for(chosen[k], if is_open_to(years.docket, step, earlier) { earlier } else { -1 })
-  }
+  every k in 0..width { stands_for(chosen[k], years.bound(k, step)) }
 }
 
 spec fn are_assigned(chosen: Row, years: Years, step: Int) -> Bool {
@@ -169,15 +166,30 @@ proof fn case_is_charged(
   years.balances_fit(script, paid, step + 1)
 }
 
-proof fn case_is_counted(before: [[Row]], after: [[Row]], chosen: Row, years: Years, step: Int) {
-  require model.has_case(years.docket, step), are_assigned(chosen, years, step)
+// `between` has had the lanes that follow, and `after` those that draw too.
+proof fn case_is_counted(
+  before: [[Row]],
+  between: [[Row]],
+  after: [[Row]],
+  bound: Row,
+  chosen: Row,
+  years: Years,
+  step: Int,
+) {
+  require model.has_case(years.docket, step)
+  require are_bound(bound, years, step), are_assigned(chosen, years, step)
 
-  spec bucket = tally.bucket_of(years.docket, step)
+  spec (set_aside, bucket) =
+    (years.docket.rules.case_types.size, tally.bucket_of(years.docket, step))
 
-  require has_counts(before, years, step), differ_only_at(before, after, bucket)
-  require are_counted(before[bucket], after[bucket], chosen)
+  require has_counts(before, years, step), differ_only_at(before, between, set_aside)
+  require are_counted(before[set_aside], between[set_aside], bound)
+  require differ_only_at(between, after, bucket)
+  require are_counted(between[bucket], after[bucket], newly(bound, chosen))
 
   claim has_counts_within(after, years, step, 0)
+
+  years.count_case(step)
 }
 
 proof fn slot_is_written(

@@ -181,7 +181,7 @@ pub proof fn Years.charge(self, script: Script, step: Int) {
   }
 }
 
-// And to the counts.
+// And to the counts. It's set aside wherever it has to follow.
 pub proof fn Years.count_case(self, step: Int) {
   require has_case(@docket, step)
   claim every k in 0..lanes {
@@ -189,7 +189,8 @@ pub proof fn Years.count_case(self, step: Int) {
       every judge in 0..@docket.rules.judges.size {
         @count(k, step + 1, bucket, judge)
           == @count(k, step, bucket, judge)
-            + Int(tally.is_in_if_drawn(@docket, step, bucket) and judge == @judge(k, step))
+            + Int(bucket == @docket.rules.case_types.size and judge == @bound(k, step))
+            + Int(tally.is_in_if_drawn(@docket, step, bucket) and judge == @winner(k, step))
       }
     }
   }
@@ -206,7 +207,8 @@ pub proof fn Years.count_in_group(self, script: Script, step: Int, by: Int) {
     script.layout.type_count == @docket.rules.case_types.size
       and bucket < bucket_count(@docket)
       and every k in 0..lanes {
-        any judge in script.layout.buckets[bucket].judges { judge == @judge(k, step) }
+        @winner(k, step) == -1
+          or any judge in script.layout.buckets[bucket].judges { judge == @winner(k, step) }
       }
   }
 
@@ -217,7 +219,7 @@ pub proof fn Years.count_in_group(self, script: Script, step: Int, by: Int) {
           script.group_ids[by][step] is some(group) and bucket == group_bucket(@docket, group)
         after = @count_within(k, step, by + 1, bucket, judge)
         after
-            == @count_within(k, step, by, bucket, judge) + Int(is_own and judge == @judge(k, step))
+            == @count_within(k, step, by, bucket, judge) + Int(is_own and judge == @winner(k, step))
           and (not is_own or after == @count(k, step + 1, bucket, judge))
       }
     }
