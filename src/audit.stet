@@ -17,12 +17,18 @@ pub type Verdict = usual | undecided | unusual
 // `total` is the number of cases that it's a share of.
 pub data Share { subject: Subject, total: Int, comparison: Comparison, verdict: Verdict }
 
-// `samples` has each share's counts, for proofs.
-pub data Audit { review: Review, shares: List<Share>, samples: ProofOnly<List<Sample>> }
+// `shares` are those that are shown, and `compared` counts the hidden ones too. `samples` has the
+// counts of both, in that order, for proofs.
+pub data Audit {
+  review: Review,
+  shares: List<Share>,
+  compared: Size,
+  samples: ProofOnly<List<Sample>>,
+}
 
 pub fn Audit.of(take review: Review, replays: Counts, level: Level) -> Audit {
   require replays.size > 0
-  claim result.review == old review and result.samples.size == result.shares.size
+  claim result.review == old review and result.samples.size == result.compared >= result.shares.size
 
   // Each share's p-values come from its own counts of evidence, in the log and in every replay.
   claim every i, share in result.shares {
@@ -30,10 +36,18 @@ pub fn Audit.of(take review: Review, replays: Counts, level: Level) -> Audit {
       and statistics.has_p_values(share.comparison, result.samples, i, replays.size + 1)
   }
 
-  // No share is left out, if the log has any evidence for it.
+  // A share is shown just if the log has enough evidence for it.
   claim every subject: Subject {
-    if is_compared(old review, subject) and has_evidence((old review).actual, subject) {
-      result.shares.any(share => share.subject == subject)
+    result.shares.any(share => share.subject == subject)
+      == (is_compared(old review, subject) and has_evidence(old review, subject))
+  }
+
+  // The adjustment allows for every share that could have been, whatever the log's luck.
+  claim every subject: Subject {
+    if is_compared(old review, subject) and could_have_evidence(old review, subject) {
+      any sample in result.samples {
+        is_sample_of(sample, subject, (old review).actual, replays.packed)
+      }
     }
   }
 
@@ -50,20 +64,21 @@ pub fn Audit.of(take review: Review, replays: Counts, level: Level) -> Audit {
   }
 
   actual = review.actual
-  subjects = compared_subjects(review)
+  shown = shown_subjects(review)
+  subjects = shown + hidden_subjects(review)
   Compared { comparisons, samples } = statistics.compare(
     subjects.size,
     replays.size + 1,
     i => sample_of(subjects[i], actual, replays),
   )
-  shares = List.filled_by(subjects.size, i => Share {
+  shares = List.filled_by(shown.size, i => Share {
     subject: subjects[i],
     total: total_in(actual, subjects[i]),
     comparison: comparisons[i],
     verdict: verdict_on(comparisons[i], level),
   })
 
-  Audit { review, shares, samples }
+  Audit { review, shares, compared: subjects.size, samples }
 }
 
 fn verdict_on(comparison: Comparison, level: Level) -> Verdict {
@@ -86,12 +101,40 @@ pub fn Audit.has_undecided_shares(self) -> Bool {
 // The number that the report would ask for, within limits. Below the upper one, it leaves no share
 // undecided.
 pub fn default_replays(review: Review, level: Level) -> Size {
-  statistics.enough_replays(compared_subjects(review).size, level).clamp(10_000, 200_000)
+  compared = shown_subjects(review).size + hidden_subjects(review).size
+  statistics.enough_replays(compared, level).clamp(10_000, 200_000)
 }
 
-fn compared_subjects(review: Review) -> List<Subject> {
-  subjects = type_subjects(review.rules) + group_subjects(review.groups)
-  subjects.filter(subject => total_in(review.actual, subject) > 0)
+fn shown_subjects(review: Review) -> List<Subject> {
+  all_subjects(review).filter(subject => is_shown(review, subject))
+}
+
+// These would have been shown if the log had redrawn more of their cases. They're compared all the
+// same, since those that are shown were picked by the log's luck, which makes them odd.
+fn hidden_subjects(review: Review) -> List<Subject> {
+  all_subjects(review)
+    .filter(subject => not is_shown(review, subject) and has_candidates(review, subject))
+}
+
+fn all_subjects(review: Review) -> List<Subject> {
+  type_subjects(review.rules) + group_subjects(review.groups)
+}
+
+fn is_shown(review: Review, subject: Subject) -> Bool {
+  claim result == has_evidence(review, subject)
+
+  if subject.scope is :group(id) { return review.shows_group(id) }
+  total_in(review.actual, subject) > 0
+}
+
+fn has_candidates(review: Review, subject: Subject) -> Bool {
+  claim result == could_have_evidence(review, subject)
+
+  match subject.scope {
+    :all_types => review.has_candidates.has(true)
+    :of_type(id) => review.has_candidates[id]
+    :group(_) => true
+  }
 }
 
 // They're in the order of the types. Workload rules even out the totals, so a skew may show only
@@ -162,8 +205,6 @@ fn count_in(tally: Tally, subject: Subject) -> u32 {
 }
 
 fn total_in(tally: Tally, subject: Subject) -> Int {
-  claim (result > 0) == has_evidence(tally, subject)
-
   match subject.scope {
     :all_types => tally.evidence.sum(counts => counts.sum())
     :of_type(id) => tally.evidence[id].sum()
@@ -216,11 +257,21 @@ spec fn type_in(subject: Subject) -> Int {
   if subject.scope is :of_type(id) { id } else { -1 }
 }
 
-// Some judge drew a case in the subject's scope.
-spec fn has_evidence(tally: Tally, subject: Subject) -> Bool {
+// Some judge drew a case in the subject's scope, or `--min-cases` were drawn in its group.
+spec fn has_evidence(review: Review, subject: Subject) -> Bool {
+  tally = review.actual
   match subject.scope {
     :all_types => any counts in tally.evidence { counts.sum() > 0 }
     :of_type(id) => id < tally.evidence.size and tally.evidence[id].sum() > 0
-    :group(id) => id < tally.groups.size and tally.groups[id].sum() > 0
+    :group(id) => id < tally.groups.size and tally.groups[id].sum() >= review.min_cases
+  }
+}
+
+// A group is only formed if it has enough candidates.
+spec fn could_have_evidence(review: Review, subject: Subject) -> Bool {
+  match subject.scope {
+    :all_types => any flag in review.has_candidates { flag }
+    :of_type(id) => id < review.has_candidates.size and review.has_candidates[id]
+    :group(_) => true
   }
 }

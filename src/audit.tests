@@ -42,6 +42,41 @@ test "groups leave the other shares as they were, but for a larger adjustment" (
   }
 }
 
+// A's cases are redrawn, as A is away when their followers come. Each party has one case, and five
+// appeals that follow it.
+fn families(firsts: [Text]) -> Docket {
+  var rows = List<Text>.filled_by(firsts.size, n => "{n},1,writ,{firsts[n]},,,,P{n}")
+  for n, first in firsts {
+    for i in 0..5 {
+      rows.push("{n}-{i},10,appeal,{if first == "A" { "B" } else { first }},{n},,,P{n}")
+    }
+  }
+
+  court([on_leave("A"), `"B"`, `"C"`], rows, by: ["party"], min_cases: 6, redrawn: true)
+}
+
+test "what's compared doesn't depend on which cases the log redrew, though what's shown does" {
+  (first, second) = (each("A", "B", "C"), each("A", "B", "C"))
+  audit = audited(families([first, second]))
+  expect audit.compared == 15
+  for (scope, is_expected) in [
+    (Scope.all_types, true),
+    (Scope.of_type(0), true),
+    (Scope.of_type(1), first == "A" or second == "A"),
+    (Scope.group(0), first == "A"),
+    (Scope.group(1), second == "A"),
+  ] {
+    expect audit.shares.count(share => share.subject.scope == scope) == 3 * Int(is_expected)
+  }
+
+  expect default_replays(audit.review, 0.001) == 30_000
+}
+
+test "no share is hidden unless redrawn cases count" (seed: u64) {
+  audit = audited(any_court(seed))
+  expect audit.compared == audit.shares.size
+}
+
 test "a flood of related cases isn't unusual" {
   rows = List<Text>.filled_by(40, n => if n == 0 { "0,1,writ,A" } else { "{n},1,writ,A,0" })
   audit = audit_of([`"A"`, `"B"`], rows)

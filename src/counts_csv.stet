@@ -29,7 +29,9 @@ fn write_tally(edit out: csv.Writer, review: Review, name: Str, tally: Tally) {
   }
 
   write_row(edit out, name, "", tally.set_aside)
-  for id, group in review.groups { write_row(edit out, name, group.label, tally.groups[id]) }
+  for id, group in review.groups {
+    if review.shows_group(id) { write_row(edit out, name, group.label, tally.groups[id]) }
+  }
 }
 
 fn write_row(edit out: csv.Writer, name: Str, type_name: Str, counts: [u32]) {

@@ -16,7 +16,7 @@ pub data Group { by: Size, key: Size, label: Text, judges: List<JudgeId> }
 
 // `list` is in the order that they're printed. `ids` has each case's group, by `--by` and then by
 // case.
-pub data Groups { list: List<Group> = [], ids: List<List<Position?>> = [] }
+pub data Groups { list: List<Group> = [], ids: List<List<Position?>> = [], min_cases: MinCases = 1 }
 
 pub type MinCases = Int where it >= 1
 
@@ -24,7 +24,7 @@ pub fn Groups.of(docket: Docket, all_keys: [Keys], min_cases: MinCases) -> Group
   claim result.suit(docket.rules, docket.log, docket.candidates)
   claim result.are_formed(docket.rules, docket.log, docket.candidates, all_keys, min_cases)
 
-  var groups = Groups {}
+  var groups = Groups { min_cases }
   for keys in all_keys { groups.add(docket, keys, min_cases) }
   groups
 }
@@ -149,6 +149,7 @@ pub spec fn Groups.are_formed(
   min_cases: Int,
 ) -> Bool {
   @ids.size == all_keys.size
+    and @min_cases == min_cases
     and (every group in @list { group.by < all_keys.size })
     and every by, keys in all_keys { @are_formed_for(rules, log, candidates, by, keys, min_cases) }
 }

@@ -206,7 +206,6 @@ fn run(options: Options) -> u8 {
     seed: options.seed,
     level: options.level,
     by: options.by,
-    min_cases: options.min_cases,
   }
 
   io.with_stdout(add => add(report.text(audit, method)))

@@ -8,7 +8,7 @@ import ./rules { JudgeId, Rules }
 import ./statistics { Chance, Level }
 
 // How the audit was run.
-pub data Method { replays: Int, seed: u64, level: Level, by: List<Text>, min_cases: Int }
+pub data Method { replays: Int, seed: u64, level: Level, by: List<Text> }
 
 pub fn text(audit: Audit, method: Method) -> Text {
   review = audit.review
@@ -53,7 +53,7 @@ fn group_table(review: Review, method: Method) -> Text {
   for by, names in method.by {
     var groups = 0, cases = 0
     for id, group in review.groups {
-      if group.by != by { continue }
+      if group.by != by or not review.shows_group(id) { continue }
       groups += 1
       cases += review.actual.groups[id].sum()
     }
@@ -61,7 +61,7 @@ fn group_table(review: Review, method: Method) -> Text {
     rows.push([names, "{groups}", "{cases}", "{evidence_count(review) - cases}"])
   }
 
-  section("Groups of {method.min_cases} or more drawn cases", rows, [:left, :right, :right, :right])
+  section("Groups of {review.min_cases} or more drawn cases", rows, [:left, :right, :right, :right])
 }
 
 fn unusual_shares(audit: Audit, level: Level) -> Text {
@@ -72,7 +72,7 @@ fn unusual_shares(audit: Audit, level: Level) -> Text {
 
 fn undecided_shares(audit: Audit, level: Level) -> Text {
   rows = share_rows(audit, :undecided)
-  enough = statistics.enough_replays(audit.shares.size, level)
+  enough = statistics.enough_replays(audit.compared, level)
   section("Undecided shares, beyond every replay: {rows.size}. Use --replays {enough}", rows)
 }
 

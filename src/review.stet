@@ -5,7 +5,7 @@ import time { Date }
 import ./breaches { Fault }
 import ./case_log { CaseId }
 import ./docket { Docket, Entry }
-import ./groups { Group }
+import ./groups { Group, GroupId, MinCases }
 import ./model
 import ./rules { JudgeId, Rules, TypeId }
 import ./tally { Tally, tally_of }
@@ -14,6 +14,8 @@ import ./trust { Trusted }
 pub data Review {
   rules: Rules,
   groups: List<Group>,
+  min_cases: MinCases,
+  has_candidates: List<Bool>,  // by type of case
   case_count: Size,
   related_count: Size,
   actual: Tally,
@@ -36,6 +38,8 @@ pub fn Review.of(docket: Docket) -> Review {
 
   // The audit goes by these to decide which shares to compare.
   claim result.rules == docket.rules and result.groups == docket.groups.list
+  claim result.min_cases == docket.groups.min_cases
+  claim are_types_with_candidates(docket, docket.log.cases.size, result.has_candidates)
 
   // A case is reported as having no judge just if nobody is eligible for it.
   claim result.with_no_judge.size == closed_cases(docket, docket.log.cases.size).size
@@ -53,6 +57,8 @@ pub fn Review.of(docket: Docket) -> Review {
   Review {
     rules: docket.rules,
     groups: docket.groups.list,
+    min_cases: docket.groups.min_cases,
+    has_candidates: types_with_candidates(docket),
     case_count: docket.size(),
     related_count: docket.log.cases.count(case => case.follows is not none),
     actual,
@@ -60,6 +66,22 @@ pub fn Review.of(docket: Docket) -> Review {
     with_no_judge,
     trusted,
   }
+}
+
+// A group that has enough candidates may still have had too few of them redrawn in the log.
+pub fn Review.shows_group(self, id: GroupId) -> Bool { @actual.groups[id].sum() >= @min_cases }
+
+fn types_with_candidates(docket: Docket) -> List<Bool> {
+  claim are_types_with_candidates(docket, docket.log.cases.size, result)
+
+  var found = List.filled(docket.rules.case_types.size, false)
+  for id, case in docket.log.cases {
+    invariant are_types_with_candidates(docket, id, found)
+
+    if docket.candidates[id] { found[docket.log.filings[case.filing].case_type] = true }
+  }
+
+  found
 }
 
 fn cases_with_no_judge(docket: Docket) -> List<ListedCase> {
@@ -87,6 +109,15 @@ fn listed(docket: Docket, id: CaseId) -> ListedCase {
     date: filing.date,
     case_type: filing.case_type,
     judge: case.judge,
+  }
+}
+
+// For each type, whether any of the first `end` cases is a candidate of that type.
+spec fn are_types_with_candidates(docket: Docket, end: Int, found: [Bool]) -> Bool {
+  found.size == docket.rules.case_types.size and every case_type, flag in found {
+    flag == any id in 0..min(end, docket.candidates.size) {
+      docket.candidates[id] and model.type_of(docket, id) == case_type
+    }
   }
 }
 
