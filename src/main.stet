@@ -39,8 +39,11 @@ data Options {
   // month, or several joined by +, as in month+type
   by: List<Text>,
   min_cases: MinCases = 5,  // compare only the groups that have this many drawn cases
-  counts: Bool,             // print every replay's counts as CSV, in place of the report
-  plain: Bool,              // use the slow, plain version, which gives the same counts
+  // also use a related case as evidence if it was redrawn, because its earlier case's judge isn't
+  // eligible for it. Choose this before you look
+  redrawn: Bool,
+  counts: Bool,  // print every replay's counts as CSV, in place of the report
+  plain: Bool,   // use the slow, plain version, which gives the same counts
 }
   // Otherwise even a rigged court couldn't be accused. The default is enough for any level.
   where counts
@@ -120,6 +123,7 @@ fn read_docket(options: Options) -> Docket {
   }
 
   claim if succeeds { result.groups.share_count() <= 10_000 }
+  claim if succeeds { result.counts_redrawn == options.redrawn }
 
   for i, names in options.by {
     if options.by[..i].has(names) { fail BadInput { message: "--by {names} is given twice" } }
@@ -128,6 +132,7 @@ fn read_docket(options: Options) -> Docket {
   court = read_rules(options.rules)
   (log, all_keys) = read_log(options.log, court, options.by)
   var docket = Docket.new(court, log)
+  if options.redrawn { docket.count_redrawn() }
   docket.form_groups(all_keys, options.min_cases)
   shares = docket.groups.share_count()
   if shares > max_group_shares {
@@ -206,6 +211,7 @@ fn run(options: Options) -> u8 {
     seed: options.seed,
     level: options.level,
     by: options.by,
+    counts_redrawn: options.redrawn,
   }
 
   io.with_stdout(add => add(report.text(audit, method)))

@@ -8,7 +8,7 @@ import ./rules { JudgeId, Rules }
 import ./statistics { Chance, Level }
 
 // How the audit was run.
-pub data Method { replays: Int, seed: u64, level: Level, by: List<Text> }
+pub data Method { replays: Int, seed: u64, level: Level, by: List<Text>, counts_redrawn: Bool }
 
 pub fn text(audit: Audit, method: Method) -> Text {
   review = audit.review
@@ -32,12 +32,17 @@ pub fn text(audit: Audit, method: Method) -> Text {
 
 fn summary(review: Review, method: Method) -> Text {
   evidence = evidence_count(review)
-  related = review.related_count
-  counts = [
-    (evidence, "drawn by lot, and used as evidence"),
+  redrawn = review.redrawn_count
+  related = review.related_count - redrawn
+  var counts: List<(Int, Str)> = [
+    (evidence - redrawn, "drawn by lot, and used as evidence"),
     (related, "related to an earlier case, and set aside"),
     (review.case_count - evidence - related, "given to no eligible judge, and set aside"),
   ]
+
+  if method.counts_redrawn {
+    counts.insert(1, (redrawn, "related, but redrawn, and used as evidence"))
+  }
 
   section(
     "Cases: {review.case_count}. Replays: {method.replays}, with seed {method.seed}.",

@@ -18,6 +18,7 @@ pub data Review {
   has_candidates: List<Bool>,  // by type of case
   case_count: Size,
   related_count: Size,
+  redrawn_count: Int,  // the related cases that are evidence in the log
   actual: Tally,
   breaches: List<(ListedCase, Fault)>,
   with_no_judge: List<ListedCase>,  // These are the same in every replay.
@@ -61,6 +62,7 @@ pub fn Review.of(docket: Docket) -> Review {
     has_candidates: types_with_candidates(docket),
     case_count: docket.size(),
     related_count: docket.log.cases.count(case => case.follows is not none),
+    redrawn_count: tally.redrawn_in_log(docket),
     actual,
     breaches: found.map(breach => (listed(docket, breach.case), breach.fault)),
     with_no_judge,

@@ -89,6 +89,24 @@ pub fn Tally.actual(docket: Docket) -> Tally {
   Tally.of(docket, id => docket.log.cases.get(id)?.judge, proof_only(model.logged(docket)))
 }
 
+// Returns how many of the log's related cases are evidence.
+pub fn redrawn_in_log(docket: Docket) -> Int {
+  claim result == related_evidence(docket, model.logged(docket), docket.log.cases.size)
+
+  year: ProofOnly<List<Position?>> = proof_only(model.logged(docket))
+  var count = 0
+  for id, case in docket.log.cases {
+    invariant count == related_evidence(docket, year, id)
+
+    if case.follows is none { continue }
+    count += Int(
+      counts_as_evidence(docket, id, earlier => docket.log.cases.get(earlier)?.judge, year)
+    )
+  }
+
+  count
+}
+
 // Returns each judge's count.
 pub inline fn Tally.in_bucket(self, bucket: Size) -> [u32] {
   if bucket < @evidence.size { return @evidence[bucket] }
@@ -113,6 +131,13 @@ pub spec fn is_evidence(docket: Docket, year: [Position?], id: Int) -> Bool {
   has_case(docket, id)
     and docket.candidates[id]
     and (docket.log.cases[id].follows is none or model.is_redrawn(docket, year, id))
+}
+
+// How many of the first `end` cases are related, and yet are evidence.
+spec fn related_evidence(docket: Docket, year: [Position?], end: Int) -> Int {
+  if end <= 0 { return 0 }
+  counts = is_evidence(docket, year, end - 1) and docket.log.cases[end - 1].follows is not none
+  related_evidence(docket, year, end - 1) + Int(counts)
 }
 
 pub spec fn is_in(docket: Docket, year: [Position?], id: Int, bucket: Int) -> Bool {

@@ -50,3 +50,4 @@ expect_text out usage
 expect_text out 'from 10,000 to 200,000'
 expect_text out '--by NAME'
 expect_text out '--min-cases N'
+expect_text out '--redrawn'
