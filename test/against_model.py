@@ -39,20 +39,21 @@ def invent_rules(rng):
     return rules
 
 
-def expected_counts(rules, cases, seed, replays, groups):
+def expected_counts(rules, cases, seed, replays, groups, redrawn):
     codes = [it["code"] for it in rules["judges"]]
-    rows = {it["case"]: it["type"] if model.is_evidence(rules, it) else "" for it in cases}
     runs = [("actual", {it["case"]: it["judge"] for it in cases})]
     bearers = model.misassigned(rules, cases)
     for n in range(replays):
         runs.append((str(n), model.assign(rules, cases, model.rolls(seed, n), bearers=bearers)))
     lines = [["replay", "type"] + codes]
     for name, got in runs:
+        evidence = model.evidence(rules, cases, got, redrawn)
+        rows = {it["case"]: it["type"] if it["case"] in evidence else "" for it in cases}
         counts = collections.Counter((rows[number], judge) for number, judge in got.items())
         for row in [it["name"] for it in rules["case_types"]] + [""]:
             lines.append([name, row] + [str(counts[row, code]) for code in codes])
         for label, members in groups:
-            judges = [got[it["case"]] for it in members]
+            judges = [got[it["case"]] for it in members if it["case"] in evidence]
             lines.append([name, label] + [str(judges.count(code)) for code in codes])
     return [",".join(line) for line in lines]
 
@@ -73,11 +74,12 @@ for court in range(120):
     model.save(rules, cases)
     choices = ["party", "month", "month+type", "party+month", "recused", "case"]
     min_cases = rng.choice([1, 2, 5])
-    for bys in [], rng.sample(choices, rng.randint(1, 3)):
-        groups = [it for by in bys for it in model.groups(rules, cases, by, min_cases)]
-        expected = expected_counts(rules, cases, seed, replays, groups)
+    some_bys = rng.sample(choices, rng.randint(1, 3))
+    for bys, redrawn in ([], False), (some_bys, False), (some_bys, True):
+        groups = [it for by in bys for it in model.groups(rules, cases, by, min_cases, redrawn)]
+        expected = expected_counts(rules, cases, seed, replays, groups, redrawn)
         options = [f"--seed={seed}", f"--replays={replays}", f"--min-cases={min_cases}"]
-        options += [f"--by={it}" for it in bys]
+        options += [f"--by={it}" for it in bys] + ["--redrawn"] * redrawn
         for version in [], ["--plain"]:
             counts = run("--counts", *options, *version).splitlines()
             assert counts == expected, f"court {court} differs with {options + version}"

@@ -54,4 +54,5 @@ for court in range(120):
     if court >= 60:
         cases = model.tamper(rules, cases, rng.choice([0.01, 0.1, 1]), rng)
     model.save(rules, cases)
-    assert counts(f"--seed={court}") == counts(f"--seed={court}", "--plain"), f"court {court} differs"
+    for options in [f"--seed={court}"], [f"--seed={court}", "--redrawn", "--by=month"]:
+        assert counts(*options) == counts(*options, "--plain"), f"court {court} differs with {options}"

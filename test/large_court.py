@@ -71,3 +71,7 @@ grouped = run("--replays=140", "--counts", "--by=month+type")
 assert grouped == run("--replays=140", "--counts", "--by=month+type", "--plain")
 assert [it for it in grouped.splitlines() if ",month:" not in it] == counts.splitlines()
 assert grouped.count(",month:") == 141 * 12 * 30
+
+redrawn = run("--replays=140", "--counts", "--by=month+type", "--redrawn")
+assert redrawn != grouped
+assert redrawn == run("--replays=140", "--counts", "--by=month+type", "--redrawn", "--plain")

@@ -62,22 +62,36 @@ def misassigned(rules, cases):
     return found
 
 
-def is_evidence(rules, case):
-    return not case["follows"] and case["judge"] in eligible(rules, case)
+def evidence(rules, cases, got, redrawn):
+    """Returns the numbers of the cases that are evidence in a run, where `got` has their judges."""
+    breaches = misassigned(rules, cases)
+    closed = {it["case"] for it in cases if not eligible(rules, it)}
+
+    def is_redrawn(case):
+        earlier = got.get(case["follows"], case["earlier_judge"])
+        return earlier and case["follows"] not in closed and earlier not in eligible(rules, case)
+
+    return {
+        it["case"]
+        for it in cases
+        if it["judge"] and it["case"] not in breaches
+        if not it["follows"] or (redrawn and is_redrawn(it))
+    }
 
 
-def groups(rules, cases, by, min_cases):
-    """Returns the label and the cases of each group that's compared for one --by, in order."""
+def groups(rules, cases, by, min_cases, redrawn):
+    """Returns the label of each group that's shown for one --by, and all the cases with its values."""
+    drawn = evidence(rules, cases, {it["case"]: it["judge"] for it in cases}, redrawn)
     names = by.split("+")
     found = {}
     for case in cases:
         values = tuple(case["date"][:7] if it == "month" else case[it].strip() for it in names)
-        if is_evidence(rules, case) and all(values):
+        if all(values):
             found.setdefault(values, []).append(case)
     return [
         (" ".join(f"{name}:{value}" for name, value in zip(names, values)), found[values])
         for values in sorted(found, key=lambda values: [it.encode() for it in values])
-        if len(found[values]) >= min_cases
+        if sum(it["case"] in drawn for it in found[values]) >= min_cases
     ]
 
 
