@@ -148,3 +148,10 @@ pub proof fn breaches_leave_the_odds(docket: Docket, year: [Position?], id: Int)
     model.bearer_of(docket, year, earlier) == model.judge_of(logged, earlier)
   }
 }
+
+// Neither groups nor `--redrawn` change which cases are breaches, or why.
+pub proof fn counting_changes_no_breach(a: Docket, b: Docket, id: Int, fault: Fault) {
+  require a.has_same_court(b)
+  claim is_allowed(a, id) == is_allowed(b, id)
+  claim is_the_fault(a, id, fault) == is_the_fault(b, id, fault)
+}

@@ -267,6 +267,19 @@ pub spec fn could_take(rules: Rules, log: CaseLog, id: Int, judge: Int) -> Bool 
   log.filings.get(case.filing) is some(filing) and is_eligible(rules, filing, judge)
 }
 
+// An honest court's luck doesn't choose what's compared. Logs that differ only in who got the
+// cases, and misassign none, have the same candidates.
+pub proof fn luck_changes_no_candidate(a: Docket, b: Docket, id: Int) {
+  require identical(a.rules, b.rules), identical(a.log.filings, b.log.filings)
+  require a.counts_redrawn == b.counts_redrawn, 0 <= id < a.log.cases.size == b.log.cases.size
+  require every i, case in a.log.cases {
+    case.filing == b.log.cases[i].filing and case.follows == b.log.cases[i].follows
+  }
+
+  require every i in 0..a.log.cases.size { not (a.misassigned[i] or b.misassigned[i]) }
+  claim a.candidates[id] == b.candidates[id]
+}
+
 // The dockets differ only in what they count, if at all.
 pub spec fn Docket.has_same_court(self, other: Docket) -> Bool {
   identical(@rules, other.rules)

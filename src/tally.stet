@@ -1,7 +1,7 @@
 // How many cases each judge got, in the log or in one replay.
 import ./case_log { CaseId, Position }
-import ./docket { Docket }
-import ./model { has_case, judge_of, type_of }
+import ./docket { Docket, could_be_redrawn, could_take, is_misassigned }
+import ./model { earlier_judge, has_case, is_open_to, judge_of, type_of }
 
 // `evidence` is by type of case and then by judge. `set_aside` has each judge's other cases.
 // `groups` counts some of the evidence again, by group and then by judge.
@@ -264,6 +264,53 @@ pub proof fn related_cases_are_no_evidence(
 
   if end > 0 {
     related_cases_are_no_evidence(docket, a, b, end - 1, bucket, judge)
+  }
+}
+
+// A case that has to follow in a year adds to none of that year's evidence, by type or by group.
+pub proof fn bound_cases_are_no_evidence(
+  docket: Docket,
+  year: [Position?],
+  id: Int,
+  bucket: Int,
+  judge: Int,
+) {
+  require is_open_to(docket, id, earlier_judge(docket, year, id))
+  require bucket != docket.rules.case_types.size
+  claim count_of(docket, year, id + 1, bucket, judge) == count_of(docket, year, id, bucket, judge)
+}
+
+// With `--redrawn`, a related case is evidence in just the runs that redraw it, unless the log gave
+// it to nobody or misassigned it, or nobody is eligible for its earlier case.
+pub proof fn redrawn_cases_are_evidence(docket: Docket, seed: u64, number: Int, id: Int) {
+  require docket.counts_redrawn, has_case(docket, id), docket.log.cases[id].follows is not none
+
+  spec (case, logged) = (docket.log.cases[id], model.logged(docket))
+  spec replayed = model.replayed(docket, seed, number)
+  spec counts = case.judge is not none
+    and not is_misassigned(docket.rules, docket.log, id)
+    and if case.follows is some(:in_log(earlier)) {
+      any judge in 0..docket.rules.judges.size { is_open_to(docket, earlier, judge) }
+    }
+
+  claim is_evidence(docket, logged, id) == (counts and model.is_redrawn(docket, logged, id))
+  claim is_evidence(docket, replayed, id) == (counts and model.is_redrawn(docket, replayed, id))
+
+  if case.follows is some(:in_log(earlier)) {
+    model.case_goes_to_eligible_judge(docket, seed, number, earlier)
+  }
+}
+
+// A candidate's earlier case has a judge in every replay, so the lanes needn't look.
+pub proof fn drawn_candidates_are_evidence(docket: Docket, seed: u64, number: Int, id: Int) {
+  require has_case(docket, id)
+
+  spec year = model.replayed(docket, seed, number)
+  claim is_evidence(docket, year, id)
+    == (docket.candidates[id] and not is_open_to(docket, id, earlier_judge(docket, year, id)))
+
+  if docket.log.cases[id].follows is some(:in_log(earlier)) {
+    model.case_goes_to_eligible_judge(docket, seed, number, earlier)
   }
 }
 

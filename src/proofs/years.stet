@@ -193,6 +193,9 @@ pub proof fn Years.count_case(self, step: Int) {
             + Int(tally.is_in_if_drawn(@docket, step, bucket) and judge == @winner(k, step))
       }
     }
+  } by {
+    @outcome(step)
+    tally.drawn_candidates_are_evidence(@docket, @seed, @first + k, step)
   }
 }
 
