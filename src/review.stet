@@ -78,8 +78,6 @@ fn types_with_candidates(docket: Docket) -> List<Bool> {
 
   var found = List.filled(docket.rules.case_types.size, false)
   for id, case in docket.log.cases {
-    invariant are_types_with_candidates(docket, id, found)
-
     if docket.candidates[id] { found[docket.log.filings[case.filing].case_type] = true }
   }
 

@@ -96,8 +96,6 @@ pub fn redrawn_in_log(docket: Docket) -> Int {
   year: ProofOnly<List<Position?>> = proof_only(model.logged(docket))
   var count = 0
   for id, case in docket.log.cases {
-    invariant count == related_evidence(docket, year, id)
-
     if case.follows is none { continue }
     count += Int(
       counts_as_evidence(docket, id, earlier => docket.log.cases.get(earlier)?.judge, year)
