@@ -44,6 +44,7 @@ A table of every judge's share follows, for all types together and then for each
 | `--level P` | The accepted chance of calling any share of an honest court unusual, 0.05 by default |
 | `--by NAME` | Also compare shares within [groups](#groups) of cases. It may be given several times |
 | `--min-cases N` | Compare only the groups that have at least this many drawn cases, 5 by default |
+| `--redrawn` | Also use the related cases that were [redrawn](#redrawn-cases) as evidence. Choose it before you look |
 | `--counts` | Print the log's and every replay's counts as CSV, in place of the report. A row with no type has the cases that were set aside, and each group's row follows it |
 | `--plain` | Use the slow, plain version in place of the vector one |
 
@@ -67,7 +68,8 @@ clean report doesn't show that no single case was steered.
 
 The replays put a breach's workload where the log did, so it doesn't make later fair draws look odd.
 But a related case that follows a breach goes to the replay's judge for it, with its own workload.
-Many such cases can still make fair shares unusual, so look for them before you name a judge.
+With `--redrawn`, that judge also decides whether it's redrawn. Many such cases can still make fair
+shares unusual, so look for them before you name a judge.
 
 The log's recusals and related cases are taken on trust, so steering by false ones changes no verdict.
 If it has any, a table shows whose to check. *related* is the related cases that the log gives a
@@ -106,6 +108,41 @@ bar for all of them, and may raise the default number of replays. It changes no 
 
 It also refuses a name that isn't a column, the same `--by` twice, and more than 10,000 shares of
 groups in all. For fewer shares, raise `--min-cases`.
+
+## Redrawn cases
+A related case is *redrawn* if its earlier case's judge isn't eligible for it, as when they've left the
+court, or are away or recused. It then goes to the lot, and with `--redrawn` it's evidence like any
+other drawn case: in its type, in all types and in its groups, toward `--min-cases`, and in `--counts`.
+The option changes no draw and no breach, and the summary gets one more row:
+
+    505  drawn by lot, and used as evidence
+     10  related, but redrawn, and used as evidence
+     83  related to an earlier case, and set aside
+      2  given to no eligible judge, and set aside
+
+A related case is still set aside if the log gave it to nobody, if it's a breach other than too large
+a lead, or if its earlier case has no judge. That includes an earlier case that nobody is eligible
+for, whoever the log gave it to. A redrawn case is still related for `related_cases_add_workload`, and
+in the table of what's taken on trust.
+
+- **Choose `--redrawn` before you look.** If you run with it and without, and go by the worse report,
+  you'll accuse an honest court more often than the level says.
+- **List everyone who's recused,** and not just the judge that the case would have followed. Otherwise
+  the log redraws more cases than the replays do, and fair shares can look too large.
+- **Workload rules can hide the excess,** since a judge who's sent extra cases then draws fewer others.
+  To compare the redrawn cases by themselves, add a column that has one value for every related case
+  and is empty for the rest, and name it in `--by`.
+
+If the earlier case is in the log, a replay may give it to another judge. So each replay counts the
+cases that it redrew itself, and never one that had to follow there. Its totals can then differ from
+the log's, and the expected shares, which are of the log's total, needn't add up to 100%.
+
+A *candidate* is a case that could be evidence, in the log or in some replay, going by who's eligible
+for it and for its earlier case. A type with any candidate, or a group with `--min-cases` of them, is
+compared, and a group has the judges who are eligible for any of its candidates. But it's only shown,
+in the report or as a group in `--counts`, if the log has that much evidence for it. The hidden shares
+get no verdict, and still count in the adjustment, the default replays and the limit of 10,000.
+Otherwise the log's luck would pick what's compared, and honest courts would be accused too often.
 
 ## The rules
 They're JSON, as in [example/rules.json](example/rules.json). Points go from 0 to 1,000,000, with up
@@ -186,9 +223,9 @@ take about 40 s and 760 MB. Near the limit of 10,000 shares, the default needs 1
 The proofs cover any rules and cases once they've been read, in any run that finishes. They stop at
 the numbers and lists that are handed to the report or to `--counts`. They hold the code to
 [src/model.stet](src/model.stet) and the ends of [src/docket.stet](src/docket.stet),
-[src/leave.stet](src/leave.stet) and [src/groups.stet](src/groups.stet), which say "How a case is
-assigned" and what a group is again, so read those to judge them. The longer proofs are in
-src/proofs/.
+[src/leave.stet](src/leave.stet), [src/tally.stet](src/tally.stet) and
+[src/groups.stet](src/groups.stet), which say "How a case is assigned", what's evidence and what a
+group is again, so read those to judge them. The longer proofs are in src/proofs/.
 
 Proved, of the replays:
 - In the model, every case goes to exactly one eligible judge, and to none only if nobody is
@@ -205,15 +242,20 @@ Proved, of the replays:
 - The lanes take a court just if its worst balance and its tickets fit, counting opening balances,
   credits and the cases that the log gives to an ineligible judge. `--plain` never runs them.
 - A given `--replays` is used as it is, and the default is from 10,000 to 200,000.
-- No related case is counted as evidence, in the log or in a replay. Each count is exactly the
-  independent cases of its type that went to its judge, of those that the log gave to someone
-  eligible.
+- Without `--redrawn`, no related case is counted as evidence, in the log or in a replay. Each count is
+  exactly the independent cases of its type that went to its judge, of those that the log gave to
+  someone eligible.
+- With it, each run also counts just the related cases that it redrew, less those that are still set
+  aside by "Redrawn cases". A case is never evidence in a run where it had to follow. The option
+  changes no draw and no breach.
+- Logs that differ only in who got the cases, and have no breach, have the same candidates.
 
 Proved, of groups, once it's known which cases have the same values:
-- Such cases form a group just if at least `--min-cases` of them are evidence. It has exactly those,
-  and the judges who are eligible for any of them. No run has more than 10,000 shares of groups.
-- A group's counts are exactly its cases that went to each judge, in the log and in each replay, in
-  all three versions.
+- Such cases form a group just if at least `--min-cases` of them are candidates, which without
+  `--redrawn` are just the evidence. It has exactly those, and the judges who are eligible for any of
+  them. No run has more than 10,000 shares of groups.
+- A group's counts are exactly its cases that are evidence and went to each judge, in the log and in
+  each replay, in all three versions.
 - Forming groups changes no draw, and no count of a type or of the cases that are set aside.
 - Their shares are compared with the others, so what follows about shares holds for them too.
 
@@ -222,7 +264,8 @@ Proved, of the findings:
   listed once, with a true reason, and the first that applies. A log that's some replay's year has
   no breach.
 - Each judge's counts of related cases and recusals are the log's.
-- Every share that has evidence is compared, using its own count in the log and in each replay.
+- A share is shown just if the log has evidence for it, or `--min-cases` cases of it for a group. Those
+  and the hidden ones are compared, each using its own count in the log and in each replay.
   *p alone* counts the runs (the log and the replays) that score at least as high as the log for
   that share, and *p adjusted* those that do for any share. The fewer runs that are as far out on
   a count's side, the higher it scores. A share is unusual just if its adjusted p is within the level.
@@ -239,7 +282,8 @@ case that it follows, and keeping its number for the report, are only tested.
 Checked on every run:
 - What the readers made is well formed: its positions are in range, its dates are in order, and a
   case only follows an earlier one. The proofs rely on that.
-- Each vector replay hands out the right number of cases of each type and each group.
+- Each vector replay hands out the right number of cases of each type and each group. Where that
+  depends on which cases are redrawn, it's checked to be within its range, and to add up in all.
 
 Only tested:
 - That the model is the lottery that this page describes. The counts are compared with a separate
@@ -247,7 +291,8 @@ Only tested:
 - The dice, which the model shares with the code. They give their reference versions' numbers,
   honest courts are accused no more often than the level says, nor are fair draws among cases that
   went to a recused judge, and a rigged draw is found. With groups, honest courts are still accused
-  no more often, and steering of one party or in one month is found.
+  no more often, and steering of one party or in one month is found. The same goes for honest courts
+  with `--redrawn`, and for steering of the redrawn cases of one type.
 - Reading the columns for `--by`, and so which cases have the same values. So are the groups' labels
   and order, and that `--by` leaves the rest of what's read, the breaches and the other shares'
   *p alone* as they were.
@@ -257,6 +302,6 @@ Only tested:
   default within those limits.
 - Reading the rules, splitting the log into cells, and refusing mistakes in either or in `--by`.
   The quick log reader is compared with a plain one.
-- Printing the report and the CSV, which sections the report has, its totals and percentages, and
-  the exit code.
+- Printing the report and the CSV, which sections and groups they have, the report's totals and
+  percentages, and the exit code.
 - That valid input gets an answer, with no panic, and that the usual courts get the 16-bit lanes.

@@ -34,6 +34,11 @@ expect_exit 1 "$PROGRAM" "$project/example/rules.json" "$project/example/log.csv
 sed -n '/^    Groups of /,/^$/{s/^    //;p;}' "$project/README.md" > expected
 sed -n 6,10p out | diff expected -
 
+# So does its summary of redrawn cases.
+expect_exit 1 "$PROGRAM" "$project/example/rules.json" "$project/example/log.csv" --redrawn
+sed -n '/^    505 /,/^$/{s/^  //;p;}' "$project/README.md" > expected
+sed -n 2,6p out | diff expected -
+
 # The log may come from a pipe, which has no size.
 cat "$project/example/log.csv" | expect_exit 1 "$PROGRAM" "$project/example/rules.json" /dev/stdin
 diff report out
