@@ -220,12 +220,21 @@ and keep about a byte more for each of those shares. But the default becomes 184
 take about 40 s and 760 MB. Near the limit of 10,000 shares, the default needs 1.6 GB.
 
 ## What's proved, and what's tested
-The proofs cover any rules and cases once they've been read, in any run that finishes. They stop at
-the numbers and lists that are handed to the report or to `--counts`. They hold the code to
-[src/model.stet](src/model.stet) and the ends of [src/docket.stet](src/docket.stet),
-[src/leave.stet](src/leave.stet), [src/tally.stet](src/tally.stet) and
-[src/groups.stet](src/groups.stet), which say "How a case is assigned", what's evidence and what a
-group is again, so read those to judge them. The longer proofs are in src/proofs/.
+The proofs cover any rules and cases once they've been read, whenever the program finishes. They stop
+at the numbers and lists that are handed to the report or to `--counts`. Below, a *run* is the log or
+one replay.
+
+They hold the code to a *model*, which restates how a case is assigned, what's evidence and what a
+group is. To judge it, read [src/model.stet](src/model.stet) and the ends of
+[src/docket.stet](src/docket.stet), [src/leave.stet](src/leave.stet), [src/tally.stet](src/tally.stet)
+and [src/groups.stet](src/groups.stet). The longer proofs are in src/proofs/.
+
+It isn't proved that a verdict is fair to a real court. [REVIEWS.md](REVIEWS.md) has examples of both
+ways in which it can be wrong:
+- **Fair draws can be called unusual** if the log couldn't have been one of the replays. A few cases
+  that follow one breach can be enough. So can, with `--redrawn`, judges who are recused because they
+  had the earlier case, even if the log lists everyone who's recused.
+- **Steering can be missed.** With `--redrawn`, one case with hundreds of related ones can hide it.
 
 Proved, of the replays:
 - In the model, every case goes to exactly one eligible judge, and to none only if nobody is
@@ -234,26 +243,27 @@ Proved, of the replays:
 - All three versions give exactly the model's counts for the seed, and so each other's. That covers
   every balance, each judge's tickets and who holds the winning one, and packing and unpacking the
   counts.
-- The cases whose workload goes where it went in the log are exactly the listed breaches, apart from
-  those for a lead. A replay that agrees with the log on the other cases so far has the log's
-  balances, whoever it gave those breaches to.
+- A replay takes a case's workload from the log just if it's a listed breach, other than for too large
+  a lead. So whoever it gives those breaches to, it has the log's balances for as long as it agrees
+  with the log on every other case, including those that follow a breach.
 - Each credit for leave comes to what step 5 says, and is paid by the judge's first day back that
   has a case.
-- The lanes take a court just if its worst balance and its tickets fit, counting opening balances,
-  credits and the cases that the log gives to an ineligible judge. `--plain` never runs them.
+- The vector versions accept a court just if its tickets and its highest possible balance fit in their
+  lanes. `--plain` never runs them.
 - A given `--replays` is used as it is, and the default is from 10,000 to 200,000.
 - Without `--redrawn`, no related case is counted as evidence, in the log or in a replay. Each count is
   exactly the independent cases of its type that went to its judge, of those that the log gave to
   someone eligible.
-- With it, each run also counts just the related cases that it redrew, less those that are still set
-  aside by "Redrawn cases". A case is never evidence in a run where it had to follow. The option
-  changes no draw and no breach.
-- Logs that differ only in who got the cases, and have no breach, have the same candidates.
+- With it, each run also counts the related cases that it redrew itself, except for those that
+  [Redrawn cases](#redrawn-cases) sets aside. A case is never evidence in a run where it had to follow.
+  The option changes no draw and no breach.
+- In a log with no breach, which cases are candidates for evidence doesn't depend on who got any case,
+  as long as the recusals stay the same.
 
 Proved, of groups, once it's known which cases have the same values:
 - Such cases form a group just if at least `--min-cases` of them are candidates, which without
   `--redrawn` are just the evidence. It has exactly those, and the judges who are eligible for any of
-  them. No run has more than 10,000 shares of groups.
+  them. The program never goes on with more than 10,000 shares of groups.
 - A group's counts are exactly its cases that are evidence and went to each judge, in the log and in
   each replay, in all three versions.
 - Forming groups changes no draw, and no count of a type or of the cases that are set aside.
@@ -264,22 +274,23 @@ Proved, of the findings:
   listed once, with a true reason, and the first that applies. A log that's some replay's year has
   no breach.
 - Each judge's counts of related cases and recusals are the log's.
-- A share is shown just if the log has evidence for it, or `--min-cases` cases of it for a group. Those
-  and the hidden ones are compared, each using its own count in the log and in each replay.
-  *p alone* counts the runs (the log and the replays) that score at least as high as the log for
-  that share, and *p adjusted* those that do for any share. The fewer runs that are as far out on
-  a count's side, the higher it scores. A share is unusual just if its adjusted p is within the level.
-  Any other share is undecided just if its count is beyond every replay's.
+- A share is shown just if the log has evidence for it: `--min-cases` cases for a group, and one
+  otherwise. Every share that's shown or hidden is compared, using its own count in each run.
+- *p alone* counts the runs that are at least as odd as the log in that share, and *p adjusted* those
+  that are in any share. Within one share, a count is odder if fewer runs are as far out on its side.
+  How the counts of different shares rank against each other is only tested.
+- A shown share is unusual just if its adjusted p is within the level. If it isn't, it's undecided just
+  if its count is beyond every replay's. A hidden share gets no verdict, however odd its count is.
 - If each run in turn were taken for the log, no more than the level's share of them would have an
   unusual share, however many shares are compared. So an honest court is accused no more often than
-  that, provided that its year is as likely to be any one run as another. That isn't proved, as it
-  rests on the dice, and on the court drawing as its rules say.
+  that, provided that its year is like one more replay. That proviso isn't proved. It needs fair dice,
+  a court that draws as its rules say, and recusals that don't depend on who got an earlier case.
 
 Proved, of reading: once a row is split into cells, its case gets that row's date, type, judge and
 recusals, and is related just if the row says so. The tables of names that it goes by, finding the
 case that it follows, and keeping its number for the report, are only tested.
 
-Checked on every run:
+Checked every time the program is used:
 - What the readers made is well formed: its positions are in range, its dates are in order, and a
   case only follows an earlier one. The proofs rely on that.
 - Each vector replay hands out the right number of cases of each type and each group. Where that
@@ -288,16 +299,16 @@ Checked on every run:
 Only tested:
 - That the model is the lottery that this page describes. The counts are compared with a separate
   model's, in Python.
-- The dice, which the model shares with the code. They give their reference versions' numbers,
-  honest courts are accused no more often than the level says, nor are fair draws among cases that
-  went to a recused judge, and a rigged draw is found. With groups, honest courts are still accused
-  no more often, and steering of one party or in one month is found. The same goes for honest courts
-  with `--redrawn`, and for steering of the redrawn cases of one type.
+- The dice, which the model shares with the code. They give their reference versions' numbers.
+- That made-up honest courts are accused no more often than the level says, also with groups or
+  `--redrawn`. The same goes for fair draws in a log whose breaches have no related cases.
+- That steering is found in made-up years: of one type, of one party, in one month, and of the redrawn
+  cases of one type.
 - Reading the columns for `--by`, and so which cases have the same values. So are the groups' labels
   and order, and that `--by` leaves the rest of what's read, the breaches and the other shares'
   *p alone* as they were.
-- How a tie between two scores is broken, and a share's expected count and 95% range. They're
-  compared with a plain version's.
+- How a tie between two equally odd counts is broken, and a share's expected count and 95% range.
+  They're compared with a plain version's.
 - That the number of replays which the report asks for leaves no share undecided, and that it's the
   default within those limits.
 - Reading the rules, splitting the log into cells, and refusing mistakes in either or in `--by`.
