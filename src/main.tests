@@ -1241,3 +1241,124 @@ test "a group that the log redrew too little of isn't shown" with scenarios {
     expect run_command("{command} --counts").stdout.count("party:Acme") == 100 * Int(is_redrawn)
   })
 }
+
+const full_header = "case,date,type,judge,follows,earlier_judge,recused"
+
+// Writes the rules of a court of equal judges. `more` is the rest of them.
+fn write_rules(types: [Str], codes: [Str], more: Str = "") {
+  names = types.map(name => `{"name": "` + name + `"}`).join(", ")
+  judges = codes.map(code => `{"code": "` + code + `"}`).join(", ")
+  write_file("rules", `{"case_types": [` + names + `], "judges": [` + judges + "]" + more + "}")
+}
+
+test "judges who are recused from reviewing their own cases aren't accused" with scenarios {
+  with_tool(() => {
+    codes = ["A", "B", "C", "D", "E", "F"]
+    write_rules(["writ", "review"], codes)
+    var log = "{full_header}\n"
+    for n in 0..24 { log.add("w{n},2026-01-05,writ,{codes[n % 6]},,,\n") }
+    for n in 0..24 {
+      log.add("r{n},2026-06-01,review,{codes[(n + 1) % 6]},w{n},,{codes[n % 6]}\n")
+    }
+
+    write_file("log", log)
+    report = """
+      Cases: 48. Replays: 999, with seed 1.
+        24  drawn by lot, and used as evidence
+        24  related, but redrawn, and used as evidence
+         0  related to an earlier case, and set aside
+         0  given to no eligible judge, and set aside
+
+      Unusual shares: 0 of 18, at level 0.05
+
+      Rule breaches: 0
+
+      Cases with no eligible judge: 0
+
+      Related cases and recusals, taken on trust
+        judge  related  with a recusal  recused
+        A            4               4        4
+        B            4               4        4
+        C            4               4        4
+        D            4               4        4
+        E            4               4        4
+        F            4               4        4
+
+      Shares of all types: 48 drawn
+        judge  actual  share  expected  share  95% range  p alone  p adjusted
+        A           8  16.7%       8.0  16.6%       3-13   1.0000      1.0000
+        B           8  16.7%       8.2  17.0%       3-14   1.0000      1.0000
+        C           8  16.7%       8.1  16.8%       3-14   1.0000      1.0000
+        D           8  16.7%       8.0  16.8%       4-13   1.0000      1.0000
+        E           8  16.7%       7.9  16.4%       3-13   1.0000      1.0000
+        F           8  16.7%       7.9  16.4%       3-13   1.0000      1.0000
+
+      Shares of writ: 24 drawn
+        judge  actual  share  expected  share  95% range  p alone  p adjusted
+        A           4  16.7%       4.0  16.7%        1-8   1.0000      1.0000
+        B           4  16.7%       4.2  17.3%        1-8   1.0000      1.0000
+        C           4  16.7%       4.0  16.5%        1-8   1.0000      1.0000
+        D           4  16.7%       4.1  16.9%        1-8   1.0000      1.0000
+        E           4  16.7%       3.9  16.3%        1-8   1.0000      1.0000
+        F           4  16.7%       3.9  16.3%        1-8   1.0000      1.0000
+
+      Shares of review: 24 drawn
+        judge  actual  share  expected  share  95% range  p alone  p adjusted
+        A           4  16.7%       4.0  16.6%        1-8   1.0000      1.0000
+        B           4  16.7%       4.0  16.6%        1-8   1.0000      1.0000
+        C           4  16.7%       4.1  17.1%        1-8   1.0000      1.0000
+        D           4  16.7%       4.0  16.6%        1-8   1.0000      1.0000
+        E           4  16.7%       3.9  16.4%        1-8   1.0000      1.0000
+        F           4  16.7%       4.0  16.6%        1-8   1.0000      1.0000
+
+      """
+
+    expect run_command("rules log --replays 999 --redrawn") == CommandResult { stdout: report }
+  })
+}
+
+test "a case is drawn in every replay if the log's judge of its earlier case is recused"
+    with scenarios {
+  with_tool(() => {
+    write_rules(["writ", "review"], ["A", "B", "C"])
+    write_file(
+      "log",
+      """
+        case,date,type,judge,follows,earlier_judge,recused
+        1,2026-01-05,writ,A,,,
+        2,2026-01-05,review,B,1,,A
+        3,2026-01-05,review,C,1,,A
+        4,2026-01-05,review,B,1,,A
+        5,2026-01-05,review,A,1,,C
+        """,
+    )
+
+    counts = """
+      replay,type,A,B,C
+      actual,writ,1,0,0
+      actual,review,0,0,0
+      actual,,1,2,1
+      0,writ,0,1,0
+      0,review,0,0,0
+      0,,0,2,2
+      1,writ,0,0,1
+      1,review,0,0,0
+      1,,0,4,0
+      2,writ,0,0,1
+      2,review,0,0,0
+      2,,1,3,0
+      3,writ,0,0,1
+      3,review,0,0,0
+      3,,1,0,3
+      4,writ,0,0,1
+      4,review,0,0,0
+      4,,0,4,0
+      5,writ,1,0,0
+      5,review,0,0,0
+      5,,1,1,2
+
+      """
+
+    expect run_command("rules log --replays 6 --counts") == CommandResult { stdout: counts }
+  })
+}
