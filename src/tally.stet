@@ -299,6 +299,21 @@ pub proof fn redrawn_cases_are_evidence(docket: Docket, seed: u64, number: Int, 
   }
 }
 
+// A judge may be recused just because they had the earlier case, and the log can't say. So no
+// replay is bound where the court wasn't for that reason, and a case with a recusal is evidence in
+// every run or in none.
+pub proof fn recusals_treat_all_runs_alike(docket: Docket, seed: u64, number: Int, id: Int) {
+  require has_case(docket, id)
+
+  spec recused = docket.log.filings[docket.log.cases[id].filing].recused
+  spec (logged, replayed) = (model.logged(docket), model.replayed(docket, seed, number))
+  claim if any judge in recused { judge == earlier_judge(docket, logged, id) } {
+    model.is_redrawn(docket, replayed, id)
+  }
+
+  claim recused.size == 0 or is_evidence(docket, replayed, id) == is_evidence(docket, logged, id)
+}
+
 // A candidate's earlier case has a judge in every replay, so the lanes needn't look.
 pub proof fn drawn_candidates_are_evidence(docket: Docket, seed: u64, number: Int, id: Int) {
   require has_case(docket, id)

@@ -95,10 +95,11 @@ def groups(rules, cases, by, min_cases, redrawn):
     ]
 
 
-def assign(rules, cases, dice, rig=lambda case, tickets: None, bearers={}):
+def assign(rules, cases, dice, rig=lambda case, tickets: None, bearers={}, clerk=lambda case, got: None):
     """Returns each case's judge, by its number. `rig` may change the tickets before a draw.
 
-    A case that's in `bearers` adds its workload to that judge, or to nobody.
+    A case that's in `bearers` adds its workload to that judge, or to nobody. `clerk` sees each case
+    as it comes in, with who got the earlier ones, and may change either.
     """
     types = {it["name"]: it for it in rules["case_types"]}
     share = {it["code"]: it.get("share", 100) for it in rules["judges"]}
@@ -110,6 +111,7 @@ def assign(rules, cases, dice, rig=lambda case, tickets: None, bearers={}):
     judges = {it["code"]: it for it in rules["judges"]}
     owed, got, panels = {}, {}, {}
     for case, roll in zip(cases, dice):
+        clerk(case, got)
         for code, pool in list(owed):
             if not leaves(judges[code], case):
                 balance[code, pool] += owed.pop((code, pool)) // 10_000

@@ -1,0 +1,74 @@
+#!/usr/bin/env python3
+"""Audits made-up courts whose related cases depend on how the year went, and a new court each year."""
+import os
+import random
+import subprocess
+
+import model
+
+
+def invent_rules(rng):
+    rules = {
+        "case_types": [{"name": "writ"}, {"name": "review", "weight": rng.choice([1, 1, 2])}],
+        "judges": [{"code": f"J{n}", "share": rng.choice([100, 100, 50])} for n in range(rng.randint(3, 11))],
+    }
+    if rng.random() < 0.8:
+        rules["workload"] = {"slow_after": 2, "stop_after": 10}
+    return rules
+
+
+def add_case(cases, case_type, **more):
+    """Returns its number."""
+    blank = dict.fromkeys(model.COLUMNS, "")
+    kind = "related" if more.get("follows") else ""
+    cases.append(blank | dict(case=f"26-{len(cases)}", date=model.day(0), type=case_type, kind=kind) | more)
+    return cases[-1]["case"]
+
+
+def assigned(rules, cases, rng, **options):
+    got = model.assign(rules, cases, iter(lambda: rng.getrandbits(32), None), **options)
+    return [dict(it, judge=got[it["case"]] or "") for it in cases]
+
+
+def unusual_shares(year, *options, breaches=0):
+    command = [os.environ["PROGRAM"], "rules.json", "log.csv", f"--seed={year}", "--replays=999", *options]
+    report = subprocess.run(command, stdout=subprocess.PIPE, text=True).stdout
+    assert f"\nRule breaches: {breaches}\n" in report, f"year {year} has {breaches} breaches"
+    section = next(it for it in report.split("\n\n") if it.startswith("Unusual shares: "))
+    return [" ".join(it.split()) for it in section.splitlines()[1:]]
+
+
+def check_fair(name, save_year):
+    """At the level of 0.05, the mean is at most 10 and the standard deviation 3.1."""
+    accused = {(): 0, ("--redrawn",): 0, ("--redrawn", "--by=kind"): 0}
+    for year in range(200):
+        breaches = save_year(random.Random(year))
+        for options in accused:
+            accused[options] += bool(unusual_shares(year, *options, breaches=breaches))
+    print(f"Of 200 fairly drawn years {name}, these had an unusual share: {accused}")
+    assert max(accused.values()) <= 19
+
+
+def save_year_with_reviews(rng):
+    """Some writs are reviewed, and some of those again. A review's earlier judge is usually recused
+    from it, and now and then someone else is."""
+    rules, cases = invent_rules(rng), []
+    reviewed, own, other = rng.choice([0.2, 0.5, 1]), rng.choice([0.5, 1, 1]), rng.choice([0, 0, 0.2])
+    for _ in range(rng.choice([100, 600])):
+        number = add_case(cases, "writ")
+        for chance in reviewed, 0.2:
+            if rng.random() >= chance:
+                break
+            number = add_case(cases, "review", follows=number)
+
+    def recuse(case, got):
+        recused = [rng.choice(rules["judges"])["code"]] if rng.random() < other else []
+        if case["follows"] and rng.random() < own:
+            recused.append(got[case["follows"]])
+        case["recused"] = " ".join(recused)
+
+    model.save(rules, assigned(rules, cases, rng, clerk=recuse))
+    return 0
+
+
+check_fair("with reviews", save_year_with_reviews)
