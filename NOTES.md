@@ -1,15 +1,12 @@
 # Notes
 
 ## Open questions
-- With `--redrawn`, who is "its earlier case's judge" in a replay? For now it's whoever got that case
-  in that replay, so each run counts the cases that it redrew itself, and the totals can differ.
-  Counting the log's redrawn cases in every replay would count some that had to follow there, which
-  breaks rules 2 and 4.
+None.
 
 ## Rules that must always hold
 1. In each replay, every case goes to exactly one eligible judge, or is reported as having none.
 2. A case that must follow an earlier one is never treated as random evidence, in the log or in any
-   replay.
+   replay. In every run, an anchored case goes by the log's judge for its earlier case.
 3. The counts match the plain version's exactly for the same seed.
 4. An honest court is rarely accused: however many shares and groups are compared, the chance that
    any of them is called unusual is no more than the stated level.
@@ -28,12 +25,9 @@
   loaded eligible judge's, by the formula for tickets in README.md. The rules file can't change that.
 - A related case doesn't follow a judge who is on leave. It's drawn among the others, and is evidence
   only with `--redrawn`. A log in which it followed has a breach.
-- With `--redrawn`, a related case is evidence in each run in which its earlier case's judge isn't
-  eligible for it. It's set aside in every run if the log gave it to nobody, to an ineligible judge or
-  away from the judge that it had to follow, or if nobody is eligible for its earlier case.
-- A *candidate* is a case that could be evidence. With `--redrawn`, a related case is one unless it's
-  set aside as above, or its earlier case's judge is sure to be eligible for it. For an earlier case in
-  the log, that means the log's judge and everyone who's eligible for that case.
+- With `--redrawn`, a related case is a candidate unless README.md sets it aside in every run, or its
+  earlier case's judge is sure to be eligible for it. If that case is in the log and this one isn't
+  anchored, that means the log's judge and everyone who's eligible for that case.
 - A case that went to an eligible judge who was too far ahead counts in their share, since leaving it
   out would hide the very excess that's being looked for. No other breach counts in a share.
 - A related case that adds workload earns credit for a judge on leave, even if it had to follow

@@ -109,6 +109,17 @@ bar for all of them, and may raise the default number of replays. It changes no 
 It also refuses a name that isn't a column, the same `--by` twice, and more than 10,000 shares of
 groups in all. For fewer shares, raise `--min-cases`.
 
+## Anchored cases
+A related case is *anchored* if its earlier case is in the log, and the log's judge for that case is
+recused from this one. Every run treats it as if it followed a case from before the log, with that
+judge as `earlier_judge`. So a review that the court had to draw is drawn in every replay, whoever got
+the earlier case there. Recusals stay as the log lists them, and anchoring changes no breach.
+
+**Anchoring guesses at a recusal's reason,** since a log can't give it. It takes that judge to be
+recused for having had the earlier case, even if they'd have been recused anyway. Any other recusal is
+taken to have nothing to do with the draws. If one does, as when a judge is recused for having had a
+case that the row doesn't name, fair shares can still look unusual.
+
 ## Redrawn cases
 A related case is *redrawn* if its earlier case's judge isn't eligible for it, as when they've left the
 court, or are away or recused. It then goes to the lot, and with `--redrawn` it's evidence like any
@@ -121,9 +132,9 @@ The option changes no draw and no breach, and the summary gets one more row:
       2  given to no eligible judge, and set aside
 
 A related case is still set aside if the log gave it to nobody, if it's a breach other than too large
-a lead, or if its earlier case has no judge. That includes an earlier case that nobody is eligible
-for, whoever the log gave it to. A redrawn case is still related for `related_cases_add_workload`, and
-in the table of what's taken on trust.
+a lead, or if its earlier case has no judge. If its earlier case is in the log and it isn't anchored,
+it's also set aside if anyone is recused from it, or nobody is eligible for that case. A redrawn case
+is still related for `related_cases_add_workload`, and in the table of what's taken on trust.
 
 - **Choose `--redrawn` before you look.** If you run with it and without, and go by the worse report,
   you'll accuse an honest court more often than the level says.
@@ -133,9 +144,10 @@ in the table of what's taken on trust.
   To compare the redrawn cases by themselves, add a column that has one value for every related case
   and is empty for the rest, and name it in `--by`.
 
-If the earlier case is in the log, a replay may give it to another judge. So each replay counts the
-cases that it redrew itself, and never one that had to follow there. Its totals can then differ from
-the log's, and the expected shares, which are of the log's total, needn't add up to 100%.
+If the earlier case is in the log, a replay may give it to another judge, which matters unless the
+case is anchored. So each run counts the candidates that it redrew itself, and never one that had to
+follow there. A replay's totals can then differ from the log's, and the expected shares, which are of
+the log's total, needn't add up to 100%.
 
 A *candidate* is a case that could be evidence, in the log or in some replay, going by who's eligible
 for it and for its earlier case. A type with any candidate, or a group with `--min-cases` of them, is
@@ -181,7 +193,8 @@ Other columns are ignored unless `--by` names them, but no two columns may have 
 ## How a case is assigned
 1. A judge is *eligible* if they hear its type, aren't on leave and aren't recused. If nobody is, the
    case has no judge.
-2. A related case goes to whoever got the earlier case in this replay, if they're eligible.
+2. A related case goes to whoever got the earlier case, if they're eligible. That's this replay's
+   judge for it, or the log's if the case is [anchored](#anchored-cases).
 3. Any other case is drawn among the eligible. A judge's *lead* is their balance less the lowest
    eligible balance. They hold `share × (stop_after + 0.01 − max(lead, slow_after))` tickets, or
    none if their lead is over `stop_after`. With no `workload`, they hold `share` tickets.
@@ -232,8 +245,7 @@ and [src/groups.stet](src/groups.stet). The longer proofs are in src/proofs/.
 It isn't proved that a verdict is fair to a real court. [REVIEWS.md](REVIEWS.md) has examples of both
 ways in which it can be wrong:
 - **Fair draws can be called unusual** if the log couldn't have been one of the replays. A few cases
-  that follow one breach can be enough. So can, with `--redrawn`, judges who are recused because they
-  had the earlier case, even if the log lists everyone who's recused.
+  that follow one breach can be enough. So can recusals whose reason anchoring guesses wrong.
 - **Steering can be missed.** With `--redrawn`, one case with hundreds of related ones can hide it.
 
 Proved, of the replays:
@@ -257,8 +269,10 @@ Proved, of the replays:
 - With it, each run also counts the related cases that it redrew itself, except for those that
   [Redrawn cases](#redrawn-cases) sets aside. A case is never evidence in a run where it had to follow.
   The option changes no draw and no breach.
+- A case that the log's judge of its earlier case is recused from is redrawn in every replay. A case
+  with any recusal is evidence in every run or in none.
 - In a log with no breach, which cases are candidates for evidence doesn't depend on who got any case,
-  as long as the recusals stay the same.
+  as long as the recusals stay the same, and the same cases are anchored.
 
 Proved, of groups, once it's known which cases have the same values:
 - Such cases form a group just if at least `--min-cases` of them are candidates, which without
@@ -301,7 +315,8 @@ Only tested:
   model's, in Python.
 - The dice, which the model shares with the code. They give their reference versions' numbers.
 - That made-up honest courts are accused no more often than the level says, also with groups or
-  `--redrawn`. The same goes for fair draws in a log whose breaches have no related cases.
+  `--redrawn`, and where judges are recused from reviewing their own cases. The same goes for
+  fair draws in a log whose breaches have no related cases.
 - That steering is found in made-up years: of one type, of one party, in one month, and of the redrawn
   cases of one type.
 - Reading the columns for `--by`, and so which cases have the same values. So are the groups' labels

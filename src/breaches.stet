@@ -66,7 +66,7 @@ fn fault_in(docket: Docket, id: CaseId, balances: Balances) -> Fault? {
     return :ineligible(obstacle(rules, entry.filing, judge) else panic("that judge is ineligible"))
   }
 
-  if entry.bound_judge(earlier => docket.log.cases[earlier].judge) is some(other) {
+  if entry.bound_judge(docket.log.earlier_judge(entry.case)) is some(other) {
     return if other == judge { none } else { :did_not_follow(other) }
   }
 

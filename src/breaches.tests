@@ -1,3 +1,4 @@
+import ./case_log { Link }
 import ./courts { any_court, court, on_leave }
 import ./plain
 
@@ -47,10 +48,17 @@ test "a case that a judge got while ineligible still adds to their balance" {
     == [(0, :ineligible(:recused)), (1, :too_far_ahead(300))]
 }
 
+// To a replay, an anchored case follows one from before the log, so it's written that way.
 fn with_replayed_log(docket: Docket, seed: u64) -> Docket {
   judges = plain.replay(docket, seed, 0)
   var log = docket.log
-  for id, edit case in log.cases { case.judge = judges[id] }
+  for id, edit case in log.cases {
+    case.judge = judges[id]
+    if docket.anchored[id] {
+      case.follows = docket.log.earlier_judge(case).map(judge => Link.before_log(u32(judge)))
+    }
+  }
+
   Docket.new(docket.rules, log)
 }
 

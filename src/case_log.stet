@@ -30,6 +30,14 @@ pub type Link = in_log(case: Position) | before_log(judge: Position)
 
 pub fn CaseLog.number(self, id: CaseId) -> Text { @numbers.at(id).utf8_lossy() }
 
+// Returns who the log says got the case that this one follows.
+pub inline fn CaseLog.earlier_judge(self, case: Case) -> JudgeId? {
+  match try case.follows {
+    :in_log(id) => @cases[id].judge
+    :before_log(judge) => judge
+  }
+}
+
 // Returns how many cases of each filing add workload.
 pub fn CaseLog.loads(self, rules: Rules) -> List<Int> {
   claim result.size == @filings.size

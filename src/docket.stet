@@ -1,5 +1,5 @@
 // The year's cases, with all that's the same in every replay: who may take each case, whether it
-// could be evidence, whether its workload goes where it went in the log, and which groups it's in.
+// could be evidence, whether its workload or its earlier judge is the log's, and its groups.
 import ./case_log { Case, CaseId, CaseLog, Filing, Position }
 import ./groups { Groups, MinCases }
 import ./keys { Keys }
@@ -9,7 +9,8 @@ import ./rules { JudgeId, Rules }
 // A *panel* is the judges who are eligible for a case, in the order of the rules. There are few
 // different ones, and `panel_ids` has each filing's. The credits are in the order that they're
 // paid. A case is *misassigned* if it's a breach other than too large a lead, and a *candidate* if
-// it could count toward the shares that are tested.
+// it could count toward the shares that are tested. It's *anchored* if every run goes by the log's
+// judge for its earlier case, as if that were from before the log.
 pub type Docket {
   pub readonly rules: Rules,
   pub readonly log: CaseLog,
@@ -17,6 +18,7 @@ pub type Docket {
   pub readonly panel_ids: List<Size>,
   pub readonly credits: List<Credit>,
   pub readonly misassigned: List<Bool>,  // by case
+  pub readonly anchored: List<Bool>,     // by case
   pub readonly candidates: List<Bool>,   // by case
   pub readonly counts_redrawn: Bool = false,
   pub readonly groups: Groups = Groups {},
@@ -26,6 +28,8 @@ pub type Docket {
   claim leave.are_what_is_earned(@rules, @log, @credits, @log.filings.size)
   claim @misassigned.size == @log.cases.size
   claim every id, flag in @misassigned { flag == is_misassigned(@rules, @log, id) }
+  claim @anchored.size == @log.cases.size
+  claim every id, flag in @anchored { flag == is_anchored(@log, id) }
   claim @candidates.size == @log.cases.size
   claim every id, flag in @candidates { flag == is_candidate(@rules, @log, @counts_redrawn, id) }
   claim @groups.suit(@rules, @log, @candidates)
@@ -54,12 +58,20 @@ pub fn Docket.new(take rules: Rules, take log: CaseLog) -> Docket {
     entry.is_misassigned(log)
   })
 
+  // A judge may be recused just because they had the earlier case. A replay that gave that case to
+  // someone else would keep the recusal, and so follow where the court had to draw.
+  anchored = log.cases.map(case => {
+    case.follows is some(:in_log(earlier))
+      and log.cases[earlier].judge is some(judge)
+      and log.filings[case.filing].recused.has(judge)
+  })
+
   // No draw gave a case to nobody, or to an ineligible judge.
   candidates = log.cases.map(case => {
     case.follows is none and case.judge is some(judge) and panels[panel_ids[case.filing]].has(judge)
   })
 
-  Docket { rules, log, panels, panel_ids, credits, misassigned, candidates }
+  Docket { rules, log, panels, panel_ids, credits, misassigned, anchored, candidates }
 }
 
 // Lets a related case be evidence in the runs that redraw it. A breach is still set aside.
@@ -79,16 +91,14 @@ fn Docket.could_redraw(self, id: CaseId) -> Bool {
   claim result == could_be_redrawn(@rules, @log, id)
 
   entry = @entry(id)
-  match entry.case.follows {
-    none => false
-    some(:before_log(judge)) => not entry.eligible.has(judge)
-    some(:in_log(followed)) => {
-      earlier = @entry(followed)
-      if earlier.eligible.is_empty() { return false }
-      earlier.eligible.any(judge => not entry.eligible.has(judge))
-        or (earlier.case.judge is some(actual) and not entry.eligible.has(actual))
-    }
-  }
+  is_redrawn_in_log =
+    @log.earlier_judge(entry.case) is some(judge) and not entry.eligible.has(judge)
+  earlier = @entry(@followed_case(id) else return is_redrawn_in_log)
+
+  // Whoever is recused here didn't have the earlier case in the log, or this would be anchored. So
+  // only a replay could redraw it for that.
+  if not entry.filing.recused.is_empty() or earlier.eligible.is_empty() { return false }
+  is_redrawn_in_log or earlier.eligible.any(judge => not entry.eligible.has(judge))
 }
 
 pub fn Docket.form_groups(edit self, all_keys: [Keys], min_cases: MinCases) {
@@ -188,24 +198,30 @@ pub fn Entry.weight(self, rules: Rules) -> Int {
   if @case.adds_workload(rules) { rules.case_types[@filing.case_type].weight.units } else { 0 }
 }
 
-// Returns the judge of the case that this one follows. `judge_of` says who got an earlier case.
-pub inline fn Entry.earlier_judge(self, judge_of: fn(CaseId) -> JudgeId?) -> JudgeId? {
-  match try @case.follows {
-    :in_log(id) => judge_of(id)
-    :before_log(judge) => judge
+// Returns the case that this one follows, if each run goes by its own judge for that.
+pub inline fn Docket.followed_case(self, id: CaseId) -> CaseId? {
+  if @log.cases[id].follows is some(:in_log(earlier)) and not @anchored[id] {
+    earlier
+  } else {
+    none
   }
 }
 
+// Returns the judge of the case that this one follows. `judge_in` says who got a case in the run.
+pub inline fn Docket.earlier_judge(self, id: CaseId, judge_in: fn(CaseId) -> JudgeId?) -> JudgeId? {
+  judge_in(@followed_case(id) else return @log.earlier_judge(@log.cases[id]))
+}
+
 // Returns the judge that the case has to go to, if it follows one whose judge is eligible.
-pub inline fn Entry.bound_judge(self, judge_of: fn(CaseId) -> JudgeId?) -> JudgeId? {
-  earlier = try @earlier_judge(judge_of)
+pub inline fn Entry.bound_judge(self, earlier_judge: JudgeId?) -> JudgeId? {
+  earlier = try earlier_judge
   if @eligible.has(earlier) { earlier } else { none }
 }
 
 fn Entry.is_misassigned(self, log: CaseLog) -> Bool {
   judge = @case.judge else return not @eligible.is_empty()
   if not @eligible.has(judge) { return true }
-  @bound_judge(earlier => log.cases[earlier].judge) is some(bound) and bound != judge
+  @bound_judge(log.earlier_judge(@case)) is some(bound) and bound != judge
 }
 
 // What the claims mean by eligible.
@@ -244,17 +260,31 @@ pub spec fn is_candidate(rules: Rules, log: CaseLog, counts_redrawn: Bool, id: I
         and could_be_redrawn(rules, log, id)))
 }
 
-// Its earlier case could have a judge who isn't eligible for it, in the log or in a replay. A case
-// that nobody is eligible for has no judge.
+// Its earlier case is in the log, and the log's judge for that is recused from this one.
+pub spec fn is_anchored(log: CaseLog, id: Int) -> Bool {
+  opaque
+  some(:in_log(earlier)) = log.cases.get(id)?.follows else return false
+  any judge in recused_from(log, id) { log.cases.get(earlier)?.judge == judge }
+}
+
+pub spec fn recused_from(log: CaseLog, id: Int) -> [JudgeId] {
+  case = log.cases.get(id) else return []
+  if case.filing < log.filings.size { log.filings[case.filing].recused } else { [] }
+}
+
+// Its earlier case could have a judge who isn't eligible for it, in the log or in a replay. Unless
+// it's anchored, one that follows a case in the log mustn't have a recusal, and someone has to be
+// eligible for that case.
 pub spec fn could_be_redrawn(rules: Rules, log: CaseLog, id: Int) -> Bool {
   opaque
   case = log.cases.get(id) else return false
   match case.follows {
     none => false
     some(:before_log(judge)) => not could_take(rules, log, id, judge)
-    some(:in_log(earlier)) => (any judge in 0..rules.judges.size {
-      could_take(rules, log, earlier, judge)
-    })
+    some(:in_log(earlier)) if is_anchored(log, id) =>
+      log.cases.get(earlier)?.judge is some(judge) and not could_take(rules, log, id, judge)
+    some(:in_log(earlier)) => recused_from(log, id).size == 0
+      and (any judge in 0..rules.judges.size { could_take(rules, log, earlier, judge) })
       and any judge in 0..rules.judges.size {
         (could_take(rules, log, earlier, judge) or log.cases.get(earlier)?.judge == judge)
           and not could_take(rules, log, id, judge)
@@ -268,7 +298,7 @@ pub spec fn could_take(rules: Rules, log: CaseLog, id: Int, judge: Int) -> Bool 
 }
 
 // An honest court's luck doesn't choose what's compared. Logs that differ only in who got the
-// cases, and misassign none, have the same candidates.
+// cases, and misassign none and anchor the same ones, have the same candidates.
 pub proof fn luck_changes_no_candidate(a: Docket, b: Docket, id: Int) {
   require identical(a.rules, b.rules), identical(a.log.filings, b.log.filings)
   require a.counts_redrawn == b.counts_redrawn, 0 <= id < a.log.cases.size == b.log.cases.size
@@ -277,6 +307,7 @@ pub proof fn luck_changes_no_candidate(a: Docket, b: Docket, id: Int) {
   }
 
   require every i in 0..a.log.cases.size { not (a.misassigned[i] or b.misassigned[i]) }
+  require a.anchored == b.anchored
   claim a.candidates[id] == b.candidates[id]
 }
 

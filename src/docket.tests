@@ -34,11 +34,14 @@ test "a related case is a candidate if it could be redrawn, and is no breach" {
     ("writ,B,old,A,A", true),
     ("writ,A,old,A,B", false),
     ("writ,B,to A,,A", true),
-    ("writ,A,to A,,B", true),  // A replay could give the earlier case to B.
+    ("appeal,A,to A", true),  // A replay could give the earlier case to C.
+    ("appeal,A,to A,,B", false),
+    ("writ,A,to A,,B", false),
     ("writ,A,to A", false),
     ("writ,A,only A,,B", false),
+    ("appeal,A,only A", false),
     ("writ,A,wrongly to B,,B", true),
-    ("writ,A,closed,,B", false),
+    ("writ,A,closed,,B", true),
     ("writ,,old,A,A", false),
     ("writ,A,old,A,A", false),
     ("writ,C,to A,,B", false),
@@ -52,7 +55,7 @@ test "a related case is a candidate if it could be redrawn, and is no breach" {
     "related,1,{row}",
   ]
 
-  expect court([`"A"`, `"B"`, `"C"`], rows, redrawn: true).candidates
+  expect court([`"A"`, `"B"`, `"C", "hears": ["writ"]`], rows, redrawn: true).candidates
     == [true, true, false, false, is_candidate]
 }
 

@@ -102,7 +102,7 @@ fn with_fair_draws(docket: Docket, seed: u64) -> Docket {
   for id in 0..docket.size() {
     balances.start_case(docket, id, proof_only([]))
     (entry, roll) = (docket.entry(id), dice.roll())
-    bound = entry.bound_judge(earlier => log.cases[earlier].judge)
+    bound = entry.bound_judge(log.earlier_judge(entry.case))
     could_be_fair =
       entry.case.judge is some(judge) and entry.eligible.has(judge) and (bound else judge) == judge
     if could_be_fair or log.cases.any(case => case.follows == :in_log(u32(id))) {

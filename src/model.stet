@@ -7,7 +7,7 @@ part proofs/model
 
 import ./case_log { Position }
 import ./dice { roll_of }
-import ./docket { Docket, day_in, is_misassigned, may_take }
+import ./docket { Docket, day_in, is_anchored, is_misassigned, may_take }
 import ./leave { Credit, total_by }
 import ./rules { Workload }
 
@@ -206,12 +206,14 @@ pub spec fn holds(docket: Docket, id: Int, balances: [Int], judge: Int, ticket: 
     and ticket < tickets_before(docket, id, balances, judge + 1)
 }
 
-// The judge of the case that this one follows, or -1 if there's none.
+// The judge of the case that this one follows, or -1 if there's none. For an anchored case, that's
+// the log's in every year.
 pub spec fn earlier_judge(docket: Docket, year: [Position?], id: Int) -> Int {
   if not has_case(docket, id) { return -1 }
   match docket.log.cases[id].follows {
     none => -1
-    some(:in_log(earlier)) => judge_of(year, earlier)
+    some(:in_log(earlier)) =>
+      judge_of(if is_anchored(docket.log, id) { logged(docket) } else { year }, earlier)
     some(:before_log(judge)) => judge
   }
 }

@@ -52,7 +52,8 @@ pub fn replay(docket: Docket, seed: u64, number: Size) -> List<Position?> {
     }
   }
 
-  // A related case goes to its earlier case's judge in this replay, if that judge is eligible.
+  // A related case goes to its earlier case's judge, if that judge is eligible. That's this
+  // replay's judge, or the log's if the case is anchored.
   claim every id in 0..result.size { follows_if_it_can(docket, result, id) }
 
   // All of it is as the model says: each balance, each judge's tickets, and who holds the winner.
@@ -100,7 +101,7 @@ fn assign(
   proved require balances.are_ready(docket, year, id), id <= year.size and judges == year[..id]
   claim (result else -1) == model.assigned(docket, year, id, roll)
 
-  bound = docket.entry(id).bound_judge(earlier => judges[earlier])
+  bound = docket.entry(id).bound_judge(docket.earlier_judge(id, earlier => judges[earlier]))
   (bound else balances.draw(docket, id, roll)).map(judge => u32(judge))
 }
 
@@ -124,6 +125,7 @@ spec fn follows_if_it_can(docket: Docket, judges: [Position?], id: Int) -> Bool 
   case = docket.log.cases[id]
   earlier_judge: Position? = match case.follows {
     none => none
+    some(:in_log(earlier)) if docket.anchored[id] => docket.log.cases[earlier].judge
     some(:in_log(earlier)) => if earlier < id { judges[earlier] } else { return false }
     some(:before_log(judge)) => some(judge)
   }

@@ -13,9 +13,9 @@ import ./tally { group_bucket }
 // A *step* is one case, and has an item in `filing_ids` and in `roles`.
 //
 // A *slot* holds the judge of a case, from that case until the last that follows it. The first
-// slots hold each judge in turn, for following a case from before the log. `slot_uses` lists the
-// slots as the steps need them: one to read if the case is related, and then one to write if it's
-// followed.
+// slots hold each judge in turn, for a case that's anchored or follows one from before the log.
+// `slot_uses` lists the slots as the steps need them: one to read if the case is related, and then
+// one to write if it's followed.
 //
 // A misassigned step adds nothing to the balance of the judge that a lane gives it to. It adds to
 // that of its judge in `bearers`, if the log gave it to anyone.
@@ -199,15 +199,13 @@ fn Script.add_slots(edit self, docket: Docket) {
       spec written = slot
     }
 
-    match case.follows {
-      none => {}
-      some(:before_log(judge)) => @slot_uses.push(judge)
-      some(:in_log(earlier)) => {
-        slot = slots.get_or_insert_by(earlier, () => free.pop() else u32(@slot_count))
-        @slot_count = max(@slot_count, slot + 1)
-        @roles[earlier].is_followed = true
-        @slot_uses.push(slot)
-      }
+    if docket.followed_case(id) is some(earlier) {
+      slot = slots.get_or_insert_by(earlier, () => free.pop() else u32(@slot_count))
+      @slot_count = max(@slot_count, slot + 1)
+      @roles[earlier].is_followed = true
+      @slot_uses.push(slot)
+    } else if docket.log.earlier_judge(case) is some(judge) {
+      @slot_uses.push(u32(judge))
     }
 
     spec last_use = if case.follows is none { -1 } else { Int(@slot_uses[@slot_uses.size - 1]) }

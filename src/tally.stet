@@ -1,6 +1,6 @@
 // How many cases each judge got, in the log or in one replay.
 import ./case_log { CaseId, Position }
-import ./docket { Docket, could_be_redrawn, could_take, is_misassigned }
+import ./docket { Docket, could_be_redrawn, could_take, is_misassigned, recused_from }
 import ./model { earlier_judge, has_case, is_open_to, judge_of, type_of }
 
 // `evidence` is by type of case and then by judge. `set_aside` has each judge's other cases.
@@ -56,7 +56,7 @@ inline fn counts_as_evidence(
   if not docket.candidates[id] { return false }
   entry = docket.entry(id)
   entry.case.follows is none
-    or (entry.earlier_judge(earlier => judge_in(earlier)) is some(judge)
+    or (docket.earlier_judge(id, earlier => judge_in(earlier)) is some(judge)
       and not entry.eligible.has(judge))
 }
 
@@ -279,7 +279,8 @@ pub proof fn bound_cases_are_no_evidence(
 }
 
 // With `--redrawn`, a related case is evidence in just the runs that redraw it, unless the log gave
-// it to nobody or misassigned it, or nobody is eligible for its earlier case.
+// it to nobody or misassigned it. If its earlier case is in the log, it also has to be anchored, or
+// else have no recusal and an earlier case that someone is eligible for.
 pub proof fn redrawn_cases_are_evidence(docket: Docket, seed: u64, number: Int, id: Int) {
   require docket.counts_redrawn, has_case(docket, id), docket.log.cases[id].follows is not none
 
@@ -288,7 +289,9 @@ pub proof fn redrawn_cases_are_evidence(docket: Docket, seed: u64, number: Int, 
   spec counts = case.judge is not none
     and not is_misassigned(docket.rules, docket.log, id)
     and if case.follows is some(:in_log(earlier)) {
-      any judge in 0..docket.rules.judges.size { is_open_to(docket, earlier, judge) }
+      docket.anchored[id]
+        or (recused_from(docket.log, id).size == 0
+          and any judge in 0..docket.rules.judges.size { is_open_to(docket, earlier, judge) })
     }
 
   claim is_evidence(docket, logged, id) == (counts and model.is_redrawn(docket, logged, id))
@@ -305,7 +308,7 @@ pub proof fn redrawn_cases_are_evidence(docket: Docket, seed: u64, number: Int, 
 pub proof fn recusals_treat_all_runs_alike(docket: Docket, seed: u64, number: Int, id: Int) {
   require has_case(docket, id)
 
-  spec recused = docket.log.filings[docket.log.cases[id].filing].recused
+  spec recused = recused_from(docket.log, id)
   spec (logged, replayed) = (model.logged(docket), model.replayed(docket, seed, number))
   claim if any judge in recused { judge == earlier_judge(docket, logged, id) } {
     model.is_redrawn(docket, replayed, id)

@@ -42,9 +42,9 @@ def invent_rules(rng):
 def expected_counts(rules, cases, seed, replays, groups, redrawn):
     codes = [it["code"] for it in rules["judges"]]
     runs = [("actual", {it["case"]: it["judge"] for it in cases})]
-    bearers = model.misassigned(rules, cases)
+    bearers, anchored = model.misassigned(rules, cases), model.anchor(cases)
     for n in range(replays):
-        runs.append((str(n), model.assign(rules, cases, model.rolls(seed, n), bearers=bearers)))
+        runs.append((str(n), model.assign(rules, anchored, model.rolls(seed, n), bearers=bearers)))
     lines = [["replay", "type"] + codes]
     for name, got in runs:
         evidence = model.evidence(rules, cases, got, redrawn)

@@ -206,6 +206,7 @@ pub spec fn reads_its_judge(docket: Docket, steps: [StepSlots], step: Int) -> Bo
   match docket.log.cases[step].follows {
     none => true
     some(:before_log(judge)) => slot == judge
+    some(:in_log(earlier)) if docket.anchored[step] => docket.log.cases[earlier].judge == slot
     some(:in_log(earlier)) => steps[earlier].written == slot
       and every i in earlier + 1..step { steps[i].written != slot }
   }
@@ -225,6 +226,7 @@ spec fn will_read_its_judge(
   match docket.log.cases[step].follows {
     none => true
     some(:before_log(judge)) => slot == judge
+    some(:in_log(earlier)) if docket.anchored[step] => docket.log.cases[earlier].judge == slot
     some(:in_log(earlier)) => (if earlier < start {
       slots.get(earlier) is some(kept) and kept == slot
     } else {

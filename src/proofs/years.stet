@@ -284,7 +284,7 @@ proof fn Years.slot_has_earlier_judge(self, script: Script, k: Int, step: Int) {
   claim step < steps.size and @in_slot(steps, k, step, steps[step].read) == @earlier(k, step)
   claim @earlier(k, step) < @docket.rules.judges.size
 
-  if @docket.log.cases[step].follows is some(:in_log(earlier)) {
+  if @docket.log.cases[step].follows is some(:in_log(earlier)) and not @docket.anchored[step] {
     @slot_is_kept(steps, k, earlier + 1, step, steps[step].read)
     model.replayed_case(@docket, @seed, @first + k, earlier)
   } else {
