@@ -1362,3 +1362,83 @@ test "a case is drawn in every replay if the log's judge of its earlier case is 
     expect run_command("rules log --replays 6 --counts") == CommandResult { stdout: counts }
   })
 }
+
+test "the cases that follow a breach don't make fair shares unusual" with scenarios {
+  with_tool(() => {
+    write_rules(["writ"], ["A", "B", "C"], `, "workload": {"slow_after": 1, "stop_after": 2}`)
+    var log = "{full_header}\nx,2026-01-05,writ,A,,,A\n"
+    for n in 0..10 { log.add("f{n},2026-01-05,writ,A,x,,\n") }
+    for n, code in "{"BC".repeat(11)}ABCABC".char_list() {
+      log.add("w{n},2026-01-05,writ,{code},,,\n")
+    }
+
+    write_file("log", log)
+    report = """
+      Cases: 39. Replays: 999, with seed 1.
+        28  drawn by lot, and used as evidence
+        10  related to an earlier case, and set aside
+         1  given to no eligible judge, and set aside
+
+      Unusual shares: 0 of 3, at level 0.05
+
+      Rule breaches: 1
+        x  2026-01-05  writ  went to A, who was recused
+
+      Cases with no eligible judge: 0
+
+      Related cases and recusals, taken on trust
+        judge  related  with a recusal  recused
+        A           10               1        1
+        B            0               0        0
+        C            0               0        0
+
+      Shares of writ: 28 drawn
+        judge  actual  share  expected  share  95% range  p alone  p adjusted
+        A           2   7.1%       2.1   7.4%        1-3   1.0000      1.0000
+        B          13  46.4%      13.0  46.3%      12-14   1.0000      1.0000
+        C          13  46.4%      13.0  46.3%      12-14   1.0000      1.0000
+
+      """
+
+    expect run_command("rules log --replays 999") == CommandResult { exit_code: 1, stdout: report }
+  })
+}
+
+test "a case goes by the log's judge of the breach that it follows, or is drawn if it had none"
+    with scenarios {
+  with_tool(() => {
+    write_court_that_old_left()
+    write_file(
+      "log",
+      """
+        case,date,type,judge,follows,earlier_judge,recused
+        1,2026-01-05,inquiry,Old,,,A B C
+        2,2026-01-05,inquiry,A,1,,
+        3,2026-01-05,inquiry,A,1,,
+        4,2026-01-05,inquiry,,,,
+        5,2026-01-05,inquiry,B,4,,
+        6,2026-01-05,inquiry,C,,,C
+        7,2026-01-05,inquiry,C,6,,
+        8,2026-01-05,inquiry,C,7,,
+        """,
+    )
+
+    counts = """
+      replay,type,A,B,C,Old
+      actual,inquiry,2,0,0,0
+      actual,,0,1,3,1
+      0,inquiry,0,0,2,0
+      0,,1,2,2,0
+      1,inquiry,2,0,0,0
+      1,,2,1,2,0
+      2,inquiry,1,1,0,0
+      2,,2,1,2,0
+      3,inquiry,0,1,1,0
+      3,,1,1,3,0
+
+      """
+
+    expect run_command("rules log --replays 4 --redrawn --counts")
+      == CommandResult { stdout: counts }
+  })
+}
