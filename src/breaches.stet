@@ -129,9 +129,10 @@ pub proof fn replays_are_allowed(docket: Docket, seed: u64, number: Int, id: Int
   model.draw_finds_judge(docket, id, model.balances_at(docket, year, id), roll)
 }
 
-// A breach doesn't itself bend the odds of the draws after it. Whoever a year gives the breaches
-// to, it has the log's balances if it agrees with the log on the other cases. A breach for too
-// large a lead counts as one of those, since it's evidence.
+// A breach doesn't bend the odds of the cases after it. Whoever a year gives the breaches to, if
+// it agrees with the log on the other cases so far, the next one has the log's balances and goes
+// where the court would have sent it. A breach for too large a lead counts as one of the other
+// cases, since it's evidence.
 pub proof fn breaches_leave_the_odds(docket: Docket, year: [Position?], id: Int) {
   require model.has_case(docket, id)
   require every earlier in 0..id {
@@ -142,6 +143,9 @@ pub proof fn breaches_leave_the_odds(docket: Docket, year: [Position?], id: Int)
   }
 
   claim model.balances_at(docket, year, id) == model.balances_at(docket, model.logged(docket), id)
+  claim every roll: u32 {
+    model.assigned(docket, year, id, roll) == model.assigned(docket, model.logged(docket), id, roll)
+  }
 
   logged = model.logged(docket)
   prove every earlier in 0..id {

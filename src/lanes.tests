@@ -94,8 +94,7 @@ test "so does a case that the log gives to an ineligible judge" {
 }
 
 // Assigns the log's cases again as a court would, by its own balances and the first replay's dice.
-// The breaches stay, apart from those for a lead, and those that a later case follows, since that
-// case would follow another judge in a replay.
+// The breaches stay, apart from those for a lead.
 fn with_fair_draws(docket: Docket, seed: u64) -> Docket {
   var log = docket.log, dice = Dice.for_replay(seed, 0)
   var balances = Balances.opening(docket, proof_only([]))
@@ -105,7 +104,7 @@ fn with_fair_draws(docket: Docket, seed: u64) -> Docket {
     bound = entry.bound_judge(log.earlier_judge(entry.case))
     could_be_fair =
       entry.case.judge is some(judge) and entry.eligible.has(judge) and (bound else judge) == judge
-    if could_be_fair or log.cases.any(case => case.follows == :in_log(u32(id))) {
+    if could_be_fair {
       log.cases[id].judge = (bound else balances.draw(docket, id, roll)).map(judge => u32(judge))
     }
 

@@ -71,4 +71,30 @@ def save_year_with_reviews(rng):
     return 0
 
 
+def save_year_with_breaches(rng):
+    """A few cases are breaches, each with a family that's assigned by the rules."""
+    rules, cases, bearers = invent_rules(rng), [], {}
+    codes = [it["code"] for it in rules["judges"]]
+    for _ in range(rng.randint(1, 4)):
+        for _ in range(rng.randrange(200)):
+            add_case(cases, "writ")
+        judge, other = rng.sample(codes, 2)
+        bearer, cells = rng.choice([
+            (judge, {"recused": judge}),
+            (judge, {"recused": " ".join(codes)}),
+            (judge, {"follows": f"25-{len(cases)}", "earlier_judge": other}),
+            ("", {}),
+        ])
+        family = [add_case(cases, "writ", **cells)]
+        bearers[family[0]] = bearer
+        for _ in range(rng.choice([3, 10, 30])):
+            family.append(add_case(cases, "review", follows=rng.choice([family[0], *family])))
+    for _ in range(200):
+        add_case(cases, "writ")
+
+    model.save(rules, assigned(rules, cases, rng, bearers=bearers, clerk=lambda _, got: got.update(bearers)))
+    return len(bearers)
+
+
 check_fair("with reviews", save_year_with_reviews)
+check_fair("with breaches", save_year_with_breaches)
