@@ -46,9 +46,6 @@ None.
   following, and then too large a lead.
 - A breach is judged by the log's own balances, which include the earlier breaches. A case that's set
   aside is still assigned in each replay, and adds workload there, subject to rule 8.
-- Only a breach's own workload follows the log. Its related cases follow the replay's judge, and add
-  their workload there, so many of them can still make fair shares unusual. They're redrawn or not
-  by the replay's judge too.
 - A case with no eligible judge is listed, but is a breach only if the log gave it to someone.
 - Each case's part of a credit for leave is rounded down to a millionth of a point before they're
   added up. A case that adds no workload, or has no eligible judge, earns no credit.

@@ -66,10 +66,9 @@ An unusual share means that the rules, as you wrote them, don't explain the log.
 One skew often shows several times, as J4's does, since extra cases of one type displace others. A
 clean report doesn't show that no single case was steered.
 
-The replays put a breach's workload where the log did, so it doesn't make later fair draws look odd.
-But a related case that follows a breach goes to the replay's judge for it, with its own workload.
-With `--redrawn`, that judge also decides whether it's redrawn. Many such cases can still make fair
-shares unusual, so look for them before you name a judge.
+The replays put a breach's workload where the log did, and [anchor](#anchored-cases) its related cases
+to the log's judge, so it doesn't make later fair draws look odd. A breach for too large a lead is the
+exception, since it's evidence.
 
 The log's recusals and related cases are taken on trust, so steering by false ones changes no verdict.
 If it has any, a table shows whose to check. *related* is the related cases that the log gives a
@@ -110,13 +109,17 @@ It also refuses a name that isn't a column, the same `--by` twice, and more than
 groups in all. For fewer shares, raise `--min-cases`.
 
 ## Anchored cases
-A related case is *anchored* if its earlier case is in the log, and the log's judge for that case is
-recused from this one. Every run treats it as if it followed a case from before the log, with that
-judge as `earlier_judge`. So a review that the court had to draw is drawn in every replay, whoever got
-the earlier case there. Recusals stay as the log lists them, and anchoring changes no breach.
+A related case is *anchored* if its earlier case is in the log, and either of these is true:
+- The log's judge for that case is recused from this one.
+- That case is a breach, other than for too large a lead, even if nobody was eligible for it.
 
-**Anchoring guesses at a recusal's reason,** since a log can't give it. It takes that judge to be
-recused for having had the earlier case, even if they'd have been recused anyway. Any other recusal is
+Every run treats it as if it followed a case from before the log, with the log's judge for that case
+as `earlier_judge`. So a review that the court had to draw is drawn in every replay, whoever got the
+earlier case there. If the log gave a breach to nobody, a case that follows it is drawn in every
+replay, and is never evidence. Recusals stay as the log lists them, and anchoring changes no breach.
+
+**Anchoring guesses at a recusal's reason,** since a log can't give it. It takes the earlier case's
+judge to be recused for having had it, even if they'd have been recused anyway. Any other recusal is
 taken to have nothing to do with the draws. If one does, as when a judge is recused for having had a
 case that the row doesn't name, fair shares can still look unusual.
 
@@ -133,8 +136,8 @@ The option changes no draw and no breach, and the summary gets one more row:
 
 A related case is still set aside if the log gave it to nobody, if it's a breach other than too large
 a lead, or if its earlier case has no judge. If its earlier case is in the log and it isn't anchored,
-it's also set aside if anyone is recused from it, or nobody is eligible for that case. A redrawn case
-is still related for `related_cases_add_workload`, and in the table of what's taken on trust.
+it's also set aside if anyone is recused from it. A redrawn case is still related for
+`related_cases_add_workload`, and in the table of what's taken on trust.
 
 - **Choose `--redrawn` before you look.** If you run with it and without, and go by the worse report,
   you'll accuse an honest court more often than the level says.
@@ -206,8 +209,8 @@ Other columns are ignored unless `--by` names them, but no two columns may have 
 A *breach* is an assignment in the log that these steps couldn't have made. A replay assigns such a
 case like any other, but in step 4 it's the log's judge whose balance goes up, by that judge's share,
 or nobody's if the log gave it to nobody. That holds even if nobody was eligible. The case is counted
-as set aside under the replay's judge, and its related cases follow that judge. The exception is a
-breach for too large a lead, which is replayed by the steps alone.
+as set aside under the replay's judge, and its related cases are anchored to the log's. The exception
+is a breach for too large a lead, which is replayed by the steps alone.
 
 ## Speed
 Each vector lane replays the year, on every core. For the court in test/large_court.py, which has 33
@@ -244,8 +247,8 @@ and [src/groups.stet](src/groups.stet). The longer proofs are in src/proofs/.
 
 It isn't proved that a verdict is fair to a real court. [REVIEWS.md](REVIEWS.md) has examples of both
 ways in which it can be wrong:
-- **Fair draws can be called unusual** if the log couldn't have been one of the replays. A few cases
-  that follow one breach can be enough. So can recusals whose reason anchoring guesses wrong.
+- **Fair draws can be called unusual** if the log couldn't have been one of the replays. Recusals
+  whose reason anchoring guesses wrong can be enough.
 - **Steering can be missed.** With `--redrawn`, one case with hundreds of related ones can hide it.
 
 Proved, of the replays:
@@ -256,8 +259,8 @@ Proved, of the replays:
   every balance, each judge's tickets and who holds the winning one, and packing and unpacking the
   counts.
 - A replay takes a case's workload from the log just if it's a listed breach, other than for too large
-  a lead. So whoever it gives those breaches to, it has the log's balances for as long as it agrees
-  with the log on every other case, including those that follow a breach.
+  a lead. Whoever it gives those breaches to, for as long as it agrees with the log on every other
+  case, it has the log's balances, and sends the next case where the court would with the same roll.
 - Each credit for leave comes to what step 5 says, and is paid by the judge's first day back that
   has a case.
 - The vector versions accept a court just if its tickets and its highest possible balance fit in their
@@ -316,7 +319,7 @@ Only tested:
 - The dice, which the model shares with the code. They give their reference versions' numbers.
 - That made-up honest courts are accused no more often than the level says, also with groups or
   `--redrawn`, and where judges are recused from reviewing their own cases. The same goes for
-  fair draws in a log whose breaches have no related cases.
+  fair draws in a log with breaches, whether or not other cases follow them.
 - That steering is found in made-up years: of one type, of one party, in one month, and of the redrawn
   cases of one type.
 - Reading the columns for `--by`, and so which cases have the same values. So are the groups' labels

@@ -29,7 +29,7 @@ pub type Docket {
   claim @misassigned.size == @log.cases.size
   claim every id, flag in @misassigned { flag == is_misassigned(@rules, @log, id) }
   claim @anchored.size == @log.cases.size
-  claim every id, flag in @anchored { flag == is_anchored(@log, id) }
+  claim every id, flag in @anchored { flag == is_anchored(@rules, @log, id) }
   claim @candidates.size == @log.cases.size
   claim every id, flag in @candidates { flag == is_candidate(@rules, @log, @counts_redrawn, id) }
   claim @groups.suit(@rules, @log, @candidates)
@@ -58,12 +58,13 @@ pub fn Docket.new(take rules: Rules, take log: CaseLog) -> Docket {
     entry.is_misassigned(log)
   })
 
-  // A judge may be recused just because they had the earlier case. A replay that gave that case to
-  // someone else would keep the recusal, and so follow where the court had to draw.
+  // A breach's related cases went by a judge that no replay would give it to. And a judge may be
+  // recused just because they had the earlier case, so a replay that gave that case to someone else
+  // would follow where the court had to draw.
   anchored = log.cases.map(case => {
-    case.follows is some(:in_log(earlier))
-      and log.cases[earlier].judge is some(judge)
-      and log.filings[case.filing].recused.has(judge)
+    some(:in_log(earlier)) = case.follows else return false
+    misassigned[earlier]
+      or (log.cases[earlier].judge is some(judge) and log.filings[case.filing].recused.has(judge))
   })
 
   // No draw gave a case to nobody, or to an ineligible judge.
@@ -91,14 +92,13 @@ fn Docket.could_redraw(self, id: CaseId) -> Bool {
   claim result == could_be_redrawn(@rules, @log, id)
 
   entry = @entry(id)
-  is_redrawn_in_log =
-    @log.earlier_judge(entry.case) is some(judge) and not entry.eligible.has(judge)
-  earlier = @entry(@followed_case(id) else return is_redrawn_in_log)
+  earlier = @followed_case(id)
+    else return @log.earlier_judge(entry.case) is some(judge) and not entry.eligible.has(judge)
 
   // Whoever is recused here didn't have the earlier case in the log, or this would be anchored. So
   // only a replay could redraw it for that.
-  if not entry.filing.recused.is_empty() or earlier.eligible.is_empty() { return false }
-  is_redrawn_in_log or earlier.eligible.any(judge => not entry.eligible.has(judge))
+  entry.filing.recused.is_empty()
+    and @entry(earlier).eligible.any(judge => not entry.eligible.has(judge))
 }
 
 pub fn Docket.form_groups(edit self, all_keys: [Keys], min_cases: MinCases) {
@@ -260,11 +260,12 @@ pub spec fn is_candidate(rules: Rules, log: CaseLog, counts_redrawn: Bool, id: I
         and could_be_redrawn(rules, log, id)))
 }
 
-// Its earlier case is in the log, and the log's judge for that is recused from this one.
-pub spec fn is_anchored(log: CaseLog, id: Int) -> Bool {
+// Its earlier case is in the log, and is misassigned or went to a judge who's recused from this.
+pub spec fn is_anchored(rules: Rules, log: CaseLog, id: Int) -> Bool {
   opaque
   some(:in_log(earlier)) = log.cases.get(id)?.follows else return false
-  any judge in recused_from(log, id) { log.cases.get(earlier)?.judge == judge }
+  is_misassigned(rules, log, earlier)
+    or any judge in recused_from(log, id) { log.cases.get(earlier)?.judge == judge }
 }
 
 pub spec fn recused_from(log: CaseLog, id: Int) -> [JudgeId] {
@@ -273,21 +274,18 @@ pub spec fn recused_from(log: CaseLog, id: Int) -> [JudgeId] {
 }
 
 // Its earlier case could have a judge who isn't eligible for it, in the log or in a replay. Unless
-// it's anchored, one that follows a case in the log mustn't have a recusal, and someone has to be
-// eligible for that case.
+// it's anchored, one that follows a case in the log mustn't have a recusal.
 pub spec fn could_be_redrawn(rules: Rules, log: CaseLog, id: Int) -> Bool {
   opaque
   case = log.cases.get(id) else return false
   match case.follows {
     none => false
     some(:before_log(judge)) => not could_take(rules, log, id, judge)
-    some(:in_log(earlier)) if is_anchored(log, id) =>
+    some(:in_log(earlier)) if is_anchored(rules, log, id) =>
       log.cases.get(earlier)?.judge is some(judge) and not could_take(rules, log, id, judge)
     some(:in_log(earlier)) => recused_from(log, id).size == 0
-      and (any judge in 0..rules.judges.size { could_take(rules, log, earlier, judge) })
       and any judge in 0..rules.judges.size {
-        (could_take(rules, log, earlier, judge) or log.cases.get(earlier)?.judge == judge)
-          and not could_take(rules, log, id, judge)
+        could_take(rules, log, earlier, judge) and not could_take(rules, log, id, judge)
       }
   }
 }

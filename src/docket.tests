@@ -41,7 +41,10 @@ test "a related case is a candidate if it could be redrawn, and is no breach" {
     ("writ,A,only A,,B", false),
     ("appeal,A,only A", false),
     ("writ,A,wrongly to B,,B", true),
+    ("writ,B,wrongly to B", false),
     ("writ,A,closed,,B", true),
+    ("writ,B,closed", false),
+    ("appeal,A,wrongly to C,,B", true),
     ("writ,,old,A,A", false),
     ("writ,A,old,A,A", false),
     ("writ,C,to A,,B", false),
@@ -51,12 +54,13 @@ test "a related case is a candidate if it could be redrawn, and is no breach" {
     "to A,1,writ,A",
     "only A,1,writ,A,,,B C",
     "wrongly to B,1,writ,B,,,B",
+    "wrongly to C,1,appeal,C",
     "closed,1,writ,B,,,A B C",
     "related,1,{row}",
   ]
 
   expect court([`"A"`, `"B"`, `"C", "hears": ["writ"]`], rows, redrawn: true).candidates
-    == [true, true, false, false, is_candidate]
+    == [true, true, false, false, false, is_candidate]
 }
 
 test "counting redrawn cases changes no breach" (seed: u64) {

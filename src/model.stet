@@ -212,8 +212,10 @@ pub spec fn earlier_judge(docket: Docket, year: [Position?], id: Int) -> Int {
   if not has_case(docket, id) { return -1 }
   match docket.log.cases[id].follows {
     none => -1
-    some(:in_log(earlier)) =>
-      judge_of(if is_anchored(docket.log, id) { logged(docket) } else { year }, earlier)
+    some(:in_log(earlier)) => judge_of(
+      if is_anchored(docket.rules, docket.log, id) { logged(docket) } else { year },
+      earlier,
+    )
     some(:before_log(judge)) => judge
   }
 }

@@ -195,7 +195,7 @@ fn Lanes.new(script: Script, plan: Plan, seed: u64, first: Size, years: ProofOnl
   proof years.start(script)
 
   buckets = script.layout.buckets
-  var slots = List.filled(script.slot_count, [u8(0); width])
+  var slots = List.filled(script.slot_count, [nobody; width])
   for judge in 0..script.shares.size { slots[judge] = [u8(judge); width] }
 
   Lanes {

@@ -41,12 +41,10 @@ test "a judge catches up after a leave only if it's to be made up" (seed: u64) {
   expect replay(docket, seed, 0).count(judge => judge == 0) == if make_up { 15 } else { 10 }
 }
 
-test "a breach's workload goes to the log's judge, and its related case to the replay's" (
-  seed: u64,
-) {
+test "a breach's workload goes to the log's judge, and so does its related case" (seed: u64) {
   // A's balance is 2 after the first case, as they have half a share.
   rows: List<Text> = ["1,1,writ,A,,,A", "2,1,writ,B", "3,1,writ,B", "4,1,writ,A,1"]
-  expect replay(court([`"A", "share": 50`, `"B"`], rows, no_lead), seed, 0) == [1, 1, 1, 1]
+  expect replay(court([`"A", "share": 50`, `"B"`], rows, no_lead), seed, 0) == [1, 1, 1, 0]
 }
 
 test "a related breach adds workload only if related cases do" (seed: u64) {
@@ -90,7 +88,8 @@ test "a related case is evidence in just the runs that redraw it" (seed: u64) {
     == if replay(docket, seed, 0)[0] == 0 { redrawn } else { followed }
 }
 
-test "it's set aside where its earlier case went to nobody" {
+test "it's set aside in every run if the log gave its earlier case to nobody" (seed: u64) {
   docket = court([on_leave("A"), `"B"`], ["1,1,writ,", "2,10,appeal,B,1"], redrawn: true)
   expect Tally.actual(docket) == Tally { evidence: [[0, 0], [0, 0]], set_aside: [0, 1] }
+  expect tallies(docket, seed, 1)[0].evidence == [[0, 0], [0, 0]]
 }

@@ -13,9 +13,9 @@ import ./tally { group_bucket }
 // A *step* is one case, and has an item in `filing_ids` and in `roles`.
 //
 // A *slot* holds the judge of a case, from that case until the last that follows it. The first
-// slots hold each judge in turn, for a case that's anchored or follows one from before the log.
-// `slot_uses` lists the slots as the steps need them: one to read if the case is related, and then
-// one to write if it's followed.
+// slots hold each judge in turn and then nobody, for a case that's anchored or follows one from
+// before the log. `slot_uses` lists the slots as the steps need them: one to read if the case is
+// related, and then one to write if it's followed.
 //
 // A misassigned step adds nothing to the balance of the judge that a lane gives it to. It adds to
 // that of its judge in `bearers`, if the log gave it to anyone.
@@ -72,7 +72,7 @@ pub fn Script.of(docket: Docket) -> Script? {
     bearers: Map(),
     group_ids: docket.groups.ids,
     slot_uses: [],
-    slot_count: rules.judges.size,
+    slot_count: rules.judges.size + 1,
     filings: List.filled_by(docket.log.filings.size, id => filing_of(docket, id)),
     panels: docket.panels,
     kinds: kinds_of(rules),
@@ -167,7 +167,7 @@ fn group_sizes(docket: Docket) -> List<Int> {
 // Goes backward, since a case's slot is taken at its last follower and is free before the case.
 fn Script.add_slots(edit self, docket: Docket) {
   proved require are_roles_of(docket, @roles), @slot_uses.is_empty()
-  proved require @slot_count == docket.rules.judges.size
+  proved require @slot_count == docket.rules.judges.size + 1
   claim are_roles_of(docket, @roles) and are_slots_of(docket, @roles, @slot_uses, @slots_by_step)
 
   var slots = Map<CaseId, u32>(), free = List<u32>()
@@ -177,7 +177,7 @@ fn Script.add_slots(edit self, docket: Docket) {
     range_list(0, docket.size() + 1).map(_ => StepSlots { first_use: 0, read: -1, written: -1 })
   for id, case in reverse docket.log.cases {
     invariant are_roles_of(docket, @roles) and steps.size == docket.size() + 1
-    invariant are_apart(slots, free, docket.rules.judges.size, @slot_count, id)
+    invariant are_apart(slots, free, docket.rules.judges.size + 1, @slot_count, id)
     invariant every earlier in 0..id {
       if slots.has(earlier) { @roles[earlier].is_followed }
     }
@@ -204,8 +204,8 @@ fn Script.add_slots(edit self, docket: Docket) {
       @slot_count = max(@slot_count, slot + 1)
       @roles[earlier].is_followed = true
       @slot_uses.push(slot)
-    } else if docket.log.earlier_judge(case) is some(judge) {
-      @slot_uses.push(u32(judge))
+    } else if case.follows is not none {
+      @slot_uses.push(u32(docket.log.earlier_judge(case) else docket.rules.judges.size))
     }
 
     spec last_use = if case.follows is none { -1 } else { Int(@slot_uses[@slot_uses.size - 1]) }

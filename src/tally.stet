@@ -279,8 +279,7 @@ pub proof fn bound_cases_are_no_evidence(
 }
 
 // With `--redrawn`, a related case is evidence in just the runs that redraw it, unless the log gave
-// it to nobody or misassigned it. If its earlier case is in the log, it also has to be anchored, or
-// else have no recusal and an earlier case that someone is eligible for.
+// it to nobody or misassigned it, or it has a recusal and follows a case in the log unanchored.
 pub proof fn redrawn_cases_are_evidence(docket: Docket, seed: u64, number: Int, id: Int) {
   require docket.counts_redrawn, has_case(docket, id), docket.log.cases[id].follows is not none
 
@@ -288,10 +287,8 @@ pub proof fn redrawn_cases_are_evidence(docket: Docket, seed: u64, number: Int, 
   spec replayed = model.replayed(docket, seed, number)
   spec counts = case.judge is not none
     and not is_misassigned(docket.rules, docket.log, id)
-    and if case.follows is some(:in_log(earlier)) {
-      docket.anchored[id]
-        or (recused_from(docket.log, id).size == 0
-          and any judge in 0..docket.rules.judges.size { is_open_to(docket, earlier, judge) })
+    and if case.follows is some(:in_log(_)) {
+      docket.anchored[id] or recused_from(docket.log, id).size == 0
     }
 
   claim is_evidence(docket, logged, id) == (counts and model.is_redrawn(docket, logged, id))

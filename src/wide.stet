@@ -59,7 +59,8 @@ simd fn replay_year(
   proof years.start(script)
   var dice = copy seeded, next_use = 0
   var pools = script.opening_balances.map(pool => pool.map(balance => [balance; width]))
-  var slots = List.filled_by(script.slot_count, judge => [u32(judge); width])
+  var slots = List.filled(script.slot_count, [nobody; width])
+  for judge in 0..script.shares.size { slots[judge] = [u32(judge); width] }
   var tickets = List.filled(script.shares.size, [u32(0); width])
   no_charges = List.filled(script.shares.size, u32(0))
   for at, day in script.days {

@@ -113,10 +113,10 @@ pub spec fn Years.count_within(self, k: Int, step: Int, by: Int, bucket: Int, ju
   @count(k, if group is some(it) and it.by >= by { step } else { step + 1 }, bucket, judge)
 }
 
-// The judge that a slot holds before a step. That's -1 for nobody, and -2 if it hasn't been set.
+// The judge that a slot holds before a step, or -1 for nobody.
 pub spec fn Years.in_slot(self, steps: [StepSlots], k: Int, step: Int, slot: Int) -> Int {
   if step <= 0 or step > steps.size {
-    return if has_judge(@docket, slot) { slot } else { -2 }
+    return if has_judge(@docket, slot) { slot } else { -1 }
   }
 
   if steps[step - 1].written == slot { return @judge(k, step - 1) }

@@ -42,7 +42,7 @@ def invent_rules(rng):
 def expected_counts(rules, cases, seed, replays, groups, redrawn):
     codes = [it["code"] for it in rules["judges"]]
     runs = [("actual", {it["case"]: it["judge"] for it in cases})]
-    bearers, anchored = model.misassigned(rules, cases), model.anchor(cases)
+    bearers, anchored = model.misassigned(rules, cases), model.anchor(rules, cases)
     for n in range(replays):
         runs.append((str(n), model.assign(rules, anchored, model.rolls(seed, n), bearers=bearers)))
     lines = [["replay", "type"] + codes]

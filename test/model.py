@@ -62,12 +62,13 @@ def misassigned(rules, cases):
     return found
 
 
-def anchor(cases):
+def anchor(rules, cases):
     """Returns the cases, with each anchored one following a case from before the log."""
     logged = {it["case"]: it["judge"] for it in cases}
+    breaches = misassigned(rules, cases)
     return [
         dict(it, follows="before the log", earlier_judge=logged[it["follows"]])
-        if logged.get(it["follows"]) in it["recused"].split()
+        if it["follows"] in breaches or logged.get(it["follows"]) in it["recused"].split()
         else it
         for it in cases
     ]
@@ -76,17 +77,16 @@ def anchor(cases):
 def evidence(rules, cases, got, redrawn):
     """Returns the numbers of the cases that are evidence in a run, where `got` has their judges."""
     breaches = misassigned(rules, cases)
-    closed = {it["case"] for it in cases if not eligible(rules, it)}
 
     def is_redrawn(case):
         if case["follows"] in got and case["recused"]:
             return False
         earlier = got.get(case["follows"], case["earlier_judge"])
-        return earlier and case["follows"] not in closed and earlier not in eligible(rules, case)
+        return earlier and earlier not in eligible(rules, case)
 
     return {
         it["case"]
-        for it in anchor(cases)
+        for it in anchor(rules, cases)
         if it["judge"] and it["case"] not in breaches
         if not it["follows"] or (redrawn and is_redrawn(it))
     }

@@ -169,8 +169,7 @@ spec fn has_slots(slots: [Judges], next_use: Int, script: Script, years: Years, 
     and next_use == script.slots_by_step[step].first_use
     and every slot in 0..slots.size {
       every k in 0..width {
-        judge = years.in_slot(script.slots_by_step, k, step, slot)
-        judge == -2 or stands_for(slots[slot][k], judge)
+        stands_for(slots[slot][k], years.in_slot(script.slots_by_step, k, step, slot))
       }
     }
 }

@@ -176,7 +176,7 @@ pub spec fn is_listed(
     and next.first_use <= uses.size
     and (if role.is_related { own.read == uses[own.first_use] })
     and if role.is_followed {
-      own.written == uses[next.first_use - 1] and own.written >= docket.rules.judges.size
+      own.written == uses[next.first_use - 1] and own.written > docket.rules.judges.size
     } else {
       own.written == -1
     }
@@ -194,7 +194,7 @@ spec fn is_listed_backward(
     and own.first_use <= uses.size
     and (if role.is_related { own.read == uses[own.first_use - 1] })
     and if role.is_followed {
-      own.written == uses[next.first_use] and own.written >= docket.rules.judges.size
+      own.written == uses[next.first_use] and own.written > docket.rules.judges.size
     } else {
       own.written == -1
     }
@@ -206,7 +206,8 @@ pub spec fn reads_its_judge(docket: Docket, steps: [StepSlots], step: Int) -> Bo
   match docket.log.cases[step].follows {
     none => true
     some(:before_log(judge)) => slot == judge
-    some(:in_log(earlier)) if docket.anchored[step] => docket.log.cases[earlier].judge == slot
+    some(:in_log(earlier)) if docket.anchored[step] =>
+      slot == (docket.log.cases[earlier].judge else docket.rules.judges.size)
     some(:in_log(earlier)) => steps[earlier].written == slot
       and every i in earlier + 1..step { steps[i].written != slot }
   }
@@ -226,7 +227,8 @@ spec fn will_read_its_judge(
   match docket.log.cases[step].follows {
     none => true
     some(:before_log(judge)) => slot == judge
-    some(:in_log(earlier)) if docket.anchored[step] => docket.log.cases[earlier].judge == slot
+    some(:in_log(earlier)) if docket.anchored[step] =>
+      slot == (docket.log.cases[earlier].judge else docket.rules.judges.size)
     some(:in_log(earlier)) => (if earlier < start {
       slots.get(earlier) is some(kept) and kept == slot
     } else {
@@ -235,15 +237,15 @@ spec fn will_read_its_judge(
   }
 }
 
-// No slot is kept for two cases, or is both kept and free, and none is a judge's.
-spec fn are_apart(slots: Map<CaseId, u32>, free: [u32], judges: Int, count: Int, end: Int) -> Bool {
-  judges <= count
-    and (every slot in free { judges <= slot < count })
+// No slot is kept for two cases, or is both kept and free, and none is among the first `fixed`.
+spec fn are_apart(slots: Map<CaseId, u32>, free: [u32], fixed: Int, count: Int, end: Int) -> Bool {
+  fixed <= count
+    and (every slot in free { fixed <= slot < count })
     and (every j in 0..free.size {
       every i in 0..j { free[i] != free[j] }
     })
     and (every id in 0..end {
-      if slots.get(id) is some(slot) { judges <= slot < count and not free.has(slot) }
+      if slots.get(id) is some(slot) { fixed <= slot < count and not free.has(slot) }
     })
     and every j in 0..end {
       every i in 0..j { not slots.has(i) or slots.get(i) != slots.get(j) }
