@@ -1442,3 +1442,96 @@ test "a case goes by the log's judge of the breach that it follows, or is drawn 
       == CommandResult { stdout: counts }
   })
 }
+
+test "a judge isn't named for a count that's common among shares like theirs" with scenarios {
+  with_tool(() => {
+    codes = ["A", "B", "C"]
+    write_rules(["writ"], codes)
+    var log = "{full_header},party\n"
+    for n in 0..45 {
+      log.add("{n + 1},2026-01-05,writ,{codes[if n < 15 { n / 5 } else { n % 3 }]},,,,p{n / 5}\n")
+    }
+
+    write_file("log", log)
+    report = """
+      Cases: 45. Replays: 1999, with seed 1.
+        45  drawn by lot, and used as evidence
+         0  related to an earlier case, and set aside
+         0  given to no eligible judge, and set aside
+
+      Groups of 5 or more drawn cases
+        by     groups  cases  left out
+        party       9     45         0
+
+      Unusual shares: 0 of 30, at level 0.05
+
+      Rule breaches: 0
+
+      Cases with no eligible judge: 0
+
+      Shares of writ: 45 drawn
+        judge  actual  share  expected  share  95% range  p alone  p adjusted
+        A          15  33.3%      15.0  33.3%       9-21   1.0000      1.0000
+        B          15  33.3%      15.2  33.8%       9-22   1.0000      1.0000
+        C          15  33.3%      14.8  32.9%       9-21   1.0000      1.0000
+
+      Shares of party:p0: 5 drawn
+        judge  actual   share  expected  share  95% range  p alone  p adjusted
+        A           5  100.0%       1.7  33.9%        0-4   0.0035      0.1040
+        B           0    0.0%       1.7  33.8%        0-4   0.1720      0.8765
+        C           0    0.0%       1.6  32.3%        0-4   0.1850      0.9765
+
+      Shares of party:p1: 5 drawn
+        judge  actual   share  expected  share  95% range  p alone  p adjusted
+        A           0    0.0%       1.7  33.6%        0-4   0.1660      0.8235
+        B           5  100.0%       1.7  34.0%        0-4   0.0050      0.0660
+        C           0    0.0%       1.6  32.4%        0-4   0.1905      0.9890
+
+      Shares of party:p2: 5 drawn
+        judge  actual   share  expected  share  95% range  p alone  p adjusted
+        A           0    0.0%       1.7  33.5%        0-4   0.1695      0.8460
+        B           0    0.0%       1.7  33.4%        0-4   0.1740      0.9220
+        C           5  100.0%       1.7  33.1%        0-4   0.0035      0.1040
+
+      Shares of party:p3: 5 drawn
+        judge  actual  share  expected  share  95% range  p alone  p adjusted
+        A           2  40.0%       1.7  33.8%        0-4   1.0000      1.0000
+        B           2  40.0%       1.7  33.4%        0-4   1.0000      1.0000
+        C           1  20.0%       1.6  32.8%        0-4   0.6715      1.0000
+
+      Shares of party:p4: 5 drawn
+        judge  actual  share  expected  share  95% range  p alone  p adjusted
+        A           2  40.0%       1.6  32.9%        0-4   1.0000      1.0000
+        B           1  20.0%       1.7  34.3%        0-4   0.6585      1.0000
+        C           2  40.0%       1.6  32.8%        0-4   1.0000      1.0000
+
+      Shares of party:p5: 5 drawn
+        judge  actual  share  expected  share  95% range  p alone  p adjusted
+        A           1  20.0%       1.6  32.9%        0-4   0.6635      1.0000
+        B           2  40.0%       1.7  34.4%        0-4   1.0000      1.0000
+        C           2  40.0%       1.6  32.6%        0-4   1.0000      1.0000
+
+      Shares of party:p6: 5 drawn
+        judge  actual  share  expected  share  95% range  p alone  p adjusted
+        A           2  40.0%       1.6  32.9%        0-4   1.0000      1.0000
+        B           2  40.0%       1.7  33.7%        0-4   1.0000      1.0000
+        C           1  20.0%       1.7  33.3%        0-4   0.6805      1.0000
+
+      Shares of party:p7: 5 drawn
+        judge  actual  share  expected  share  95% range  p alone  p adjusted
+        A           2  40.0%       1.6  32.7%        0-4   1.0000      1.0000
+        B           1  20.0%       1.7  33.5%        0-4   0.6725      1.0000
+        C           2  40.0%       1.7  33.8%        0-4   1.0000      1.0000
+
+      Shares of party:p8: 5 drawn
+        judge  actual  share  expected  share  95% range  p alone  p adjusted
+        A           1  20.0%       1.7  33.1%        0-4   0.6685      1.0000
+        B           2  40.0%       1.7  33.7%        0-4   1.0000      1.0000
+        C           2  40.0%       1.7  33.2%        0-4   1.0000      1.0000
+
+      """
+
+    expect run_command("rules log --replays 1999 --seed 1 --by party")
+      == CommandResult { stdout: report }
+  })
+}
