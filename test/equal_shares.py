@@ -1,0 +1,49 @@
+#!/usr/bin/env python3
+"""Audits courts of equal judges and equal parties, where each judge got most of one party's cases.
+The chance of that can be worked out exactly, and it should settle the verdicts, whatever the seed."""
+import math
+import os
+import random
+import subprocess
+
+import model
+
+
+def chance(judges, parties, size, most):
+    """That some judge gets `most` or more of some party's cases, where that's over half of them."""
+    ways = sum(math.comb(size, n) * (judges - 1) ** (size - n) for n in range(most, size + 1))
+    return 1 - (1 - judges * ways / judges**size) ** parties
+
+
+def invent_court(rng, lowest, highest):
+    while True:
+        judges, size = rng.randint(3, 11), rng.randint(5, 9)
+        court = judges, rng.randint(judges, 120), size, rng.randint(size // 2 + 1, size)
+        if lowest <= chance(*court) <= highest:
+            return court
+
+
+def named(seed, judges, parties, size, most):
+    rules = {"case_types": [{"name": "writ"}], "judges": [{"code": f"J{n}"} for n in range(judges)]}
+    cases = []
+    for n in range(parties * size):
+        party, place = divmod(n, size)
+        judge = n if party >= judges else party if place < most else party + 1 + place % (judges - 1)
+        cells = dict(case=n, date=model.day(0), type="writ", judge=f"J{judge % judges}", party=party)
+        cases.append(dict.fromkeys(model.COLUMNS, "") | cells)
+    model.save(rules, cases)
+    command = [os.environ["PROGRAM"], "rules.json", "log.csv", "--by=party", f"--seed={seed}"]
+    result = subprocess.run(command, stdout=subprocess.PIPE, text=True)
+    found = [it.split()[0] for it in result.stdout.splitlines() if "more than the" in it]
+    assert result.returncode == (1 if found else 0)
+    return sorted(found)
+
+
+rng = random.Random(1)
+common = [(11, 110, 5, 4)] * 2 + [invent_court(rng, 0.1, 0.4) for _ in range(38)]
+wrong = [court for seed, court in enumerate(common, 1) if named(seed, *court)]
+assert not wrong, f"{len(wrong)} of 40 courts had a judge named for a common count: {wrong}"
+
+for seed in range(20):
+    court = invent_court(rng, 0, 0.005)
+    assert named(seed, *court) == sorted(f"J{n}" for n in range(court[0])), f"{court} was missed"
