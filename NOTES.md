@@ -64,6 +64,8 @@ None.
 - Groups go by their values, so two whose labels happen to read the same are still compared apart.
 - `--min-cases` does nothing without `--by`.
 - A p-value counts the actual year as one of the replays, and is rounded up, so it's never 0.
+- When the runs that have a share's count are counted, hidden shares take part, and so does a share
+  in which that count is on the other side of the mean. A count that never varies is 0 deviations out.
 - Replays so few that no p-value could reach the level are refused, except with `--counts`, which
   gives no verdict and exits with 0.
 - Replays are numbered from 0, and asking for more doesn't change the earlier ones. Reordering the

@@ -57,6 +57,14 @@ that judge and type. With many judges and types, some of those are small by luck
 *p adjusted*, which is how often a replay has so odd a count for any of them (Westfall and Young's
 method). Choose the seed, the level and the number of replays before you look.
 
+Among many equal shares, the replays' luck makes a rare count look rarer in some than in others. So
+before a share is named, the program counts the runs, the log included, in which any compared share has
+that very count, at least 95% as many standard deviations from its own mean. The means and deviations
+are over all runs. If that fraction of the runs is over the level, the share is cleared, and the
+fraction is its *p adjusted*. Otherwise nothing changes, so equal shares that are cleared can still
+have different p-values. A count that's beyond every replay's is never cleared in this way. So the seed
+can still decide a verdict for such a count, which more replays make rarer, or for a p near the level.
+
 A share is *undecided* if its count is above every replay's, or below, and yet isn't unusual. There
 were too few replays for so many shares, and it may be luck or a gross skew. The report then says
 how many are enough, which is 40 for each share at level 0.05. Run that many, and go by that report.
@@ -296,6 +304,9 @@ Proved, of the findings:
 - *p alone* counts the runs that are at least as odd as the log in that share, and *p adjusted* those
   that are in any share. Within one share, a count is odder if fewer runs are as far out on its side.
   How the counts of different shares rank against each other is only tested.
+- The exception is a share that this would name, though more than the level's share of the runs have
+  its count in some share, at least 95% as far out. Those runs are its *p adjusted*, unless its count
+  is beyond every replay's. Working out how many standard deviations out a count is, is only tested.
 - A shown share is unusual just if its adjusted p is within the level. If it isn't, it's undecided just
   if its count is beyond every replay's. A hidden share gets no verdict, however odd its count is.
 - If each run in turn were taken for the log, no more than the level's share of them would have an
@@ -325,6 +336,8 @@ Only tested:
 - Reading the columns for `--by`, and so which cases have the same values. So are the groups' labels
   and order, and that `--by` leaves the rest of what's read, the breaches and the other shares'
   *p alone* as they were.
+- That equal judges who each got the same count of one party's cases are all named where that's rare,
+  and that where it's common, none is unless the count is beyond every replay's.
 - How a tie between two equally odd counts is broken, and a share's expected count and 95% range.
   They're compared with a plain version's.
 - That the number of replays which the report asks for leaves no share undecided, and that it's the

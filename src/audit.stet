@@ -33,7 +33,7 @@ pub fn Audit.of(take review: Review, replays: Counts, level: Level) -> Audit {
   // Each share's p-values come from its own counts of evidence, in the log and in every replay.
   claim every i, share in result.shares {
     is_sample_of(result.samples[i], share.subject, (old review).actual, replays.packed)
-      and statistics.has_p_values(share.comparison, result.samples, i, replays.size + 1)
+      and statistics.has_p_values(share.comparison, result.samples, i, replays.size + 1, level)
   }
 
   // A share is shown just if the log has enough evidence for it.
@@ -69,6 +69,7 @@ pub fn Audit.of(take review: Review, replays: Counts, level: Level) -> Audit {
   Compared { comparisons, samples } = statistics.compare(
     subjects.size,
     replays.size + 1,
+    level,
     i => sample_of(subjects[i], actual, replays),
   )
   shares = List.filled_by(shown.size, i => Share {

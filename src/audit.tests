@@ -8,8 +8,8 @@ fn audit_of(judges: [Text], rows: [Text], by: [Text] = []) -> Audit {
   audited(court(judges, rows, by: by))
 }
 
-fn audited(docket: Docket) -> Audit {
-  Audit.of(Review.of(docket), plain.packed_tallies(docket, 1, 99), 0.05)
+fn audited(docket: Docket, level: Level = 0.05) -> Audit {
+  Audit.of(Review.of(docket), plain.packed_tallies(docket, 1, 99), level)
 }
 
 fn unusual(audit: Audit) -> List<(Scope, JudgeId)> {
@@ -32,7 +32,12 @@ test "so is one within a group, though the types' totals are even" {
 
 test "groups leave the other shares as they were, but for a larger adjustment" (seed: u64) {
   grouped = any_court(seed)
-  (before, after) = (audited(Docket.new(grouped.rules, grouped.log)), audited(grouped))
+  ungrouped = Docket.new(grouped.rules, grouped.log)
+  named = unusual(audited(ungrouped))
+  expect unusual(audited(grouped)).all(share => share.0 is :group(_) or named.has(share))
+
+  // No share is within this level, so none has its adjusted p replaced as a common count's.
+  (before, after) = (audited(ungrouped, 0.001), audited(grouped, 0.001))
   expect after.review.breaches == before.review.breaches
   expect after.shares.size == before.shares.size + grouped.groups.share_count()
   for i, share in before.shares {

@@ -4,6 +4,10 @@
 // A *run* is the actual year or a replay. If the court is honest, the actual year is just one more
 // run, and is as likely as any other to have the oddest count. That only gives an exact level if
 // all runs are scored alike, so `oddness_of` mustn't know which is the actual one.
+//
+// Among equal samples, the replays' luck decides in which of them a rare count is rarest, and so
+// scores highest. So `clear_common` takes a second look before a count is called unusual. It only
+// ever clears one, which keeps the level.
 part proofs/statistics
 
 import parallel
@@ -25,7 +29,7 @@ pub data Comparison {
   low: Int,       // at least 95% of the replays are from `low` to `high`
   high: Int,
   alone: Chance,            // of so odd a count here
-  adjusted: Chance,         // of so odd a count in any comparison
+  adjusted: Chance,         // of so odd a count in any comparison, or of this count if it's common
   is_beyond_replays: Bool,  // it's above them all, or below
 }
 
@@ -43,11 +47,16 @@ const parts = 8
 
 // Compares `count` samples, each of `runs` runs. They're asked for as they're needed, since all of
 // them together would be large.
-pub fn compare(count: Size, runs: Size, sample_at: pure fn(Size) -> Sample) -> Compared {
+pub fn compare(
+  count: Size,
+  runs: Size,
+  level: Level,
+  sample_at: pure fn(Size) -> Sample,
+) -> Compared {
   claim result.samples.size == count and result.comparisons.size == count
   claim every i in 0..count { result.samples[i] == sample_at(i) }
   claim every i, comparison in result.comparisons {
-    has_p_values(comparison, result.samples, i, runs)
+    has_p_values(comparison, result.samples, i, runs, level)
   }
 
   by_part = parallel.filled_by(parts, part => {
@@ -62,7 +71,7 @@ pub fn compare(count: Size, runs: Size, sample_at: pure fn(Size) -> Sample) -> C
     found.join(later)
   }
 
-  Compared { comparisons: found.adjusted(), samples: found.samples }
+  Compared { comparisons: found.comparisons(level, sample_at), samples: found.samples }
 }
 
 // `oddest` is each run's highest score so far. `scored` has each sample's actual score, and its
@@ -70,6 +79,7 @@ pub fn compare(count: Size, runs: Size, sample_at: pure fn(Size) -> Sample) -> C
 type Findings {
   oddest: List<Int>,
   scored: List<(Int, Comparison)> = [],
+  spreads: List<Spread> = [],  // by sample
   samples: ProofOnly<List<Sample>> = proof_only([]),
 }
   claim @scored.size == @samples.size
@@ -77,7 +87,23 @@ type Findings {
     sample.size == @oddest.size and is_scored(sample, @scored[i].0, @scored[i].1)
   }
 
+  claim @spreads.size == @samples.size and every i, sample in @samples { @spreads[i].is_of(sample) }
   claim every run, highest in @oddest { highest == oddest_of(@samples, @samples.size, run) }
+
+// How far each of a sample's counts is from its mean, from the lowest count to the highest.
+data Spread { lowest: u32, distances: List<Distance> }
+
+// A number of standard deviations, in trillionths and rounded down.
+type Distance = Int where 0 <= it <= max_distance
+
+const max_distance = 1_000_000_000 * tie_range
+
+fn Spread.distance_of(self, count: Int) -> Distance? { @distances.get(count - @lowest) }
+
+// At least 95% as far. The extra trillionth keeps exactly 95% from being lost to the rounding.
+fn is_nearly_as_far(one: Distance?, other: Distance) -> Bool {
+  one is some(distance) and 20 * (distance + 1) >= 19 * other
+}
 
 fn Findings.new(runs: Size) -> Findings { Findings { oddest: List.filled(runs, Int.min_value()) } }
 
@@ -98,7 +124,7 @@ fn Findings.of(start: Size, end: Size, runs: Size, sample_at: pure fn(Size) -> S
 
 fn Findings.adjusted(self) -> List<Comparison> {
   claim result.size == @samples.size
-  claim every i, comparison in result { has_p_values(comparison, @samples, i, @oddest.size) }
+  claim every i, comparison in result { is_adjusted(comparison, @samples, i, @oddest.size) }
 
   runs = @oddest.size
   var oddest = copy @oddest
@@ -106,6 +132,141 @@ fn Findings.adjusted(self) -> List<Comparison> {
   @scored.map(((actual_score, comparison)) => {
     Comparison { ..comparison, adjusted: Chance { as_odd: count_from(oddest, actual_score), runs } }
   })
+}
+
+// Returns the adjusted comparisons, with the common counts cleared. The samples have to be read
+// again for that, so all the comparisons that have one count are taken together.
+fn Findings.comparisons(
+  self,
+  level: Level,
+  sample_at: pure fn(Size) -> Sample,
+) -> List<Comparison> {
+  spec runs = @oddest.size
+  proved require every i, sample in @samples { sample == sample_at(i) }
+  claim result.size == @samples.size
+  claim every i, comparison in result { has_p_values(comparison, @samples, i, runs, level) }
+
+  var comparisons = @adjusted(), done = Set<Int>()
+  for at in 0..@scored.size {
+    invariant comparisons.size == @samples.size and every i, comparison in comparisons {
+      if done.has(comparison.actual) {
+        has_p_values(comparison, @samples, i, runs, level)
+      } else {
+        is_adjusted(comparison, @samples, i, runs) and (i >= at or not comparison.is_suspect(level))
+      }
+    }
+
+    count = comparisons[at].actual
+    if comparisons[at].is_suspect(level) and not done.has(count) {
+      @clear_common(edit comparisons, count, level, sample_at)
+      done.add(count)
+    }
+  }
+
+  comparisons
+}
+
+fn Comparison.is_suspect(self, level: Level) -> Bool {
+  @adjusted.is_within(level) and not @is_beyond_replays
+}
+
+// Clears a suspect that has this count if more than the level's share of the runs are *alike*: they
+// have that count in some sample, nearly as far from its mean.
+fn Findings.clear_common(
+  self,
+  edit comparisons: [Comparison],
+  count: Int,
+  level: Level,
+  sample_at: pure fn(Size) -> Sample,
+) {
+  spec runs = @oddest.size
+  proved require every i, sample in @samples { sample == sample_at(i) }
+  proved require comparisons.size == @samples.size and every i, comparison in comparisons {
+    comparison.actual != count or is_adjusted(comparison, @samples, i, runs)
+  }
+
+  claim every i, comparison in comparisons {
+    before = (old comparisons)[i]
+    comparison.actual == before.actual
+      and if before.actual == count {
+        has_p_values(comparison, @samples, i, runs, level)
+      } else {
+        identical(comparison, before)
+      }
+  }
+
+  distances = List<Distance?>.filled_by(comparisons.size, i => {
+    is_asked = comparisons[i].actual == count and comparisons[i].is_suspect(level)
+    if is_asked { @spreads[i].distance_of(count) } else { none }
+  })
+
+  least = distances.filter_map(own => own).min() else return
+  farthest = @farthest_with(count, least, sample_at)
+  for i, edit comparison in comparisons {
+    own = distances[i] else continue
+    as_odd = farthest.count(other => is_nearly_as_far(other, own))
+    alike = Chance { as_odd, runs: farthest.size }
+    if not alike.is_within(level) { comparison.adjusted = alike }
+  }
+}
+
+// For each run, returns the farthest that `count` is from the mean of any sample in which that run
+// has it. A sample is left out if that's not nearly as far as `least`.
+fn Findings.farthest_with(
+  self,
+  count: Int,
+  least: Distance,
+  sample_at: pure fn(Size) -> Sample,
+) -> List<Distance?> {
+  proved require every i, sample in @samples { sample == sample_at(i) }
+  claim result.size == @oddest.size
+    and are_farthest(result, @samples, 0, @samples.size, count, least)
+
+  size = @spreads.size
+  by_part = parallel.filled_by(parts, part => {
+    @farthest_in(size * part / parts, size * (part + 1) / parts, count, least, sample_at)
+  })
+
+  var farthest = List<Distance?>.filled(@oddest.size, none)
+  for part, later in by_part {
+    invariant farthest.size == @oddest.size
+    invariant are_farthest(farthest, @samples, 0, size * part / parts, count, least)
+
+    for run, edit best in farthest {
+      if later[run] is some(distance) { best = max(best else 0, distance) }
+    }
+  }
+
+  farthest
+}
+
+// The same, for some of the samples.
+fn Findings.farthest_in(
+  self,
+  start: Size,
+  end: Size,
+  count: Int,
+  least: Distance,
+  sample_at: pure fn(Size) -> Sample,
+) -> List<Distance?> {
+  require start <= end <= @spreads.size
+  proved require every i, sample in @samples { sample == sample_at(i) }
+  claim result.size == @oddest.size and are_farthest(result, @samples, start, end, count, least)
+
+  var farthest = List<Distance?>.filled(@oddest.size, none)
+  for i in start..end {
+    invariant farthest.size == @oddest.size
+    invariant are_farthest(farthest, @samples, start, i, count, least)
+
+    distance = @spreads[i].distance_of(count) else continue
+    if not is_nearly_as_far(distance, least) { continue }
+    sample = sample_at(i)
+    for run, edit best in farthest {
+      if sample[run] == count { best = max(best else 0, distance) }
+    }
+  }
+
+  farthest
 }
 
 fn count_from(sorted: [Int], least: Int) -> Int {
@@ -149,6 +310,8 @@ fn Findings.add(edit self, sample: Sample) {
     if scores[value] >= actual_score { alone.as_odd += times }
   }
 
+  distances = distances_of(histogram) else panic("every value has a distance")
+  @spreads.push(Spread { lowest, distances })
   proof oddest_of_both(@samples, [sample], 1, @oddest.size)
   @samples = proof_only(@samples + [sample])
   histogram[sample[0] - lowest] -= 1  // The rest is about the replays alone.
@@ -179,6 +342,7 @@ fn Findings.join(edit self, later: Findings) {
   proof oddest_of_both(@samples, later.samples, later.samples.size, @oddest.size)
   @samples = proof_only(@samples + later.samples)
   @scored.extend(later.scored)
+  @spreads.extend(later.spreads)
 }
 
 // Returns the value that would be at this position if they were sorted.
@@ -200,12 +364,7 @@ fn oddness_of(histogram: [Int]) -> List<Int> {
   claim are_ranked(histogram, result)
 
   runs = histogram.sum()
-  var sum = 0.0, squares = 0.0
-  for value, times in histogram { sum += F64(times) * F64(value) }
-  mean = sum / F64(runs)
-  for value, times in histogram { squares += F64(times) * (F64(value) - mean).powi(2) }
-  deviation = (squares / F64(runs)).sqrt()
-
+  deviations = deviations_of(histogram)
   var scores = List<Int>(), below = 0
   for value, times in histogram {
     invariant scores.size == value and below == histogram[..value].sum()
@@ -214,13 +373,28 @@ fn oddness_of(histogram: [Int]) -> List<Int> {
     }
 
     as_far_out = min(below + times, runs - below)
-    distance = if histogram.size == 1 { 0.0 } else { (F64(value) - mean).abs() / deviation }
-    thousandths = (1000.0 * distance).to_int(0, tie_range - 1) else panic("see tie_range")
+    thousandths = (1000.0 * deviations[value]).to_int(0, tie_range - 1) else panic("see tie_range")
     scores.push(thousandths - as_far_out * tie_range)
     below += times
   }
 
   scores
+}
+
+// Returns how many standard deviations each value is from the mean of all the runs.
+fn deviations_of(histogram: [Int]) -> List<F64> {
+  claim result.size == histogram.size
+
+  runs = histogram.sum()
+  var sum = 0.0, squares = 0.0
+  for value, times in histogram { sum += F64(times) * F64(value) }
+  mean = sum / F64(runs)
+  for value, times in histogram { squares += F64(times) * (F64(value) - mean).powi(2) }
+  deviation = (squares / F64(runs)).sqrt()
+
+  List.filled_by(histogram.size, value => {
+    if histogram.size == 1 { 0.0 } else { (F64(value) - mean).abs() / deviation }
+  })
 }
 
 // None of n numbers is more than sqrt(n) deviations from their mean, and there are at most 2^32
@@ -232,6 +406,15 @@ fn oddness(histogram: [Int]) -> List<Int>? {
   claim result is some(scores) and are_ranked(histogram, scores)
 
   oddness_of(histogram)
+}
+
+// This is optional for the same reason.
+fn distances_of(histogram: [Int]) -> List<Distance>? {
+  claim result is some(distances) and distances.size == histogram.size
+
+  deviations_of(histogram).map(deviations => {
+    (1e12 * deviations).to_int(0, max_distance) else panic("see tie_range")
+  })
 }
 
 // A value always scores higher than one that more runs are as far out as.
@@ -253,14 +436,56 @@ spec fn runs_as_far_out(histogram: [Int], value: Int) -> Int {
 }
 
 // What the p-values of the sample at `i` count.
-pub spec fn has_p_values(comparison: Comparison, samples: [Sample], i: Int, runs: Int) -> Bool {
+pub spec fn has_p_values(
+  comparison: Comparison,
+  samples: [Sample],
+  i: Int,
+  runs: Int,
+  level: Level,
+) -> Bool {
   sample = samples.get(i) else return false
-  comparison.actual == sample[0]
-    and comparison.is_beyond_replays == not is_among_replays(sample)
+  is_scored(sample, score(sample, sample[0]), comparison)
     and comparison.alone.runs == runs
-    and comparison.alone.as_odd == as_odd_alone(sample, score(sample, sample[0]))
     and comparison.adjusted.runs == runs
-    and comparison.adjusted.as_odd == as_odd_in_any(samples, runs, score(sample, sample[0]))
+    and comparison.adjusted.as_odd == as_odd_after_all(samples, runs, sample, level)
+}
+
+// The adjusted p-value counts the runs that are as odd in any sample. But if those are within the
+// level and the runs that are alike aren't, it counts these, unless it's beyond every replay.
+spec fn as_odd_after_all(samples: [Sample], runs: Int, sample: Sample, level: Level) -> Int {
+  opaque
+  as_odd = as_odd_in_any(samples, runs, score(sample, sample[0]))
+  alike = runs_alike(samples, runs, sample[0], distance(sample, sample[0]))
+  is_cleared = is_among_replays(sample) and as_odd * 10_000 <= level.units * runs < alike * 10_000
+  if is_cleared { alike } else { as_odd }
+}
+
+// How many runs have this very count in some sample, at least 95% as far from that sample's mean.
+spec fn runs_alike(samples: [Sample], runs: Int, count: Int, own: Int) -> Int {
+  opaque
+  range_list(0, runs).count(run => is_alike(samples, 0, samples.size, run, count, own))
+}
+
+spec fn is_alike(samples: [Sample], start: Int, end: Int, run: Int, count: Int, own: Int) -> Bool {
+  any i in max(start, 0)..min(end, samples.size) {
+    0 <= run < samples[i].size
+      and samples[i][run] == count
+      and 100 * (distance(samples[i], count) + 1) >= 95 * own
+  }
+}
+
+spec fn distance(sample: [u32], count: Int) -> Int {
+  opaque
+  if sample.size > 1 << 48 { return 0 }
+  distances_of(histogram_of(sample))?.get(count - lowest_of(sample)) else 0
+}
+
+spec fn is_scored(sample: Sample, actual_score: Int, comparison: Comparison) -> Bool {
+  actual_score == score(sample, sample[0])
+    and comparison.actual == sample[0]
+    and comparison.is_beyond_replays == not is_among_replays(sample)
+    and comparison.alone.runs == sample.size
+    and comparison.alone.as_odd == as_odd_alone(sample, actual_score)
 }
 
 // Some replay's count is as high as the actual one, and some replay's is as low.
@@ -360,7 +585,7 @@ pub proof fn unusual_means_accused(
   runs: Int,
   level: Level,
 ) {
-  require has_p_values(comparison, samples, i, runs), runs >= 0
+  require has_p_values(comparison, samples, i, runs, level), runs >= 0
   require comparison.adjusted.as_odd * 10_000 <= level.units * comparison.adjusted.runs
   claim is_accused(samples, runs, level.units * runs / 10_000)
 }

@@ -1,7 +1,7 @@
 import random
 
-fn compare_all(samples: [Sample]) -> List<Comparison> {
-  compare(samples.size, samples.first()?.size else 0, i => samples[i]).comparisons
+fn compare_all(samples: [Sample], level: Level = 0.05) -> List<Comparison> {
+  compare(samples.size, samples.first()?.size else 0, level, i => samples[i]).comparisons
 }
 
 fn as_odd(samples: [Sample]) -> List<(Int, Int)> {
@@ -54,7 +54,7 @@ test "of all runs, no more than the level would be accused" (seed: u64, level: L
   for run in 0..runs {
     var swapped = copy samples
     for edit sample in swapped { sample.swap(0, run) }
-    results = compare_all(swapped)
+    results = compare_all(swapped, level)
     expect results.all(it => 1 <= it.alone.as_odd <= it.adjusted.as_odd <= runs)
     accused += Int(results.any(it => it.adjusted.is_within(level)))
   }
@@ -73,9 +73,45 @@ test "with enough replays, a count that's beyond them all is within the level" {
     counts
   })
 
-  found = compare_all(samples)[0]
+  found = compare_all(samples, level)[0]
   expect found.is_beyond_replays and found.adjusted.as_odd == 2 * count
   expect found.adjusted.is_within(level)
+}
+
+// A sample of 100 runs, which has `count` in the runs from `start` to `end`, and 10 in the others.
+fn spike(count: u32, start: Int, end: Int) -> Sample {
+  List.filled_by(100, run => if start <= run < end { count } else { 10 })
+}
+
+// Here a count that 20 runs have is 2 deviations from the mean. With 21 it's 97% of that, and with
+// 22 it's 94%.
+test "a count is cleared if it's common, and nearly as far out, in any sample" {
+  (other, level, as_odd) = each(
+    (spike(11, 50, 71), Level.units(4000), 41),
+    (spike(11, 10, 31), Level.units(3000), 31),  // A run only counts once.
+    (spike(11, 50, 71), Level.units(4100), 20),  // They have to be over the level.
+    (spike(11, 50, 71), Level.units(2000), 41),
+    (spike(11, 50, 71), Level.units(1999), 20),  // It wouldn't have been named.
+    (spike(11, 50, 72), Level.units(4000), 20),
+    (spike(12, 50, 71), Level.units(4000), 20),
+    (spike(11, 50, 71).map(count => if count == 10 { 12 } else { count }), Level.units(4000), 41),
+  )
+
+  expect compare_all([spike(11, 0, 20), other], level)[0].adjusted == Chance { as_odd, runs: 100 }
+}
+
+test "exactly 95% as far out is enough" {
+  own = List<u32>.filled_by(100, run => u32(Int(run < 12) + Int(run < 28)))
+  other = List<u32>.filled_by(100, run => u32(Int(run >= 7) + Int(run >= 88)))
+  expect compare_all([own, other], 0.2)[0].adjusted.as_odd == 24
+}
+
+test "a count that's beyond every replay's isn't cleared" {
+  // The other sample has it in two runs, and farther from its mean.
+  var own = List<u32>.filled_by(100, run => u32(5 + 5 * (run % 2)))
+  own[0] = 11
+  found = compare_all([own, spike(11, 1, 3)], 0.02)[0]
+  expect found.is_beyond_replays and found.adjusted.as_odd == 1
 }
 
 test "the comparisons are the plain version's" (seed: u64) {
@@ -86,11 +122,22 @@ test "the comparisons are the plain version's" (seed: u64) {
     List.filled_by(runs, _ => u32(lowest + rng.below(1 + rng.below(spread))))
   })
 
-  expect compare_all(samples) == plain_compare(samples)
+  expect compare_all(samples) == plain_compare(samples, 0.05)
+}
+
+test "so are those of samples that share their counts, at any level" (seed: u64, level: Level) {
+  var rng = random.new(seed)
+  runs = rng.between(2, 130)
+  samples = List<Sample>.filled_by(rng.below(20), _ => {
+    (lowest, odds) = (rng.below(3), rng.between(2, 4))
+    List.filled_by(runs, _ => u32(lowest + [0, 1, 2].count(_ => rng.below(odds) == 0)))
+  })
+
+  expect compare_all(samples, level) == plain_compare(samples, level)
 }
 
 // The plain version, which keeps every sample and sorts it.
-fn plain_compare(samples: [Sample]) -> List<Comparison> {
+fn plain_compare(samples: [Sample], level: Level) -> List<Comparison> {
   require every sample in samples { sample.size == samples[0].size }
 
   first = samples.first() else return []
@@ -107,16 +154,39 @@ fn plain_compare(samples: [Sample]) -> List<Comparison> {
     var replays = copy samples[i][1..]
     replays.sort_by_int(count => count)
     outside = replays.size / 40
+    is_beyond_replays = not (replays[0] <= samples[i][0] <= replays[replays.size - 1])
+    (adjusted, alike) = (chance_of(own, oddest), plain_alike(samples, samples[i]))
+    is_cleared = adjusted.is_within(level) and not alike.is_within(level) and not is_beyond_replays
     Comparison {
       actual: samples[i][0],
       expected: F64(replays.sum()) / F64(replays.size),
       low: replays[outside],
       high: replays[replays.size - 1 - outside],
       alone: chance,
-      adjusted: chance_of(own, oddest),
-      is_beyond_replays: not (replays[0] <= samples[i][0] <= replays[replays.size - 1]),
+      adjusted: if is_cleared { alike } else { adjusted },
+      is_beyond_replays,
     }
   })
+}
+
+// The runs that have the actual count of `own` in any sample, at least 95% as far from its mean.
+fn plain_alike(samples: [Sample], own: Sample) -> Chance {
+  (offset, variance) = exact_distance(own, own[0])
+  var is_alike = List.filled(own.size, false)
+  for sample in samples {
+    (other_offset, other_variance) = exact_distance(sample, own[0])
+    if 100 * 100 * other_offset * variance < 95 * 95 * offset * other_variance { continue }
+    for run, count in sample { is_alike[run] = is_alike[run] or count == own[0] }
+  }
+
+  Chance { as_odd: is_alike.count(flag => flag), runs: own.size }
+}
+
+// The square of the count's number of deviations from the mean, as a fraction.
+fn exact_distance(sample: Sample, count: Int) -> (i128, i128) {
+  (runs, sum) = (i128(sample.size), i128(sample.sum()))
+  variance = runs * sample.sum(other => Int(other) * other) - sum * sum
+  if variance == 0 { (0, 1) } else { ((runs * count - sum) * (runs * count - sum), variance) }
 }
 
 fn chance_of(own: Int, scores: [Int]) -> Chance {

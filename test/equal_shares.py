@@ -23,6 +23,19 @@ def invent_court(rng, lowest, highest):
             return court
 
 
+def run(seed, *options):
+    command = [os.environ["PROGRAM"], "rules.json", "log.csv", "--by=party", f"--seed={seed}", *options]
+    return subprocess.run(command, stdout=subprocess.PIPE, text=True)
+
+
+def is_beyond_replays(seed, code):
+    """Such a count is never cleared, however common it is in other shares."""
+    judge = int(code[1:])
+    rows = [it for it in run(seed, "--counts").stdout.splitlines() if f",party:{judge}," in it]
+    actual, *replays = [int(it.split(",")[2 + judge]) for it in rows]
+    return actual > max(replays)
+
+
 def named(seed, judges, parties, size, most):
     rules = {"case_types": [{"name": "writ"}], "judges": [{"code": f"J{n}"} for n in range(judges)]}
     cases = []
@@ -32,8 +45,7 @@ def named(seed, judges, parties, size, most):
         cells = dict(case=n, date=model.day(0), type="writ", judge=f"J{judge % judges}", party=party)
         cases.append(dict.fromkeys(model.COLUMNS, "") | cells)
     model.save(rules, cases)
-    command = [os.environ["PROGRAM"], "rules.json", "log.csv", "--by=party", f"--seed={seed}"]
-    result = subprocess.run(command, stdout=subprocess.PIPE, text=True)
+    result = run(seed)
     found = [it.split()[0] for it in result.stdout.splitlines() if "more than the" in it]
     assert result.returncode == (1 if found else 0)
     return sorted(found)
@@ -41,7 +53,11 @@ def named(seed, judges, parties, size, most):
 
 rng = random.Random(1)
 common = [(11, 110, 5, 4)] * 2 + [invent_court(rng, 0.1, 0.4) for _ in range(38)]
-wrong = [court for seed, court in enumerate(common, 1) if named(seed, *court)]
+wrong = [
+    court
+    for seed, court in enumerate(common, 1)
+    if not all(is_beyond_replays(seed, code) for code in named(seed, *court))
+]
 assert not wrong, f"{len(wrong)} of 40 courts had a judge named for a common count: {wrong}"
 
 for seed in range(20):

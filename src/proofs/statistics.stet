@@ -1,11 +1,36 @@
 part of statistics
 
-spec fn is_scored(sample: Sample, actual_score: Int, comparison: Comparison) -> Bool {
-  actual_score == score(sample, sample[0])
-    and comparison.actual == sample[0]
-    and comparison.is_beyond_replays == not is_among_replays(sample)
-    and comparison.alone.runs == sample.size
-    and comparison.alone.as_odd == as_odd_alone(sample, actual_score)
+// The comparison is as it should be before `clear_common`.
+spec fn is_adjusted(comparison: Comparison, samples: [Sample], i: Int, runs: Int) -> Bool {
+  sample = samples.get(i) else return false
+  is_scored(sample, score(sample, sample[0]), comparison)
+    and comparison.alone.runs == runs
+    and comparison.adjusted.runs == runs
+    and comparison.adjusted.as_odd == as_odd_in_any(samples, runs, score(sample, sample[0]))
+}
+
+spec fn Spread.is_of(self, sample: Sample) -> Bool {
+  every count in sample {
+    0 <= count - @lowest < @distances.size
+      and @distances[count - @lowest] == distance(sample, count)
+  }
+}
+
+// They tell which runs are alike in the samples from `start` to `end`, for any distance from
+// `least`.
+spec fn are_farthest(
+  farthest: [Distance?],
+  samples: [Sample],
+  start: Int,
+  end: Int,
+  count: Int,
+  least: Int,
+) -> Bool {
+  every run, best in farthest {
+    every own: Distance {
+      own < least or is_nearly_as_far(best, own) == is_alike(samples, start, end, run, count, own)
+    }
+  }
 }
 
 spec fn as_odd_below(sample: [u32], least: Int, end: Int) -> Int {
