@@ -90,8 +90,9 @@ type Findings {
   claim @spreads.size == @samples.size and every i, sample in @samples { @spreads[i].is_of(sample) }
   claim every run, highest in @oddest { highest == oddest_of(@samples, @samples.size, run) }
 
-// How far each of a sample's counts is from its mean, from the lowest count to the highest.
-data Spread { lowest: u32, distances: List<Distance> }
+// How often a sample has each count from its lowest to its highest, and how far that is from its
+// mean.
+data Spread { lowest: u32, histogram: List<Int>, distances: List<Distance> }
 
 // A number of standard deviations, in trillionths and rounded down.
 type Distance = Int where 0 <= it <= max_distance
@@ -196,8 +197,9 @@ fn Findings.clear_common(
   }
 
   distances = List<Distance?>.filled_by(comparisons.size, i => {
-    is_asked = comparisons[i].actual == count and comparisons[i].is_suspect(level)
-    if is_asked { @spreads[i].distance_of(count) } else { none }
+    if comparisons[i].actual != count or not comparisons[i].is_suspect(level) { return none }
+    own = @spreads[i].distance_of(count) else panic("a sample has its own count")
+    if @alike_at_most(count, own).is_within(level) { none } else { own }
   })
 
   least = distances.filter_map(own => own).min() else return
@@ -208,6 +210,25 @@ fn Findings.clear_common(
     alike = Chance { as_odd, runs: farthest.size }
     if not alike.is_within(level) { comparison.adjusted = alike }
   }
+}
+
+// This counts a run once for each sample in which it's alike, and so needn't read the samples. That
+// settles most suspects.
+fn Findings.alike_at_most(self, count: Int, own: Distance) -> Chance {
+  spec runs = @oddest.size
+  claim result.runs == runs and result.as_odd >= runs_alike(@samples, runs, count, own)
+
+  var as_odd = 0
+  for i, spread in @spreads {
+    invariant as_odd >= alike_before(@samples, i, runs, count, own)
+
+    proof one_more_sample(@samples, i, runs, count, own)
+    if is_nearly_as_far(spread.distance_of(count), own) {
+      as_odd += spread.histogram[count - spread.lowest]
+    }
+  }
+
+  Chance { as_odd, runs: @oddest.size }
 }
 
 // For each run, returns the farthest that `count` is from the mean of any sample in which that run
@@ -311,7 +332,7 @@ fn Findings.add(edit self, sample: Sample) {
   }
 
   distances = distances_of(histogram) else panic("every value has a distance")
-  @spreads.push(Spread { lowest, distances })
+  @spreads.push(Spread { lowest, histogram, distances })
   proof oddest_of_both(@samples, [sample], 1, @oddest.size)
   @samples = proof_only(@samples + [sample])
   histogram[sample[0] - lowest] -= 1  // The rest is about the replays alone.

@@ -10,10 +10,27 @@ spec fn is_adjusted(comparison: Comparison, samples: [Sample], i: Int, runs: Int
 }
 
 spec fn Spread.is_of(self, sample: Sample) -> Bool {
-  every count in sample {
+  @lowest == lowest_of(sample) and @histogram == histogram_of(sample) and every count in sample {
     0 <= count - @lowest < @distances.size
       and @distances[count - @lowest] == distance(sample, count)
   }
+}
+
+// How many runs are alike in the first `end` samples.
+spec fn alike_before(samples: [Sample], end: Int, runs: Int, count: Int, own: Int) -> Int {
+  range_list(0, runs).count(run => is_alike(samples, 0, end, run, count, own))
+}
+
+proof fn one_more_sample(samples: [Sample], i: Int, runs: Int, count: Int, own: Int) {
+  require 0 <= i < samples.size, 0 <= runs <= samples[i].size
+  decreases runs
+
+  spec is_far = 100 * (distance(samples[i], count) + 1) >= 95 * own
+  spec times = if is_far { samples[i][..runs].count(other => other == count) } else { 0 }
+  claim alike_before(samples, i + 1, runs, count, own)
+    <= alike_before(samples, i, runs, count, own) + times
+
+  if runs > 0 { one_more_sample(samples, i, runs - 1, count, own) }
 }
 
 // They tell which runs are alike in the samples from `start` to `end`, for any distance from
