@@ -1,5 +1,6 @@
 #!/usr/bin/env python3
-"""Audits made-up courts whose related cases depend on how the year went, and a new court each year."""
+"""Audits a new made-up court each year. Its related cases should neither make fair draws look odd,
+nor hide steering."""
 import os
 import random
 import subprocess
@@ -96,5 +97,38 @@ def save_year_with_breaches(rng):
     return len(bearers)
 
 
+def save_steered_year(rng):
+    """J4 gets all 30 cases of a judge who left. Large families, of any shape, would be redrawn if
+    they were J0's, who is away for their later cases and doesn't hear reviews."""
+    judges = [{"code": f"J{n}"} for n in range(rng.randint(8, 11))] + [{"code": "Old", "hears": []}]
+    judges[0] |= {"hears": ["writ"], "leave": [{"from": model.day(330), "to": model.day(365)}]}
+    rules, cases = {"case_types": [{"name": "writ"}, {"name": "review"}], "judges": judges}, []
+    heads = [add_case(cases, "writ") for _ in range(300)][: rng.randint(1, 2)]
+    steered = {add_case(cases, "writ", follows=f"25-{n}", earlier_judge="Old") for n in range(30)}
+    families = [[it] for it in heads]
+    for family in families:
+        for _ in range(rng.choice([0, 5, 200])):
+            family.append(add_case(cases, "writ", follows=rng.choice([family[-1], *family[:2]])))
+    case_type, day = rng.choice([("writ", 340), ("review", 0)])
+    for family in families:
+        for _ in range(rng.choice([300, 1000])):
+            add_case(cases, case_type, follows=rng.choice(family), date=model.day(day))
+
+    def rig(case, tickets):
+        if case["case"] in steered:
+            tickets["J4"] *= 10**9
+
+    model.save(rules, assigned(rules, cases, rng, rig=rig))
+
+
+def is_steering_found(year):
+    save_steered_year(random.Random(year))
+    found = unusual_shares(year, "--redrawn", "--by=kind")
+    return any(it.startswith("J4 kind:related") and "more" in it for it in found)
+
+
 check_fair("with reviews", save_year_with_reviews)
 check_fair("with breaches", save_year_with_breaches)
+
+missed = [year for year in range(40) if not is_steering_found(year)]
+assert not missed, f"the steering was missed in {len(missed)} of 40 years: {missed}"
