@@ -28,6 +28,8 @@ None.
 - With `--redrawn`, a related case is a candidate unless README.md sets it aside in every run, or its
   earlier case's judge is sure to be eligible for it. If that case is in the log and this one isn't
   anchored, that means the log's judge and everyone who's eligible for that case.
+- Cases that follow the same one from before the log, or are anchored to the same one, are each a head,
+  so the limit of ten doesn't apply to them.
 - A case that went to an eligible judge who was too far ahead counts in their share, since leaving it
   out would hide the very excess that's being looked for. No other breach counts in a share.
 - A related case that adds workload earns credit for a judge on leave, even if it had to follow

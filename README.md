@@ -161,11 +161,27 @@ follow there. A replay's totals can then differ from the log's, and the expected
 the log's total, needn't add up to 100%.
 
 A *candidate* is a case that could be evidence, in the log or in some replay, going by who's eligible
-for it and for its earlier case. A type with any candidate, or a group with `--min-cases` of them, is
-compared, and a group has the judges who are eligible for any of its candidates. But it's only shown,
-in the report or as a group in `--counts`, if the log has that much evidence for it. The hidden shares
-get no verdict, and still count in the adjustment, the default replays and the limit of 10,000.
-Otherwise the log's luck would pick what's compared, and honest courts would be accused too often.
+for it and for its earlier case, and by the limit on [families](#families). A type with any candidate,
+or a group with `--min-cases` of them, is compared, and a group has the judges who are eligible for any
+of its candidates. But it's only shown, in the report or as a group in `--counts`, if the log has that
+much evidence for it. The hidden shares get no verdict, and still count in the adjustment, the default
+replays and the limit of 10,000. Otherwise the log's luck would pick what's compared, and honest courts
+would be accused too often.
+
+## Families
+A case is a *head* if it's independent, is anchored, or follows one from before the log. Every other
+case is in the *family* of the first head that you reach by going back through its earlier cases.
+
+One draw can decide whether a whole family is redrawn. If all of a large one counted, huge counts would
+be common in the replays, and would hide steering. So only a family's first ten candidates, in the
+log's order, stay candidates, and the head isn't one of the ten. The rest are set aside in every run.
+They're still assigned, and add workload.
+
+- **Steering of a family's later cases isn't seen,** even if the log redrew them.
+- **A large family's workload can hide steering, even without `--redrawn`.** Each replay gives the
+  family to whoever drew its head, who then draws far fewer other cases, so a wide range of counts looks
+  usual. With 150 related cases at the favored judge, steering showed in 1 of 60 made-up years, against
+  all 60 without them.
 
 ## The rules
 They're JSON, as in [example/rules.json](example/rules.json). Points go from 0 to 1,000,000, with up
@@ -214,11 +230,11 @@ Other columns are ignored unless `--by` names them, but no two columns may have 
    return, with `weight × 100 / the sum of the eligible judges' shares`, even if the case had to
    follow another judge. The total is rounded down.
 
-A *breach* is an assignment in the log that these steps couldn't have made. A replay assigns such a
-case like any other, but in step 4 it's the log's judge whose balance goes up, by that judge's share,
-or nobody's if the log gave it to nobody. That holds even if nobody was eligible. The case is counted
-as set aside under the replay's judge, and its related cases are anchored to the log's. The exception
-is a breach for too large a lead, which is replayed by the steps alone.
+A *breach* is an assignment in the log that these steps couldn't have made. A replay assigns such a case
+like any other, but in step 4 it's the log's judge whose balance goes up, by that judge's share, or
+nobody's if the log gave it to nobody. That holds even if nobody was eligible. The case is counted as
+set aside under the replay's judge, and its related cases are anchored to the log's. The exception is a
+breach for too large a lead, which is replayed by the steps alone.
 
 ## Speed
 Each vector lane replays the year, on every core. For the court in test/large_court.py, which has 33
@@ -253,11 +269,10 @@ group is. To judge it, read [src/model.stet](src/model.stet) and the ends of
 [src/docket.stet](src/docket.stet), [src/leave.stet](src/leave.stet), [src/tally.stet](src/tally.stet)
 and [src/groups.stet](src/groups.stet). The longer proofs are in src/proofs/.
 
-It isn't proved that a verdict is fair to a real court. [REVIEWS.md](REVIEWS.md) has examples of both
-ways in which it can be wrong:
+It isn't proved that a verdict is fair to a real court. It can be wrong both ways:
 - **Fair draws can be called unusual** if the log couldn't have been one of the replays. Recusals
   whose reason anchoring guesses wrong can be enough.
-- **Steering can be missed.** With `--redrawn`, one case with hundreds of related ones can hide it.
+- **Steering can be missed.** The workload of one case's many related ones can hide it.
 
 Proved, of the replays:
 - In the model, every case goes to exactly one eligible judge, and to none only if nobody is
@@ -278,8 +293,9 @@ Proved, of the replays:
   exactly the independent cases of its type that went to its judge, of those that the log gave to
   someone eligible.
 - With it, each run also counts the related cases that it redrew itself, except for those that
-  [Redrawn cases](#redrawn-cases) sets aside. A case is never evidence in a run where it had to follow.
-  The option changes no draw and no breach.
+  [Redrawn cases](#redrawn-cases) and [Families](#families) set aside. A case is never evidence in a
+  run where it had to follow. The option changes no draw and no breach.
+- No family has more than ten candidates, and a head is evidence in every run or in none.
 - A case that the log's judge of its earlier case is recused from is redrawn in every replay. A case
   with any recusal is evidence in every run or in none.
 - In a log with no breach, which cases are candidates for evidence doesn't depend on who got any case,
@@ -329,10 +345,11 @@ Only tested:
   model's, in Python.
 - The dice, which the model shares with the code. They give their reference versions' numbers.
 - That made-up honest courts are accused no more often than the level says, also with groups or
-  `--redrawn`, and where judges are recused from reviewing their own cases. The same goes for
-  fair draws in a log with breaches, whether or not other cases follow them.
+  `--redrawn`, and where judges are recused from reviewing their own cases. The same goes for fair draws
+  in a log with breaches, whether or not other cases follow them.
 - That steering is found in made-up years: of one type, of one party, in one month, and of the redrawn
-  cases of one type.
+  cases of one type. So is that of a departed judge's cases beside large families, with no workload
+  rule.
 - Reading the columns for `--by`, and so which cases have the same values. So are the groups' labels
   and order, and that `--by` leaves the rest of what's read, the breaches and the other shares'
   *p alone* as they were.

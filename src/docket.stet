@@ -1,5 +1,7 @@
 // The year's cases, with all that's the same in every replay: who may take each case, whether it
 // could be evidence, whether its workload or its earlier judge is the log's, and its groups.
+part proofs/docket
+
 import ./case_log { Case, CaseId, CaseLog, Filing, Position }
 import ./groups { Groups, MinCases }
 import ./keys { Keys }
@@ -80,12 +82,40 @@ pub fn Docket.count_redrawn(edit self) {
   require @groups.ids.is_empty()
   claim @counts_redrawn and @has_same_court(old self)
 
-  @candidates = List.filled_by(@size(), id => {
-    is_assigned = @log.cases[id].judge is not none and not @misassigned[id]
-    @candidates[id] or (is_assigned and @could_redraw(id))
-  })
-
+  @candidates = @candidates_with_redrawn()
   @counts_redrawn = true
+}
+
+// One draw can decide whether a whole family is redrawn. If all of a large one counted, huge counts
+// would be common in the replays, and would hide any steering.
+const max_family_candidates = 10
+
+fn Docket.candidates_with_redrawn(self) -> List<Bool> {
+  claim result.size == @log.cases.size
+  claim every id, flag in result { flag == is_candidate(@rules, @log, true, id) }
+
+  var candidates = List<Bool>(), heads = List<Position>()
+  var family_sizes = List.filled(@size(), u32(0))  // by head
+  for id, case in @log.cases {
+    invariant candidates.size == id and heads.size == id and family_sizes.size == @log.cases.size
+    invariant every done, flag in candidates { flag == is_candidate(@rules, @log, true, done) }
+    invariant every done, head in heads { head == head_of(@rules, @log, done) }
+    invariant every head, size in family_sizes { size == family_size(@rules, @log, head, id) }
+
+    head = if @followed_case(id) is some(earlier) { heads[earlier] } else { u32(id) }
+    heads.push(head)
+    counts = case.judge is not none and not @misassigned[id] and @could_redraw(id)
+    if counts and head != id { family_sizes[head] += 1 }
+    candidates.push(
+      if case.follows is none {
+        @candidates[id]
+      } else {
+        counts and family_sizes[head] <= max_family_candidates
+      }
+    )
+  }
+
+  candidates
 }
 
 fn Docket.could_redraw(self, id: CaseId) -> Bool {
@@ -248,16 +278,60 @@ pub spec fn may_take(docket: Docket, case: Case, id: Int) -> Bool {
     and is_eligible(docket.rules, docket.log.filings[case.filing], id)
 }
 
-// The log gives the case to an eligible judge. It's independent, or else it's no breach, could be
-// redrawn, and such cases count.
+// The log gives the case to an eligible judge. It's independent, or else it could count as redrawn,
+// such cases do count, and it's a head or among the first ten in its family.
 pub spec fn is_candidate(rules: Rules, log: CaseLog, counts_redrawn: Bool, id: Int) -> Bool {
   case = log.cases.get(id) else return false
   case.judge is some(judge)
     and could_take(rules, log, id, judge)
     and (case.follows is none
-      or (counts_redrawn
-        and not is_misassigned(rules, log, id)
-        and could_be_redrawn(rules, log, id)))
+      or (counts_redrawn and could_count(rules, log, id) and is_early_in_family(rules, log, id)))
+}
+
+// The log gives the case to someone, and it's no breach and could be redrawn.
+pub spec fn could_count(rules: Rules, log: CaseLog, id: Int) -> Bool {
+  log.cases.get(id)?.judge is not none
+    and not is_misassigned(rules, log, id)
+    and could_be_redrawn(rules, log, id)
+}
+
+pub spec fn is_early_in_family(rules: Rules, log: CaseLog, id: Int) -> Bool {
+  opaque
+  head = head_of(rules, log, id)
+  head == id or family_size(rules, log, head, id) < 10
+}
+
+// A *head* is independent, anchored, or follows a case from before the log. Any other case is in
+// the *family* of the first head among its earlier cases.
+pub spec fn head_of(rules: Rules, log: CaseLog, id: Int) -> Int {
+  decreases max(id, 0)
+  claim result == id or 0 <= result < id
+
+  some(:in_log(earlier)) = log.cases.get(id)?.follows else return id
+  if earlier >= id or is_anchored(rules, log, id) { id } else { head_of(rules, log, earlier) }
+}
+
+// How many of the first `end` cases are in this head's family, and could count.
+spec fn family_size(rules: Rules, log: CaseLog, head: Int, end: Int) -> Int {
+  claim 0 <= result <= max(end, 0) and (end > head or result == 0)
+
+  if end <= 0 { return 0 }
+  is_member = end - 1 != head and head_of(rules, log, end - 1) == head
+  family_size(rules, log, head, end - 1) + Int(is_member and could_count(rules, log, end - 1))
+}
+
+// However large a family is, no more than ten of it are candidates.
+pub proof fn families_have_few_candidates(docket: Docket, head: Int, end: Int) {
+  spec (rules, log) = (docket.rules, docket.log)
+
+  require 0 <= end <= log.cases.size
+  decreases end
+
+  claim range_list(0, end).count(id => {
+    id != head and head_of(rules, log, id) == head and docket.candidates.get(id) == true
+  }) <= min(family_size(rules, log, head, end), 10)
+
+  if end > 0 { families_have_few_candidates(docket, head, end - 1) }
 }
 
 // Its earlier case is in the log, and is misassigned or went to a judge who's recused from this.
@@ -298,15 +372,24 @@ pub spec fn could_take(rules: Rules, log: CaseLog, id: Int, judge: Int) -> Bool 
 // An honest court's luck doesn't choose what's compared. Logs that differ only in who got the
 // cases, and misassign none and anchor the same ones, have the same candidates.
 pub proof fn luck_changes_no_candidate(a: Docket, b: Docket, id: Int) {
-  require identical(a.rules, b.rules), identical(a.log.filings, b.log.filings)
-  require a.counts_redrawn == b.counts_redrawn, 0 <= id < a.log.cases.size == b.log.cases.size
-  require every i, case in a.log.cases {
-    case.filing == b.log.cases[i].filing and case.follows == b.log.cases[i].follows
-  }
-
-  require every i in 0..a.log.cases.size { not (a.misassigned[i] or b.misassigned[i]) }
-  require a.anchored == b.anchored
+  require differ_by_luck(a, b), 0 <= id < a.log.cases.size
   claim a.candidates[id] == b.candidates[id]
+
+  luck_changes_no_case(a, b, id)
+  luck_changes_no_family(a, b, head_of(a.rules, a.log, id), id)
+}
+
+spec fn differ_by_luck(a: Docket, b: Docket) -> Bool {
+  identical(a.rules, b.rules)
+    and identical(a.log.filings, b.log.filings)
+    and a.counts_redrawn == b.counts_redrawn
+    and a.log.cases.size == b.log.cases.size
+    and a.anchored == b.anchored
+    and every i, case in a.log.cases {
+      case.filing == b.log.cases[i].filing
+        and case.follows == b.log.cases[i].follows
+        and not (a.misassigned[i] or b.misassigned[i])
+    }
 }
 
 // The dockets differ only in what they count, if at all.

@@ -63,6 +63,23 @@ test "a related case is a candidate if it could be redrawn, and is no breach" {
     == [true, true, false, false, false, is_candidate]
 }
 
+test "each head has ten candidates in its family, and isn't one of them" {
+  // The first row is a breach, so the cases that follow it are anchored.
+  (head, is_candidate) = each(
+    ("writ,B", true),
+    ("writ,B,old,C,C", true),
+    ("writ,B,old,B", false),
+    ("writ,B,breach,,C", true),
+  )
+
+  var rows: List<Text> = ["breach,1,writ,C,,,C", "x,1,{head}", "y,1,{head}"]
+  rows.append(["x0,1,writ,B,x", "y0,1,writ,B,y,,A"])
+  for n in 1..=11 { rows.append(["x{n},10,writ,B,x0", "y{n},10,writ,B,y"]) }
+  candidates = court([on_leave("A"), `"B"`, `"C"`], rows, redrawn: true).candidates
+  expect candidates[..5] == [false, is_candidate, is_candidate, false, false]
+  expect candidates[5..] == List.filled(20, true) + [false, false]
+}
+
 test "counting redrawn cases changes no breach" (seed: u64) {
   docket = any_court(seed)
   expect breaches.find(with_redrawn(docket, seed)) == breaches.find(docket)

@@ -148,17 +148,30 @@ test "both widths count the redrawn cases as the plain version does" (seed: u64,
   expect replay_wide(script, seed, 5).tallies() == expected
 }
 
-test "a large family is evidence in the lanes that redraw it, and set aside in the others" {
+test "ten of a large family are evidence in the lanes that redraw it, and none in the others" {
   rows = List<Text>.filled_by(601, n => {
     if n == 0 { "0,1,writ,A" } else { "{n},10,appeal,B,0,,,Acme" }
   })
 
   docket = court([on_leave("A"), `"B"`], rows, by: ["party"], redrawn: true)
   script = Script.of(docket) else panic("the numbers are small")
-  redrawn = Tally { evidence: [[1, 0], [0, 600]], set_aside: [0, 0], groups: [[0, 600]] }
+  redrawn = Tally { evidence: [[1, 0], [0, 10]], set_aside: [0, 590], groups: [[0, 10]] }
   followed = Tally { evidence: [[0, 1], [0, 0]], set_aside: [0, 600], groups: [[0, 0]] }
   expected = plain.tallies(docket, 1, 9)
   expect expected.has(redrawn) and expected.has(followed)
+  expect replay(script, 1, 9).tallies() == expected
+  expect replay_wide(script, 1, 9).tallies() == expected
+}
+
+test "the lanes count hundreds of cases that only some of them redraw" {
+  rows = List<Text>.filled_by(1100, n => {
+    if n < 100 { "{n},1,writ,A" } else { "{n},10,appeal,B,{n % 100},,,Acme" }
+  })
+
+  docket = court([on_leave("A"), `"B"`], rows, by: ["party"], redrawn: true)
+  script = Script.of(docket) else panic("the numbers are small")
+  expected = plain.tallies(docket, 1, 9)
+  expect expected.all(tally => tally.groups[0][1] > 256 and tally.set_aside[1] > 256)
   expect replay(script, 1, 9).tallies() == expected
   expect replay_wide(script, 1, 9).tallies() == expected
 }

@@ -1,6 +1,8 @@
 // How many cases each judge got, in the log or in one replay.
 import ./case_log { CaseId, Position }
-import ./docket { Docket, could_be_redrawn, could_take, is_misassigned, recused_from }
+import ./docket {
+  Docket, could_be_redrawn, could_take, head_of, is_early_in_family, is_misassigned, recused_from,
+}
 import ./model { earlier_judge, has_case, is_open_to, judge_of, type_of }
 
 // `evidence` is by type of case and then by judge. `set_aside` has each judge's other cases.
@@ -279,7 +281,7 @@ pub proof fn bound_cases_are_no_evidence(
 }
 
 // With `--redrawn`, a related case is evidence in just the runs that redraw it, unless the log gave
-// it to nobody or misassigned it, or it has a recusal and follows a case in the log unanchored.
+// it to nobody or misassigned it, it's late in its family, or it has a recusal and isn't a head.
 pub proof fn redrawn_cases_are_evidence(docket: Docket, seed: u64, number: Int, id: Int) {
   require docket.counts_redrawn, has_case(docket, id), docket.log.cases[id].follows is not none
 
@@ -287,6 +289,7 @@ pub proof fn redrawn_cases_are_evidence(docket: Docket, seed: u64, number: Int, 
   spec replayed = model.replayed(docket, seed, number)
   spec counts = case.judge is not none
     and not is_misassigned(docket.rules, docket.log, id)
+    and is_early_in_family(docket.rules, docket.log, id)
     and if case.follows is some(:in_log(_)) {
       docket.anchored[id] or recused_from(docket.log, id).size == 0
     }
@@ -312,6 +315,13 @@ pub proof fn recusals_treat_all_runs_alike(docket: Docket, seed: u64, number: In
   }
 
   claim recused.size == 0 or is_evidence(docket, replayed, id) == is_evidence(docket, logged, id)
+}
+
+// A head is evidence in every run or in none. So it's only in families that runs count different
+// cases.
+pub proof fn heads_are_alike(docket: Docket, a: [Position?], b: [Position?], id: Int) {
+  require head_of(docket.rules, docket.log, id) == id
+  claim is_evidence(docket, a, id) == is_evidence(docket, b, id)
 }
 
 // A candidate's earlier case has a judge in every replay, so the lanes needn't look.

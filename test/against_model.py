@@ -45,9 +45,10 @@ def expected_counts(rules, cases, seed, replays, groups, redrawn):
     bearers, anchored = model.misassigned(rules, cases), model.anchor(rules, cases)
     for n in range(replays):
         runs.append((str(n), model.assign(rules, anchored, model.rolls(seed, n), bearers=bearers)))
+    candidates = model.candidates(rules, cases, redrawn)
     lines = [["replay", "type"] + codes]
     for name, got in runs:
-        evidence = model.evidence(rules, cases, got, redrawn)
+        evidence = model.evidence(rules, candidates, got)
         rows = {it["case"]: it["type"] if it["case"] in evidence else "" for it in cases}
         counts = collections.Counter((rows[number], judge) for number, judge in got.items())
         for row in [it["name"] for it in rules["case_types"]] + [""]:
@@ -63,12 +64,13 @@ def run(*options):
     return subprocess.run(command, stdout=subprocess.PIPE, encoding="utf-8").stdout
 
 
-for court in range(120):
+for court in range(150):
     rng = random.Random(court)
     rules = invent_rules(rng)
-    cases = model.invent_log(rules, rng.randint(1, 200), court, related=0.3, recusals=0.2)
+    links = dict(related=0.3) if court < 120 else dict(related=0.8, followed=4)
+    cases = model.invent_log(rules, rng.randint(1, 200), court, recusals=0.2, **links)
     if court >= 60:
-        cases = model.tamper(rules, cases, rng.choice([0.05, 0.3, 1]), rng)
+        cases = model.tamper(rules, cases, rng.choice([0.05, 0.3, 1] if court < 120 else [0, 0.05]), rng)
     seed, replays = rng.getrandbits(64), rng.choice([1, 5, 70])
     cases = model.with_parties(cases, ["", "Acme", " Acme ", "acme", "Acme 2", "Ação", "Zeta"], rng)
     model.save(rules, cases)

@@ -74,27 +74,36 @@ def anchor(rules, cases):
     ]
 
 
-def evidence(rules, cases, got, redrawn):
-    """Returns the numbers of the cases that are evidence in a run, where `got` has their judges."""
+def candidates(rules, cases, redrawn):
+    """Returns the cases that could be evidence, as `anchor` gives them."""
     breaches = misassigned(rules, cases)
+    panels = {it["case"]: set(eligible(rules, it)) for it in cases}
+    heads, families, found = {}, {}, []
+    for case in anchor(rules, cases):
+        number, earlier = case["case"], case["follows"]
+        heads[number] = heads.get(earlier, number)
+        if not case["judge"] or number in breaches or (earlier and not redrawn):
+            continue
+        if heads[number] == number:
+            found.append(case)
+        elif not case["recused"] and panels[earlier] - panels[number]:
+            families.setdefault(heads[number], []).append(case)
+    return found + [case for family in families.values() for case in family[:10]]
+
+
+def evidence(rules, candidates, got):
+    """Returns the numbers of the cases that are evidence in a run, where `got` has their judges."""
 
     def is_redrawn(case):
-        if case["follows"] in got and case["recused"]:
-            return False
         earlier = got.get(case["follows"], case["earlier_judge"])
         return earlier and earlier not in eligible(rules, case)
 
-    return {
-        it["case"]
-        for it in anchor(rules, cases)
-        if it["judge"] and it["case"] not in breaches
-        if not it["follows"] or (redrawn and is_redrawn(it))
-    }
+    return {it["case"] for it in candidates if not it["follows"] or is_redrawn(it)}
 
 
 def groups(rules, cases, by, min_cases, redrawn):
     """Returns the label of each group that's shown for one --by, and all the cases with its values."""
-    drawn = evidence(rules, cases, {it["case"]: it["judge"] for it in cases}, redrawn)
+    drawn = evidence(rules, candidates(rules, cases, redrawn), {it["case"]: it["judge"] for it in cases})
     names = by.split("+")
     found = {}
     for case in cases:
@@ -170,10 +179,11 @@ def day(number):
     return str(datetime.date(2026, 1, 1) + datetime.timedelta(number))
 
 
-def invent_log(rules, size, seed, related=0.15, recusals=0.05, mix=None, **options):
+def invent_log(rules, size, seed, related=0.15, recusals=0.05, mix=None, followed=None, **options):
     """Returns a year of cases, assigned by the rules with Python's own random numbers.
 
-    Each case's type is chosen from `mix`, which may repeat a type to make it more common.
+    Each case's type is chosen from `mix`, which may repeat a type to make it more common. If
+    `followed` is given, only so many of the first cases are followed, which makes large families.
     """
     rng = random.Random(seed)
     codes = [it["code"] for it in rules["judges"]]
@@ -184,7 +194,7 @@ def invent_log(rules, size, seed, related=0.15, recusals=0.05, mix=None, **optio
         case["type"] = rng.choice(mix or rules["case_types"])["name"]
         if rng.random() < related:
             if cases and rng.random() < 0.8:
-                earlier = rng.choice(cases)
+                earlier = rng.choice(cases[:followed] if followed else cases)
                 case.update(follows=earlier["case"], type=earlier["type"])
             else:
                 case.update(follows=f"25-{n + 1}", earlier_judge=rng.choice(codes))
