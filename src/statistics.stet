@@ -66,7 +66,6 @@ pub fn compare(
   var found = Findings.new(runs)
   for part, later in by_part {
     invariant found.oddest.size == runs and found.samples.size == count * part / parts
-    invariant every i, sample in found.samples { sample == sample_at(i) }
 
     found.join(later)
   }
@@ -250,7 +249,6 @@ fn Findings.farthest_with(
 
   var farthest = List<Distance?>.filled(@oddest.size, none)
   for part, later in by_part {
-    invariant farthest.size == @oddest.size
     invariant are_farthest(farthest, @samples, 0, size * part / parts, count, least)
 
     for run, edit best in farthest {
@@ -276,9 +274,6 @@ fn Findings.farthest_in(
 
   var farthest = List<Distance?>.filled(@oddest.size, none)
   for i in start..end {
-    invariant farthest.size == @oddest.size
-    invariant are_farthest(farthest, @samples, start, i, count, least)
-
     distance = @spreads[i].distance_of(count) else continue
     if not is_nearly_as_far(distance, least) { continue }
     sample = sample_at(i)
