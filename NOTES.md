@@ -1,7 +1,11 @@
 # Notes
 
 ## Open questions
-None.
+- Is it acceptable that anchoring bends rule 4 where it guesses wrong? Take a court with a workload
+  rule, where a judge is recused from all the 5 to 20 cases that follow some case, whoever got that
+  one. In five of six such made-up courts, 38 to 59 of 600 honest years are accused, against 26 to 36
+  with no anchoring. For now they're anchored all the same, since a log can't show which kind of
+  recusal it has. A column for the reason would settle it.
 
 ## Rules that must always hold
 1. In each replay, every case goes to exactly one eligible judge, or is reported as having none.

@@ -126,10 +126,14 @@ as `earlier_judge`. So a review that the court had to draw is drawn in every rep
 earlier case there. If the log gave a breach to nobody, a case that follows it is drawn in every
 replay, and is never evidence. Recusals stay as the log lists them, and anchoring changes no breach.
 
-**Anchoring guesses at a recusal's reason,** since a log can't give it. It takes the earlier case's
-judge to be recused for having had it, even if they'd have been recused anyway. Any other recusal is
-taken to have nothing to do with the draws. If one does, as when a judge is recused for having had a
-case that the row doesn't name, fair shares can still look unusual.
+**Anchoring guesses at a recusal's reason,** since a log can't give it. A wrong guess can make fair
+shares look unusual:
+- The earlier case's judge is taken to be recused for having had it. If they'd have been recused
+  anyway, the replays draw more cases than the court would. In made-up courts with a workload rule,
+  where a judge was recused from all 5 to 20 cases that followed some case, whoever got it, up to 10%
+  of honest years were accused at level 0.05.
+- Any other recusal is taken to have nothing to do with the draws. That's wrong if a judge is recused
+  for having had a case that the row doesn't name.
 
 ## Redrawn cases
 A related case is *redrawn* if its earlier case's judge isn't eligible for it, as when they've left the
@@ -276,8 +280,9 @@ It isn't proved that a verdict is fair to a real court. It can be wrong both way
 
 Proved, of the replays:
 - In the model, every case goes to exactly one eligible judge, and to none only if nobody is
-  eligible. A related case goes to its earlier case's judge whenever they're eligible. The cases
-  that are listed as having no judge are exactly those that nobody is eligible for.
+  eligible. A related case goes to its earlier case's judge whenever they're eligible, going by the
+  log's judge for that case if this one is anchored. The cases that are listed as having no judge are
+  exactly those that nobody is eligible for.
 - All three versions give exactly the model's counts for the seed, and so each other's. That covers
   every balance, each judge's tickets and who holds the winning one, and packing and unpacking the
   counts.
@@ -322,13 +327,14 @@ Proved, of the findings:
   How the counts of different shares rank against each other is only tested.
 - The exception is a share that this would name, though more than the level's share of the runs have
   its count in some share, at least 95% as far out. Those runs are its *p adjusted*, unless its count
-  is beyond every replay's. Working out how many standard deviations out a count is, is only tested.
+  is beyond every replay's. A count's distance from its mean, in deviations, is only tested.
 - A shown share is unusual just if its adjusted p is within the level. If it isn't, it's undecided just
   if its count is beyond every replay's. A hidden share gets no verdict, however odd its count is.
 - If each run in turn were taken for the log, no more than the level's share of them would have an
   unusual share, however many shares are compared. So an honest court is accused no more often than
   that, provided that its year is like one more replay. That proviso isn't proved. It needs fair dice,
   a court that draws as its rules say, and recusals that don't depend on who got an earlier case.
+  With anchored cases it can only hold roughly, since every replay keeps some of the log's luck.
 
 Proved, of reading: once a row is split into cells, its case gets that row's date, type, judge and
 recusals, and is related just if the row says so. The tables of names that it goes by, finding the
