@@ -14,10 +14,10 @@ The example is made up, and its draw was rigged to send corruption cases to J4:
         2  given to no eligible judge, and set aside
 
     Unusual shares: 4 of 23, at level 0.05
-      J4  all types      76, fewer than the 94.4 expected  adjusted p = 0.0470
-      J4  appeal         10, fewer than the 29.6 expected  adjusted p = 0.0009
-      J4  habeas-corpus  10, fewer than the 29.5 expected  adjusted p = 0.0079
-      J4  corruption     56, more than the 35.4 expected   adjusted p = 0.0001
+      J4  all types      76, fewer than the 94.4 expected  adjusted p = 0.0473
+      J4  appeal         10, fewer than the 29.6 expected  adjusted p = 0.0008
+      J4  habeas-corpus  10, fewer than the 29.5 expected  adjusted p = 0.0101
+      J4  corruption     56, more than the 35.3 expected   adjusted p = 0.0001
 
     Rule breaches: 2
       26-216  2026-05-11  appeal         went to J2, who was on leave
