@@ -60,9 +60,9 @@ pub fn Docket.new(take rules: Rules, take log: CaseLog) -> Docket {
     entry.is_misassigned(log)
   })
 
-  // A breach's related cases went by a judge that no replay would give it to. And a judge may be
-  // recused just because they had the earlier case, so a replay that gave that case to someone else
-  // would follow where the court had to draw.
+  // A breach's related cases went by the log's judge for it, whoever a replay gives it to. And a
+  // judge may be recused just because they had the earlier case, so a replay that gave that case to
+  // someone else would follow where the court had to draw.
   anchored = log.cases.map(case => {
     some(:in_log(earlier)) = case.follows else return false
     misassigned[earlier]
