@@ -1,28 +1,23 @@
 # Notes
 
-## Open questions
-- Is it acceptable that anchoring bends rule 4 where it guesses wrong? Take a court with a workload
-  rule, where a judge is recused from all the 5 to 20 cases that follow some case, whoever got that
-  one. In five of six such made-up courts, 38 to 59 of 600 honest years are accused, against 26 to 36
-  with no anchoring. For now they're anchored all the same, since a log can't show which kind of
-  recusal it has. A column for the reason would settle it.
-
 ## Rules that must always hold
 1. In each replay, every case goes to exactly one eligible judge, or is reported as having none.
 2. A case that must follow an earlier one is never treated as random evidence, in the log or in any
    replay. In every run, an anchored case goes by the log's judge for its earlier case.
 3. The counts match the plain version's exactly for the same seed.
 4. An honest court is rarely accused: however many shares and groups are compared, the chance that
-   any of them is called unusual is no more than the stated level.
+   any of them is called unusual is no more than the stated level. The exception is a court where
+   anchoring guesses a recusal's reason wrong. A log has no column for the reason, so its cases are
+   anchored all the same.
 5. Every outright breach is listed, and nothing that the rules allow is listed as one.
 6. A mistake in the rules or the log is refused, and never guessed at.
-7. A share whose count is beyond every replay's is never cleared. It's unusual or undecided.
+7. A share that's shown is never cleared if its count is beyond every replay's. It's unusual or
+   undecided. A hidden share gets no verdict.
 8. In every replay, the workload of a breach goes where it went in the log, even if nobody was
    eligible. The exception is a breach for too large a lead.
-9. Grouping only counts, and never changes a draw. For the same seed and replays, the counts by type,
-   their *p alone* values and the breaches are the same with any `--by` as without.
-10. A group's counts are exactly those of its cases that are evidence.
-11. `--redrawn` only counts. It changes no draw and no breach.
+9. `--by` and `--redrawn` only count, and neither changes a draw or a breach. A group's counts are
+   exactly those of its cases that are evidence. For the same seed and replays, the counts by type and
+   their *p alone* values are the same with any `--by` as without.
 
 ## Other rules
 - A judge's chance is their share, and it falls to nothing as their workload pulls ahead of the least
