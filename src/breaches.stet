@@ -1,7 +1,8 @@
 // Finds the assignments in the log that no draw could have made. These need no statistics.
 import ./case_log { CaseId, Position }
 import ./dice
-import ./docket { Docket, Obstacle, may_take, obstacle }
+import ./docket { Docket }
+import ./eligibility { Obstacle, obstacle }
 import ./lottery { Balances, tickets }
 import ./model
 import ./rules { JudgeId }
@@ -33,7 +34,7 @@ pub fn find(docket: Docket) -> List<Breach> {
 
   // A case that went to an ineligible judge is always listed.
   claim every id, case in docket.log.cases {
-    if case.judge is some(judge) and not may_take(docket, case, judge) {
+    if case.judge is some(judge) and not docket.is_open_to(id, judge) {
       result.any(breach => breach.case == id)
     }
   }
@@ -84,10 +85,10 @@ pub spec fn is_allowed(docket: Docket, id: Int) -> Bool {
   year = model.logged(docket)
   (judge, earlier) = (model.judge_of(year, id), model.earlier_judge(docket, year, id))
   if judge == -1 {
-    return every other in 0..docket.rules.judges.size { not model.is_open_to(docket, id, other) }
+    return every other in 0..docket.rules.judges.size { not docket.is_open_to(id, other) }
   }
 
-  if model.is_open_to(docket, id, earlier) { return judge == earlier }
+  if docket.is_open_to(id, earlier) { return judge == earlier }
   model.tickets_of(docket, id, model.balances_at(docket, year, id), judge) > 0
 }
 
@@ -102,9 +103,9 @@ pub spec fn is_the_fault(docket: Docket, id: Int, fault: Fault) -> Bool {
     leave.from <= filing.date and filing.date <= leave.to
   }
 
-  is_eligible = model.is_open_to(docket, id, judge)
+  is_eligible = docket.is_open_to(id, judge)
   earlier = model.earlier_judge(docket, year, id)
-  is_bound = model.is_open_to(docket, id, earlier)
+  is_bound = docket.is_open_to(id, earlier)
   match fault {
     :unassigned => false
     :ineligible(:recused) => is_recused

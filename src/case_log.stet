@@ -38,6 +38,10 @@ pub inline fn CaseLog.earlier_judge(self, case: Case) -> JudgeId? {
   }
 }
 
+pub spec fn CaseLog.recused_from(self, case: Case) -> [JudgeId] {
+  if case.filing < @filings.size { @filings[case.filing].recused } else { [] }
+}
+
 // Returns how many cases of each filing add workload.
 pub fn CaseLog.loads(self, rules: Rules) -> List<Int> {
   claim result.size == @filings.size

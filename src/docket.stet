@@ -3,6 +3,7 @@
 part proofs/docket
 
 import ./case_log { Case, CaseId, CaseLog, Filing, Position }
+import ./eligibility { find_panels, is_eligible, is_open_to, lists_the_eligible }
 import ./groups { Groups, MinCases }
 import ./keys { Keys }
 import ./leave { Credit }
@@ -162,32 +163,6 @@ fn check_form(rules: Rules, log: CaseLog) -> Bool {
     and rules.judges.all(judge => judge.opening_balances.size == rules.pools.size)
 }
 
-fn find_panels(rules: Rules, filings: [Filing]) -> (List<List<JudgeId>>, List<Size>) {
-  claim result.1.size == filings.size
-  claim every id, panel in result.1 {
-    panel < result.0.size and lists_the_eligible(rules, filings[id], result.0[panel])
-  }
-
-  var panels = List<List<JudgeId>>(), panel_ids = List<Size>(), known = Map<List<JudgeId>, Size>()
-  for at, filing in filings {
-    invariant panel_ids.size == at
-    invariant every judges: List<JudgeId> {
-      if known.get(judges) is some(id) { id < panels.size and panels[id] == judges }
-    }
-
-    eligible = eligible_judges(rules, filing)
-    if known.get(eligible) is some(id) {
-      panel_ids.push(id)
-    } else {
-      known[eligible] = panels.size
-      panel_ids.push(panels.size)
-      panels.push(eligible)
-    }
-  }
-
-  (panels, panel_ids)
-}
-
 // One case, with what the docket knows of it.
 pub data Entry { case: Case, filing: read Filing, eligible: [JudgeId] }
 
@@ -197,31 +172,6 @@ pub inline fn Docket.entry(self, id: CaseId) -> Entry {
 }
 
 pub fn Docket.size(self) -> Size { @log.cases.size }
-
-// Why a judge can't take a case.
-pub type Obstacle = recused | on_leave | other_type
-
-pub fn obstacle(rules: Rules, filing: Filing, id: JudgeId) -> Obstacle? {
-  require id < rules.judges.size
-  claim (result is none) == is_eligible(rules, filing, id)
-
-  judge = rules.judges[id]
-  if filing.recused.has(id) { return :recused }
-  if judge.is_on_leave(filing.date) { return :on_leave }
-  if not judge.hears.has(filing.case_type) { return :other_type }
-  none
-}
-
-fn eligible_judges(rules: Rules, filing: Filing) -> List<JudgeId> {
-  claim lists_the_eligible(rules, filing, result)
-
-  var eligible = List<JudgeId>()
-  for id in 0..rules.judges.size {
-    if obstacle(rules, filing, id) is none { eligible.push(id) }
-  }
-
-  eligible
-}
 
 // The workload that the case adds, in hundredths of a point.
 pub fn Entry.weight(self, rules: Rules) -> Int {
@@ -254,28 +204,15 @@ fn Entry.is_misassigned(self, log: CaseLog) -> Bool {
   @bound_judge(log.earlier_judge(@case)) is some(bound) and bound != judge
 }
 
-// What the claims mean by eligible.
-pub spec fn is_eligible(rules: Rules, filing: Filing, id: Int) -> Bool {
-  0 <= id < rules.judges.size
-    and (any heard in rules.judges[id].hears { heard == filing.case_type })
-    and (every away in rules.judges[id].leave { filing.date < away.from or away.to < filing.date })
-    and (every recused in filing.recused { recused != id })
-}
+// This is short for `is_open_to` with the docket's rules and log.
+pub spec fn Docket.is_open_to(self, id: Int, judge: Int) -> Bool {
+  opaque
 
-pub spec fn lists_the_eligible(rules: Rules, filing: Filing, ids: [JudgeId]) -> Bool {
-  (every id in ids { is_eligible(rules, filing, id) })
-    and (every id in 0..rules.judges.size {
-      if is_eligible(rules, filing, id) { ids.has(id) }
-    })
-    and (every j in 0..ids.size {
-      every i in 0..j { ids[i] < ids[j] }
-    })
-}
+  claim if result {
+    0 <= id < @log.cases.size and 0 <= judge < @rules.judges.size
+  }
 
-// The same, for a case.
-pub spec fn may_take(docket: Docket, case: Case, id: Int) -> Bool {
-  case.filing < docket.log.filings.size
-    and is_eligible(docket.rules, docket.log.filings[case.filing], id)
+  is_open_to(@rules, @log, id, judge)
 }
 
 // The log gives the case to an eligible judge. It's independent, or else it could count as redrawn,
@@ -283,7 +220,7 @@ pub spec fn may_take(docket: Docket, case: Case, id: Int) -> Bool {
 pub spec fn is_candidate(rules: Rules, log: CaseLog, counts_redrawn: Bool, id: Int) -> Bool {
   case = log.cases.get(id) else return false
   case.judge is some(judge)
-    and could_take(rules, log, id, judge)
+    and is_open_to(rules, log, id, judge)
     and (case.follows is none
       or (counts_redrawn and could_count(rules, log, id) and is_early_in_family(rules, log, id)))
 }
@@ -337,14 +274,10 @@ pub proof fn families_have_few_candidates(docket: Docket, head: Int, end: Int) {
 // Its earlier case is in the log, and is misassigned or went to a judge who's recused from this.
 pub spec fn is_anchored(rules: Rules, log: CaseLog, id: Int) -> Bool {
   opaque
-  some(:in_log(earlier)) = log.cases.get(id)?.follows else return false
+  case = log.cases.get(id) else return false
+  some(:in_log(earlier)) = case.follows else return false
   is_misassigned(rules, log, earlier)
-    or any judge in recused_from(log, id) { log.cases.get(earlier)?.judge == judge }
-}
-
-pub spec fn recused_from(log: CaseLog, id: Int) -> [JudgeId] {
-  case = log.cases.get(id) else return []
-  if case.filing < log.filings.size { log.filings[case.filing].recused } else { [] }
+    or any judge in log.recused_from(case) { log.cases.get(earlier)?.judge == judge }
 }
 
 // Its earlier case could have a judge who isn't eligible for it, in the log or in a replay. Unless
@@ -354,19 +287,14 @@ pub spec fn could_be_redrawn(rules: Rules, log: CaseLog, id: Int) -> Bool {
   case = log.cases.get(id) else return false
   match case.follows {
     none => false
-    some(:before_log(judge)) => not could_take(rules, log, id, judge)
+    some(:before_log(judge)) => not is_open_to(rules, log, id, judge)
     some(:in_log(earlier)) if is_anchored(rules, log, id) =>
-      log.cases.get(earlier)?.judge is some(judge) and not could_take(rules, log, id, judge)
-    some(:in_log(earlier)) => recused_from(log, id).size == 0
+      log.cases.get(earlier)?.judge is some(judge) and not is_open_to(rules, log, id, judge)
+    some(:in_log(earlier)) => log.recused_from(case).size == 0
       and any judge in 0..rules.judges.size {
-        could_take(rules, log, earlier, judge) and not could_take(rules, log, id, judge)
+        is_open_to(rules, log, earlier, judge) and not is_open_to(rules, log, id, judge)
       }
   }
-}
-
-pub spec fn could_take(rules: Rules, log: CaseLog, id: Int, judge: Int) -> Bool {
-  case = log.cases.get(id) else return false
-  log.filings.get(case.filing) is some(filing) and is_eligible(rules, filing, judge)
 }
 
 // An honest court's luck doesn't choose what's compared. Logs that differ only in who got the

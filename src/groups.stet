@@ -3,7 +3,8 @@
 part proofs/groups
 
 import ./case_log { CaseId, CaseLog, Position }
-import ./docket { Docket, could_take }
+import ./docket { Docket }
+import ./eligibility { is_open_to }
 import ./keys { Keys }
 import ./rules { JudgeId, Rules }
 
@@ -109,13 +110,13 @@ fn candidates_by_key(docket: Docket, keys: Keys) -> List<List<CaseId>> {
 fn eligible_for_any(docket: Docket, cases: [CaseId]) -> List<JudgeId> {
   claim are_in_order(docket.rules, result)
   claim every judge in 0..docket.rules.judges.size {
-    result.has(judge) == any id in cases { could_take(docket.rules, docket.log, id, judge) }
+    result.has(judge) == any id in cases { docket.is_open_to(id, judge) }
   }
 
   var is_found = List.filled(docket.rules.judges.size, false)
   for done, id in cases {
     invariant every judge, flag in is_found {
-      flag == any other in cases[..done] { could_take(docket.rules, docket.log, other, judge) }
+      flag == any other in cases[..done] { docket.is_open_to(other, judge) }
     }
 
     spec before = is_found
@@ -189,7 +190,7 @@ spec fn has_its_judges(
 ) -> Bool {
   every judge in 0..rules.judges.size {
     group.judges.has(judge) == any id in 0..log.cases.size {
-      is_candidate_with(candidates, keys, group.key, id) and could_take(rules, log, id, judge)
+      is_candidate_with(candidates, keys, group.key, id) and is_open_to(rules, log, id, judge)
     }
   }
 }

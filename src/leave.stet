@@ -4,7 +4,7 @@ part proofs/leave
 
 import time { Date }
 import ./case_log { CaseLog, Filing }
-import ./docket { is_eligible, lists_the_eligible }
+import ./eligibility { is_eligible, lists_the_eligible }
 import ./rules { Judge, JudgeId, PoolId, Rules }
 
 // An addition to a balance, in hundredths of a point. It's paid before the cases of its date.

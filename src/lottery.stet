@@ -2,7 +2,7 @@
 // point.
 import ./case_log { CaseId, Position }
 import ./docket { Docket, day_in }
-import ./model { balance, charge_of, drawn, has_case, is_open_to, lead_of, paid_by, pool_of }
+import ./model { balance, charge_of, drawn, has_case, lead_of, paid_by, pool_of }
 import ./rules { JudgeId, Share, Workload }
 
 // A judge has `share * clamp(cutoff - lead, 0, plateau)` tickets.
@@ -115,7 +115,7 @@ spec fn Balances.have_row(self, docket: Docket, id: Int) -> Bool {
 
 // Returns an eligible judge's lead.
 pub fn Balances.lead(self, docket: Docket, id: CaseId, judge: JudgeId) -> Int {
-  proved require @have_row(docket, id), is_open_to(docket, id, judge)
+  proved require @have_row(docket, id), docket.is_open_to(id, judge)
   claim result == lead_of(docket, id, @by_pool[pool_of(docket, id)], judge)
 
   row = @row(docket, id)
@@ -144,8 +144,8 @@ fn lowest_in(row: [Int], docket: Docket, id: CaseId) -> Int {
 pub fn Balances.draw(self, docket: Docket, id: CaseId, roll: u32) -> JudgeId? {
   proved require @have_row(docket, id)
   claim (result is none)
-    == (every judge in 0..docket.rules.judges.size { not is_open_to(docket, id, judge) })
-  claim if result is some(judge) { is_open_to(docket, id, judge) }
+    == (every judge in 0..docket.rules.judges.size { not docket.is_open_to(id, judge) })
+  claim if result is some(judge) { docket.is_open_to(id, judge) }
   claim (result else -1) == drawn(docket, id, @by_pool[pool_of(docket, id)], roll)
 
   (rules, eligible, row) = (docket.rules, docket.entry(id).eligible, @row(docket, id))

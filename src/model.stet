@@ -7,21 +7,13 @@ part proofs/model
 
 import ./case_log { Position }
 import ./dice { roll_of }
-import ./docket { Docket, day_in, is_anchored, is_misassigned, may_take }
+import ./docket { Docket, day_in, is_anchored, is_misassigned }
 import ./leave { Credit, total_by }
 import ./rules { Workload }
 
 pub spec fn has_case(docket: Docket, id: Int) -> Bool { 0 <= id < docket.log.cases.size }
 
 pub spec fn has_judge(docket: Docket, judge: Int) -> Bool { 0 <= judge < docket.rules.judges.size }
-
-pub spec fn is_open_to(docket: Docket, id: Int, judge: Int) -> Bool {
-  opaque
-
-  claim if result { has_case(docket, id) and has_judge(docket, judge) }
-
-  has_case(docket, id) and may_take(docket, docket.log.cases[id], judge)
-}
 
 pub spec fn type_of(docket: Docket, id: Int) -> Int {
   claim if has_case(docket, id) { 0 <= result < docket.rules.case_types.size }
@@ -131,15 +123,15 @@ pub spec fn paid_by(docket: Docket, id: Int) -> Int {
 // Of the first `end` judges, an eligible one with the lowest balance, or -1 if none is eligible.
 pub spec fn least_loaded(docket: Docket, id: Int, balances: [Int], end: Int) -> Int {
   require 0 <= end <= balances.size
-  claim result == -1 or (0 <= result < end and is_open_to(docket, id, result))
+  claim result == -1 or (0 <= result < end and docket.is_open_to(id, result))
   claim every judge in 0..end {
-    if is_open_to(docket, id, judge) { result >= 0 and balances[result] <= balances[judge] }
+    if docket.is_open_to(id, judge) { result >= 0 and balances[result] <= balances[judge] }
   }
 
   if end == 0 { return -1 }
   (best, last) = (least_loaded(docket, id, balances, end - 1), end - 1)
   is_lower = best == -1 or balances[last] < balances[best]
-  if is_open_to(docket, id, last) and is_lower { last } else { best }
+  if docket.is_open_to(id, last) and is_lower { last } else { best }
 }
 
 // An eligible judge's balance, less the lowest eligible balance.
@@ -158,9 +150,9 @@ pub spec fn tickets_of(docket: Docket, id: Int, balances: [Int], judge: Int) -> 
   opaque
 
   claim result >= 0
-  claim is_open_to(docket, id, judge) or result == 0
+  claim docket.is_open_to(id, judge) or result == 0
 
-  if not is_open_to(docket, id, judge) { return 0 }
+  if not docket.is_open_to(id, judge) { return 0 }
   lead = lead_of(docket, id, balances, judge)
   tickets_for(docket.rules.workload, docket.rules.judges[judge].share, lead)
 }
@@ -223,7 +215,7 @@ pub spec fn earlier_judge(docket: Docket, year: [Position?], id: Int) -> Int {
 // The case follows one whose judge in this year isn't eligible for it.
 pub spec fn is_redrawn(docket: Docket, year: [Position?], id: Int) -> Bool {
   earlier = earlier_judge(docket, year, id)
-  earlier >= 0 and not is_open_to(docket, id, earlier)
+  earlier >= 0 and not docket.is_open_to(id, earlier)
 }
 
 // Who gets a case, given the year so far, or -1 for nobody.
@@ -233,7 +225,7 @@ pub spec fn assigned(docket: Docket, year: [Position?], id: Int, roll: u32) -> I
   claim -1 <= result < docket.rules.judges.size
 
   earlier = earlier_judge(docket, year, id)
-  if is_open_to(docket, id, earlier) { return earlier }
+  if docket.is_open_to(id, earlier) { return earlier }
   drawn(docket, id, balances_at(docket, year, id), roll)
 }
 

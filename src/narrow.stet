@@ -6,7 +6,7 @@ import masks
 import ./counts { cells_before }
 import ./counter { Counter, Judges, nobody, width }
 import ./judge_set { JudgeSet }
-import ./model { is_open_to, paid_by, pool_of }
+import ./model { paid_by, pool_of }
 import ./narrow_dice { Halves, Roller }
 import ./narrow_draw { Deck, Draw, scaled }
 import ./pool { Pool, Row, are_apart, is_in_any, is_within, offset_of }
@@ -146,7 +146,7 @@ fn start_day(edit pools: [Pool], script: Script, at: Size, plan: Plan, years: Pr
 
   prove every step in day.first_step..day.end_step {
     every judge in 0..64 {
-      if is_open_to(years.docket, step, judge) {
+      if years.docket.is_open_to(step, judge) {
         is_in_any(plan.sections[pool_of(years.docket, step)], judge)
       }
     }

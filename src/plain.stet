@@ -3,7 +3,7 @@ import parallel
 import ./case_log { CaseId, Position }
 import ./counts { Batch, Counts, Layout, tallies_in_batch }
 import ./dice { Dice, dice_after, roll_of }
-import ./docket { Docket, may_take }
+import ./docket { Docket }
 import ./lottery { Balances }
 import ./model
 import ./tally { Tally, replayed_tallies, tally_of }
@@ -44,11 +44,11 @@ fn tally_of_replay(docket: Docket, seed: u64, number: Size) -> Tally {
 pub fn replay(docket: Docket, seed: u64, number: Size) -> List<Position?> {
   // Every case goes to one eligible judge, unless it has none.
   claim result.size == docket.log.cases.size
-  claim every id, case in docket.log.cases {
+  claim every id in 0..docket.log.cases.size {
     if result[id] is some(judge) {
-      may_take(docket, case, judge)
+      docket.is_open_to(id, judge)
     } else {
-      every judge in 0..docket.rules.judges.size { not may_take(docket, case, judge) }
+      every judge in 0..docket.rules.judges.size { not docket.is_open_to(id, judge) }
     }
   }
 
@@ -75,12 +75,12 @@ pub fn replay(docket: Docket, seed: u64, number: Size) -> List<Position?> {
     judges.push(judge)
   }
 
-  prove every id, case in docket.log.cases {
+  prove every id in 0..docket.log.cases.size {
     follows_if_it_can(docket, judges, id)
       and if judges[id] is some(judge) {
-        may_take(docket, case, judge)
+        docket.is_open_to(id, judge)
       } else {
-        every judge in 0..docket.rules.judges.size { not may_take(docket, case, judge) }
+        every judge in 0..docket.rules.judges.size { not docket.is_open_to(id, judge) }
       }
   } by {
     keeps_the_rules(docket, seed, number, id)
@@ -109,12 +109,11 @@ proof fn keeps_the_rules(docket: Docket, seed: u64, number: Int, id: Int) {
   require model.has_case(docket, id)
 
   spec year = model.replayed(docket, seed, number)
-  spec case = docket.log.cases[id]
   claim follows_if_it_can(docket, year, id)
   claim if year[id] is some(judge) {
-    may_take(docket, case, judge)
+    docket.is_open_to(id, judge)
   } else {
-    every judge in 0..docket.rules.judges.size { not may_take(docket, case, judge) }
+    every judge in 0..docket.rules.judges.size { not docket.is_open_to(id, judge) }
   }
 
   model.case_goes_to_eligible_judge(docket, seed, number, id)
@@ -130,7 +129,7 @@ spec fn follows_if_it_can(docket: Docket, judges: [Position?], id: Int) -> Bool 
     some(:before_log(judge)) => some(judge)
   }
 
-  if earlier_judge is some(judge) and may_take(docket, case, judge) {
+  if earlier_judge is some(judge) and docket.is_open_to(id, judge) {
     judges[id] == judge
   } else {
     true

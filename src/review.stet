@@ -124,7 +124,7 @@ spec fn are_types_with_candidates(docket: Docket, end: Int, found: [Bool]) -> Bo
 // Those of the first `end` cases that no judge is eligible for.
 spec fn closed_cases(docket: Docket, end: Int) -> [Int] {
   if end <= 0 { return [] }
-  is_open = any judge in 0..docket.rules.judges.size { model.is_open_to(docket, end - 1, judge) }
+  is_open = any judge in 0..docket.rules.judges.size { docket.is_open_to(end - 1, judge) }
   if is_open { closed_cases(docket, end - 1) } else { closed_cases(docket, end - 1) + [end - 1] }
 }
 

@@ -4,9 +4,10 @@ part proofs/limits, proofs/script
 
 import ./case_log { CaseId, Position }
 import ./counts { Layout }
-import ./docket { Docket, day_in, is_eligible }
+import ./docket { Docket, day_in }
+import ./eligibility { is_eligible }
 import ./lottery { Curve, charge }
-import ./model { is_open_to, paid_by, pool_of }
+import ./model { paid_by, pool_of }
 import ./rules { JudgeId, PoolId, Rules }
 import ./tally { group_bucket }
 
@@ -373,7 +374,7 @@ spec fn most_charged(docket: Docket, end: Int, pool: Int, judge: Int) -> Int {
   claim result >= 0
 
   if end <= 0 { return 0 }
-  could_get = is_open_to(docket, end - 1, judge) and pool_of(docket, end - 1) == pool
+  could_get = docket.is_open_to(end - 1, judge) and pool_of(docket, end - 1) == pool
   most_charged(docket, end - 1, pool, judge)
     + if could_get { model.charge_of(docket, end - 1, judge) } else { 0 }
 }
@@ -386,7 +387,7 @@ spec fn wrongly_charged(docket: Docket, end: Int, pool: Int, judge: Int) -> Int 
   id = end - 1
   is_theirs = model.judge_of(model.logged(docket), id) == judge and pool_of(docket, id) == pool
   wrongly_charged(docket, id, pool, judge)
-    + if is_theirs and not is_open_to(docket, id, judge) {
+    + if is_theirs and not docket.is_open_to(id, judge) {
       model.charge_of(docket, id, judge)
     } else {
       0

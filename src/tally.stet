@@ -1,9 +1,7 @@
 // How many cases each judge got, in the log or in one replay.
 import ./case_log { CaseId, Position }
-import ./docket {
-  Docket, could_be_redrawn, could_take, head_of, is_early_in_family, is_misassigned, recused_from,
-}
-import ./model { earlier_judge, has_case, is_open_to, judge_of, type_of }
+import ./docket { Docket, could_be_redrawn, head_of, is_early_in_family, is_misassigned }
+import ./model { earlier_judge, has_case, judge_of, type_of }
 
 // `evidence` is by type of case and then by judge. `set_aside` has each judge's other cases.
 // `groups` counts some of the evidence again, by group and then by judge.
@@ -275,7 +273,7 @@ pub proof fn bound_cases_are_no_evidence(
   bucket: Int,
   judge: Int,
 ) {
-  require is_open_to(docket, id, earlier_judge(docket, year, id))
+  require docket.is_open_to(id, earlier_judge(docket, year, id))
   require bucket != docket.rules.case_types.size
   claim count_of(docket, year, id + 1, bucket, judge) == count_of(docket, year, id, bucket, judge)
 }
@@ -291,7 +289,7 @@ pub proof fn redrawn_cases_are_evidence(docket: Docket, seed: u64, number: Int, 
     and not is_misassigned(docket.rules, docket.log, id)
     and is_early_in_family(docket.rules, docket.log, id)
     and if case.follows is some(:in_log(_)) {
-      docket.anchored[id] or recused_from(docket.log, id).size == 0
+      docket.anchored[id] or docket.log.recused_from(case).size == 0
     }
 
   claim is_evidence(docket, logged, id) == (counts and model.is_redrawn(docket, logged, id))
@@ -308,7 +306,7 @@ pub proof fn redrawn_cases_are_evidence(docket: Docket, seed: u64, number: Int, 
 pub proof fn recusals_treat_all_runs_alike(docket: Docket, seed: u64, number: Int, id: Int) {
   require has_case(docket, id)
 
-  spec recused = recused_from(docket.log, id)
+  spec recused = docket.log.recused_from(docket.log.cases[id])
   spec (logged, replayed) = (model.logged(docket), model.replayed(docket, seed, number))
   claim if any judge in recused { judge == earlier_judge(docket, logged, id) } {
     model.is_redrawn(docket, replayed, id)
@@ -330,7 +328,7 @@ pub proof fn drawn_candidates_are_evidence(docket: Docket, seed: u64, number: In
 
   spec year = model.replayed(docket, seed, number)
   claim is_evidence(docket, year, id)
-    == (docket.candidates[id] and not is_open_to(docket, id, earlier_judge(docket, year, id)))
+    == (docket.candidates[id] and not docket.is_open_to(id, earlier_judge(docket, year, id)))
 
   if docket.log.cases[id].follows is some(:in_log(earlier)) {
     model.case_goes_to_eligible_judge(docket, seed, number, earlier)

@@ -1,8 +1,6 @@
 // The log can't show whether a recusal is true, or whether two cases are really related. These
 // counts say whose to check.
-import ./case_log { Case }
 import ./docket { Docket }
-import ./rules { JudgeId }
 
 // One judge's cases. The first two count those that the log gives them, breaches included.
 pub data Trusted { related: Int = 0, with_recusal: Int = 0, recused: Int = 0 }
@@ -35,11 +33,7 @@ pub spec fn are_counts_of(docket: Docket, end: Int, counts: [Trusted]) -> Bool {
   counts.size == docket.rules.judges.size and every judge, count in counts {
     count.related == cases.count(case => case.judge == judge and case.follows is not none)
       and count.with_recusal
-        == cases.count(case => case.judge == judge and recused_from(docket, case).size > 0)
-      and count.recused == cases.count(case => recused_from(docket, case).has(judge))
+        == cases.count(case => case.judge == judge and docket.log.recused_from(case).size > 0)
+      and count.recused == cases.count(case => docket.log.recused_from(case).has(judge))
   }
-}
-
-spec fn recused_from(docket: Docket, case: Case) -> [JudgeId] {
-  if case.filing < docket.log.filings.size { docket.log.filings[case.filing].recused } else { [] }
 }

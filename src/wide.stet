@@ -6,7 +6,7 @@ part proofs/wide
 
 import ./counts { cells_before }
 import ./dice { DiceRows, roll_of }
-import ./model { is_open_to, paid_by, panel_of, pool_of }
+import ./model { paid_by, panel_of, pool_of }
 import ./rules { JudgeId }
 import ./script { Script, paid_before, start_of }
 import ./tally

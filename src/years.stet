@@ -5,7 +5,7 @@ import ./case_log { Position }
 import ./counts
 import ./dice { roll_of }
 import ./docket { Docket }
-import ./model { has_case, has_judge, is_open_to, paid_by, panel_of, pool_of }
+import ./model { has_case, has_judge, paid_by, panel_of, pool_of }
 import ./script {
   Filing, Script, StepSlots, are_sizes_of, in_lanes, is_day_of, is_listed, no_balance_is_worse,
   paid_before, reads_its_judge, size_of_bucket, start_of,
@@ -90,12 +90,12 @@ pub spec fn Years.drawn(self, k: Int, step: Int) -> Int {
 // The judge that a case has to go to, or -1.
 pub spec fn Years.bound(self, k: Int, step: Int) -> Int {
   earlier = @earlier(k, step)
-  if is_open_to(@docket, step, earlier) { earlier } else { -1 }
+  if @docket.is_open_to(step, earlier) { earlier } else { -1 }
 }
 
 // Who gets a case by lot, or -1 if it isn't drawn.
 pub spec fn Years.winner(self, k: Int, step: Int) -> Int {
-  if is_open_to(@docket, step, @earlier(k, step)) { -1 } else { @judge(k, step) }
+  if @docket.is_open_to(step, @earlier(k, step)) { -1 } else { @judge(k, step) }
 }
 
 pub spec fn Years.count(self, k: Int, end: Int, bucket: Int, judge: Int) -> Int {

@@ -17,7 +17,7 @@ pub spec fn Groups.suit(self, rules: Rules, log: CaseLog, candidates: [Bool]) ->
 
 spec fn can_hold(rules: Rules, log: CaseLog, candidates: [Bool], group: Group, id: Int) -> Bool {
   0 <= id < candidates.size and candidates[id] and every judge in 0..rules.judges.size {
-    if could_take(rules, log, id, judge) { group.judges.has(judge) }
+    if is_open_to(rules, log, id, judge) { group.judges.has(judge) }
   }
 }
 

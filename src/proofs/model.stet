@@ -38,7 +38,7 @@ pub proof fn tickets_grow(docket: Docket, id: Int, balances: [Int], from: Int, t
   require from <= to
   decreases to - from
   claim tickets_before(docket, id, balances, from) <= tickets_before(docket, id, balances, to)
-  claim if every judge in from..to { not is_open_to(docket, id, judge) } {
+  claim if every judge in from..to { not docket.is_open_to(id, judge) } {
     tickets_before(docket, id, balances, from) == tickets_before(docket, id, balances, to)
   }
 
@@ -95,9 +95,9 @@ pub proof fn draw_finds_judge(docket: Docket, id: Int, balances: [Int], roll: u3
   spec winner = drawn(docket, id, balances, roll)
   spec ticket = ticket_at(all_tickets(docket, id, balances), roll)
   claim winner == -1
-    or (is_open_to(docket, id, winner) and holds(docket, id, balances, winner, ticket))
+    or (docket.is_open_to(id, winner) and holds(docket, id, balances, winner, ticket))
   claim every judge in 0..balances.size {
-    if is_open_to(docket, id, judge) { winner >= 0 }
+    if docket.is_open_to(id, judge) { winner >= 0 }
   }
 
   ticket_has_holder(docket, id, balances, ticket, balances.size)
@@ -110,12 +110,12 @@ pub proof fn case_goes_to_eligible_judge(docket: Docket, seed: u64, number: Int,
 
   spec year = replayed(docket, seed, number)
   spec earlier = earlier_judge(docket, year, id)
-  claim judge_of(year, id) == -1 or is_open_to(docket, id, judge_of(year, id))
+  claim judge_of(year, id) == -1 or docket.is_open_to(id, judge_of(year, id))
   claim every judge in 0..docket.rules.judges.size {
-    if is_open_to(docket, id, judge) { judge_of(year, id) >= 0 }
+    if docket.is_open_to(id, judge) { judge_of(year, id) >= 0 }
   }
 
-  claim if is_open_to(docket, id, earlier) { judge_of(year, id) == earlier }
+  claim if docket.is_open_to(id, earlier) { judge_of(year, id) == earlier }
 
   replayed_case(docket, seed, number, id)
   draw_finds_judge(docket, id, balances_at(docket, year, id), roll_of(seed, number, id))
@@ -155,9 +155,9 @@ pub spec fn panel_of(docket: Docket, id: Int) -> [Size] {
 // A case's panel lists the eligible judges, in order.
 pub proof fn panel_is_open(docket: Docket, id: Int) {
   spec panel = panel_of(docket, id)
-  claim every judge in panel { is_open_to(docket, id, judge) }
+  claim every judge in panel { docket.is_open_to(id, judge) }
   claim every judge in 0..docket.rules.judges.size {
-    if is_open_to(docket, id, judge) { panel.has(judge) }
+    if docket.is_open_to(id, judge) { panel.has(judge) }
   }
 
   claim every j in 0..panel.size {

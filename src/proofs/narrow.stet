@@ -68,7 +68,7 @@ proof fn parts_are_apart(
 }
 
 proof fn is_in_a_section(script: Script, plan: Plan, years: Years, step: Int, judge: Int) {
-  require years.are_of(script), plan.is_for(script), is_open_to(years.docket, step, judge)
+  require years.are_of(script), plan.is_for(script), years.docket.is_open_to(step, judge)
   claim pool_of(years.docket, step) < plan.sections.size
   claim is_in_any(plan.sections[pool_of(years.docket, step)], judge)
 
@@ -122,7 +122,7 @@ spec fn are_present(pools: [Pool], years: Years, first: Int, end: Int) -> Bool {
   })
     and every step in first..end {
       every judge in 0..64 {
-        if is_open_to(years.docket, step, judge) {
+        if years.docket.is_open_to(step, judge) {
           pool_of(years.docket, step) < pools.size
             and has_bit(pools[pool_of(years.docket, step)].present, judge)
         }
@@ -198,7 +198,7 @@ spec fn Step.is_at(self, script: Script, plan: Plan, number: Int) -> Bool {
 
 spec fn is_panel(eligible: JudgeSet, years: Years, step: Int) -> Bool {
   every judge in 0..64 {
-    has_bit(eligible, judge) == is_open_to(years.docket, step, judge)
+    has_bit(eligible, judge) == years.docket.is_open_to(step, judge)
   }
 }
 
@@ -221,12 +221,12 @@ proof fn step_is_right(script: Script, plan: Plan, years: Years, step: Step, num
   claim every k in 0..width {
     earlier = years.earlier(k, number)
     years.judge(k, number)
-        == (if is_open_to(docket, number, earlier) { earlier } else { years.drawn(k, number) })
+        == (if docket.is_open_to(number, earlier) { earlier } else { years.drawn(k, number) })
       and (step.role.is_related or earlier == -1)
       and if step.eligible == 0 {
         years.drawn(k, number) == -1
       } else {
-        is_open_to(docket, number, years.drawn(k, number))
+        docket.is_open_to(number, years.drawn(k, number))
       }
   }
 
@@ -360,7 +360,7 @@ proof fn draw_is_won(
   require every k in 0..width {
     ceiling[k] == offset_of(pool.offsets, least[k], k) + pool.cutoff
       and roll.at(k) == years.roll(k, step)
-      and is_open_to(years.docket, step, years.drawn(k, step))
+      and years.docket.is_open_to(step, years.drawn(k, step))
   }
 
   claim draw.is_won()
@@ -390,7 +390,7 @@ proof fn draw_is_won(
 proof fn lane_is_won(draw: Draw, years: Years, k: Int, step: Int) {
   spec (holder, factor) = (years.drawn(k, step), draw.deck.factor)
 
-  require years.docket.rules.judges.size <= 64, factor > 0, is_open_to(years.docket, step, holder)
+  require years.docket.rules.judges.size <= 64, factor > 0, years.docket.is_open_to(step, holder)
   require draw.roll.at(k) == years.roll(k, step)
   require every judge in 0..64 {
     years.tickets(k, step, judge) == factor * draw.held(k, judge)

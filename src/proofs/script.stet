@@ -69,7 +69,7 @@ pub spec fn is_day_of(docket: Docket, day: Day) -> Bool {
     and (every judge in day.present { judge < docket.rules.judges.size })
     and (every step in day.first_step..day.end_step {
       every judge in 0..docket.rules.judges.size {
-        if is_open_to(docket, step, judge) { day.present.has(judge) }
+        if docket.is_open_to(step, judge) { day.present.has(judge) }
       }
     })
     and every i, credit in day.credits {

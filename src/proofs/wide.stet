@@ -243,7 +243,7 @@ proof fn lane_deals_tickets(
 ) {
   spec panel = panel_of(years.docket, step)
 
-  require years.are_of(script), 0 <= k < width, is_open_to(years.docket, step, judge)
+  require years.are_of(script), 0 <= k < width, years.docket.is_open_to(step, judge)
   require balances.size == years.docket.rules.judges.size
 
   spec is_drawn = every other in 0..balances.size {

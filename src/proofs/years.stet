@@ -123,7 +123,7 @@ pub proof fn Years.outcome(self, step: Int) {
   require has_case(@docket, step)
   claim every k in 0..lanes {
     @judge(k, step)
-        == (if is_open_to(@docket, step, @earlier(k, step)) {
+        == (if @docket.is_open_to(step, @earlier(k, step)) {
           @earlier(k, step)
         } else {
           @drawn(k, step)
@@ -132,7 +132,7 @@ pub proof fn Years.outcome(self, step: Int) {
       and if panel_of(@docket, step).is_empty() {
         @drawn(k, step) == -1
       } else {
-        is_open_to(@docket, step, @drawn(k, step))
+        @docket.is_open_to(step, @drawn(k, step))
       }
   } by {
     model.replayed_case(@docket, @seed, @first + k, step)
@@ -307,11 +307,11 @@ pub spec fn margin(script: Script, lead: Int) -> Int {
 
 // The lanes' curve and balances give the model's tickets.
 pub proof fn Years.deal_one(self, script: Script, k: Int, step: Int, judge: Int) {
-  require @are_of(script), is_open_to(@docket, step, judge)
+  require @are_of(script), @docket.is_open_to(step, judge)
 
   spec least = @least_loaded(k, step)
   spec lead = @standing(k, step, judge) - @standing(k, step, least)
-  claim is_open_to(@docket, step, least) and lead >= 0 and judge < script.shares.size
+  claim @docket.is_open_to(step, least) and lead >= 0 and judge < script.shares.size
   claim @tickets(k, step, judge) == script.shares[judge] * margin(script, lead)
 
   (rules, balances) = (@docket.rules, @balances(k, step))
