@@ -3,22 +3,22 @@
 part proofs/docket
 
 import ./case_log { Case, CaseId, CaseLog, Filing, Position }
-import ./eligibility { find_panels, is_eligible, is_open_to, lists_the_eligible }
+import ./eligibility { Entry, Panels, is_eligible, is_open_to }
+import ./form { check_form, is_well_formed }
 import ./groups { Groups, MinCases }
 import ./keys { Keys }
 import ./leave { Credit }
 import ./rules { JudgeId, Rules }
 
-// A *panel* is the judges who are eligible for a case, in the order of the rules. There are few
-// different ones, and `panel_ids` has each filing's. The credits are in the order that they're
-// paid. A case is *misassigned* if it's a breach other than too large a lead, and a *candidate* if
-// it could count toward the shares that are tested. It's *anchored* if every run goes by the log's
-// judge for its earlier case, as if that were from before the log.
+// The credits are in the order that they're paid. A case is *misassigned* if it's a breach other
+// than too large a lead, and a *candidate* if it could count toward the shares that are tested.
+// It's
+// *anchored* if every run goes by the log's judge for its earlier case, as if that were from before
+// the log.
 pub type Docket {
   pub readonly rules: Rules,
   pub readonly log: CaseLog,
-  pub readonly panels: List<List<JudgeId>>,
-  pub readonly panel_ids: List<Size>,
+  pub readonly panels: Panels,
   pub readonly credits: List<Credit>,
   pub readonly misassigned: List<Bool>,  // by case
   pub readonly anchored: List<Bool>,     // by case
@@ -36,10 +36,7 @@ pub type Docket {
   claim @candidates.size == @log.cases.size
   claim every id, flag in @candidates { flag == is_candidate(@rules, @log, @counts_redrawn, id) }
   claim @groups.suit(@rules, @log, @candidates)
-  claim @panel_ids.size == @log.filings.size
-  claim every id, panel in @panel_ids {
-    panel < @panels.size and lists_the_eligible(@rules, @log.filings[id], @panels[panel])
-  }
+  claim @panels.are_for(@rules, @log.filings)
 
 pub fn Docket.new(take rules: Rules, take log: CaseLog) -> Docket {
   require check_form(rules, log)
@@ -49,17 +46,10 @@ pub fn Docket.new(take rules: Rules, take log: CaseLog) -> Docket {
   claim result.rules == old rules
   claim not result.counts_redrawn
 
-  (panels, panel_ids) = find_panels(rules, log.filings)
-  credits = leave.credits_of(rules, log, panels, panel_ids)
-  misassigned = log.cases.map(case => {
-    entry = Entry {
-      case,
-      filing: log.filings[case.filing],
-      eligible: panels[panel_ids[case.filing]],
-    }
-
-    entry.is_misassigned(log)
-  })
+  panels = Panels.of(rules, log.filings)
+  credits = leave.credits_of(rules, log, panels)
+  misassigned =
+    List.filled_by(log.cases.size, id => is_entry_misassigned(Entry.of(log, panels, id), log))
 
   // A breach's related cases went by the log's judge for it, whoever a replay gives it to. And a
   // judge may be recused just because they had the earlier case, so a replay that gave that case to
@@ -72,10 +62,10 @@ pub fn Docket.new(take rules: Rules, take log: CaseLog) -> Docket {
 
   // No draw gave a case to nobody, or to an ineligible judge.
   candidates = log.cases.map(case => {
-    case.follows is none and case.judge is some(judge) and panels[panel_ids[case.filing]].has(judge)
+    case.follows is none and case.judge is some(judge) and panels.for_filing(case.filing).has(judge)
   })
 
-  Docket { rules, log, panels, panel_ids, credits, misassigned, anchored, candidates }
+  Docket { rules, log, panels, credits, misassigned, anchored, candidates }
 }
 
 // Lets a related case be evidence in the runs that redraw it. A breach is still set aside.
@@ -139,44 +129,9 @@ pub fn Docket.form_groups(edit self, all_keys: [Keys], min_cases: MinCases) {
   @groups = Groups.of(self, all_keys, min_cases)
 }
 
-// The readers only make rules and logs that pass. That isn't proved, so it's checked.
-fn check_form(rules: Rules, log: CaseLog) -> Bool {
-  claim if result { is_well_formed(rules, log) }
-
-  filings = log.filings
-  for id, filing in filings {
-    if filing.case_type >= rules.case_types.size { return false }
-    if id > 0 and filing.date < filings[id - 1].date { return false }
-  }
-
-  cases = log.cases
-  for id, case in cases {
-    if case.filing >= filings.size { return false }
-    if case.judge is some(judge) and judge >= rules.judges.size { return false }
-    if case.follows is some(:in_log(earlier)) and earlier >= id { return false }
-    if case.follows is some(:before_log(judge)) and judge >= rules.judges.size { return false }
-    if id > 0 and filings[case.filing].date < filings[cases[id - 1].filing].date { return false }
-  }
-
-  max(rules.judges.size, cases.size) <= Position.max_value()
-    and rules.case_types.all(case_type => case_type.pool < rules.pools.size)
-    and rules.judges.all(judge => judge.opening_balances.size == rules.pools.size)
-}
-
-// One case, with what the docket knows of it.
-pub data Entry { case: Case, filing: read Filing, eligible: [JudgeId] }
-
-pub inline fn Docket.entry(self, id: CaseId) -> Entry {
-  case = @log.cases[id]
-  Entry { case, filing: @log.filings[case.filing], eligible: @panels[@panel_ids[case.filing]] }
-}
+pub inline fn Docket.entry(self, id: CaseId) -> Entry { Entry.of(@log, @panels, id) }
 
 pub fn Docket.size(self) -> Size { @log.cases.size }
-
-// The workload that the case adds, in hundredths of a point.
-pub fn Entry.weight(self, rules: Rules) -> Int {
-  if @case.adds_workload(rules) { rules.case_types[@filing.case_type].weight.units } else { 0 }
-}
 
 // Returns the case that this one follows, if each run goes by its own judge for that.
 pub inline fn Docket.followed_case(self, id: CaseId) -> CaseId? {
@@ -192,16 +147,10 @@ pub inline fn Docket.earlier_judge(self, id: CaseId, judge_in: fn(CaseId) -> Jud
   judge_in(@followed_case(id) else return @log.earlier_judge(@log.cases[id]))
 }
 
-// Returns the judge that the case has to go to, if it follows one whose judge is eligible.
-pub inline fn Entry.bound_judge(self, earlier_judge: JudgeId?) -> JudgeId? {
-  earlier = try earlier_judge
-  if @eligible.has(earlier) { earlier } else { none }
-}
-
-fn Entry.is_misassigned(self, log: CaseLog) -> Bool {
-  judge = @case.judge else return not @eligible.is_empty()
-  if not @eligible.has(judge) { return true }
-  @bound_judge(log.earlier_judge(@case)) is some(bound) and bound != judge
+fn is_entry_misassigned(entry: Entry, log: CaseLog) -> Bool {
+  judge = entry.case.judge else return not entry.eligible.is_empty()
+  if not entry.eligible.has(judge) { return true }
+  entry.bound_judge(log.earlier_judge(entry.case)) is some(bound) and bound != judge
 }
 
 // This is short for `is_open_to` with the docket's rules and log.
@@ -344,39 +293,4 @@ pub spec fn is_misassigned(rules: Rules, log: CaseLog, id: Int) -> Bool {
 
   not is_eligible(rules, filing, judge)
     or (earlier is some(bound) and bound != judge and is_eligible(rules, filing, bound))
-}
-
-// Every position is in range, a case only follows an earlier one, and dates never go backward.
-spec fn is_well_formed(rules: Rules, log: CaseLog) -> Bool {
-  max(rules.judges.size, log.cases.size) < 1 << 32
-    and (every case_type in rules.case_types { case_type.pool < rules.pools.size })
-    and (every judge in rules.judges { judge.opening_balances.size == rules.pools.size })
-    and (every filing in log.filings { filing.case_type < rules.case_types.size })
-    and (every id in 0..log.cases.size { is_valid_case(rules, log, id) })
-    and (every j in 0..log.filings.size {
-      every i in 0..j {
-        log.filings[i].date.day_number() <= log.filings[j].date.day_number()
-      }
-    })
-    and (every j in 0..log.cases.size {
-      every i in 0..j { day_in(log, i) <= day_in(log, j) }
-    })
-}
-
-spec fn is_valid_case(rules: Rules, log: CaseLog, id: Int) -> Bool {
-  require 0 <= id < log.cases.size
-
-  case = log.cases[id]
-  case.filing < log.filings.size
-    and (if case.judge is some(judge) { judge < rules.judges.size })
-    and (if case.follows is some(:in_log(earlier)) { earlier < id })
-    and (if case.follows is some(:before_log(judge)) { judge < rules.judges.size })
-}
-
-pub spec fn day_in(log: CaseLog, id: Int) -> Int {
-  if 0 <= id < log.cases.size and log.cases[id].filing < log.filings.size {
-    log.filings[log.cases[id].filing].date.day_number()
-  } else {
-    0
-  }
 }

@@ -1,5 +1,5 @@
 // Who may take each case.
-import ./case_log { CaseLog, Filing }
+import ./case_log { Case, CaseId, CaseLog, Filing }
 import ./rules { JudgeId, Rules }
 
 // Why a judge can't take a case.
@@ -16,31 +16,34 @@ pub fn obstacle(rules: Rules, filing: Filing, id: JudgeId) -> Obstacle? {
   none
 }
 
-pub fn find_panels(rules: Rules, filings: [Filing]) -> (List<List<JudgeId>>, List<Size>) {
-  claim result.1.size == filings.size
-  claim every id, panel in result.1 {
-    panel < result.0.size and lists_the_eligible(rules, filings[id], result.0[panel])
-  }
+// A *panel* is the judges who are eligible for a case, in the order of the rules. There are few
+// different ones, so `list` has each once, and `ids` has each filing's position in it.
+pub data Panels { list: List<List<JudgeId>>, ids: List<Size> }
 
-  var panels = List<List<JudgeId>>(), panel_ids = List<Size>(), known = Map<List<JudgeId>, Size>()
+pub fn Panels.of(rules: Rules, filings: [Filing]) -> Panels {
+  claim result.are_for(rules, filings)
+
+  var list = List<List<JudgeId>>(), ids = List<Size>(), known = Map<List<JudgeId>, Size>()
   for at, filing in filings {
-    invariant panel_ids.size == at
+    invariant ids.size == at
     invariant every judges: List<JudgeId> {
-      if known.get(judges) is some(id) { id < panels.size and panels[id] == judges }
+      if known.get(judges) is some(id) { id < list.size and list[id] == judges }
     }
 
     eligible = eligible_judges(rules, filing)
     if known.get(eligible) is some(id) {
-      panel_ids.push(id)
+      ids.push(id)
     } else {
-      known[eligible] = panels.size
-      panel_ids.push(panels.size)
-      panels.push(eligible)
+      known[eligible] = list.size
+      ids.push(list.size)
+      list.push(eligible)
     }
   }
 
-  (panels, panel_ids)
+  Panels { list, ids }
 }
+
+pub inline fn Panels.for_filing(self, id: Size) -> [JudgeId] { @list[@ids[id]] }
 
 fn eligible_judges(rules: Rules, filing: Filing) -> List<JudgeId> {
   claim lists_the_eligible(rules, filing, result)
@@ -53,12 +56,37 @@ fn eligible_judges(rules: Rules, filing: Filing) -> List<JudgeId> {
   eligible
 }
 
+// One case, with its filing and its panel.
+pub data Entry { case: Case, filing: read Filing, eligible: [JudgeId] }
+
+pub inline fn Entry.of(log: CaseLog, panels: Panels, id: CaseId) -> Entry {
+  case = log.cases[id]
+  Entry { case, filing: log.filings[case.filing], eligible: panels.for_filing(case.filing) }
+}
+
+// The workload that the case adds, in hundredths of a point.
+pub fn Entry.weight(self, rules: Rules) -> Int {
+  if @case.adds_workload(rules) { rules.case_types[@filing.case_type].weight.units } else { 0 }
+}
+
+// Returns the judge that the case has to go to, if it follows one whose judge is eligible.
+pub inline fn Entry.bound_judge(self, earlier_judge: JudgeId?) -> JudgeId? {
+  earlier = try earlier_judge
+  if @eligible.has(earlier) { earlier } else { none }
+}
+
 // What the claims mean by eligible.
 pub spec fn is_eligible(rules: Rules, filing: Filing, id: Int) -> Bool {
   0 <= id < rules.judges.size
     and (any heard in rules.judges[id].hears { heard == filing.case_type })
     and (every away in rules.judges[id].leave { filing.date < away.from or away.to < filing.date })
     and (every recused in filing.recused { recused != id })
+}
+
+// The same, for a case of the log.
+pub spec fn is_open_to(rules: Rules, log: CaseLog, id: Int, judge: Int) -> Bool {
+  case = log.cases.get(id) else return false
+  log.filings.get(case.filing) is some(filing) and is_eligible(rules, filing, judge)
 }
 
 pub spec fn lists_the_eligible(rules: Rules, filing: Filing, ids: [JudgeId]) -> Bool {
@@ -71,8 +99,8 @@ pub spec fn lists_the_eligible(rules: Rules, filing: Filing, ids: [JudgeId]) -> 
     })
 }
 
-// The same, for a case of the log.
-pub spec fn is_open_to(rules: Rules, log: CaseLog, id: Int, judge: Int) -> Bool {
-  case = log.cases.get(id) else return false
-  log.filings.get(case.filing) is some(filing) and is_eligible(rules, filing, judge)
+pub spec fn Panels.are_for(self, rules: Rules, filings: [Filing]) -> Bool {
+  @ids.size == filings.size and every id, panel in @ids {
+    panel < @list.size and lists_the_eligible(rules, filings[id], @list[panel])
+  }
 }

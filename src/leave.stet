@@ -4,7 +4,7 @@ part proofs/leave
 
 import time { Date }
 import ./case_log { CaseLog, Filing }
-import ./eligibility { is_eligible, lists_the_eligible }
+import ./eligibility { Panels, is_eligible, lists_the_eligible }
 import ./rules { Judge, JudgeId, PoolId, Rules }
 
 // An addition to a balance, in hundredths of a point. It's paid before the cases of its date.
@@ -17,18 +17,9 @@ const precision = 10_000
 // The credits that haven't been paid yet, by judge and then by pool, and who is earning them today.
 type Owed { by_judge: List<List<i128>>, excused: List<JudgeId> = [] }
 
-// Returns every credit, in the order that they're paid. `panel_ids` has each filing's panel.
-pub fn credits_of(
-  rules: Rules,
-  log: CaseLog,
-  panels: [List<JudgeId>],
-  panel_ids: [Size],
-) -> List<Credit> {
-  proved require are_by_date(log.filings), panel_ids.size == log.filings.size
-  proved require every id, panel in panel_ids {
-    panel < panels.size and lists_the_eligible(rules, log.filings[id], panels[panel])
-  }
-
+// Returns every credit, in the order that they're paid.
+pub fn credits_of(rules: Rules, log: CaseLog, panels: Panels) -> List<Credit> {
+  proved require are_by_date(log.filings), panels.are_for(rules, log.filings)
   claim are_in_order(rules, result)
   claim are_what_is_earned(rules, log, result, log.filings.size)
 
@@ -44,7 +35,7 @@ pub fn credits_of(
       credits.append(due)
     } else {}
 
-    owed.add_cases(rules, filing, panels[panel_ids[id]], loads[id])
+    owed.add_cases(rules, filing, panels.for_filing(id), loads[id])
   }
 
   credits

@@ -1,7 +1,8 @@
 // One draw, and the workload balances that weigh it. Balances and leads are in hundredths of a
 // point.
 import ./case_log { CaseId, Position }
-import ./docket { Docket, day_in }
+import ./docket { Docket }
+import ./form { day_in }
 import ./model { balance, charge_of, drawn, has_case, lead_of, paid_by, pool_of }
 import ./rules { JudgeId, Share, Workload }
 

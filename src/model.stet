@@ -7,7 +7,8 @@ part proofs/model
 
 import ./case_log { Position }
 import ./dice { roll_of }
-import ./docket { Docket, day_in, is_anchored, is_misassigned }
+import ./docket { Docket, is_anchored, is_misassigned }
+import ./form { day_in }
 import ./leave { Credit, total_by }
 import ./rules { Workload }
 

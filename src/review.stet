@@ -4,7 +4,8 @@ import parallel
 import time { Date }
 import ./breaches { Fault }
 import ./case_log { CaseId }
-import ./docket { Docket, Entry }
+import ./docket { Docket }
+import ./eligibility { Entry }
 import ./groups { Group, GroupId, MinCases }
 import ./model
 import ./rules { JudgeId, Rules, TypeId }

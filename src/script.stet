@@ -4,8 +4,9 @@ part proofs/limits, proofs/script
 
 import ./case_log { CaseId, Position }
 import ./counts { Layout }
-import ./docket { Docket, day_in }
+import ./docket { Docket }
 import ./eligibility { is_eligible }
+import ./form { day_in }
 import ./lottery { Curve, charge }
 import ./model { paid_by, pool_of }
 import ./rules { JudgeId, PoolId, Rules }
@@ -75,7 +76,7 @@ pub fn Script.of(docket: Docket) -> Script? {
     slot_uses: [],
     slot_count: rules.judges.size + 1,
     filings: List.filled_by(docket.log.filings.size, id => filing_of(docket, id)),
-    panels: docket.panels,
+    panels: docket.panels.list,
     kinds: kinds_of(rules),
     shares: rules.judges.map(judge => u32(judge.share)),
     opening_balances: List.filled_by(rules.pools.size, pool => {
@@ -262,7 +263,7 @@ fn filing_of(docket: Docket, id: Size) -> Filing {
   case_type = docket.log.filings[id].case_type
   weightless = rules.case_types.size + rules.case_types[case_type].pool
   Filing {
-    panel: u32(docket.panel_ids[id]),
+    panel: u32(docket.panels.ids[id]),
     kind: u32(case_type),
     related_kind: u32(if rules.related_cases_add_workload { case_type } else { weightless }),
   }
@@ -316,7 +317,7 @@ fn fits_in_lanes(docket: Docket) -> Bool {
     invariant is_worst_so_far(docket, highest, docket.credits.size, id, [])
 
     case_type = rules.case_types[docket.log.filings[id].case_type]
-    panel = docket.panels[docket.panel_ids[id]]
+    panel = docket.panels.for_filing(id)
     for seat, judge in panel {
       invariant is_worst_so_far(docket, highest, docket.credits.size, id, panel[..seat])
 

@@ -146,7 +146,7 @@ pub proof fn credits_stay_due(docket: Docket, id: Int) {
 
 pub spec fn panel_of(docket: Docket, id: Int) -> [Size] {
   if has_case(docket, id) {
-    docket.panels[docket.panel_ids[docket.log.cases[id].filing]]
+    docket.panels.list[docket.panels.ids[docket.log.cases[id].filing]]
   } else {
     []
   }

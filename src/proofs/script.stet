@@ -15,7 +15,7 @@ pub spec fn Script.is_faithful(self) -> Bool {
     and @filings.size == docket.log.filings.size
     and (every id, filing in @filings { is_filing_of(docket, id, filing) })
     and @group_ids == docket.groups.ids
-    and @panels == docket.panels
+    and @panels == docket.panels.list
     and @has_the_court()
     and are_sizes_of(docket, @bucket_sizes, docket.log.cases.size)
 }
@@ -137,7 +137,7 @@ spec fn is_filing_of(docket: Docket, id: Int, filing: Filing) -> Bool {
   if not (0 <= id < docket.log.filings.size) { return false }
   case_type = docket.log.filings[id].case_type
   weightless = rules.case_types.size + rules.case_types[case_type].pool
-  filing.panel == docket.panel_ids[id]
+  filing.panel == docket.panels.ids[id]
     and filing.kind == case_type
     and filing.related_kind == if rules.related_cases_add_workload { case_type } else { weightless }
 }
