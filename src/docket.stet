@@ -2,19 +2,18 @@
 // could be evidence, whether its workload or its earlier judge is the log's, and its groups.
 part proofs/docket
 
+import ./anchoring { are_anchored, find_anchored, is_anchored }
 import ./case_log { Case, CaseId, CaseLog, Filing, Position }
-import ./eligibility { Entry, Panels, is_eligible, is_open_to }
+import ./eligibility { Entry, Panels, is_open_to }
 import ./form { check_form, is_well_formed }
 import ./groups { Groups, MinCases }
 import ./keys { Keys }
 import ./leave { Credit }
+import ./misassignment { are_misassigned, find_misassigned, is_misassigned }
 import ./rules { JudgeId, Rules }
 
-// The credits are in the order that they're paid. A case is *misassigned* if it's a breach other
-// than too large a lead, and a *candidate* if it could count toward the shares that are tested.
-// It's
-// *anchored* if every run goes by the log's judge for its earlier case, as if that were from before
-// the log.
+// The credits are in the order that they're paid. A case is a *candidate* if it could count toward
+// the shares that are tested.
 pub type Docket {
   pub readonly rules: Rules,
   pub readonly log: CaseLog,
@@ -29,10 +28,8 @@ pub type Docket {
   claim is_well_formed(@rules, @log)
   claim leave.are_in_order(@rules, @credits)
   claim leave.are_what_is_earned(@rules, @log, @credits, @log.filings.size)
-  claim @misassigned.size == @log.cases.size
-  claim every id, flag in @misassigned { flag == is_misassigned(@rules, @log, id) }
-  claim @anchored.size == @log.cases.size
-  claim every id, flag in @anchored { flag == is_anchored(@rules, @log, id) }
+  claim are_misassigned(@rules, @log, @misassigned)
+  claim are_anchored(@rules, @log, @anchored)
   claim @candidates.size == @log.cases.size
   claim every id, flag in @candidates { flag == is_candidate(@rules, @log, @counts_redrawn, id) }
   claim @groups.suit(@rules, @log, @candidates)
@@ -48,17 +45,8 @@ pub fn Docket.new(take rules: Rules, take log: CaseLog) -> Docket {
 
   panels = Panels.of(rules, log.filings)
   credits = leave.credits_of(rules, log, panels)
-  misassigned =
-    List.filled_by(log.cases.size, id => is_entry_misassigned(Entry.of(log, panels, id), log))
-
-  // A breach's related cases went by the log's judge for it, whoever a replay gives it to. And a
-  // judge may be recused just because they had the earlier case, so a replay that gave that case to
-  // someone else would follow where the court had to draw.
-  anchored = log.cases.map(case => {
-    some(:in_log(earlier)) = case.follows else return false
-    misassigned[earlier]
-      or (log.cases[earlier].judge is some(judge) and log.filings[case.filing].recused.has(judge))
-  })
+  misassigned = find_misassigned(rules, log, panels)
+  anchored = find_anchored(rules, log, misassigned)
 
   // No draw gave a case to nobody, or to an ineligible judge.
   candidates = log.cases.map(case => {
@@ -135,22 +123,12 @@ pub fn Docket.size(self) -> Size { @log.cases.size }
 
 // Returns the case that this one follows, if each run goes by its own judge for that.
 pub inline fn Docket.followed_case(self, id: CaseId) -> CaseId? {
-  if @log.cases[id].follows is some(:in_log(earlier)) and not @anchored[id] {
-    earlier
-  } else {
-    none
-  }
+  anchoring.followed_case(@log, @anchored, id)
 }
 
 // Returns the judge of the case that this one follows. `judge_in` says who got a case in the run.
 pub inline fn Docket.earlier_judge(self, id: CaseId, judge_in: fn(CaseId) -> JudgeId?) -> JudgeId? {
   judge_in(@followed_case(id) else return @log.earlier_judge(@log.cases[id]))
-}
-
-fn is_entry_misassigned(entry: Entry, log: CaseLog) -> Bool {
-  judge = entry.case.judge else return not entry.eligible.is_empty()
-  if not entry.eligible.has(judge) { return true }
-  entry.bound_judge(log.earlier_judge(entry.case)) is some(bound) and bound != judge
 }
 
 // This is short for `is_open_to` with the docket's rules and log.
@@ -220,15 +198,6 @@ pub proof fn families_have_few_candidates(docket: Docket, head: Int, end: Int) {
   if end > 0 { families_have_few_candidates(docket, head, end - 1) }
 }
 
-// Its earlier case is in the log, and is misassigned or went to a judge who's recused from this.
-pub spec fn is_anchored(rules: Rules, log: CaseLog, id: Int) -> Bool {
-  opaque
-  case = log.cases.get(id) else return false
-  some(:in_log(earlier)) = case.follows else return false
-  is_misassigned(rules, log, earlier)
-    or any judge in log.recused_from(case) { log.cases.get(earlier)?.judge == judge }
-}
-
 // Its earlier case could have a judge who isn't eligible for it, in the log or in a replay. Unless
 // it's anchored, one that follows a case in the log mustn't have a recusal.
 pub spec fn could_be_redrawn(rules: Rules, log: CaseLog, id: Int) -> Bool {
@@ -274,23 +243,4 @@ pub spec fn Docket.has_same_court(self, other: Docket) -> Bool {
   identical(@rules, other.rules)
     and identical(@log, other.log)
     and identical(@credits, other.credits)
-}
-
-// The log gives the case to nobody though someone is eligible, to an ineligible judge, or away from
-// the judge that it had to follow.
-pub spec fn is_misassigned(rules: Rules, log: CaseLog, id: Int) -> Bool {
-  opaque
-  case = log.cases.get(id) else return false
-  filing = log.filings.get(case.filing) else return false
-  judge = case.judge
-    else return any other in 0..rules.judges.size { is_eligible(rules, filing, other) }
-
-  earlier: Position? = match case.follows {
-    none => none
-    some(:in_log(followed)) => log.cases.get(followed)?.judge
-    some(:before_log(known)) => some(known)
-  }
-
-  not is_eligible(rules, filing, judge)
-    or (earlier is some(bound) and bound != judge and is_eligible(rules, filing, bound))
 }

@@ -72,11 +72,3 @@ test "counting redrawn cases changes no breach" (seed: u64) {
   docket = any_court(seed)
   expect breaches.find(with_redrawn(docket, seed)) == breaches.find(docket)
 }
-
-test "the misassigned cases are the breaches, apart from those for a lead" (seed: u64) {
-  docket = any_court(seed)
-  listed = breaches.find(docket).filter(breach => breach.fault is not :too_far_ahead(_))
-  for id, is_found in docket.misassigned {
-    expect is_found == listed.any(breach => breach.case == id)
-  }
-}

@@ -5,11 +5,13 @@
 // are in hundredths of a point.
 part proofs/model
 
+import ./anchoring { is_anchored }
 import ./case_log { Position }
 import ./dice { roll_of }
-import ./docket { Docket, is_anchored, is_misassigned }
+import ./docket { Docket }
 import ./form { day_in }
 import ./leave { Credit, total_by }
+import ./misassignment { is_misassigned }
 import ./rules { Workload }
 
 pub spec fn has_case(docket: Docket, id: Int) -> Bool { 0 <= id < docket.log.cases.size }
