@@ -31,8 +31,7 @@ pub fn court(
   }
 
   (cases, all_keys) = case_log.parse_with_keys(log, parsed, by)
-  var docket = Docket.new(parsed, cases)
-  if redrawn { docket.count_redrawn() }
+  var docket = Docket.new(parsed, cases, counts_redrawn: redrawn)
   docket.form_groups(all_keys, min_cases)
   docket
 }
@@ -83,9 +82,7 @@ pub fn usual_court(seed: u64, judge_count: Size) -> Docket {
 
 // The same court, with its redrawn cases counted.
 pub fn with_redrawn(docket: Docket, seed: u64) -> Docket {
-  var counting = Docket.new(docket.rules, docket.log)
-  counting.count_redrawn()
-  with_groups(counting, seed)
+  with_groups(Docket.new(docket.rules, docket.log, counts_redrawn: true), seed)
 }
 
 fn with_groups(take docket: Docket, seed: u64) -> Docket {

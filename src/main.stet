@@ -131,8 +131,7 @@ fn read_docket(options: Options) -> Docket {
 
   court = read_rules(options.rules)
   (log, all_keys) = read_log(options.log, court, options.by)
-  var docket = Docket.new(court, log)
-  if options.redrawn { docket.count_redrawn() }
+  var docket = Docket.new(court, log, counts_redrawn: options.redrawn)
   docket.form_groups(all_keys, options.min_cases)
   shares = docket.groups.share_count()
   if shares > max_group_shares {

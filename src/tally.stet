@@ -1,6 +1,7 @@
 // How many cases each judge got, in the log or in one replay.
+import ./candidates { head_of, is_early_in_family }
 import ./case_log { CaseId, Position }
-import ./docket { Docket, could_be_redrawn, head_of, is_early_in_family }
+import ./docket { Docket }
 import ./misassignment { is_misassigned }
 import ./model { earlier_judge, has_case, judge_of, type_of }
 

@@ -1,4 +1,4 @@
-part of docket
+part of candidates
 
 proof fn luck_changes_no_case(a: Docket, b: Docket, id: Int) {
   require differ_by_luck(a, b), 0 <= id < a.log.cases.size
@@ -12,7 +12,7 @@ proof fn luck_changes_no_case(a: Docket, b: Docket, id: Int) {
 proof fn luck_changes_no_family(a: Docket, b: Docket, head: Int, end: Int) {
   require differ_by_luck(a, b), 0 <= end <= a.log.cases.size
   decreases end
-  claim family_size(a.rules, a.log, head, end) == family_size(b.rules, b.log, head, end)
+  claim countable_members(a.rules, a.log, head, end) == countable_members(b.rules, b.log, head, end)
 
   if end > 0 {
     luck_changes_no_case(a, b, end - 1)

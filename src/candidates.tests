@@ -1,7 +1,7 @@
 import ./breaches
 import ./courts { any_court, court, on_leave, with_redrawn }
 
-test "only an independent case that went to an eligible judge is evidence" {
+test "only an independent case that went to an eligible judge is a candidate" {
   docket = court(
     [`"A"`, `"B"`],
     [
