@@ -1,9 +1,11 @@
 // All that an audit finds.
+import ./chance { Level }
 import ./counts { Counts }
 import ./groups { Group, GroupId }
+import ./profile { Sample, is_among_replays }
 import ./review { Review }
 import ./rules { JudgeId, Rules, TypeId }
-import ./statistics { Compared, Comparison, Level, Sample }
+import ./statistics { Compared, Comparison }
 import ./tally { Tally }
 
 // A judge's share of some of the evidence.
@@ -59,8 +61,7 @@ pub fn Audit.of(take review: Review, replays: Counts, level: Level) -> Audit {
 
   // A share is only cleared if the replays reached its count, and only undecided if they didn't.
   claim every i, share in result.shares {
-    share.verdict is :unusual
-      or (share.verdict is :usual) == statistics.is_among_replays(result.samples[i])
+    share.verdict is :unusual or (share.verdict is :usual) == is_among_replays(result.samples[i])
   }
 
   actual = review.actual

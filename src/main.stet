@@ -5,6 +5,7 @@ import parallel
 import system
 import ./audit { Audit }
 import ./case_log { CaseLog }
+import ./chance { Chance, Level }
 import ./counts { Counts }
 import ./counts_csv
 import ./docket { Docket }
@@ -18,7 +19,6 @@ import ./report
 import ./review { Review }
 import ./rules { Rules }
 import ./script { Script }
-import ./statistics { Chance, Level }
 import ./tally { Tally }
 
 // `--plain` never runs the lanes. If it did, the scripts would compare them with themselves.

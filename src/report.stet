@@ -3,9 +3,10 @@ import printf
 import unicode
 import ./audit { Audit, Scope, Share, Verdict }
 import ./breaches { Fault }
+import ./chance { Chance, Level }
 import ./review { ListedCase, Review }
 import ./rules { JudgeId, Rules }
-import ./statistics { Chance, Level }
+import ./statistics
 
 // How the audit was run.
 pub data Method { replays: Int, seed: u64, level: Level, by: List<Text>, counts_redrawn: Bool }

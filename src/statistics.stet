@@ -3,7 +3,7 @@
 //
 // A *run* is the actual year or a replay. If the court is honest, the actual year is just one more
 // run, and is as likely as any other to have the oddest count. That only gives an exact level if
-// all runs are scored alike, so `oddness_of` mustn't know which is the actual one.
+// all runs are scored alike, so `profile.scores_of` mustn't know which is the actual one.
 //
 // Among equal samples, the replays' luck decides in which of them a rare count is rarest, and so
 // scores highest. So `clear_common` takes a second look before a count is called unusual. It only
@@ -11,17 +11,10 @@
 part proofs/statistics
 
 import parallel
-
-// The accepted chance of calling any share of an honest court unusual.
-pub type Level = Decimal(4) where 0 < it < 1
-
-// A p-value: `as_odd` of the runs are at least as odd as the actual year, counting that year too.
-pub data Chance { as_odd: Int, runs: Int }
-
-pub fn Chance.is_within(self, level: Level) -> Bool { @as_odd * 10_000 <= level.units * @runs }
-
-// One count in every run. The actual year's comes first.
-pub type Sample = List<u32> where it.size >= 2
+import ./chance { Chance, Level }
+import ./profile {
+  Distance, Profile, Sample, Summary, as_odd_alone, distance, is_among_replays, score,
+}
 
 pub data Comparison {
   actual: Int,
@@ -73,32 +66,15 @@ pub fn compare(
   Compared { comparisons: found.comparisons(level, sample_at), samples: found.samples }
 }
 
-// `oddest` is each run's highest score so far. `scored` has each sample's actual score, and its
-// comparison, which isn't adjusted yet.
+// `oddest` is each run's highest score so far. `profiles` has one for each of `samples`.
 type Findings {
   oddest: List<Int>,
-  scored: List<(Int, Comparison)> = [],
-  spreads: List<Spread> = [],  // by sample
+  profiles: List<Profile> = [],
   samples: ProofOnly<List<Sample>> = proof_only([]),
 }
-  claim @scored.size == @samples.size
-  claim every i, sample in @samples {
-    sample.size == @oddest.size and is_scored(sample, @scored[i].0, @scored[i].1)
-  }
-
-  claim @spreads.size == @samples.size and every i, sample in @samples { @spreads[i].is_of(sample) }
+  claim @profiles.size == @samples.size
+  claim every i, sample in @samples { sample.size == @oddest.size and @profiles[i].is_of(sample) }
   claim every run, highest in @oddest { highest == oddest_of(@samples, @samples.size, run) }
-
-// How often a sample has each count from its lowest to its highest, and how far that is from its
-// mean.
-data Spread { lowest: u32, histogram: List<Int>, distances: List<Distance> }
-
-// A number of standard deviations, in trillionths and rounded down.
-type Distance = Int where 0 <= it <= max_distance
-
-const max_distance = 1_000_000_000 * tie_range
-
-fn Spread.distance_of(self, count: Int) -> Distance? { @distances.get(count - @lowest) }
 
 // At least 95% as far. The extra trillionth keeps exactly 95% from being lost to the rounding.
 fn is_nearly_as_far(one: Distance?, other: Distance) -> Bool {
@@ -129,9 +105,15 @@ fn Findings.adjusted(self) -> List<Comparison> {
   runs = @oddest.size
   var oddest = copy @oddest
   oddest.sort_by_int(highest => highest)
-  @scored.map(((actual_score, comparison)) => {
-    Comparison { ..comparison, adjusted: Chance { as_odd: count_from(oddest, actual_score), runs } }
+  @profiles.map(own => {
+    as_odd = count_from(oddest, own.score_of(own.summary.actual))
+    Comparison.of(own, Chance { as_odd, runs })
   })
+}
+
+fn Comparison.of(own: Profile, adjusted: Chance) -> Comparison {
+  Summary { actual, expected, low, high, is_beyond_replays } = own.summary
+  Comparison { actual, expected, low, high, alone: own.alone, adjusted, is_beyond_replays }
 }
 
 // Returns the adjusted comparisons, with the common counts cleared. The samples have to be read
@@ -147,7 +129,7 @@ fn Findings.comparisons(
   claim every i, comparison in result { has_p_values(comparison, @samples, i, runs, level) }
 
   var comparisons = @adjusted(), done = Set<Int>()
-  for at in 0..@scored.size {
+  for at in 0..@profiles.size {
     invariant comparisons.size == @samples.size and every i, comparison in comparisons {
       if done.has(comparison.actual) {
         has_p_values(comparison, @samples, i, runs, level)
@@ -197,7 +179,7 @@ fn Findings.clear_common(
 
   distances = List<Distance?>.filled_by(comparisons.size, i => {
     if comparisons[i].actual != count or not comparisons[i].is_suspect(level) { return none }
-    own = @spreads[i].distance_of(count) else panic("a sample has its own count")
+    own = @profiles[i].distance_of(count) else panic("a sample has its own count")
     if @alike_at_most(count, own).is_within(level) { none } else { own }
   })
 
@@ -218,13 +200,11 @@ fn Findings.alike_at_most(self, count: Int, own: Distance) -> Chance {
   claim result.runs == runs and result.as_odd >= runs_alike(@samples, runs, count, own)
 
   var as_odd = 0
-  for i, spread in @spreads {
+  for i, other in @profiles {
     invariant as_odd >= alike_before(@samples, i, runs, count, own)
 
     proof one_more_sample(@samples, i, runs, count, own)
-    if is_nearly_as_far(spread.distance_of(count), own) {
-      as_odd += spread.histogram[count - spread.lowest]
-    }
+    if is_nearly_as_far(other.distance_of(count), own) { as_odd += other.runs_with(count) }
   }
 
   Chance { as_odd, runs: @oddest.size }
@@ -242,7 +222,7 @@ fn Findings.farthest_with(
   claim result.size == @oddest.size
     and are_farthest(result, @samples, 0, @samples.size, count, least)
 
-  size = @spreads.size
+  size = @profiles.size
   by_part = parallel.filled_by(parts, part => {
     @farthest_in(size * part / parts, size * (part + 1) / parts, count, least, sample_at)
   })
@@ -268,13 +248,13 @@ fn Findings.farthest_in(
   least: Distance,
   sample_at: pure fn(Size) -> Sample,
 ) -> List<Distance?> {
-  require start <= end <= @spreads.size
+  require start <= end <= @profiles.size
   proved require every i, sample in @samples { sample == sample_at(i) }
   claim result.size == @oddest.size and are_farthest(result, @samples, start, end, count, least)
 
   var farthest = List<Distance?>.filled(@oddest.size, none)
   for i in start..end {
-    distance = @spreads[i].distance_of(count) else continue
+    distance = @profiles[i].distance_of(count) else continue
     if not is_nearly_as_far(distance, least) { continue }
     sample = sample_at(i)
     for run, edit best in farthest {
@@ -297,57 +277,11 @@ fn Findings.add(edit self, sample: Sample) {
   require sample.size == @oddest.size
   claim @samples == old @samples + [sample] and @oddest.size == old @oddest.size
 
-  lowest = sample.min() else panic("a sample isn't empty")
-  highest = sample.max() else panic("a sample isn't empty")
-  var histogram = List.filled(Int(highest - lowest) + 1, 0)
-  for run, count in sample {
-    invariant every value, times in histogram {
-      times == sample[..run].count(other => other == lowest + value)
-    }
-
-    histogram[count - lowest] += 1
-  }
-
-  prove histogram == histogram_of(sample) and lowest == lowest_of(sample)
-  scores = oddness(histogram) else panic("every value has a score")
-  prove every count in sample {
-    count - lowest < scores.size and scores[count - lowest] == score(sample, count)
-  }
-
-  for run, edit best in @oddest { best = max(best, scores[sample[run] - lowest]) }
-
-  actual_score = scores[sample[0] - lowest]
-  var alone = Chance { as_odd: 0, runs: sample.size }
-  for value, times in histogram {
-    invariant alone.runs == sample.size
-    invariant alone.as_odd == as_odd_below(sample, actual_score, lowest + value)
-
-    proof one_more_value(sample, actual_score, lowest + value)
-    if scores[value] >= actual_score { alone.as_odd += times }
-  }
-
-  distances = distances_of(histogram) else panic("every value has a distance")
-  @spreads.push(Spread { lowest, histogram, distances })
+  added = Profile.of(sample)
+  for run, edit best in @oddest { best = max(best, added.score_of(sample[run])) }
   proof oddest_of_both(@samples, [sample], 1, @oddest.size)
   @samples = proof_only(@samples + [sample])
-  histogram[sample[0] - lowest] -= 1  // The rest is about the replays alone.
-  replays = sample[1..]
-  outside = replays.size / 40
-  @scored.push(
-    (
-      actual_score,
-      Comparison {
-        actual: sample[0],
-        expected: F64(replays.sum()) / F64(replays.size),
-        low: lowest + value_at(histogram, outside),
-        high: lowest + value_at(histogram, replays.size - 1 - outside),
-        alone,
-        adjusted: alone,
-        is_beyond_replays: replays.all(count => count < sample[0])
-          or replays.all(count => count > sample[0]),
-      },
-    )
-  )
+  @profiles.push(added)
 }
 
 fn Findings.join(edit self, later: Findings) {
@@ -357,98 +291,7 @@ fn Findings.join(edit self, later: Findings) {
   for run, edit best in @oddest { best = max(best, later.oddest[run]) }
   proof oddest_of_both(@samples, later.samples, later.samples.size, @oddest.size)
   @samples = proof_only(@samples + later.samples)
-  @scored.extend(later.scored)
-  @spreads.extend(later.spreads)
-}
-
-// Returns the value that would be at this position if they were sorted.
-fn value_at(histogram: [Int], position: Int) -> Int {
-  var below = 0
-  for value, times in histogram {
-    below += times
-    if below > position { return value }
-  }
-
-  panic("the position is within the histogram")
-}
-
-// Scores each value, so that an odder one scores higher, in a way that suits common and rare types
-// of case alike. A value is odder if fewer runs are as far out on its side. With hundreds of
-// comparisons, many runs are the farthest out in one, so a tie goes to the value that's more
-// standard deviations from the mean.
-fn oddness_of(histogram: [Int]) -> List<Int> {
-  claim are_ranked(histogram, result)
-
-  runs = histogram.sum()
-  deviations = deviations_of(histogram)
-  var scores = List<Int>(), below = 0
-  for value, times in histogram {
-    invariant scores.size == value and below == histogram[..value].sum()
-    invariant every done in 0..value {
-      0 <= scores[done] + runs_as_far_out(histogram, done) * tie_range < tie_range
-    }
-
-    as_far_out = min(below + times, runs - below)
-    thousandths = (1000.0 * deviations[value]).to_int(0, tie_range - 1) else panic("see tie_range")
-    scores.push(thousandths - as_far_out * tie_range)
-    below += times
-  }
-
-  scores
-}
-
-// Returns how many standard deviations each value is from the mean of all the runs.
-fn deviations_of(histogram: [Int]) -> List<F64> {
-  claim result.size == histogram.size
-
-  runs = histogram.sum()
-  var sum = 0.0, squares = 0.0
-  for value, times in histogram { sum += F64(times) * F64(value) }
-  mean = sum / F64(runs)
-  for value, times in histogram { squares += F64(times) * (F64(value) - mean).powi(2) }
-  deviation = (squares / F64(runs)).sqrt()
-
-  List.filled_by(histogram.size, value => {
-    if histogram.size == 1 { 0.0 } else { (F64(value) - mean).abs() / deviation }
-  })
-}
-
-// None of n numbers is more than sqrt(n) deviations from their mean, and there are at most 2^32
-// runs.
-const tie_range = 1000 << 17
-
-// It's optional so that claims can call it, without a proof that the floats in it behave.
-fn oddness(histogram: [Int]) -> List<Int>? {
-  claim result is some(scores) and are_ranked(histogram, scores)
-
-  oddness_of(histogram)
-}
-
-// This is optional for the same reason.
-fn distances_of(histogram: [Int]) -> List<Distance>? {
-  claim result is some(distances) and distances.size == histogram.size
-
-  deviations_of(histogram).map(deviations => {
-    (1e12 * deviations).to_int(0, max_distance) else panic("see tie_range")
-  })
-}
-
-// A value always scores higher than one that more runs are as far out as.
-spec fn are_ranked(histogram: [Int], scores: [Int]) -> Bool {
-  scores.size == histogram.size and every one in 0..scores.size {
-    every other in 0..scores.size {
-      if runs_as_far_out(histogram, one) < runs_as_far_out(histogram, other) {
-        scores[one] > scores[other]
-      }
-    }
-  }
-}
-
-// How many runs have this value, or one that's farther out on its side.
-spec fn runs_as_far_out(histogram: [Int], value: Int) -> Int {
-  require 0 <= value < histogram.size
-
-  min(histogram[..value + 1].sum(), histogram.sum() - histogram[..value].sum())
+  @profiles.extend(later.profiles)
 }
 
 // What the p-values of the sample at `i` count.
@@ -460,10 +303,17 @@ pub spec fn has_p_values(
   level: Level,
 ) -> Bool {
   sample = samples.get(i) else return false
-  is_scored(sample, score(sample, sample[0]), comparison)
+  is_scored(sample, comparison)
     and comparison.alone.runs == runs
     and comparison.adjusted.runs == runs
     and comparison.adjusted.as_odd == as_odd_after_all(samples, runs, sample, level)
+}
+
+spec fn is_scored(sample: Sample, comparison: Comparison) -> Bool {
+  comparison.actual == sample[0]
+    and comparison.is_beyond_replays == not is_among_replays(sample)
+    and comparison.alone.runs == sample.size
+    and comparison.alone.as_odd == as_odd_alone(sample, score(sample, sample[0]))
 }
 
 // The adjusted p-value counts the runs that are as odd in any sample. But if those are within the
@@ -490,32 +340,7 @@ spec fn is_alike(samples: [Sample], start: Int, end: Int, run: Int, count: Int, 
   }
 }
 
-spec fn distance(sample: [u32], count: Int) -> Int {
-  opaque
-  if sample.size > 1 << 48 { return 0 }
-  distances_of(histogram_of(sample))?.get(count - lowest_of(sample)) else 0
-}
-
-spec fn is_scored(sample: Sample, actual_score: Int, comparison: Comparison) -> Bool {
-  actual_score == score(sample, sample[0])
-    and comparison.actual == sample[0]
-    and comparison.is_beyond_replays == not is_among_replays(sample)
-    and comparison.alone.runs == sample.size
-    and comparison.alone.as_odd == as_odd_alone(sample, actual_score)
-}
-
-// Some replay's count is as high as the actual one, and some replay's is as low.
-pub spec fn is_among_replays(sample: Sample) -> Bool {
-  (any run in 1..sample.size { sample[run] >= sample[0] })
-    and any run in 1..sample.size { sample[run] <= sample[0] }
-}
-
-// How many runs score at least this much in one sample.
-spec fn as_odd_alone(sample: [u32], least: Int) -> Int {
-  sample.count(count => score(sample, count) >= least)
-}
-
-// How many do in any sample.
+// How many runs score at least this much in any sample.
 spec fn as_odd_in_any(samples: [Sample], runs: Int, least: Int) -> Int {
   oddest_by_run(samples, runs).count(highest => highest >= least)
 }
@@ -534,24 +359,6 @@ spec fn oddest_of(samples: [Sample], end: Int, run: Int) -> Int {
   if end <= 0 or end > samples.size { return Int.min_value() }
   sample = samples[end - 1]
   max(oddest_of(samples, end - 1, run), score(sample, sample.get(run) else 0))
-}
-
-// A count's score depends only on how often each count comes up, and not on which run is actual.
-spec fn score(sample: [u32], count: Int) -> Int {
-  opaque
-  if sample.size > 1 << 48 { return 0 }
-  oddness(histogram_of(sample))?.get(count - lowest_of(sample)) else 0
-}
-
-spec fn lowest_of(sample: [u32]) -> Int { sample.min() else 0 }
-
-spec fn histogram_of(sample: [u32]) -> [Int] {
-  spec lowest = lowest_of(sample)
-  claim result.size == (sample.max() else 0) + 1 - lowest
-  claim every value, times in result { times == sample.count(count => count == lowest + value) }
-
-  range_list(lowest_of(sample), (sample.max() else 0) + 1)
-    .map(value => sample.count(count => count == value))
 }
 
 // A court is accused if any of its adjusted p-values is within the level. `most` is the level's

@@ -1,4 +1,5 @@
 import random
+import ./profile { tie_range }
 
 fn compare_all(samples: [Sample], level: Level = 0.05) -> List<Comparison> {
   compare(samples.size, samples.first()?.size else 0, level, i => samples[i]).comparisons

@@ -3,17 +3,10 @@ part of statistics
 // The comparison is as it should be before `clear_common`.
 spec fn is_adjusted(comparison: Comparison, samples: [Sample], i: Int, runs: Int) -> Bool {
   sample = samples.get(i) else return false
-  is_scored(sample, score(sample, sample[0]), comparison)
+  is_scored(sample, comparison)
     and comparison.alone.runs == runs
     and comparison.adjusted.runs == runs
     and comparison.adjusted.as_odd == as_odd_in_any(samples, runs, score(sample, sample[0]))
-}
-
-spec fn Spread.is_of(self, sample: Sample) -> Bool {
-  @lowest == lowest_of(sample) and @histogram == histogram_of(sample) and every count in sample {
-    0 <= count - @lowest < @distances.size
-      and @distances[count - @lowest] == distance(sample, count)
-  }
 }
 
 // How many runs are alike in the first `end` samples.
@@ -48,16 +41,6 @@ spec fn are_farthest(
       own < least or is_nearly_as_far(best, own) == is_alike(samples, start, end, run, count, own)
     }
   }
-}
-
-spec fn as_odd_below(sample: [u32], least: Int, end: Int) -> Int {
-  sample.count(count => count < end and score(sample, count) >= least)
-}
-
-proof fn one_more_value(sample: [u32], least: Int, value: Int) {
-  spec times = sample.count(count => count == value)
-  claim as_odd_below(sample, least, value + 1)
-    == as_odd_below(sample, least, value) + if score(sample, value) >= least { times } else { 0 }
 }
 
 proof fn oddest_of_both(first: [Sample], second: [Sample], end: Int, runs: Int) {
