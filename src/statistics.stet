@@ -5,10 +5,8 @@
 // run, and is as likely as any other to have the oddest count. That only gives an exact level if
 // all runs are scored alike, so `profile.scores_of` mustn't know which is the actual one.
 //
-// Among equal samples, the replays' luck decides in which of them a rare count is rarest, and so
-// scores highest. So `clear_common` takes a second look before a count is called unusual. It only
-// ever clears one, which keeps the level.
-part proofs/statistics
+// A count that's common among equal samples is then cleared, in common_counts.stet.
+part common_counts, proofs/common_counts, proofs/statistics
 
 import parallel
 import ./chance { Chance, Level }
@@ -76,11 +74,6 @@ type Findings {
   claim every i, sample in @samples { sample.size == @oddest.size and @profiles[i].is_of(sample) }
   claim every run, highest in @oddest { highest == oddest_of(@samples, @samples.size, run) }
 
-// At least 95% as far. The extra trillionth keeps exactly 95% from being lost to the rounding.
-fn is_nearly_as_far(one: Distance?, other: Distance) -> Bool {
-  one is some(distance) and 20 * (distance + 1) >= 19 * other
-}
-
 fn Findings.new(runs: Size) -> Findings { Findings { oddest: List.filled(runs, Int.min_value()) } }
 
 fn Findings.of(start: Size, end: Size, runs: Size, sample_at: pure fn(Size) -> Sample) -> Findings {
@@ -98,171 +91,42 @@ fn Findings.of(start: Size, end: Size, runs: Size, sample_at: pure fn(Size) -> S
   findings
 }
 
-fn Findings.adjusted(self) -> List<Comparison> {
+fn Findings.comparisons(
+  self,
+  level: Level,
+  sample_at: pure fn(Size) -> Sample,
+) -> List<Comparison> {
+  proved require every i, sample in @samples { sample == sample_at(i) }
   claim result.size == @samples.size
-  claim every i, comparison in result { is_adjusted(comparison, @samples, i, @oddest.size) }
+  claim every i, comparison in result { has_p_values(comparison, @samples, i, @oddest.size, level) }
 
-  runs = @oddest.size
+  in_any = @chances_in_any()
+  is_suspect = List.filled_by(in_any.size, i => {
+    in_any[i].is_within(level) and not @profiles[i].summary.is_beyond_replays
+  })
+
+  common = @common_counts(is_suspect, level, sample_at)
+  List.filled_by(in_any.size, i => Comparison.of(@profiles[i], adjusted: common[i] else in_any[i]))
+}
+
+// Returns, for each sample, the chance that some sample has a count as odd as its actual one.
+fn Findings.chances_in_any(self) -> List<Chance> {
+  claim result.size == @samples.size and every i, sample in @samples {
+    result[i].runs == @oddest.size
+      and result[i].as_odd == as_odd_in_any(@samples, @oddest.size, score(sample, sample[0]))
+  }
+
   var oddest = copy @oddest
   oddest.sort_by_int(highest => highest)
-  @profiles.map(own => {
-    as_odd = count_from(oddest, own.score_of(own.summary.actual))
-    Comparison.of(own, Chance { as_odd, runs })
+  @profiles.map(own => Chance {
+    as_odd: count_from(oddest, own.score_of(own.summary.actual)),
+    runs: oddest.size,
   })
 }
 
 fn Comparison.of(own: Profile, adjusted: Chance) -> Comparison {
   Summary { actual, expected, low, high, is_beyond_replays } = own.summary
   Comparison { actual, expected, low, high, alone: own.alone, adjusted, is_beyond_replays }
-}
-
-// Returns the adjusted comparisons, with the common counts cleared. The samples have to be read
-// again for that, so all the comparisons that have one count are taken together.
-fn Findings.comparisons(
-  self,
-  level: Level,
-  sample_at: pure fn(Size) -> Sample,
-) -> List<Comparison> {
-  spec runs = @oddest.size
-  proved require every i, sample in @samples { sample == sample_at(i) }
-  claim result.size == @samples.size
-  claim every i, comparison in result { has_p_values(comparison, @samples, i, runs, level) }
-
-  var comparisons = @adjusted(), done = Set<Int>()
-  for at in 0..@profiles.size {
-    invariant comparisons.size == @samples.size and every i, comparison in comparisons {
-      if done.has(comparison.actual) {
-        has_p_values(comparison, @samples, i, runs, level)
-      } else {
-        is_adjusted(comparison, @samples, i, runs) and (i >= at or not comparison.is_suspect(level))
-      }
-    }
-
-    count = comparisons[at].actual
-    if comparisons[at].is_suspect(level) and not done.has(count) {
-      @clear_common(edit comparisons, count, level, sample_at)
-      done.add(count)
-    }
-  }
-
-  comparisons
-}
-
-fn Comparison.is_suspect(self, level: Level) -> Bool {
-  @adjusted.is_within(level) and not @is_beyond_replays
-}
-
-// Clears a suspect that has this count if more than the level's share of the runs are *alike*: they
-// have that count in some sample, nearly as far from its mean.
-fn Findings.clear_common(
-  self,
-  edit comparisons: [Comparison],
-  count: Int,
-  level: Level,
-  sample_at: pure fn(Size) -> Sample,
-) {
-  spec runs = @oddest.size
-  proved require every i, sample in @samples { sample == sample_at(i) }
-  proved require comparisons.size == @samples.size and every i, comparison in comparisons {
-    comparison.actual != count or is_adjusted(comparison, @samples, i, runs)
-  }
-
-  claim every i, comparison in comparisons {
-    before = (old comparisons)[i]
-    comparison.actual == before.actual
-      and if before.actual == count {
-        has_p_values(comparison, @samples, i, runs, level)
-      } else {
-        identical(comparison, before)
-      }
-  }
-
-  distances = List<Distance?>.filled_by(comparisons.size, i => {
-    if comparisons[i].actual != count or not comparisons[i].is_suspect(level) { return none }
-    own = @profiles[i].distance_of(count) else panic("a sample has its own count")
-    if @alike_at_most(count, own).is_within(level) { none } else { own }
-  })
-
-  least = distances.filter_map(own => own).min() else return
-  farthest = @farthest_with(count, least, sample_at)
-  for i, edit comparison in comparisons {
-    own = distances[i] else continue
-    as_odd = farthest.count(other => is_nearly_as_far(other, own))
-    alike = Chance { as_odd, runs: farthest.size }
-    if not alike.is_within(level) { comparison.adjusted = alike }
-  }
-}
-
-// This counts a run once for each sample in which it's alike, and so needn't read the samples. That
-// settles most suspects.
-fn Findings.alike_at_most(self, count: Int, own: Distance) -> Chance {
-  spec runs = @oddest.size
-  claim result.runs == runs and result.as_odd >= runs_alike(@samples, runs, count, own)
-
-  var as_odd = 0
-  for i, other in @profiles {
-    invariant as_odd >= alike_before(@samples, i, runs, count, own)
-
-    proof one_more_sample(@samples, i, runs, count, own)
-    if is_nearly_as_far(other.distance_of(count), own) { as_odd += other.runs_with(count) }
-  }
-
-  Chance { as_odd, runs: @oddest.size }
-}
-
-// For each run, returns the farthest that `count` is from the mean of any sample in which that run
-// has it. A sample is left out if that's not nearly as far as `least`.
-fn Findings.farthest_with(
-  self,
-  count: Int,
-  least: Distance,
-  sample_at: pure fn(Size) -> Sample,
-) -> List<Distance?> {
-  proved require every i, sample in @samples { sample == sample_at(i) }
-  claim result.size == @oddest.size
-    and are_farthest(result, @samples, 0, @samples.size, count, least)
-
-  size = @profiles.size
-  by_part = parallel.filled_by(parts, part => {
-    @farthest_in(size * part / parts, size * (part + 1) / parts, count, least, sample_at)
-  })
-
-  var farthest = List<Distance?>.filled(@oddest.size, none)
-  for part, later in by_part {
-    invariant are_farthest(farthest, @samples, 0, size * part / parts, count, least)
-
-    for run, edit best in farthest {
-      if later[run] is some(distance) { best = max(best else 0, distance) }
-    }
-  }
-
-  farthest
-}
-
-// The same, for some of the samples.
-fn Findings.farthest_in(
-  self,
-  start: Size,
-  end: Size,
-  count: Int,
-  least: Distance,
-  sample_at: pure fn(Size) -> Sample,
-) -> List<Distance?> {
-  require start <= end <= @profiles.size
-  proved require every i, sample in @samples { sample == sample_at(i) }
-  claim result.size == @oddest.size and are_farthest(result, @samples, start, end, count, least)
-
-  var farthest = List<Distance?>.filled(@oddest.size, none)
-  for i in start..end {
-    distance = @profiles[i].distance_of(count) else continue
-    if not is_nearly_as_far(distance, least) { continue }
-    sample = sample_at(i)
-    for run, edit best in farthest {
-      if sample[run] == count { best = max(best else 0, distance) }
-    }
-  }
-
-  farthest
 }
 
 fn count_from(sorted: [Int], least: Int) -> Int {
