@@ -6,7 +6,7 @@ import ./profile { Sample, is_among_replays }
 import ./review { Review }
 import ./rules { JudgeId, Rules, TypeId }
 import ./statistics { Compared, Comparison }
-import ./tally { Tally }
+import ./tally { Tally, bucket_number }
 
 // A judge's share of some of the evidence.
 pub data Subject { scope: Scope, judge: JudgeId }
@@ -186,11 +186,13 @@ fn sample_of(subject: Subject, actual: Tally, replays: Counts) -> Sample {
 
   var counts = List.filled(replays.size + 1, u32(0))
   counts[0] = count_in(actual, subject)
-  types = actual.evidence.size
+  judge = subject.judge
   match subject.scope {
-    :all_types => for id in 0..types { replays.add_bucket(id, subject.judge, edit counts[1..]) }
-    :of_type(id) => replays.add_bucket(id, subject.judge, edit counts[1..])
-    :group(id) => replays.add_bucket(types + 1 + id, subject.judge, edit counts[1..])
+    :all_types => for id in 0..actual.evidence.size {
+      replays.add_bucket(:evidence(id), judge, edit counts[1..])
+    }
+    :of_type(id) => replays.add_bucket(:evidence(id), judge, edit counts[1..])
+    :group(id) => replays.add_bucket(:group(id), judge, edit counts[1..])
   }
 
   counts
@@ -228,7 +230,7 @@ spec fn evidence_of(tally: Tally, subject: Subject, types: Int) -> Int {
   match subject.scope {
     :all_types => of_first_types(tally, subject.judge, types)
     :of_type(id) => if id < types { tally.count(id, subject.judge) } else { 0 }
-    :group(id) => tally.count(types + 1 + id, subject.judge)
+    :group(id) => tally.count(bucket_number(tally.evidence.size, :group(id)), subject.judge)
   }
 }
 

@@ -7,45 +7,70 @@ import ./docket { Docket }
 import ./groups { GroupId }
 import ./model
 import ./rules { JudgeId }
-import ./tally { Tally, bucket_count, count_of, group_bucket, replayed_tallies, same_counts }
+import ./tally {
+  Contents, Tally, bucket_count, bucket_number, count_of, group_bucket, replayed_tallies,
+  same_counts, set_aside_bucket,
+}
 
-// What's counted. There's a *bucket* for the evidence of each type, then one for the cases that are
-// set aside, and then one for each group. It has a *cell* for each judge who could get one of them.
+// What's counted. A bucket has a *cell* for each judge who could get one of its cases.
 pub type Layout {
   pub readonly buckets: List<Bucket>,
   pub readonly type_count: Size,
   pub readonly cell_count: Size,
+  group_count: Size,
   judge_count: Size,
 }
-  claim are_laid_out(@buckets, @cell_count, @judge_count) and @buckets.size > @type_count
+  claim are_laid_out(@buckets, @cell_count, @judge_count)
+  claim @buckets.size == @type_count + 1 + @group_count
+  claim every id, bucket in @buckets { is_numbered(@type_count, bucket.contents, id) }
 
-pub data Bucket { judges: List<JudgeId>, first_cell: Size }
+pub data Bucket { contents: Contents, judges: List<JudgeId>, first_cell: Size }
 
 pub fn Layout.of(docket: Docket) -> Layout {
   claim result.is_for(docket)
 
-  (rules, groups) = (docket.rules, docket.groups.list)
-  type_count = rules.case_types.size
+  rules = docket.rules
+  (type_count, group_count) = (rules.case_types.size, docket.groups.list.size)
   var buckets = List<Bucket>(), cell_count: Size = 0
-  everyone = List<JudgeId>.filled_by(rules.judges.size, id => id)
-  for bucket in 0..type_count + 1 + groups.size {
-    invariant buckets.size == bucket and are_laid_out(buckets, cell_count, rules.judges.size)
-    invariant every id in 0..bucket { has_its_judges(docket, id, buckets[id].judges) }
-
-    judges: List<JudgeId> = if bucket > type_count {
-      groups[bucket - type_count - 1].judges
-    } else {
-      everyone.filter(id => bucket == type_count or rules.judges[id].hears.has(bucket))
+  for at, contents in all_contents(type_count, group_count) {
+    invariant buckets.size == at and are_laid_out(buckets, cell_count, rules.judges.size)
+    invariant every id, bucket in buckets {
+      is_numbered(type_count, bucket.contents, id) and has_its_judges(docket, id, bucket.judges)
     }
 
-    buckets.push(Bucket { judges, first_cell: cell_count })
+    judges = judges_for(docket, contents)
+    buckets.push(Bucket { contents, judges, first_cell: cell_count })
     cell_count += judges.size
   }
 
-  Layout { buckets, type_count, cell_count, judge_count: rules.judges.size }
+  Layout { buckets, type_count, cell_count, group_count, judge_count: rules.judges.size }
 }
 
-pub inline fn Layout.bucket_for(self, group: GroupId) -> Size { @type_count + 1 + group }
+// Returns a bucket's position in `buckets`. No other code works that out.
+pub inline fn Layout.bucket_for(self, contents: Contents) -> Size {
+  match contents {
+    :evidence(id) => id
+    :set_aside => @type_count
+    :group(id) => @type_count + 1 + id
+  }
+}
+
+fn all_contents(types: Size, groups: Size) -> List<Contents> {
+  claim result.size == types + 1 + groups
+  claim every id, contents in result { is_numbered(types, contents, id) }
+
+  var all = List<Contents>.filled_by(types, id => :evidence(id))
+  all.push(:set_aside)
+  all.append(List<Contents>.filled_by(groups, id => :group(id)))
+  all
+}
+
+fn judges_for(docket: Docket, contents: Contents) -> List<JudgeId> {
+  if contents is :group(id) { return docket.groups.list[id].judges }
+  everyone = List<JudgeId>.filled_by(docket.rules.judges.size, id => id)
+  :evidence(case_type) = contents else return everyone
+  everyone.filter(id => docket.rules.judges[id].hears.has(case_type))
+}
 
 // The counts of some replays that come one after another.
 pub type Batch { pub readonly replays: Size, cells: List<Cell>, bits: List<u8> }
@@ -150,6 +175,7 @@ pub fn Batch.of(
 ) -> Batch {
   proved require some_tallies.size == min(tallies_in_batch, tallies.size - first)
   proved require every i, tally in some_tallies { tally == tallies[first + i] }
+  proved require every tally in some_tallies { tally.evidence.size == layout.type_count }
   claim result.replays == min(tallies_in_batch, tallies.size - first)
   claim result.has_tallies(layout, tallies, first)
 
@@ -166,7 +192,7 @@ pub fn Batch.of(
       for replay, tally in some_tallies {
         invariant every i in 0..replay { row[i] == tallies[first + i].count(id, judge) }
 
-        row[replay] = tally.in_bucket(id)[judge]
+        row[replay] = tally.in_bucket(bucket.contents)[judge]
       }
 
       counts.push(row)
@@ -177,12 +203,15 @@ pub fn Batch.of(
 }
 
 // Adds what the judge got of one bucket in each replay to that replay's total.
-pub fn Counts.add_bucket(self, id: Size, judge: JudgeId, edit totals: [u32]) {
+pub fn Counts.add_bucket(self, contents: Contents, judge: JudgeId, edit totals: [u32]) {
   require totals.size == @size
   claim every replay in 0..totals.size {
-    totals[replay] == (old totals)[replay] + @packed[replay].count(id, judge)
+    tally = @packed[replay]
+    added = tally.count(bucket_number(tally.evidence.size, contents), judge)
+    totals[replay] == (old totals)[replay] + added
   }
 
+  id = @layout.bucket_for(contents)
   bucket = @layout.buckets[id]
   position = bucket.judges.find(judge) else return
   var first = 0
@@ -213,26 +242,24 @@ fn Counts.tally_in(self, at: Size, replay: Size) -> Tally {
   spec number = first_of(@batches, at) + replay
   claim 0 <= number < @packed.size and result == @packed[number]
 
-  types = @layout.type_count
   tally = Tally {
-    evidence: List.filled_by(types, id => @bucket_in(at, replay, id)),
-    set_aside: @bucket_in(at, replay, types),
-    groups: List.filled_by(@layout.buckets.size - types - 1, group => {
-      @bucket_in(at, replay, @layout.bucket_for(group))
-    }),
+    evidence: List.filled_by(@layout.type_count, id => @bucket_in(at, replay, :evidence(id))),
+    set_aside: @bucket_in(at, replay, :set_aside),
+    groups: List.filled_by(@layout.group_count, id => @bucket_in(at, replay, :group(id))),
   }
 
   tally
 }
 
 // Returns each judge's count in one bucket.
-fn Counts.bucket_in(self, at: Size, replay: Size, id: Size) -> List<u32> {
+fn Counts.bucket_in(self, at: Size, replay: Size, contents: Contents) -> List<u32> {
   require at < @batches.size and replay < @batches[at].replays
   spec number = first_of(@batches, at) + replay
+  spec id = bucket_number(@layout.type_count, contents)
   claim 0 <= number < @packed.size and result.size == @layout.judge_count
   claim every judge, count in result { count == @packed[number].count(id, judge) }
 
-  (batch, bucket) = (@batches[at], @layout.buckets[id])
+  (batch, bucket) = (@batches[at], @layout.buckets[@layout.bucket_for(contents)])
   var by_judge = List.filled(@layout.judge_count, u32(0))
   for i, judge in bucket.judges {
     invariant every other, count in by_judge {

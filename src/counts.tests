@@ -23,11 +23,12 @@ test "tallies come back whole, or a judge and a bucket at a time" {
   counts = plain.packed_tallies(docket, 1, tallies.size)
   expect counts.tallies() == tallies
 
-  for bucket in 0..counts.layout.buckets.size {
+  for id, bucket in counts.layout.buckets {
+    expect counts.layout.bucket_for(bucket.contents) == id
     for judge in 0..docket.rules.judges.size {
       var totals = List.filled(tallies.size, u32(100))
-      counts.add_bucket(bucket, judge, edit totals)
-      expect totals == tallies.map(tally => 100 + tally.in_bucket(bucket)[judge])
+      counts.add_bucket(bucket.contents, judge, edit totals)
+      expect totals == tallies.map(tally => 100 + tally.in_bucket(bucket.contents)[judge])
     }
   }
 }

@@ -94,7 +94,6 @@ fn pack<width>(
 fn check_totals<width>(script: Script, cells: [[u32; width]]) {
   // An unsure case is either evidence of its type or set aside, so it's missing from one of the
   // two.
-  set_aside = script.layout.type_count
   var missing = [0; width]
   for id, bucket in script.layout.buckets {
     var totals = [0; width]
@@ -107,11 +106,12 @@ fn check_totals<width>(script: Script, cells: [[u32; width]]) {
       panic("a replay's counts don't add up")
     }
 
-    if id <= set_aside {
+    if bucket.contents is not :group(_) {
       for k in 0..width { missing[k] += most - totals[k] }
     }
   }
 
+  set_aside = script.layout.bucket_for(:set_aside)
   if missing.any(count => count != script.unsure_sizes[set_aside]) {
     panic("a replay's redrawn cases don't add up")
   }

@@ -70,8 +70,9 @@ fn sections_of(script: Script, pool: Size) -> List<JudgeSet> {
   claim are_sections_of(script, pool, result)
 
   var sections = List<JudgeSet>(), seen: JudgeSet = 0
-  for case_type, bucket in script.layout.buckets[..script.layout.type_count] {
+  for case_type in 0..script.layout.type_count {
     if script.kinds[case_type].pool != pool { continue }
+    bucket = script.layout.buckets[script.layout.bucket_for(:evidence(case_type))]
     hearers = judge_set.of(bucket.judges)
     sections = split(sections, seen, hearers)
     seen |= hearers
@@ -339,7 +340,7 @@ inline fn count_case(
   var counted = [nobody; width]
   for k in 0..width { counted[k] = chosen[k] }
   if step.role.is_unsure() {
-    counters[script.layout.type_count].add(bound)
+    counters[script.layout.bucket_for(:set_aside)].add(bound)
     for k in 0..width {
       counted[k] = if bound[k] == nobody { chosen[k] } else { nobody }
     }
@@ -371,7 +372,7 @@ inline fn count_in_groups(
     spec before = counters
     proof years.count_in_group(script, number, by)
     if ids[number] is some(group) {
-      counters[script.layout.bucket_for(group)].add(winners)
+      counters[script.layout.bucket_for(:group(group))].add(winners)
       proof group_is_counted(before, counters, winners, script, years, number, by, group)
     }
   }

@@ -52,11 +52,11 @@ pub data Credit { pool: PoolId, judge: JudgeId, amount: u32 }
 
 pub data Role { is_related: Bool, is_candidate: Bool, is_followed: Bool, is_misassigned: Bool }
 
-// `kind` and `related_kind` are the kinds of its independent and its related cases.
-pub data Filing { panel: u32, kind: u32, related_kind: u32 }
+// `related_kind` is the kind of its related cases. That of the others is their type's.
+pub data Filing { panel: u32, case_type: u32, related_kind: u32 }
 
 // What a case adds to each judge's balance, and in which pool. There's one for each type of case,
-// in order. If related cases add no workload, there's one more for each pool.
+// at that type's position. If related cases add no workload, there's one more for each pool.
 pub data Kind { pool: PoolId, charges: List<u32> }
 
 // Returns none if some replay could have a number that's too large for 32 bits.
@@ -97,7 +97,7 @@ pub fn Script.of(docket: Docket) -> Script? {
 }
 
 pub inline fn Filing.kind_for(self, role: Role) -> Size {
-  if role.is_related { @related_kind } else { @kind }
+  if role.is_related { @related_kind } else { @case_type }
 }
 
 // Whether it's evidence in the lanes that draw it, and set aside in those where it follows.
@@ -105,7 +105,7 @@ pub inline fn Role.is_unsure(self) -> Bool { @is_related and @is_candidate }
 
 // Returns which of the layout's buckets a step is counted in if it's drawn, apart from its groups'.
 pub inline fn Script.bucket_of(self, filing: Filing, role: Role) -> Size {
-  if role.is_candidate { filing.kind } else { @layout.type_count }
+  @layout.bucket_for(if role.is_candidate { :evidence(filing.case_type) } else { :set_aside })
 }
 
 fn Script.add_roles(edit self, docket: Docket) {
@@ -132,7 +132,7 @@ fn Script.add_roles(edit self, docket: Docket) {
     if role.is_misassigned and entry.case.judge is some(judge) { @bearers[id] = judge }
     bucket = @bucket_of(@filings[entry.case.filing], role)
     @bucket_sizes[bucket] += Int(not entry.eligible.is_empty())
-    if role.is_unsure() { @bucket_sizes[@layout.type_count] += 1 }
+    if role.is_unsure() { @bucket_sizes[@layout.bucket_for(:set_aside)] += 1 }
   }
 }
 
@@ -264,7 +264,7 @@ fn filing_of(docket: Docket, id: Size) -> Filing {
   weightless = rules.case_types.size + rules.case_types[case_type].pool
   Filing {
     panel: u32(docket.panels.ids[id]),
-    kind: u32(case_type),
+    case_type: u32(case_type),
     related_kind: u32(if rules.related_cases_add_workload { case_type } else { weightless }),
   }
 }

@@ -2,12 +2,17 @@
 import ./candidates { head_of, is_early_in_family }
 import ./case_log { CaseId, Position }
 import ./docket { Docket }
+import ./groups { GroupId }
 import ./misassignment { is_misassigned }
 import ./model { earlier_judge, has_case, judge_of, type_of }
+import ./rules { TypeId }
 
 // `evidence` is by type of case and then by judge. `set_aside` has each judge's other cases.
 // `groups` counts some of the evidence again, by group and then by judge.
 pub data Tally { evidence: List<List<u32>>, set_aside: List<u32>, groups: List<List<u32>> = [] }
+
+// A *bucket* is some cases that are counted together. This says which.
+pub type Contents = evidence(TypeId) | set_aside | group(GroupId)
 
 // `judge_in` says who got each case of `year`, which only proofs look at. The claims need it to
 // answer for any position, even one that it's never asked about.
@@ -108,9 +113,12 @@ pub fn redrawn_in_log(docket: Docket) -> Int {
 }
 
 // Returns each judge's count.
-pub inline fn Tally.in_bucket(self, bucket: Size) -> [u32] {
-  if bucket < @evidence.size { return @evidence[bucket] }
-  if bucket == @evidence.size { @set_aside } else { @groups[bucket - @evidence.size - 1] }
+pub inline fn Tally.in_bucket(self, contents: Contents) -> [u32] {
+  match contents {
+    :evidence(id) => @evidence[id]
+    :set_aside => @set_aside
+    :group(id) => @groups[id]
+  }
 }
 
 // The number of cases of each type that are evidence, and then of those that are set aside.
@@ -118,13 +126,21 @@ pub fn Tally.totals(self) -> List<Int> {
   @evidence.map(counts => counts.sum()) + [@set_aside.sum()]
 }
 
-// A *bucket* is some cases that are counted together. There's one for the evidence of each type,
-// then one for all the other cases, and then one for each group.
+// The claims number the buckets. There's one for the evidence of each type, then one for all the
+// other cases, and then one for each group.
+pub spec fn bucket_number(types: Int, contents: Contents) -> Int {
+  match contents {
+    :evidence(id) => id
+    :set_aside => types
+    :group(id) => types + 1 + id
+  }
+}
+
 pub spec fn bucket_count(docket: Docket) -> Int { group_bucket(docket, docket.groups.list.size) }
 
-pub spec fn group_bucket(docket: Docket, group: Int) -> Int {
-  docket.rules.case_types.size + 1 + group
-}
+pub spec fn set_aside_bucket(docket: Docket) -> Int { docket.rules.case_types.size }
+
+pub spec fn group_bucket(docket: Docket, group: Int) -> Int { set_aside_bucket(docket) + 1 + group }
 
 // A candidate is evidence in a year if it's independent, or if that year redraws it.
 pub spec fn is_evidence(docket: Docket, year: [Position?], id: Int) -> Bool {
@@ -144,7 +160,7 @@ pub spec fn is_in(docket: Docket, year: [Position?], id: Int, bucket: Int) -> Bo
   if is_evidence(docket, year, id) {
     is_in_if_drawn(docket, id, bucket)
   } else {
-    bucket == docket.rules.case_types.size
+    bucket == set_aside_bucket(docket)
   }
 }
 
@@ -157,10 +173,10 @@ pub spec fn is_in_if_drawn(docket: Docket, id: Int, bucket: Int) -> Bool {
 pub spec fn bucket_of(docket: Docket, id: Int) -> Int {
   opaque
 
-  claim 0 <= result <= docket.rules.case_types.size
+  claim 0 <= result <= set_aside_bucket(docket)
 
   is_candidate = has_case(docket, id) and docket.candidates[id]
-  if is_candidate { type_of(docket, id) } else { docket.rules.case_types.size }
+  if is_candidate { type_of(docket, id) } else { set_aside_bucket(docket) }
 }
 
 // How many of the first `end` cases are in this bucket, and went to this judge.
@@ -224,7 +240,7 @@ pub spec fn tally_of(docket: Docket, year: [Position?]) -> Tally {
     }
   }
 
-  last = docket.rules.case_types.size
+  last = set_aside_bucket(docket)
   Tally {
     evidence: range_list(0, last).map(bucket => row_of(docket, year, bucket)),
     set_aside: row_of(docket, year, last),
@@ -255,7 +271,7 @@ pub proof fn related_cases_are_no_evidence(
   judge: Int,
 ) {
   require not docket.counts_redrawn
-  require end <= docket.log.cases.size, bucket != docket.rules.case_types.size
+  require end <= docket.log.cases.size, bucket != set_aside_bucket(docket)
   require every id, case in docket.log.cases {
     case.follows is not none or judge_of(a, id) == judge_of(b, id)
   }
@@ -276,7 +292,7 @@ pub proof fn bound_cases_are_no_evidence(
   judge: Int,
 ) {
   require docket.is_open_to(id, earlier_judge(docket, year, id))
-  require bucket != docket.rules.case_types.size
+  require bucket != set_aside_bucket(docket)
   claim count_of(docket, year, id + 1, bucket, judge) == count_of(docket, year, id, bucket, judge)
 }
 
@@ -347,7 +363,7 @@ pub proof fn groups_change_no_count(
   judge: Int,
 ) {
   require a.has_same_court(b), a.counts_redrawn == b.counts_redrawn
-  require bucket <= a.rules.case_types.size
+  require bucket <= set_aside_bucket(a)
 
   spec end = a.log.cases.size
   claim count_of(a, model.logged(a), end, bucket, judge)
@@ -361,7 +377,7 @@ pub proof fn groups_change_no_count(
 
 proof fn same_count(a: Docket, b: Docket, year: [Position?], end: Int, bucket: Int, judge: Int) {
   require a.has_same_court(b), a.counts_redrawn == b.counts_redrawn
-  require bucket <= a.rules.case_types.size
+  require bucket <= set_aside_bucket(a)
   claim count_of(a, year, end, bucket, judge) == count_of(b, year, end, bucket, judge)
 
   if end > 0 { same_count(a, b, year, end - 1, bucket, judge) }

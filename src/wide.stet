@@ -112,7 +112,7 @@ simd fn replay_year(
           seats,
           slots[script.slot_uses[next_use]],
           edit balances,
-          edit counts[script.layout.type_count],
+          edit counts[script.layout.bucket_for(:set_aside)],
           edit chosen,
         )
         next_use += 1
@@ -182,7 +182,7 @@ inline fn count_in_groups(
 
     proof years.count_in_group(script, step, by)
     group = ids[step] else continue
-    bucket = script.layout.bucket_for(group)
+    bucket = script.layout.bucket_for(:group(group))
     var winners = [nobody; width]
     for k in 0..width {
       winners[k] = if bound[k] == nobody { chosen[k] } else { nobody }

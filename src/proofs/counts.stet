@@ -17,6 +17,10 @@ spec fn are_laid_out(buckets: [Bucket], cell_count: Int, judge_count: Int) -> Bo
     }
 }
 
+spec fn is_numbered(types: Int, contents: Contents, id: Int) -> Bool {
+  id == bucket_number(types, contents) and (contents is :evidence(_)) == (id < types)
+}
+
 pub spec fn cells_before(layout: Layout, bucket: Int) -> Int {
   if 0 <= bucket < layout.buckets.size {
     layout.buckets[bucket].first_cell
@@ -32,7 +36,7 @@ pub spec fn could_get(docket: Docket, bucket: Int, judge: Int) -> Bool {
   }
 
   0 <= judge < rules.judges.size
-    and (bucket == rules.case_types.size
+    and (bucket == set_aside_bucket(docket)
       or any heard in rules.judges[judge].hears { heard == bucket })
 }
 
@@ -65,10 +69,9 @@ pub spec fn is_possible(docket: Docket, tally: Tally) -> Bool {
 }
 
 spec fn Layout.suits(self, tally: Tally) -> Bool {
-  tally.has_shape(@type_count, @buckets.size - @type_count - 1, @judge_count)
-    and every id, bucket in @buckets {
-      every judge in 0..@judge_count { bucket.judges.has(judge) or tally.count(id, judge) == 0 }
-    }
+  tally.has_shape(@type_count, @group_count, @judge_count) and every id, bucket in @buckets {
+    every judge in 0..@judge_count { bucket.judges.has(judge) or tally.count(id, judge) == 0 }
+  }
 }
 
 spec fn Cell.value(self, bits: [u8], replay: Int) -> Int {

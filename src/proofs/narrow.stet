@@ -193,7 +193,7 @@ spec fn Step.is_at(self, script: Script, plan: Plan, number: Int) -> Bool {
     and plan.panels.get(filing.panel) == @eligible
     and @kind == kind_at(script, number) < plan.kinds.size
     and @pool == plan.kinds[@kind].pool
-    and @bucket == if @role.is_candidate { Int(filing.kind) } else { script.layout.type_count }
+    and @bucket == script.bucket_of(filing, @role)
 }
 
 spec fn is_panel(eligible: JudgeSet, years: Years, step: Int) -> Bool {
@@ -507,7 +507,7 @@ proof fn case_is_counted(
   }
 
   require if docket.candidates[step] and docket.log.cases[step].follows is not none {
-    are_added(before, between, docket.rules.case_types.size, bound)
+    are_added(before, between, tally.set_aside_bucket(docket), bound)
   } else {
     identical(between, before)
   }

@@ -109,7 +109,7 @@ pub spec fn size_of_bucket(docket: Docket, end: Int, bucket: Int) -> Int {
   if end <= 0 { return 0 }
   could_follow = docket.log.cases.get(end - 1) is some(case) and case.follows is not none
   could_be_in = tally.is_in_if_drawn(docket, end - 1, bucket)
-    or (could_follow and bucket == docket.rules.case_types.size)
+    or (could_follow and bucket == tally.set_aside_bucket(docket))
   counts = could_be_in and not model.panel_of(docket, end - 1).is_empty()
   size_of_bucket(docket, end - 1, bucket) + Int(counts)
 }
@@ -138,7 +138,7 @@ spec fn is_filing_of(docket: Docket, id: Int, filing: Filing) -> Bool {
   case_type = docket.log.filings[id].case_type
   weightless = rules.case_types.size + rules.case_types[case_type].pool
   filing.panel == docket.panels.ids[id]
-    and filing.kind == case_type
+    and filing.case_type == case_type
     and filing.related_kind == if rules.related_cases_add_workload { case_type } else { weightless }
 }
 

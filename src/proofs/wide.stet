@@ -179,7 +179,7 @@ proof fn case_is_counted(
   require are_bound(bound, years, step), are_assigned(chosen, years, step)
 
   spec (set_aside, bucket) =
-    (years.docket.rules.case_types.size, tally.bucket_of(years.docket, step))
+    (tally.set_aside_bucket(years.docket), tally.bucket_of(years.docket, step))
 
   require has_counts(before, years, step), differ_only_at(before, between, set_aside)
   require are_counted(before[set_aside], between[set_aside], bound)

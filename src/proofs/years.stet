@@ -73,7 +73,7 @@ pub proof fn Years.pay(self, script: Script, at: Int, i: Int) {
 }
 
 pub spec fn filing_at(script: Script, step: Int) -> Filing {
-  none_at_all = Filing { panel: 0, kind: 0, related_kind: 0 }
+  none_at_all = Filing { panel: 0, case_type: 0, related_kind: 0 }
   id = script.filing_ids.get(step) else return none_at_all
   script.filings.get(id) else none_at_all
 }
@@ -189,7 +189,7 @@ pub proof fn Years.count_case(self, step: Int) {
       every judge in 0..@docket.rules.judges.size {
         @count(k, step + 1, bucket, judge)
           == @count(k, step, bucket, judge)
-            + Int(bucket == @docket.rules.case_types.size and judge == @bound(k, step))
+            + Int(bucket == tally.set_aside_bucket(@docket) and judge == @bound(k, step))
             + Int(tally.is_in_if_drawn(@docket, step, bucket) and judge == @winner(k, step))
       }
     }
