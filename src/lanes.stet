@@ -6,7 +6,7 @@ import ./counts { Batch, Counts }
 import ./docket { Docket }
 import ./narrow
 import ./plain
-import ./script { Script }
+import ./script { BucketSize, Script }
 import ./tally { Tally, replayed_tallies }
 import ./wide
 import ./years { Years }
@@ -101,8 +101,8 @@ fn check_totals<width>(script: Script, cells: [[u32; width]]) {
       for k in 0..width { totals[k] += counts[k] }
     }
 
-    most = script.bucket_sizes[id]
-    if totals.any(total => not (most - script.unsure_sizes[id] <= total <= most)) {
+    BucketSize { most, unsure } = script.bucket_sizes[id]
+    if totals.any(total => not (most - unsure <= total <= most)) {
       panic("a replay's counts don't add up")
     }
 
@@ -112,7 +112,7 @@ fn check_totals<width>(script: Script, cells: [[u32; width]]) {
   }
 
   set_aside = script.layout.bucket_for(:set_aside)
-  if missing.any(count => count != script.unsure_sizes[set_aside]) {
+  if missing.any(count => count != script.bucket_sizes[set_aside].unsure) {
     panic("a replay's redrawn cases don't add up")
   }
 }

@@ -207,7 +207,7 @@ fn Lanes.new(script: Script, plan: Plan, seed: u64, first: Size, years: ProofOnl
     }),
     counters: List.filled_by(
       buckets.size,
-      id => Counter.new(buckets[id].judges, script.bucket_sizes[id]),
+      id => Counter.new(buckets[id].judges, script.bucket_sizes[id].most),
     ),
     slots,
   }

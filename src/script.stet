@@ -37,11 +37,14 @@ pub data Script {
   cutoff: u32,
   plateau: u32,
   layout: Layout,
-  bucket_sizes: List<Int>,  // how many cases of each of the layout's buckets could get a judge
-  unsure_sizes: List<Int>,  // how many of those are in it in some replays only
+  bucket_sizes: List<BucketSize>,  // by the layout's buckets
   docket: ProofOnly<Docket>,
   slots_by_step: ProofOnly<List<StepSlots>> = proof_only([]),
 }
+
+// `most` of a bucket's cases could get a judge, and `unsure` of those are in it in some replays
+// only.
+pub data BucketSize { most: Int = 0, unsure: Int = 0 }
 
 // Where a step's items start in `slot_uses`, and the slots that it reads and writes, if it does.
 pub data StepSlots { first_use: Int, read: Int, written: Int }
@@ -67,6 +70,7 @@ pub fn Script.of(docket: Docket) -> Script? {
   if not fits_in_lanes(docket) { return none }
   rules = docket.rules
   curve = curve_of(rules)
+  layout = Layout.of(docket)
   var script = Script {
     days: days_of(docket),
     filing_ids: docket.log.cases.map(case => case.filing),
@@ -84,15 +88,13 @@ pub fn Script.of(docket: Docket) -> Script? {
     }),
     cutoff: u32(curve.cutoff),
     plateau: u32(curve.plateau),
-    layout: Layout.of(docket),
-    bucket_sizes: List.filled(rules.case_types.size + 1, 0),
-    unsure_sizes: unsure_sizes(docket),
+    bucket_sizes: bucket_sizes(docket, layout),
+    layout,
     docket: proof_only(docket),
   }
 
   script.add_roles(docket)
   script.add_slots(docket)
-  script.bucket_sizes.append(group_sizes(docket))
   script
 }
 
@@ -109,61 +111,63 @@ pub inline fn Script.bucket_of(self, filing: Filing, role: Role) -> Size {
 }
 
 fn Script.add_roles(edit self, docket: Docket) {
-  proved require @roles.is_empty(), are_sizes_of(docket, @bucket_sizes, 0)
-  proved require every id, filing in @filings { is_filing_of(docket, id, filing) }
-  proved require @bearers.is_empty(), @layout.is_for(docket)
-  proved require @bucket_sizes.size == docket.rules.case_types.size + 1
-  claim are_bearers_of(docket, @bearers, docket.log.cases.size)
-  claim are_roles_of(docket, @roles) and are_sizes_of(docket, @bucket_sizes, docket.log.cases.size)
+  proved require @roles.is_empty(), @bearers.is_empty()
+  claim are_roles_of(docket, @roles) and are_bearers_of(docket, @bearers, docket.log.cases.size)
 
   @roles.reserve(docket.size())
-  for id in 0..docket.size() {
+  for id, case in docket.log.cases {
     invariant @roles.size == id and every i in 0..id { is_role_of(docket, i, @roles[i]) }
 
-    entry = docket.entry(id)
     role = Role {
-      is_related: entry.case.follows is not none,
+      is_related: case.follows is not none,
       is_candidate: docket.candidates[id],
       is_followed: false,
       is_misassigned: docket.misassigned[id],
     }
 
     @roles.push(role)
-    if role.is_misassigned and entry.case.judge is some(judge) { @bearers[id] = judge }
-    bucket = @bucket_of(@filings[entry.case.filing], role)
-    @bucket_sizes[bucket] += Int(not entry.eligible.is_empty())
-    if role.is_unsure() { @bucket_sizes[@layout.bucket_for(:set_aside)] += 1 }
+    if role.is_misassigned and case.judge is some(judge) { @bearers[id] = judge }
   }
 }
 
-fn unsure_sizes(docket: Docket) -> List<Int> {
-  set_aside = docket.rules.case_types.size
-  var sizes = List.filled(set_aside + 1 + docket.groups.list.size, 0)
-  for id, case in docket.log.cases {
-    if case.follows is none or not docket.candidates[id] { continue }
-    sizes[docket.log.filings[case.filing].case_type] += 1
-    sizes[set_aside] += 1
-    for ids in docket.groups.ids {
-      if ids[id] is some(group) { sizes[set_aside + 1 + group] += 1 }
-    }
+fn bucket_sizes(docket: Docket, layout: Layout) -> List<BucketSize> {
+  proved require layout.is_for(docket)
+  claim result.size == layout.buckets.size and are_sizes_of(docket, result, docket.log.cases.size)
+
+  var sizes = List.filled(layout.buckets.size, BucketSize {})
+  for id in 0..docket.size() {
+    invariant sizes.size == layout.buckets.size and are_sizes_of(docket, sizes, id)
+
+    add_to_sizes(docket, layout, id, edit sizes)
   }
 
   sizes
 }
 
-fn group_sizes(docket: Docket) -> List<Int> {
-  claim are_group_sizes(docket, result, 0, docket.groups.ids.size)
+// Adds a case to each bucket that it could be in.
+inline fn add_to_sizes(docket: Docket, layout: Layout, id: CaseId, edit sizes: [BucketSize]) {
+  proved require layout.is_for(docket), id < docket.log.cases.size
+  proved require sizes.size == layout.buckets.size, are_sizes_of(docket, sizes, id)
+  claim are_sizes_of(docket, sizes, id + 1)
 
-  var sizes = List.filled(docket.groups.list.size, 0)
+  entry = docket.entry(id)
+  if entry.eligible.is_empty() { return }
+  set_aside = layout.bucket_for(:set_aside)
+  if not docket.candidates[id] { return sizes[set_aside].add(is_unsure: false) }
+
+  is_unsure = entry.case.follows is not none
+  if is_unsure { sizes[set_aside].add(is_unsure) }
+  sizes[layout.bucket_for(:evidence(entry.filing.case_type))].add(is_unsure)
   for by, ids in docket.groups.ids {
-    for id, group in ids {
-      invariant are_group_sizes(docket, sizes, id, by)
+    invariant are_sizes_within(docket, sizes, id, by)
 
-      if group is some(own) { sizes[own] += 1 }
-    }
+    if ids[id] is some(group) { sizes[layout.bucket_for(:group(group))].add(is_unsure) }
   }
+}
 
-  sizes
+inline fn BucketSize.add(edit self, is_unsure: Bool) {
+  @most += 1
+  @unsure += Int(is_unsure)
 }
 
 // Goes backward, since a case's slot is taken at its last follower and is free before the case.

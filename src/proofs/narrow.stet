@@ -134,7 +134,7 @@ spec fn has_counters(counters: [Counter], script: Script, years: Years, end: Int
   counters.size == script.layout.buckets.size == script.bucket_sizes.size
     and every id, counter in counters {
       counter.judges == script.layout.buckets[id].judges
-        and counter.room == script.bucket_sizes[id]
+        and counter.room == script.bucket_sizes[id].most
         and every seat, judge in counter.judges {
           every k in 0..width { counter.count(seat, k) == years.count(k, end, id, judge) }
         }
@@ -151,7 +151,7 @@ spec fn has_counters_within(
   counters.size == script.layout.buckets.size == script.bucket_sizes.size
     and every id, counter in counters {
       counter.judges == script.layout.buckets[id].judges
-        and counter.room == script.bucket_sizes[id]
+        and counter.room == script.bucket_sizes[id].most
         and every seat, judge in counter.judges {
           every k in 0..width {
             counter.count(seat, k) == years.count_within(k, step, by, id, judge)

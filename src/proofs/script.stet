@@ -89,16 +89,17 @@ proof fn day_is_cut_off(docket: Docket, step: Int) {
   model.due_come_first(docket.credits, day_in(docket.log, step))
 }
 
-pub spec fn are_sizes_of(docket: Docket, sizes: [Int], end: Int) -> Bool {
-  every bucket, size in sizes { size == size_of_bucket(docket, end, bucket) }
+pub spec fn are_sizes_of(docket: Docket, sizes: [BucketSize], end: Int) -> Bool {
+  every bucket, size in sizes { size.most == size_of_bucket(docket, end, bucket) }
 }
 
-// The groups of the first `by` options have all their cases, and those of the next the first `end`.
-spec fn are_group_sizes(docket: Docket, sizes: [Int], end: Int, by: Int) -> Bool {
-  sizes.size == docket.groups.list.size and every group, size in sizes {
-    own = docket.groups.list[group].by
-    done = if own < by { docket.log.cases.size } else if own == by { end } else { 0 }
-    size == size_of_bucket(docket, done, group_bucket(docket, group))
+// The same, partway through a case, which has only been added to its groups for the first `by`
+// options.
+spec fn are_sizes_within(docket: Docket, sizes: [BucketSize], id: Int, by: Int) -> Bool {
+  every bucket, size in sizes {
+    group = docket.groups.list.get(bucket - group_bucket(docket, 0))
+    end = if group is some(it) and it.by >= by { id } else { id + 1 }
+    size.most == size_of_bucket(docket, end, bucket)
   }
 }
 

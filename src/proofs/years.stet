@@ -239,14 +239,16 @@ pub proof fn Years.counts_fit(self, script: Script, end: Int) {
   require @are_of(script), 0 <= end <= @docket.log.cases.size
   claim script.bucket_sizes.size == bucket_count(@docket)
   claim every bucket, size in script.bucket_sizes {
-    size < 1 << 32 and every judge in 0..@docket.rules.judges.size {
-      every k in 0..lanes { @count(k, end, bucket, judge) <= size }
+    size.most < 1 << 32 and every judge in 0..@docket.rules.judges.size {
+      every k in 0..lanes { @count(k, end, bucket, judge) <= size.most }
     }
   }
 
   prove every bucket in 0..script.bucket_sizes.size {
     every judge in 0..@docket.rules.judges.size {
-      every k in 0..lanes { @count(k, end, bucket, judge) <= script.bucket_sizes[bucket] }
+      every k in 0..lanes {
+        @count(k, end, bucket, judge) <= script.bucket_sizes[bucket].most
+      }
     }
   } by {
     @count_fits(k, end, @docket.log.cases.size, bucket, judge)
