@@ -115,16 +115,6 @@ LogError is Shown {
   }
 }
 
-// Reads a whole log in the plain way.
-pub fn parse(source: Str, rules: Rules) -> CaseLog { parse_with_keys(source, rules, []).0 }
-
-// The same, with the cases' keys for each `--by`.
-pub fn parse_with_keys(source: Str, rules: Rules, by: [Text]) -> (CaseLog, List<Keys>) {
-  var log = PartialLog.new(rules, by)
-  _ = log.add_csv(source, csv.guess_separator(source))
-  log.finish()
-}
-
 // Adds the rows under a header, and returns its names. The columns `follows` and `recused` have to
 // be there even if they're empty, or a misspelled header would turn related cases into evidence.
 pub fn PartialLog.add_csv(edit self, source: Str, separator: csv.Separator) -> List<Text> {

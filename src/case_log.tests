@@ -3,6 +3,16 @@ import ./rules
 
 const header = "case,date,type,judge,follows,earlier_judge,recused\n"
 
+// Reads a whole log in the plain way, where the program uses log_file.stet.
+fn parse(source: Str, rules: Rules) -> CaseLog { parse_with_keys(source, rules, []).0 }
+
+// The same, with the cases' keys for each `--by`.
+pub fn parse_with_keys(source: Str, rules: Rules, by: [Text]) -> (CaseLog, List<Keys>) {
+  var log = PartialLog.new(rules, by)
+  _ = log.add_csv(source, csv.guess_separator(source))
+  log.finish()
+}
+
 fn court() -> Rules {
   rules.parse(`{"case_types": [{"name": "writ"}], "judges": [{"code": "A"}, {"code": "B"}]}`)
 }

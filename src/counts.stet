@@ -272,6 +272,8 @@ fn Counts.bucket_in(self, at: Size, replay: Size, contents: Contents) -> List<u3
   by_judge
 }
 
+// Only tests call this. It's here for its claim, which shows that `each_tally` gives `--counts`
+// every replay, in order.
 pub fn Counts.tallies(self) -> List<Tally> {
   claim result == @packed
 

@@ -2,7 +2,7 @@ import ./courts { any_court, any_keys, court }
 
 fn labels(docket: Docket) -> List<Text> { docket.groups.list.map(group => group.label) }
 
-test "only evidence is in a group, or counts toward its size" {
+test "only a candidate is in a group, or counts toward its size" {
   rows: List<Text> = [
     "1,1,writ,A,,,,Acme", "related,1,writ,A,1,,,Acme", "ineligible,1,writ,A,,,A,Acme",
     "unassigned,1,writ,,,,,Acme", "5,1,writ,B,,,,", "6,1,writ,B,,,,Acme",
@@ -37,16 +37,16 @@ test "different values make different groups, though they'd be the same if joine
   expect labels(court([`"A"`], rows, by: ["party+firm"])).size == 2
 }
 
-test "a case is in its key's group just if it and enough others are evidence" (seed: u64) {
+test "a case is in its key's group just if it and enough others are candidates" (seed: u64) {
   (docket, min_cases) = (any_court(seed), each(1, 3))
   all_keys = any_keys(docket, seed)
   groups = Groups.of(docket, all_keys, min_cases)
-  evidence = List<CaseId>.filled_by(docket.size(), id => id).filter(id => docket.candidates[id])
+  candidates = List<CaseId>.filled_by(docket.size(), id => id).filter(id => docket.candidates[id])
   for by, keys in all_keys {
     for id, key in keys.ids {
-      is_enough = evidence.count(other => keys.ids[other] == key) >= min_cases
+      is_enough = candidates.count(other => keys.ids[other] == key) >= min_cases
       found = groups.ids[by][id].map(group => u32(groups.list[group].key))
-      expect found == if evidence.has(id) and is_enough { key } else { none }
+      expect found == if candidates.has(id) and is_enough { key } else { none }
     }
   }
 }

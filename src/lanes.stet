@@ -14,7 +14,7 @@ import ./years { Years }
 pub fn replay(script: Script, seed: u64, replays: Size) -> Counts {
   proved require script.is_faithful()
 
-  // These are the tallies that `plain.tallies` claims to give.
+  // These are the tallies that `plain.packed_tallies` claims to give.
   claim result.packed == replayed_tallies(script.docket, seed, replays)
 
   plan = narrow.Plan.of(script) else return replay_wide(script, seed, replays)
@@ -26,16 +26,6 @@ fn replay_wide(script: Script, seed: u64, replays: Size) -> Counts {
   claim result.packed == replayed_tallies(script.docket, seed, replays)
 
   in_batches(script, seed, replays, first => wide.replay(script, seed, first))
-}
-
-// The whole way from a docket to its counts, which main takes in two steps so that it can free the
-// docket between them. Returns none if the court's numbers are too large for the lanes.
-pub fn tallies(docket: Docket, seed: u64, replays: Size) -> List<Tally>? {
-  claim if result is some(fast) {
-    if plain.tallies(docket, seed, replays) returns slow { fast == slow }
-  }
-
-  replay(try Script.of(docket), seed, replays).tallies()
 }
 
 // `replay_from` returns each cell's counts, for the replays that start at that number.
@@ -114,5 +104,14 @@ fn check_totals<width>(script: Script, cells: [[u32; width]]) {
   set_aside = script.layout.bucket_for(:set_aside)
   if missing.any(count => count != script.bucket_sizes[set_aside].unsure) {
     panic("a replay's redrawn cases don't add up")
+  }
+}
+
+// The counts match the plain version's exactly for the same seed.
+pub proof fn lanes_match_plain(docket: Docket, seed: u64, replays: Size) {
+  claim if Script.of(docket) returns some(script) {
+    if replay(script, seed, replays) returns fast {
+      if plain.packed_tallies(docket, seed, replays) returns slow { fast.packed == slow.packed }
+    }
   }
 }

@@ -2,8 +2,14 @@ import ./counter
 import ./courts { any_court, court, on_leave, usual_court, with_redrawn }
 import ./dice { Dice }
 import ./lottery { Balances }
+import ./plain
 import ./rules { Rules, Workload }
 import ./wide { width }
+
+// Returns none if the court's numbers are too large for the lanes.
+pub fn tallies(docket: Docket, seed: u64, replays: Size) -> List<Tally>? {
+  replay(try Script.of(docket), seed, replays).tallies()
+}
 
 test "the counts are the plain version's" (court_seed: u64, seed: u64) {
   docket = any_court(court_seed)

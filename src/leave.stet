@@ -33,7 +33,7 @@ pub fn credits_of(rules: Rules, log: CaseLog, panels: Panels) -> List<Credit> {
       due = owed.start_day(rules, filing.date)
       proof new_day_is_paid(rules, log, credits, due, id)
       credits.append(due)
-    } else {}
+    }
 
     owed.add_cases(rules, filing, panels.for_filing(id), loads[id])
   }

@@ -276,33 +276,33 @@ simd fn Lanes.replay_steps(
       least: ProofOnly<List<Int>> = proof_only(least_loaded(years, number))
       proof pool_is_ready(@pools, script, plan, years, step.eligible, number)
       edit pool = @pools[step.pool]
-      var candidates = pool.start_case(step.eligible, kind.max_charge, least)
+      var contenders = pool.start_case(step.eligible, kind.max_charge, least)
       var winners = [u16(0); width]
       if needs_draw {
-        ceiling = pool.ceiling(candidates, least)
+        ceiling = pool.ceiling(contenders, least)
         roll = @roller.roll_of(number)
         holders: ProofOnly<List<Int>> = proof_only(drawn_judges(years, number))
         proof draw_is_won(
-          script, plan, years, number, pool, step.eligible, candidates, ceiling, roll,
+          script, plan, years, number, pool, step.eligible, contenders, ceiling, roll,
         )
-        drawn = plan.deck.draw(candidates, pool.offsets, ceiling, roll, edit @ticket_ends, holders)
+        drawn = plan.deck.draw(contenders, pool.offsets, ceiling, roll, edit @ticket_ends, holders)
         for k in 0..width { winners[k] = drawn[k] }
       }
 
-      // A bound judge gets the case however far ahead they are.
+      // A bound judge gets the case however far ahead they are, so anyone eligible may win it.
       if step.role.is_related {
-        candidates = step.eligible
+        contenders = step.eligible
         for k in 0..width {
           winners[k] = if u16(bound[k]) == u16(nobody) { winners[k] } else { u16(bound[k]) }
         }
       }
 
       prove every k in 0..width {
-        winners[k] == years.judge(k, number) and has_bit(candidates, winners[k])
+        winners[k] == years.judge(k, number) and has_bit(contenders, winners[k])
       }
 
       charges = if step.role.is_misassigned { no_charges } else { kind.charges }
-      pool.charge(candidates, winners, charges, proof_only((step.eligible, kind.max_charge)))
+      pool.charge(contenders, winners, charges, proof_only((step.eligible, kind.max_charge)))
       for k in 0..width { chosen[k] = u8.wrap(winners[k]) }  // A judge is under 64.
     }
 

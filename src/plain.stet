@@ -8,13 +8,7 @@ import ./lottery { Balances }
 import ./model
 import ./tally { Tally, replayed_tallies, tally_of }
 
-pub fn tallies(docket: Docket, seed: u64, replays: Size) -> List<Tally> {
-  claim result == replayed_tallies(docket, seed, replays)
-
-  parallel.filled_by(replays, number => tally_of_replay(docket, seed, number))
-}
-
-// The same, packed. That's done a batch at a time, since with many groups they'd take far more room
+// The tallies are packed a batch at a time, since with many groups they'd take far more room
 // unpacked.
 pub fn packed_tallies(docket: Docket, seed: u64, replays: Size) -> Counts {
   claim result.packed == replayed_tallies(docket, seed, replays)

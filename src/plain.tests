@@ -1,5 +1,10 @@
 import ./courts { any_court, court, on_leave, with_redrawn }
 
+// Each replay's tally, which has never been packed.
+pub fn tallies(docket: Docket, seed: u64, replays: Size) -> List<Tally> {
+  parallel.filled_by(replays, number => tally_of_replay(docket, seed, number))
+}
+
 const no_lead = `, "workload": {"slow_after": 0, "stop_after": 0}`
 
 fn writs(count: Size, day: Int = 1) -> List<Text> {

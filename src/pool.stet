@@ -123,9 +123,9 @@ pub simd fn Pool.charge_all_lanes(edit self, judge: Member, amount: u16) {
   @charge(alone, [u16(judge); width], [amount; 64], proof_only((alone, amount)))
 }
 
-// Starts a case that adds no more than `max_charge`, and returns those of the eligible who might
-// hold a ticket. Their offsets then give their leads, as far as the cutoff. Only proofs look at
-// `least`, which has each lane's least loaded judge.
+// Starts a case that adds no more than `max_charge`, and returns its *contenders*, who are those of
+// the eligible who might hold a ticket. Their offsets then give their leads, as far as the cutoff.
+// Only proofs look at `least`, which has each lane's least loaded judge.
 pub inline fn Pool.start_case(
   edit self,
   eligible: JudgeSet,
@@ -210,18 +210,18 @@ pub inline fn Pool.ceiling(self, contenders: JudgeSet, least: ProofOnly<List<Int
   lowest
 }
 
-// Ends the case. Each lane's winner is one of `candidates`.
+// Ends the case. Each lane's winner is one of `contenders`.
 pub inline fn Pool.charge(
   edit self,
-  candidates: JudgeSet,
+  contenders: JudgeSet,
   winners: Row,
   charges: [u16; 64],
   case: ProofOnly<(JudgeSet, u16)>,
 ) {
   proved require @is_open(case.0, case.1),
-    is_within(candidates, case.0),
+    is_within(contenders, case.0),
     is_within(case.0, @present)
-  proved require every k in 0..width { has_bit(candidates, winners[k]) }
+  proved require every k in 0..width { has_bit(contenders, winners[k]) }
   proved require every charge in charges { charge <= case.1 }
   claim @is_idle() and @is_like(old self) and @present == old @present
   claim every judge in 0..64 {
@@ -231,19 +231,19 @@ pub inline fn Pool.charge(
     }
   }
 
-  var rest = candidates
+  var rest = contenders
   while rest != 0 {
-    invariant is_within(rest, candidates)
+    invariant is_within(rest, contenders)
       and have_lows(@present, 0, @bench_of, @bench_lows, @offsets)
     invariant every judge in 0..64 {
       every other in 0..64 {
-        if has_bit(rest, judge) and has_bit(@bench_of[judge] & candidates, other) {
+        if has_bit(rest, judge) and has_bit(@bench_of[judge] & contenders, other) {
           has_bit(rest, other)
         }
       }
     }
 
-    invariant are_charged(old @offsets, @offsets, candidates & ~rest, winners, charges)
+    invariant are_charged(old @offsets, @offsets, contenders & ~rest, winners, charges)
 
     member = first(rest)
     bench = @bench_of[member]

@@ -121,11 +121,6 @@ pub inline fn Tally.in_bucket(self, contents: Contents) -> [u32] {
   }
 }
 
-// The number of cases of each type that are evidence, and then of those that are set aside.
-pub fn Tally.totals(self) -> List<Int> {
-  @evidence.map(counts => counts.sum()) + [@set_aside.sum()]
-}
-
 // The claims number the buckets. There's one for the evidence of each type, then one for all the
 // other cases, and then one for each group.
 pub spec fn bucket_number(types: Int, contents: Contents) -> Int {
