@@ -5,8 +5,9 @@ import server/scenarios { CommandResult, run_command, write_file }
 
 const two_judges = `{"case_types": [{"name": "writ"}], "judges": [{"code": "A"}, {"code": "B"}]}`
 
-const header = "case,date,type,judge,follows,recused\n"
-const two_cases = "{header}1,2026-01-05,writ,A,,\n2,2026-01-06,writ,A,1,\n"
+// A log may leave out `earlier_judge`, as these do.
+const short_header = "case,date,type,judge,follows,recused\n"
+const two_cases = "{short_header}1,2026-01-05,writ,A,,\n2,2026-01-06,writ,A,1,\n"
 
 fn with_tool(scene: fn()) {
   scenarios.run(main, autostart: false, files: [("rules", two_judges), ("log", two_cases)], scene)
@@ -14,6 +15,51 @@ fn with_tool(scene: fn()) {
 
 fn refusal(message: Str) -> CommandResult {
   CommandResult { exit_code: 2, stderr: "lottery: {message}\n" }
+}
+
+// Each type and each judge is a name, which may have a comma and more of its fields after it.
+// `more` is the other fields of the rules.
+fn write_rules(types: [Text], judges: [Text], more: [Text] = []) {
+  lists: List<Text> = [list_of("case_types", "name", types), list_of("judges", "code", judges)]
+  write_file("rules", "\{{(lists + more).join(", ")}}")
+}
+
+fn list_of(field: Str, key: Str, entries: [Text]) -> Text {
+  objects = entries.map(entry => {
+    name = entry.cut(',').0
+    "\{\"{key}\": \"{name}\"{entry[name.size..]}}"
+  })
+
+  "\"{field}\": [{objects.join(", ")}]"
+}
+
+// A judge who's on leave for these days of 2026.
+fn away(judge: Str, from: Str, to: Str) -> Text {
+  judge + `, "leave": [{"from": "2026-` + from + `", "to": "2026-` + to + `"}]`
+}
+
+// A judge who has left the court.
+const old_judge = `Old, "hears": []`
+
+fn workload(slow_after: Int, stop_after: Int) -> Text {
+  `"workload": {"slow_after": ` + "{slow_after}" + `, "stop_after": ` + "{stop_after}}"
+}
+
+const related_add_nothing = `"related_cases_add_workload": false`
+
+// The rows have these columns, and then any others.
+fn write_log(rows: Str, other_columns: [Text] = []) {
+  header: List<Text> = ["case,date,type,judge,follows,earlier_judge,recused"]
+  write_file("log", "{(header + other_columns).join(",")}\n{rows}")
+}
+
+// Writes a court whose judges are J0, J1 and so on, and whose types are t0, t1 and so on. Each case
+// is a type and a judge.
+fn write_numbered_court(judges: Size, types: Size, cases: [(Int, Int)]) {
+  write_rules(List<Text>.filled_by(types, n => "t{n}"), List<Text>.filled_by(judges, n => "J{n}"))
+  var rows = ""
+  for n, (case_type, judge) in cases { rows.add("{n},2026-01-05,t{case_type},J{judge},,,\n") }
+  write_log(rows)
 }
 
 test "the counts are printed as CSV" with scenarios {
@@ -35,8 +81,7 @@ test "the counts are printed as CSV" with scenarios {
 
 test "a court that's too large for the lanes gets the plain counts, and is told" with scenarios {
   with_tool(() => {
-    workload = `, "workload": {"slow_after": 0, "stop_after": 200000}}`
-    write_file("rules", two_judges.trim_suffix("}") + workload)
+    write_rules(["writ"], ["A", "B"], [workload(0, 200_000)])
     asked = run_command("rules log --counts --replays 9 --plain")
     expect asked.exit_code == 0 and asked.stderr.is_empty()
 
@@ -63,7 +108,7 @@ test "a bad log is refused, with the place and the reason" with scenarios {
     expect run_command("rules bad") == refusal("bad: line 3: the rules have no judge C")
     write_file("bad", concat([two_cases.replace("A,1", "C,1"), [u8(0xff)]]))
     expect run_command("rules bad") == refusal("bad: it isn't UTF-8 text")
-    write_file("bad", each("", header))
+    write_file("bad", each("", short_header))
     expect run_command("rules bad") == refusal("bad: there are no cases")
   })
 }
@@ -72,13 +117,13 @@ test "a log that's replaced while it's read isn't mixed with the new one" with s
   with_tool(() => {
     // Each is longer than the chunks that it's read in.
     rows = List<Text>.filled_by(90, n => "{n},2026-01-05,writ,A,,{" ".repeat(900)}\n").join("")
-    write_file("log", "{header}{rows}")
+    write_file("log", "{short_header}{rows}")
     operation = each(1..=24)
     (result, change) = sim.pause_at_file_operation(
       operation,
       1m,
       () => run_command("rules log --counts --replays 1"),
-      _ => write_file("log", "{header}{rows.replace(",A,", ",B,")}\n"),
+      _ => write_file("log", "{short_header}{rows.replace(",A,", ",B,")}\n"),
     )
 
     if operation == 24 { expect change is none }  // So no operation was left out.
@@ -88,9 +133,9 @@ test "a log that's replaced while it's read isn't mixed with the new one" with s
 
 test "the report lists unusual shares, breaches and cases with no judge apart" with scenarios {
   with_tool(() => {
-    var log = "{header}a,2026-01-05,writ,B,,B\nb,2026-01-05,writ,A,a,\nc,2026-01-05,writ,,,A B\n"
-    for n in 0..20 { log.add("{n},2026-01-06,writ,A,,\n") }
-    write_file("log", log)
+    var rows = "a,2026-01-05,writ,B,,,B\nb,2026-01-05,writ,A,a,,\nc,2026-01-05,writ,,,,A B\n"
+    for n in 0..20 { rows.add("{n},2026-01-06,writ,A,,,\n") }
+    write_log(rows)
     report = """
       Cases: 23. Replays: 99, with seed 1.
         20  drawn by lot, and used as evidence
@@ -127,21 +172,14 @@ test "the report lists unusual shares, breaches and cases with no judge apart" w
 
 // A and B are drawn in turn, after six cases that went to C in spite of a recusal.
 fn write_six_breaches() {
-  write_file(
-    "rules",
-    """
-      \{"case_types": [\{"name": "appeal"}], "judges": [\{"code": "A"}, \{"code": "B"}, \{"code": "C"}],
-      "workload": \{"slow_after": 0, "stop_after": 1}}
-      """,
-  )
-
-  var log = "{header}"
-  for n in 1..=6 { log.add("{n},2026-03-02,appeal,C,,C\n") }
+  write_rules(["appeal"], ["A", "B", "C"], [workload(0, 1)])
+  var rows = ""
+  for n in 1..=6 { rows.add("{n},2026-03-02,appeal,C,,,C\n") }
   for n in 7..=18 {
-    log.add("{n},2026-03-02,appeal,{if n % 2 == 1 { "A" } else { "B" }},,\n")
+    rows.add("{n},2026-03-02,appeal,{if n % 2 == 1 { "A" } else { "B" }},,,\n")
   }
 
-  write_file("log", log)
+  write_log(rows)
 }
 
 test "breaches don't make the fair draws after them look unusual" with scenarios {
@@ -183,25 +221,16 @@ test "breaches don't make the fair draws after them look unusual" with scenarios
   })
 }
 
-const two_level_judges = """
-  \{"case_types": [\{"name": "appeal"}], "judges": [\{"code": "A"}, \{"code": "B"}],
-  "workload": \{"slow_after": 0, "stop_after": 0}}
-  """
-
 test "a breach's workload goes where it went in the log, or nowhere" with scenarios {
   with_tool(() => {
-    write_file("rules", two_level_judges)
-    write_file(
-      "log",
-      """
-        case,date,type,judge,follows,earlier_judge,recused
-        1,2026-03-02,appeal,B,old,A,
-        2,2026-03-02,appeal,A,,,
-        3,2026-03-02,appeal,,,,B
-        4,2026-03-02,appeal,A,,,A B
-        5,2026-03-02,appeal,B,,,
-        """,
-    )
+    write_rules(["appeal"], ["A", "B"], [workload(0, 0)])
+    write_log("""
+      1,2026-03-02,appeal,B,old,A,
+      2,2026-03-02,appeal,A,,,
+      3,2026-03-02,appeal,,,,B
+      4,2026-03-02,appeal,A,,,A B
+      5,2026-03-02,appeal,B,,,
+      """)
 
     replays = ["0", "1", "2"].map(n => "{n},appeal,1,1\n{n},,2,0\n").join("")
     expect run_command("rules log --replays 3 --counts")
@@ -211,8 +240,8 @@ test "a breach's workload goes where it went in the log, or nowhere" with scenar
 
 test "a breach for too large a lead is replayed like any draw" with scenarios {
   with_tool(() => {
-    write_file("rules", two_level_judges)
-    write_file("log", header + [1, 2, 3, 4].map(n => "{n},2026-03-02,appeal,A,,\n").join(""))
+    write_rules(["appeal"], ["A", "B"], [workload(0, 0)])
+    write_log([1, 2, 3, 4].map(n => "{n},2026-03-02,appeal,A,,,\n").join(""))
     replays = "0,appeal,2,2\n0,,0,0\n1,appeal,2,2\n1,,0,0\n"
     expect run_command("rules log --replays 2 --counts")
       == CommandResult { stdout: "replay,type,A,B\nactual,appeal,4,0\nactual,,0,0\n{replays}" }
@@ -222,31 +251,23 @@ test "a breach for too large a lead is replayed like any draw" with scenarios {
 test "breaches are replayed by share and pool, and count among what's taken on trust"
     with scenarios {
   with_tool(() => {
-    write_file(
-      "rules",
-      """
-        \{"case_types": [\{"name": "appeal", "weight": 2}, \{"name": "writ", "pool": "urgent"}],
-        "judges": [\{"code": "A", "share": 50, "leave": [\{"from": "2026-03-02", "to": "2026-03-02"}]},
-        \{"code": "B"}, \{"code": "C", "hears": ["appeal"]}],
-        "workload": \{"slow_after": 1, "stop_after": 4}, "related_cases_add_workload": false}
-        """,
+    write_rules(
+      [`appeal, "weight": 2`, `writ, "pool": "urgent"`],
+      [away(`A, "share": 50`, "03-02", "03-02"), "B", `C, "hears": ["appeal"]`],
+      [workload(1, 4), related_add_nothing],
     )
 
-    write_file(
-      "log",
-      """
-        case,date,type,judge,follows,earlier_judge,recused
-        1,2026-03-02,appeal,A,,,
-        2,2026-03-02,writ,C,,,
-        3,2026-03-02,appeal,B,,,
-        4,2026-03-03,appeal,A,1,,
-        5,2026-03-03,appeal,C,3,,
-        6,2026-03-03,appeal,C,,,
-        7,2026-03-03,writ,B,,,
-        8,2026-03-03,appeal,C,,,B B
-        9,2026-03-03,appeal,B,,,
-        """,
-    )
+    write_log("""
+      1,2026-03-02,appeal,A,,,
+      2,2026-03-02,writ,C,,,
+      3,2026-03-02,appeal,B,,,
+      4,2026-03-03,appeal,A,1,,
+      5,2026-03-03,appeal,C,3,,
+      6,2026-03-03,appeal,C,,,
+      7,2026-03-03,writ,B,,,
+      8,2026-03-03,appeal,C,,,B B
+      9,2026-03-03,appeal,B,,,
+      """)
 
     report = """
       Cases: 9. Replays: 999, with seed 1.
@@ -294,13 +315,10 @@ test "breaches are replayed by share and pool, and count among what's taken on t
 
 test "steering by recusals gets a clean report, which shows whose to check" with scenarios {
   with_tool(() => {
-    write_file(
-      "rules",
-      `{"case_types": [{"name": "appeal"}], "judges": [{"code": "A"}, {"code": "B"}, {"code": "C"}]}`,
-    )
-    var log = "case,date,type,judge,follows,earlier_judge,recused\n"
-    for n in 1..=12 { log.add("{n},2026-03-02,appeal,A,,,B C\n") }
-    write_file("log", "{log}13,2026-03-02,appeal,A,1,,\n14,2026-03-02,appeal,B,old,B,C\n")
+    write_rules(["appeal"], ["A", "B", "C"])
+    var rows = ""
+    for n in 1..=12 { rows.add("{n},2026-03-02,appeal,A,,,B C\n") }
+    write_log("{rows}13,2026-03-02,appeal,A,1,,\n14,2026-03-02,appeal,B,old,B,C\n")
     report = """
       Cases: 14. Replays: 99, with seed 1.
         12  drawn by lot, and used as evidence
@@ -334,8 +352,8 @@ test "steering by recusals gets a clean report, which shows whose to check" with
 test "that table is there just if some case is related or has a recusal, whoever got it"
     with scenarios {
   with_tool(() => {
-    (cells, has_table) = each(("B,,", false), ("B,, ", false), (",1,", true), (",,A B", true))
-    write_file("log", "{header}1,2026-01-05,writ,A,,\n2,2026-01-05,writ,{cells}\n")
+    (cells, has_table) = each(("B,,,", false), ("B,,, ", false), (",1,,", true), (",,,A B", true))
+    write_log("1,2026-01-05,writ,A,,,\n2,2026-01-05,writ,{cells}\n")
     report = run_command("rules log --replays 19").stdout
     expect report.contains("Shares of writ") and report.contains("taken on trust") == has_table
   })
@@ -356,22 +374,10 @@ test "too few replays to find anything are refused" with scenarios {
   })
 }
 
-// Writes a court whose judges are J0, J1 and so on, and whose types are t0, t1 and so on. Each case
-// is a type and a judge.
-fn write_court(judges: Size, types: Size, cases: [(Int, Int)]) {
-  names = List<Text>.filled_by(types, n => `{"name": "t` + "{n}" + `"}`).join(", ")
-  codes = List<Text>.filled_by(judges, n => `{"code": "J` + "{n}" + `"}`).join(", ")
-  write_file("rules", `{"case_types": [` + names + `], "judges": [` + codes + "]}")
-
-  var log = "{header}"
-  for n, (case_type, judge) in cases { log.add("{n},2026-01-05,t{case_type},J{judge},,\n") }
-  write_file("log", log)
-}
-
 // Some replay is the only one to give a rare type to some judge, and so looks odder still.
 test "a judge who gets every case of a type isn't cleared for lack of replays" with scenarios {
   with_tool(() => {
-    write_court(33, 31, List.filled(200, (0, 0)) + List.filled_by(30, n => (n + 1, n + 1)))
+    write_numbered_court(33, 31, List.filled(200, (0, 0)) + List.filled_by(30, n => (n + 1, n + 1)))
     result = run_command("rules log --replays 99")
     expect result.exit_code == 4
     expect result.stdout.lines()[5..9] == [
@@ -388,7 +394,7 @@ test "a judge who gets every case of a type isn't cleared for lack of replays" w
 
 test "the default is the number of replays that the report would ask for" with scenarios {
   with_tool(() => {
-    write_court(3, 1, List.filled_by(6, n => (0, n % 3)))
+    write_numbered_court(3, 1, List.filled_by(6, n => (0, n % 3)))
     (level, replays) = each(("0.05", 10_000), ("0.0005", 12_000))
     result = run_command("rules log --level {level}")
     expect result.stdout.starts_with("Cases: 6. Replays: {replays}, with seed 1.\n")
@@ -401,7 +407,7 @@ test "the default is the number of replays that the report would ask for" with s
 
 test "the default stops at 200,000 replays" with scenarios {
   with_tool(() => {
-    write_court(11, 1, [(0, 0), (0, 1)])
+    write_numbered_court(11, 1, [(0, 0), (0, 1)])
     result = run_command("rules log --level 0.0001")
     expect result.exit_code == 0 and result.stdout.starts_with("Cases: 2. Replays: 200000,")
     expect result.stdout.lines()[13..15] == [
@@ -436,7 +442,7 @@ test "a count that's beyond every replay's is never passed in silence" (seed: u6
     }
 
     for _ in 0..3 * rare_types { cases.push((rng.between(1, rare_types), rng.below(judges))) }
-    write_court(judges, rare_types + 1, cases)
+    write_numbered_court(judges, rare_types + 1, cases)
 
     result = run_command("rules log --replays {replays}")
     table = result.stdout.cut_text("Shares of t0:").1 else panic("t0 has cases")
@@ -449,8 +455,8 @@ test "a count that's beyond every replay's is never passed in silence" (seed: u6
 
 test "a name can't put control characters on the terminal" with scenarios {
   with_tool(() => {
-    write_file("rules", two_judges.replace("writ", `w\u001b`).replace(`"A"`, `"A\u001b"`))
-    write_file("log", "{header}\u{1b},2026-01-05,w\u{1b},,,\n2,2026-01-05,w\u{1b},B,,A\u{1b}\n")
+    write_rules([`w\u001b`], [`A\u001b`, "B"])
+    write_log("\u{1b},2026-01-05,w\u{1b},,,,\n2,2026-01-05,w\u{1b},B,,,A\u{1b}\n")
     result = run_command("rules log --replays 19")
     expect result.exit_code == 1 and not result.stdout.contains("\u{1b}")
   })
@@ -521,18 +527,15 @@ test "so do rules with any one digit changed" with scenarios {
 
 // A, B and C take turns, and so A gets all of Acme's cases.
 fn write_parties() {
-  write_file(
-    "rules",
-    `{"case_types": [{"name": "appeal"}], "judges": [{"code": "A"}, {"code": "B"}, {"code": "C"}]}`,
-  )
+  write_rules(["appeal"], ["A", "B", "C"])
   parties = "Acme,Banco,Banco,Acme,,,Acme,Costa,Banco,Acme,Banco,,"
     + "Acme,,Costa,Acme,Banco,,Acme,,Banco,Acme,,"
-  var log = "case,date,type,judge,follows,earlier_judge,recused,party\n"
+  var rows = ""
   for n, party in parties.split(',').list() {
-    log.add("{n + 1},2026-03-{(n + 1).zero_pad(2)},appeal,{["A", "B", "C"][n % 3]},,,,{party}\n")
+    rows.add("{n + 1},2026-03-{(n + 1).zero_pad(2)},appeal,{["A", "B", "C"][n % 3]},,,,{party}\n")
   }
 
-  write_file("log", "{log}25,2026-03-25,appeal,A,1,,,Acme\n")
+  write_log("{rows}25,2026-03-25,appeal,A,1,,,Acme\n", ["party"])
 }
 
 test "one party's steering is found, though the totals are even" with scenarios {
@@ -648,18 +651,9 @@ test "a group's share can be undecided, and counts toward the replays asked for"
 
 // C is away for all of February.
 fn write_months() {
-  write_file(
-    "rules",
+  write_rules(["appeal"], ["A", "B", away("C", "02-01", "02-28")])
+  write_log(
     """
-      \{"case_types": [\{"name": "appeal"}], "judges": [\{"code": "A"}, \{"code": "B"},
-      \{"code": "C", "leave": [\{"from": "2026-02-01", "to": "2026-02-28"}]}]}
-      """,
-  )
-
-  write_file(
-    "log",
-    """
-      case,date,type,judge,follows,earlier_judge,recused,month,firm
       1,2026-01-05,appeal,A,,,,x,F0
       2,2026-01-12,appeal,B,,,,x,F1
       3,2026-01-19,appeal,C,,,,x,F2
@@ -672,6 +666,7 @@ fn write_months() {
       10,2026-02-28,appeal,B,,,,x,F0
       11,2026-03-01,appeal,C,,,,x,F1
       """,
+    ["month", "firm"],
   )
 }
 
@@ -780,10 +775,10 @@ test "more than 10,000 shares of groups are refused" with scenarios {
   with_tool(() => {
     command = "rules log --by case --min-cases 1 --replays 19"
     advice = "and the limit is 10,000. Use a larger --min-cases, or fewer --by"
-    write_court(101, 1, List.filled_by(100, n => (0, n)))
+    write_numbered_court(101, 1, List.filled_by(100, n => (0, n)))
     expect run_command(command) == refusal("the groups have 10,100 shares, {advice}")
 
-    write_court(100, 1, List.filled_by(100, n => (0, n)))
+    write_numbered_court(100, 1, List.filled_by(100, n => (0, n)))
     expect run_command(command).stdout.contains(" of 10100, at level")
     expect run_command("{command} --by month --counts")
       == refusal("the groups have 10,100 shares, {advice}")
@@ -792,8 +787,8 @@ test "more than 10,000 shares of groups are refused" with scenarios {
 
 test "a group's label can't put control characters on the terminal" with scenarios {
   with_tool(() => {
-    rows = List<Text>.filled_by(20, n => "{n},2026-01-05,writ,A,,,\"a\u{1b}\nb\"\n").join("")
-    write_file("log", "{header.trim_end()},p\u{1b}\n{rows}")
+    rows = List<Text>.filled_by(20, n => "{n},2026-01-05,writ,A,,,,\"a\u{1b}\nb\"\n").join("")
+    write_log(rows, ["p\u{1b}"])
     report = run_command("rules log --by p\u{1b} --replays 99").stdout
     expect report.count("p\u{fffd}:a\u{fffd}\u{fffd}b") == 3 and not report.contains("\u{1b}")
   })
@@ -801,20 +796,14 @@ test "a group's label can't put control characters on the terminal" with scenari
 
 test "each group has a row of counts, after the cases that are set aside" with scenarios {
   with_tool(() => {
-    write_file(
-      "rules",
-      """
-        \{"case_types": [\{"name": "tax", "weight": 2}, \{"name": "appeal"}],
-        "judges": [\{"code": "A"}, \{"code": "B", "share": 50},
-        \{"code": "C", "leave": [\{"from": "2026-02-01", "to": "2026-02-28"}]}],
-        "workload": \{"slow_after": 1, "stop_after": 3}}
-        """,
+    write_rules(
+      [`tax, "weight": 2`, "appeal"],
+      ["A", `B, "share": 50`, away("C", "02-01", "02-28")],
+      [workload(1, 3)],
     )
 
-    write_file(
-      "log",
+    write_log(
       """
-        case,date,type,judge,follows,earlier_judge,recused,party
         1,2026-01-05,tax,A,,,,Zeta
         2,2026-01-06,tax,B,,,,"Silva Souza"
         3,2026-01-07,appeal,C,,,,{" Zeta "}
@@ -827,6 +816,7 @@ test "each group has a row of counts, after the cases that are set aside" with s
         10,2026-02-05,tax,A,,,,
         11,2026-02-06,appeal,B,,,,
         """,
+      ["party"],
     )
 
     counts = """
@@ -869,45 +859,35 @@ test "each group has a row of counts, after the cases that are set aside" with s
 
 test "a label is quoted in the CSV, and can't run as a formula" with scenarios {
   with_tool(() => {
-    write_file("log", "{header.trim_end()},=p\n1,2026-01-05,writ,A,,B,\"Silva, S.A.\"\n")
+    write_log("1,2026-01-05,writ,A,,,B,\"Silva, S.A.\"\n", ["=p"])
     counts = run_command("rules log --by =p --min-cases 1 --counts --replays 1").stdout
     expect counts.lines()[3] == `actual,"'=p:Silva, S.A.","1","0"`
   })
 }
 
-// Old has left the court. `more` is the rest of the rules.
-fn write_court_that_old_left(more: Str = "") {
-  judges = `[{"code": "A"}, {"code": "B"}, {"code": "C"}, {"code": "Old", "hears": []}]`
-  write_file("rules", `{"case_types": [{"name": "inquiry"}], "judges": ` + judges + more + "}")
-}
-
 test "steering of redrawn cases is found just with --redrawn" with scenarios {
   with_tool(() => {
-    write_court_that_old_left()
-    write_file(
-      "log",
-      """
-        case,date,type,judge,follows,earlier_judge,recused
-        1,2026-02-01,inquiry,A,,,
-        2,2026-02-02,inquiry,B,,,
-        3,2026-02-03,inquiry,C,,,
-        4,2026-02-04,inquiry,C,,,
-        5,2026-02-05,inquiry,A,,,
-        6,2026-02-06,inquiry,B,,,
-        7,2026-03-07,inquiry,B,25-7,Old,
-        8,2026-03-08,inquiry,B,25-8,Old,
-        9,2026-03-09,inquiry,B,25-9,Old,
-        10,2026-03-10,inquiry,B,25-10,Old,
-        11,2026-03-11,inquiry,B,25-11,Old,
-        12,2026-03-12,inquiry,B,25-12,Old,
-        13,2026-03-13,inquiry,B,25-13,Old,
-        14,2026-03-14,inquiry,B,25-14,Old,
-        15,2026-03-15,inquiry,B,25-15,Old,
-        16,2026-03-16,inquiry,B,25-16,Old,
-        17,2026-03-17,inquiry,B,25-17,Old,
-        18,2026-03-18,inquiry,B,25-18,Old,
-        """,
-    )
+    write_rules(["inquiry"], ["A", "B", "C", old_judge])
+    write_log("""
+      1,2026-02-01,inquiry,A,,,
+      2,2026-02-02,inquiry,B,,,
+      3,2026-02-03,inquiry,C,,,
+      4,2026-02-04,inquiry,C,,,
+      5,2026-02-05,inquiry,A,,,
+      6,2026-02-06,inquiry,B,,,
+      7,2026-03-07,inquiry,B,25-7,Old,
+      8,2026-03-08,inquiry,B,25-8,Old,
+      9,2026-03-09,inquiry,B,25-9,Old,
+      10,2026-03-10,inquiry,B,25-10,Old,
+      11,2026-03-11,inquiry,B,25-11,Old,
+      12,2026-03-12,inquiry,B,25-12,Old,
+      13,2026-03-13,inquiry,B,25-13,Old,
+      14,2026-03-14,inquiry,B,25-14,Old,
+      15,2026-03-15,inquiry,B,25-15,Old,
+      16,2026-03-16,inquiry,B,25-16,Old,
+      17,2026-03-17,inquiry,B,25-17,Old,
+      18,2026-03-18,inquiry,B,25-18,Old,
+      """)
 
     report = """
       Cases: 18. Replays: 999, with seed 1.
@@ -974,30 +954,21 @@ test "steering of redrawn cases is found just with --redrawn" with scenarios {
 
 test "a case is redrawn for leave, recusal or its type" with scenarios {
   with_tool(() => {
-    write_file(
-      "rules",
-      """
-        \{"case_types": [\{"name": "appeal"}, \{"name": "tax"}],
-        "judges": [\{"code": "A", "leave": [\{"from": "2026-03-01", "to": "2026-03-31"}]},
-        \{"code": "B"}, \{"code": "C"}, \{"code": "D", "hears": ["appeal"]}]}
-        """,
+    write_rules(
+      ["appeal", "tax"],
+      [away("A", "03-01", "03-31"), "B", "C", `D, "hears": ["appeal"]`],
     )
-
-    write_file(
-      "log",
-      """
-        case,date,type,judge,follows,earlier_judge,recused
-        1,2026-02-28,appeal,A,25-1,A,
-        2,2026-03-01,appeal,B,25-1,A,
-        3,2026-03-31,appeal,D,25-1,A,
-        4,2026-04-01,appeal,A,25-1,A,
-        5,2026-04-02,tax,C,25-2,D,
-        6,2026-04-03,appeal,C,25-3,B,B
-        7,2026-04-04,appeal,B,25-3,B,C
-        8,2026-04-05,tax,A,,,
-        9,2026-04-06,appeal,C,6,,
-        """,
-    )
+    write_log("""
+      1,2026-02-28,appeal,A,25-1,A,
+      2,2026-03-01,appeal,B,25-1,A,
+      3,2026-03-31,appeal,D,25-1,A,
+      4,2026-04-01,appeal,A,25-1,A,
+      5,2026-04-02,tax,C,25-2,D,
+      6,2026-04-03,appeal,C,25-3,B,B
+      7,2026-04-04,appeal,B,25-3,B,C
+      8,2026-04-05,tax,A,,,
+      9,2026-04-06,appeal,C,6,,
+      """)
 
     counts = """
       replay,type,A,B,C,D
@@ -1023,21 +994,17 @@ test "a case is redrawn for leave, recusal or its type" with scenarios {
 
 test "a redrawn case that's a breach is set aside, unless it's for a lead" with scenarios {
   with_tool(() => {
-    write_court_that_old_left(`, "workload": {"slow_after": 0, "stop_after": 1}`)
-    write_file(
-      "log",
-      """
-        case,date,type,judge,follows,earlier_judge,recused
-        1,2026-01-05,inquiry,A,25-1,Old,
-        2,2026-01-06,inquiry,A,25-2,Old,
-        3,2026-01-07,inquiry,A,25-3,Old,
-        4,2026-01-08,inquiry,Old,25-4,Old,
-        5,2026-01-09,inquiry,,25-5,Old,
-        6,2026-01-10,inquiry,,25-6,Old,A B C
-        7,2026-01-11,inquiry,B,25-7,C,
-        8,2026-01-12,inquiry,C,,,
-        """,
-    )
+    write_rules(["inquiry"], ["A", "B", "C", old_judge], [workload(0, 1)])
+    write_log("""
+      1,2026-01-05,inquiry,A,25-1,Old,
+      2,2026-01-06,inquiry,A,25-2,Old,
+      3,2026-01-07,inquiry,A,25-3,Old,
+      4,2026-01-08,inquiry,Old,25-4,Old,
+      5,2026-01-09,inquiry,,25-5,Old,
+      6,2026-01-10,inquiry,,25-6,Old,A B C
+      7,2026-01-11,inquiry,B,25-7,C,
+      8,2026-01-12,inquiry,C,,,
+      """)
 
     report = """
       Cases: 8. Replays: 199, with seed 1.
@@ -1081,21 +1048,15 @@ test "a redrawn case that's a breach is set aside, unless it's for a lead" with 
 
 test "a redrawn case adds workload only if related cases do" with scenarios {
   with_tool(() => {
-    write_court_that_old_left(
-      `, "workload": {"slow_after": 0, "stop_after": 0}, "related_cases_add_workload": false`
-    )
-    write_file(
-      "log",
-      """
-        case,date,type,judge,follows,earlier_judge,recused
-        1,2026-01-05,inquiry,A,,,
-        2,2026-01-06,inquiry,B,25-1,Old,
-        3,2026-01-07,inquiry,B,25-2,Old,
-        4,2026-01-08,inquiry,B,25-3,Old,
-        5,2026-01-09,inquiry,C,,,
-        6,2026-01-10,inquiry,B,,,
-        """,
-    )
+    write_rules(["inquiry"], ["A", "B", "C", old_judge], [workload(0, 0), related_add_nothing])
+    write_log("""
+      1,2026-01-05,inquiry,A,,,
+      2,2026-01-06,inquiry,B,25-1,Old,
+      3,2026-01-07,inquiry,B,25-2,Old,
+      4,2026-01-08,inquiry,B,25-3,Old,
+      5,2026-01-09,inquiry,C,,,
+      6,2026-01-10,inquiry,B,,,
+      """)
 
     counts = """
       replay,type,A,B,C,Old
@@ -1119,11 +1080,9 @@ test "a redrawn case adds workload only if related cases do" with scenarios {
 
 test "redrawn cases count in their groups, and toward --min-cases" with scenarios {
   with_tool(() => {
-    write_court_that_old_left()
-    write_file(
-      "log",
+    write_rules(["inquiry"], ["A", "B", "C", old_judge])
+    write_log(
       """
-        case,date,type,judge,follows,earlier_judge,recused,party
         1,2026-02-01,inquiry,A,,,,Acme
         2,2026-02-02,inquiry,C,,,,Beta
         3,2026-02-03,inquiry,C,,,,Beta
@@ -1135,6 +1094,7 @@ test "redrawn cases count in their groups, and toward --min-cases" with scenario
         9,2026-03-09,inquiry,B,25-9,Old,,Acme
         10,2026-03-10,inquiry,A,25-10,A,,Acme
         """,
+      ["party"],
     )
 
     report = """
@@ -1182,17 +1142,13 @@ test "redrawn cases count in their groups, and toward --min-cases" with scenario
 
 test "the summary has the row of redrawn cases even if there are none" with scenarios {
   with_tool(() => {
-    write_court_that_old_left()
-    write_file(
-      "log",
-      """
-        case,date,type,judge,follows,earlier_judge,recused
-        1,2026-01-05,inquiry,A,,,
-        2,2026-01-06,inquiry,C,,,
-        3,2026-01-07,inquiry,A,1,,
-        4,2026-01-08,inquiry,B,25-1,B,
-        """,
-    )
+    write_rules(["inquiry"], ["A", "B", "C", old_judge])
+    write_log("""
+      1,2026-01-05,inquiry,A,,,
+      2,2026-01-06,inquiry,C,,,
+      3,2026-01-07,inquiry,A,1,,
+      4,2026-01-08,inquiry,B,25-1,B,
+      """)
 
     report = """
       Cases: 4. Replays: 199, with seed 1.
@@ -1228,8 +1184,8 @@ test "the summary has the row of redrawn cases even if there are none" with scen
 
 test "a group that the log redrew too little of isn't shown" with scenarios {
   with_tool(() => {
-    rows = "1,2026-01-05,writ,{each("A", "B")},,,Acme\n2,2026-01-06,writ,B,1,A,Acme\n"
-    write_file("log", "{header.trim_end()},party\n{rows}")
+    rows = "1,2026-01-05,writ,{each("A", "B")},,,,Acme\n2,2026-01-06,writ,B,1,,A,Acme\n"
+    write_log(rows, ["party"])
     is_redrawn = rows.contains("writ,A")
     command = "rules log --redrawn --by party --min-cases 2 --replays 99"
     report = run_command(command).stdout
@@ -1242,26 +1198,17 @@ test "a group that the log redrew too little of isn't shown" with scenarios {
   })
 }
 
-const full_header = "case,date,type,judge,follows,earlier_judge,recused"
-
-// Writes the rules of a court of equal judges. `more` is the rest of them.
-fn write_rules(types: [Str], codes: [Str], more: Str = "") {
-  names = types.map(name => `{"name": "` + name + `"}`).join(", ")
-  judges = codes.map(code => `{"code": "` + code + `"}`).join(", ")
-  write_file("rules", `{"case_types": [` + names + `], "judges": [` + judges + "]" + more + "}")
-}
-
 test "judges who are recused from reviewing their own cases aren't accused" with scenarios {
   with_tool(() => {
-    codes = ["A", "B", "C", "D", "E", "F"]
+    codes: List<Text> = ["A", "B", "C", "D", "E", "F"]
     write_rules(["writ", "review"], codes)
-    var log = "{full_header}\n"
-    for n in 0..24 { log.add("w{n},2026-01-05,writ,{codes[n % 6]},,,\n") }
+    var rows = ""
+    for n in 0..24 { rows.add("w{n},2026-01-05,writ,{codes[n % 6]},,,\n") }
     for n in 0..24 {
-      log.add("r{n},2026-06-01,review,{codes[(n + 1) % 6]},w{n},,{codes[n % 6]}\n")
+      rows.add("r{n},2026-06-01,review,{codes[(n + 1) % 6]},w{n},,{codes[n % 6]}\n")
     }
 
-    write_file("log", log)
+    write_log(rows)
     report = """
       Cases: 48. Replays: 999, with seed 1.
         24  drawn by lot, and used as evidence
@@ -1321,17 +1268,13 @@ test "a case is drawn in every replay if the log's judge of its earlier case is 
     with scenarios {
   with_tool(() => {
     write_rules(["writ", "review"], ["A", "B", "C"])
-    write_file(
-      "log",
-      """
-        case,date,type,judge,follows,earlier_judge,recused
-        1,2026-01-05,writ,A,,,
-        2,2026-01-05,review,B,1,,A
-        3,2026-01-05,review,C,1,,A
-        4,2026-01-05,review,B,1,,A
-        5,2026-01-05,review,A,1,,C
-        """,
-    )
+    write_log("""
+      1,2026-01-05,writ,A,,,
+      2,2026-01-05,review,B,1,,A
+      3,2026-01-05,review,C,1,,A
+      4,2026-01-05,review,B,1,,A
+      5,2026-01-05,review,A,1,,C
+      """)
 
     counts = """
       replay,type,A,B,C
@@ -1365,14 +1308,14 @@ test "a case is drawn in every replay if the log's judge of its earlier case is 
 
 test "the cases that follow a breach don't make fair shares unusual" with scenarios {
   with_tool(() => {
-    write_rules(["writ"], ["A", "B", "C"], `, "workload": {"slow_after": 1, "stop_after": 2}`)
-    var log = "{full_header}\nx,2026-01-05,writ,A,,,A\n"
-    for n in 0..10 { log.add("f{n},2026-01-05,writ,A,x,,\n") }
+    write_rules(["writ"], ["A", "B", "C"], [workload(1, 2)])
+    var rows = "x,2026-01-05,writ,A,,,A\n"
+    for n in 0..10 { rows.add("f{n},2026-01-05,writ,A,x,,\n") }
     for n, code in "{"BC".repeat(11)}ABCABC".char_list() {
-      log.add("w{n},2026-01-05,writ,{code},,,\n")
+      rows.add("w{n},2026-01-05,writ,{code},,,\n")
     }
 
-    write_file("log", log)
+    write_log(rows)
     report = """
       Cases: 39. Replays: 999, with seed 1.
         28  drawn by lot, and used as evidence
@@ -1407,21 +1350,17 @@ test "the cases that follow a breach don't make fair shares unusual" with scenar
 test "a case goes by the log's judge of the breach that it follows, or is drawn if it had none"
     with scenarios {
   with_tool(() => {
-    write_court_that_old_left()
-    write_file(
-      "log",
-      """
-        case,date,type,judge,follows,earlier_judge,recused
-        1,2026-01-05,inquiry,Old,,,A B C
-        2,2026-01-05,inquiry,A,1,,
-        3,2026-01-05,inquiry,A,1,,
-        4,2026-01-05,inquiry,,,,
-        5,2026-01-05,inquiry,B,4,,
-        6,2026-01-05,inquiry,C,,,C
-        7,2026-01-05,inquiry,C,6,,
-        8,2026-01-05,inquiry,C,7,,
-        """,
-    )
+    write_rules(["inquiry"], ["A", "B", "C", old_judge])
+    write_log("""
+      1,2026-01-05,inquiry,Old,,,A B C
+      2,2026-01-05,inquiry,A,1,,
+      3,2026-01-05,inquiry,A,1,,
+      4,2026-01-05,inquiry,,,,
+      5,2026-01-05,inquiry,B,4,,
+      6,2026-01-05,inquiry,C,,,C
+      7,2026-01-05,inquiry,C,6,,
+      8,2026-01-05,inquiry,C,7,,
+      """)
 
     counts = """
       replay,type,A,B,C,Old
@@ -1445,14 +1384,14 @@ test "a case goes by the log's judge of the breach that it follows, or is drawn 
 
 test "a judge isn't named for a count that's common among shares like theirs" with scenarios {
   with_tool(() => {
-    codes = ["A", "B", "C"]
+    codes: List<Text> = ["A", "B", "C"]
     write_rules(["writ"], codes)
-    var log = "{full_header},party\n"
+    var rows = ""
     for n in 0..45 {
-      log.add("{n + 1},2026-01-05,writ,{codes[if n < 15 { n / 5 } else { n % 3 }]},,,,p{n / 5}\n")
+      rows.add("{n + 1},2026-01-05,writ,{codes[if n < 15 { n / 5 } else { n % 3 }]},,,,p{n / 5}\n")
     }
 
-    write_file("log", log)
+    write_log(rows, ["party"])
     report = """
       Cases: 45. Replays: 1999, with seed 1.
         45  drawn by lot, and used as evidence
@@ -1536,26 +1475,17 @@ test "a judge isn't named for a count that's common among shares like theirs" wi
   })
 }
 
-const away_in_december = `"A", "leave": [{"from": "2026-12-01", "to": "2026-12-31"}]`
-
 test "a large family doesn't clear a judge who got every redrawn case" with scenarios {
   with_tool(() => {
-    write_file(
-      "rules",
-      """
-        \{"case_types": [\{"name": "writ"}], "judges": [\{"code": {away_in_december}}, \{"code": "B"},
-        \{"code": "C"}, \{"code": "D"}, \{"code": "E"}, \{"code": "Old", "hears": []}]}
-        """,
-    )
-
-    var log = "{full_header},kind\n"
+    write_rules(["writ"], [away("A", "12-01", "12-31"), "B", "C", "D", "E", old_judge])
+    var rows = ""
     for n in 0..10 {
-      log.add("w{n},2026-01-05,writ,{["A", "B", "C", "D", "E"][n % 5]},,,,\n")
+      rows.add("w{n},2026-01-05,writ,{["A", "B", "C", "D", "E"][n % 5]},,,,\n")
     }
 
-    for n in 0..15 { log.add("r{n},2026-06-01,writ,E,25-{n},Old,,related\n") }
-    for n in 0..60 { log.add("f{n},2026-12-10,writ,B,w1,,,related\n") }
-    write_file("log", log)
+    for n in 0..15 { rows.add("r{n},2026-06-01,writ,E,25-{n},Old,,related\n") }
+    for n in 0..60 { rows.add("f{n},2026-12-10,writ,B,w1,,,related\n") }
+    write_log(rows, ["kind"])
     report = """
       Cases: 85. Replays: 999, with seed 1.
         10  drawn by lot, and used as evidence
@@ -1610,35 +1540,24 @@ test "a large family doesn't clear a judge who got every redrawn case" with scen
 test "only a family's first ten candidates count, whichever of its cases they follow"
     with scenarios {
   with_tool(() => {
-    write_file(
-      "rules",
-      """
-        \{"case_types": [\{"name": "writ"}, \{"name": "appeal"}],
-        "judges": [\{"code": {away_in_december}}, \{"code": "B"}, \{"code": "C"}]}
-        """,
-    )
-
-    write_file(
-      "log",
-      """
-        case,date,type,judge,follows,earlier_judge,recused
-        1,2026-01-05,writ,A,,,
-        2,2026-01-05,writ,A,1,,
-        3,2026-12-10,writ,B,1,,C
-        4,2026-12-10,appeal,B,1,,
-        5,2026-12-10,appeal,B,2,,
-        6,2026-12-10,appeal,B,1,,
-        7,2026-12-10,appeal,B,2,,
-        8,2026-12-10,appeal,B,1,,
-        9,2026-12-10,appeal,B,2,,
-        10,2026-12-10,appeal,B,1,,
-        11,2026-12-10,appeal,B,2,,
-        12,2026-12-10,appeal,B,1,,
-        13,2026-12-10,appeal,B,2,,
-        14,2026-12-10,appeal,C,1,,
-        15,2026-12-10,appeal,C,2,,
-        """,
-    )
+    write_rules(["writ", "appeal"], [away("A", "12-01", "12-31"), "B", "C"])
+    write_log("""
+      1,2026-01-05,writ,A,,,
+      2,2026-01-05,writ,A,1,,
+      3,2026-12-10,writ,B,1,,C
+      4,2026-12-10,appeal,B,1,,
+      5,2026-12-10,appeal,B,2,,
+      6,2026-12-10,appeal,B,1,,
+      7,2026-12-10,appeal,B,2,,
+      8,2026-12-10,appeal,B,1,,
+      9,2026-12-10,appeal,B,2,,
+      10,2026-12-10,appeal,B,1,,
+      11,2026-12-10,appeal,B,2,,
+      12,2026-12-10,appeal,B,1,,
+      13,2026-12-10,appeal,B,2,,
+      14,2026-12-10,appeal,C,1,,
+      15,2026-12-10,appeal,C,2,,
+      """)
 
     counts = """
       replay,type,A,B,C
