@@ -185,3 +185,28 @@ test "a case goes by the log's judge of the breach that it follows, or is drawn 
       == CommandResult { stdout: counts }
   })
 }
+
+test "the cases that follow a breach for too large a lead aren't anchored" with scenarios {
+  with_tool(() => {
+    write_rules(["writ"], ["A", "B"], [workload(0, 0)])
+    write_log("""
+      1,2026-01-05,writ,A,,,B
+      2,2026-01-05,writ,A,,,
+      3,2026-01-05,writ,A,2,,
+      4,2026-01-05,writ,A,2,,
+      """)
+
+    counts = """
+      replay,type,A,B
+      actual,writ,2,0
+      actual,,2,0
+      0,writ,1,1
+      0,,0,2
+      1,writ,1,1
+      1,,0,2
+
+      """
+
+    expect run_command("rules log --replays 2 --counts") == CommandResult { stdout: counts }
+  })
+}

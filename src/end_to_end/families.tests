@@ -113,3 +113,30 @@ test "only a family's first ten candidates count, whichever of its cases they fo
       == CommandResult { stdout: counts }
   })
 }
+
+test "cases that follow the same one from before the log are each a head" with scenarios {
+  with_tool(() => {
+    write_rules(["writ"], ["A", "B", old_judge])
+    var rows = ""
+    for n in 1..=12 {
+      rows.add("{n},2026-01-05,writ,{if n % 3 == 0 { "B" } else { "A" }},25-1,Old,\n")
+    }
+
+    write_log(rows)
+    counts = """
+      replay,type,A,B,Old
+      actual,writ,8,4,0
+      actual,,0,0,0
+      0,writ,5,7,0
+      0,,0,0,0
+      1,writ,6,6,0
+      1,,0,0,0
+      2,writ,6,6,0
+      2,,0,0,0
+
+      """
+
+    expect run_command("rules log --replays 3 --seed 2 --redrawn --counts")
+      == CommandResult { stdout: counts }
+  })
+}

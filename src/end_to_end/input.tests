@@ -1,7 +1,7 @@
 // A mistake in the rules or the log is refused, and never guessed at.
 import sim
-import server/scenarios { run_command, write_file }
-import /src/main { refusal, short_header, two_cases, two_judges, with_tool }
+import server/scenarios { CommandResult, run_command, write_file }
+import /src/main { refusal, short_header, two_cases, two_judges, with_tool, write_log, write_rules }
 
 test "bad rules are refused, with the place and the reason" with scenarios {
   with_tool(() => {
@@ -103,5 +103,57 @@ test "so do rules with any one digit changed" with scenarios {
         expect_report_or_refusal()
       }
     }
+  })
+}
+
+test "a spreadsheet's export is audited" with scenarios {
+  with_tool(() => {
+    write_rules(["ação"], ["A", "B", "C"])
+    lines = """
+      date;case;note;judge;type;recused;follows
+      2026-01-05;1;Silva, S.A.; A ;ação;;
+      2026-01-05;2;"a;b"; C ;ação;B;
+      2026-01-06;3;; A ;ação;;1
+      2026-01-07;4;; B ;ação;A C;
+      2026-01-07;5;; C ;ação;;
+
+      """
+
+    write_file("log", "\u{feff}{lines.replace("\n", "\r\n")}")
+    report = """
+      Cases: 5. Replays: 199, with seed 1.
+        4  drawn by lot, and used as evidence
+        1  related to an earlier case, and set aside
+        0  given to no eligible judge, and set aside
+
+      Unusual shares: 0 of 3, at level 0.05
+
+      Rule breaches: 0
+
+      Cases with no eligible judge: 0
+
+      Related cases and recusals, taken on trust
+        judge  related  with a recusal  recused
+        A            1               0        1
+        B            0               1        1
+        C            0               1        1
+
+      Shares of ação: 4 drawn
+        judge  actual  share  expected  share  95% range  p alone  p adjusted
+        A           1  25.0%       1.2  29.3%        0-3   1.0000      1.0000
+        B           1  25.0%       1.7  41.6%        1-3   0.5700      0.7650
+        C           2  50.0%       1.2  29.1%        0-3   0.5800      0.7650
+
+      """
+
+    expect run_command("rules log --replays 199") == CommandResult { stdout: report }
+  })
+}
+
+test "two judges for one case from before the log are refused" with scenarios {
+  with_tool(() => {
+    write_log("1,2026-01-05,writ,A,25-1,A,\n2,2026-01-06,writ,B,25-1,B,\n")
+    expect run_command("rules log")
+      == refusal("log: line 3: an earlier row gives 25-1 a different earlier_judge")
   })
 }

@@ -336,3 +336,50 @@ test "a group that the log redrew too little of isn't shown" with scenarios {
     expect run_command("{command} --counts").stdout.count("party:Acme") == 100 * Int(is_redrawn)
   })
 }
+
+test "a type that the log redrew none of is hidden, and counts toward the replays" with scenarios {
+  with_tool(() => {
+    write_rules(["writ", "appeal"], [`A, "hears": ["writ"]`, "B", "C"])
+    write_log("""
+      1,2026-01-05,writ,B,,,
+      2,2026-01-05,writ,C,,,
+      3,2026-01-06,appeal,B,1,,
+      4,2026-01-06,appeal,C,2,,
+      """)
+
+    report = """
+      Cases: 4. Replays: 16000, with seed 1.
+        2  drawn by lot, and used as evidence
+        0  related, but redrawn, and used as evidence
+        2  related to an earlier case, and set aside
+        0  given to no eligible judge, and set aside
+
+      Unusual shares: 0 of 6, at level 0.001
+
+      Rule breaches: 0
+
+      Cases with no eligible judge: 0
+
+      Related cases and recusals, taken on trust
+        judge  related  with a recusal  recused
+        A            0               0        0
+        B            1               0        0
+        C            1               0        0
+
+      Shares of all types: 2 drawn
+        judge  actual  share  expected  share  95% range  p alone  p adjusted
+        A           0   0.0%       0.7  33.6%        0-2   0.5519      1.0000
+        B           1  50.0%       1.0  50.6%        0-2   1.0000      1.0000
+        C           1  50.0%       1.0  49.4%        0-2   1.0000      1.0000
+
+      Shares of writ: 2 drawn
+        judge  actual  share  expected  share  95% range  p alone  p adjusted
+        A           0   0.0%       0.7  33.6%        0-2   0.5519      1.0000
+        B           1  50.0%       0.7  33.7%        0-2   1.0000      1.0000
+        C           1  50.0%       0.7  32.7%        0-2   1.0000      1.0000
+
+      """
+
+    expect run_command("rules log --level 0.001 --redrawn") == CommandResult { stdout: report }
+  })
+}

@@ -1,6 +1,6 @@
 // How many replays are run, and by which version.
 import server/scenarios { CommandResult, run_command }
-import /src/main { refusal, with_tool, workload, write_numbered_court, write_rules }
+import /src/main { refusal, with_tool, workload, write_log, write_numbered_court, write_rules }
 
 test "the default is the number of replays that the report would ask for" with scenarios {
   with_tool(() => {
@@ -34,14 +34,45 @@ test "too few replays to find anything are refused" with scenarios {
   })
 }
 
+const too_large =
+  "lottery: the points are too large for the fast version, so this will take longer\n"
+
 test "a court that's too large for the lanes gets the plain counts, and is told" with scenarios {
   with_tool(() => {
     write_rules(["writ"], ["A", "B"], [workload(0, 200_000)])
     asked = run_command("rules log --counts --replays 9 --plain")
     expect asked.exit_code == 0 and asked.stderr.is_empty()
 
-    notice = "lottery: the points are too large for the fast version, so this will take longer\n"
     expect run_command("rules log --counts --replays 9")
-      == CommandResult { stdout: asked.stdout, stderr: notice }
+      == CommandResult { stdout: asked.stdout, stderr: too_large }
+  })
+}
+
+test "the plain version goes by the seed when it stands in for the lanes" with scenarios {
+  with_tool(() => {
+    write_rules(["writ"], ["A", "B"], [workload(0, 200_000)])
+    write_log("""
+      1,2026-01-05,writ,A,,,
+      2,2026-01-05,writ,B,,,
+      3,2026-01-05,writ,B,,,
+      4,2026-01-05,writ,A,,,
+      5,2026-01-05,writ,B,,,
+      """)
+
+    counts = """
+      replay,type,A,B
+      actual,writ,2,3
+      actual,,0,0
+      0,writ,1,4
+      0,,0,0
+      1,writ,2,3
+      1,,0,0
+      2,writ,0,5
+      2,,0,0
+
+      """
+
+    expect run_command("rules log --replays 3 --seed 4 --counts")
+      == CommandResult { stdout: counts, stderr: too_large }
   })
 }
