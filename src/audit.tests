@@ -3,6 +3,7 @@ import ./docket { Docket }
 import ./lanes
 import ./plain
 import ./rules { Points }
+import ./script { Script }
 
 fn audit_of(judges: [Text], rows: [Text], by: [Text] = []) -> Audit {
   audited(court(judges, rows, by: by))
@@ -128,7 +129,7 @@ test "a long log is audited with every number in the rules at either limit" {
   docket = busy_court(court([first, on_leave("B")], [], limits), weight, 100_000)
 
   tallies = plain.tallies(docket, 1, 1)
-  expect (lanes.tallies(docket, 1, 1) else tallies) == tallies
+  if Script.of(docket) is some(script) { expect lanes.replay(script, 1, 1).tallies() == tallies }
   audit = Audit.of(Review.of(docket), plain.packed_tallies(docket, 1, 1), 0.5)
   expect audit.shares.all(share => share.total == 100_001)
 

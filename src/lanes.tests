@@ -6,27 +6,23 @@ import ./plain
 import ./rules { Rules, Workload }
 import ./wide { width }
 
-// Returns none if the court's numbers are too large for the lanes.
-pub fn tallies(docket: Docket, seed: u64, replays: Size) -> List<Tally>? {
-  replay(try Script.of(docket), seed, replays).tallies()
+// Compares the plain version with the lanes that main would choose, and with the 32-bit ones even
+// where 16 would do.
+fn expect_plain_counts(docket: Docket, seed: u64, replays: Size) {
+  script = Script.of(docket) else panic("the court fits in the lanes")
+  expected = plain.tallies(docket, seed, replays)
+  expect replay(script, seed, replays).tallies() == expected
+  expect replay_wide(script, seed, replays).tallies() == expected
 }
 
-test "the counts are the plain version's" (court_seed: u64, seed: u64) {
-  docket = any_court(court_seed)
-  expect tallies(docket, seed, 5) == plain.tallies(docket, seed, 5)
-}
-
-test "so are those of the 32-bit lanes, even where 16 would do" (court_seed: u64, seed: u64) {
-  docket = any_court(court_seed)
-  script = Script.of(docket) else panic("the numbers are small")
-  counts = replay_wide(script, seed, 5)
-  expect counts.tallies() == plain.tallies(docket, seed, 5)
+test "the counts of both widths are the plain version's" (court_seed: u64, seed: u64) {
+  expect_plain_counts(any_court(court_seed), seed, 5)
 }
 
 test "so are those of the 16-bit lanes, for as many judges as they take" (seed: u64, extra: u8) {
   docket = usual_court(seed, 1 + extra % 63)
   expect Script.of(docket) is some(script) and narrow.Plan.of(script) is not none
-  expect tallies(docket, seed, 5) == plain.tallies(docket, seed, 5)
+  expect_plain_counts(docket, seed, 5)
 }
 
 test "the 32-bit lanes take over where a judge or a point more wouldn't fit" {
@@ -40,13 +36,13 @@ test "the 32-bit lanes take over where a judge or a point more wouldn't fit" {
   )
 
   expect Script.of(docket) is some(script) and (narrow.Plan.of(script) is not none) == is_narrow
-  expect tallies(docket, 1, 9) == plain.tallies(docket, 1, 9)
+  expect_plain_counts(docket, 1, 9)
 }
 
 test "every lane's counts are right, in full and partial batches" {
   docket = any_court(u64(each(0..4)))
   replays = each(0, width - 1, width, 2 * width + 1, counter.width, counter.width + 1)
-  expect tallies(docket, 7, replays) == plain.tallies(docket, 7, replays)
+  expect_plain_counts(docket, 7, replays)
 }
 
 test "the lanes take totals of tickets up to 2^31" {
@@ -54,8 +50,8 @@ test "the lanes take totals of tickets up to 2^31" {
   rows: List<Text> = ["1,1,writ,A", "2,1,writ,A,1,,A", "3,1,writ,A,1", "4,1,appeal,A"]
   limits = `, "workload": {"slow_after": 0, "stop_after": `
   largest = court(judges, rows, limits + "107374.17}")
-  expect tallies(largest, 1, width) == plain.tallies(largest, 1, width)
-  expect tallies(court(judges, rows, limits + "107374.18}"), 1, width) is none
+  expect_plain_counts(largest, 1, width)
+  expect Script.of(court(judges, rows, limits + "107374.18}")) is none
 }
 
 test "the lanes take balances up to 2^32" {
@@ -67,10 +63,10 @@ test "the lanes take balances up to 2^32" {
 
   heavy.workload = Workload { slow_after: 0, stop_after: 72.94 }
   largest = Docket.new(heavy, docket.log)
-  expect tallies(largest, 1, width) == plain.tallies(largest, 1, width)
+  expect_plain_counts(largest, 1, width)
 
   heavy.workload = Workload { slow_after: 0, stop_after: 72.95 }
-  expect tallies(Docket.new(heavy, docket.log), 1, width) is none
+  expect Script.of(Docket.new(heavy, docket.log)) is none
 }
 
 test "an opening balance and a credit for leave count toward that limit" {
@@ -81,10 +77,10 @@ test "an opening balance and a credit for leave count toward that limit" {
   heavy.case_types[0].weight = 1_000_000
   heavy.judges[0].opening_balances[0] = 949_671.95
   largest = Docket.new(heavy, docket.log)
-  expect tallies(largest, 1, width) == plain.tallies(largest, 1, width)
+  expect_plain_counts(largest, 1, width)
 
   heavy.judges[0].opening_balances[0] = 949_671.96
-  expect tallies(Docket.new(heavy, docket.log), 1, width) is none
+  expect Script.of(Docket.new(heavy, docket.log)) is none
 }
 
 test "so does a case that the log gives to an ineligible judge" {
@@ -93,10 +89,10 @@ test "so does a case that the log gives to an ineligible judge" {
   var heavy = Rules { ..docket.rules, workload: Workload { slow_after: 0, stop_after: 72.94 } }
   (heavy.case_types[0].weight, heavy.case_types[1].weight) = (429_496, 0)
   largest = Docket.new(heavy, docket.log)
-  expect tallies(largest, 1, width) == plain.tallies(largest, 1, width)
+  expect_plain_counts(largest, 1, width)
 
   heavy.workload = Workload { slow_after: 0, stop_after: 72.95 }
-  expect tallies(Docket.new(heavy, docket.log), 1, width) is none
+  expect Script.of(Docket.new(heavy, docket.log)) is none
 }
 
 // Assigns the log's cases again as a court would, by its own balances and the first replay's dice.
@@ -122,11 +118,8 @@ fn with_fair_draws(docket: Docket, seed: u64) -> Docket {
 
 test "a replay with the court's dice repeats its fair draws, among any breaches" (seed: u64) {
   docket = with_fair_draws(each(any_court(seed), usual_court(seed, 7)), seed)
-  script = Script.of(docket) else panic("the numbers are small")
-  actual = Tally.actual(docket).evidence
-  expect plain.tallies(docket, seed, 1)[0].evidence == actual
-  expect replay(script, seed, 1).tallies()[0].evidence == actual
-  expect replay_wide(script, seed, 1).tallies()[0].evidence == actual
+  expect plain.tallies(docket, seed, 1)[0].evidence == Tally.actual(docket).evidence
+  expect_plain_counts(docket, seed, 1)
 }
 
 test "the lanes count groups that are large, or have few of the judges" {
@@ -139,19 +132,14 @@ test "the lanes count groups that are large, or have few of the judges" {
   })
 
   docket = court([`"A"`, on_leave("B"), `"C"`], rows, by: ["party", "firm", "date+type"])
-  script = Script.of(docket) else panic("the numbers are small")
   expected = plain.tallies(docket, 1, 9)
   expect expected[0].groups[..3].map(counts => counts.sum()) == [200, 100, 500]
-  expect replay(script, 1, 9).tallies() == expected
-    and replay_wide(script, 1, 9).tallies() == expected
+  expect_plain_counts(docket, 1, 9)
 }
 
 test "both widths count the redrawn cases as the plain version does" (seed: u64, extra: u8) {
   docket = with_redrawn(each(any_court(seed), usual_court(seed, 1 + extra % 63)), seed)
-  script = Script.of(docket) else panic("the numbers are small")
-  expected = plain.tallies(docket, seed, 5)
-  expect replay(script, seed, 5).tallies() == expected
-  expect replay_wide(script, seed, 5).tallies() == expected
+  expect_plain_counts(docket, seed, 5)
 }
 
 test "ten of a large family are evidence in the lanes that redraw it, and none in the others" {
@@ -160,13 +148,11 @@ test "ten of a large family are evidence in the lanes that redraw it, and none i
   })
 
   docket = court([on_leave("A"), `"B"`], rows, by: ["party"], redrawn: true)
-  script = Script.of(docket) else panic("the numbers are small")
   redrawn = Tally { evidence: [[1, 0], [0, 10]], set_aside: [0, 590], groups: [[0, 10]] }
   followed = Tally { evidence: [[0, 1], [0, 0]], set_aside: [0, 600], groups: [[0, 0]] }
   expected = plain.tallies(docket, 1, 9)
   expect expected.has(redrawn) and expected.has(followed)
-  expect replay(script, 1, 9).tallies() == expected
-  expect replay_wide(script, 1, 9).tallies() == expected
+  expect_plain_counts(docket, 1, 9)
 }
 
 test "the lanes count hundreds of cases that only some of them redraw" {
@@ -175,9 +161,7 @@ test "the lanes count hundreds of cases that only some of them redraw" {
   })
 
   docket = court([on_leave("A"), `"B"`], rows, by: ["party"], redrawn: true)
-  script = Script.of(docket) else panic("the numbers are small")
   expected = plain.tallies(docket, 1, 9)
   expect expected.all(tally => tally.groups[0][1] > 256 and tally.set_aside[1] > 256)
-  expect replay(script, 1, 9).tallies() == expected
-  expect replay_wide(script, 1, 9).tallies() == expected
+  expect_plain_counts(docket, 1, 9)
 }
