@@ -1,11 +1,10 @@
 #!/usr/bin/env python3
 """Compares every count of the built program with the model's, on made-up courts of every kind."""
 import collections
-import os
 import random
-import subprocess
 
 import model
+import program
 
 
 def invent_rules(rng):
@@ -59,11 +58,6 @@ def expected_counts(rules, cases, seed, replays, groups, redrawn):
     return [",".join(line) for line in lines]
 
 
-def run(*options):
-    command = [os.environ["PROGRAM"], "rules.json", "log.csv", *options]
-    return subprocess.run(command, stdout=subprocess.PIPE, encoding="utf-8").stdout
-
-
 for court in range(150):
     rng = random.Random(court)
     rules = invent_rules(rng)
@@ -73,7 +67,7 @@ for court in range(150):
         cases = model.tamper(rules, cases, rng.choice([0.05, 0.3, 1] if court < 120 else [0, 0.05]), rng)
     seed, replays = rng.getrandbits(64), rng.choice([1, 5, 70])
     cases = model.with_parties(cases, ["", "Acme", " Acme ", "acme", "Acme 2", "Ação", "Zeta"], rng)
-    model.save(rules, cases)
+    program.save(rules, cases)
     choices = ["party", "month", "month+type", "party+month", "recused", "case"]
     min_cases = rng.choice([1, 2, 5])
     some_bys = rng.sample(choices, rng.randint(1, 3))
@@ -83,5 +77,5 @@ for court in range(150):
         options = [f"--seed={seed}", f"--replays={replays}", f"--min-cases={min_cases}"]
         options += [f"--by={it}" for it in bys] + ["--redrawn"] * redrawn
         for version in [], ["--plain"]:
-            counts = run("--counts", *options, *version).splitlines()
+            counts = program.counts(*options, *version).splitlines()
             assert counts == expected, f"court {court} differs with {options + version}"

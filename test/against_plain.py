@@ -1,11 +1,10 @@
 #!/usr/bin/env python3
 """Compares the vector version with the plain one on years that are long enough for balances to drift
 far apart, and come together again, which is when the 16-bit lanes have the most to keep track of."""
-import os
 import random
-import subprocess
 
 import model
+import program
 
 
 def invent_rules(rng):
@@ -42,17 +41,13 @@ def invent_rules(rng):
     }
 
 
-def counts(*options):
-    command = [os.environ["PROGRAM"], "rules.json", "log.csv", "--counts", "--replays=130", *options]
-    return subprocess.run(command, stdout=subprocess.PIPE, check=True).stdout
-
-
 for court in range(120):
     rng = random.Random(court)
     rules = invent_rules(rng)
     cases = model.invent_log(rules, rng.randint(1, 4000), court, related=0.3, recusals=0.1)
     if court >= 60:
         cases = model.tamper(rules, cases, rng.choice([0.01, 0.1, 1]), rng)
-    model.save(rules, cases)
+    program.save(rules, cases)
     for options in [f"--seed={court}"], [f"--seed={court}", "--redrawn", "--by=month"]:
-        assert counts(*options) == counts(*options, "--plain"), f"court {court} differs with {options}"
+        fast, plain = (program.counts("--replays=130", *options, *it) for it in ([], ["--plain"]))
+        assert fast == plain, f"court {court} differs with {options}"

@@ -2,11 +2,10 @@
 """Audits courts of equal judges and equal parties, where each judge got most of one party's cases.
 The chance of that can be worked out exactly, and it should settle the verdicts, whatever the seed."""
 import math
-import os
 import random
-import subprocess
 
 import model
+import program
 
 
 def chance(judges, parties, size, most):
@@ -23,15 +22,11 @@ def invent_court(rng, lowest, highest):
             return court
 
 
-def run(seed, *options):
-    command = [os.environ["PROGRAM"], "rules.json", "log.csv", "--by=party", f"--seed={seed}", *options]
-    return subprocess.run(command, stdout=subprocess.PIPE, text=True)
-
-
 def is_beyond_replays(seed, code):
     """Such a count is never cleared, however common it is in other shares."""
     judge = int(code[1:])
-    rows = [it for it in run(seed, "--counts").stdout.splitlines() if f",party:{judge}," in it]
+    counts = program.counts("--by=party", f"--seed={seed}")
+    rows = [it for it in counts.splitlines() if f",party:{judge}," in it]
     actual, *replays = [int(it.split(",")[2 + judge]) for it in rows]
     return actual > max(replays)
 
@@ -44,10 +39,10 @@ def named(seed, judges, parties, size, most):
         judge = n if party >= judges else party if place < most else party + 1 + place % (judges - 1)
         cells = dict(case=n, date=model.day(0), type="writ", judge=f"J{judge % judges}", party=party)
         cases.append(dict.fromkeys(model.COLUMNS, "") | cells)
-    model.save(rules, cases)
-    result = run(seed)
-    found = [it.split()[0] for it in result.stdout.splitlines() if "more than the" in it]
-    assert result.returncode == (1 if found else 0)
+    program.save(rules, cases)
+    unusual = program.unusual_shares(seed, "--by=party")
+    found = [it.split()[0] for it in unusual if "more than the" in it]
+    assert found or not unusual
     return sorted(found)
 
 

@@ -1,28 +1,18 @@
 #!/usr/bin/env python3
 """Audits many made-up years: honest ones should rarely be accused, and rigged ones should be."""
 import json
-import os
 import pathlib
 import random
-import subprocess
 
 import model
+import program
 
 rules = json.loads((pathlib.Path(__file__).parent.parent / "example/rules.json").read_text())
 
 
-def unusual_shares(year, rules, cases, breaches=0, options=("--replays=999",)):
-    model.save(rules, cases)
-    command = [os.environ["PROGRAM"], "rules.json", "log.csv", f"--seed={year}", *options]
-    result = subprocess.run(command, stdout=subprocess.PIPE, text=True)
-    assert f"\nRule breaches: {breaches}\n" in result.stdout, f"year {year} has {breaches} breaches"
-    unusual = [line.split() for line in result.stdout.splitlines() if "adjusted p =" in line]
-    assert result.returncode == (1 if unusual or breaches else 0)
-    return unusual
-
-
 def audit_year(year, size, **options):
-    return unusual_shares(year, rules, model.invent_log(rules, size, year, **options))
+    program.save(rules, model.invent_log(rules, size, year, **options))
+    return program.unusual_shares(year, "--replays=999")
 
 
 def audit_year_with_breaches(year):
@@ -38,20 +28,16 @@ def audit_year_with_breaches(year):
     for case in rng.sample(cases, 20):
         case["recused"] = bearers[case["case"]] = "C"
     got = model.assign(court, cases, iter(lambda: rng.getrandbits(32), None), bearers=bearers) | bearers
-    return unusual_shares(year, court, [dict(it, judge=got[it["case"]]) for it in cases], 20)
+    program.save(court, [dict(it, judge=got[it["case"]]) for it in cases])
+    return program.unusual_shares(year, "--replays=999", breaches=20)
 
 
 def is_accused_by_groups(year):
     """Some 300 shares are compared, so 999 replays may leave a few undecided."""
     cases = model.with_parties(model.invent_log(rules, 300, year), range(20), random.Random(-year))
-    model.save(rules, cases)
-    command = [os.environ["PROGRAM"], "rules.json", "log.csv", "--replays=999", f"--seed={year}"]
-    command += ["--by=party", "--by=month", "--by=month+type"]
-    result = subprocess.run(command, stdout=subprocess.PIPE, text=True)
-    is_accused = "\nUnusual shares: 0 of " not in result.stdout
-    assert "\nRule breaches: 0\n" in result.stdout
-    assert result.returncode == (1 if is_accused else 4 if "\nUndecided" in result.stdout else 0)
-    return is_accused
+    program.save(rules, cases)
+    groups = "--by=party", "--by=month", "--by=month+type"
+    return bool(program.unusual_shares(year, "--replays=999", *groups, allow_undecided=True))
 
 
 def audit_steered_year(year):
@@ -71,8 +57,8 @@ def audit_steered_year(year):
     cases = model.invent_log(court, 3000, year, related=0, recusals=0, rig=rig)
     cases = model.with_parties(cases, range(100), random.Random(-year))
     cases = [dict(it, party="Acme") if it["case"] in steered else it for it in cases]
-    found = unusual_shares(year, court, cases, options=["--by=party", "--by=month+type"])
-    return [" ".join(it) for it in found]
+    program.save(court, cases)
+    return program.unusual_shares(year, "--by=party", "--by=month+type")
 
 
 def favor_j4(case, tickets):
@@ -91,7 +77,7 @@ print(f"{accused} of 200 fairly drawn years with breaches had an unusual share")
 assert accused <= 19
 
 for year in range(20):
-    found = [(it[0], it[1], it[3]) for it in audit_year(year, 2000, rig=favor_j4)]
+    found = [(it[0], it[1], it[3]) for it in map(str.split, audit_year(year, 2000, rig=favor_j4))]
     assert ("J4", "corruption", "more") in found, f"the rigging of year {year} was missed"
 
 # With groups the mean is still at most 30.

@@ -1,11 +1,10 @@
 #!/usr/bin/env python3
 """Audits a national high court's year: 500,000 cases of 30 types, and 33 judges in three sections."""
-import os
 import random
-import subprocess
 import time
 
 import model
+import program
 
 rng = random.Random(5)
 
@@ -34,28 +33,28 @@ rules = {"case_types": types, "judges": judges, "workload": {"slow_after": 10, "
 # The nth type is 1/n as common as the first, which every judge hears.
 mix = [it for n, it in enumerate(types) for _ in range(300 // (n + 1))]
 cases = model.invent_log(rules, 500_000, 1, recusals=0.03, mix=mix)
-model.save(rules, cases)
+program.save(rules, cases)
 
 
-def run(*options, check=True):
+def timed(*options, check=True):
     start = time.monotonic()
-    command = [os.environ["PROGRAM"], "rules.json", "log.csv", *options]
-    result = subprocess.run(command, capture_output=True, text=True, check=check)
+    result = program.run(*options)
     print(f"{' '.join(options)}: {time.monotonic() - start:.1f} s")
     assert result.stderr == "", result.stderr
+    assert result.returncode == 0 or not check
     return result.stdout
 
 
-assert "\nRule breaches: 0\n" in run("--replays=20000")
-assert run("--replays=140", "--counts") == run("--replays=140", "--counts", "--plain")
+assert "\nRule breaches: 0\n" in timed("--replays=20000")
+assert timed("--replays=140", "--counts") == timed("--replays=140", "--counts", "--plain")
 
 # By default there are 40 replays for each of its 385 shares.
-assert run().startswith("Cases: 500000. Replays: 15400,")
+assert timed().startswith("Cases: 500000. Replays: 15400,")
 
 
 def seconds(*options):
     start = time.monotonic()
-    run("--replays=5120", *options, check=False)
+    timed("--replays=5120", *options, check=False)
     return time.monotonic() - start
 
 
@@ -63,15 +62,15 @@ def seconds(*options):
 pairs = [(seconds(), seconds("--by=month+type")) for _ in range(3)]
 assert min(it[1] for it in pairs) <= 3 * min(it[0] for it in pairs)
 
-model.save(rules, model.tamper(rules, cases, 0.1, rng))
-counts = run("--replays=140", "--counts")
-assert counts == run("--replays=140", "--counts", "--plain")
+program.save(rules, model.tamper(rules, cases, 0.1, rng))
+counts = timed("--replays=140", "--counts")
+assert counts == timed("--replays=140", "--counts", "--plain")
 
-grouped = run("--replays=140", "--counts", "--by=month+type")
-assert grouped == run("--replays=140", "--counts", "--by=month+type", "--plain")
+grouped = timed("--replays=140", "--counts", "--by=month+type")
+assert grouped == timed("--replays=140", "--counts", "--by=month+type", "--plain")
 assert [it for it in grouped.splitlines() if ",month:" not in it] == counts.splitlines()
 assert grouped.count(",month:") == 141 * 12 * 30
 
-redrawn = run("--replays=140", "--counts", "--by=month+type", "--redrawn")
+redrawn = timed("--replays=140", "--counts", "--by=month+type", "--redrawn")
 assert redrawn != grouped
-assert redrawn == run("--replays=140", "--counts", "--by=month+type", "--redrawn", "--plain")
+assert redrawn == timed("--replays=140", "--counts", "--by=month+type", "--redrawn", "--plain")

@@ -1,7 +1,5 @@
 """The lottery as README.md describes it, sharing nothing with the program, and made-up logs."""
-import csv
 import datetime
-import json
 import random
 from fractions import Fraction
 
@@ -214,12 +212,3 @@ def tamper(rules, cases, rate, rng):
 
 def with_parties(cases, parties, rng):
     return [dict(it, party=rng.choice(parties)) for it in cases]
-
-
-def save(rules, cases):
-    with open("rules.json", "w") as file:
-        json.dump(rules, file)
-    with open("log.csv", "w", newline="", encoding="utf-8") as file:
-        writer = csv.DictWriter(file, list(cases[0]), lineterminator="\n")
-        writer.writeheader()
-        writer.writerows(cases)

@@ -1,25 +1,18 @@
 #!/usr/bin/env python3
 """Audits made-up years with --redrawn. Which cases are redrawn is partly luck, and an honest court
 mustn't be accused for it."""
-import os
 import random
-import subprocess
 
 import model
+import program
 
 
-def unusual_shares(year, rules, cases, *options, rig=lambda case, tickets: None):
+def audit_year(year, rules, cases, *options, rig=lambda case, tickets: None):
     """Assigns the cases with Python's own random numbers, and audits that year."""
     rng = random.Random(year)
     got = model.assign(rules, cases, iter(lambda: rng.getrandbits(32), None), rig)
-    model.save(rules, [dict(it, judge=got[it["case"]]) for it in cases])
-    command = [os.environ["PROGRAM"], "rules.json", "log.csv", f"--seed={year}", "--redrawn"]
-    result = subprocess.run([*command, *options], stdout=subprocess.PIPE, text=True)
-    assert "\nRule breaches: 0\n" in result.stdout
-    section = next(it for it in result.stdout.split("\n\n") if it.startswith("Unusual shares: "))
-    unusual = [" ".join(it.split()) for it in section.splitlines()[1:]]
-    assert result.returncode == (1 if unusual else 4 if "\nUndecided" in result.stdout else 0)
-    return unusual
+    program.save(rules, [dict(it, judge=got[it["case"]]) for it in cases])
+    return program.unusual_shares(year, "--redrawn", *options, allow_undecided=True)
 
 
 def new_case(number, day, case_type, **more):
@@ -49,7 +42,7 @@ def families(count, size, type_of):
 
 def check_honest(name, rules, cases, *options):
     """At the level of 0.05, the mean is at most 15 and the standard deviation 3.8."""
-    accused = sum(bool(unusual_shares(year, rules, cases, "--replays=999", *options)) for year in range(300))
+    accused = sum(bool(audit_year(year, rules, cases, "--replays=999", *options)) for year in range(300))
     print(f"{accused} of 300 honest years were accused, {name}")
     assert accused <= 26
 
@@ -77,5 +70,5 @@ def send_appeals_to_j4(case, tickets):
 # Of 3,000 cases, some 30 are appeals that would have followed J0.
 steered = families(330, 1, lambda n: "appeal") + [new_case(f"w{n}", 200, "writ") for n in range(2340)]
 for year in range(10):
-    found = unusual_shares(year, court(11, ["writ", "appeal"]), steered, rig=send_appeals_to_j4)
+    found = audit_year(year, court(11, ["writ", "appeal"]), steered, rig=send_appeals_to_j4)
     assert any(it.startswith("J4 appeal") and "more" in it for it in found), f"year {year} was missed"

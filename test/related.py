@@ -1,11 +1,10 @@
 #!/usr/bin/env python3
 """Audits a new made-up court each year. Its related cases should neither make fair draws look odd,
 nor hide steering."""
-import os
 import random
-import subprocess
 
 import model
+import program
 
 
 def invent_rules(rng):
@@ -31,12 +30,8 @@ def assigned(rules, cases, rng, **options):
     return [dict(it, judge=got[it["case"]] or "") for it in cases]
 
 
-def unusual_shares(year, *options, breaches=0):
-    command = [os.environ["PROGRAM"], "rules.json", "log.csv", f"--seed={year}", "--replays=999", *options]
-    report = subprocess.run(command, stdout=subprocess.PIPE, text=True).stdout
-    assert f"\nRule breaches: {breaches}\n" in report, f"year {year} has {breaches} breaches"
-    section = next(it for it in report.split("\n\n") if it.startswith("Unusual shares: "))
-    return [" ".join(it.split()) for it in section.splitlines()[1:]]
+def audit(year, *options, breaches=0):
+    return program.unusual_shares(year, "--replays=999", *options, breaches=breaches, allow_undecided=True)
 
 
 def check_fair(name, save_year):
@@ -45,7 +40,7 @@ def check_fair(name, save_year):
     for year in range(200):
         breaches = save_year(random.Random(year))
         for options in accused:
-            accused[options] += bool(unusual_shares(year, *options, breaches=breaches))
+            accused[options] += bool(audit(year, *options, breaches=breaches))
     print(f"Of 200 fairly drawn years {name}, these had an unusual share: {accused}")
     assert max(accused.values()) <= 19
 
@@ -68,7 +63,7 @@ def save_year_with_reviews(rng):
             recused.append(got[case["follows"]])
         case["recused"] = " ".join(recused)
 
-    model.save(rules, assigned(rules, cases, rng, clerk=recuse))
+    program.save(rules, assigned(rules, cases, rng, clerk=recuse))
     return 0
 
 
@@ -93,7 +88,7 @@ def save_year_with_breaches(rng):
     for _ in range(200):
         add_case(cases, "writ")
 
-    model.save(rules, assigned(rules, cases, rng, bearers=bearers, clerk=lambda _, got: got.update(bearers)))
+    program.save(rules, assigned(rules, cases, rng, bearers=bearers, clerk=lambda _, got: got.update(bearers)))
     return len(bearers)
 
 
@@ -118,12 +113,12 @@ def save_steered_year(rng):
         if case["case"] in steered:
             tickets["J4"] *= 10**9
 
-    model.save(rules, assigned(rules, cases, rng, rig=rig))
+    program.save(rules, assigned(rules, cases, rng, rig=rig))
 
 
 def is_steering_found(year):
     save_steered_year(random.Random(year))
-    found = unusual_shares(year, "--redrawn", "--by=kind")
+    found = audit(year, "--redrawn", "--by=kind")
     return any(it.startswith("J4 kind:related") and "more" in it for it in found)
 
 
