@@ -3,6 +3,7 @@
 import collections
 import random
 
+import made_up
 import model
 import program
 
@@ -27,7 +28,7 @@ def invent_rules(rng):
             "hears": [it["name"] for it in types if rng.random() < 0.8],
             "opening_balances": {types[0]["pool"]: points(9)},
             "leave": [
-                {"from": model.day(it), "to": model.day(it + rng.randrange(90)), "make_up": it % 3 == 0}
+                {"from": made_up.day(it), "to": made_up.day(it + rng.randrange(90)), "make_up": it % 3 == 0}
                 for it in starts
             ],
         })
@@ -62,11 +63,11 @@ for court in range(150):
     rng = random.Random(court)
     rules = invent_rules(rng)
     links = dict(related=0.3) if court < 120 else dict(related=0.8, followed=4)
-    cases = model.invent_log(rules, rng.randint(1, 200), court, recusals=0.2, **links)
+    cases = made_up.invent_log(rules, rng.randint(1, 200), court, recusals=0.2, **links)
     if court >= 60:
-        cases = model.tamper(rules, cases, rng.choice([0.05, 0.3, 1] if court < 120 else [0, 0.05]), rng)
+        cases = made_up.tamper(rules, cases, rng.choice([0.05, 0.3, 1] if court < 120 else [0, 0.05]), rng)
     seed, replays = rng.getrandbits(64), rng.choice([1, 5, 70])
-    cases = model.with_parties(cases, ["", "Acme", " Acme ", "acme", "Acme 2", "Ação", "Zeta"], rng)
+    cases = made_up.with_parties(cases, ["", "Acme", " Acme ", "acme", "Acme 2", "Ação", "Zeta"], rng)
     program.save(rules, cases)
     choices = ["party", "month", "month+type", "party+month", "recused", "case"]
     min_cases = rng.choice([1, 2, 5])

@@ -3,7 +3,7 @@
 far apart, and come together again, which is when the 16-bit lanes have the most to keep track of."""
 import random
 
-import model
+import made_up
 import program
 
 
@@ -28,7 +28,7 @@ def invent_rules(rng):
             ],
             "opening_balances": {types[0]["pool"]: rng.choice([0, 0, rng.randrange(2000)])},
             "leave": [
-                {"from": model.day(it), "to": model.day(it + rng.randrange(60)), "make_up": it % 2 == 0}
+                {"from": made_up.day(it), "to": made_up.day(it + rng.randrange(60)), "make_up": it % 2 == 0}
                 for it in starts
             ],
         })
@@ -44,9 +44,9 @@ def invent_rules(rng):
 for court in range(120):
     rng = random.Random(court)
     rules = invent_rules(rng)
-    cases = model.invent_log(rules, rng.randint(1, 4000), court, related=0.3, recusals=0.1)
+    cases = made_up.invent_log(rules, rng.randint(1, 4000), court, related=0.3, recusals=0.1)
     if court >= 60:
-        cases = model.tamper(rules, cases, rng.choice([0.01, 0.1, 1]), rng)
+        cases = made_up.tamper(rules, cases, rng.choice([0.01, 0.1, 1]), rng)
     program.save(rules, cases)
     for options in [f"--seed={court}"], [f"--seed={court}", "--redrawn", "--by=month"]:
         fast, plain = (program.counts("--replays=130", *options, *it) for it in ([], ["--plain"]))

@@ -4,7 +4,7 @@ The chance of that can be worked out exactly, and it should settle the verdicts,
 import math
 import random
 
-import model
+import made_up
 import program
 
 
@@ -37,8 +37,7 @@ def named(seed, judges, parties, size, most):
     for n in range(parties * size):
         party, place = divmod(n, size)
         judge = n if party >= judges else party if place < most else party + 1 + place % (judges - 1)
-        cells = dict(case=n, date=model.day(0), type="writ", judge=f"J{judge % judges}", party=party)
-        cases.append(dict.fromkeys(model.COLUMNS, "") | cells)
+        cases.append(made_up.new_case(n, 0, "writ", judge=f"J{judge % judges}", party=party))
     program.save(rules, cases)
     unusual = program.unusual_shares(seed, "--by=party")
     found = [it.split()[0] for it in unusual if "more than the" in it]

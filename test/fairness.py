@@ -4,14 +4,14 @@ import json
 import pathlib
 import random
 
-import model
+import made_up
 import program
 
 rules = json.loads((pathlib.Path(__file__).parent.parent / "example/rules.json").read_text())
 
 
 def audit_year(year, size, **options):
-    program.save(rules, model.invent_log(rules, size, year, **options))
+    program.save(rules, made_up.invent_log(rules, size, year, **options))
     return program.unusual_shares(year, "--replays=999")
 
 
@@ -23,18 +23,17 @@ def audit_year_with_breaches(year):
         "judges": [{"code": it} for it in "ABC"],
         "workload": {"slow_after": 2, "stop_after": 10},
     }
-    cases = model.invent_log(court, 600, year, related=0, recusals=0)
+    cases = made_up.invent_log(court, 600, year, related=0, recusals=0)
     bearers = {}
     for case in rng.sample(cases, 20):
         case["recused"] = bearers[case["case"]] = "C"
-    got = model.assign(court, cases, iter(lambda: rng.getrandbits(32), None), bearers=bearers) | bearers
-    program.save(court, [dict(it, judge=got[it["case"]]) for it in cases])
+    program.save(court, made_up.assigned(court, cases, rng, bearers))
     return program.unusual_shares(year, "--replays=999", breaches=20)
 
 
 def is_accused_by_groups(year):
     """Some 300 shares are compared, so 999 replays may leave a few undecided."""
-    cases = model.with_parties(model.invent_log(rules, 300, year), range(20), random.Random(-year))
+    cases = made_up.with_parties(made_up.invent_log(rules, 300, year), range(20), random.Random(-year))
     program.save(rules, cases)
     groups = "--by=party", "--by=month", "--by=month+type"
     return bool(program.unusual_shares(year, "--replays=999", *groups, allow_undecided=True))
@@ -54,8 +53,8 @@ def audit_steered_year(year):
         elif case["type"] == "t0" and case["date"].startswith("2026-05"):
             tickets["J4"] *= 6
 
-    cases = model.invent_log(court, 3000, year, related=0, recusals=0, rig=rig)
-    cases = model.with_parties(cases, range(100), random.Random(-year))
+    cases = made_up.invent_log(court, 3000, year, related=0, recusals=0, rig=rig)
+    cases = made_up.with_parties(cases, range(100), random.Random(-year))
     cases = [dict(it, party="Acme") if it["case"] in steered else it for it in cases]
     program.save(court, cases)
     return program.unusual_shares(year, "--by=party", "--by=month+type")

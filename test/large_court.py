@@ -3,7 +3,7 @@
 import random
 import time
 
-import model
+import made_up
 import program
 
 rng = random.Random(5)
@@ -12,7 +12,7 @@ rng = random.Random(5)
 def leave(half_year):
     start = 182 * half_year + rng.randrange(154)
     end = start + rng.randint(13, 27)
-    return {"from": model.day(start), "to": model.day(end), "make_up": rng.random() < 0.33}
+    return {"from": made_up.day(start), "to": made_up.day(end), "make_up": rng.random() < 0.33}
 
 
 types = [
@@ -32,7 +32,7 @@ rules = {"case_types": types, "judges": judges, "workload": {"slow_after": 10, "
 
 # The nth type is 1/n as common as the first, which every judge hears.
 mix = [it for n, it in enumerate(types) for _ in range(300 // (n + 1))]
-cases = model.invent_log(rules, 500_000, 1, recusals=0.03, mix=mix)
+cases = made_up.invent_log(rules, 500_000, 1, recusals=0.03, mix=mix)
 program.save(rules, cases)
 
 
@@ -62,7 +62,7 @@ def seconds(*options):
 pairs = [(seconds(), seconds("--by=month+type")) for _ in range(3)]
 assert min(it[1] for it in pairs) <= 3 * min(it[0] for it in pairs)
 
-program.save(rules, model.tamper(rules, cases, 0.1, rng))
+program.save(rules, made_up.tamper(rules, cases, 0.1, rng))
 counts = timed("--replays=140", "--counts")
 assert counts == timed("--replays=140", "--counts", "--plain")
 

@@ -1,9 +1,5 @@
-"""The lottery as README.md describes it, sharing nothing with the program, and made-up logs."""
-import datetime
-import random
+"""The lottery as README.md describes it, sharing nothing with the program."""
 from fractions import Fraction
-
-COLUMNS = ["case", "date", "type", "judge", "follows", "earlier_judge", "recused"]
 
 
 def rolls(seed, replay):
@@ -171,44 +167,3 @@ def assign(rules, cases, dice, rig=lambda case, tickets: None, bearers={}, clerk
             part = weight * 1_000_000 // sum(share[it] for it in codes)
             owed[code, pool] = owed.get((code, pool), 0) + part
     return got
-
-
-def day(number):
-    return str(datetime.date(2026, 1, 1) + datetime.timedelta(number))
-
-
-def invent_log(rules, size, seed, related=0.15, recusals=0.05, mix=None, followed=None, **options):
-    """Returns a year of cases, assigned by the rules with Python's own random numbers.
-
-    Each case's type is chosen from `mix`, which may repeat a type to make it more common. If
-    `followed` is given, only so many of the first cases are followed, which makes large families.
-    """
-    rng = random.Random(seed)
-    codes = [it["code"] for it in rules["judges"]]
-    cases = []
-    for n in range(size):
-        case = dict.fromkeys(COLUMNS, "")
-        case.update(case=f"26-{n + 1}", date=day(n * 365 // size))
-        case["type"] = rng.choice(mix or rules["case_types"])["name"]
-        if rng.random() < related:
-            if cases and rng.random() < 0.8:
-                earlier = rng.choice(cases[:followed] if followed else cases)
-                case.update(follows=earlier["case"], type=earlier["type"])
-            else:
-                case.update(follows=f"25-{n + 1}", earlier_judge=rng.choice(codes))
-        if rng.random() < recusals:
-            case["recused"] = " ".join(rng.sample(codes, rng.randint(1, min(2, len(codes)))))
-        cases.append(case)
-
-    got = assign(rules, cases, iter(lambda: rng.getrandbits(32), None), **options)
-    return [dict(case, judge=got[case["case"]] or "") for case in cases]
-
-
-def tamper(rules, cases, rate, rng):
-    """Gives that part of the cases to any judge or to nobody, which makes breaches of every kind."""
-    codes = [it["code"] for it in rules["judges"]] + [""]
-    return [dict(it, judge=rng.choice(codes)) if rng.random() < rate else it for it in cases]
-
-
-def with_parties(cases, parties, rng):
-    return [dict(it, party=rng.choice(parties)) for it in cases]

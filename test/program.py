@@ -33,7 +33,7 @@ def unusual_shares(seed, *options, breaches=0, allow_undecided=False):
     """
     result = run(f"--seed={seed}", *options)
     report = result.stdout
-    assert f"\nRule breaches: {breaches}\n" in report, f"seed {seed} should find {breaches} breaches: {result}"
+    assert f"\nRule breaches: {breaches}\n" in report, f"expected {breaches} breaches: {result}"
     section = next(it for it in report.split("\n\n") if it.startswith("Unusual shares: "))
     unusual = [" ".join(it.split()) for it in section.splitlines()[1:]]
     assert section.startswith(f"Unusual shares: {len(unusual)} of ")

@@ -3,21 +3,13 @@
 mustn't be accused for it."""
 import random
 
-import model
+import made_up
 import program
 
 
 def audit_year(year, rules, cases, *options, rig=lambda case, tickets: None):
-    """Assigns the cases with Python's own random numbers, and audits that year."""
-    rng = random.Random(year)
-    got = model.assign(rules, cases, iter(lambda: rng.getrandbits(32), None), rig)
-    program.save(rules, [dict(it, judge=got[it["case"]]) for it in cases])
+    program.save(rules, made_up.assigned(rules, cases, random.Random(year), rig=rig))
     return program.unusual_shares(year, "--redrawn", *options, allow_undecided=True)
-
-
-def new_case(number, day, case_type, **more):
-    blank = dict.fromkeys([*model.COLUMNS, "party"], "")
-    return dict(blank, case=number, date=model.day(day), type=case_type, **more)
 
 
 def court(judges, types):
@@ -26,15 +18,15 @@ def court(judges, types):
         "case_types": [{"name": it} for it in types],
         "judges": [{"code": f"J{n}"} for n in range(judges)],
     }
-    rules["judges"][0]["leave"] = [{"from": model.day(182), "to": model.day(365)}]
+    rules["judges"][0]["leave"] = [{"from": made_up.day(182), "to": made_up.day(365)}]
     return rules
 
 
 def families(count, size, type_of):
     """Each party has a case before J0 leaves, and `size` that follow it afterward."""
-    firsts = [new_case(f"{n}", 0, "writ", party=f"P{n}") for n in range(count)]
+    firsts = [made_up.new_case(f"{n}", 0, "writ", party=f"P{n}") for n in range(count)]
     return firsts + [
-        new_case(f"{n}-{i}", 200, type_of(n), follows=f"{n}", party=f"P{n}")
+        made_up.new_case(f"{n}-{i}", 200, type_of(n), follows=f"{n}", party=f"P{n}")
         for n in range(count)
         for i in range(size)
     ]
@@ -59,7 +51,7 @@ own_types = court(11, ["writ", *(f"t{n}" for n in range(40))])
 check_honest("with rare types", own_types, families(40, 8, lambda n: f"t{n}"))
 
 busy = dict(court(6, ["writ", "appeal"]), workload={"slow_after": 2, "stop_after": 10})
-check_honest("with workloads", busy, model.invent_log(busy, 300, 1, related=0.4), "--by=month")
+check_honest("with workloads", busy, made_up.invent_log(busy, 300, 1, related=0.4), "--by=month")
 
 
 def send_appeals_to_j4(case, tickets):
@@ -68,7 +60,8 @@ def send_appeals_to_j4(case, tickets):
 
 
 # Of 3,000 cases, some 30 are appeals that would have followed J0.
-steered = families(330, 1, lambda n: "appeal") + [new_case(f"w{n}", 200, "writ") for n in range(2340)]
+steered = families(330, 1, lambda n: "appeal")
+steered += [made_up.new_case(f"w{n}", 200, "writ") for n in range(2340)]
 for year in range(10):
     found = audit_year(year, court(11, ["writ", "appeal"]), steered, rig=send_appeals_to_j4)
     assert any(it.startswith("J4 appeal") and "more" in it for it in found), f"year {year} was missed"

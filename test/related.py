@@ -3,7 +3,7 @@
 nor hide steering."""
 import random
 
-import model
+import made_up
 import program
 
 
@@ -17,17 +17,11 @@ def invent_rules(rng):
     return rules
 
 
-def add_case(cases, case_type, **more):
-    """Returns its number."""
-    blank = dict.fromkeys(model.COLUMNS, "")
-    kind = "related" if more.get("follows") else ""
-    cases.append(blank | dict(case=f"26-{len(cases)}", date=model.day(0), type=case_type, kind=kind) | more)
+def add_case(cases, case_type, day=0, **cells):
+    """Returns its number. The column `kind` marks the related cases."""
+    kind = "related" if cells.get("follows") else ""
+    cases.append(made_up.new_case(f"26-{len(cases)}", day, case_type, kind=kind, **cells))
     return cases[-1]["case"]
-
-
-def assigned(rules, cases, rng, **options):
-    got = model.assign(rules, cases, iter(lambda: rng.getrandbits(32), None), **options)
-    return [dict(it, judge=got[it["case"]] or "") for it in cases]
 
 
 def audit(year, *options, breaches=0):
@@ -63,7 +57,7 @@ def save_year_with_reviews(rng):
             recused.append(got[case["follows"]])
         case["recused"] = " ".join(recused)
 
-    program.save(rules, assigned(rules, cases, rng, clerk=recuse))
+    program.save(rules, made_up.assigned(rules, cases, rng, clerk=recuse))
     return 0
 
 
@@ -88,7 +82,8 @@ def save_year_with_breaches(rng):
     for _ in range(200):
         add_case(cases, "writ")
 
-    program.save(rules, assigned(rules, cases, rng, bearers=bearers, clerk=lambda _, got: got.update(bearers)))
+    cases = made_up.assigned(rules, cases, rng, bearers, clerk=lambda _, got: got.update(bearers))
+    program.save(rules, cases)
     return len(bearers)
 
 
@@ -96,7 +91,7 @@ def save_steered_year(rng):
     """J4 gets all 30 cases of a judge who left. Large families, of any shape, would be redrawn if
     they were J0's, who is away for their later cases and doesn't hear reviews."""
     judges = [{"code": f"J{n}"} for n in range(rng.randint(8, 11))] + [{"code": "Old", "hears": []}]
-    judges[0] |= {"hears": ["writ"], "leave": [{"from": model.day(330), "to": model.day(365)}]}
+    judges[0] |= {"hears": ["writ"], "leave": [{"from": made_up.day(330), "to": made_up.day(365)}]}
     rules, cases = {"case_types": [{"name": "writ"}, {"name": "review"}], "judges": judges}, []
     heads = [add_case(cases, "writ") for _ in range(300)][: rng.randint(1, 2)]
     steered = {add_case(cases, "writ", follows=f"25-{n}", earlier_judge="Old") for n in range(30)}
@@ -107,13 +102,13 @@ def save_steered_year(rng):
     case_type, day = rng.choice([("writ", 340), ("review", 0)])
     for family in families:
         for _ in range(rng.choice([300, 1000])):
-            add_case(cases, case_type, follows=rng.choice(family), date=model.day(day))
+            add_case(cases, case_type, day, follows=rng.choice(family))
 
     def rig(case, tickets):
         if case["case"] in steered:
             tickets["J4"] *= 10**9
 
-    program.save(rules, assigned(rules, cases, rng, rig=rig))
+    program.save(rules, made_up.assigned(rules, cases, rng, rig=rig))
 
 
 def is_steering_found(year):
