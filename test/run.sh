@@ -28,6 +28,10 @@ mv out report
 expect_exit 1 "$PROGRAM" "$project/example/rules.json" "$project/example/log.csv" --plain
 diff report out
 
+# So does the log.
+sed -n '/^    case,date,/,/^$/s/^    //p' "$project/README.md" > expected
+head -n 4 "$project/example/log.csv" | diff expected -
+
 # README.md's example of groups prints what it shows.
 options=$(sed -n 's/^    tmp.lottery example.rules.json example.log.csv --by/--by/p' "$project/README.md")
 expect_exit 1 "$PROGRAM" "$project/example/rules.json" "$project/example/log.csv" $options
