@@ -20,45 +20,21 @@
    their *p alone* values are the same with any `--by` as without.
 
 ## Other rules
-- A judge's chance is their share, and it falls to nothing as their workload pulls ahead of the least
-  loaded eligible judge's, by the formula for tickets in README.md. The rules file can't change that.
-- A related case doesn't follow a judge who is on leave. It's drawn among the others, and is evidence
-  only with `--redrawn`. A log in which it followed has a breach.
-- With `--redrawn`, a related case is a candidate unless README.md sets it aside in every run, or its
-  earlier case's judge is sure to be eligible for it. If that case is in the log and this one isn't
-  anchored, that means the log's judge and everyone who's eligible for that case.
-- Cases that follow the same one from before the log, or are anchored to the same one, are each a head,
-  so the limit of ten doesn't apply to them.
-- A case that went to an eligible judge who was too far ahead counts in their share, since leaving it
-  out would hide the very excess that's being looked for. No other breach counts in a share.
-- A related case that adds workload earns credit for a judge on leave, even if it had to follow
-  someone else.
-- A case from before the log has one judge, so rows that give it different `earlier_judge`s are
-  refused.
-- Without `--replays`, the number is twice the shares compared, divided by the level and rounded up,
-  but from 10,000 to 200,000. `--counts` uses the same number. A given number is used as it is.
-- Recusals and related cases are taken on trust. If the log has any, the report counts them for every
-  judge, breaches included. That changes no verdict and no exit code.
 - The log's dates can't go backward, it needs at least one case, and a judge or a type that isn't in
   the rules is an error and not a breach. So is an unknown field in the rules.
 - A related case follows the case that it names, and not the first of their family. If that case had
-  no judge, it's drawn, and isn't evidence even with `--redrawn`.
+  no judge, it's drawn.
+- With `--redrawn`, a related case is no candidate if its earlier case's judge is sure to be eligible
+  for it. If that case is in the log and this one isn't anchored, that means everyone who's eligible
+  for that case.
 - A case is listed as one breach at most. Recusal comes first, then leave, then type, then not
   following, and then too large a lead.
-- A breach is judged by the log's own balances, which include the earlier breaches. A case that's set
-  aside is still assigned in each replay, and adds workload there, subject to rule 8.
-- A case with no eligible judge is listed, but is a breach only if the log gave it to someone.
+- A case with no eligible judge is a breach only if the log gave it to someone.
 - Each case's part of a credit for leave is rounded down to a millionth of a point before they're
   added up. A case that adds no workload, or has no eligible judge, earns no credit.
 - Where leaves overlap, a day is credited if any of them needn't be made up.
-- A share of a type is compared only if the judge hears that type and some case of it is a candidate.
-  The shares of all types together are compared too, unless there's only one type.
-- A group is compared if it has `--min-cases` candidates, and has a share for each judge who's
-  eligible for any of them. Those shares count like any other, in the adjustment, the exit code and
-  the number of replays. More than 10,000 of them are refused, even with `--counts`.
-- A compared share is shown, and gets a verdict, only if the log has evidence for it: `--min-cases`
-  cases for a group, and one otherwise. The rest, which only `--redrawn` can bring, still count in the
-  adjustment, the number of replays and the limit, or the log's luck would choose what's compared.
+- A judge has a share of a type only if they hear it. There are no shares of all types together if
+  there's only one type.
 - Only the same text is the same `--by`, so `type+month` and `month+type` are both compared.
 - A name in `--by` is matched exactly, with the header's names less the spaces and tabs around them.
   An empty name is refused, and so is one that two columns have. A `+` always joins two names.
@@ -67,7 +43,8 @@
 - A p-value counts the actual year as one of the replays, and is rounded up, so it's never 0.
 - When the runs that have a share's count are counted, hidden shares take part, and so does a share
   in which that count is on the other side of the mean. A count that never varies is 0 deviations out.
-- Replays so few that no p-value could reach the level are refused, except with `--counts`, which
-  gives no verdict and exits with 0.
+- Replays so few that no p-value could reach the level are refused, except with `--counts`.
+- `--counts` gives no verdict, and exits with 0. It has the report's default number of replays, and
+  its limit of 10,000 shares of groups.
 - Replays are numbered from 0, and asking for more doesn't change the earlier ones. Reordering the
   judges in the rules gives different replays.
