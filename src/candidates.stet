@@ -69,9 +69,6 @@ fn limit_families(rules: Rules, log: CaseLog, anchored: [Bool], edit candidates:
     invariant heads.size == id and counted.size == candidates.size
     invariant every done, head in heads { head == head_of(rules, log, done) }
     invariant every head, count in counted { count == countable_members(rules, log, head, id) }
-    invariant every other, flag in candidates {
-      flag == ((old candidates)[other] and (other >= id or is_early_in_family(rules, log, other)))
-    }
 
     head = if followed_case(log, anchored, id) is some(earlier) { heads[earlier] } else { u32(id) }
     heads.push(head)

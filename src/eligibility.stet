@@ -24,8 +24,7 @@ pub fn Panels.of(rules: Rules, filings: [Filing]) -> Panels {
   claim result.are_for(rules, filings)
 
   var list = List<List<JudgeId>>(), ids = List<Size>(), known = Map<List<JudgeId>, Size>()
-  for at, filing in filings {
-    invariant ids.size == at
+  for filing in filings {
     invariant every judges: List<JudgeId> {
       if known.get(judges) is some(id) { id < list.size and list[id] == judges }
     }

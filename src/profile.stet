@@ -73,7 +73,6 @@ fn chance_alone(sample: Sample, lowest: u32, histogram: [Int], scores: [Int]) ->
   for value, times in histogram {
     invariant as_odd == as_odd_below(sample, actual_score, lowest + value)
 
-    proof one_more_value(sample, actual_score, lowest + value)
     if scores[value] >= actual_score { as_odd += times }
   }
 

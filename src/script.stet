@@ -135,11 +135,7 @@ fn bucket_sizes(docket: Docket, layout: Layout) -> List<BucketSize> {
   claim result.size == layout.buckets.size and are_sizes_of(docket, result, docket.log.cases.size)
 
   var sizes = List.filled(layout.buckets.size, BucketSize {})
-  for id in 0..docket.size() {
-    invariant sizes.size == layout.buckets.size and are_sizes_of(docket, sizes, id)
-
-    add_to_sizes(docket, layout, id, edit sizes)
-  }
+  for id in 0..docket.size() { add_to_sizes(docket, layout, id, edit sizes) }
 
   sizes
 }

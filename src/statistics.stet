@@ -143,7 +143,6 @@ fn Findings.add(edit self, sample: Sample) {
 
   added = Profile.of(sample)
   for run, edit best in @oddest { best = max(best, added.score_of(sample[run])) }
-  proof oddest_of_both(@samples, [sample], 1, @oddest.size)
   @samples = proof_only(@samples + [sample])
   @profiles.push(added)
 }

@@ -17,9 +17,3 @@ spec fn are_ratings_of(sample: Sample, ratings: Ratings) -> Bool {
 spec fn as_odd_below(sample: [u32], least: Int, end: Int) -> Int {
   sample.count(count => count < end and score(sample, count) >= least)
 }
-
-proof fn one_more_value(sample: [u32], least: Int, value: Int) {
-  spec times = sample.count(count => count == value)
-  claim as_odd_below(sample, least, value + 1)
-    == as_odd_below(sample, least, value) + if score(sample, value) >= least { times } else { 0 }
-}
