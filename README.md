@@ -19,6 +19,7 @@ Before you rely on a report, read the [limits](#limits), and
   to a judge who could take them, and the report calls them *drawn*. The others are *set aside*: each
   replay still assigns them and counts their workload, but they aren't compared.
 - A judge's *share* is how much they got of the evidence, of one type of case or of all types together.
+  The field `share` in the rules is something else: how much of a full load they should carry.
 - The *level* is the accepted chance of calling any share of an honest court unusual.
 
 ## Running an audit
